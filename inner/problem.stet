@@ -1,0 +1,29 @@
+// Why a call was refused.
+pub type Problem =
+  | repeated_name(Text)
+  | unknown_source(Text)
+  | unknown_property(Text)
+  | missing_level(source: Text, property: Text)
+  | bad_number(what: Text, number: F64)
+  | bad_range(property: Text)
+  | negative_amount(Int)
+
+pub Problem is Shown {
+  fn text(self) -> Text {
+    match self {
+      :repeated_name(name) => "{name} is listed twice"
+      :unknown_source(name) => "there's no source named {name}"
+      :unknown_property(name) => "there's no property named {name}"
+      :missing_level(source, property) => "{source} has no expected level of {property}"
+      :bad_number(what, number) => "{what} can't be {number}"
+      :bad_range(property) => "no level of {property} could be in its target range"
+      :negative_amount(amount) => "an amount can't be negative, but this one is {amount}"
+    }
+  }
+}
+
+// Numbers within this limit can be divided by each other and squared without overflowing a float.
+pub const largest_number = 1e30
+
+// Whether a number is safe to compute with. NaN and the infinities aren't.
+pub fn is_usable(number: F64) -> Bool { number.abs() <= largest_number }

@@ -1,0 +1,93 @@
+// What's known before a batch starts: the properties that matter, and the sources to draw on.
+import ./problem { Problem, is_usable }
+
+// Both ends are included, and either may be left out.
+pub data Range { low: F64 = -F64.infinity(), high: F64 = F64.infinity() }
+
+// Something measurable that mixes in proportion to the amounts, such as percent protein.
+pub data Property { name: Text, target: Range }
+
+// How much of a property something has. The uncertainty is one standard deviation, in the same unit
+// as the value.
+pub data Level { property: Text, value: F64, uncertainty: F64 }
+
+// An ingredient. Its cost is for one unit, and may be negative if you're paid to take it. Its
+// makeup has the expected level of every property, in any order.
+pub data Source { name: Text, cost: F64, stock: Int, makeup: List<Level> }
+
+// Properties and sources that have been checked. Each makeup is in the order of the properties.
+pub type Setup { pub readonly properties: List<Property>, pub readonly sources: List<Source> }
+
+pub fn Range.has(self, value: F64) -> Bool {
+  claim result == (@low <= value and value <= @high)
+
+  @low <= value <= @high
+}
+
+pub fn Level.new(property: Str, value: F64, uncertainty: F64) -> Level {
+  Level { property, value, uncertainty }
+}
+
+pub fn Setup.new(properties: [Property], sources: [Source]) -> Setup {
+  check_distinct(properties.map(property => property.name))
+  check_distinct(sources.map(source => source.name))
+  for property in properties {
+    if not is_sound(property.target) { fail Problem.bad_range(property.name) }
+  }
+
+  Setup { properties, sources: sources.map(source => checked_source(source, properties)) }
+}
+
+pub fn Setup.find_source(self, name: Str) -> Size {
+  claim if succeeds { result < @sources.size and @sources[result].name == name }
+
+  @sources.find_where(source => source.name == name) else fail Problem.unknown_source(name)
+}
+
+fn check_distinct(names: [Text]) {
+  var seen = Set<Text>()
+  for name in names {
+    if seen.has(name) { fail Problem.repeated_name(name) }
+    seen.add(name)
+  }
+}
+
+fn is_sound(range: Range) -> Bool {
+  (is_usable(range.low) or range.low == -F64.infinity())
+    and (is_usable(range.high) or range.high == F64.infinity())
+    and range.low <= range.high
+}
+
+// Returns the source with its makeup in the order of the properties.
+fn checked_source(source: Source, properties: [Property]) -> Source {
+  if source.stock < 0 { fail Problem.negative_amount(source.stock) }
+  if not is_usable(source.cost) {
+    fail Problem.bad_number("the cost of {source.name}", source.cost)
+  }
+
+  check_distinct(source.makeup.map(level => level.property))
+  for level in source.makeup { _ = checked_property(level, properties, source.name) }
+
+  makeup = properties.map(property => {
+    source.makeup.first_where(level => level.property == property.name)
+      else fail Problem.missing_level(source.name, property.name)
+  })
+
+  Source { ..source, makeup }
+}
+
+// Checks a level's numbers, and returns the position of its property.
+fn checked_property(level: Level, properties: [Property], owner: Str) -> Size {
+  position = properties.find_where(property => property.name == level.property)
+    else fail Problem.unknown_property(level.property)
+
+  if not is_usable(level.value) {
+    fail Problem.bad_number("the {level.property} of {owner}", level.value)
+  }
+
+  if not is_usable(level.uncertainty) or level.uncertainty < 0.0 {
+    fail Problem.bad_number("the uncertainty in the {level.property} of {owner}", level.uncertainty)
+  }
+
+  position
+}
