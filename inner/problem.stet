@@ -7,6 +7,8 @@ pub type Problem =
   | bad_number(what: Text, number: F64)
   | bad_range(property: Text)
   | negative_amount(Int)
+  | overfull(excess: Int)
+  | short_of_stock(lacking: Int)
 
 pub Problem is Shown {
   fn text(self) -> Text {
@@ -18,6 +20,8 @@ pub Problem is Shown {
       :bad_number(what, number) => "{what} can't be {number}"
       :bad_range(property) => "no level of {property} could be in its target range"
       :negative_amount(amount) => "an amount can't be negative, but this one is {amount}"
+      :overfull(excess) => "the batch would be {excess.with_noun("unit", "units")} over its size"
+      :short_of_stock(lacking) => "the stock is {lacking.with_noun("unit", "units")} short"
     }
   }
 }

@@ -1,0 +1,19 @@
+// A small feed mill that several test files share.
+import blend { Batch, Level, Portion, Property, Range, Source }
+
+pub fn minute(count: Int) -> Moment { Moment.epoch() + 1m * count }
+
+pub fn amounts(portions: [Portion]) -> List<Int> { portions.map(portion => portion.amount) }
+
+pub fn feed(name: Str, cost: F64, protein: F64, uncertainty: F64, stock: Int = 1000) -> Source {
+  Source { name, cost, stock, makeup: [Level("protein", protein, uncertainty)] }
+}
+
+// A batch of 1000 units that needs 18% to 22% protein, from cheap corn and dear soy.
+pub fn corn_and_soy(soy_stock: Int = 1000) -> Batch {
+  Batch(
+    1000,
+    [Property { name: "protein", target: Range { low: 18.0, high: 22.0 } }],
+    [feed("corn", 1.0, 8.0, 1.0), feed("soy", 3.0, 48.0, 2.0, soy_stock)],
+  )
+}
