@@ -1,0 +1,88 @@
+// Learns one property's level in each source, from assays of mixes of them.
+//
+// The expected levels and the lab's errors are taken to be independent and normally distributed,
+// and the estimate is the most likely set of levels. So a surprise is shared among the sources in
+// the sample, with more going to those that were plentiful in it and less well known.
+import ./least_squares { Fit }
+import ./setup { Level }
+
+// An assay, with how much of each source the mixer held when its sample was taken.
+pub data Sample { contents: List<Int>, readings: List<Level> }
+
+pub type Estimate {
+  // The property's level in each source.
+  pub readonly values: List<F64>,
+  expected: List<Level>,
+  // The sources that some reading covers. The fit has an unknown for each, which is how many
+  // standard deviations it lies from its expected level.
+  sampled: List<Size>,
+  fit: Fit,
+}
+
+// `expected` has the property's expected level in each source.
+pub fn Estimate.new(property: Str, expected: [Level], samples: [Sample]) -> Estimate {
+  var is_sampled = List.filled(expected.size, false)
+  for sample in samples {
+    if sample.readings.any(reading => reading.property == property) {
+      for source, amount in sample.contents {
+        if amount > 0 { is_sampled[source] = true }
+      }
+    }
+  }
+
+  var sampled = List<Size>()
+  for source in 0..expected.size {
+    if is_sampled[source] { sampled.push(source) }
+  }
+
+  var values = expected.map(level => level.value), fit = Fit(sampled.size)
+  for sample in samples {
+    reading = sample.readings.first_where(each => each.property == property) else continue
+    shares = shares_of(sample.contents)
+    surprise = reading.value - weighted_sum(shares, values)
+    fit.add(
+      sampled.map(source => shares[source] * expected[source].uncertainty / reading.uncertainty),
+      surprise / reading.uncertainty,
+    )
+  }
+
+  deviations = fit.solve()
+  for i, source in sampled {
+    values[source] += deviations[i] * expected[source].uncertainty
+  }
+
+  Estimate { values, expected, sampled, fit }
+}
+
+// Returns the standard deviation of the property in a mix that has these shares of the sources. A
+// mix like one that was assayed is known better than its sources are, since their errors cancel.
+pub fn Estimate.uncertainty_of(self, shares: [F64]) -> F64 {
+  var spreads = List.filled_by(shares.size, i => shares[i] * @expected[i].uncertainty)
+  learned = @fit.variance_of(@sampled.map(source => spreads[source]))
+  for source in @sampled { spreads[source] = 0.0 }
+  (learned + weighted_sum(spreads, spreads)).sqrt()
+}
+
+// Returns the property's level in one source.
+pub fn Estimate.level_in(self, source: Size) -> Level {
+  if not @sampled.has(source) { return @expected[source] }
+
+  var shares = List.filled(@values.size, 0.0)
+  shares[source] = 1.0
+  Level(@expected[source].property, @values[source], @uncertainty_of(shares))
+}
+
+// Returns each amount as a fraction of their total.
+pub fn shares_of(amounts: [Int]) -> List<F64> {
+  total = amounts.sum()
+  if total <= 0 { panic("an empty mix has no makeup") }
+  amounts.map(amount => F64(amount) / F64(total))
+}
+
+pub fn weighted_sum(weights: [F64], values: [F64]) -> F64 {
+  require weights.size == values.size
+
+  var sum = 0.0
+  for i, weight in weights { sum += weight * values[i] }
+  sum
+}

@@ -1,0 +1,75 @@
+import random
+
+fn fat(value: F64, uncertainty: F64) -> Level { Level("fat", value, uncertainty) }
+
+fn sample(contents: [Int], value: F64, uncertainty: F64) -> Sample {
+  Sample { contents, readings: [fat(value, uncertainty)] }
+}
+
+test "the less certain source takes more of a surprise" {
+  estimate = Estimate("fat", [fat(10.0, 1.0), fat(20.0, 2.0)], [sample([5, 5], 16.0, 1e-6)])
+  expect estimate.values[0].is_near(10.4, 1e-9) and estimate.values[1].is_near(21.6, 1e-9)
+  expect estimate.uncertainty_of([0.5, 0.5]) < 2e-6 and estimate.level_in(0).uncertainty > 0.8
+}
+
+test "a source that's known exactly isn't revised" {
+  estimate = Estimate("fat", [fat(0.0, 0.0), fat(20.0, 2.0)], [sample([5, 5], 11.0, 1e-6)])
+  expect estimate.level_in(0) == fat(0.0, 0.0) and estimate.values[1].is_near(22.0, 1e-9)
+}
+
+test "a reading of another property teaches nothing" {
+  other = Sample { contents: [5], readings: [Level("salt", 3.0, 0.1)] }
+  expect Estimate("fat", [fat(10.0, 1.0)], [other]).level_in(0) == fat(10.0, 1.0)
+}
+
+// A textbook Kalman filter, which keeps the whole covariance matrix.
+data Kalman { means: List<F64>, covariance: List<List<F64>> }
+
+fn dot(a: [F64], b: [F64]) -> F64 {
+  var sum = 0.0
+  for i in 0..a.size { sum += a[i] * b[i] }
+  sum
+}
+
+fn Kalman.measure(edit self, contents: [Int], reading: Level) {
+  row = contents.map(amount => F64(amount) / F64(contents.sum()))
+  gains = @covariance.map(line => dot(line, row))
+  variance = dot(gains, row) + reading.uncertainty.powi(2)
+  error = reading.value - dot(row, @means)
+  for i in 0..row.size {
+    @means[i] += gains[i] * error / variance
+    for j in 0..row.size { @covariance[i][j] -= gains[i] * gains[j] / variance }
+  }
+}
+
+test "estimates and their uncertainties agree with a Kalman filter" (seed: u32) {
+  var rng = random.new(seed)
+  count = rng.between(1, 6)
+  expected = List.filled_by(count, _ => fat(50.0 * rng.float(), F64(rng.below(4))))
+  var model = Kalman {
+    means: expected.map(level => level.value),
+    covariance: List.filled(count, List.filled(count, 0.0)),
+  }
+
+  for i, level in expected { model.covariance[i][i] = level.uncertainty.powi(2) }
+
+  var samples = List<Sample>()
+  for _ in 0..rng.below(6) {
+    var contents = List.filled_by(count, _ => rng.below(2) * rng.below(100))
+    contents[rng.below(count)] += 1
+    samples.push(sample(contents, 50.0 * rng.float(), 0.05 + rng.float()))
+  }
+
+  for each in reverse samples { model.measure(each.contents, each.readings[0]) }
+
+  estimate = Estimate("fat", expected, samples)
+  for i in 0..count {
+    level = estimate.level_in(i)
+    expect level.value.is_near(model.means[i], 1e-7)
+    expect level.uncertainty.is_near(model.covariance[i][i].sqrt(), 1e-7)
+  }
+
+  shares = List.filled_by(count, _ => rng.float())
+  variance = dot(shares, model.covariance.map(line => dot(line, shares)))
+  expect estimate.uncertainty_of(shares).is_near(variance.sqrt(), 1e-7)
+}
