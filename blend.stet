@@ -3,7 +3,8 @@
 
 pub module
 
-import ./inner/ledger { Addition, Ledger, units }
+import ./inner/learning { Estimate, Sample }
+import ./inner/ledger { Addition, Ledger, added_before, units }
 import ./inner/problem
 import ./inner/setup { Setup }
 
@@ -16,15 +17,18 @@ pub type Source = setup.Source
 // An amount of a source, in whole units.
 pub data Portion { source: Text, amount: Int }
 
+data Assay { sampled_at: Moment, readings: List<Level> }
+
 // One batch, from empty to full. Every list that it returns follows the order of its sources or its
 // properties.
-pub type Batch { setup: Setup, ledger: Ledger }
+pub type Batch { setup: Setup, ledger: Ledger, assays: List<Assay> }
   claim @ledger.stock.size == @setup.sources.size
 
 // Starts an empty batch that's to hold `size` units. Use any unit, but the same one throughout.
 pub fn Batch.new(size: Int, properties: [Property], sources: [Source]) -> Batch fails Problem {
   checked = Setup(properties, sources)
-  Batch { setup: checked, ledger: Ledger(units(size), sources.map(source => units(source.stock))) }
+  stock = sources.map(source => units(source.stock))
+  Batch { setup: checked, ledger: Ledger(units(size), stock), assays: [] }
 }
 
 // Reports an amount that went into the mixer. Additions may be reported in any order.
@@ -35,7 +39,36 @@ pub fn Batch.add(edit self, source: Str, amount: Int, at: Moment) fails Problem 
     @remaining() == (old self).remaining() - amount
   }
 
+  // Material that came after every sample can't be used to explain one.
+  claim if every assay in @assays { assay.sampled_at <= at } {
+    if (old self).estimates() returns before {
+      if @estimates() returns after { identical(after, before) }
+    }
+  }
+
   @ledger.add(Addition { source: @setup.find_source(source), amount: units(amount), at })
+}
+
+// Reports the lab's readings for a sample, each with the lab's own uncertainty. Give the time that
+// the sample was taken, and not the time that its results came back. An assay may cover just some
+// of the properties, and assays may be reported in any order.
+pub fn Batch.assay(edit self, sampled_at: Moment, readings: [Level]) fails Problem {
+  claim if fails { identical(self, old self) } else { identical(@ledger, old @ledger) }
+
+  @setup.check_readings(readings)
+  if @ledger.contents_before(sampled_at).sum() == 0 { fail Problem.empty_sample(sampled_at) }
+  @assays.push(Assay { sampled_at, readings })
+}
+
+// Returns the sources as they're now known, with their revised makeup and the stock that's left.
+// Pass them to the next batch to keep what this one has learned.
+pub fn Batch.sources(self) -> List<Source> {
+  estimates = @estimates()
+  List.filled_by(@setup.sources.size, i => Source {
+    ..@setup.sources[i],
+    stock: @ledger.stock[i],
+    makeup: estimates.map(estimate => estimate.level_in(i)),
+  })
 }
 
 // Returns how many units the batch still lacks.
@@ -50,6 +83,27 @@ pub fn Batch.stock(self) -> List<Portion> {
 pub fn Batch.contents_at(self, moment: Moment) -> List<Portion> {
   portions(@setup.sources, @ledger.contents_before(moment))
 }
+
+// Matches each assay to the material that it was drawn from. It's worked out afresh each time, so
+// an addition that's reported after the assay still counts if it happened before the sample.
+fn Batch.samples(self) -> List<Sample> {
+  claim result.size == @assays.size
+  claim every i, sample in result {
+    identical(sample.readings, @assays[i].readings)
+      and sample.contents.size == @setup.sources.size
+      and every source, amount in sample.contents {
+        amount == added_before(@ledger.additions, source, @assays[i].sampled_at)
+      }
+  }
+
+  @assays.map(assay => Sample {
+    contents: @ledger.contents_before(assay.sampled_at),
+    readings: assay.readings,
+  })
+}
+
+// Returns an estimate for each property.
+fn Batch.estimates(self) -> List<Estimate> { learning.estimate_all(@setup, @samples()) }
 
 fn portions(sources: [Source], amounts: [Int]) -> List<Portion> {
   require amounts.size == sources.size

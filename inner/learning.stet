@@ -4,7 +4,7 @@
 // and the estimate is the most likely set of levels. So a surprise is shared among the sources in
 // the sample, with more going to those that were plentiful in it and less well known.
 import ./least_squares { Fit }
-import ./setup { Level }
+import ./setup { Level, Setup }
 
 // An assay, with how much of each source the mixer held when its sample was taken.
 pub data Sample { contents: List<Int>, readings: List<Level> }
@@ -17,6 +17,13 @@ pub type Estimate {
   // standard deviations it lies from its expected level.
   sampled: List<Size>,
   fit: Fit,
+}
+
+// Returns an estimate for each property.
+pub fn estimate_all(setup: Setup, samples: [Sample]) -> List<Estimate> {
+  List.filled_by(setup.properties.size, i => {
+    Estimate(setup.properties[i].name, setup.sources.map(source => source.makeup[i]), samples)
+  })
 }
 
 // `expected` has the property's expected level in each source.

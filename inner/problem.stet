@@ -9,6 +9,7 @@ pub type Problem =
   | negative_amount(Int)
   | overfull(excess: Int)
   | short_of_stock(lacking: Int)
+  | empty_sample(sampled_at: Moment)
 
 pub Problem is Shown {
   fn text(self) -> Text {
@@ -22,6 +23,7 @@ pub Problem is Shown {
       :negative_amount(amount) => "an amount can't be negative, but this one is {amount}"
       :overfull(excess) => "the batch would be {excess.with_noun("unit", "units")} over its size"
       :short_of_stock(lacking) => "the stock is {lacking.with_noun("unit", "units")} short"
+      :empty_sample(moment) => "the sample taken at {moment} would be of an empty mixer"
     }
   }
 }

@@ -1,5 +1,5 @@
 // What's known before a batch starts: the properties that matter, and the sources to draw on.
-import ./problem { Problem, is_usable }
+import ./problem { Problem, is_usable, largest_number }
 
 // Both ends are included, and either may be left out.
 pub data Range { low: F64 = -F64.infinity(), high: F64 = F64.infinity() }
@@ -17,6 +17,7 @@ pub data Source { name: Text, cost: F64, stock: Int, makeup: List<Level> }
 
 // Properties and sources that have been checked. Each makeup is in the order of the properties.
 pub type Setup { pub readonly properties: List<Property>, pub readonly sources: List<Source> }
+  claim every source in @sources { source.makeup.size == @properties.size }
 
 pub fn Range.has(self, value: F64) -> Bool {
   claim result == (@low <= value and value <= @high)
@@ -44,6 +45,18 @@ pub fn Setup.find_source(self, name: Str) -> Size {
   @sources.find_where(source => source.name == name) else fail Problem.unknown_source(name)
 }
 
+pub fn Setup.check_readings(self, readings: [Level]) {
+  check_levels(readings, @properties, "the assay")
+
+  // Two exact readings could contradict each other, and then nothing would explain them.
+  if readings.first_where(reading => reading.uncertainty < 1.0 / largest_number) is some(exact) {
+    fail Problem.bad_number(
+      "the uncertainty in the {exact.property} of the assay",
+      exact.uncertainty,
+    )
+  }
+}
+
 fn check_distinct(names: [Text]) {
   var seen = Set<Text>()
   for name in names {
@@ -65,9 +78,7 @@ fn checked_source(source: Source, properties: [Property]) -> Source {
     fail Problem.bad_number("the cost of {source.name}", source.cost)
   }
 
-  check_distinct(source.makeup.map(level => level.property))
-  for level in source.makeup { _ = checked_property(level, properties, source.name) }
-
+  check_levels(source.makeup, properties, source.name)
   makeup = properties.map(property => {
     source.makeup.first_where(level => level.property == property.name)
       else fail Problem.missing_level(source.name, property.name)
@@ -76,18 +87,23 @@ fn checked_source(source: Source, properties: [Property]) -> Source {
   Source { ..source, makeup }
 }
 
-// Checks a level's numbers, and returns the position of its property.
-fn checked_property(level: Level, properties: [Property], owner: Str) -> Size {
-  position = properties.find_where(property => property.name == level.property)
-    else fail Problem.unknown_property(level.property)
+// `owner` says whose levels they are, for a failure's message.
+fn check_levels(levels: [Level], properties: [Property], owner: Str) {
+  check_distinct(levels.map(level => level.property))
+  for level in levels {
+    if not properties.any(property => property.name == level.property) {
+      fail Problem.unknown_property(level.property)
+    }
 
-  if not is_usable(level.value) {
-    fail Problem.bad_number("the {level.property} of {owner}", level.value)
+    if not is_usable(level.value) {
+      fail Problem.bad_number("the {level.property} of {owner}", level.value)
+    }
+
+    if not is_usable(level.uncertainty) or level.uncertainty < 0.0 {
+      fail Problem.bad_number(
+        "the uncertainty in the {level.property} of {owner}",
+        level.uncertainty,
+      )
+    }
   }
-
-  if not is_usable(level.uncertainty) or level.uncertainty < 0.0 {
-    fail Problem.bad_number("the uncertainty in the {level.property} of {owner}", level.uncertainty)
-  }
-
-  position
 }

@@ -17,3 +17,11 @@ pub fn corn_and_soy(soy_stock: Int = 1000) -> Batch {
     [feed("corn", 1.0, 8.0, 1.0), feed("soy", 3.0, 48.0, 2.0, soy_stock)],
   )
 }
+
+// A reading from a lab that's all but exact.
+pub fn protein(value: F64) -> List<Level> { [Level("protein", value, 1e-4)] }
+
+// The estimated protein in each source, to two places.
+pub fn learned(batch: Batch) -> List<F64> {
+  batch.sources().map(source => source.makeup[0].value.round_to(2))
+}

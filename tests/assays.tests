@@ -1,0 +1,51 @@
+import blend { Batch, Level, Property, Range }
+import ./mill { corn_and_soy, learned, minute, protein }
+
+test "a late assay isn't blamed on what was added while it was at the lab" {
+  var batch = corn_and_soy()
+  batch.add("corn", 300, minute(1))
+  batch.add("soy", 100, minute(each(5, 6)))
+  batch.assay(minute(5), protein(7.0))
+  expect learned(batch) == [7.0, 48.0]
+  expect batch.sources()[1].makeup == [Level("protein", 48.0, 2.0)]
+}
+
+test "two assays tell two sources apart, whichever comes back first" {
+  var batch = corn_and_soy(), assays = [(minute(2), 7.0), (minute(4), 16.25)]
+  batch.add("corn", 300, minute(1))
+  batch.add("soy", 100, minute(3))
+  if each(false, true) { assays.reverse() }
+  for (sampled_at, value) in assays { batch.assay(sampled_at, protein(value)) }
+  expect learned(batch) == [7.0, 44.0]
+}
+
+test "an addition that's reported after the assay counts if it came before the sample" {
+  var batch = corn_and_soy()
+  batch.add("corn", 300, minute(1))
+  batch.assay(minute(5), protein(18.0))
+  batch.add("soy", 100, minute(3))
+  expect learned(batch) == [8.0, 48.0]
+}
+
+test "the next batch starts from what this one learned and left" {
+  var batch = corn_and_soy()
+  batch.add("corn", 300, minute(1))
+  batch.assay(minute(2), protein(7.0))
+  next = Batch(500, [Property { name: "protein", target: Range {} }], batch.sources())
+  expect learned(next) == [7.0, 48.0] and next.sources()[0].makeup[0].uncertainty < 0.001
+  expect next.stock() == batch.stock()
+}
+
+test "an assay that can't be used is refused, and teaches nothing" {
+  var batch = corn_and_soy()
+  batch.add("soy", 0, minute(1))
+  batch.add("corn", 300, minute(3))
+  expect batch.assay(minute(3), protein(7.0)) fails :empty_sample(minute(3))
+  expect batch.assay(minute(4), protein(F64.nan())) fails :bad_number(_, _)
+  expect batch.assay(minute(4), [Level("protein", 7.0, 0.0)]) fails :bad_number(_, _)
+  expect batch.assay(minute(4), protein(7.0) + protein(7.1)) fails :repeated_name("protein")
+  expect batch.assay(minute(4), protein(7.0) + [Level("fat", 1.0, 0.1)]) fails :unknown_property(
+    "fat"
+  )
+  expect learned(batch) == [8.0, 48.0]
+}
