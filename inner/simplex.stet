@@ -1,0 +1,214 @@
+// Linear programming with ranked goals, by the simplex method.
+//
+// The variables are some inputs, followed by some weighted sums of them. There are no hard
+// constraints. Each variable has a convex, piecewise linear penalty, and each piece of that counts
+// toward one goal. So the method can start from any point, and a problem whose penalties have been
+// changed a little is solved again in a few steps.
+
+// No gain in a later goal makes up for any loss in an earlier one.
+pub type Goal = rules | ranges | cost
+
+pub data Slope { goal: Goal, rate: F64 }
+
+// slopes[i] applies between breaks[i - 1] and breaks[i]. The breaks are in order, and may be
+// infinite.
+pub data Penalty { breaks: List<F64>, slopes: List<Slope> } where slopes.size == breaks.size + 1
+
+pub type Simplex {
+  input_count: Size,
+  sums: List<List<F64>>,
+  values: List<F64>,
+  // How near a variable has to be to a break to count as on it.
+  slack: List<F64>,
+  // tableau[row][column] is how much basic[row] changes for each unit of free[column].
+  tableau: List<List<F64>> = [],
+  basic: List<Int> = [],
+  free: List<Int> = [],
+  // The piece of its penalty that each row's variable is in. On a break, it may be either one.
+  pieces: List<Int> = [],
+  pivot_count: Int = 0,
+}
+
+// A change to one free variable that improves a goal, and harms no earlier one.
+data Move { column: Int, direction: F64, goal: Goal, gain: F64 }
+
+// A difference that's this small, relative to the numbers that it came from, is rounding error.
+const noise = 1e-12
+
+// A gain has to be this large, relative to the terms that add up to it, to be believed.
+const least_gain = 1e-9
+
+// `sums` has the weights of each sum, and `scale` is about how large the variables get.
+pub fn Simplex.new(input_count: Size, take sums: List<List<F64>>, scale: F64) -> Simplex {
+  var slack = List.filled(input_count + sums.size, noise * scale)
+  for weights in sums {
+    for i, weight in weights { slack[i] = min(slack[i], noise * scale / weight.abs()) }
+  }
+
+  var simplex = Simplex { input_count, values: List.filled(slack.size, 0.0), slack, sums }
+  simplex.reset_tableau()
+  simplex
+}
+
+// Returns the inputs that do best under these penalties, one for each variable. Returns none if
+// rounding error keeps the method from settling.
+pub fn Simplex.solve(edit self, penalties: [Penalty]) -> List<F64>? {
+  require penalties.size == @values.size
+
+  // Each pivot adds a little error to the tableau.
+  if @pivot_count > 20 * @basic.size { @reset_tableau() }
+  @place_basic_variables(penalties)
+
+  // A run of steps that go nowhere could be a cycle, which Bland's rule gets out of.
+  var stalls = 0
+  for _ in 0..100 * @values.size {
+    is_stuck = stalls > 2 * @basic.size
+    move = @choose_move(penalties, is_stuck) else return copy @values[..@input_count]
+    distance = try @make_move(move, penalties, is_stuck)
+    stalls = if distance > @slack[@free[move.column]] { 0 } else { stalls + 1 }
+  }
+
+  none
+}
+
+// Makes the inputs free and the sums basic again, without moving from the current point.
+fn Simplex.reset_tableau(edit self) {
+  @tableau = @sums
+  @free = List.filled_by(@input_count, i => i)
+  @basic = List.filled_by(@sums.size, i => @input_count + i)
+  @pieces = List.filled(@sums.size, 0)
+  @pivot_count = 0
+}
+
+fn Simplex.place_basic_variables(edit self, penalties: [Penalty]) {
+  for row, variable in @basic {
+    var value = 0.0
+    for column, rate in @tableau[row] { value += rate * @values[@free[column]] }
+    @values[variable] = value
+
+    lowest = @piece_ahead(variable, -1.0, penalties)
+    @pieces[row] = @pieces[row].clamp(lowest, @piece_ahead(variable, 1.0, penalties))
+  }
+}
+
+// Returns the piece that a variable would be in if it moved a little in this direction.
+fn Simplex.piece_ahead(self, variable: Int, direction: F64, penalties: [Penalty]) -> Int {
+  ahead = @values[variable] + direction * @slack[variable]
+  penalties[variable].breaks.count(point => point < ahead)
+}
+
+fn Simplex.choose_move(self, penalties: [Penalty], is_stuck: Bool) -> Move? {
+  // For each goal and column, what the basic variables add to the slope, and the size of the terms.
+  var pulls = List.filled(Goal.all.size, List.filled(@free.size, 0.0)), sizes = copy pulls
+  for row, variable in @basic {
+    slope = penalties[variable].slopes[@pieces[row]]
+    if slope.rate == 0.0 { continue }
+
+    for column, rate in @tableau[row] {
+      pulls[Int(slope.goal)][column] += slope.rate * rate
+      sizes[Int(slope.goal)][column] += (slope.rate * rate).abs()
+    }
+  }
+
+  var best: Move? = none
+  for column, variable in @free {
+    for direction in [1.0, -1.0] {
+      own = penalties[variable].slopes[@piece_ahead(variable, direction, penalties)]
+      for goal in Goal.all {
+        own_rate = if own.goal == goal { own.rate } else { 0.0 }
+        gain = -direction * (pulls[Int(goal)][column] + own_rate)
+        if gain.abs() <= least_gain * (sizes[Int(goal)][column] + own_rate.abs()) { continue }
+
+        move = Move { column, direction, goal, gain }
+        if gain > 0.0 and @is_preferred(move, best, is_stuck) { best = move }
+        break
+      }
+    }
+  }
+
+  best
+}
+
+fn Simplex.is_preferred(self, move: Move, rival: Move?, is_stuck: Bool) -> Bool {
+  other = rival else return true
+  if move.goal != other.goal { return Int(move.goal) < Int(other.goal) }
+  if is_stuck { @free[move.column] < @free[other.column] } else { move.gain > other.gain }
+}
+
+// Moves until some variable reaches the end of its piece, and returns how far that was.
+fn Simplex.make_move(edit self, move: Move, penalties: [Penalty], is_stuck: Bool) -> F64? {
+  mover = @free[move.column]
+  piece = @piece_ahead(mover, move.direction, penalties)
+  own_end = penalties[mover].end_of(piece, move.direction)
+  own_distance = (own_end - @values[mover]).abs()
+
+  rates = @tableau.map(row => row[move.column] * move.direction)
+  ends = List.filled_by(rates.size, row => penalties[@basic[row]].end_of(@pieces[row], rates[row]))
+  row = @blocking_row(rates, ends, own_distance, is_stuck) else {
+    if not own_distance.is_finite() { return none }
+    @shift_basic_variables(rates, own_distance)
+    @values[mover] = own_end
+    return own_distance
+  }
+
+  // A variable that's already a little past its end stays there, since a step can't go backward.
+  distance = max((ends[row] - @values[@basic[row]]) / rates[row], 0.0)
+  @shift_basic_variables(rates, distance)
+  @values[mover] += move.direction * distance
+  if distance > 0.0 { @values[@basic[row]] = ends[row] }
+
+  @pivot(row, move.column)
+  @pieces[row] = piece
+  distance
+}
+
+fn Penalty.end_of(self, piece: Int, direction: F64) -> F64 {
+  if direction > 0.0 {
+    @breaks.get(piece) else F64.infinity()
+  } else {
+    @breaks.get(piece - 1) else -F64.infinity()
+  }
+}
+
+// Returns the row that reaches its end first, if any does within `limit`. Of rows that tie to
+// within their slack, it takes the steepest, which is the safest to pivot on (Harris's ratio test).
+fn Simplex.blocking_row(self, rates: [F64], ends: [F64], limit: F64, is_stuck: Bool) -> Int? {
+  var distances = List.filled(rates.size, F64.infinity()), reach = limit
+  for row, variable in @basic {
+    if rates[row] == 0.0 { continue }
+
+    distances[row] = (ends[row] - @values[variable]) / rates[row]
+    reach = min(reach, distances[row] + @slack[variable] / rates[row].abs())
+  }
+
+  if limit <= reach { return none }
+
+  tied = List.filled_by(rates.size, row => row).filter(row => distances[row] <= max(reach, 0.0))
+  if is_stuck { return tied.min_by(row => @basic[row]) }
+  tied.max_by(row => rates[row].abs() / @slack[@basic[row]])
+}
+
+fn Simplex.shift_basic_variables(edit self, rates: [F64], distance: F64) {
+  for row, variable in @basic { @values[variable] += rates[row] * distance }
+}
+
+// Exchanges a basic variable with a free one.
+fn Simplex.pivot(edit self, row: Int, column: Int) {
+  element = @tableau[row][column]
+  var solved = @tableau[row].map(rate => -rate / element)
+  solved[column] = 1.0 / element
+
+  for edit rates in @tableau {
+    factor = replace(edit rates[column], 0.0)
+    if factor == 0.0 { continue }
+
+    for i, rate in solved {
+      sum = rates[i] + factor * rate
+      rates[i] = if sum.abs() <= noise * rates[i].abs() { 0.0 } else { sum }
+    }
+  }
+
+  @tableau[row] = solved
+  swap(edit @basic[row], edit @free[column])
+  @pivot_count += 1
+}
