@@ -25,6 +25,8 @@ pub fn Range.has(self, value: F64) -> Bool {
   @low <= value <= @high
 }
 
+pub fn Range.nearest(self, value: F64) -> F64 { min(max(value, @low), @high) }
+
 pub fn Level.new(property: Str, value: F64, uncertainty: F64) -> Level {
   Level { property, value, uncertainty }
 }

@@ -1,0 +1,60 @@
+// A task without the rule that amounts are whole, which makes it a linear program.
+import ./simplex { Penalty, Simplex, Slope }
+import ./task { Target, Task }
+
+// The least and the most of a source that may be used.
+pub data Bounds { low: Int, high: Int }
+
+// The variables are each source's amount, then the amounts' total, and then how much of each
+// property they bring, in its target's unit.
+pub type Relaxed { simplex: Simplex, penalties: List<Penalty> }
+
+pub fn Relaxed.new(task: Task) -> Relaxed {
+  var sums: List<List<F64>> = [List.filled(task.stock.size, 1.0)]
+  var penalties = List.filled_by(task.stock.size, i => rule(0, task.stock[i], task.costs[i]))
+  penalties.push(rule(task.remaining, task.remaining, 0.0))
+  for target in task.targets {
+    unit = target.unit()
+    sums.push(target.levels.map(level => level / unit))
+    penalties.push(target_penalty(task, target))
+  }
+
+  Relaxed { simplex: Simplex(task.stock.size, sums, F64(task.size)), penalties }
+}
+
+// Returns the best amounts within these bounds, or none if rounding error hides them.
+pub fn Relaxed.solve(edit self, bounds: [Bounds]) -> List<F64>? {
+  for i, bound in bounds {
+    @penalties[i].breaks[0] = F64(bound.low)
+    @penalties[i].breaks[1] = F64(bound.high)
+  }
+
+  @simplex.solve(@penalties)
+}
+
+fn rule(low: Int, high: Int, cost: F64) -> Penalty {
+  Penalty {
+    breaks: [F64(low), F64(high)],
+    slopes: [
+      Slope { goal: :rules, rate: -1.0 },
+      Slope { goal: :cost, rate: cost },
+      Slope { goal: :rules, rate: 1.0 },
+    ],
+  }
+}
+
+fn target_penalty(task: Task, target: Target) -> Penalty {
+  var present = 0.0
+  for i, amount in task.added { present += F64(amount) * target.levels[i] }
+
+  unit = target.unit()
+  levels = [target.range.low, target.range.high]
+  Penalty {
+    breaks: levels.map(level => (level * F64(task.size) - present) / unit),
+    slopes: [
+      Slope { goal: :ranges, rate: -1.0 },
+      Slope { goal: :cost, rate: 0.0 },
+      Slope { goal: :ranges, rate: 1.0 },
+    ],
+  }
+}

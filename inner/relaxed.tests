@@ -1,0 +1,20 @@
+import ./setup { Range }
+
+// 100 units of 20% protein are wanted, and 40 units of 10% are in already.
+const half_done = Task {
+  size: 100,
+  remaining: 60,
+  added: [40, 0],
+  stock: [100, 100],
+  costs: [1.0, 3.0],
+  targets: [Target { levels: [10.0, 40.0], range: Range { low: 20.0 } }],
+}
+
+test "the rest of the batch makes up for what's in it, as far as the bounds allow" {
+  var relaxed = Relaxed(half_done)
+  for (most, expected) in [(100, 100.0 / 3.0), (25, 25.0)] {
+    amounts = relaxed.solve([Bounds { low: 0, high: 100 }, Bounds { low: 0, high: most }])
+      else panic("it didn't settle")
+    expect amounts[1].is_near(expected, 1e-9) and amounts[0].is_near(60.0 - expected, 1e-9)
+  }
+}

@@ -1,0 +1,69 @@
+// The choice of a recipe as plain numbers, and how one choice is judged against another.
+import ./ledger { Units }
+import ./setup { Range }
+
+// A property's estimated level in each source, and the range that the finished mix has to be in.
+pub data Target { levels: List<F64>, range: Range }
+
+// Each list but `targets` has an item for every source.
+pub data Task {
+  size: Units,
+  remaining: Units,
+  added: List<Int>,
+  stock: List<Units>,
+  costs: List<F64>,
+  targets: List<Target>,
+}
+
+// Lower is better, and each field matters only when those before it are tied.
+pub data Score { miss: F64, cost: F64 }
+
+// Scores that differ by less than this, relative to their size, are tied.
+pub const tie = 1e-9
+
+// Returns each source's share of the finished batch, if these amounts are added to it.
+pub fn Task.shares(self, amounts: [F64]) -> List<F64> {
+  List.filled_by(amounts.size, i => (F64(@added[i]) + amounts[i]) / F64(@size))
+}
+
+pub fn Task.score(self, amounts: [F64]) -> Score {
+  shares = @shares(amounts)
+  var score = Score { miss: 0.0, cost: 0.0 }
+  for i, amount in amounts { score.cost += @costs[i] * amount }
+  for target in @targets {
+    level = target.level_in(shares)
+    score.miss += (level - target.range.nearest(level)).abs() / target.unit()
+  }
+
+  score
+}
+
+pub fn Score.beats(self, other: Score) -> Bool {
+  // The slightest miss is still a miss.
+  if (@miss == 0.0) != (other.miss == 0.0) { return @miss == 0.0 }
+  if not @miss.is_near(other.miss, tie * (1.0 + @miss)) { return @miss < other.miss }
+  @cost < other.cost - tie * @cost.abs()
+}
+
+// Returns the level in a mix. One that's outside the range only by rounding error is on its limit,
+// so that mixing two sources of 0.3 can't break a limit of 0.3.
+pub fn Target.level_in(self, shares: [F64]) -> F64 {
+  var level = 0.0, magnitude = 0.0
+  for i, share in shares {
+    level += share * @levels[i]
+    magnitude += (share * @levels[i]).abs()
+  }
+
+  nearest = @range.nearest(level)
+  if level.is_near(nearest, 1e-14 * magnitude) { nearest } else { level }
+}
+
+// Returns what a miss is measured against, so that the choice between misses doesn't depend on the
+// properties' units. That's the limit nearest to 0, or the strongest source if no limit will do.
+pub fn Target.unit(self) -> F64 {
+  limits = [@range.low.abs(), @range.high.abs()].filter(limit => 0.0 < limit < F64.infinity())
+  strengths = @levels.map(level => level.abs()).filter(strength => strength > 0.0)
+  limits.min() else strengths.max() else 1.0
+}
+
+pub fn floats(amounts: [Int]) -> List<F64> { amounts.map(amount => F64(amount)) }
