@@ -29,7 +29,13 @@ pub fn Relaxed.solve(edit self, bounds: [Bounds]) -> List<F64>? {
     @penalties[i].breaks[1] = F64(bound.high)
   }
 
-  @simplex.solve(@penalties)
+  // An amount that's whole but for rounding error could seem to beat the very recipe that it is.
+  var amounts = try @simplex.solve(@penalties)
+  for i, edit amount in amounts {
+    if amount.is_near(amount.round(), @simplex.slack[i]) { amount = amount.round() }
+  }
+
+  amounts
 }
 
 fn rule(low: Int, high: Int, cost: F64) -> Penalty {

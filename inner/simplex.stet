@@ -19,7 +19,7 @@ pub type Simplex {
   sums: List<List<F64>>,
   values: List<F64>,
   // How near a variable has to be to a break to count as on it.
-  slack: List<F64>,
+  pub readonly slack: List<F64>,
   // tableau[row][column] is how much basic[row] changes for each unit of free[column].
   tableau: List<List<F64>> = [],
   basic: List<Int> = [],
