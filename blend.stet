@@ -5,17 +5,24 @@ pub module
 
 import ./inner/learning { Estimate, Sample }
 import ./inner/ledger { Addition, Ledger, added_before, units }
+import ./inner/plan { is_frank, judge, recipe_in }
 import ./inner/problem
+import ./inner/rounding { stock_lacking }
+import ./inner/search { best_recipe }
 import ./inner/setup { Setup }
+import ./inner/task { Target, Task, floats }
 
 pub type Level = setup.Level
+pub type Miss = plan.Miss
+pub type Plan = plan.Plan
+pub type Portion = plan.Portion
 pub type Problem = problem.Problem
 pub type Property = setup.Property
 pub type Range = setup.Range
+pub type Recipe = plan.Recipe
 pub type Source = setup.Source
 
-// An amount of a source, in whole units.
-pub data Portion { source: Text, amount: Int }
+pub type Trials = Int where it >= 1
 
 data Assay { sampled_at: Moment, readings: List<Level> }
 
@@ -28,7 +35,7 @@ pub type Batch { setup: Setup, ledger: Ledger, assays: List<Assay> }
 pub fn Batch.new(size: Int, properties: [Property], sources: [Source]) -> Batch fails Problem {
   checked = Setup(properties, sources)
   stock = sources.map(source => units(source.stock))
-  Batch { setup: checked, ledger: Ledger(units(size), stock), assays: [] }
+  Batch { setup: checked, ledger: Ledger(size, stock), assays: [] }
 }
 
 // Reports an amount that went into the mixer. Additions may be reported in any order.
@@ -58,6 +65,40 @@ pub fn Batch.assay(edit self, sampled_at: Moment, readings: [Level]) fails Probl
   @setup.check_readings(readings)
   if @ledger.contents_before(sampled_at).sum() == 0 { fail Problem.empty_sample(sampled_at) }
   @assays.push(Assay { sampled_at, readings })
+}
+
+// Returns a recipe for the rest of the batch: the cheapest that's predicted to meet every range, or
+// else the one that comes closest. `max_trials` limits how long the search goes on.
+pub fn Batch.plan(self, max_trials: Trials = 1000) -> Plan fails Problem {
+  claim fails == (@ledger.stock.sum() < @ledger.remaining)
+
+  // The amounts finish the batch exactly, and each is within its source's stock.
+  claim if succeeds {
+    advice = recipe_in(result).portions
+    advice.size == @setup.sources.size
+      and advice.sum(portion => portion.amount) + @ledger.additions.sum(each => each.amount)
+        == @ledger.size
+      and every i, portion in advice {
+        portion.source == @setup.sources[i].name and 0 <= portion.amount <= @ledger.stock[i]
+      }
+  }
+
+  claim if succeeds { is_frank(result, @setup.properties) }
+
+  lacking = stock_lacking(@ledger.stock, @ledger.remaining)
+  if lacking > 0 { fail Problem.short_of_stock(lacking) }
+
+  estimates = @estimates()
+  choice = @task(estimates)
+  found = best_recipe(choice, max_trials)
+  recipe = Recipe {
+    portions: portions(@setup.sources, found.amounts),
+    cost: choice.score(floats(found.amounts)).cost,
+    predictions: @predictions(choice, estimates, floats(found.amounts)),
+    is_best: found.is_best,
+  }
+
+  judge(recipe, @setup.properties)
 }
 
 // Returns the sources as they're now known, with their revised makeup and the stock that's left.
@@ -104,6 +145,30 @@ fn Batch.samples(self) -> List<Sample> {
 
 // Returns an estimate for each property.
 fn Batch.estimates(self) -> List<Estimate> { learning.estimate_all(@setup, @samples()) }
+
+fn Batch.task(self, estimates: [Estimate]) -> Task {
+  Task {
+    size: @ledger.size,
+    remaining: @ledger.remaining,
+    added: @ledger.contents(),
+    stock: @ledger.stock,
+    costs: @setup.sources.map(source => source.cost),
+    targets: List.filled_by(estimates.size, i => Target {
+      levels: estimates[i].values,
+      range: @setup.properties[i].target,
+    }),
+  }
+}
+
+// Returns each property's level in the finished batch, if these amounts are added.
+fn Batch.predictions(self, choice: Task, estimates: [Estimate], amounts: [F64]) -> List<Level> {
+  shares = choice.shares(amounts)
+  List.filled_by(@setup.properties.size, i => Level {
+    property: @setup.properties[i].name,
+    value: choice.targets[i].level_in(shares),
+    uncertainty: estimates[i].uncertainty_of(shares),
+  })
+}
 
 fn portions(sources: [Source], amounts: [Int]) -> List<Portion> {
   require amounts.size == sources.size

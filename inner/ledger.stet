@@ -23,7 +23,8 @@ pub fn units(amount: Int) -> Units {
   Units.of(amount) else fail Problem.negative_amount(amount)
 }
 
-pub fn Ledger.new(size: Units, take stock: List<Units>) -> Ledger {
+pub fn Ledger.new(size: Int, take stock: List<Units>) -> Ledger {
+  if size < 1 { fail Problem.bad_size(size) }
   Ledger { size, remaining: size, stock, additions: [] }
 }
 
@@ -51,6 +52,13 @@ pub fn Ledger.add(edit self, addition: Addition) {
   @additions.push(addition)
   @remaining -= addition.amount
   @stock[addition.source] -= addition.amount
+}
+
+// Returns how much of each source has been added.
+pub fn Ledger.contents(self) -> List<Int> {
+  var contents = List.filled(@stock.size, 0)
+  for addition in @additions { contents[addition.source] += addition.amount }
+  contents
 }
 
 // Returns how much of each source had been added before a moment.

@@ -6,6 +6,7 @@ pub type Problem =
   | missing_level(source: Text, property: Text)
   | bad_number(what: Text, number: F64)
   | bad_range(property: Text)
+  | bad_size(Int)
   | negative_amount(Int)
   | overfull(excess: Int)
   | short_of_stock(lacking: Int)
@@ -20,6 +21,7 @@ pub Problem is Shown {
       :missing_level(source, property) => "{source} has no expected level of {property}"
       :bad_number(what, number) => "{what} can't be {number}"
       :bad_range(property) => "no level of {property} could be in its target range"
+      :bad_size(size) => "a batch needs at least 1 unit, but this one would have {size}"
       :negative_amount(amount) => "an amount can't be negative, but this one is {amount}"
       :overfull(excess) => "the batch would be {excess.with_noun("unit", "units")} over its size"
       :short_of_stock(lacking) => "the stock is {lacking.with_noun("unit", "units")} short"

@@ -30,4 +30,5 @@ test "an addition that can't have happened is refused, and changes nothing" {
   expect batch.remaining() == 400 and amounts(batch.stock()) == [400, 300]
 }
 
-expect Batch(-5, [], []) fails :negative_amount(-5)
+expect Batch(-5, [], []) fails :bad_size(-5)
+expect Batch(0, [], []) fails :bad_size(0)

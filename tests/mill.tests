@@ -1,5 +1,5 @@
 // A small feed mill that several test files share.
-import blend { Batch, Level, Portion, Property, Range, Source }
+import blend { Batch, Level, Plan, Portion, Property, Range, Recipe, Source }
 
 pub fn minute(count: Int) -> Moment { Moment.epoch() + 1m * count }
 
@@ -24,4 +24,18 @@ pub fn protein(value: F64) -> List<Level> { [Level("protein", value, 1e-4)] }
 // The estimated protein in each source, to two places.
 pub fn learned(batch: Batch) -> List<F64> {
   batch.sources().map(source => source.makeup[0].value.round_to(2))
+}
+
+pub fn recipe_of(plan: Plan) -> Recipe {
+  match plan {
+    :on_target(recipe) | :off_target(recipe, _) => recipe
+  }
+}
+
+// The names of the properties that a plan misses.
+pub fn missed(plan: Plan) -> List<Text> {
+  match plan {
+    :on_target(_) => []
+    :off_target(_, misses) => misses.map(miss => miss.property)
+  }
 }

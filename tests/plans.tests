@@ -1,0 +1,62 @@
+import blend { Batch, Level, Miss, Property, Range, Source }
+import ./mill { amounts, corn_and_soy, feed, minute, missed, protein, recipe_of }
+
+test "a new batch gets the cheapest recipe that's in range" {
+  :on_target(recipe) = corn_and_soy().plan() else panic("it should be on target")
+  expect amounts(recipe.portions) == [750, 250] and recipe.cost == 1500.0 and recipe.is_best
+  expect recipe.predictions[0].value == 18.0
+  expect recipe.predictions[0].uncertainty.is_near(F64.hypot(0.75, 0.5), 1e-12)
+}
+
+test "weak corn is made up for, both what's in the mixer and what's to come" {
+  var batch = corn_and_soy()
+  batch.add("corn", 400, minute(1))
+  batch.assay(minute(2), protein(6.0))
+
+  // 714 of 6% and 286 of 48% make 18.01%, and one less of soy makes 17.97%.
+  expect amounts(recipe_of(batch.plan()).portions) == [314, 286]
+}
+
+test "a range that's out of reach is named, with the recipe that comes closest" {
+  :off_target(recipe, misses) = corn_and_soy(soy_stock: 125).plan() else panic("it should miss")
+  expect amounts(recipe.portions) == [875, 125] and recipe.is_best
+  expect misses
+    == [Miss { property: "protein", predicted: 13.0, target: Range { low: 18.0, high: 22.0 } }]
+}
+
+test "only the properties that miss are named" {
+  properties = ["ash", "fat", "salt"].map(name => Property { name, target: Range { high: 2.0 } })
+  makeup = [Level("salt", 3.0, 0.1), Level("fat", 2.0, 0.1), Level("ash", 2.5, 0.1)]
+  batch = Batch(10, properties, [Source { name: "meal", cost: 1.0, stock: 10, makeup }])
+  expect missed(batch.plan()) == ["ash", "salt"]
+}
+
+test "a range that falls between two whole recipes is missed" {
+  target = Range { low: 20.0, high: 24.0 }
+  sources = [feed("corn", 1.0, 8.0, 0.0), feed("soy", 3.0, 48.0, 0.0)]
+  plan = Batch(4, [Property { name: "protein", target }], sources).plan()
+  expect missed(plan) == ["protein"] and amounts(recipe_of(plan).portions) == [3, 1]
+}
+
+test "a full batch needs nothing, and a late assay can still show that it missed" {
+  var batch = corn_and_soy()
+  batch.add("corn", 700, minute(1))
+  batch.add("soy", 300, minute(2))
+  expect missed(batch.plan()).is_empty() and amounts(recipe_of(batch.plan()).portions) == [0, 0]
+  batch.assay(minute(3), protein(17.5))
+  expect missed(batch.plan()) == ["protein"]
+}
+
+test "there's no recipe if the stock can't fill the batch" {
+  properties = [Property { name: "protein", target: Range {} }]
+  expect Batch(1200, properties, [feed("corn", 1.0, 8.0, 1.0)]).plan() fails :short_of_stock(200)
+  expect Batch(5, properties, []).plan() fails :short_of_stock(5)
+}
+
+test "the largest batch and endless stock still add up exactly" {
+  most = Int.max_value()
+  sources = [feed("corn", 1.0, 8.0, 0.0, most), feed("soy", 3.0, 48.0, 0.0, most)]
+  plan = Batch(most, [Property { name: "protein", target: Range { low: 18.1 } }], sources).plan()
+  expect amounts(recipe_of(plan).portions).sum() == most and missed(plan).is_empty()
+  expect recipe_of(plan).predictions[0].value.is_near(18.1, 1e-6)
+}
