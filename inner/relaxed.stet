@@ -1,4 +1,5 @@
 // A task without the rule that amounts are whole, which makes it a linear program.
+import ./setup { Range }
 import ./simplex { Penalty, Simplex, Slope }
 import ./task { Target, Task }
 
@@ -16,7 +17,7 @@ pub fn Relaxed.new(task: Task) -> Relaxed {
   for target in task.targets {
     unit = target.unit()
     sums.push(target.levels.map(level => level / unit))
-    penalties.push(target_penalty(task, target))
+    penalties.push(target_penalty(task, target, target.range))
   }
 
   Relaxed { simplex: Simplex(task.stock.size, sums, F64(task.size)), penalties }
@@ -38,6 +39,18 @@ pub fn Relaxed.solve(edit self, bounds: [Bounds]) -> List<F64>? {
   amounts
 }
 
+// Has later solutions keep inside each target by its cushion, as far as they can.
+pub fn Relaxed.set_cushions(edit self, task: Task, cushions: [F64]) {
+  for i, target in task.targets {
+    aim = target.range.narrowed(cushions[i])
+    @penalties[task.stock.size + 1 + i] = target_penalty(task, target, aim)
+  }
+}
+
+pub fn widest_bounds(task: Task) -> List<Bounds> {
+  task.stock.map(stock => Bounds { low: 0, high: min(stock, task.remaining) })
+}
+
 fn rule(low: Int, high: Int, cost: F64) -> Penalty {
   Penalty {
     breaks: [F64(low), F64(high)],
@@ -49,17 +62,19 @@ fn rule(low: Int, high: Int, cost: F64) -> Penalty {
   }
 }
 
-fn target_penalty(task: Task, target: Target) -> Penalty {
+fn target_penalty(task: Task, target: Target, aim: Range) -> Penalty {
   var present = 0.0
   for i, amount in task.added { present += F64(amount) * target.levels[i] }
 
   unit = target.unit()
-  levels = [target.range.low, target.range.high]
+  levels = [target.range.low, aim.low, aim.high, target.range.high]
   Penalty {
     breaks: levels.map(level => (level * F64(task.size) - present) / unit),
     slopes: [
       Slope { goal: :ranges, rate: -1.0 },
+      Slope { goal: :aims, rate: -1.0 },
       Slope { goal: :cost, rate: 0.0 },
+      Slope { goal: :aims, rate: 1.0 },
       Slope { goal: :ranges, rate: 1.0 },
     ],
   }

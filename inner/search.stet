@@ -3,14 +3,14 @@
 // The best fractional recipe sits on the edge of its ranges, so rounding it often takes it outside.
 // The search splits the recipes in two at a fractional amount, and looks in the most promising part
 // first. It drops a part when even its best fractional recipe is no better than one that it has.
-import ./relaxed { Bounds, Relaxed }
-import ./rounding { is_recipe, round_to_recipe }
-import ./task { Score, Task, floats, tie }
+import ./candidate { rounded, worst_to_round }
+import ./first_guess { first_guess }
+import ./relaxed { Bounds, Relaxed, widest_bounds }
+import ./rounding { is_recipe }
+import ./task { Score, Task, tie }
 
 // `is_best` says that every other recipe was ruled out.
 pub data Found { amounts: List<Int>, is_best: Bool }
-
-data Candidate { amounts: List<Int>, score: Score }
 
 // The recipes within some bounds. None of them scores better than `hope`.
 data Part { bounds: List<Bounds>, hope: Score, depth: Int }
@@ -20,11 +20,9 @@ pub fn best_recipe(task: Task, max_trials: Int) -> Found {
   proved require task.stock.sum() >= task.remaining
   claim is_recipe(result.amounts, task.stock, task.remaining)
 
-  var relaxed = Relaxed(task), parts = Heap<Part>(), is_sure = true
-  var best = rounded(task, List.filled(task.stock.size, 0.0))
-  bounds = task.stock.map(stock => Bounds { low: 0, high: min(stock, task.remaining) })
+  var relaxed = Relaxed(task), parts = Heap<Part>(), best = first_guess(task), is_sure = true
   hope = Score { miss: 0.0, cost: -F64.max_value() }
-  parts.push(Part { bounds, hope, depth: 0 }, is_more_promising)
+  parts.push(Part { bounds: widest_bounds(task), hope, depth: 0 }, is_more_promising)
 
   for _ in 0..max_trials {
     invariant is_recipe(best.amounts, task.stock, task.remaining)
@@ -46,14 +44,6 @@ pub fn best_recipe(task: Task, max_trials: Int) -> Found {
 
   is_best = is_sure and next_part(edit parts, best.score) is none
   Found { amounts: best.amounts, is_best }
-}
-
-fn rounded(task: Task, wanted: [F64]) -> Candidate {
-  proved require task.stock.sum() >= task.remaining
-  claim is_recipe(result.amounts, task.stock, task.remaining)
-
-  amounts = round_to_recipe(wanted, task.stock, task.remaining)
-  Candidate { score: task.score(floats(amounts)), amounts }
 }
 
 // Scores fractional amounts, giving them the benefit of any rounding error.
@@ -78,7 +68,7 @@ fn next_part(edit parts: Heap<Part>, score: Score) -> Part? {
 
 // Queues the recipes on each side of a fractional amount. Returns false if there isn't one.
 fn split(task: Task, part: Part, wanted: [F64], hope: Score, edit parts: Heap<Part>) -> Bool {
-  source = source_to_split(part.bounds, wanted) else return false
+  source = worst_to_round(task, part.bounds, wanted) else return false
   Bounds { low, high } = part.bounds[source]
   below = wanted[source].floor().to_int_clamped(low, high - 1)
   for side in [Bounds { low, high: below }, Bounds { low: below + 1, high }] {
@@ -90,19 +80,6 @@ fn split(task: Task, part: Part, wanted: [F64], hope: Score, edit parts: Heap<Pa
   }
 
   true
-}
-
-// Returns the source whose amount is furthest from whole.
-fn source_to_split(bounds: [Bounds], wanted: [F64]) -> Int? {
-  var chosen: Int? = none, greatest = 0.0
-  for i, amount in wanted {
-    distance = (amount - amount.round()).abs()
-    if F64(bounds[i].low) < amount < F64(bounds[i].high) and distance > greatest {
-      (chosen, greatest) = (i, distance)
-    }
-  }
-
-  chosen
 }
 
 fn can_total(bounds: [Bounds], total: Int) -> Bool {

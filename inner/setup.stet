@@ -25,7 +25,14 @@ pub fn Range.has(self, value: F64) -> Bool {
   @low <= value <= @high
 }
 
-pub fn Range.nearest(self, value: F64) -> F64 { min(max(value, @low), @high) }
+internal fn Range.nearest(self, value: F64) -> F64 { min(max(value, @low), @high) }
+
+// Moves both ends inward, but leaves at least the middle fifth, since whole units can't hit a
+// point.
+internal fn Range.narrowed(self, distance: F64) -> Range {
+  step = min(distance, 0.4 * (@high - @low))
+  Range { low: @low + step, high: @high - step }
+}
 
 pub fn Level.new(property: Str, value: F64, uncertainty: F64) -> Level {
   Level { property, value, uncertainty }

@@ -6,7 +6,7 @@
 // changed a little is solved again in a few steps.
 
 // No gain in a later goal makes up for any loss in an earlier one.
-pub type Goal = rules | ranges | cost
+pub type Goal = rules | ranges | aims | cost
 
 pub data Slope { goal: Goal, rate: F64 }
 

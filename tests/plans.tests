@@ -1,4 +1,6 @@
 import blend { Batch, Level, Miss, Property, Range, Source }
+import random
+import ./made_up { plant }
 import ./mill { amounts, corn_and_soy, feed, minute, missed, protein, recipe_of }
 
 test "a new batch gets the cheapest recipe that's in range" {
@@ -59,4 +61,11 @@ test "the largest batch and endless stock still add up exactly" {
   plan = Batch(most, [Property { name: "protein", target: Range { low: 18.1 } }], sources).plan()
   expect amounts(recipe_of(plan).portions).sum() == most and missed(plan).is_empty()
   expect recipe_of(plan).predictions[0].value.is_near(18.1, 1e-6)
+}
+
+test "tight ranges on many properties are met in whole units, with next to no search" (seed: u32) {
+  var rng = random.new(seed)
+  size = each(5000, 1_000_000, 100_000_000_000_000)
+  made = plant(edit rng, size, 24, 10, 0.005)
+  expect missed(Batch(size, made.properties, made.sources).plan(max_trials: 1)).is_empty()
 }

@@ -1,0 +1,47 @@
+// Whole recipes made from fractional ones, and what that rounding does to the mix.
+import ./relaxed { Bounds }
+import ./rounding { is_recipe, round_to_recipe }
+import ./task { Score, Target, Task, floats, tie }
+
+pub data Candidate { amounts: List<Int>, score: Score }
+
+pub fn rounded(task: Task, wanted: [F64]) -> Candidate {
+  proved require task.stock.sum() >= task.remaining
+  claim is_recipe(result.amounts, task.stock, task.remaining)
+
+  amounts = round_to_recipe(wanted, task.stock, task.remaining)
+  Candidate { score: task.score(floats(amounts)), amounts }
+}
+
+// Returns about how far rounding these amounts would move a property's level. It's never 0, since
+// the floats have errors of their own.
+pub fn rounding_error(task: Task, target: Target, wanted: [F64]) -> F64 {
+  level = target.level_in(task.shares(wanted))
+  var variance = 0.0
+  for i, amount in wanted {
+    // An error that's spread evenly over one unit has a variance of 1/12.
+    if amount != amount.round() { variance += (target.levels[i] - level).powi(2) / 12.0 }
+  }
+
+  variance.sqrt() / F64(task.size) + 0.1 * tie * target.unit()
+}
+
+// Returns the source whose rounding would disturb the mix most, if any has a fractional amount.
+// It's best settled first, while the others can still make up for it. It's often a strong additive.
+pub fn worst_to_round(task: Task, bounds: [Bounds], wanted: [F64]) -> Int? {
+  shares = task.shares(wanted)
+  fractional = List.filled_by(wanted.size, i => i).filter(i => {
+    wanted[i] != wanted[i].round() and F64(bounds[i].low) < wanted[i] < F64(bounds[i].high)
+  })
+
+  var harms = List.filled(wanted.size, 0.0)
+  for target in task.targets {
+    (level, unit) = (target.level_in(shares), target.unit())
+    room = (target.range.high - target.range.low).clamp(tie * unit, unit)
+    for i in fractional {
+      harms[i] += ((wanted[i] - wanted[i].round()) * (target.levels[i] - level)).abs() / room
+    }
+  }
+
+  fractional.max_by(i => harms[i])
+}
