@@ -5,6 +5,7 @@ pub module
 
 import ./inner/learning { Estimate, Sample }
 import ./inner/ledger { Addition, Ledger, added_before, units }
+import ./inner/margins { set_margins }
 import ./inner/plan { is_frank, judge, recipe_in }
 import ./inner/problem
 import ./inner/rounding { stock_lacking }
@@ -21,6 +22,9 @@ pub type Property = setup.Property
 pub type Range = setup.Range
 pub type Recipe = plan.Recipe
 pub type Source = setup.Source
+
+// A number of standard deviations.
+pub type Margin = F64 where 0.0 <= it <= problem.largest_number
 
 pub type Trials = Int where it >= 1
 
@@ -68,8 +72,9 @@ pub fn Batch.assay(edit self, sampled_at: Moment, readings: [Level]) fails Probl
 }
 
 // Returns a recipe for the rest of the batch: the cheapest that's predicted to meet every range, or
-// else the one that comes closest. `max_trials` limits how long the search goes on.
-pub fn Batch.plan(self, max_trials: Trials = 1000) -> Plan fails Problem {
+// else the one that comes closest. Where it can, it keeps each level inside its range by about
+// `margin` times that level's uncertainty. `max_trials` limits how long the search goes on.
+pub fn Batch.plan(self, margin: Margin = 2.0, max_trials: Trials = 1000) -> Plan fails Problem {
   claim fails == (@ledger.stock.sum() < @ledger.remaining)
 
   // The amounts finish the batch exactly, and each is within its source's stock.
@@ -89,7 +94,8 @@ pub fn Batch.plan(self, max_trials: Trials = 1000) -> Plan fails Problem {
   if lacking > 0 { fail Problem.short_of_stock(lacking) }
 
   estimates = @estimates()
-  choice = @task(estimates)
+  var choice = @task(estimates)
+  set_margins(edit choice, estimates, margin)
   found = best_recipe(choice, max_trials)
   recipe = Recipe {
     portions: portions(@setup.sources, found.amounts),

@@ -17,7 +17,7 @@ pub fn Relaxed.new(task: Task) -> Relaxed {
   for target in task.targets {
     unit = target.unit()
     sums.push(target.levels.map(level => level / unit))
-    penalties.push(target_penalty(task, target, target.range))
+    penalties.push(target_penalty(task, target, target.aim()))
   }
 
   Relaxed { simplex: Simplex(task.stock.size, sums, F64(task.size)), penalties }
@@ -39,10 +39,10 @@ pub fn Relaxed.solve(edit self, bounds: [Bounds]) -> List<F64>? {
   amounts
 }
 
-// Has later solutions keep inside each target by its cushion, as far as they can.
+// Has later solutions keep inside each target's aim by its cushion, as far as they can.
 pub fn Relaxed.set_cushions(edit self, task: Task, cushions: [F64]) {
   for i, target in task.targets {
-    aim = target.range.narrowed(cushions[i])
+    aim = target.aim().narrowed(cushions[i])
     @penalties[task.stock.size + 1 + i] = target_penalty(task, target, aim)
   }
 }

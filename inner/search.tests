@@ -16,10 +16,10 @@ fn all_recipes(stock: [Int], total: Int) -> List<List<Int>> {
   recipes
 }
 
-// Judges a recipe in exact integers, for a task whose limits are 1 to 6 and whose levels and costs
+// Judges a recipe in exact integers, for a task whose numbers
 // are whole. Each miss is a share of its lower limit, which divides 60.
-fn exact_score(task: Task, amounts: [Int]) -> (Int, Int) {
-  var miss = 0, cost = 0
+fn exact_score(task: Task, amounts: [Int]) -> (Int, Int, Int) {
+  var miss = 0, crowding = 0, cost = 0
   for i, amount in amounts { cost += amount * whole(task.costs[i]) }
   for target in task.targets {
     var content = 0
@@ -29,9 +29,15 @@ fn exact_score(task: Task, amounts: [Int]) -> (Int, Int) {
 
     (low, high) = (whole(target.range.low), whole(target.range.high))
     miss += max(max(low * task.size - content, content - high * task.size), 0) * (60 / low)
+
+    // These are in fifths, since a margin is cut to two fifths of its range.
+    margin = min(5 * whole(target.margin), 2 * (high - low)) * task.size
+    (floor, ceiling) = (5 * low * task.size, 5 * high * task.size)
+    held = (5 * content).clamp(floor, ceiling)
+    crowding += max(max(floor + margin - held, held - ceiling + margin), 0) * (60 / low)
   }
 
-  (miss, cost)
+  (miss, crowding, cost)
 }
 
 fn whole(number: F64) -> Int { number.to_int() else panic("not a number") }
@@ -46,7 +52,8 @@ fn small_task(edit rng: random.Rng) -> Task {
     low = rng.between(1, 4)
     Target {
       levels: List.filled_by(count, _ => F64(rng.between(-1, 8))),
-      range: Range { low: F64(low), high: F64(low + rng.below(3)) },
+      range: Range { low: F64(low), high: F64(low + rng.below(4)) },
+      margin: F64(rng.below(2)),
     }
   })
 
@@ -60,21 +67,31 @@ fn small_task(edit rng: random.Rng) -> Task {
   }
 }
 
-test "no recipe is better than the one that's found" (seed: u32) { compare_with_all_recipes(seed) }
-
-test "rounding error in a recipe that costs nothing doesn't leave it in doubt" {
-  compare_with_all_recipes(3)
+fn expect_the_best(task: Task) {
+  recipes = all_recipes(task.stock.map(units => Int(units)), task.remaining)
+  found = best_recipe(task, 1000)
+  expect found.is_best and recipes.has(found.amounts)
+  expect exact_score(task, found.amounts) == recipes.map(each => exact_score(task, each)).min()
 }
 
-fn compare_with_all_recipes(seed: Int) {
+test "no recipe is better than the one that's found" (seed: u32) {
   var rng = random.new(seed)
-  for _ in 0..10 {
-    task = small_task(edit rng)
-    recipes = all_recipes(task.stock.map(units => Int(units)), task.remaining)
-    found = best_recipe(task, 1000)
-    expect found.is_best and recipes.has(found.amounts)
-    expect exact_score(task, found.amounts) == recipes.map(each => exact_score(task, each)).min()
-  }
+  for _ in 0..10 { expect_the_best(small_task(edit rng)) }
+}
+
+test "rounding error in a recipe that costs nothing doesn't leave it in doubt" {
+  expect_the_best(Task {
+    size: 11,
+    remaining: 6,
+    added: [1, 0, 2, 2],
+    stock: [1, 5, 2, 2],
+    costs: [2.0, 2.0, -1.0, -1.0],
+    targets: [
+      Target { levels: [3.0, 1.0, 1.0, 8.0], range: Range { low: 3.0, high: 4.0 }, margin: 1.0 },
+      Target { levels: [6.0, 4.0, 2.0, 5.0], range: Range { low: 2.0, high: 4.0 } },
+      Target { levels: [4.0, 1.0, -1.0, 2.0], range: Range { low: 1.0, high: 2.0 }, margin: 1.0 },
+    ],
+  })
 }
 
 // The best fractions are 8.6 and 1.4, and rounding them gives too little of the property.

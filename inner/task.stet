@@ -3,7 +3,8 @@ import ./ledger { Units }
 import ./setup { Range }
 
 // A property's estimated level in each source, and the range that the finished mix has to be in.
-pub data Target { levels: List<F64>, range: Range }
+// The mix should also be inside that range by the margin.
+pub data Target { levels: List<F64>, range: Range, margin: F64 = 0.0 }
 
 // Each list but `targets` has an item for every source.
 pub data Task {
@@ -15,8 +16,10 @@ pub data Task {
   targets: List<Target>,
 }
 
-// Lower is better, and each field matters only when those before it are tied.
-pub data Score { miss: F64, cost: F64 }
+// Lower is better, and each field matters only when those before it are tied. `miss` is
+// how far the levels are outside their ranges, and `crowding` is how far they are into their
+// margins.
+pub data Score { miss: F64, crowding: F64 = 0.0, cost: F64 }
 
 // Scores that differ by less than this, relative to their size, are tied.
 pub const tie = 1e-9
@@ -31,8 +34,10 @@ pub fn Task.score(self, amounts: [F64]) -> Score {
   var score = Score { miss: 0.0, cost: 0.0 }
   for i, amount in amounts { score.cost += @costs[i] * amount }
   for target in @targets {
-    level = target.level_in(shares)
-    score.miss += (level - target.range.nearest(level)).abs() / target.unit()
+    (level, unit) = (target.level_in(shares), target.unit())
+    in_range = target.range.nearest(level)
+    score.miss += (level - in_range).abs() / unit
+    score.crowding += (in_range - target.aim().nearest(in_range)).abs() / unit
   }
 
   score
@@ -41,9 +46,14 @@ pub fn Task.score(self, amounts: [F64]) -> Score {
 pub fn Score.beats(self, other: Score) -> Bool {
   // The slightest miss is still a miss.
   if (@miss == 0.0) != (other.miss == 0.0) { return @miss == 0.0 }
-  if not @miss.is_near(other.miss, tie * (1.0 + @miss)) { return @miss < other.miss }
+  for (own, others) in [(@miss, other.miss), (@crowding, other.crowding)] {
+    if not own.is_near(others, tie * (1.0 + own)) { return own < others }
+  }
+
   @cost < other.cost - tie * @cost.abs()
 }
+
+pub fn Target.aim(self) -> Range { @range.narrowed(@margin) }
 
 // Returns the level in a mix. One that's outside the range only by rounding error is on its limit,
 // so that mixing two sources of 0.3 can't break a limit of 0.3.

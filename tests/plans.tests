@@ -4,7 +4,7 @@ import ./made_up { plant }
 import ./mill { amounts, corn_and_soy, feed, minute, missed, protein, recipe_of }
 
 test "a new batch gets the cheapest recipe that's in range" {
-  :on_target(recipe) = corn_and_soy().plan() else panic("it should be on target")
+  :on_target(recipe) = corn_and_soy().plan(margin: 0.0) else panic("it should be on target")
   expect amounts(recipe.portions) == [750, 250] and recipe.cost == 1500.0 and recipe.is_best
   expect recipe.predictions[0].value == 18.0
   expect recipe.predictions[0].uncertainty.is_near(F64.hypot(0.75, 0.5), 1e-12)
@@ -16,7 +16,7 @@ test "weak corn is made up for, both what's in the mixer and what's to come" {
   batch.assay(minute(2), protein(6.0))
 
   // 714 of 6% and 286 of 48% make 18.01%, and one less of soy makes 17.97%.
-  expect amounts(recipe_of(batch.plan()).portions) == [314, 286]
+  expect amounts(recipe_of(batch.plan(margin: 0.0)).portions) == [314, 286]
 }
 
 test "a range that's out of reach is named, with the recipe that comes closest" {
@@ -67,5 +67,6 @@ test "tight ranges on many properties are met in whole units, with next to no se
   var rng = random.new(seed)
   size = each(5000, 1_000_000, 100_000_000_000_000)
   made = plant(edit rng, size, 24, 10, 0.005)
-  expect missed(Batch(size, made.properties, made.sources).plan(max_trials: 1)).is_empty()
+  expect missed(Batch(size, made.properties, made.sources).plan(each(0.0, 2.0), max_trials: 1))
+    .is_empty()
 }
