@@ -71,6 +71,22 @@ pub fn Batch.assay(edit self, sampled_at: Moment, readings: [Level]) fails Probl
   @assays.push(Assay { sampled_at, readings })
 }
 
+// Reports how much of a source there was at some moment, as after a delivery or when a bin runs
+// out. Additions from that moment on come out of this count. One that's older than the latest is
+// ignored.
+pub fn Batch.count_stock(edit self, source: Str, amount: Int, at: Moment) fails Problem {
+  claim if fails { identical(self, old self) }
+
+  @ledger.count_stock(@setup.find_source(source), units(amount), at)
+}
+
+// Changes the size of the finished batch. A larger one has more room to correct an error.
+pub fn Batch.resize(edit self, size: Int) fails Problem {
+  claim if fails { identical(self, old self) } else { @ledger.size == size }
+
+  @ledger.resize(size)
+}
+
 // Returns a recipe for the rest of the batch: the cheapest that's predicted to meet every range, or
 // else the one that comes closest. Where it can, it keeps each level inside its range by about
 // `margin` times that level's uncertainty. `max_trials` limits how long the search goes on.

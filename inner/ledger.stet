@@ -6,15 +6,25 @@ pub type Units = Int where it >= 0
 
 pub data Addition { source: Size, amount: Units, at: Moment }
 
+// How much of a source there was at some moment. The opening stock has no moment, and comes before
+// everything.
+data Count { amount: Units, at: Moment? }
+
 pub type Ledger {
   pub readonly size: Units,
   pub readonly remaining: Units,
   pub readonly stock: List<Units>,
+  // Each source's latest count.
+  counts: List<Count>,
   // These are in the order that they were reported, which may not be the order that they happened.
   pub readonly additions: List<Addition>,
 }
   claim @remaining == @size - @additions.sum(addition => addition.amount)
   claim every addition in @additions { addition.source < @stock.size }
+  // A source's stock is its latest count, less all that's been added since.
+  claim @counts.size == @stock.size and every source, count in @counts {
+    @stock[source] == count.amount - added_since(@additions, source, count.at)
+  }
 
 // Checks an amount that came from a caller.
 pub fn units(amount: Int) -> Units {
@@ -25,33 +35,66 @@ pub fn units(amount: Int) -> Units {
 
 pub fn Ledger.new(size: Int, take stock: List<Units>) -> Ledger {
   if size < 1 { fail Problem.bad_size(size) }
-  Ledger { size, remaining: size, stock, additions: [] }
+  counts = stock.map(amount => Count { amount, at: none })
+  Ledger { size, remaining: size, stock, counts, additions: [] }
 }
 
 pub fn Ledger.add(edit self, addition: Addition) {
   require addition.source < @stock.size
 
-  spec left = old @stock[addition.source]
-  claim fails == (addition.amount > old @remaining or addition.amount > left)
+  claim fails
+    == (addition.amount > old @remaining
+      or (old self).drawn_by(addition) > old @stock[addition.source])
   claim if fails {
     identical(self, old self)
   } else {
-    @additions == old @additions + [addition]
-      and @size == old @size
-      and @stock.size == old @stock.size
-      and every source, now in @stock {
-        now == old @stock[source] - if source == addition.source { addition.amount } else { 0 }
-      }
+    @additions == old @additions + [addition] and @size == old @size and @counts == old @counts
   }
 
+  drawn = @drawn_by(addition)
   if addition.amount > @remaining { fail Problem.overfull(addition.amount - @remaining) }
-  if addition.amount > @stock[addition.source] {
-    fail Problem.short_of_stock(addition.amount - @stock[addition.source])
+  if drawn > @stock[addition.source] {
+    fail Problem.short_of_stock(drawn - @stock[addition.source])
   }
 
   @additions.push(addition)
   @remaining -= addition.amount
-  @stock[addition.source] -= addition.amount
+  @stock[addition.source] -= drawn
+}
+
+// Returns how much an addition takes out of stock. A later count has already allowed for it.
+fn Ledger.drawn_by(self, addition: Addition) -> Units {
+  if @counts[addition.source].at is some(moment) and addition.at < moment {
+    0
+  } else {
+    addition.amount
+  }
+}
+
+pub fn Ledger.count_stock(edit self, source: Size, amount: Units, at: Moment) {
+  require source < @stock.size
+
+  claim if fails { identical(self, old self) }
+  claim @additions == old @additions and @stock.size == old @stock.size
+
+  if @counts[source].at is some(latest) and at < latest { return }
+
+  used =
+    @additions.sum(each => if each.source == source and each.at >= at { each.amount } else { 0 })
+  if used > amount { fail Problem.short_of_stock(used - amount) }
+  @counts[source] = Count { amount, at }
+  @stock[source] = amount - used
+}
+
+pub fn Ledger.resize(edit self, size: Int) {
+  claim if fails { identical(self, old self) } else { @size == size }
+  claim @additions == old @additions and @stock == old @stock
+
+  added = @size - @remaining
+  if size < 1 { fail Problem.bad_size(size) }
+  if size < added { fail Problem.overfull(added - size) }
+  @size = size
+  @remaining = size - added
 }
 
 // Returns how much of each source has been added.
@@ -82,5 +125,12 @@ pub fn Ledger.contents_before(self, moment: Moment) -> List<Int> {
 pub spec fn added_before(additions: [Addition], source: Int, moment: Moment) -> Int {
   additions.sum(addition => {
     if addition.source == source and addition.at < moment { addition.amount } else { 0 }
+  })
+}
+
+spec fn added_since(additions: [Addition], source: Int, since: Moment?) -> Int {
+  additions.sum(addition => {
+    is_later = if since is some(moment) { addition.at >= moment } else { true }
+    if addition.source == source and is_later { addition.amount } else { 0 }
   })
 }
