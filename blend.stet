@@ -67,8 +67,30 @@ pub fn Batch.assay(edit self, sampled_at: Moment, readings: [Level]) fails Probl
   claim if fails { identical(self, old self) } else { identical(@ledger, old @ledger) }
 
   @setup.check_readings(readings)
-  if @ledger.contents_before(sampled_at).sum() == 0 { fail Problem.empty_sample(sampled_at) }
+  check_not_empty(@ledger, sampled_at)
   @assays.push(Assay { sampled_at, readings })
+}
+
+// Takes back an addition that was reported by mistake. Pass what was passed to `add`.
+pub fn Batch.withdraw_addition(edit self, source: Str, amount: Int, at: Moment) fails Problem {
+  claim if fails {
+    identical(self, old self)
+  } else {
+    @remaining() == (old self).remaining() + amount
+  }
+
+  var corrected = @ledger
+  corrected.withdraw(Addition { source: @setup.find_source(source), amount: units(amount), at })
+  for assay in @assays { check_not_empty(corrected, assay.sampled_at) }
+  @ledger = corrected
+}
+
+// Takes back an assay that was reported by mistake. Pass what was passed to `assay`.
+pub fn Batch.withdraw_assay(edit self, sampled_at: Moment, readings: [Level]) fails Problem {
+  claim if fails { identical(self, old self) } else { identical(@ledger, old @ledger) }
+
+  position = @assays.find(Assay { sampled_at, readings }) else fail Problem.not_reported
+  _ = @assays.remove(position)
 }
 
 // Reports how much of a source there was at some moment, as after a delivery or when a bin runs
@@ -190,6 +212,11 @@ fn Batch.predictions(self, choice: Task, estimates: [Estimate], amounts: [F64]) 
     value: choice.targets[i].level_in(shares),
     uncertainty: estimates[i].uncertainty_of(shares),
   })
+}
+
+// Nothing could explain an assay of an empty mixer. Its time is wrong, or an addition is missing.
+fn check_not_empty(amounts: Ledger, sampled_at: Moment) {
+  if amounts.contents_before(sampled_at).sum() == 0 { fail Problem.empty_sample(sampled_at) }
 }
 
 fn portions(sources: [Source], amounts: [Int]) -> List<Portion> {

@@ -62,6 +62,18 @@ pub fn Ledger.add(edit self, addition: Addition) {
   @stock[addition.source] -= drawn
 }
 
+pub fn Ledger.withdraw(edit self, addition: Addition) {
+  claim fails == not (old @additions).has(addition)
+  claim @size == old @size and @stock.size == old @stock.size
+  claim if succeeds { @remaining == old @remaining + addition.amount }
+
+  position = @additions.find(addition) else fail Problem.not_reported
+  drawn = @drawn_by(addition)
+  _ = @additions.remove(position)
+  @remaining += addition.amount
+  @stock[addition.source] += drawn
+}
+
 // Returns how much an addition takes out of stock. A later count has already allowed for it.
 fn Ledger.drawn_by(self, addition: Addition) -> Units {
   if @counts[addition.source].at is some(moment) and addition.at < moment {

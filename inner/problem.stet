@@ -11,6 +11,7 @@ pub type Problem =
   | overfull(excess: Int)
   | short_of_stock(lacking: Int)
   | empty_sample(sampled_at: Moment)
+  | not_reported
 
 pub Problem is Shown {
   fn text(self) -> Text {
@@ -26,6 +27,7 @@ pub Problem is Shown {
       :overfull(excess) => "the batch would be {excess.with_noun("unit", "units")} over its size"
       :short_of_stock(lacking) => "the stock is {lacking.with_noun("unit", "units")} short"
       :empty_sample(moment) => "the sample taken at {moment} would be of an empty mixer"
+      :not_reported => "there's no such report to withdraw"
     }
   }
 }
