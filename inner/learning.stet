@@ -1,10 +1,10 @@
 // Learns one property's level in each source, from assays of mixes of them.
 //
 // The expected levels and the lab's errors are taken to be independent and normally distributed,
-// and the estimate is the most likely set of levels. So a surprise is shared among the sources in
-// the sample, with more going to those that were plentiful in it and less well known.
+// and the estimate is the most likely set of possible levels. So a surprise is shared among the
+// sources in the sample, with more going to those that were plentiful in it and less well known.
 import ./least_squares { Fit }
-import ./setup { Level, Setup }
+import ./setup { Level, Property, Range, Setup }
 
 // An assay, with how much of each source the mixer held when its sample was taken.
 pub data Sample { contents: List<Int>, readings: List<Level> }
@@ -13,8 +13,8 @@ pub type Estimate {
   // The property's level in each source.
   pub readonly values: List<F64>,
   expected: List<Level>,
-  // The sources that some reading covers. The fit has an unknown for each, which is how many
-  // standard deviations it lies from its expected level.
+  // The uncertain sources that some reading covers. The fit has an unknown for each, which is how
+  // many standard deviations it lies from its expected level.
   sampled: List<Size>,
   fit: Fit,
 }
@@ -22,15 +22,15 @@ pub type Estimate {
 // Returns an estimate for each property.
 pub fn estimate_all(setup: Setup, samples: [Sample]) -> List<Estimate> {
   List.filled_by(setup.properties.size, i => {
-    Estimate(setup.properties[i].name, setup.sources.map(source => source.makeup[i]), samples)
+    Estimate(setup.properties[i], setup.sources.map(source => source.makeup[i]), samples)
   })
 }
 
 // `expected` has the property's expected level in each source.
-pub fn Estimate.new(property: Str, expected: [Level], samples: [Sample]) -> Estimate {
+pub fn Estimate.new(property: Property, expected: [Level], samples: [Sample]) -> Estimate {
   var is_sampled = List.filled(expected.size, false)
   for sample in samples {
-    if sample.readings.any(reading => reading.property == property) {
+    if sample.readings.any(reading => reading.property == property.name) {
       for source, amount in sample.contents {
         if amount > 0 { is_sampled[source] = true }
       }
@@ -39,12 +39,12 @@ pub fn Estimate.new(property: Str, expected: [Level], samples: [Sample]) -> Esti
 
   var sampled = List<Size>()
   for source in 0..expected.size {
-    if is_sampled[source] { sampled.push(source) }
+    if is_sampled[source] and expected[source].uncertainty > 0.0 { sampled.push(source) }
   }
 
   var values = expected.map(level => level.value), fit = Fit(sampled.size)
   for sample in samples {
-    reading = sample.readings.first_where(each => each.property == property) else continue
+    reading = sample.readings.first_where(each => each.property == property.name) else continue
     shares = shares_of(sample.contents)
     surprise = reading.value - weighted_sum(shares, values)
     fit.add(
@@ -53,12 +53,22 @@ pub fn Estimate.new(property: Str, expected: [Level], samples: [Sample]) -> Esti
     )
   }
 
-  deviations = fit.solve()
+  ranges = sampled.map(source => in_deviations(property.possible, expected[source]))
+  deviations = fit.solve_within(ranges)
   for i, source in sampled {
-    values[source] += deviations[i] * expected[source].uncertainty
+    // Scaling back can round a level that's on a limit to just outside it.
+    revised = values[source] + deviations[i] * expected[source].uncertainty
+    values[source] = property.possible.nearest(revised)
   }
 
   Estimate { values, expected, sampled, fit }
+}
+
+fn in_deviations(range: Range, from: Level) -> Range {
+  Range {
+    low: (range.low - from.value) / from.uncertainty,
+    high: (range.high - from.value) / from.uncertainty,
+  }
 }
 
 // Returns the standard deviation of the property in a mix that has these shares of the sources. A

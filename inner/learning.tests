@@ -1,5 +1,7 @@
 import random
 
+const any_fat = Property { name: "fat", target: Range {}, possible: Range {} }
+
 fn fat(value: F64, uncertainty: F64) -> Level { Level("fat", value, uncertainty) }
 
 fn sample(contents: [Int], value: F64, uncertainty: F64) -> Sample {
@@ -7,19 +9,28 @@ fn sample(contents: [Int], value: F64, uncertainty: F64) -> Sample {
 }
 
 test "the less certain source takes more of a surprise" {
-  estimate = Estimate("fat", [fat(10.0, 1.0), fat(20.0, 2.0)], [sample([5, 5], 16.0, 1e-6)])
+  estimate = Estimate(any_fat, [fat(10.0, 1.0), fat(20.0, 2.0)], [sample([5, 5], 16.0, 1e-6)])
   expect estimate.values[0].is_near(10.4, 1e-9) and estimate.values[1].is_near(21.6, 1e-9)
   expect estimate.uncertainty_of([0.5, 0.5]) < 2e-6 and estimate.level_in(0).uncertainty > 0.8
 }
 
 test "a source that's known exactly isn't revised" {
-  estimate = Estimate("fat", [fat(0.0, 0.0), fat(20.0, 2.0)], [sample([5, 5], 11.0, 1e-6)])
+  estimate = Estimate(any_fat, [fat(0.0, 0.0), fat(20.0, 2.0)], [sample([5, 5], 11.0, 1e-6)])
   expect estimate.level_in(0) == fat(0.0, 0.0) and estimate.values[1].is_near(22.0, 1e-9)
 }
 
 test "a reading of another property teaches nothing" {
   other = Sample { contents: [5], readings: [Level("salt", 3.0, 0.1)] }
-  expect Estimate("fat", [fat(10.0, 1.0)], [other]).level_in(0) == fat(10.0, 1.0)
+  expect Estimate(any_fat, [fat(10.0, 1.0)], [other]).level_in(0) == fat(10.0, 1.0)
+}
+
+test "what one source can't possibly explain goes to the others" {
+  expected = [fat(1.0, 2.0), fat(20.0, 1.0)]
+  samples = [sample([5, 5], 8.0, 1e-6)]
+  expect Estimate(any_fat, expected, samples).values[0].is_near(-3.0, 1e-6)
+
+  estimate = Estimate(Property { ..any_fat, possible: Range { low: 0.0 } }, expected, samples)
+  expect estimate.values[0] == 0.0 and estimate.values[1].is_near(16.0, 1e-6)
 }
 
 // A textbook Kalman filter, which keeps the whole covariance matrix.
@@ -62,7 +73,7 @@ test "estimates and their uncertainties agree with a Kalman filter" (seed: u32) 
 
   for each in reverse samples { model.measure(each.contents, each.readings[0]) }
 
-  estimate = Estimate("fat", expected, samples)
+  estimate = Estimate(any_fat, expected, samples)
   for i in 0..count {
     level = estimate.level_in(i)
     expect level.value.is_near(model.means[i], 1e-7)

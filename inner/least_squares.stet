@@ -2,6 +2,7 @@
 //
 // The equations are folded into an upper triangular system by Givens rotations. That never squares
 // a coefficient, so it stays accurate when some equations are far more precise than others.
+import ./setup { Range }
 
 // Each row has a coefficient for every unknown, and then its right-hand side.
 pub type Fit { rows: List<List<F64>> }
@@ -44,6 +45,58 @@ pub fn Fit.solve(self) -> List<F64> {
   }
 
   solution
+}
+
+// Returns the best solution that has each unknown within its range, by an active set method. Every
+// range has to include 0.
+pub fn Fit.solve_within(self, ranges: [Range]) -> List<F64> {
+  require ranges.size == @rows.size
+
+  var point = List.filled(ranges.size, 0.0), held = List<Int>()
+
+  // Each release lowers the error, so only rounding could keep this going as far as the limit.
+  for _ in 0..10 * ranges.size {
+    goal = @solve_holding(held, point)
+    outside = List.filled_by(goal.size, i => i).filter(i => not ranges[i].has(goal[i]))
+    reaches = outside.map(i => (ranges[i].nearest(goal[i]) - point[i]) / (goal[i] - point[i]))
+    if reaches.find_min_by(reach => reach) is some(first) {
+      for i, edit value in point {
+        value = ranges[i].nearest(value + reaches[first] * (goal[i] - value))
+      }
+
+      blocked = outside[first]
+      point[blocked] = ranges[blocked].nearest(goal[blocked])
+      held.push(blocked)
+    } else {
+      point = goal
+      freed = @find_releasable(held, point, ranges) else break
+      held.retain(i => i != freed)
+    }
+  }
+
+  point
+}
+
+// Returns the best solution that leaves the held unknowns where they are in `point`.
+fn Fit.solve_holding(self, held: [Int], point: [F64]) -> List<F64> {
+  count = @rows.size
+  var rest = Fit { rows: List.filled(count, List.filled(count + 1, 0.0)) }
+  for i in held { (rest.rows[i][i], rest.rows[i][count]) = (1.0, point[i]) }
+  for row in @rows {
+    var coefficients = copy row[..count], value = row[count]
+    for i in held { value -= replace(edit coefficients[i], 0.0) * point[i] }
+    rest.add(coefficients, value)
+  }
+
+  rest.solve()
+}
+
+// Returns a held unknown that would move back into its range if it were let go.
+fn Fit.find_releasable(self, held: [Int], point: [F64], ranges: [Range]) -> Int? {
+  held.first_where(i => {
+    freed = @solve_holding(held.filter(other => other != i), point)[i]
+    not ranges[i].nearest(freed).is_near(point[i], 1e-9)
+  })
 }
 
 // Returns the variance of a weighted sum of the unknowns.

@@ -1,3 +1,5 @@
+import random
+
 test "one equation pulls its unknown halfway from 0" {
   var fit = Fit(2)
   fit.add([0.0, 1.0], 6.0)
@@ -12,4 +14,31 @@ test "a precise sum says nothing about a difference" {
   expect fit.solve().all(x => x.is_near(2.0, 1e-9))
   expect fit.variance_of([1.0, 1.0]).is_near(1e-18, 1e-21)
   expect fit.variance_of([1.0, -1.0]).is_near(2.0, 1e-9)
+}
+
+test "no unknown could move within its range and lower the error" (seed: u32) {
+  var rng = random.new(seed)
+  count = rng.between(1, 6)
+  ranges = List.filled_by(count, _ => Range { low: -F64(rng.below(3)), high: F64(rng.below(3)) })
+  equations = List.filled_by(rng.below(6), _ => {
+    (List.filled_by(count, _ => 5.0 * rng.normal()), 20.0 * rng.normal())
+  })
+
+  var fit = Fit(count)
+  for (coefficients, value) in equations { fit.add(coefficients, value) }
+  solution = fit.solve_within(ranges)
+
+  // The error is convex, so a point that's best in each direction is best of all.
+  var slopes = copy solution
+  for (coefficients, value) in equations {
+    var error = -value
+    for i in 0..count { error += coefficients[i] * solution[i] }
+    for i in 0..count { slopes[i] += coefficients[i] * error }
+  }
+
+  for i, range in ranges {
+    expect range.has(solution[i])
+    expect slopes[i] < 1e-6 or solution[i] == range.low
+    expect slopes[i] > -1e-6 or solution[i] == range.high
+  }
 }

@@ -4,6 +4,7 @@ pub type Problem =
   | unknown_source(Text)
   | unknown_property(Text)
   | missing_level(source: Text, property: Text)
+  | impossible_level(source: Text, property: Text)
   | bad_number(what: Text, number: F64)
   | bad_range(property: Text)
   | bad_size(Int)
@@ -20,8 +21,10 @@ pub Problem is Shown {
       :unknown_source(name) => "there's no source named {name}"
       :unknown_property(name) => "there's no property named {name}"
       :missing_level(source, property) => "{source} has no expected level of {property}"
+      :impossible_level(source, property) =>
+        "the {property} of {source} is outside its `possible` range"
       :bad_number(what, number) => "{what} can't be {number}"
-      :bad_range(property) => "no level of {property} could be in its target range"
+      :bad_range(property) => "a range of {property} is backward, or has a limit that can't be used"
       :bad_size(size) => "a batch needs at least 1 unit, but this one would have {size}"
       :negative_amount(amount) => "an amount can't be negative, but this one is {amount}"
       :overfull(excess) => "the batch would be {excess.with_noun("unit", "units")} over its size"

@@ -5,7 +5,13 @@ import ./problem { Problem, is_usable, largest_number }
 pub data Range { low: F64 = -F64.infinity(), high: F64 = F64.infinity() }
 
 // Something measurable that mixes in proportion to the amounts, such as percent protein.
-pub data Property { name: Text, target: Range }
+pub data Property {
+  name: Text,
+  target: Range,
+  // The levels that a source could have. No estimate goes outside them. For a property that can be
+  // negative, such as a color's coordinate, use `Range {}`.
+  possible: Range = Range { low: 0.0 },
+}
 
 // How much of a property something has. The uncertainty is one standard deviation, in the same unit
 // as the value.
@@ -42,7 +48,9 @@ pub fn Setup.new(properties: [Property], sources: [Source]) -> Setup {
   check_distinct(properties.map(property => property.name))
   check_distinct(sources.map(source => source.name))
   for property in properties {
-    if not is_sound(property.target) { fail Problem.bad_range(property.name) }
+    if not is_sound(property.target) or not is_sound(property.possible) {
+      fail Problem.bad_range(property.name)
+    }
   }
 
   Setup { properties, sources: sources.map(source => checked_source(source, properties)) }
@@ -89,8 +97,14 @@ fn checked_source(source: Source, properties: [Property]) -> Source {
 
   check_levels(source.makeup, properties, source.name)
   makeup = properties.map(property => {
-    source.makeup.first_where(level => level.property == property.name)
+    level = source.makeup.first_where(each => each.property == property.name)
       else fail Problem.missing_level(source.name, property.name)
+
+    if not property.possible.has(level.value) {
+      fail Problem.impossible_level(source.name, property.name)
+    }
+
+    level
   })
 
   Source { ..source, makeup }

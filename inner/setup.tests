@@ -43,3 +43,9 @@ test "a backward range, a negative stock and a negative uncertainty are refused"
   expect Setup([protein], [Source { ..corn(), stock: -1 }]) fails :negative_amount(-1)
   expect Setup([protein], [corn([Level("protein", 8.0, -0.5)])]) fails :bad_number(_, _)
 }
+
+test "a negative level is refused unless its property allows one" {
+  sources = [corn([Level("protein", -8.0, 0.5)])]
+  expect Setup([protein], sources) fails :impossible_level("corn", "protein")
+  expect Setup([Property { ..protein, possible: Range {} }], sources) succeeds
+}
