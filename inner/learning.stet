@@ -15,7 +15,7 @@ pub type Estimate {
   expected: List<Level>,
   // The uncertain sources that some reading covers. The fit has an unknown for each, which is how
   // many standard deviations it lies from its expected level.
-  sampled: List<Size>,
+  sampled: List<Int>,
   fit: Fit,
 }
 
@@ -28,19 +28,16 @@ pub fn estimate_all(setup: Setup, samples: [Sample]) -> List<Estimate> {
 
 // `expected` has the property's expected level in each source.
 pub fn Estimate.new(property: Property, expected: [Level], samples: [Sample]) -> Estimate {
-  var is_sampled = List.filled(expected.size, false)
-  for sample in samples {
-    if sample.readings.any(reading => reading.property == property.name) {
-      for source, amount in sample.contents {
-        if amount > 0 { is_sampled[source] = true }
-      }
-    }
+  // A source that was in no sample is never blamed for one.
+  claim result.values.size == expected.size and every source, level in expected {
+    identical(result.values[source], level.value) or any sample in samples { holds(sample, source) }
   }
 
-  var sampled = List<Size>()
-  for source in 0..expected.size {
-    if is_sampled[source] and expected[source].uncertainty > 0.0 { sampled.push(source) }
-  }
+  sampled = List.filled_by(expected.size, source => source).filter(source => {
+    expected[source].uncertainty > 0.0 and samples.any(sample => {
+      sample.contents[source] > 0 and sample.readings.any(each => each.property == property.name)
+    })
+  })
 
   var values = expected.map(level => level.value), fit = Fit(sampled.size)
   for sample in samples {
@@ -62,6 +59,10 @@ pub fn Estimate.new(property: Property, expected: [Level], samples: [Sample]) ->
   }
 
   Estimate { values, expected, sampled, fit }
+}
+
+spec fn holds(sample: Sample, source: Int) -> Bool {
+  0 <= source < sample.contents.size and sample.contents[source] > 0
 }
 
 fn in_deviations(range: Range, from: Level) -> Range {
