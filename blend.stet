@@ -3,7 +3,7 @@
 
 pub module
 
-import ./inner/learning { Estimate, Sample }
+import ./inner/learning { Estimate, Sample, contradicted_level, estimate_all }
 import ./inner/ledger { Addition, Ledger, added_before, units }
 import ./inner/margins { set_margins }
 import ./inner/plan { is_frank, judge, recipe_in }
@@ -27,6 +27,9 @@ pub type Source = setup.Source
 pub type Margin = F64 where 0.0 <= it <= problem.largest_number
 
 pub type Trials = Int where it >= 1
+
+// A reading, and the level that its sample was expected to have.
+pub data Surprise { sampled_at: Moment, reading: Level, expected: F64 }
 
 data Assay { sampled_at: Moment, readings: List<Level> }
 
@@ -156,6 +159,22 @@ pub fn Batch.sources(self) -> List<Source> {
   })
 }
 
+// Returns the readings that are over four standard deviations from what the sources' expected
+// makeup would give, in the order that they were reported. One may be a typing slip, a mislabeled
+// sample or the wrong ingredient in a bin. They count like any other reading until they're
+// withdrawn.
+pub fn Batch.surprises(self) -> List<Surprise> {
+  var found = List<Surprise>()
+  for i, sample in @samples() {
+    for reading in sample.readings {
+      expected = contradicted_level(@setup, sample.contents, reading) else continue
+      found.push(Surprise { sampled_at: @assays[i].sampled_at, reading, expected })
+    }
+  }
+
+  found
+}
+
 // Returns how many units the batch still lacks.
 pub fn Batch.remaining(self) -> Int { @ledger.remaining }
 
@@ -188,7 +207,7 @@ fn Batch.samples(self) -> List<Sample> {
 }
 
 // Returns an estimate for each property.
-fn Batch.estimates(self) -> List<Estimate> { learning.estimate_all(@setup, @samples()) }
+fn Batch.estimates(self) -> List<Estimate> { estimate_all(@setup, @samples()) }
 
 fn Batch.task(self, estimates: [Estimate]) -> Task {
   Task {

@@ -19,11 +19,20 @@ pub type Estimate {
   fit: Fit,
 }
 
+// A normal error is larger than this many standard deviations about once in 16,000 times.
+const chance_deviations = 4.0
+
 // Returns an estimate for each property.
 pub fn estimate_all(setup: Setup, samples: [Sample]) -> List<Estimate> {
-  List.filled_by(setup.properties.size, i => {
-    Estimate(setup.properties[i], setup.sources.map(source => source.makeup[i]), samples)
-  })
+  List.filled_by(setup.properties.size, property => estimate_one(setup, property, samples))
+}
+
+fn estimate_one(setup: Setup, property: Int, samples: [Sample]) -> Estimate {
+  Estimate(
+    setup.properties[property],
+    setup.sources.map(source => source.makeup[property]),
+    samples,
+  )
 }
 
 // `expected` has the property's expected level in each source.
@@ -88,6 +97,19 @@ pub fn Estimate.level_in(self, source: Size) -> Level {
   var shares = List.filled(@values.size, 0.0)
   shares[source] = 1.0
   Level(@expected[source].property, @values[source], @uncertainty_of(shares))
+}
+
+// Returns the level in a sample that the sources' expected makeup would give, if a reading is too
+// far from that to be chance.
+pub fn contradicted_level(setup: Setup, contents: [Int], reading: Level) -> F64? {
+  property = setup.properties.find_where(each => each.name == reading.property)
+    else panic("an assay's properties are checked when it's reported")
+
+  shares = shares_of(contents)
+  unrevised = estimate_one(setup, property, [])
+  expected = weighted_sum(shares, unrevised.values)
+  spread = unrevised.uncertainty_of(shares).hypot(reading.uncertainty)
+  if expected.is_near(reading.value, chance_deviations * spread) { none } else { expected }
 }
 
 // Returns each amount as a fraction of their total.

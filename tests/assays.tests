@@ -1,4 +1,4 @@
-import blend { Batch, Level, Property, Range }
+import blend { Batch, Level, Property, Range, Surprise }
 import ./mill { corn_and_soy, learned, minute, protein }
 
 test "a late assay isn't blamed on what was added while it was at the lab" {
@@ -48,4 +48,14 @@ test "an assay that can't be used is refused, and teaches nothing" {
     "fat"
   )
   expect learned(batch) == [8.0, 48.0]
+}
+
+test "a reading that chance can't explain is pointed out, and its neighbors aren't" {
+  var batch = corn_and_soy()
+  batch.add("corn", 300, minute(1))
+  batch.add("soy", 300, minute(5))
+  for value in [4.1, 11.9, 80.0, 3.9] { batch.assay(minute(2), protein(value)) }
+  expect batch.surprises() == [80.0, 3.9].map(value => {
+    Surprise { sampled_at: minute(2), reading: protein(value)[0], expected: 8.0 }
+  })
 }

@@ -1,0 +1,64 @@
+// Batches made of the oddest numbers that are accepted.
+import blend { Batch, Level, Property, Range, Source }
+import random
+import ./mill { amounts, minute, missed, recipe_of }
+
+const magnitudes = [0.0, 5e-324, 1e-200, 1e-30, 1e-9, 0.1, 1.0, 3.0, 1e9, 1e30]
+const counts = [1, 2, 7, 1000, 1 << 53, Int.max_value()]
+
+fn magnitude(edit rng: random.Rng) -> F64 { magnitudes[rng.below(magnitudes.size)] }
+
+fn number(edit rng: random.Rng) -> F64 {
+  magnitude(edit rng) * if rng.chance(0.3) { -1.0 } else { 1.0 }
+}
+
+fn odd_property(edit rng: random.Rng, name: Str) -> Property {
+  (a, b) = (number(edit rng), number(edit rng))
+  targets = [
+    Range { low: min(a, b), high: max(a, b) },
+    Range { low: a },
+    Range { high: a },
+    Range {},
+  ]
+  possible = if rng.chance(0.5) { Range {} } else { Range { low: -1e30, high: 1e30 } }
+  Property { name, target: targets[rng.below(targets.size)], possible }
+}
+
+fn check_odd_batch(seed: Int) {
+  var rng = random.new(seed)
+  size = counts[rng.below(counts.size)]
+  properties = List.filled_by(rng.below(4), i => odd_property(edit rng, "{i}"))
+  sources = List.filled_by(rng.between(1, 4), i => Source {
+    name: "{i}",
+    cost: number(edit rng),
+    stock: if i == 0 { size } else { counts[rng.below(counts.size)] },
+    makeup: properties.map(each => Level(each.name, number(edit rng), magnitude(edit rng))),
+  })
+
+  var batch = Batch(size, properties, sources)
+  for time in 0..rng.below(5) {
+    source = rng.below(sources.size)
+    most = min(batch.remaining(), batch.stock()[source].amount)
+    if most == 0 { continue }
+
+    batch.add(sources[source].name, 1 + rng.below(most) / 2, minute(time))
+    readings =
+      properties.map(each => Level(each.name, number(edit rng), max(magnitude(edit rng), 1e-30)))
+    batch.assay(minute(time + 1), readings)
+  }
+
+  plan = batch.plan(magnitude(edit rng), max_trials: 20)
+  recipe = recipe_of(plan)
+  expect amounts(recipe.portions).sum() == batch.remaining() and recipe.cost.is_finite()
+  for i, level in recipe.predictions {
+    expect level.value.is_finite() and level.uncertainty.is_finite()
+    expect missed(plan).has(level.property) != properties[i].target.has(level.value)
+  }
+
+  expect batch.surprises().all(surprise => surprise.expected.is_finite())
+  expect batch.sources().all(source => source.makeup.all(level => level.value.is_finite()))
+}
+
+test "no accepted number causes a panic or a NaN" (seed: u32) {
+  for i in 0..10 { check_odd_batch(10 * Int(seed) + i) }
+}
