@@ -40,3 +40,6 @@ pub const largest_number = 1e30
 
 // Whether a number is safe to compute with. NaN and the infinities aren't.
 pub fn is_usable(number: F64) -> Bool { number.abs() <= largest_number }
+
+// Whether a number is positive, and safe to divide by.
+pub fn is_divisor(number: F64) -> Bool { 1.0 / largest_number <= number <= largest_number }

@@ -106,3 +106,61 @@ const badly_rounded = Task {
 
 expect best_recipe(badly_rounded, 1000) == Found { amounts: [8, 2], is_best: true }
 expect not best_recipe(badly_rounded, 1).is_best
+
+// Levels and costs that span nine orders of magnitude, as when a pure additive is among the
+// sources.
+fn lopsided_task(edit rng: random.Rng) -> Task {
+  task = small_task(edit rng)
+  recipes = all_recipes(task.stock.map(units => Int(units)), task.remaining)
+  reachable = recipes[rng.below(recipes.size)]
+  targets = task.targets.map(_ => {
+    levels = task.stock.map(_ => F64.pow(1e9, rng.float()))
+    level = plain_level(task, levels, reachable)
+    Target {
+      levels,
+      range: Range {
+        low: level * (0.999 - 0.3 * rng.float()),
+        high: level * (1.001 + 0.3 * rng.float()),
+      },
+    }
+  })
+
+  Task { ..task, targets, costs: task.stock.map(_ => F64.pow(1e9, rng.float())) }
+}
+
+fn plain_level(task: Task, levels: [F64], amounts: [Int]) -> F64 {
+  var content = 0.0
+  for i, amount in amounts { content += F64(task.added[i] + amount) * levels[i] }
+  content / F64(task.size)
+}
+
+// Returns a recipe's cost, if it's in range.
+fn plain_cost(task: Task, amounts: [Int]) -> F64? {
+  for target in task.targets {
+    if not (target.range.low <= plain_level(task, target.levels, amounts) <= target.range.high) {
+      return none
+    }
+  }
+
+  var cost = 0.0
+  for i, amount in amounts { cost += F64(amount) * task.costs[i] }
+  cost
+}
+
+fn expect_the_cheapest(seed: Int) {
+  var rng = random.new(seed)
+  task = lopsided_task(edit rng)
+  recipes = all_recipes(task.stock.map(units => Int(units)), task.remaining)
+  cost = plain_cost(task, best_recipe(task, 1000).amounts) else panic("the recipe is out of range")
+  expect recipes
+    .filter_map(each => plain_cost(task, each))
+    .all(other => cost <= other * (1.0 + 1e-8))
+}
+
+test "the cheapest recipe is found among numbers of very different sizes" (seed: u32) {
+  for i in 0..10 { expect_the_cheapest(10 * Int(seed) + i) }
+}
+
+test "error that one part leaves in the tableau doesn't hide a cheaper recipe in the next" {
+  for i in 0..10 { expect_the_cheapest(18_815_757_930 + i) }
+}

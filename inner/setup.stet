@@ -1,5 +1,5 @@
 // What's known before a batch starts: the properties that matter, and the sources to draw on.
-import ./problem { Problem, is_usable, largest_number }
+import ./problem { Problem, is_divisor, is_usable }
 
 // Both ends are included, and either may be left out.
 pub data Range { low: F64 = -F64.infinity(), high: F64 = F64.infinity() }
@@ -66,7 +66,7 @@ pub fn Setup.check_readings(self, readings: [Level]) {
   check_levels(readings, @properties, "the assay")
 
   // Two exact readings could contradict each other, and then nothing would explain them.
-  if readings.first_where(reading => reading.uncertainty < 1.0 / largest_number) is some(exact) {
+  if readings.first_where(reading => not is_divisor(reading.uncertainty)) is some(exact) {
     fail Problem.bad_number(
       "the uncertainty in the {exact.property} of the assay",
       exact.uncertainty,

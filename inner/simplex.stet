@@ -55,20 +55,46 @@ pub fn Simplex.new(input_count: Size, take sums: List<List<F64>>, scale: F64) ->
 pub fn Simplex.solve(edit self, penalties: [Penalty]) -> List<F64>? {
   require penalties.size == @values.size
 
-  // Each pivot adds a little error to the tableau.
+  // Each pivot adds a little error to the tableau, and one on lopsided weights can add a lot. Going
+  // on from the same point with a fresh tableau removes it.
   if @pivot_count > 20 * @basic.size { @reset_tableau() }
+  for _ in 0..3 {
+    if @descend(penalties) and @is_accurate() { return copy @values[..@input_count] }
+    @reset_tableau()
+  }
+
+  none
+}
+
+// Makes moves until none helps. Returns false if that doesn't end.
+fn Simplex.descend(edit self, penalties: [Penalty]) -> Bool {
   @place_basic_variables(penalties)
 
   // A run of steps that go nowhere could be a cycle, which Bland's rule gets out of.
   var stalls = 0
   for _ in 0..100 * @values.size {
     is_stuck = stalls > 2 * @basic.size
-    move = @choose_move(penalties, is_stuck) else return copy @values[..@input_count]
-    distance = try @make_move(move, penalties, is_stuck)
+    move = @choose_move(penalties, is_stuck) else return true
+    distance = @make_move(move, penalties, is_stuck) else break
     stalls = if distance > @slack[@free[move.column]] { 0 } else { stalls + 1 }
   }
 
-  none
+  false
+}
+
+// Whether each sum still has the value that its inputs give it.
+fn Simplex.is_accurate(self) -> Bool {
+  for row, weights in @sums {
+    var sum = 0.0, allowed = @slack[@input_count + row]
+    for i, weight in weights {
+      sum += weight * @values[i]
+      allowed += noise * (weight * @values[i]).abs()
+    }
+
+    if not sum.is_near(@values[@input_count + row], allowed) { return false }
+  }
+
+  true
 }
 
 // Makes the inputs free and the sums basic again, without moving from the current point.
@@ -93,8 +119,10 @@ fn Simplex.place_basic_variables(edit self, penalties: [Penalty]) {
 
 // Returns the piece that a variable would be in if it moved a little in this direction.
 fn Simplex.piece_ahead(self, variable: Int, direction: F64, penalties: [Penalty]) -> Int {
-  ahead = @values[variable] + direction * @slack[variable]
-  penalties[variable].breaks.count(point => point < ahead)
+  // This compares distances, since adding a tiny slack to the value might not change it.
+  penalties[variable].breaks.count(
+    point => point - @values[variable] < direction * @slack[variable]
+  )
 }
 
 fn Simplex.choose_move(self, penalties: [Penalty], is_stuck: Bool) -> Move? {

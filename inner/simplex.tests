@@ -54,3 +54,10 @@ test "a problem with no best answer gives none" {
   var simplex = Simplex(1, [], 1.0)
   expect simplex.solve([within(:rules, 0.0, endless, -1.0)]) is none
 }
+
+test "an input with a huge weight knows when it's on its limit" {
+  var simplex = Simplex(1, [[1e9]], 1.0)
+  expect is_near(simplex.solve([within(:rules, 0.0, 1.0, -1.0), within(:rules, 0.0, endless)]), [
+    1.0,
+  ])
+}

@@ -1,5 +1,6 @@
 // The choice of a recipe as plain numbers, and how one choice is judged against another.
 import ./ledger { Units }
+import ./problem { is_divisor }
 import ./setup { Range }
 
 // A property's estimated level in each source, and the range that the finished mix has to be in.
@@ -71,8 +72,8 @@ pub fn Target.level_in(self, shares: [F64]) -> F64 {
 // Returns what a miss is measured against, so that the choice between misses doesn't depend on the
 // properties' units. That's the limit nearest to 0, or the strongest source if no limit will do.
 pub fn Target.unit(self) -> F64 {
-  limits = [@range.low.abs(), @range.high.abs()].filter(limit => 0.0 < limit < F64.infinity())
-  strengths = @levels.map(level => level.abs()).filter(strength => strength > 0.0)
+  limits = [@range.low.abs(), @range.high.abs()].filter(is_divisor)
+  strengths = @levels.map(level => level.abs()).filter(is_divisor)
   limits.min() else strengths.max() else 1.0
 }
 
