@@ -40,6 +40,16 @@ pub type Batch { setup: Setup, ledger: Ledger, assays: List<Assay> }
 
 // Starts an empty batch that's to hold `size` units. Use any unit, but the same one throughout.
 pub fn Batch.new(size: Int, properties: [Property], sources: [Source]) -> Batch fails Problem {
+  claim if succeeds {
+    result.ledger.size == size
+      and result.ledger.additions.is_empty()
+      and identical(result.setup.properties, properties)
+      and result.setup.sources.size == sources.size
+      and every i, source in sources {
+        result.setup.sources[i].name == source.name and result.ledger.stock[i] == source.stock
+      }
+  }
+
   checked = Setup(properties, sources)
   stock = sources.map(source => units(source.stock))
   Batch { setup: checked, ledger: Ledger(size, stock), assays: [] }
@@ -50,7 +60,12 @@ pub fn Batch.add(edit self, source: Str, amount: Int, at: Moment) fails Problem 
   claim if fails {
     identical(self, old self)
   } else {
-    @remaining() == (old self).remaining() - amount
+    @ledger.additions.last() is some(recorded)
+      and @ledger.additions == old @ledger.additions + [recorded]
+      and @setup.sources[recorded.source].name == source
+      and recorded.amount == amount
+      and recorded.at == at
+      and @remaining() == (old self).remaining() - amount
   }
 
   // Material that came after every sample can't be used to explain one.
@@ -68,6 +83,9 @@ pub fn Batch.add(edit self, source: Str, amount: Int, at: Moment) fails Problem 
 // of the properties, and assays may be reported in any order.
 pub fn Batch.assay(edit self, sampled_at: Moment, readings: [Level]) fails Problem {
   claim if fails { identical(self, old self) } else { identical(@ledger, old @ledger) }
+  claim if succeeds {
+    identical(@assays, old @assays + [Assay { sampled_at, readings }])
+  }
 
   @setup.check_readings(readings)
   check_not_empty(@ledger, sampled_at)
@@ -129,7 +147,12 @@ pub fn Batch.plan(self, margin: Margin = 2.0, max_trials: Trials = 1000) -> Plan
       }
   }
 
-  claim if succeeds { is_frank(result, @setup.properties) }
+  // Each property has a prediction, and those that are out of range are named.
+  claim if succeeds {
+    is_frank(result, @setup.properties) and every i, property in @setup.properties {
+      recipe_in(result).predictions[i].property == property.name
+    }
+  }
 
   lacking = stock_lacking(@ledger.stock, @ledger.remaining)
   if lacking > 0 { fail Problem.short_of_stock(lacking) }

@@ -45,6 +45,12 @@ pub fn Level.new(property: Str, value: F64, uncertainty: F64) -> Level {
 }
 
 pub fn Setup.new(properties: [Property], sources: [Source]) -> Setup {
+  claim if succeeds {
+    identical(result.properties, properties)
+      and result.sources.size == sources.size
+      and every i, source in sources { result.sources[i].name == source.name }
+  }
+
   check_distinct(properties.map(property => property.name))
   check_distinct(sources.map(source => source.name))
   for property in properties {
