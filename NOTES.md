@@ -12,3 +12,17 @@
 4. If a recipe is predicted to miss a range, I'm told which property, and I'm never told of a miss that isn't predicted.
 5. The recipe makes up for what's already in the mixer, as the assays show it to be.
 6. A report that's refused changes nothing.
+
+## Other rules
+- An addition is refused if it would overfill the batch or use more than the stock. If it really happened, resize the batch or count the stock, and report it again.
+- An addition comes out of a stock count that's at the same moment or earlier. A count that's older than the source's latest is ignored, and one at the same moment replaces it.
+- An addition can't be withdrawn if that would leave an assay with nothing in its sample. Withdraw the assay first.
+- A report that's made twice counts twice, and a withdrawal takes back one of them. An addition of 0 is accepted.
+- A surprising reading is one that's over four standard deviations from the expected makeup. It still counts until it's withdrawn.
+- An expected level may have an uncertainty of 0, and then it's never revised. A reading's has to be at least 1e-30.
+- A level, limit, cost or uncertainty has to be within 1e30 of 0, so that the arithmetic can't overflow. A cost may be negative.
+- An expected level has to be in its property's `possible` range, but a reading needn't be. Uncertainties take no account of that range.
+- A range includes its ends. A prediction that's outside one only by rounding error, which is 1 part in 10^14, is reported as on the limit.
+- A miss is measured as a share of the range's nonzero limit that's nearest to 0, or of the strongest source's level if there's no such limit.
+- A margin never takes more than two fifths of a range from each end. Falling short of a margin isn't a miss.
+- A batch has at least 1 unit. Once it's full, its plan is all zeros, with the predictions for the finished mix.

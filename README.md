@@ -1,2 +1,73 @@
 # blend
-A Stet package that adjusts a batch's recipe as late lab results come in. SPEC.md describes it.
+A Stet package for mixing a batch from ingredients whose makeup is only roughly known, such as feed, soil or paint. You report what goes into the mixer, and the lab's assays as they come back. It matches each assay to what was in the mixer when the sample was taken, revises its estimate of each source, and gives a recipe for the rest of the batch that makes up for the error so far.
+
+Add it with `stet add DIR mill/blend`, where DIR is this folder and `mill` is any scope you like.
+
+```stet
+import mill/blend { Batch, Level, Property, Range, Source }
+
+fn main() {
+  properties = [Property { name: "protein", target: Range { low: 18.0, high: 20.0 } }]
+
+  // A level is a value and its uncertainty, which is one standard deviation.
+  sources = [
+    Source { name: "corn", cost: 0.20, stock: 900, makeup: [Level("protein", 8.5, 0.8)] },
+    Source { name: "soy", cost: 0.45, stock: 400, makeup: [Level("protein", 46.0, 1.0)] },
+  ]
+
+  var batch = Batch(1000, properties, sources)
+  start = Clock.now()
+  batch.add("corn", 400, at: start)
+  batch.add("soy", 100, at: start + 10m)
+
+  // This comes back late. It was sampled before the soy went in, so the corn is what's weak.
+  batch.assay(sampled_at: start + 5m, readings: [Level("protein", 7.2, 0.1)])
+
+  match batch.plan() {
+    :on_target(recipe) => for portion in recipe.portions {
+      Console.print("add {portion.amount} of {portion.source}")  // 306 of corn and 194 of soy
+    }
+    :off_target(_closest, misses) => for miss in misses {
+      Console.print("{miss.property} would end at {miss.predicted}")
+    }
+  }
+}
+```
+demo/main.stet is a longer example, with two properties and a bin that runs short.
+
+| Call | What it does |
+|-|-|
+| `Batch(size, properties, sources)` | Starts an empty batch. Amounts are whole numbers, in any one unit. |
+| `add(source, amount, at)` | Reports an addition. Additions may be reported in any order. |
+| `assay(sampled_at, readings)` | Reports the lab's readings of any of the properties. Report the additions first, since a sample of an empty mixer is refused. |
+| `plan(margin = 2.0, max_trials = 1000)` | Returns a recipe for the rest of the batch, with its cost, each property's predicted level and any ranges that it misses. It fails if the stock can't fill the batch. |
+| `sources()` | Returns the sources with their revised makeup and remaining stock, ready for the next batch. |
+| `surprises()` | Returns the readings that are too far from what was expected to be chance. Look at these before you trust a plan. |
+| `withdraw_addition(…)`, `withdraw_assay(…)` | Takes back a mistaken report, given the same arguments. |
+| `count_stock(source, amount, at)` | Reports a source's stock, as after a delivery. |
+| `resize(size)` | Changes the batch's size, which can make room for a correction. |
+| `remaining()`, `stock()`, `contents_at(moment)` | Say what's still to add, what's left to add it from, and what the mixer held. |
+
+A call that's refused fails with a `Problem`, whose text says why.
+
+## How it decides
+**Learning.** A property is taken to mix in proportion to the amounts, a source to be the same throughout the batch, and a sample to be well mixed and too small to matter. Include any doubt about those in a reading's uncertainty. The estimates are the most likely levels, given the expected ones and all the assays. They stay in the property's `possible` range, which is 0 and up unless you give another.
+
+**Planning.** A recipe is chosen to meet every range, or else to miss by as little as it can. Next it keeps about `margin` standard deviations inside each limit, since a mix that's planned right on a limit misses half the time. Last, it's as cheap as it can be. Assays shrink the uncertainty, and so the cost of that margin.
+
+The search for whole amounts stops after `max_trials`, and `is_best` says whether it had ruled out every other recipe by then. With a dozen sources or more it often hasn't, and a slightly cheaper recipe may exist. If one unit moves a level by much of its range, it can also overlook a recipe that's in range. The miss is still named, and a smaller unit or more trials will help.
+
+In bench/main.stet, a plan takes about 1 ms for 15 sources, 5 properties and 10 assays, 0.2 s for 100, 30 and 100, and 3 s for 500, 50 and 1,000.
+
+## What's proved
+- A recipe's amounts are whole, none is negative, and with what's been added they make exactly the batch's size. A plan is refused only when the stock can't fill the batch.
+- No amount is more than its source's stock, which is the count on record less what's been added since. That `count_stock` records the right count is only tested.
+- Each assay is matched to exactly the amounts that were added before it was sampled. An addition that comes after every sample changes no estimate, and the estimator leaves a source that was in no sample at its expected level.
+- A plan is off target exactly when one of its predictions is outside its range, and then it names those properties and no others. That the predictions are right is only tested.
+- A call that's refused changes nothing.
+
+## What's only tested
+- The estimates and their uncertainties, against a Kalman filter, and the predictions, against a plain diary of random reports.
+- That the recipe is the best one, against every possible recipe for small batches.
+- That it all works together. Of 100 simulated batches with tight ranges and mislabeled sources, 10 really end in range without assays, and 99 with late ones.
+- That no accepted input causes a panic or a NaN. Indexes and integer arithmetic are checked at run time, and so are the ranges of `margin` (0 or more) and `max_trials` (1 or more).
