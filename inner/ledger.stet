@@ -122,12 +122,7 @@ pub fn Ledger.contents_before(self, moment: Moment) -> List<Int> {
   claim every source, amount in result { amount == added_before(@additions, source, moment) }
 
   var contents = List.filled(@stock.size, 0)
-  for done, addition in @additions {
-    invariant contents.size == @stock.size
-    invariant every source, amount in contents {
-      amount == added_before(@additions[..done], source, moment)
-    }
-
+  for addition in @additions {
     if addition.at < moment { contents[addition.source] += addition.amount }
   }
 

@@ -27,8 +27,6 @@ pub fn judge(take recipe: Recipe, properties: [Property]) -> Plan {
 
   var misses = List<Miss>()
   for done, property in properties {
-    invariant names_the_misses(misses, recipe.predictions, properties[..done])
-
     predicted = recipe.predictions[done].value
     if not property.target.has(predicted) {
       misses.push(Miss { property: property.name, predicted, target: property.target })

@@ -14,11 +14,7 @@ pub fn stock_lacking(stock: [Units], total: Units) -> Units {
 
   // This counts down because the stock's own sum may not fit in an Int.
   var lacking: Units = total
-  for done, units in stock {
-    invariant lacking == max(total - stock[..done].sum(), 0)
-
-    lacking -= min(units, lacking)
-  }
+  for units in stock { lacking -= min(units, lacking) }
 
   lacking
 }

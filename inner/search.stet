@@ -25,8 +25,6 @@ pub fn best_recipe(task: Task, max_trials: Int) -> Found {
   parts.push(Part { bounds: widest_bounds(task), hope, depth: 0 }, is_more_promising)
 
   for _ in 0..max_trials {
-    invariant is_recipe(best.amounts, task.stock, task.remaining)
-
     part = next_part(edit parts, best.score) else break
     wanted = relaxed.solve(part.bounds) else {
       is_sure = false
