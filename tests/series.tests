@@ -1,0 +1,73 @@
+// A mill that makes batch after batch, and carries what it learns from each to the next.
+import blend { Batch, Level, Property, Range }
+import ./mill { amounts, feed, minute, next_batch, recipe_of }
+
+const properties: List<Property> = [
+  Property { name: "protein", target: Range { low: 18.0, high: 20.0 } },
+]
+
+fn first_batch() -> Batch {
+  Batch(1000, properties, [
+    feed("corn", 0.20, 8.5, 0.8, 20_000),
+    feed("soy", 0.45, 46.0, 1.5, 20_000),
+    feed("bran", 0.15, 15.5, 1.0, 20_000),
+  ])
+}
+
+fn fill_as_usual(edit batch: Batch) {
+  for (source, amount) in [("corn", 550), ("soy", 250), ("bran", 200)] {
+    batch.add(source, amount, minute(1))
+  }
+}
+
+// Returns the last of some batches of the usual amounts, which were each assayed when full.
+fn usual_batches(count: Int, reading: F64 = 19.275) -> Batch {
+  var batch = first_batch()
+  for i in 0..count {
+    if i > 0 { batch = next_batch(batch, 1000, properties) }
+    fill_as_usual(edit batch)
+    batch.assay(minute(2), [Level("protein", reading, 0.1)])
+  }
+
+  batch
+}
+
+fn sample_corn(edit batch: Batch, reading: F64, uncertainty: F64) {
+  batch.add("corn", 400, minute(1))
+  batch.assay(minute(2), [Level("protein", reading, uncertainty)])
+}
+
+fn rounded(level: Level) -> Text {
+  "{level.value.round_to(3)} ± {level.uncertainty.round_to(3)}"
+}
+
+fn known(batch: Batch) -> List<Text> {
+  batch.sources().map(source => "{source.name} {rounded(source.makeup[0])}")
+}
+
+fn predicted(batch: Batch) -> Text { rounded(recipe_of(batch.plan()).predictions[0]) }
+
+test "twenty batches of one formula don't tell its sources apart" {
+  var batch = next_batch(usual_batches(20), 1000, properties)
+  expect known(batch) == ["corn 8.5 ± 0.556", "soy 46 ± 1.186", "bran 15.5 ± 0.945"]
+  expect batch.remaining() == 1000 and amounts(batch.stock()) == [9000, 15_000, 16_000]
+  expect batch.assay(minute(2), [Level("protein", 19.275, 0.1)]) fails :empty_sample(_)
+}
+
+test "a sample of one source is believed, and shows what the others in the formula must be" {
+  var batch = next_batch(usual_batches(20), 1000, properties)
+  sample_corn(edit batch, 7.7, 0.1)
+  expect known(batch) == ["corn 7.725 ± 0.098", "soy 47.324 ± 0.729", "bran 15.971 ± 0.885"]
+  expect batch.surprises().is_empty()
+}
+
+test "a formula that was assayed is known as well in the next batch" {
+  var batch = next_batch(usual_batches(1), 1000, properties)
+  fill_as_usual(edit batch)
+  expect predicted(batch) == "19.275 ± 0.099"
+}
+
+test "two batches that read low share the blame as two assays of one batch would" {
+  expect known(usual_batches(2, reading: 18.9))
+    == ["corn 8.152 ± 0.56", "soy 45.444 ± 1.19", "bran 15.302 ± 0.946"]
+}
