@@ -1,4 +1,5 @@
 import random
+import ../tests/kalman { Kalman }
 
 const any_fat = Property { name: "fat", target: Range {}, possible: Range {} }
 
@@ -33,36 +34,11 @@ test "what one source can't possibly explain goes to the others" {
   expect estimate.values[0] == 0.0 and estimate.values[1].is_near(16.0, 1e-6)
 }
 
-// A textbook Kalman filter, which keeps the whole covariance matrix.
-data Kalman { means: List<F64>, covariance: List<List<F64>> }
-
-fn dot(a: [F64], b: [F64]) -> F64 {
-  var sum = 0.0
-  for i in 0..a.size { sum += a[i] * b[i] }
-  sum
-}
-
-fn Kalman.measure(edit self, contents: [Int], reading: Level) {
-  row = contents.map(amount => F64(amount) / F64(contents.sum()))
-  gains = @covariance.map(line => dot(line, row))
-  variance = dot(gains, row) + reading.uncertainty.powi(2)
-  error = reading.value - dot(row, @means)
-  for i in 0..row.size {
-    @means[i] += gains[i] * error / variance
-    for j in 0..row.size { @covariance[i][j] -= gains[i] * gains[j] / variance }
-  }
-}
-
 test "estimates and their uncertainties agree with a Kalman filter" (seed: u32) {
   var rng = random.new(seed)
   count = rng.between(1, 6)
   expected = List.filled_by(count, _ => fat(50.0 * rng.float(), F64(rng.below(4))))
-  var model = Kalman {
-    means: expected.map(level => level.value),
-    covariance: List.filled(count, List.filled(count, 0.0)),
-  }
-
-  for i, level in expected { model.covariance[i][i] = level.uncertainty.powi(2) }
+  var model = Kalman(expected)
 
   var samples = List<Sample>()
   for _ in 0..rng.below(6) {
@@ -81,6 +57,5 @@ test "estimates and their uncertainties agree with a Kalman filter" (seed: u32) 
   }
 
   shares = List.filled_by(count, _ => rng.float())
-  variance = dot(shares, model.covariance.map(line => dot(line, shares)))
-  expect estimate.uncertainty_of(shares).is_near(variance.sqrt(), 1e-7)
+  expect estimate.uncertainty_of(shares).is_near(model.variance_of(shares).sqrt(), 1e-7)
 }
