@@ -1,24 +1,28 @@
 # Notes
 
 ## Open questions
-- **Is material that's added at the very moment of a sample in that sample?** The spec says "before", so it isn't. With a coarse clock, give the sample the later time.
-- **What should happen when the stock can't fill the batch?** No recipe can both add up and keep within stock, so none is given, and the failure says how many units are lacking.
-- **Which recipe is best when none meets every range?** We take the least total miss, counting each miss as a share of its limit. That may miss two ranges slightly in place of one badly.
+None.
 
 ## Rules that must always hold
 1. A recipe's amounts are whole units that add up to exactly what the batch still lacks.
 2. A recipe never asks for more of a source than is left in stock.
-3. An assay is explained only by material that was added before its sample was taken, however late either is reported.
+3. An assay is explained only by material that was added to its own batch before its sample was taken, however late either is reported.
 4. If a recipe is predicted to miss a range, I'm told which property, and I'm never told of a miss that isn't predicted.
 5. The recipe makes up for what's already in the mixer, as the assays show it to be.
 6. A report that's refused changes nothing.
+7. Splitting the same assays over several batches never changes what's known of a source.
+8. Starting the next batch leaves the earlier one as it was, and what's reported to either afterward doesn't reach the other.
 
 ## Other rules
+- Material that's added at the very moment of a sample isn't in that sample. With a coarse clock, give the sample the later time.
+- When the stock can't fill the batch, no recipe is given, and the failure says how many units are lacking.
+- When no recipe meets every range, the best is the one with the least total miss. That may miss two ranges slightly in place of one badly.
 - An addition is refused if it would overfill the batch or use more than the stock. If it really happened, resize the batch or count the stock, and report it again.
 - An addition comes out of a stock count that's at the same moment or earlier. A count that's older than the source's latest is ignored, and one at the same moment replaces it.
 - An addition can't be withdrawn if that would leave an assay with nothing in its sample. Withdraw the assay first.
 - A report that's made twice counts twice, and a withdrawal takes back one of them. An addition of 0 is accepted.
-- A surprising reading is one that's over four standard deviations from the expected makeup. It still counts until it's withdrawn.
+- A surprising reading is one that's over four standard deviations from what was known when its batch began. It still counts until it's withdrawn. Only its own batch lists it, or can withdraw it.
+- The stock that a batch leaves is the next one's opening stock, which every addition comes out of and any count replaces.
 - An expected level may have an uncertainty of 0, and then it's never revised. A reading's has to be at least 1e-30.
 - A level, limit, cost or uncertainty has to be within 1e30 of 0, so that the arithmetic can't overflow. A cost may be negative.
 - An expected level has to be in its property's `possible` range, but a reading needn't be. Uncertainties take no account of that range.

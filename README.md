@@ -41,14 +41,28 @@ demo/main.stet is a longer example, with two properties and a bin that runs shor
 | `add(source, amount, at)` | Reports an addition. Additions may be reported in any order. |
 | `assay(sampled_at, readings)` | Reports the lab's readings of any of the properties. Report the additions first, since a sample of an empty mixer is refused. |
 | `plan(margin = 2.0, max_trials = 1000)` | Returns a recipe for the rest of the batch, with its cost, each property's predicted level and any ranges that it misses. It fails if the stock can't fill the batch. |
-| `sources()` | Returns the sources with their revised makeup and remaining stock, ready for the next batch. |
-| `surprises()` | Returns the readings that are too far from what was expected to be chance. Look at these before you trust a plan. |
+| `next(size)` | Starts the next batch, with all that's been learned and the stock that's left. |
+| `sources()` | Returns the sources with their revised makeup and remaining stock. |
+| `surprises()` | Returns the readings that are too far from what was known when the batch began to be chance. Look at these before you trust a plan. |
 | `withdraw_addition(…)`, `withdraw_assay(…)` | Takes back a mistaken report, given the same arguments. |
 | `count_stock(source, amount, at)` | Reports a source's stock, as after a delivery. |
 | `resize(size)` | Changes the batch's size, which can make room for a correction. |
 | `remaining()`, `stock()`, `contents_at(moment)` | Say what's still to add, what's left to add it from, and what the mixer held. |
 
 A call that's refused fails with a `Problem`, whose text says why.
+
+## From one batch to the next
+Start each batch after the first with `next`.
+
+```stet
+var second = batch.next(1000)
+```
+
+Its mixer is empty, and it has the stock that was left. Its estimates, predictions and uncertainties are what all the assays so far give together, each matched to its own batch's mixer.
+
+The earlier batch is unchanged, and what's reported to it afterward doesn't reach the new one. So look at its `surprises()` first. To bring in a late assay or a withdrawal, report it to the earlier batch, call `next` again, and repeat the new batch's reports.
+
+**Don't carry learning by `Batch(size, properties, batch.sources())`.** An assay of a mix shows that if one source in it is weak then another is strong, and the listed levels lose that link. A formula that was assayed then seems less certain than it is, and a sample of one source no longer corrects the others. Worse, each batch of the same formula seems to tell its sources apart. After twenty, corn that's really known to ± 0.556 is given as ± 0.059, so margins are too small and sound readings are discounted.
 
 ## How it decides
 **Learning.** A property is taken to mix in proportion to the amounts, a source to be the same throughout the batch, and a sample to be well mixed and too small to matter. Include any doubt about those in a reading's uncertainty. The estimates are the most likely levels, given the expected ones and all the assays. They stay in the property's `possible` range, which is 0 and up unless you give another.

@@ -3,7 +3,7 @@
 
 pub module
 
-import ./inner/learning { Estimate, Sample, contradicted_level, estimate_all }
+import ./inner/learning { Estimate, Evidence, Sample, estimate_all }
 import ./inner/ledger { Addition, Ledger, added_before, units }
 import ./inner/margins { set_margins }
 import ./inner/plan { is_frank, judge, recipe_in }
@@ -35,7 +35,14 @@ data Assay { sampled_at: Moment, readings: List<Level> }
 
 // One batch, from empty to full. Every list that it returns follows the order of its sources or its
 // properties.
-pub type Batch { setup: Setup, ledger: Ledger, assays: List<Assay> }
+pub type Batch {
+  // Its makeups stay as the caller gave them. Revised ones would count `earlier` twice.
+  setup: Setup,
+  // What the assays of earlier batches showed of each property.
+  earlier: List<Evidence>,
+  ledger: Ledger,
+  assays: List<Assay>,
+}
   claim @ledger.stock.size == @setup.sources.size
 
 // Starts an empty batch that's to hold `size` units. Use any unit, but the same one throughout.
@@ -52,7 +59,27 @@ pub fn Batch.new(size: Int, properties: [Property], sources: [Source]) -> Batch 
 
   checked = Setup(properties, sources)
   stock = sources.map(source => units(source.stock))
-  Batch { setup: checked, ledger: Ledger(size, stock), assays: [] }
+  earlier = properties.map(_ => Evidence())
+  Batch { setup: checked, earlier, ledger: Ledger(size, stock), assays: [] }
+}
+
+// Starts an empty batch that's to hold `size` units, with all that's been learned so far and the
+// stock that's left. What's reported to this batch afterward doesn't reach the new one.
+pub fn Batch.next(self, size: Int) -> Batch fails Problem {
+  // Nothing in this batch's mixer can explain an assay of the new one.
+  claim if succeeds {
+    result.ledger.size == size and result.ledger.additions.is_empty() and result.assays.is_empty()
+  }
+
+  claim if succeeds { result.ledger.stock == @ledger.stock }
+
+  samples = @samples()
+  var earlier = @earlier
+  for i, edit evidence in earlier {
+    evidence.add(@setup.properties[i], @setup.expected_levels(i), samples)
+  }
+
+  Batch { setup: @setup, earlier, ledger: Ledger(size, @ledger.stock), assays: [] }
 }
 
 // Reports an amount that went into the mixer. Additions may be reported in any order.
@@ -172,7 +199,7 @@ pub fn Batch.plan(self, margin: Margin = 2.0, max_trials: Trials = 1000) -> Plan
 }
 
 // Returns the sources as they're now known, with their revised makeup and the stock that's left.
-// Pass them to the next batch to keep what this one has learned.
+// These levels leave out how the sources' errors are linked, so start the next batch with `next`.
 pub fn Batch.sources(self) -> List<Source> {
   estimates = @estimates()
   List.filled_by(@setup.sources.size, i => Source {
@@ -182,15 +209,18 @@ pub fn Batch.sources(self) -> List<Source> {
   })
 }
 
-// Returns the readings that are over four standard deviations from what the sources' expected
-// makeup would give, in the order that they were reported. One may be a typing slip, a mislabeled
-// sample or the wrong ingredient in a bin. They count like any other reading until they're
-// withdrawn.
+// Returns this batch's readings that are over four standard deviations from what was known when it
+// began, in the order that they were reported. One may be a typing slip, a mislabeled sample or the
+// wrong ingredient in a bin. They count like any other reading until they're withdrawn.
 pub fn Batch.surprises(self) -> List<Surprise> {
+  at_start = estimate_all(@setup, @earlier, [])
   var found = List<Surprise>()
   for i, sample in @samples() {
     for reading in sample.readings {
-      expected = contradicted_level(@setup, sample.contents, reading) else continue
+      property = @setup.properties.find_where(each => each.name == reading.property)
+        else panic("an assay's properties are checked when it's reported")
+
+      expected = at_start[property].contradicted_level(sample.contents, reading) else continue
       found.push(Surprise { sampled_at: @assays[i].sampled_at, reading, expected })
     }
   }
@@ -230,7 +260,7 @@ fn Batch.samples(self) -> List<Sample> {
 }
 
 // Returns an estimate for each property.
-fn Batch.estimates(self) -> List<Estimate> { estimate_all(@setup, @samples()) }
+fn Batch.estimates(self) -> List<Estimate> { estimate_all(@setup, @earlier, @samples()) }
 
 fn Batch.task(self, estimates: [Estimate]) -> Task {
   Task {

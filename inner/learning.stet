@@ -9,65 +9,85 @@ import ./setup { Level, Property, Range, Setup }
 // An assay, with how much of each source the mixer held when its sample was taken.
 pub data Sample { contents: List<Int>, readings: List<Level> }
 
-pub type Estimate {
-  // The property's level in each source.
-  pub readonly values: List<F64>,
-  expected: List<Level>,
+// All that some assays show of one property. A level and an uncertainty for each source would say
+// less, since an assay of a mix also shows that if one source in it is weak then another is strong.
+pub type Evidence {
   // The uncertain sources that some reading covers. The fit has an unknown for each, which is how
   // many standard deviations it lies from its expected level.
   sampled: List<Int>,
   fit: Fit,
 }
 
+pub type Estimate {
+  // The property's level in each source.
+  pub readonly values: List<F64>,
+  expected: List<Level>,
+  evidence: Evidence,
+}
+
 // A normal error is larger than this many standard deviations about once in 16,000 times.
 const chance_deviations = 4.0
 
-// Returns an estimate for each property.
-pub fn estimate_all(setup: Setup, samples: [Sample]) -> List<Estimate> {
-  List.filled_by(setup.properties.size, property => estimate_one(setup, property, samples))
-}
+// Starts with no assays.
+pub fn Evidence.new() -> Evidence { Evidence { sampled: [], fit: Fit(0) } }
 
-fn estimate_one(setup: Setup, property: Int, samples: [Sample]) -> Estimate {
-  Estimate(
-    setup.properties[property],
-    setup.sources.map(source => source.makeup[property]),
-    samples,
-  )
-}
-
-// `expected` has the property's expected level in each source.
-pub fn Estimate.new(property: Property, expected: [Level], samples: [Sample]) -> Estimate {
-  // A source that was in no sample is never blamed for one.
-  claim result.values.size == expected.size and every source, level in expected {
-    identical(result.values[source], level.value) or any sample in samples { holds(sample, source) }
+// `expected` has the property's expected level in each source, before any assay of any batch.
+pub fn Evidence.add(edit self, property: Property, expected: [Level], samples: [Sample]) {
+  claim every source in @sampled {
+    (old @sampled).has(source) or any sample in samples { holds(sample, source) }
   }
 
-  sampled = List.filled_by(expected.size, source => source).filter(source => {
-    expected[source].uncertainty > 0.0 and samples.any(sample => {
+  first_sampled = List.filled_by(expected.size, source => source).filter(source => {
+    expected[source].uncertainty > 0.0 and not @sampled.has(source) and samples.any(sample => {
       sample.contents[source] > 0 and sample.readings.any(each => each.property == property.name)
     })
   })
 
-  var values = expected.map(level => level.value), fit = Fit(sampled.size)
+  @sampled.append(first_sampled)
+  @fit.grow_to(@sampled.size)
+  values = expected.map(level => level.value)
   for sample in samples {
     reading = sample.readings.first_where(each => each.property == property.name) else continue
     shares = shares_of(sample.contents)
     surprise = reading.value - weighted_sum(shares, values)
-    fit.add(
-      sampled.map(source => shares[source] * expected[source].uncertainty / reading.uncertainty),
+    @fit.add(
+      @sampled.map(source => shares[source] * expected[source].uncertainty / reading.uncertainty),
       surprise / reading.uncertainty,
     )
   }
+}
 
-  ranges = sampled.map(source => in_deviations(property.possible, expected[source]))
-  deviations = fit.solve_within(ranges)
-  for i, source in sampled {
+// Returns an estimate for each property, from its evidence in earlier batches and these samples.
+pub fn estimate_all(setup: Setup, earlier: [Evidence], samples: [Sample]) -> List<Estimate> {
+  List.filled_by(setup.properties.size, i => {
+    Estimate(setup.properties[i], setup.expected_levels(i), samples, earlier[i])
+  })
+}
+
+pub fn Estimate.new(
+  property: Property,
+  expected: [Level],
+  samples: [Sample],
+  earlier: Evidence = Evidence(),
+) -> Estimate {
+  // A source that was in no sample is never blamed for one.
+  claim result.values.size == expected.size and every source, level in expected {
+    identical(result.values[source], level.value)
+      or earlier.sampled.has(source)
+      or any sample in samples { holds(sample, source) }
+  }
+
+  var evidence = earlier, values = expected.map(level => level.value)
+  evidence.add(property, expected, samples)
+  ranges = evidence.sampled.map(source => in_deviations(property.possible, expected[source]))
+  deviations = evidence.fit.solve_within(ranges)
+  for i, source in evidence.sampled {
     // Scaling back can round a level that's on a limit to just outside it.
     revised = values[source] + deviations[i] * expected[source].uncertainty
     values[source] = property.possible.nearest(revised)
   }
 
-  Estimate { values, expected, sampled, fit }
+  Estimate { values, expected, evidence }
 }
 
 spec fn holds(sample: Sample, source: Int) -> Bool {
@@ -85,30 +105,26 @@ fn in_deviations(range: Range, from: Level) -> Range {
 // mix like one that was assayed is known better than its sources are, since their errors cancel.
 pub fn Estimate.uncertainty_of(self, shares: [F64]) -> F64 {
   var spreads = List.filled_by(shares.size, i => shares[i] * @expected[i].uncertainty)
-  learned = @fit.variance_of(@sampled.map(source => spreads[source]))
-  for source in @sampled { spreads[source] = 0.0 }
+  learned = @evidence.fit.variance_of(@evidence.sampled.map(source => spreads[source]))
+  for source in @evidence.sampled { spreads[source] = 0.0 }
   (learned + weighted_sum(spreads, spreads)).sqrt()
 }
 
 // Returns the property's level in one source.
 pub fn Estimate.level_in(self, source: Size) -> Level {
-  if not @sampled.has(source) { return @expected[source] }
+  if not @evidence.sampled.has(source) { return @expected[source] }
 
   var shares = List.filled(@values.size, 0.0)
   shares[source] = 1.0
   Level(@expected[source].property, @values[source], @uncertainty_of(shares))
 }
 
-// Returns the level in a sample that the sources' expected makeup would give, if a reading is too
-// far from that to be chance.
-pub fn contradicted_level(setup: Setup, contents: [Int], reading: Level) -> F64? {
-  property = setup.properties.find_where(each => each.name == reading.property)
-    else panic("an assay's properties are checked when it's reported")
-
+// Returns the level that this estimate gives a sample, if a reading is too far from that to be
+// chance.
+pub fn Estimate.contradicted_level(self, contents: [Int], reading: Level) -> F64? {
   shares = shares_of(contents)
-  unrevised = estimate_one(setup, property, [])
-  expected = weighted_sum(shares, unrevised.values)
-  spread = unrevised.uncertainty_of(shares).hypot(reading.uncertainty)
+  expected = weighted_sum(shares, @values)
+  spread = @uncertainty_of(shares).hypot(reading.uncertainty)
   if expected.is_near(reading.value, chance_deviations * spread) { none } else { expected }
 }
 

@@ -9,9 +9,22 @@ pub type Fit { rows: List<List<F64>> }
 
 // Starts with the equation "x = 0" for each unknown, so that there's always one best solution.
 pub fn Fit.new(unknowns: Size) -> Fit {
-  var rows = List.filled(unknowns, List.filled(unknowns + 1, 0.0))
-  for i in 0..unknowns { rows[i][i] = 1.0 }
-  Fit { rows }
+  var fit = Fit { rows: [] }
+  fit.grow_to(unknowns)
+  fit
+}
+
+// Adds unknowns at the end, each with the equation "x = 0".
+pub fn Fit.grow_to(edit self, unknowns: Size) {
+  first = @rows.size
+  for edit row in @rows {
+    value = row.remove(first)
+    row.grow_to(unknowns, 0.0)
+    row.push(value)
+  }
+
+  @rows.grow_to(unknowns, List.filled(unknowns + 1, 0.0))
+  for i in first..unknowns { @rows[i][i] = 1.0 }
 }
 
 // Adds an equation, which has been scaled so that its error has a standard deviation of 1.

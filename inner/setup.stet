@@ -68,6 +68,11 @@ pub fn Setup.find_source(self, name: Str) -> Size {
   @sources.find_where(source => source.name == name) else fail Problem.unknown_source(name)
 }
 
+// Returns one property's expected level in each source.
+pub fn Setup.expected_levels(self, property: Int) -> List<Level> {
+  @sources.map(source => source.makeup[property])
+}
+
 pub fn Setup.check_readings(self, readings: [Level]) {
   check_levels(readings, @properties, "the assay")
 

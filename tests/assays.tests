@@ -27,7 +27,7 @@ test "an addition that's reported after the assay counts if it came before the s
   expect learned(batch) == [8.0, 48.0]
 }
 
-test "the next batch starts from what this one learned and left" {
+test "the listed sources have the levels that were learned and the stock that was left" {
   var batch = corn_and_soy()
   batch.add("corn", 300, minute(1))
   batch.assay(minute(2), protein(7.0))

@@ -2,7 +2,7 @@
 import blend { Batch, Level, Property, Range, Source }
 import random
 import ./kalman { Kalman, fractions }
-import ./mill { amounts, minute, next_batch, recipe_of }
+import ./mill { amounts, minute, recipe_of }
 
 const size = 1000
 
@@ -45,7 +45,7 @@ test "splitting the same assays over several batches doesn't change what's known
   var whole = Batch(size, properties, sources), split = copy whole
   for step in 0..10 {
     if rng.chance(0.5) {
-      split = next_batch(split, size, properties)
+      split = split.next(size)
       for portion in whole.contents_at(minute(step)) {
         split.add(portion.source, portion.amount, minute(step))
       }
@@ -113,6 +113,6 @@ test "estimates, predictions and surprises agree with one filter of every batch"
   var filters = List.filled_by(2, i => Kalman(sources.map(source => source.makeup[i])))
   for _ in 0..5 {
     mix_and_check(edit rng, edit batch, edit filters)
-    batch = next_batch(batch, size, properties)
+    batch = batch.next(size)
   }
 }

@@ -39,8 +39,3 @@ pub fn missed(plan: Plan) -> List<Text> {
     :off_target(_, misses) => misses.map(miss => miss.property)
   }
 }
-
-// Carries what a batch has learned to the next one, in the way that README.md gives.
-pub fn next_batch(batch: Batch, size: Int, properties: [Property]) -> Batch {
-  Batch(size, properties, batch.sources())
-}

@@ -1,6 +1,6 @@
 // A mill that makes batch after batch, and carries what it learns from each to the next.
 import blend { Batch, Level, Property, Range }
-import ./mill { amounts, feed, minute, next_batch, recipe_of }
+import ./mill { amounts, feed, minute, recipe_of }
 
 const properties: List<Property> = [
   Property { name: "protein", target: Range { low: 18.0, high: 20.0 } },
@@ -24,7 +24,7 @@ fn fill_as_usual(edit batch: Batch) {
 fn usual_batches(count: Int, reading: F64 = 19.275) -> Batch {
   var batch = first_batch()
   for i in 0..count {
-    if i > 0 { batch = next_batch(batch, 1000, properties) }
+    if i > 0 { batch = batch.next(1000) }
     fill_as_usual(edit batch)
     batch.assay(minute(2), [Level("protein", reading, 0.1)])
   }
@@ -48,21 +48,21 @@ fn known(batch: Batch) -> List<Text> {
 fn predicted(batch: Batch) -> Text { rounded(recipe_of(batch.plan()).predictions[0]) }
 
 test "twenty batches of one formula don't tell its sources apart" {
-  var batch = next_batch(usual_batches(20), 1000, properties)
+  var batch = usual_batches(20).next(1000)
   expect known(batch) == ["corn 8.5 ± 0.556", "soy 46 ± 1.186", "bran 15.5 ± 0.945"]
   expect batch.remaining() == 1000 and amounts(batch.stock()) == [9000, 15_000, 16_000]
   expect batch.assay(minute(2), [Level("protein", 19.275, 0.1)]) fails :empty_sample(_)
 }
 
 test "a sample of one source is believed, and shows what the others in the formula must be" {
-  var batch = next_batch(usual_batches(20), 1000, properties)
+  var batch = usual_batches(20).next(1000)
   sample_corn(edit batch, 7.7, 0.1)
   expect known(batch) == ["corn 7.725 ± 0.098", "soy 47.324 ± 0.729", "bran 15.971 ± 0.885"]
   expect batch.surprises().is_empty()
 }
 
 test "a formula that was assayed is known as well in the next batch" {
-  var batch = next_batch(usual_batches(1), 1000, properties)
+  var batch = usual_batches(1).next(1000)
   fill_as_usual(edit batch)
   expect predicted(batch) == "19.275 ± 0.099"
 }
@@ -71,3 +71,40 @@ test "two batches that read low share the blame as two assays of one batch would
   expect known(usual_batches(2, reading: 18.9))
     == ["corn 8.152 ± 0.56", "soy 45.444 ± 1.19", "bran 15.302 ± 0.946"]
 }
+
+test "a surprise is judged against what was known when its batch began" {
+  var first = first_batch(), later = usual_batches(1).next(1000)
+  fill_as_usual(edit first)
+  fill_as_usual(edit later)
+  for _ in 0..3 {
+    first.assay(minute(2), [Level("protein", 18.5, 0.1)])
+    later.assay(minute(2), [Level("protein", 18.5, 0.1)])
+  }
+
+  expect first.surprises().is_empty() and later.next(1000).surprises().is_empty()
+  expect later.surprises().map(each => each.expected.round_to(3)) == [19.275, 19.275, 19.275]
+}
+
+test "a batch and the next one don't affect each other" {
+  var earlier = usual_batches(1), later = earlier.next(500)
+  sample_corn(edit later, 7.7, 0.1)
+  expect earlier.sources() == usual_batches(1).sources() and earlier.remaining() == 0
+
+  before = (later.sources(), later.plan())
+  earlier.assay(minute(3), [Level("protein", 17.0, 0.1)])
+  earlier.withdraw_addition("soy", 250, minute(1))
+  earlier.count_stock("corn", 0, minute(4))
+  expect (later.sources(), later.plan()) == before
+  expect later.withdraw_assay(minute(2), [Level("protein", 19.275, 0.1)]) fails :not_reported
+  expect later.withdraw_addition("soy", 250, minute(1)) fails :not_reported
+}
+
+test "the stock that was left is the next batch's opening stock, whenever it was counted" {
+  var earlier = usual_batches(1)
+  earlier.count_stock("corn", 700, minute(9))
+  var batch = earlier.next(1000)
+  batch.add("corn", 100, minute(1))
+  expect amounts(batch.stock()) == [600, 19_750, 19_800]
+}
+
+expect first_batch().next(0) fails :bad_size(0)
