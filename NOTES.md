@@ -25,7 +25,7 @@ None.
 - The stock that a batch leaves is the next one's opening stock, which every addition comes out of and any count replaces.
 - An expected level may have an uncertainty of 0, and then it's never revised. A reading's has to be at least 1e-30.
 - A level, limit, cost or uncertainty has to be within 1e30 of 0, so that the arithmetic can't overflow. A cost may be negative.
-- An expected level has to be in its property's `possible` range, but a reading needn't be. Uncertainties take no account of that range.
+- An expected level, as it was given, has to be in its property's `possible` range, even when that's changed between batches. A reading needn't be. Uncertainties take no account of that range.
 - A range includes its ends. A prediction that's outside one only by rounding error, which is 1 part in 10^14, is reported as on the limit.
 - A miss is measured as a share of the range's nonzero limit that's nearest to 0, or of the strongest source's level if there's no such limit.
 - A margin never takes more than two fifths of a range from each end. Falling short of a margin isn't a miss.

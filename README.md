@@ -41,7 +41,7 @@ demo/main.stet is a longer example, with two properties and a bin that runs shor
 | `add(source, amount, at)` | Reports an addition. Additions may be reported in any order. |
 | `assay(sampled_at, readings)` | Reports the lab's readings of any of the properties. Report the additions first, since a sample of an empty mixer is refused. |
 | `plan(margin = 2.0, max_trials = 1000)` | Returns a recipe for the rest of the batch, with its cost, each property's predicted level and any ranges that it misses. It fails if the stock can't fill the batch. |
-| `next(size)` | Starts the next batch, with all that's been learned and the stock that's left. |
+| `next(size, changes = [])` | Starts the next batch, with all that's been learned and the stock that's left. |
 | `sources()` | Returns the sources with their revised makeup and remaining stock. |
 | `surprises()` | Returns the readings that are too far from what was known when the batch began to be chance. Look at these before you trust a plan. |
 | `withdraw_addition(…)`, `withdraw_assay(…)` | Takes back a mistaken report, given the same arguments. |
@@ -56,9 +56,17 @@ Start each batch after the first with `next`.
 
 ```stet
 var second = batch.next(1000)
+var third = second.next(500, [:cost("soy", 0.48), :stock("corn", 5000)])
 ```
 
 Its mixer is empty, and it has the stock that was left. Its estimates, predictions and uncertainties are what all the assays so far give together, each matched to its own batch's mixer.
+
+Changes are made in order, and hold for later batches too.
+
+| Change | What it does |
+|-|-|
+| `:target(property, range)`, `:possible(property, range)` | Replaces one of a property's ranges. |
+| `:cost(source, cost)`, `:stock(source, amount)` | Replaces a source's cost or its stock. |
 
 The earlier batch is unchanged, and what's reported to it afterward doesn't reach the new one. So look at its `surprises()` first. To bring in a late assay or a withdrawal, report it to the earlier batch, call `next` again, and repeat the new batch's reports.
 

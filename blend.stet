@@ -3,6 +3,7 @@
 
 pub module
 
+import ./inner/change { Draft }
 import ./inner/learning { Estimate, Evidence, Sample, estimate_all }
 import ./inner/ledger { Addition, Ledger, added_before, units }
 import ./inner/margins { set_margins }
@@ -13,6 +14,7 @@ import ./inner/search { best_recipe }
 import ./inner/setup { Setup }
 import ./inner/task { Target, Task, floats }
 
+pub type Change = change.Change
 pub type Level = setup.Level
 pub type Miss = plan.Miss
 pub type Plan = plan.Plan
@@ -64,22 +66,28 @@ pub fn Batch.new(size: Int, properties: [Property], sources: [Source]) -> Batch 
 }
 
 // Starts an empty batch that's to hold `size` units, with all that's been learned so far and the
-// stock that's left. What's reported to this batch afterward doesn't reach the new one.
-pub fn Batch.next(self, size: Int) -> Batch fails Problem {
+// stock that's left. Any changes are made to it in order. What's reported to this batch afterward
+// doesn't reach the new one.
+pub fn Batch.next(self, size: Int, changes: [Change] = []) -> Batch fails Problem {
   // Nothing in this batch's mixer can explain an assay of the new one.
   claim if succeeds {
     result.ledger.size == size and result.ledger.additions.is_empty() and result.assays.is_empty()
   }
 
-  claim if succeeds { result.ledger.stock == @ledger.stock }
+  claim if succeeds and changes.is_empty() { result.ledger.stock == @ledger.stock }
 
+  var draft = Draft { properties: @setup.properties, sources: @setup.sources }
+  for i, edit source in draft.sources { source.stock = @ledger.stock[i] }
+  for each in changes { draft.apply(each) }
+
+  var batch = Batch(size, draft.properties, draft.sources)
+  batch.earlier = @earlier
   samples = @samples()
-  var earlier = @earlier
-  for i, edit evidence in earlier {
+  for i, edit evidence in batch.earlier {
     evidence.add(@setup.properties[i], @setup.expected_levels(i), samples)
   }
 
-  Batch { setup: @setup, earlier, ledger: Ledger(size, @ledger.stock), assays: [] }
+  batch
 }
 
 // Reports an amount that went into the mixer. Additions may be reported in any order.

@@ -67,6 +67,13 @@ test "a formula that was assayed is known as well in the next batch" {
   expect predicted(batch) == "19.275 ± 0.099"
 }
 
+test "a new formula is as uncertain as the assays left it" {
+  var batch = usual_batches(20).next(1000, [:target("protein", Range { low: 12.0, high: 13.0 })])
+  batch.add("corn", 900, minute(1))
+  batch.add("soy", 100, minute(1))
+  expect predicted(batch) == "12.25 ± 0.412" and batch.plan() is :on_target(_)
+}
+
 test "two batches that read low share the blame as two assays of one batch would" {
   expect known(usual_batches(2, reading: 18.9))
     == ["corn 8.152 ± 0.56", "soy 45.444 ± 1.19", "bran 15.302 ± 0.946"]
@@ -107,4 +114,29 @@ test "the stock that was left is the next batch's opening stock, whenever it was
   expect amounts(batch.stock()) == [600, 19_750, 19_800]
 }
 
-expect first_batch().next(0) fails :bad_size(0)
+test "a new size, cost and stock change the recipe, and not what's known" {
+  earlier = usual_batches(2)
+  batch = earlier.next(500, [:cost("bran", 0.1), :stock("soy", 300), :cost("bran", 9.0)])
+  expect known(batch) == known(earlier) and amounts(batch.stock()) == [18_900, 300, 19_600]
+  expect amounts(recipe_of(earlier.next(500).plan(margin: 0.0)).portions) == [0, 41, 459]
+  expect amounts(recipe_of(batch.plan(margin: 0.0)).portions) == [373, 127, 0]
+  expect batch.next(500).sources() == batch.sources()
+}
+
+test "an estimate that was held at a limit is let go when more levels become possible" {
+  var earlier = first_batch()
+  sample_corn(edit earlier, -0.5, 0.01)
+  expect known(earlier.next(1000))[0] == "corn 0 ± 0.01"
+  expect known(earlier.next(1000, [:possible("protein", Range {})]))[0] == "corn -0.499 ± 0.01"
+}
+
+test "a change is refused for what would be refused in a first batch" {
+  batch = usual_batches(1)
+  expect batch.next(0) fails :bad_size(0)
+  expect batch.next(1000, [:target("fat", Range {})]) fails :unknown_property("fat")
+  expect batch.next(1000, [:target("protein", Range { low: 2.0, high: 1.0 })]) fails :bad_range(_)
+  expect batch.next(1000, [:possible("protein", Range { low: 9.0 })]) fails :impossible_level(_, _)
+  expect batch.next(1000, [:cost("oats", 1.0)]) fails :unknown_source("oats")
+  expect batch.next(1000, [:cost("soy", F64.nan())]) fails :bad_number(_, _)
+  expect batch.next(1000, [:stock("soy", -1)]) fails :negative_amount(-1)
+}
