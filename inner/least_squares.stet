@@ -4,8 +4,12 @@
 // a coefficient, so it stays accurate when some equations are far more precise than others.
 import ./setup { Range }
 
-// Each row has a coefficient for every unknown, and then its right-hand side.
-pub type Fit { rows: List<List<F64>> }
+// Each row has a coefficient for every unknown that isn't retired, and then its right-hand side.
+pub type Fit { rows: List<List<F64>>, retired: List<Retired> = [] }
+
+// An unknown that was taken out of a fit, with the one row that still had it. Its position and its
+// row are as they were at that time, and the unknowns that were left may have been added to since.
+data Retired { position: Size, row: List<F64>, range: Range }
 
 // Starts with the equation "x = 0" for each unknown, so that there's always one best solution.
 pub fn Fit.new(unknowns: Size) -> Fit {
@@ -17,14 +21,19 @@ pub fn Fit.new(unknowns: Size) -> Fit {
 // Adds unknowns at the end, each with the equation "x = 0".
 pub fn Fit.grow_to(edit self, unknowns: Size) {
   first = @rows.size
+  @widen_to(unknowns)
+  for i in first..unknowns { @rows[i][i] = 1.0 }
+}
+
+// Adds unknowns at the end, with no equations.
+fn Fit.widen_to(edit self, unknowns: Size) {
   for edit row in @rows {
-    value = row.remove(first)
+    value = row.remove(row.size - 1)
     row.grow_to(unknowns, 0.0)
     row.push(value)
   }
 
   @rows.grow_to(unknowns, List.filled(unknowns + 1, 0.0))
-  for i in first..unknowns { @rows[i][i] = 1.0 }
 }
 
 // Adds an equation, which has been scaled so that its error has a standard deviation of 1.
@@ -33,18 +42,58 @@ pub fn Fit.add(edit self, coefficients: [F64], value: F64) {
 
   var equation = copy coefficients
   equation.push(value)
-  for i in 0..@rows.size {
-    if equation[i] == 0.0 { continue }
-
-    edit row = @rows[i]
-    length = row[i].hypot(equation[i])
-    (cosine, sine) = (row[i] / length, equation[i] / length)
-    for j in i..row.size {
-      (kept, left) = (row[j], equation[j])
-      row[j] = cosine * kept + sine * left
-      equation[j] = cosine * left - sine * kept
-    }
+  for i, edit row in @rows {
+    if equation[i] != 0.0 { rotate(edit row[i..], edit equation[i..], 0) }
   }
+}
+
+// Mixes two equations so that the second no longer has one of the unknowns.
+fn rotate(edit row: [F64], edit equation: [F64], unknown: Size) {
+  require row.size == equation.size
+
+  length = row[unknown].hypot(equation[unknown])
+  (cosine, sine) = (row[unknown] / length, equation[unknown] / length)
+  for j in 0..row.size {
+    (kept, left) = (row[j], equation[j])
+    row[j] = cosine * kept + sine * left
+    equation[j] = cosine * left - sine * kept
+  }
+}
+
+// Takes out an unknown that no later equation will have, without changing any answer about the
+// others. It still has to be within this range, since what it can't explain falls to them.
+pub fn Fit.retire(edit self, position: Size, range: Range) {
+  row = @eliminate(position)
+  @retired.push(Retired { position, row, range })
+}
+
+// Gathers an unknown into one row, and removes both. Returns that row.
+fn Fit.eliminate(edit self, unknown: Size) -> List<F64> {
+  var gathered = @rows.remove(unknown)
+
+  // Going upward keeps the other rows triangular.
+  for edit row in reverse @rows {
+    if row[unknown] != 0.0 { rotate(edit gathered, edit row, unknown) }
+    _ = row.remove(unknown)
+  }
+
+  gathered
+}
+
+// Puts a value in place of an unknown. Returns a row that says just that it has that value.
+fn Fit.substitute(edit self, unknown: Size, value: F64) -> List<F64> {
+  count = @rows.size
+  for edit row in @rows {
+    row[count] -= row[unknown] * value
+    _ = row.remove(unknown)
+  }
+
+  spare = @rows.remove(unknown)
+  @add(spare[..count - 1], spare[count - 1])
+
+  var given = List.filled(count + 1, 0.0)
+  (given[unknown], given[count]) = (1.0, value)
+  given
 }
 
 // Returns the unknowns that give the least sum of squared errors.
@@ -62,9 +111,11 @@ pub fn Fit.solve(self) -> List<F64> {
 
 // Returns the best solution that has each unknown within its range, by an active set method. Every
 // range has to include 0.
-pub fn Fit.solve_within(self, ranges: [Range]) -> List<F64> {
-  require ranges.size == @rows.size
+pub fn Fit.solve_within(self, current: [Range]) -> List<F64> {
+  require current.size == @rows.size
 
+  // In `ranges`, `point` and `held`, the retired unknowns are numbered after the others.
+  ranges = current + @retired.map(each => each.range)
   var point = List.filled(ranges.size, 0.0), held = List<Int>()
 
   // Each release lowers the error, so only rounding could keep this going as far as the limit.
@@ -87,21 +138,58 @@ pub fn Fit.solve_within(self, ranges: [Range]) -> List<F64> {
     }
   }
 
+  point.truncate(current.size)
   point
 }
 
 // Returns the best solution that leaves the held unknowns where they are in `point`.
 fn Fit.solve_holding(self, held: [Int], point: [F64]) -> List<F64> {
   count = @rows.size
-  var rest = Fit { rows: List.filled(count, List.filled(count + 1, 0.0)) }
-  for i in held { (rest.rows[i][i], rest.rows[i][count]) = (1.0, point[i]) }
-  for row in @rows {
+
+  // Each retired unknown is taken out again in turn, since one that's held constrains the rest.
+  var left = Fit(0), solving_rows = List<List<F64>>()
+  for i, Retired { position, row, .. } in @retired {
+    left.widen_to(row.size - 1)
+    left.add(row[..row.size - 1], row[row.size - 1])
+    solving_rows.push(
+      if held.has(count + i) {
+        left.substitute(position, point[count + i])
+      } else {
+        left.eliminate(position)
+      }
+    )
+  }
+
+  left.widen_to(count)
+  var rest = Fit(0)
+  rest.widen_to(count)
+  fixed = held.filter(i => i < count)
+  for i in fixed { (rest.rows[i][i], rest.rows[i][count]) = (1.0, point[i]) }
+  for row in @rows + left.rows {
     var coefficients = copy row[..count], value = row[count]
-    for i in held { value -= replace(edit coefficients[i], 0.0) * point[i] }
+    for i in fixed { value -= replace(edit coefficients[i], 0.0) * point[i] }
     rest.add(coefficients, value)
   }
 
-  rest.solve()
+  solution = rest.solve()
+  solution + @solve_retired(solving_rows, solution)
+}
+
+// Returns the retired unknowns, given a row for each and the values of those that aren't retired.
+fn Fit.solve_retired(self, rows: [List<F64>], solution: [F64]) -> List<F64> {
+  // Going back in time, `values` has the unknowns that the fit had then.
+  var values = copy solution, found = List.filled(rows.size, 0.0)
+  for i, row in reverse rows {
+    (count, position) = (row.size - 1, @retired[i].position)
+    values.truncate(count - 1)
+    values.insert(position, 0.0)
+    var rest = row[count]
+    for j in 0..count { rest -= row[j] * values[j] }
+    values[position] = rest / row[position]
+    found[i] = values[position]
+  }
+
+  found
 }
 
 // Returns a held unknown that would move back into its range if it were let go.

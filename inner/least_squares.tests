@@ -42,3 +42,33 @@ test "no unknown could move within its range and lower the error" (seed: u32) {
     expect slopes[i] > -1e-6 or solution[i] == range.high
   }
 }
+
+test "retiring unknowns changes no answer about the others" (seed: u32) {
+  var rng = random.new(seed)
+  ranges = List.filled_by(12, _ => Range { low: -F64(rng.below(3)), high: F64(rng.below(3)) })
+
+  // `whole` has every unknown throughout, and `current` says which of them `fit` has.
+  var whole = Fit(12), fit = Fit(0), current = List<Int>()
+  for newest in 0..12 {
+    current.push(newest)
+    fit.grow_to(current.size)
+    var coefficients = List.filled(12, 0.0)
+    for i in current { coefficients[i] = F64(rng.below(3)) * rng.normal() }
+    value = 3.0 * rng.normal()
+    whole.add(coefficients, value)
+    fit.add(current.map(i => coefficients[i]), value)
+    while not current.is_empty() and rng.chance(0.4) {
+      position = rng.below(current.size)
+      fit.retire(position, ranges[current.remove(position)])
+    }
+
+    expected = whole.solve_within(ranges)
+    solution = fit.solve_within(current.map(i => ranges[i]))
+    expect solution.size == current.size
+    for position, i in current { expect solution[position].is_near(expected[i], 1e-7) }
+
+    var weights = List.filled(12, 0.0)
+    for i in current { weights[i] = rng.normal() }
+    expect fit.variance_of(current.map(i => weights[i])).is_near(whole.variance_of(weights), 1e-9)
+  }
+}
