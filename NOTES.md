@@ -1,7 +1,7 @@
 # Notes
 
 ## Open questions
-None.
+- **May a property be added or dropped between batches?** The ticket on carrying learning doesn't list that among the changes, so a series keeps its first batch's properties. Give one that doesn't matter yet a target of `Range {}`.
 
 ## Rules that must always hold
 1. A recipe's amounts are whole units that add up to exactly what the batch still lacks.
@@ -20,6 +20,8 @@ None.
 - An addition is refused if it would overfill the batch or use more than the stock. If it really happened, resize the batch or count the stock, and report it again.
 - An addition comes out of a stock count that's at the same moment or earlier. A count that's older than the source's latest is ignored, and one at the same moment replaces it.
 - An addition can't be withdrawn if that would leave an assay with nothing in its sample. Withdraw the assay first.
+- Dropping a source, or giving it a fresh makeup, changes nothing that's known of the others. The old material still explains its share of the earlier assays, within the `possible` range that it last had.
+- A fresh makeup lists every property, and is fresh even if its numbers are the same as before. A source that's dropped and then added again is a new one.
 - A report that's made twice counts twice, and a withdrawal takes back one of them. An addition of 0 is accepted.
 - A surprising reading is one that's over four standard deviations from what was known when its batch began. It still counts until it's withdrawn. Only its own batch lists it, or can withdraw it.
 - The stock that a batch leaves is the next one's opening stock, which every addition comes out of and any count replaces.

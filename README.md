@@ -56,7 +56,7 @@ Start each batch after the first with `next`.
 
 ```stet
 var second = batch.next(1000)
-var third = second.next(500, [:cost("soy", 0.48), :stock("corn", 5000)])
+var third = second.next(500, [:cost("soy", 0.48), :makeup("corn", [Level("protein", 9.0, 0.5)])])
 ```
 
 Its mixer is empty, and it has the stock that was left. Its estimates, predictions and uncertainties are what all the assays so far give together, each matched to its own batch's mixer.
@@ -67,6 +67,9 @@ Changes are made in order, and hold for later batches too.
 |-|-|
 | `:target(property, range)`, `:possible(property, range)` | Replaces one of a property's ranges. |
 | `:cost(source, cost)`, `:stock(source, amount)` | Replaces a source's cost or its stock. |
+| `:makeup(source, levels)` | Gives a source a fresh expected makeup, as for a new delivery. That forgets what was learned of it, and of no other source. |
+| `:add(source)` | Adds a `Source`, which goes last. |
+| `:drop(source)` | Removes a source, and forgets what was learned of it alone. To do without one for a while, set its stock to 0. |
 
 The earlier batch is unchanged, and what's reported to it afterward doesn't reach the new one. So look at its `surprises()` first. To bring in a late assay or a withdrawal, report it to the earlier batch, call `next` again, and repeat the new batch's reports.
 

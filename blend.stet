@@ -83,8 +83,11 @@ pub fn Batch.next(self, size: Int, changes: [Change] = []) -> Batch fails Proble
   var batch = Batch(size, draft.properties, draft.sources)
   batch.earlier = @earlier
   samples = @samples()
+  positions = @setup.sources.map(source => draft.position_of(source.name))
   for i, edit evidence in batch.earlier {
-    evidence.add(@setup.properties[i], @setup.expected_levels(i), samples)
+    expected = @setup.expected_levels(i)
+    evidence.add(@setup.properties[i], expected, samples)
+    evidence.renumber(@setup.properties[i], expected, positions)
   }
 
   batch

@@ -57,6 +57,18 @@ pub fn Evidence.add(edit self, property: Property, expected: [Level], samples: [
   }
 }
 
+// Moves each source to its position in the next batch. One that has none is forgotten, though it
+// still explains its share of the samples that it was in.
+pub fn Evidence.renumber(edit self, property: Property, expected: [Level], positions: [Int?]) {
+  for i, source in reverse @sampled {
+    if positions[source] is none {
+      @fit.retire(i, in_deviations(property.possible, expected[source]))
+    }
+  }
+
+  @sampled = @sampled.filter_map(source => positions[source])
+}
+
 // Returns an estimate for each property, from its evidence in earlier batches and these samples.
 pub fn estimate_all(setup: Setup, earlier: [Evidence], samples: [Sample]) -> List<Estimate> {
   List.filled_by(setup.properties.size, i => {

@@ -1,5 +1,5 @@
 // Random series of batches, which have to know just what all their assays show together.
-import blend { Batch, Level, Property, Range, Source }
+import blend { Batch, Change, Level, Property, Range, Source }
 import random
 import ./kalman { Kalman, fractions }
 import ./mill { amounts, minute, recipe_of }
@@ -114,5 +114,46 @@ test "estimates, predictions and surprises agree with one filter of every batch"
   for _ in 0..5 {
     mix_and_check(edit rng, edit batch, edit filters)
     batch = batch.next(size)
+  }
+}
+
+test "a source that's dropped or made fresh is like one that's never used again" (seed: u32) {
+  var rng = random.new(seed)
+  properties = properties_within(each(Range {}, Range { low: 0.0, high: 10.0 }))
+
+  // `plain` has every lot throughout. In `changed`, each bin holds one of them at a time.
+  lots = List.filled_by(10, i => any_source(edit rng, "lot {i}"))
+  var plain = Batch(size, properties, lots), changed = Batch(size, properties, [])
+  var bins = List<(Text, Int)>()
+  for newest, lot in lots {
+    var changes = List<Change>()
+    if not bins.is_empty() and rng.chance(0.3) {
+      changes.push(:drop(bins.remove(rng.below(bins.size)).0))
+    }
+
+    name = "bin {rng.below(5)}"
+    if bins.find_where(bin => bin.0 == name) is some(i) {
+      changes.push(:makeup(name, lot.makeup.reversed()))
+      bins[i].1 = newest
+    } else {
+      changes.push(:add(Source { ..lot, name }))
+      bins.push((name, newest))
+    }
+
+    plain = plain.next(size)
+    changed = changed.next(size, changes)
+    for step in 0..rng.below(4) {
+      (bin, held) = bins[rng.below(bins.size)]
+      (amount, readings) = (rng.between(1, 100), any_readings(edit rng))
+      plain.add(lots[held].name, amount, minute(step))
+      changed.add(bin, amount, minute(step))
+      plain.assay(minute(step + 1), readings)
+      changed.assay(minute(step + 1), readings)
+    }
+
+    every_lot = plain.sources()
+    expect_near(levels(changed), bins.flat_map(bin => every_lot[bin.1].makeup))
+    expect changed.surprises().map(each => each.reading)
+      == plain.surprises().map(each => each.reading)
   }
 }

@@ -1,5 +1,5 @@
 // Batches made of the oddest numbers that are accepted.
-import blend { Batch, Level, Property, Range, Source }
+import blend { Batch, Change, Level, Property, Range, Source }
 import random
 import ./mill { amounts, minute, missed, recipe_of }
 
@@ -24,7 +24,11 @@ fn odd_property(edit rng: random.Rng, name: Str) -> Property {
   Property { name, target: targets[rng.below(targets.size)], possible }
 }
 
-fn check_odd_batch(seed: Int) {
+fn odd_makeup(edit rng: random.Rng, properties: [Property]) -> List<Level> {
+  properties.map(each => Level(each.name, number(edit rng), magnitude(edit rng)))
+}
+
+fn check_odd_series(seed: Int) {
   var rng = random.new(seed)
   size = counts[rng.below(counts.size)]
   properties = List.filled_by(rng.below(4), i => odd_property(edit rng, "{i}"))
@@ -32,16 +36,31 @@ fn check_odd_batch(seed: Int) {
     name: "{i}",
     cost: number(edit rng),
     stock: if i == 0 { size } else { counts[rng.below(counts.size)] },
-    makeup: properties.map(each => Level(each.name, number(edit rng), magnitude(edit rng))),
+    makeup: odd_makeup(edit rng, properties),
   })
 
   var batch = Batch(size, properties, sources)
+  for _ in 0..4 {
+    check_odd_batch(edit rng, edit batch, properties)
+    var changes = sources.map(source => Change.stock(source.name, source.stock))
+    for source in sources {
+      if rng.chance(0.3) {
+        changes.push(:makeup(source.name, odd_makeup(edit rng, properties)))
+      }
+    }
+
+    batch = batch.next(size, changes)
+  }
+}
+
+fn check_odd_batch(edit rng: random.Rng, edit batch: Batch, properties: [Property]) {
+  sources = batch.stock().map(portion => portion.source)
   for time in 0..rng.below(5) {
     source = rng.below(sources.size)
     most = min(batch.remaining(), batch.stock()[source].amount)
     if most == 0 { continue }
 
-    batch.add(sources[source].name, 1 + rng.below(most) / 2, minute(time))
+    batch.add(sources[source], 1 + rng.below(most) / 2, minute(time))
     readings =
       properties.map(each => Level(each.name, number(edit rng), max(magnitude(edit rng), 1e-30)))
     batch.assay(minute(time + 1), readings)
@@ -60,5 +79,5 @@ fn check_odd_batch(seed: Int) {
 }
 
 test "no accepted number causes a panic or a NaN" (seed: u32) {
-  for i in 0..10 { check_odd_batch(10 * Int(seed) + i) }
+  for i in 0..10 { check_odd_series(10 * Int(seed) + i) }
 }

@@ -74,6 +74,46 @@ test "a new formula is as uncertain as the assays left it" {
   expect predicted(batch) == "12.25 ± 0.412" and batch.plan() is :on_target(_)
 }
 
+test "dropping one source and adding another keeps what was learned of the rest" {
+  var batch = usual_batches(1).next(1000, [:drop("bran"), :add(feed("peas", 0.3, 22.0, 2.0))])
+  sample_corn(edit batch, 7.7, 0.1)
+  expect known(batch) == ["corn 7.724 ± 0.098", "soy 47.259 ± 0.785", "peas 22 ± 2"]
+  expect amounts(batch.stock()) == [19_050, 19_750, 1000]
+  expect batch.add("bran", 1, minute(3)) fails :unknown_source("bran")
+}
+
+test "a fresh makeup forgets what was learned of that source alone" {
+  var batch = usual_batches(1).next(1000, [:makeup("corn", [Level("protein", 9.0, 0.5)])])
+  expect known(batch) == ["corn 9 ± 0.5", "soy 46 ± 1.194", "bran 15.5 ± 0.947"]
+  sample_corn(edit batch, 8.0, 0.5)
+  expect known(batch) == ["corn 8.5 ± 0.354", "soy 46 ± 1.194", "bran 15.5 ± 0.947"]
+}
+
+test "a makeup is fresh even if it's the same as the first, or as the one that's listed" {
+  earlier = usual_batches(1)
+  makeup = each(first_batch(), earlier).sources()[0].makeup
+  var batch = earlier.next(1000, [:makeup("corn", makeup)])
+  expect batch.sources()[0].makeup == makeup
+  sample_corn(edit batch, 7.7, 0.1)
+  expect known(batch)[1..] == ["soy 46 ± 1.194", "bran 15.5 ± 0.947"]
+}
+
+test "a source that's dropped and added again is a new one" {
+  batch = usual_batches(1).next(1000, [:drop("corn"), :add(first_batch().sources()[0])])
+  expect known(batch) == ["soy 46 ± 1.194", "bran 15.5 ± 0.947", "corn 8.5 ± 0.8"]
+}
+
+test "a dropped source still can't have had an impossible level" {
+  var batch = Batch(2, properties, [feed("chalk", 0.1, 1.0, 2.0), feed("peas", 0.3, 20.0, 1.0)])
+  batch.add("chalk", 1, minute(1))
+  batch.add("peas", 1, minute(1))
+  batch.assay(minute(2), [Level("protein", 8.0, 1e-6)])
+  expect known(batch) == ["chalk 0 ± 0.894", "peas 16 ± 0.894"]
+  expect known(batch.next(2, [:drop("chalk")])) == ["peas 16 ± 0.894"]
+  expect known(batch.next(2, [:drop("chalk"), :possible("protein", Range { low: 5.0 })]))
+    == ["peas 16 ± 0.894"]
+}
+
 test "two batches that read low share the blame as two assays of one batch would" {
   expect known(usual_batches(2, reading: 18.9))
     == ["corn 8.152 ± 0.56", "soy 45.444 ± 1.19", "bran 15.302 ± 0.946"]
@@ -139,4 +179,7 @@ test "a change is refused for what would be refused in a first batch" {
   expect batch.next(1000, [:cost("oats", 1.0)]) fails :unknown_source("oats")
   expect batch.next(1000, [:cost("soy", F64.nan())]) fails :bad_number(_, _)
   expect batch.next(1000, [:stock("soy", -1)]) fails :negative_amount(-1)
+  expect batch.next(1000, [:makeup("soy", [])]) fails :missing_level("soy", "protein")
+  expect batch.next(1000, [:drop("soy"), :drop("soy")]) fails :unknown_source("soy")
+  expect batch.next(1000, [:add(feed("soy", 0.4, 44.0, 1.0)), :drop("soy")]) fails :repeated_name(_)
 }
