@@ -82,7 +82,7 @@ The earlier batch is unchanged, and what's reported to it afterward doesn't reac
 
 The search for whole amounts stops after `max_trials`, and `is_best` says whether it had ruled out every other recipe by then. With a dozen sources or more it often hasn't, and a slightly cheaper recipe may exist. If one unit moves a level by much of its range, it can also overlook a recipe that's in range. The miss is still named, and a smaller unit or more trials will help.
 
-In bench/main.stet, a plan takes about 1 ms for 15 sources, 5 properties and 10 assays, 0.2 s for 100, 30 and 100, and 3 s for 500, 50 and 1,000.
+In bench/main.stet, a plan takes about 1 ms for 15 sources, 5 properties and 10 assays, 0.2 s for 100, 30 and 100, and 3 s for 500, 50 and 1,000. Earlier batches don't slow it, but each assayed source that's been dropped or given a fresh makeup does. For 15 sources and 5 properties, a plan takes about 20 ms after 1,000 of those and 0.2 s after 3,000. If many estimates are held at a limit of `possible`, as when most levels are near 0, it's 1 s and 10 s.
 
 ## What's proved
 - A recipe's amounts are whole, none is negative, and with what's been added they make exactly the batch's size. A plan is refused only when the stock can't fill the batch.

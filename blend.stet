@@ -76,12 +76,12 @@ pub fn Batch.next(self, size: Int, changes: [Change] = []) -> Batch fails Proble
 
   claim if succeeds and changes.is_empty() { result.ledger.stock == @ledger.stock }
 
-  var draft = Draft { properties: @setup.properties, sources: @setup.sources }
+  var draft = Draft { properties: copy @setup.properties, sources: copy @setup.sources }
   for i, edit source in draft.sources { source.stock = @ledger.stock[i] }
   for each in changes { draft.apply(each) }
 
   var batch = Batch(size, draft.properties, draft.sources)
-  batch.earlier = @earlier
+  batch.earlier = copy @earlier
   samples = @samples()
   positions = @setup.sources.map(source => draft.position_of(source.name))
   for i, edit evidence in batch.earlier {

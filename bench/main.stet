@@ -1,5 +1,5 @@
 // Times a plan for batches of several sizes, each half mixed and with many assays of every
-// property.
+// property. Then does the same at the end of long series of batches.
 import blend { Batch, Level, Property, Range, Source }
 import random
 
@@ -18,7 +18,7 @@ fn half_mixed(source_count: Size, property_count: Size, assay_count: Int) -> Bat
     makeup: properties.map(each => Level(each.name, 50.0 * rng.float(), 1.0)),
   })
 
-  truth = sources.map(source => source.makeup.map(level => max(level.value + rng.normal(), 0.0)))
+  truth = sources.map(source => real_levels(edit rng, source))
   var batch = Batch(size, properties, sources), contents = List.filled(property_count, 0.0)
   for step in 0..10 * assay_count {
     (source, amount) = (rng.below(source_count), size / 20 / assay_count)
@@ -39,14 +39,65 @@ fn half_mixed(source_count: Size, property_count: Size, assay_count: Int) -> Bat
   batch
 }
 
+// Returns the batch that follows a series of assayed ones. Its sources are said to have levels of
+// up to `strongest`, give or take 1, so where that's small many estimates are held at 0.
+fn after_series(count: Int, has_deliveries: Bool, strongest: F64) -> Batch {
+  var rng = random.new(1)
+  sources = half_mixed(15, 5, 0).sources().map(source => Source {
+    ..source,
+    stock: size * count,
+    makeup: source.makeup.map(level => Level { ..level, value: level.value * strongest / 50.0 }),
+  })
+
+  target = Range { low: 0.48 * strongest, high: 0.52 * strongest }
+  properties = sources[0].makeup.map(level => Property { name: level.property, target })
+  var truth = sources.map(source => real_levels(edit rng, source))
+  var batch = Batch(size, properties, sources)
+  for _ in 0..count {
+    amounts = sources.map(_ => 1 + rng.below(size / sources.size))
+    for i, source in sources { batch.add(source.name, amounts[i], Moment.epoch()) }
+    batch.assay(Moment.epoch() + 1m, List.filled_by(properties.size, property => {
+      var level = 0.05 * rng.normal()
+      for i, amount in amounts {
+        level += truth[i][property] * F64(amount) / F64(amounts.sum())
+      }
+
+      Level(properties[property].name, level, 0.05)
+    }))
+
+    if has_deliveries {
+      fresh = rng.below(sources.size)
+      truth[fresh] = real_levels(edit rng, sources[fresh])
+      batch = batch.next(size, [:makeup(sources[fresh].name, sources[fresh].makeup)])
+    } else {
+      batch = batch.next(size)
+    }
+  }
+
+  batch
+}
+
+fn real_levels(edit rng: random.Rng, source: Source) -> List<F64> {
+  source.makeup.map(level => max(level.value + rng.normal(), 0.0))
+}
+
+fn time_plan(title: Str, batch: Batch) {
+  start = Clock.monotonic()
+  verdict = if batch.plan() is :on_target(_) { "on target" } else { "off target" }
+  Console.print("{title}: {verdict} in {(Clock.monotonic() - start).ms()} ms")
+}
+
 fn main() {
   for (sources, properties, assays) in [(15, 5, 10), (100, 30, 100), (500, 50, 1000)] {
     batch = half_mixed(sources, properties, assays)
-    start = Clock.monotonic()
-    verdict = if batch.plan() is :on_target(_) { "on target" } else { "off target" }
-    elapsed = (Clock.monotonic() - start).ms()
-    Console.print(
-      "{sources} sources, {properties} properties, {assays} assays: {verdict} in {elapsed} ms"
-    )
+    time_plan("{sources} sources, {properties} properties, {assays} assays", batch)
+  }
+
+  time_plan("after 10000 batches", after_series(10_000, has_deliveries: false, strongest: 50.0))
+  for strongest in [50.0, 2.0] {
+    for count in [1000, 3000] {
+      batch = after_series(count, has_deliveries: true, strongest: strongest)
+      time_plan("after {count} fresh makeups, with levels up to {strongest}", batch)
+    }
   }
 }
