@@ -76,7 +76,7 @@ The earlier batch is unchanged, and what's reported to it afterward doesn't reac
 **Don't carry learning by `Batch(size, properties, batch.sources())`.** An assay of a mix shows that if one source in it is weak then another is strong, and the listed levels lose that link. A formula that was assayed then seems less certain than it is, and a sample of one source no longer corrects the others. Worse, each batch of the same formula seems to tell its sources apart. After twenty, corn that's really known to ± 0.556 is given as ± 0.059, so margins are too small and sound readings are discounted.
 
 ## How it decides
-**Learning.** A property is taken to mix in proportion to the amounts, a source to be the same throughout the batch, and a sample to be well mixed and too small to matter. Include any doubt about those in a reading's uncertainty. The estimates are the most likely levels, given the expected ones and all the assays. They stay in the property's `possible` range, which is 0 and up unless you give another.
+**Learning.** A property is taken to mix in proportion to the amounts, a source to be the same in every batch until it's given a fresh makeup, and a sample to be well mixed and too small to matter. Include any doubt about those in a reading's uncertainty. The estimates are the most likely levels, given the expected ones and all the assays. They stay in the property's `possible` range, which is 0 and up unless you give another.
 
 **Planning.** A recipe is chosen to meet every range, or else to miss by as little as it can. Next it keeps about `margin` standard deviations inside each limit, since a mix that's planned right on a limit misses half the time. Last, it's as cheap as it can be. Assays shrink the uncertainty, and so the cost of that margin.
 
@@ -87,12 +87,15 @@ In bench/main.stet, a plan takes about 1 ms for 15 sources, 5 properties and 10 
 ## What's proved
 - A recipe's amounts are whole, none is negative, and with what's been added they make exactly the batch's size. A plan is refused only when the stock can't fill the batch.
 - No amount is more than its source's stock, which is the count on record less what's been added since. That `count_stock` records the right count is only tested.
-- Each assay is matched to exactly the amounts that were added before it was sampled. An addition that comes after every sample changes no estimate, and the estimator leaves a source that was in no sample at its expected level.
+- Each assay is matched to exactly the amounts that were added to its own batch before it was sampled. An addition that comes after every sample changes no estimate.
+- The estimator leaves a source at its expected level if it was in none of the batch's samples, and isn't on record as being in an earlier batch's. Keeping that record is only tested.
+- A batch that `next` starts has the size that was asked for, and no additions or assays. If no changes are given, it has exactly the stock that was left.
 - A plan is off target exactly when one of its predictions is outside its range, and then it names those properties and no others. That the predictions are right is only tested.
 - A call that's refused changes nothing.
 
 ## What's only tested
 - The estimates and their uncertainties, against a Kalman filter, and the predictions, against a plain diary of random reports.
+- That learning is carried whole. Random series of batches are compared with one batch that has the same assays, and with one Kalman filter for their estimates, predictions and surprises. A series whose sources are dropped or given fresh makeups is compared with one that just stops using them.
 - That the recipe is the best one, against every possible recipe for small batches.
 - That it all works together. Of 100 simulated batches with tight ranges and mislabeled sources, 10 really end in range without assays, and 99 with late ones.
 - That no accepted input causes a panic or a NaN. Indexes and integer arithmetic are checked at run time, and so are the ranges of `margin` (0 or more) and `max_trials` (1 or more).

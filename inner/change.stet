@@ -7,7 +7,7 @@ pub type Change =
   | possible(property: Text, range: Range)
   | cost(source: Text, cost: F64)
   | stock(source: Text, amount: Int)
-  // Each of these forgets what was learned of that source, and of no other.
+  // These two forget what was learned of that source, and of no other.
   | makeup(source: Text, levels: List<Level>)
   | drop(source: Text)
   // The new source goes last.
