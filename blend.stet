@@ -11,7 +11,7 @@ import ./inner/plan { is_frank, judge, recipe_in }
 import ./inner/problem
 import ./inner/rounding { stock_lacking }
 import ./inner/search { best_recipe }
-import ./inner/setup { Setup }
+import ./inner/setup { Setup, is_as_given }
 import ./inner/task { Target, Task, floats }
 
 pub type Change = change.Change
@@ -55,7 +55,7 @@ pub fn Batch.new(size: Int, properties: [Property], sources: [Source]) -> Batch 
       and identical(result.setup.properties, properties)
       and result.setup.sources.size == sources.size
       and every i, source in sources {
-        result.setup.sources[i].name == source.name and result.ledger.stock[i] == source.stock
+        is_as_given(result.setup.sources[i], source) and result.ledger.stock[i] == source.stock
       }
   }
 

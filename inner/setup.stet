@@ -23,7 +23,24 @@ pub data Source { name: Text, cost: F64, stock: Int, makeup: List<Level> }
 
 // Properties and sources that have been checked. Each makeup is in the order of the properties.
 pub type Setup { pub readonly properties: List<Property>, pub readonly sources: List<Source> }
-  claim every source in @sources { source.makeup.size == @properties.size }
+  claim @properties.all_distinct(property => property.name)
+  claim @sources.all_distinct(source => source.name)
+  claim every source in @sources { is_in_order(source.makeup, @properties) }
+
+spec fn is_in_order(makeup: [Level], properties: [Property]) -> Bool {
+  makeup.size == properties.size
+    and every i, level in makeup { level.property == properties[i].name }
+}
+
+// Whether a source is just as it was given, apart from the order of its makeup.
+pub spec fn is_as_given(kept: Source, given: Source) -> Bool {
+  kept.name == given.name
+    and identical(kept.cost, given.cost)
+    and kept.stock == given.stock
+    and every level in kept.makeup {
+      any each in given.makeup { identical(level, each) }
+    }
+}
 
 pub fn Range.has(self, value: F64) -> Bool {
   claim result == (@low <= value and value <= @high)
@@ -48,7 +65,7 @@ pub fn Setup.new(properties: [Property], sources: [Source]) -> Setup {
   claim if succeeds {
     identical(result.properties, properties)
       and result.sources.size == sources.size
-      and every i, source in sources { result.sources[i].name == source.name }
+      and every i, source in sources { is_as_given(result.sources[i], source) }
   }
 
   check_distinct(properties.map(property => property.name))
@@ -63,9 +80,14 @@ pub fn Setup.new(properties: [Property], sources: [Source]) -> Setup {
 }
 
 pub fn Setup.find_source(self, name: Str) -> Size {
+  claim fails == not @has_source(name)
   claim if succeeds { result < @sources.size and @sources[result].name == name }
 
   @sources.find_where(source => source.name == name) else fail Problem.unknown_source(name)
+}
+
+pub spec fn Setup.has_source(self, name: Str) -> Bool {
+  any source in @sources { source.name == name }
 }
 
 // Returns one property's expected level in each source.
@@ -86,8 +108,14 @@ pub fn Setup.check_readings(self, readings: [Level]) {
 }
 
 fn check_distinct(names: [Text]) {
+  claim succeeds == names.all_distinct(name => name)
+
   var seen = Set<Text>()
-  for name in names {
+  for done, name in names {
+    invariant every each in seen {
+      any i in 0..done { names[i] == each }
+    }
+
     if seen.has(name) { fail Problem.repeated_name(name) }
     seen.add(name)
   }
@@ -101,6 +129,10 @@ fn is_sound(range: Range) -> Bool {
 
 // Returns the source with its makeup in the order of the properties.
 fn checked_source(source: Source, properties: [Property]) -> Source {
+  claim if succeeds {
+    is_as_given(result, source) and is_in_order(result.makeup, properties)
+  }
+
   if source.stock < 0 { fail Problem.negative_amount(source.stock) }
   if not is_usable(source.cost) {
     fail Problem.bad_number("the cost of {source.name}", source.cost)
