@@ -5,7 +5,7 @@ pub module
 
 import ./inner/change { Draft }
 import ./inner/learning { Estimate, Evidence, Sample, estimate_all }
-import ./inner/ledger { Addition, Ledger, added_before, units }
+import ./inner/ledger { Addition, Count, Ledger, added_before, added_since, is_since, units }
 import ./inner/margins { set_margins }
 import ./inner/plan { is_frank, judge, recipe_in }
 import ./inner/problem
@@ -46,6 +46,14 @@ pub type Batch {
   assays: List<Assay>,
 }
   claim @ledger.stock.size == @setup.sources.size
+  // Each kind of report changes only its own part of the record.
+  claim every method {
+    identical(@setup, old @setup) and identical(@earlier, old @earlier)
+  }
+  claim every method except [add, withdraw_addition] { @ledger.additions == old @ledger.additions }
+  claim every method except [assay, withdraw_assay] { identical(@assays, old @assays) }
+  claim every method except [count_stock] { @ledger.counts == old @ledger.counts }
+  claim every method except [resize] { @ledger.size == old @ledger.size }
 
 // Starts an empty batch that's to hold `size` units. Use any unit, but the same one throughout.
 pub fn Batch.new(size: Int, properties: [Property], sources: [Source]) -> Batch fails Problem {
@@ -55,7 +63,9 @@ pub fn Batch.new(size: Int, properties: [Property], sources: [Source]) -> Batch 
       and identical(result.setup.properties, properties)
       and result.setup.sources.size == sources.size
       and every i, source in sources {
-        is_as_given(result.setup.sources[i], source) and result.ledger.stock[i] == source.stock
+        is_as_given(result.setup.sources[i], source)
+          and result.ledger.stock[i] == source.stock
+          and result.ledger.counts[i].at is none
       }
   }
 
@@ -95,6 +105,11 @@ pub fn Batch.next(self, size: Int, changes: [Change] = []) -> Batch fails Proble
 
 // Reports an amount that went into the mixer. Additions may be reported in any order.
 pub fn Batch.add(edit self, source: Str, amount: Int, at: Moment) fails Problem {
+  claim succeeds
+    == (amount >= 0 and any i, each in @setup.sources {
+      each.name == source and (old @ledger).has_room_for(i, amount, at)
+    })
+
   claim if fails {
     identical(self, old self)
   } else {
@@ -157,6 +172,24 @@ pub fn Batch.withdraw_assay(edit self, sampled_at: Moment, readings: [Level]) fa
 // ignored.
 pub fn Batch.count_stock(edit self, source: Str, amount: Int, at: Moment) fails Problem {
   claim if fails { identical(self, old self) }
+  claim if amount < 0 or not @setup.has_source(source) { fails }
+
+  // The count replaces this source's, unless a later one is on record, and leaves the others alone.
+  claim if amount >= 0 {
+    every i, each in @setup.sources {
+      before = old @ledger.counts[i]
+      left = amount - added_since(@ledger.additions, i, at)
+      if each.name != source {
+        @ledger.counts[i] == before
+      } else if not is_since(at, before.at) {
+        succeeds and @ledger.counts[i] == before
+      } else if left < 0 {
+        fails
+      } else {
+        succeeds and @ledger.counts[i] == Count { amount, at } and @ledger.stock[i] == left
+      }
+    }
+  }
 
   @ledger.count_stock(@setup.find_source(source), units(amount), at)
 }

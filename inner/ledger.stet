@@ -8,14 +8,14 @@ pub data Addition { source: Size, amount: Units, at: Moment }
 
 // How much of a source there was at some moment. The opening stock has no moment, and comes before
 // everything.
-data Count { amount: Units, at: Moment? }
+pub data Count { amount: Units, at: Moment? }
 
 pub type Ledger {
   pub readonly size: Units,
   pub readonly remaining: Units,
   pub readonly stock: List<Units>,
   // Each source's latest count.
-  counts: List<Count>,
+  pub readonly counts: List<Count>,
   // These are in the order that they were reported, which may not be the order that they happened.
   pub readonly additions: List<Addition>,
 }
@@ -42,9 +42,7 @@ pub fn Ledger.new(size: Int, take stock: List<Units>) -> Ledger {
 pub fn Ledger.add(edit self, addition: Addition) {
   require addition.source < @stock.size
 
-  claim fails
-    == (addition.amount > old @remaining
-      or (old self).drawn_by(addition) > old @stock[addition.source])
+  claim succeeds == (old self).has_room_for(addition.source, addition.amount, addition.at)
   claim if fails {
     identical(self, old self)
   } else {
@@ -62,9 +60,14 @@ pub fn Ledger.add(edit self, addition: Addition) {
   @stock[addition.source] -= drawn
 }
 
+// Whether an addition fits in the batch, and in any count that it would come out of.
+pub spec fn Ledger.has_room_for(self, source: Size, amount: Int, at: Moment) -> Bool {
+  amount <= @remaining and (amount <= @stock[source] or not is_since(at, @counts[source].at))
+}
+
 pub fn Ledger.withdraw(edit self, addition: Addition) {
   claim fails == not (old @additions).has(addition)
-  claim @size == old @size and @stock.size == old @stock.size
+  claim @size == old @size and @counts == old @counts
   claim if succeeds { @remaining == old @remaining + addition.amount }
 
   position = @additions.find(addition) else fail Problem.not_reported
@@ -86,8 +89,16 @@ fn Ledger.drawn_by(self, addition: Addition) -> Units {
 pub fn Ledger.count_stock(edit self, source: Size, amount: Units, at: Moment) {
   require source < @stock.size
 
-  claim if fails { identical(self, old self) }
-  claim @additions == old @additions and @stock.size == old @stock.size
+  spec is_latest = is_since(at, old @counts[source].at)
+
+  claim fails == (is_latest and amount < added_since(old @additions, source, at))
+  claim if succeeds and is_latest {
+    @counts == (old @counts).with_item_at(source, Count { amount, at })
+  } else {
+    identical(self, old self)
+  }
+
+  claim @additions == old @additions and @size == old @size
 
   if @counts[source].at is some(latest) and at < latest { return }
 
@@ -100,7 +111,7 @@ pub fn Ledger.count_stock(edit self, source: Size, amount: Units, at: Moment) {
 
 pub fn Ledger.resize(edit self, size: Int) {
   claim if fails { identical(self, old self) } else { @size == size }
-  claim @additions == old @additions and @stock == old @stock
+  claim @additions == old @additions and @counts == old @counts and @stock == old @stock
 
   added = @size - @remaining
   if size < 1 { fail Problem.bad_size(size) }
@@ -135,9 +146,13 @@ pub spec fn added_before(additions: [Addition], source: Int, moment: Moment) -> 
   })
 }
 
-spec fn added_since(additions: [Addition], source: Int, since: Moment?) -> Int {
+pub spec fn added_since(additions: [Addition], source: Int, since: Moment?) -> Int {
   additions.sum(addition => {
-    is_later = if since is some(moment) { addition.at >= moment } else { true }
-    if addition.source == source and is_later { addition.amount } else { 0 }
+    if addition.source == source and is_since(addition.at, since) { addition.amount } else { 0 }
   })
+}
+
+// Whether something happened at or after a count. Everything is after the opening stock.
+pub spec fn is_since(at: Moment, count_time: Moment?) -> Bool {
+  if count_time is some(moment) { at >= moment } else { true }
 }
