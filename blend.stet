@@ -5,7 +5,9 @@ pub module
 
 import ./inner/change { Draft }
 import ./inner/learning { Estimate, Evidence, Sample, estimate_all }
-import ./inner/ledger { Addition, Count, Ledger, added_before, added_since, is_since, units }
+import ./inner/ledger {
+  Addition, Count, Ledger, added_before, added_since, is_since, is_withdrawn, units,
+}
 import ./inner/margins { set_margins }
 import ./inner/plan { is_frank, judge, recipe_in }
 import ./inner/problem
@@ -150,7 +152,15 @@ pub fn Batch.withdraw_addition(edit self, source: Str, amount: Int, at: Moment) 
   claim if fails {
     identical(self, old self)
   } else {
-    @remaining() == (old self).remaining() + amount
+    @remaining() == (old self).remaining() + amount and any i, each in @setup.sources {
+      each.name == source
+        and amount >= 0
+        and is_withdrawn(
+          Addition { source: i, amount, at },
+          old @ledger.additions,
+          @ledger.additions,
+        )
+    }
   }
 
   var corrected = @ledger
@@ -161,7 +171,14 @@ pub fn Batch.withdraw_addition(edit self, source: Str, amount: Int, at: Moment) 
 
 // Takes back an assay that was reported by mistake. Pass what was passed to `assay`.
 pub fn Batch.withdraw_assay(edit self, sampled_at: Moment, readings: [Level]) fails Problem {
-  claim if fails { identical(self, old self) } else { identical(@ledger, old @ledger) }
+  spec report = Assay { sampled_at, readings }
+
+  claim succeeds == (old @assays).has(report)
+  claim if fails {
+    identical(self, old self)
+  } else {
+    is_withdrawn(report, old @assays, @assays) and identical(@ledger, old @ledger)
+  }
 
   position = @assays.find(Assay { sampled_at, readings }) else fail Problem.not_reported
   _ = @assays.remove(position)

@@ -68,13 +68,21 @@ pub spec fn Ledger.has_room_for(self, source: Size, amount: Int, at: Moment) -> 
 pub fn Ledger.withdraw(edit self, addition: Addition) {
   claim fails == not (old @additions).has(addition)
   claim @size == old @size and @counts == old @counts
-  claim if succeeds { @remaining == old @remaining + addition.amount }
+  claim if succeeds {
+    is_withdrawn(addition, old @additions, @additions)
+      and @remaining == old @remaining + addition.amount
+  }
 
   position = @additions.find(addition) else fail Problem.not_reported
   drawn = @drawn_by(addition)
   _ = @additions.remove(position)
   @remaining += addition.amount
   @stock[addition.source] += drawn
+}
+
+// Whether one report that equals this one is gone, and the rest are still there, in their order.
+pub spec fn is_withdrawn<T: Exact + Equal>(report: T, before: [T], after: [T]) -> Bool {
+  any i, each in before { each == report and identical(after, before.without(i)) }
 }
 
 // Returns how much an addition takes out of stock. A later count has already allowed for it.
@@ -110,6 +118,7 @@ pub fn Ledger.count_stock(edit self, source: Size, amount: Units, at: Moment) {
 }
 
 pub fn Ledger.resize(edit self, size: Int) {
+  claim succeeds == (size >= 1 and size >= @additions.sum(addition => addition.amount))
   claim if fails { identical(self, old self) } else { @size == size }
   claim @additions == old @additions and @counts == old @counts and @stock == old @stock
 
