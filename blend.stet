@@ -6,7 +6,7 @@ pub module
 import ./inner/change { Draft }
 import ./inner/learning { Estimate, Evidence, Sample, estimate_all }
 import ./inner/ledger {
-  Addition, Count, Ledger, added_before, added_since, is_since, is_withdrawn, units,
+  Addition, Count, Ledger, added_before, added_since, is_since, is_withdrawn, mixed_before, units,
 }
 import ./inner/margins { set_margins }
 import ./inner/plan { is_frank, judge, recipe_in }
@@ -48,6 +48,8 @@ pub type Batch {
   assays: List<Assay>,
 }
   claim @ledger.stock.size == @setup.sources.size
+  // There's always some material to explain an assay.
+  claim every assay in @assays { mixed_before(@ledger.additions, assay.sampled_at) > 0 }
   // Each kind of report changes only its own part of the record.
   claim every method {
     identical(@setup, old @setup) and identical(@earlier, old @earlier)
@@ -137,6 +139,7 @@ pub fn Batch.add(edit self, source: Str, amount: Int, at: Moment) fails Problem 
 // the sample was taken, and not the time that its results came back. An assay may cover just some
 // of the properties, and assays may be reported in any order.
 pub fn Batch.assay(edit self, sampled_at: Moment, readings: [Level]) fails Problem {
+  claim succeeds == (@setup.can_use(readings) and mixed_before(@ledger.additions, sampled_at) > 0)
   claim if fails { identical(self, old self) } else { identical(@ledger, old @ledger) }
   claim if succeeds {
     identical(@assays, old @assays + [Assay { sampled_at, readings }])
@@ -149,17 +152,24 @@ pub fn Batch.assay(edit self, sampled_at: Moment, readings: [Level]) fails Probl
 
 // Takes back an addition that was reported by mistake. Pass what was passed to `add`.
 pub fn Batch.withdraw_addition(edit self, source: Str, amount: Int, at: Moment) fails Problem {
+  spec before = old @ledger.additions
+  spec was_reported = any each in before {
+    (old @setup).sources[each.source].name == source and each.amount == amount and each.at == at
+  }
+
+  // One that was reported can be taken back, unless it's all that some sample held.
+  claim succeeds
+    == (was_reported and every assay in @assays {
+      assay.sampled_at <= at or mixed_before(before, assay.sampled_at) > amount
+    })
+
   claim if fails {
     identical(self, old self)
   } else {
     @remaining() == (old self).remaining() + amount and any i, each in @setup.sources {
       each.name == source
         and amount >= 0
-        and is_withdrawn(
-          Addition { source: i, amount, at },
-          old @ledger.additions,
-          @ledger.additions,
-        )
+        and is_withdrawn(Addition { source: i, amount, at }, before, @ledger.additions)
     }
   }
 
@@ -213,6 +223,7 @@ pub fn Batch.count_stock(edit self, source: Str, amount: Int, at: Moment) fails 
 
 // Changes the size of the finished batch. A larger one has more room to correct an error.
 pub fn Batch.resize(edit self, size: Int) fails Problem {
+  claim succeeds == (size >= 1 and size >= @ledger.additions.sum(each => each.amount))
   claim if fails { identical(self, old self) } else { @ledger.size == size }
 
   @ledger.resize(size)
@@ -290,15 +301,30 @@ pub fn Batch.surprises(self) -> List<Surprise> {
 }
 
 // Returns how many units the batch still lacks.
-pub fn Batch.remaining(self) -> Int { @ledger.remaining }
+pub fn Batch.remaining(self) -> Int {
+  claim result == @ledger.size - @ledger.additions.sum(each => each.amount)
+
+  @ledger.remaining
+}
 
 // Returns what's left of each source.
 pub fn Batch.stock(self) -> List<Portion> {
+  claim result.size == @setup.sources.size and every i, portion in result {
+    count = @ledger.counts[i]
+    portion.source == @setup.sources[i].name
+      and portion.amount == count.amount - added_since(@ledger.additions, i, count.at)
+  }
+
   portions(@setup.sources, @ledger.stock.map(left => Int(left)))
 }
 
 // Returns what a sample taken at this moment was drawn from, which is all that was added before it.
 pub fn Batch.contents_at(self, moment: Moment) -> List<Portion> {
+  claim result.size == @setup.sources.size and every i, portion in result {
+    portion.source == @setup.sources[i].name
+      and portion.amount == added_before(@ledger.additions, i, moment)
+  }
+
   portions(@setup.sources, @ledger.contents_before(moment))
 }
 

@@ -138,7 +138,7 @@ pub fn Ledger.contents(self) -> List<Int> {
 
 // Returns how much of each source had been added before a moment.
 pub fn Ledger.contents_before(self, moment: Moment) -> List<Int> {
-  claim result.size == @stock.size
+  claim result.size == @stock.size and result.sum() == mixed_before(@additions, moment)
   claim every source, amount in result { amount == added_before(@additions, source, moment) }
 
   var contents = List.filled(@stock.size, 0)
@@ -153,6 +153,11 @@ pub spec fn added_before(additions: [Addition], source: Int, moment: Moment) -> 
   additions.sum(addition => {
     if addition.source == source and addition.at < moment { addition.amount } else { 0 }
   })
+}
+
+// How much the mixer held, of all the sources together.
+pub spec fn mixed_before(additions: [Addition], moment: Moment) -> Int {
+  additions.sum(addition => if addition.at < moment { addition.amount } else { 0 })
 }
 
 pub spec fn added_since(additions: [Addition], source: Int, since: Moment?) -> Int {

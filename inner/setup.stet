@@ -95,7 +95,18 @@ pub fn Setup.expected_levels(self, property: Int) -> List<Level> {
   @sources.map(source => source.makeup[property])
 }
 
+// Whether each reading is of a different known property, with numbers that can be used.
+pub spec fn Setup.can_use(self, readings: [Level]) -> Bool {
+  readings.all_distinct(reading => reading.property) and every reading in readings {
+    (any property in @properties { property.name == reading.property })
+      and reading.value.abs() <= 1e30
+      and 1.0 / 1e30 <= reading.uncertainty <= 1e30
+  }
+}
+
 pub fn Setup.check_readings(self, readings: [Level]) {
+  claim succeeds == @can_use(readings)
+
   check_levels(readings, @properties, "the assay")
 
   // Two exact readings could contradict each other, and then nothing would explain them.
