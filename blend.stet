@@ -3,7 +3,7 @@
 
 pub module
 
-import ./inner/change { Draft }
+import ./inner/change { Draft, property_after, source_after, source_named }
 import ./inner/learning { Estimate, Evidence, Sample, estimate_all }
 import ./inner/ledger {
   Addition, Count, Ledger, added_before, added_since, is_since, is_withdrawn, mixed_before, units,
@@ -85,14 +85,41 @@ pub fn Batch.new(size: Int, properties: [Property], sources: [Source]) -> Batch 
 pub fn Batch.next(self, size: Int, changes: [Change] = []) -> Batch fails Problem {
   // Nothing in this batch's mixer can explain an assay of the new one.
   claim if succeeds {
-    result.ledger.size == size and result.ledger.additions.is_empty() and result.assays.is_empty()
+    result.ledger.size == size
+      and result.ledger.additions.is_empty()
+      and result.assays.is_empty()
+      and every count in result.ledger.counts { count.at is none }
   }
 
   claim if succeeds and changes.is_empty() { result.ledger.stock == @ledger.stock }
 
-  var draft = Draft { properties: copy @setup.properties, sources: copy @setup.sources }
-  for i, edit source in draft.sources { source.stock = @ledger.stock[i] }
-  for each in changes { draft.apply(each) }
+  // It has just the sources that the changes leave. Each has the cost, stock and makeup that they
+  // last gave it, or else its own in this batch.
+  claim if succeeds {
+    every name: Text {
+      if source_after(changes, name, @source_left(name)) is some(wanted) {
+        any i, source in result.setup.sources {
+          is_as_given(source, wanted) and result.ledger.stock[i] == wanted.stock
+        }
+      } else {
+        not result.setup.has_source(name)
+      }
+    }
+  }
+
+  claim if succeeds {
+    result.setup.properties.size == @setup.properties.size
+      and every i, property in @setup.properties {
+        identical(result.setup.properties[i], property_after(changes, property))
+      }
+  }
+
+  var draft = Draft(@setup, @ledger.stock)
+  prove every name: Text {
+    identical(source_named(draft.sources, name), @source_left(name))
+  }
+
+  draft.apply_all(changes)
 
   var batch = Batch(size, draft.properties, draft.sources)
   batch.earlier = copy @earlier
@@ -105,6 +132,12 @@ pub fn Batch.next(self, size: Int, changes: [Change] = []) -> Batch fails Proble
   }
 
   batch
+}
+
+// The source that has this name, as it was given but with the stock that's left.
+spec fn Batch.source_left(self, name: Str) -> Source? {
+  i = try @setup.sources.find_where(source => source.name == name)
+  Source { ..@setup.sources[i], stock: @ledger.stock[i] }
 }
 
 // Reports an amount that went into the mixer. Additions may be reported in any order.

@@ -1,6 +1,7 @@
 // What may differ between one batch and the next.
+import ./ledger { Units }
 import ./problem { Problem }
-import ./setup { Level, Property, Range, Source }
+import ./setup { Level, Property, Range, Setup, Source }
 
 pub type Change =
   | target(property: Text, range: Range)
@@ -14,14 +15,113 @@ pub type Change =
   | add(Source)
 
 // The next batch's properties and sources. Their numbers are checked when it's started.
-pub data Draft {
-  properties: List<Property>,
-  sources: List<Source>,
+pub type Draft {
+  pub readonly properties: List<Property>,
+  pub readonly sources: List<Source>,
   // A source that has one of these names isn't the one that earlier assays measured.
-  forgotten: Set<Text> = Set(),
+  pub readonly forgotten: Set<Text> = Set(),
+}
+  claim @properties.all_distinct(property => property.name)
+  claim @sources.all_distinct(source => source.name)
+
+// Starts from a batch's setup, with the stock that it has left.
+pub fn Draft.new(setup: Setup, stock: [Units]) -> Draft {
+  require stock.size == setup.sources.size
+  claim identical(result.properties, setup.properties) and result.forgotten.is_empty()
+  claim result.sources.size == stock.size and every i, source in setup.sources {
+    identical(result.sources[i], Source { ..source, stock: stock[i] })
+  }
+
+  sources = List.filled_by(stock.size, i => Source { ..setup.sources[i], stock: stock[i] })
+  Draft { properties: copy setup.properties, sources }
 }
 
-pub fn Draft.apply(edit self, change: Change) {
+// What some changes make of the source that has this name. It's none while there's no such source.
+pub spec fn source_after(changes: [Change], name: Str, start: Source?) -> Source? {
+  last = changes.last() else return start
+  changed_source(last, name, source_after(changes[..changes.size - 1], name, start))
+}
+
+spec fn changed_source(change: Change, name: Str, before: Source?) -> Source? {
+  if change is :add(added) and added.name == name { return added }
+  source = try before
+  match change {
+    :cost(named, cost) if named == name => Source { ..source, cost }
+    :stock(named, stock) if named == name => Source { ..source, stock }
+    :makeup(named, makeup) if named == name => Source { ..source, makeup }
+    :drop(named) if named == name => none
+    else => source
+  }
+}
+
+// What some changes make of a property.
+pub spec fn property_after(changes: [Change], start: Property) -> Property {
+  last = changes.last() else return start
+  changed_property(last, property_after(changes[..changes.size - 1], start))
+}
+
+spec fn changed_property(change: Change, property: Property) -> Property {
+  match change {
+    :target(named, target) if named == property.name => Property { ..property, target }
+    :possible(named, possible) if named == property.name => Property { ..property, possible }
+    else => property
+  }
+}
+
+pub spec fn source_named(sources: [Source], name: Str) -> Source? {
+  sources.first_where(source => source.name == name)
+}
+
+// Makes the changes in order.
+pub fn Draft.apply_all(edit self, changes: [Change]) {
+  claim if changes.is_empty() { identical(self, old self) }
+  claim if succeeds {
+    every name: Text {
+      identical(
+        source_named(@sources, name),
+        source_after(changes, name, source_named(old @sources, name)),
+      )
+    }
+  }
+
+  claim if succeeds {
+    @properties.size == old @properties.size and every i, property in @properties {
+      identical(property, property_after(changes, old @properties[i]))
+    }
+  }
+
+  for done, change in changes {
+    invariant every name: Text {
+      identical(
+        source_named(@sources, name),
+        source_after(changes[..done], name, source_named(old @sources, name)),
+      )
+    }
+
+    invariant @properties.size == old @properties.size and every i, property in @properties {
+      identical(property, property_after(changes[..done], old @properties[i]))
+    }
+
+    @apply(change)
+  }
+}
+
+fn Draft.apply(edit self, change: Change) {
+  claim if succeeds {
+    every name: Text {
+      identical(
+        source_named(@sources, name),
+        changed_source(change, name, source_named(old @sources, name)),
+      )
+    }
+  }
+
+  claim if succeeds {
+    @properties.size == old @properties.size and every i, property in @properties {
+      identical(property, changed_property(change, old @properties[i]))
+    }
+  }
+
   match change {
     :target(name, range) => @properties[@find_property(name)].target = range
     :possible(name, range) => @properties[@find_property(name)].possible = range
