@@ -3,8 +3,8 @@
 
 pub module
 
-import ./inner/change { Draft, property_after, source_after, source_named }
-import ./inner/learning { Estimate, Evidence, Sample, estimate_all }
+import ./inner/change { Draft, is_renewed, property_after, source_after, source_named }
+import ./inner/learning { Estimate, Evidence, Sample, estimate_all, is_measured }
 import ./inner/ledger {
   Addition, Count, Ledger, added_before, added_since, is_since, is_withdrawn, mixed_before, units,
 }
@@ -47,7 +47,7 @@ pub type Batch {
   ledger: Ledger,
   assays: List<Assay>,
 }
-  claim @ledger.stock.size == @setup.sources.size
+  claim @ledger.stock.size == @setup.sources.size and @earlier.size == @setup.properties.size
   // There's always some material to explain an assay.
   claim every assay in @assays { mixed_before(@ledger.additions, assay.sampled_at) > 0 }
   // Each kind of report changes only its own part of the record.
@@ -71,6 +71,10 @@ pub fn Batch.new(size: Int, properties: [Property], sources: [Source]) -> Batch 
           and result.ledger.stock[i] == source.stock
           and result.ledger.counts[i].at is none
       }
+  }
+
+  claim if succeeds {
+    result.assays.is_empty() and every evidence in result.earlier { evidence.sampled.is_empty() }
   }
 
   checked = Setup(properties, sources)
@@ -114,6 +118,18 @@ pub fn Batch.next(self, size: Int, changes: [Change] = []) -> Batch fails Proble
       }
   }
 
+  // What's known of a source follows its name, unless it's added or given a fresh makeup.
+  claim if succeeds {
+    every property, evidence in result.earlier {
+      every position, source in result.setup.sources {
+        evidence.sampled.has(position)
+          == (not is_renewed(changes, source.name) and any i, each in @setup.sources {
+            each.name == source.name and @was_measured(i, property)
+          })
+      }
+    }
+  }
+
   var draft = Draft(@setup, @ledger.stock)
   prove every name: Text {
     identical(source_named(draft.sources, name), @source_left(name))
@@ -122,16 +138,37 @@ pub fn Batch.next(self, size: Int, changes: [Change] = []) -> Batch fails Proble
   draft.apply_all(changes)
 
   var batch = Batch(size, draft.properties, draft.sources)
-  batch.earlier = copy @earlier
   samples = @samples()
   positions = @setup.sources.map(source => draft.position_of(source.name))
-  for i, edit evidence in batch.earlier {
-    expected = @setup.expected_levels(i)
-    evidence.add(@setup.properties[i], expected, samples)
-    evidence.renumber(@setup.properties[i], expected, positions)
+  batch.earlier = List.filled_by(@earlier.size, i => @carried(i, samples, positions))
+  batch
+}
+
+// Returns all the evidence on one property, for a batch that has its sources at these positions.
+fn Batch.carried(self, property: Size, samples: [Sample], positions: [Int?]) -> Evidence {
+  proved require property < @earlier.size and positions.size == @setup.sources.size
+  proved require @are_matched(samples)
+  claim every position: Int {
+    result.sampled.has(position)
+      == any i, each in positions { each == position and @was_measured(i, property) }
   }
 
-  batch
+  var evidence = copy @earlier[property]
+  expected = @setup.expected_levels(property)
+  evidence.add(@setup.properties[property], expected, samples)
+  evidence.renumber(@setup.properties[property], expected, positions)
+  evidence
+}
+
+// Whether a source's level is uncertain, and an assay of this batch or an earlier one has read it
+// in a sample that was taken after some of the source went in.
+spec fn Batch.was_measured(self, source: Int, property: Int) -> Bool {
+  level = @setup.sources[source].makeup[property]
+  @earlier[property].sampled.has(source)
+    or (level.uncertainty > 0.0 and any assay in @assays {
+      added_before(@ledger.additions, source, assay.sampled_at) > 0
+        and any reading in assay.readings { reading.property == level.property }
+    })
 }
 
 // The source that has this name, as it was given but with the stock that's left.
@@ -364,19 +401,23 @@ pub fn Batch.contents_at(self, moment: Moment) -> List<Portion> {
 // Matches each assay to the material that it was drawn from. It's worked out afresh each time, so
 // an addition that's reported after the assay still counts if it happened before the sample.
 fn Batch.samples(self) -> List<Sample> {
-  claim result.size == @assays.size
-  claim every i, sample in result {
+  claim @are_matched(result)
+
+  @assays.map(assay => Sample {
+    contents: @ledger.contents_before(assay.sampled_at),
+    readings: assay.readings,
+  })
+}
+
+// Whether there's a sample for each assay, which holds just what was added before it was taken.
+spec fn Batch.are_matched(self, samples: [Sample]) -> Bool {
+  samples.size == @assays.size and every i, sample in samples {
     identical(sample.readings, @assays[i].readings)
       and sample.contents.size == @setup.sources.size
       and every source, amount in sample.contents {
         amount == added_before(@ledger.additions, source, @assays[i].sampled_at)
       }
   }
-
-  @assays.map(assay => Sample {
-    contents: @ledger.contents_before(assay.sampled_at),
-    readings: assay.readings,
-  })
 }
 
 // Returns an estimate for each property.

@@ -68,6 +68,19 @@ spec fn changed_property(change: Change, property: Property) -> Property {
   }
 }
 
+// Whether some changes add a source of this name, or give it a fresh makeup.
+pub spec fn is_renewed(changes: [Change], name: Str) -> Bool {
+  any change in changes { renews(change, name) }
+}
+
+spec fn renews(change: Change, name: Str) -> Bool {
+  match change {
+    :makeup(named, _) => named == name
+    :add(source) => source.name == name
+    else => false
+  }
+}
+
 pub spec fn source_named(sources: [Source], name: Str) -> Source? {
   sources.first_where(source => source.name == name)
 }
@@ -90,7 +103,23 @@ pub fn Draft.apply_all(edit self, changes: [Change]) {
     }
   }
 
+  // A source is forgotten just when it's gone, or another has taken its name.
+  claim if succeeds and (old @forgotten).is_empty() {
+    every source in old @sources {
+      @forgotten.has(source.name)
+        == (is_renewed(changes, source.name) or source_named(@sources, source.name) is none)
+    }
+  }
+
   for done, change in changes {
+    invariant if (old @forgotten).is_empty() {
+      every source in old @sources {
+        @forgotten.has(source.name)
+          == (is_renewed(changes[..done], source.name)
+            or source_named(@sources, source.name) is none)
+      }
+    }
+
     invariant every name: Text {
       identical(
         source_named(@sources, name),
@@ -119,6 +148,19 @@ fn Draft.apply(edit self, change: Change) {
   claim if succeeds {
     @properties.size == old @properties.size and every i, property in @properties {
       identical(property, changed_property(change, old @properties[i]))
+    }
+  }
+
+  claim if succeeds {
+    every name: Text {
+      if source_named(old @sources, name) is none {
+        @forgotten.has(name) == (old @forgotten).has(name)
+      } else {
+        @forgotten.has(name)
+          == ((old @forgotten).has(name)
+            or renews(change, name)
+            or source_named(@sources, name) is none)
+      }
     }
   }
 

@@ -14,7 +14,7 @@ pub data Sample { contents: List<Int>, readings: List<Level> }
 pub type Evidence {
   // The uncertain sources that some reading covers. The fit has an unknown for each, which is how
   // many standard deviations it lies from its expected level.
-  sampled: List<Int>,
+  pub readonly sampled: List<Int>,
   fit: Fit,
 }
 
@@ -33,8 +33,11 @@ pub fn Evidence.new() -> Evidence { Evidence { sampled: [], fit: Fit(0) } }
 
 // `expected` has the property's expected level in each source, before any assay of any batch.
 pub fn Evidence.add(edit self, property: Property, expected: [Level], samples: [Sample]) {
-  claim every source in @sampled {
-    (old @sampled).has(source) or any sample in samples { holds(sample, source) }
+  // The sources on record keep their places, and are joined by just those that were measured.
+  claim (old @sampled).is_prefix_of(@sampled)
+  claim every source: Int {
+    @sampled.has(source)
+      == ((old @sampled).has(source) or is_measured(source, property, expected, samples))
   }
 
   first_sampled = List.filled_by(expected.size, source => source).filter(source => {
@@ -60,6 +63,10 @@ pub fn Evidence.add(edit self, property: Property, expected: [Level], samples: [
 // Moves each source to its position in the next batch. One that has none is forgotten, though it
 // still explains its share of the samples that it was in.
 pub fn Evidence.renumber(edit self, property: Property, expected: [Level], positions: [Int?]) {
+  claim every position: Int {
+    @sampled.has(position) == any source in old @sampled { positions[source] == position }
+  }
+
   for i, source in reverse @sampled {
     if positions[source] is none {
       @fit.retire(i, in_deviations(property.possible, expected[source]))
@@ -86,7 +93,7 @@ pub fn Estimate.new(
   claim result.values.size == expected.size and every source, level in expected {
     identical(result.values[source], level.value)
       or earlier.sampled.has(source)
-      or any sample in samples { holds(sample, source) }
+      or is_measured(source, property, expected, samples)
   }
 
   var evidence = earlier, values = expected.map(level => level.value)
@@ -100,6 +107,18 @@ pub fn Estimate.new(
   }
 
   Estimate { values, expected, evidence }
+}
+
+// Whether a source's level is uncertain, and was read in a sample that held some of it.
+pub spec fn is_measured(
+  source: Int,
+  property: Property,
+  expected: [Level],
+  samples: [Sample],
+) -> Bool {
+  0 <= source < expected.size and expected[source].uncertainty > 0.0 and any sample in samples {
+    holds(sample, source) and any reading in sample.readings { reading.property == property.name }
+  }
 }
 
 spec fn holds(sample: Sample, source: Int) -> Bool {
