@@ -343,6 +343,23 @@ pub fn Batch.plan(self, margin: Margin = 2.0, max_trials: Trials = 1000) -> Plan
 // Returns the sources as they're now known, with their revised makeup and the stock that's left.
 // These levels leave out how the sources' errors are linked, so start the next batch with `next`.
 pub fn Batch.sources(self) -> List<Source> {
+  claim result.size == @setup.sources.size and every i, source in result {
+    given = @setup.sources[i]
+    source.name == given.name
+      and identical(source.cost, given.cost)
+      and source.stock == @ledger.stock[i]
+      and source.makeup.size == given.makeup.size
+  }
+
+  // Each level is the estimator's, and one that no assay measured is just as it was given.
+  claim every i, source in result {
+    every property, level in source.makeup {
+      level.property == @setup.properties[property].name
+        and identical(level.value, @estimates()[property].values[i])
+        and (@was_measured(i, property) or identical(level, @setup.sources[i].makeup[property]))
+    }
+  }
+
   estimates = @estimates()
   List.filled_by(@setup.sources.size, i => Source {
     ..@setup.sources[i],
@@ -421,7 +438,25 @@ spec fn Batch.are_matched(self, samples: [Sample]) -> Bool {
 }
 
 // Returns an estimate for each property.
-fn Batch.estimates(self) -> List<Estimate> { estimate_all(@setup, @earlier, @samples()) }
+fn Batch.estimates(self) -> List<Estimate> {
+  // Each is made from the matched samples, and from what's known of its own property.
+  claim result.size == @setup.properties.size and every i, estimate in result {
+    identical(
+      estimate,
+      Estimate(@setup.properties[i], @setup.expected_levels(i), @samples(), @earlier[i]),
+    )
+  }
+
+  // No assay is ever blamed on a source that it didn't measure.
+  claim every property, estimate in result {
+    estimate.values.size == @setup.sources.size and every i, source in @setup.sources {
+      identical(estimate.expected[i], source.makeup[property])
+        and estimate.evidence.sampled.has(i) == @was_measured(i, property)
+    }
+  }
+
+  estimate_all(@setup, @earlier, @samples())
+}
 
 fn Batch.task(self, estimates: [Estimate]) -> Task {
   Task {

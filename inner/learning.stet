@@ -21,9 +21,13 @@ pub type Evidence {
 pub type Estimate {
   // The property's level in each source.
   pub readonly values: List<F64>,
-  expected: List<Level>,
-  evidence: Evidence,
+  pub readonly expected: List<Level>,
+  pub readonly evidence: Evidence,
 }
+  // A source that isn't on record as measured is at its expected level.
+  claim @values.size == @expected.size and every source, level in @expected {
+    @evidence.sampled.has(source) or identical(@values[source], level.value)
+  }
 
 // A normal error is larger than this many standard deviations about once in 16,000 times.
 const chance_deviations = 4.0
@@ -78,6 +82,13 @@ pub fn Evidence.renumber(edit self, property: Property, expected: [Level], posit
 
 // Returns an estimate for each property, from its evidence in earlier batches and these samples.
 pub fn estimate_all(setup: Setup, earlier: [Evidence], samples: [Sample]) -> List<Estimate> {
+  claim result.size == setup.properties.size and every i, estimate in result {
+    identical(
+      estimate,
+      Estimate(setup.properties[i], setup.expected_levels(i), samples, earlier[i]),
+    )
+  }
+
   List.filled_by(setup.properties.size, i => {
     Estimate(setup.properties[i], setup.expected_levels(i), samples, earlier[i])
   })
@@ -94,6 +105,11 @@ pub fn Estimate.new(
     identical(result.values[source], level.value)
       or earlier.sampled.has(source)
       or is_measured(source, property, expected, samples)
+  }
+
+  claim identical(result.expected, expected) and every source: Int {
+    result.evidence.sampled.has(source)
+      == (earlier.sampled.has(source) or is_measured(source, property, expected, samples))
   }
 
   var evidence = earlier, values = expected.map(level => level.value)
@@ -143,6 +159,9 @@ pub fn Estimate.uncertainty_of(self, shares: [F64]) -> F64 {
 
 // Returns the property's level in one source.
 pub fn Estimate.level_in(self, source: Size) -> Level {
+  claim identical(result.value, @values[source]) and result.property == @expected[source].property
+  claim @evidence.sampled.has(source) or identical(result, @expected[source])
+
   if not @evidence.sampled.has(source) { return @expected[source] }
 
   var shares = List.filled(@values.size, 0.0)
