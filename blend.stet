@@ -14,7 +14,7 @@ import ./inner/problem
 import ./inner/rounding { stock_lacking }
 import ./inner/search { best_recipe }
 import ./inner/setup { Setup, is_as_given }
-import ./inner/task { Target, Task, floats }
+import ./inner/task { Target, Task, floats, is_level_of_mix, sum_of_products }
 
 pub type Change = change.Change
 pub type Level = setup.Level
@@ -323,6 +323,24 @@ pub fn Batch.plan(self, margin: Margin = 2.0, max_trials: Trials = 1000) -> Plan
     }
   }
 
+  // The search is told what's in the mixer, and the levels that the assays show.
+  claim before best_recipe(given, _) { @is_posed_by(given, @estimates()) }
+
+  // The predictions are for what's in the mixer together with this very recipe, at those levels.
+  claim if succeeds {
+    recipe = recipe_in(result)
+    @are_predicted(recipe.predictions, @estimates(), recipe.portions.map(each => F64(each.amount)))
+  }
+
+  claim if succeeds {
+    recipe = recipe_in(result)
+    costs = @setup.sources.map(source => source.cost)
+    identical(
+      recipe.cost,
+      sum_of_products(costs, recipe.portions.map(each => F64(each.amount)), costs.size),
+    )
+  }
+
   lacking = stock_lacking(@ledger.stock, @ledger.remaining)
   if lacking > 0 { fail Problem.short_of_stock(lacking) }
 
@@ -337,6 +355,7 @@ pub fn Batch.plan(self, margin: Margin = 2.0, max_trials: Trials = 1000) -> Plan
     is_best: found.is_best,
   }
 
+  prove identical(recipe.portions.map(each => F64(each.amount)), floats(found.amounts))
   judge(recipe, @setup.properties)
 }
 
@@ -458,7 +477,26 @@ fn Batch.estimates(self) -> List<Estimate> {
   estimate_all(@setup, @earlier, @samples())
 }
 
+// Whether a task has this batch's amounts, costs and ranges, and these estimates' levels.
+spec fn Batch.is_posed_by(self, task: Task, estimates: [Estimate]) -> Bool {
+  task.size == @ledger.size
+    and task.remaining == @ledger.remaining
+    and task.stock == @ledger.stock
+    and identical(task.costs, @setup.sources.map(source => source.cost))
+    and task.added.size == @setup.sources.size
+    and (every i, amount in task.added { amount == added_since(@ledger.additions, i, none) })
+    and task.targets.size == @setup.properties.size
+    and estimates.size == @setup.properties.size
+    and every i, target in task.targets {
+      identical(target.levels, estimates[i].values)
+        and identical(target.range, @setup.properties[i].target)
+    }
+}
+
 fn Batch.task(self, estimates: [Estimate]) -> Task {
+  proved require estimates.size == @setup.properties.size
+  claim @is_posed_by(result, estimates)
+
   Task {
     size: @ledger.size,
     remaining: @ledger.remaining,
@@ -472,8 +510,28 @@ fn Batch.task(self, estimates: [Estimate]) -> Task {
   }
 }
 
+// Whether these are the levels of a mix of all that's been added and these further amounts.
+spec fn Batch.are_predicted(self, levels: [Level], estimates: [Estimate], amounts: [F64]) -> Bool {
+  shares = @finished_shares(amounts)
+  levels.size == @setup.properties.size
+    and estimates.size == levels.size
+    and every i, level in levels {
+      is_level_of_mix(level.value, shares, estimates[i].values, @setup.properties[i].target)
+        and identical(level.uncertainty, estimates[i].uncertainty_of(shares))
+    }
+}
+
+spec fn Batch.finished_shares(self, amounts: [F64]) -> [F64] {
+  range_list(0, amounts.size).map(i => {
+    (F64(added_since(@ledger.additions, i, none)) + amounts[i]) / F64(@ledger.size)
+  })
+}
+
 // Returns each property's level in the finished batch, if these amounts are added.
 fn Batch.predictions(self, choice: Task, estimates: [Estimate], amounts: [F64]) -> List<Level> {
+  proved require @is_posed_by(choice, estimates)
+  claim @are_predicted(result, estimates, amounts)
+
   shares = choice.shares(amounts)
   List.filled_by(@setup.properties.size, i => Level {
     property: @setup.properties[i].name,

@@ -131,6 +131,9 @@ pub fn Ledger.resize(edit self, size: Int) {
 
 // Returns how much of each source has been added.
 pub fn Ledger.contents(self) -> List<Int> {
+  claim result.size == @stock.size
+  claim every source, amount in result { amount == added_since(@additions, source, none) }
+
   var contents = List.filled(@stock.size, 0)
   for addition in @additions { contents[addition.source] += addition.amount }
   contents

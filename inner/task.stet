@@ -31,9 +31,16 @@ pub fn Task.shares(self, amounts: [F64]) -> List<F64> {
 }
 
 pub fn Task.score(self, amounts: [F64]) -> Score {
+  claim identical(result.cost, sum_of_products(@costs, amounts, amounts.size))
+
   shares = @shares(amounts)
   var score = Score { miss: 0.0, cost: 0.0 }
-  for i, amount in amounts { score.cost += @costs[i] * amount }
+  for i, amount in amounts {
+    invariant identical(score.cost, sum_of_products(@costs, amounts, i))
+
+    score.cost += @costs[i] * amount
+  }
+
   for target in @targets {
     (level, unit) = (target.level_in(shares), target.unit())
     in_range = target.range.nearest(level)
@@ -59,14 +66,40 @@ pub fn Target.aim(self) -> Range { @range.narrowed(@margin) }
 // Returns the level in a mix. One that's outside the range only by rounding error is on its limit,
 // so that mixing two sources of 0.3 can't break a limit of 0.3.
 pub fn Target.level_in(self, shares: [F64]) -> F64 {
+  claim is_level_of_mix(result, shares, @levels, @range)
+
   var level = 0.0, magnitude = 0.0
   for i, share in shares {
+    invariant identical(level, sum_of_products(shares, @levels, i))
+    invariant identical(magnitude, sum_of_magnitudes(shares, @levels, i))
+
     level += share * @levels[i]
     magnitude += (share * @levels[i]).abs()
   }
 
   nearest = @range.nearest(level)
   if level.is_near(nearest, 1e-14 * magnitude) { nearest } else { level }
+}
+
+// Whether a number is the sum of each source's share times its level, or else a limit that's within
+// rounding error of that sum.
+pub spec fn is_level_of_mix(number: F64, shares: [F64], levels: [F64], range: Range) -> Bool {
+  sum = sum_of_products(shares, levels, shares.size)
+  is_on_limit = number == range.low or number == range.high
+  identical(number, sum)
+    or number == sum
+    or (is_on_limit and sum.is_near(number, 1e-14 * sum_of_magnitudes(shares, levels, shares.size)))
+}
+
+// These add up the first `count` products, in floats.
+pub spec fn sum_of_products(a: [F64], b: [F64], count: Int) -> F64 {
+  if not (0 < count <= min(a.size, b.size)) { return 0.0 }
+  sum_of_products(a, b, count - 1) + a[count - 1] * b[count - 1]
+}
+
+spec fn sum_of_magnitudes(a: [F64], b: [F64], count: Int) -> F64 {
+  if not (0 < count <= min(a.size, b.size)) { return 0.0 }
+  sum_of_magnitudes(a, b, count - 1) + (a[count - 1] * b[count - 1]).abs()
 }
 
 // Returns what a miss is measured against, so that the choice between misses doesn't depend on the
