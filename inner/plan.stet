@@ -52,7 +52,8 @@ pub spec fn is_frank(plan: Plan, properties: [Property]) -> Bool {
   }
 }
 
-// Each property that's predicted to be out of range is named, and no other is.
+// Each property that's predicted to be out of range is named, and no other is. A miss gives that
+// property's own prediction and range.
 spec fn names_the_misses(misses: [Miss], predictions: [Level], properties: [Property]) -> Bool {
   predictions.size >= properties.size
     and (every i, property in properties {
@@ -60,7 +61,10 @@ spec fn names_the_misses(misses: [Miss], predictions: [Level], properties: [Prop
     })
     and every miss in misses {
       any i, property in properties {
-        miss.property == property.name and not is_met(property, predictions[i])
+        miss.property == property.name
+          and not is_met(property, predictions[i])
+          and identical(miss.predicted, predictions[i].value)
+          and identical(miss.target, property.target)
       }
     }
 }
