@@ -13,7 +13,7 @@ import ./inner/plan { is_frank, judge, recipe_in }
 import ./inner/problem
 import ./inner/rounding { stock_lacking }
 import ./inner/search { best_recipe }
-import ./inner/setup { Setup, is_as_given }
+import ./inner/setup { Setup, is_as_given, is_in_order }
 import ./inner/task { Target, Task, floats, is_level_of_mix, sum_of_products }
 
 pub type Change = change.Change
@@ -130,6 +130,15 @@ pub fn Batch.next(self, size: Int, changes: [Change] = []) -> Batch fails Proble
     }
   }
 
+  // What's known is measured from a source's expected levels, so those have to stay as they were.
+  claim if succeeds {
+    every source in result.setup.sources {
+      is_renewed(changes, source.name) or any each in @setup.sources {
+        each.name == source.name and identical(each.makeup, source.makeup)
+      }
+    }
+  }
+
   var draft = Draft(@setup, @ledger.stock)
   prove every name: Text {
     identical(source_named(draft.sources, name), @source_left(name))
@@ -138,6 +147,24 @@ pub fn Batch.next(self, size: Int, changes: [Change] = []) -> Batch fails Proble
   draft.apply_all(changes)
 
   var batch = Batch(size, draft.properties, draft.sources)
+  prove every source in draft.sources {
+    identical(source_named(draft.sources, source.name), source)
+  }
+
+  prove every source in draft.sources {
+    is_renewed(changes, source.name) or any each in @setup.sources {
+      each.name == source.name and identical(each.makeup, source.makeup)
+    }
+  }
+
+  prove every source in draft.sources {
+    is_renewed(changes, source.name) or is_in_order(source.makeup, draft.properties)
+  }
+
+  prove every i, source in draft.sources {
+    is_renewed(changes, source.name) or identical(batch.setup.sources[i].makeup, source.makeup)
+  }
+
   samples = @samples()
   positions = @setup.sources.map(source => draft.position_of(source.name))
   batch.earlier = List.filled_by(@earlier.size, i => @carried(i, samples, positions))

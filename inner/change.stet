@@ -38,6 +38,10 @@ pub fn Draft.new(setup: Setup, stock: [Units]) -> Draft {
 
 // What some changes make of the source that has this name. It's none while there's no such source.
 pub spec fn source_after(changes: [Change], name: Str, start: Source?) -> Source? {
+  claim if result is some(source) and not is_renewed(changes, name) {
+    start is some(first) and identical(source.makeup, first.makeup)
+  }
+
   last = changes.last() else return start
   changed_source(last, name, source_after(changes[..changes.size - 1], name, start))
 }
@@ -56,6 +60,8 @@ spec fn changed_source(change: Change, name: Str, before: Source?) -> Source? {
 
 // What some changes make of a property.
 pub spec fn property_after(changes: [Change], start: Property) -> Property {
+  claim result.name == start.name
+
   last = changes.last() else return start
   changed_property(last, property_after(changes[..changes.size - 1], start))
 }

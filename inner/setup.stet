@@ -27,7 +27,7 @@ pub type Setup { pub readonly properties: List<Property>, pub readonly sources: 
   claim @sources.all_distinct(source => source.name)
   claim every source in @sources { is_in_order(source.makeup, @properties) }
 
-spec fn is_in_order(makeup: [Level], properties: [Property]) -> Bool {
+pub spec fn is_in_order(makeup: [Level], properties: [Property]) -> Bool {
   makeup.size == properties.size
     and every i, level in makeup { level.property == properties[i].name }
 }
@@ -66,6 +66,14 @@ pub fn Setup.new(properties: [Property], sources: [Source]) -> Setup {
     identical(result.properties, properties)
       and result.sources.size == sources.size
       and every i, source in sources { is_as_given(result.sources[i], source) }
+  }
+
+  claim if succeeds {
+    every i, source in sources {
+      if is_in_order(source.makeup, properties) {
+        identical(result.sources[i].makeup, source.makeup)
+      }
+    }
   }
 
   check_distinct(properties.map(property => property.name))
