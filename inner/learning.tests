@@ -34,6 +34,54 @@ test "what one source can't possibly explain goes to the others" {
   expect estimate.values[0] == 0.0 and estimate.values[1].is_near(16.0, 1e-6)
 }
 
+test "what one source can't possibly explain goes to the others, at an upper limit too" {
+  percent = Property { ..any_fat, possible: Range { low: 0.0, high: 100.0 } }
+  estimate = Estimate(percent, [fat(99.0, 2.0), fat(80.0, 1.0)], [sample([5, 5], 92.0, 1e-6)])
+  expect estimate.values[0] == 100.0 and estimate.values[1].is_near(84.0, 1e-6)
+}
+
+// Returns how unlikely these levels are, as a sum of squared standard deviations.
+fn unlikeliness(values: [F64], expected: [Level], samples: [Sample]) -> F64 {
+  var sum = 0.0
+  for i, level in expected {
+    sum += ((values[i] - level.value) / level.uncertainty).powi(2)
+  }
+
+  for Sample { contents, readings } in samples {
+    var mixed = 0.0
+    for i, amount in contents { mixed += values[i] * F64(amount) / F64(contents.sum()) }
+    sum += ((mixed - readings[0].value) / readings[0].uncertainty).powi(2)
+  }
+
+  sum
+}
+
+// The sum is convex, so levels that no small step improves are the best of all.
+test "no possible levels are likelier than the estimates" (seed: u32) {
+  var rng = random.new(seed)
+  (count, low) = (rng.between(1, 6), F64(rng.between(-15, 5)))
+  possible = Range { low, high: low + 10.0 }
+  expected = List.filled_by(count, _ => fat(low + 10.0 * rng.float(), 0.5 + 3.0 * rng.float()))
+
+  // Half of the readings are outside the range, so levels are often held at each limit.
+  samples = List.filled_by(rng.between(1, 5), _ => {
+    var contents = List.filled_by(count, _ => rng.below(2) * rng.below(100))
+    contents[rng.below(count)] += 1
+    sample(contents, low - 5.0 + 20.0 * rng.float(), 0.1 + rng.float())
+  })
+
+  values = Estimate(Property { ..any_fat, possible }, expected, samples).values
+  least = unlikeliness(values, expected, samples)
+  for i, value in values {
+    expect possible.low <= value <= possible.high
+    for step in [-1e-4, 1e-4] {
+      var moved = copy values
+      moved[i] = (value + step).clamp(possible.low, possible.high)
+      expect unlikeliness(moved, expected, samples) >= least - 1e-9
+    }
+  }
+}
+
 test "estimates and their uncertainties agree with a Kalman filter" (seed: u32) {
   var rng = random.new(seed)
   count = rng.between(1, 6)
