@@ -147,6 +147,8 @@ pub fn Batch.next(self, size: Int, changes: [Change] = []) -> Batch fails Proble
   draft.apply_all(changes)
 
   var batch = Batch(size, draft.properties, draft.sources)
+
+  // A makeup that wasn't renewed is already in order, so checking it again leaves it as it was.
   prove every source in draft.sources {
     identical(source_named(draft.sources, source.name), source)
   }

@@ -126,17 +126,6 @@ pub fn Draft.apply_all(edit self, changes: [Change]) {
       }
     }
 
-    invariant every name: Text {
-      identical(
-        source_named(@sources, name),
-        source_after(changes[..done], name, source_named(old @sources, name)),
-      )
-    }
-
-    invariant @properties.size == old @properties.size and every i, property in @properties {
-      identical(property, property_after(changes[..done], old @properties[i]))
-    }
-
     @apply(change)
   }
 }

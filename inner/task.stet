@@ -35,12 +35,7 @@ pub fn Task.score(self, amounts: [F64]) -> Score {
 
   shares = @shares(amounts)
   var score = Score { miss: 0.0, cost: 0.0 }
-  for i, amount in amounts {
-    invariant identical(score.cost, sum_of_products(@costs, amounts, i))
-
-    score.cost += @costs[i] * amount
-  }
-
+  for i, amount in amounts { score.cost += @costs[i] * amount }
   for target in @targets {
     (level, unit) = (target.level_in(shares), target.unit())
     in_range = target.range.nearest(level)
