@@ -85,17 +85,34 @@ The search for whole amounts stops after `max_trials`, and `is_best` says whethe
 In bench/main.stet, a plan takes about 1 ms for 15 sources, 5 properties and 10 assays, 0.2 s for 100, 30 and 100, and 3 s for 500, 50 and 1,000. Earlier batches don't slow it, but each assayed source that's been dropped or given a fresh makeup does. For 15 sources and 5 properties, a plan takes about 20 ms after 1,000 of those and 0.2 s after 3,000. If many estimates are held at a limit of `possible`, as when most levels are near 0, it's 1 s and 10 s.
 
 ## What's proved
-- A recipe's amounts are whole, none is negative, and with what's been added they make exactly the batch's size. A plan is refused only when the stock can't fill the batch.
-- No amount is more than its source's stock, which is the count on record less what's been added since. That `count_stock` records the right count is only tested.
-- Each assay is matched to exactly the amounts that were added to its own batch before it was sampled. An addition that comes after every sample changes no estimate.
-- The estimator leaves a source at its expected level if it was in none of the batch's samples, and isn't on record as being in an earlier batch's. Keeping that record is only tested.
-- A batch that `next` starts has the size that was asked for, and no additions or assays. If no changes are given, it has exactly the stock that was left.
-- A plan is off target exactly when one of its predictions is outside its range, and then it names those properties and no others. That the predictions are right is only tested.
-- A call that's refused changes nothing.
+These hold for every call that returns.
+
+**Recipes**
+- A recipe's amounts are whole, none is negative, and with what's been added they make exactly the batch's size. A plan is refused just when the stock can't fill the batch.
+- No amount is more than its source's stock, which is its latest count, or else its opening stock, less what's been added since.
+- A predicted level is that of what's in the mixer together with the recipe's own amounts, at the levels that `sources()` lists. It's added up in floats, and may be moved onto a limit that's within rounding error. The recipe's cost is that of its own amounts.
+- A plan is off target exactly when one of its predictions is outside its range. Then it names those properties and no others, each with its own prediction and range.
+- The search for a recipe is given the batch's own amounts, stock, costs and ranges, and those same levels. That it then finds the best recipe is only tested.
+
+**Reports**
+- An addition, an assay, a stock count or a new size is recorded as it was given, and changes no other report. The exception is a count that's older than its source's latest, which changes nothing.
+- A withdrawal takes back one report that has its arguments, and leaves the others in their order.
+- Each of those calls is refused only for a reason that's stated in its claims, such as an unknown name, an overfull batch or a sample of an empty mixer, and then it changes nothing. Which `Problem` it gives is only tested.
+
+**Learning**
+- Each assay is matched to exactly the amounts that were added to its own batch before it was sampled. The levels in `sources()` and in a plan are the estimator's answer for those samples and for what earlier batches passed on. That its answer is the likeliest one is only tested, and so are the uncertainties.
+- An addition that comes after every sample changes no estimate.
+- A source's level stays just as it was given unless an assay, in this batch or an earlier one, read that property in a sample that held the source.
+
+**The next batch**
+- It has the size that was asked for, and no additions or assays.
+- After any changes, it has just the sources that they leave. Each has the stock, cost and expected makeup that they last gave it, or else the stock that was left and its old cost and makeup. The same goes for each property's ranges.
+- The record of which levels have been measured follows each source by its name, and a source that's added or given a fresh makeup is off it. That the numbers which were learned follow it too is only tested.
 
 ## What's only tested
-- The estimates and their uncertainties, against a Kalman filter, and the predictions, against a plain diary of random reports.
+- The estimates and their uncertainties, against a Kalman filter, with reports made in any order and withdrawn. Where a level is held at a limit of `possible`, the estimates are checked to be the likeliest that are within it.
 - That learning is carried whole. Random series of batches are compared with one batch that has the same assays, and with one Kalman filter for their estimates, predictions and surprises. A series whose sources are dropped or given fresh makeups is compared with one that just stops using them.
-- That the recipe is the best one, against every possible recipe for small batches.
+- Which setups and changes are accepted, the order of the next batch's sources, and that a batch and the next one don't affect each other.
+- That the recipe is the best one, and so makes up for what's in the mixer, against every possible recipe for small batches. The size of a margin is tested by examples.
 - That it all works together. Of 100 simulated batches with tight ranges and mislabeled sources, 10 really end in range without assays, and 99 with late ones.
 - That no accepted input causes a panic or a NaN. Indexes and integer arithmetic are checked at run time, and so are the ranges of `margin` (0 or more) and `max_trials` (1 or more).
