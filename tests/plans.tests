@@ -70,3 +70,17 @@ test "tight ranges on many properties are met in whole units, with next to no se
   expect missed(Batch(size, made.properties, made.sources).plan(each(0.0, 2.0), max_trials: 1))
     .is_empty()
 }
+
+test "a source that's found to have none of something meets a limit of 0" {
+  makeup = [Level("urea", 0.1, 2.9)]
+  var batch = Batch(
+    1000,
+    [Property { name: "urea", target: Range { high: 0.0 } }],
+    [Source { name: "meal", cost: 1.0, stock: 1000, makeup }],
+  )
+
+  // A lab that subtracts a blank can read below 0.
+  batch.add("meal", 10, minute(1))
+  batch.assay(minute(2), [Level("urea", -0.5, 0.01)])
+  expect missed(batch.plan()).is_empty()
+}
