@@ -74,6 +74,12 @@ test "no possible levels are likelier than the estimates" (seed: u32) {
   least = unlikeliness(values, expected, samples)
   for i, value in values {
     expect possible.low <= value <= possible.high
+
+    // A target may share a limit, so a level that's held at one has to be exactly on it.
+    for limit in [possible.low, possible.high] {
+      expect value == limit or not value.is_near(limit, 1e-12)
+    }
+
     for step in [-1e-4, 1e-4] {
       var moved = copy values
       moved[i] = (value + step).clamp(possible.low, possible.high)
