@@ -117,9 +117,7 @@ pub fn Estimate.new(
   ranges = evidence.sampled.map(source => in_deviations(property.possible, expected[source]))
   deviations = evidence.fit.solve_within(ranges)
   for i, source in evidence.sampled {
-    // Scaling back can round a level that's on a limit to just outside it.
-    revised = values[source] + deviations[i] * expected[source].uncertainty
-    values[source] = property.possible.nearest(revised)
+    values[source] = from_deviations(deviations[i], expected[source], property.possible)
   }
 
   Estimate { values, expected, evidence }
@@ -146,6 +144,14 @@ fn in_deviations(range: Range, from: Level) -> Range {
     low: (range.low - from.value) / from.uncertainty,
     high: (range.high - from.value) / from.uncertainty,
   }
+}
+
+// Scaling back can round a level that's on a limit to either side of it, so those aren't scaled.
+fn from_deviations(deviations: F64, from: Level, possible: Range) -> F64 {
+  limits = in_deviations(possible, from)
+  if deviations <= limits.low { return possible.low }
+  if deviations >= limits.high { return possible.high }
+  possible.nearest(from.value + deviations * from.uncertainty)
 }
 
 // Returns the standard deviation of the property in a mix that has these shares of the sources. A
