@@ -1,5 +1,5 @@
 import blend { Batch, Level, Property, Range, Surprise }
-import ./mill { corn_and_soy, learned, minute, protein }
+import ./mill { corn_and_soy, feed, learned, minute, protein }
 
 test "a late assay isn't blamed on what was added while it was at the lab" {
   var batch = corn_and_soy()
@@ -58,4 +58,20 @@ test "a reading that chance can't explain is pointed out, and its neighbors aren
   expect batch.surprises() == [80.0, 3.9].map(value => {
     Surprise { sampled_at: minute(2), reading: protein(value)[0], expected: 8.0 }
   })
+}
+
+test "sources that were all but unknown get the levels that fit their assays best" {
+  sources = [
+    feed("corn", 1.0, 1.0, 1e12),
+    feed("soy", 1.0, 3.0, 1e12),
+    feed("bran", 1.0, 0.0, 1e12),
+  ]
+  var batch = Batch(1000, [Property { name: "protein", target: Range {} }], sources)
+  for (mix, value) in [([300, 300, 200], 0.0), ([300, 300, 100], 3.0), ([300, 100, 200], 9.0)] {
+    batch = batch.next(1000)
+    for i, source in sources { batch.add(source.name, mix[i], minute(1)) }
+    batch.assay(minute(2), [Level("protein", value, 0.1)])
+  }
+
+  expect learned(batch) == [2.48, 0.0, 13.56]
 }
