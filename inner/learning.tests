@@ -88,6 +88,29 @@ test "no possible levels are likelier than the estimates" (seed: u32) {
   }
 }
 
+// Each source is also sampled alone, so the assays settle every level.
+test "once the expected levels are vague, it doesn't matter how vague" (seed: u32) {
+  var rng = random.new(seed)
+  count = rng.between(2, 6)
+  property = Property { ..any_fat, possible: Range { low: 0.0, high: 10.0 } }
+  values = List.filled_by(count, _ => F64(rng.between(0, 10)))
+  var samples = List<Sample>()
+  for source in 0..count {
+    alone = List.filled_by(count, i => if i == source { 1 } else { 0 })
+    samples.push(sample(alone, 10.0 * rng.float(), 3.0))
+    samples.push(sample(values.map(_ => rng.between(1, 100)), 10.0 * rng.float(), 0.1))
+  }
+
+  vague = Estimate(property, values.map(value => fat(value, 1e5)), samples)
+  for uncertainty in [1e9, 1e12, 1e30] {
+    vaguer = Estimate(property, values.map(value => fat(value, uncertainty)), samples)
+    for i in 0..count {
+      expect vaguer.values[i].is_near(vague.values[i], 1e-6)
+      expect vaguer.level_in(i).uncertainty.is_near(vague.level_in(i).uncertainty, 1e-6)
+    }
+  }
+}
+
 test "estimates and their uncertainties agree with a Kalman filter" (seed: u32) {
   var rng = random.new(seed)
   count = rng.between(1, 6)
