@@ -196,7 +196,9 @@ fn Fit.solve_retired(self, rows: [List<F64>], solution: [F64]) -> List<F64> {
 fn Fit.find_releasable(self, held: [Int], point: [F64], ranges: [Range]) -> Int? {
   held.first_where(i => {
     freed = @solve_holding(held.filter(other => other != i), point)[i]
-    not ranges[i].nearest(freed).is_near(point[i], 1e-9)
+
+    // The tolerance is relative, since a whole range may be a tiny part of a standard deviation.
+    not ranges[i].nearest(freed).is_near(point[i], 1e-12 * point[i].abs())
   })
 }
 
