@@ -75,3 +75,17 @@ test "sources that were all but unknown get the levels that fit their assays bes
 
   expect learned(batch) == [2.48, 0.0, 13.56]
 }
+
+test "exact readings of one sample that disagree count as their mean" {
+  sources = [feed("corn", 1.0, 8.5, 0.8), feed("soy", 1.0, 46.0, 1.5), feed("bran", 1.0, 15.5, 1.0)]
+  var batch = Batch(1000, [Property { name: "protein", target: Range {} }], sources)
+  for i, amount in [290, 130, 110] { batch.add(sources[i].name, amount, minute(1)) }
+
+  uncertainty = each(1e-4, 1e-9, 1e-12, 1e-30)
+  for value in [19.0, 19.1, 19.2] {
+    batch.assay(minute(2), [Level("protein", value, uncertainty)])
+  }
+
+  expect learned(batch) == [8.45, 45.92, 15.47]
+  expect batch.sources()[0].makeup[0].uncertainty.round_to(3) == 0.556
+}
