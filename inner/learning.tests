@@ -1,5 +1,5 @@
 import random
-import ../tests/kalman { Kalman }
+import ../tests/kalman { Kalman, fractions }
 
 const any_fat = Property { name: "fat", target: Range {}, possible: Range {} }
 
@@ -135,4 +135,35 @@ test "estimates and their uncertainties agree with a Kalman filter" (seed: u32) 
 
   shares = List.filled_by(count, _ => rng.float())
   expect estimate.uncertainty_of(shares).is_near(model.variance_of(shares).sqrt(), 1e-7)
+}
+
+// The filter's own arithmetic needs some doubt in a reading, but far less than the tolerance.
+test "readings that are all but exact agree with a filter, however they're repeated" (seed: u32) {
+  var rng = random.new(seed)
+  count = rng.between(2, 6)
+  expected = List.filled_by(count, _ => fat(10.0 + 40.0 * rng.float(), 0.5 + rng.float()))
+  uncertainty = each(1e-6, 1e-8, 1e-10, 1e-15, 1e-20, 1e-30)
+  disagreement = each(0.0, 0.1)
+
+  // Each mix has one source more than the last, so only its own readings can contradict it.
+  var model = Kalman(expected), samples = List<Sample>(), contents = List.filled(count, 0)
+  for source in 0..count {
+    contents[source] = rng.between(50, 100)
+    level = model.mean_of(fractions(contents)) + 0.3 * rng.normal()
+    samples.push(sample(contents, level + 0.3 * rng.normal(), 0.3))
+    model.measure(contents, samples[samples.size - 1].readings[0])
+    for _ in 0..rng.below(2) * rng.between(1, 3) {
+      value = level + disagreement * rng.float()
+      samples.push(sample(contents, value, uncertainty))
+      model.measure(contents, fat(value, 1e-5))
+    }
+  }
+
+  rng.shuffle(edit samples)
+  estimate = Estimate(any_fat, expected, samples)
+  for i in 0..count {
+    level = estimate.level_in(i)
+    expect level.value.is_near(model.means[i], 1e-3)
+    expect level.uncertainty.is_near(model.covariance[i][i].sqrt(), 1e-3)
+  }
 }
