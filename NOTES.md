@@ -26,6 +26,7 @@
 - A surprising reading is one that's over four standard deviations from what was known when its batch began. It still counts until it's withdrawn. Only its own batch lists it, or can withdraw it.
 - The stock that a batch leaves is the next one's opening stock, which every addition comes out of and any count replaces.
 - An expected level may have an uncertainty of 0, and then it's never revised. A reading's has to be at least 1e-30.
+- A reading is never taken to be surer than a millionth of its sample's uncertainty before any assay, or of its level if that's less. Rounding error would otherwise count as evidence.
 - A level, limit, cost or uncertainty has to be within 1e30 of 0, so that the arithmetic can't overflow. A cost may be negative.
 - An expected level, as it was given, has to be in its property's `possible` range, even when that's changed between batches. A reading needn't be. Uncertainties take no account of that range.
 - A range includes its ends. A prediction that's outside one only by rounding error, which is 1 part in 10^14, is reported as on the limit.

@@ -57,11 +57,25 @@ pub fn Evidence.add(edit self, property: Property, expected: [Level], samples: [
     reading = sample.readings.first_where(each => each.property == property.name) else continue
     shares = shares_of(sample.contents)
     surprise = reading.value - weighted_sum(shares, values)
+    uncertainty = max(reading.uncertainty, least_uncertainty(shares, expected, reading.value))
     @fit.add(
-      @sampled.map(source => shares[source] * expected[source].uncertainty / reading.uncertainty),
-      surprise / reading.uncertainty,
+      @sampled.map(source => shares[source] * expected[source].uncertainty / uncertainty),
+      surprise / uncertainty,
     )
   }
+}
+
+// Returns the least uncertainty that the fit can bear in a reading. Two readings of one mix cancel
+// only to within rounding error, and with any more weight what's left would tell its sources apart.
+fn least_uncertainty(shares: [F64], expected: [Level], reading: F64) -> F64 {
+  var variance = 0.0, magnitude = 0.0
+  for source, level in expected {
+    variance += (shares[source] * level.uncertainty).powi(2)
+    magnitude += (shares[source] * level.value).abs()
+  }
+
+  // The level's own size caps it, so that vague expected levels don't blur an ordinary reading.
+  1e-6 * min(variance.sqrt(), max(magnitude, reading.abs()))
 }
 
 // Moves each source to its position in the next batch. One that has none is forgotten, though it
