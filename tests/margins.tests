@@ -1,4 +1,4 @@
-import blend { Batch, Property, Range }
+import blend { Batch, Level, Property, Range, Source }
 import ./mill { amounts, corn_and_soy, minute, missed, protein, recipe_of }
 
 fn batch_for(target: Range) -> Batch {
@@ -31,4 +31,17 @@ test "an assay that confirms the sources makes the rest of the batch cheaper" {
   batch.assay(minute(2), protein(18.0))
   expect amounts(before.portions) == [410, 190]
   expect amounts(recipe_of(batch.plan()).portions) == [449, 151]
+}
+
+test "no lead is bought to keep clear of a limit of 0" {
+  batch = Batch(
+    1000,
+    [Property { name: "lead", target: Range { low: 0.0, high: 20.0 } }],
+    [
+      Source { name: "clean", cost: 1.0, stock: 1000, makeup: [Level("lead", 1.0, 3.0)] },
+      Source { name: "dirty", cost: 5.0, stock: 1000, makeup: [Level("lead", 30.0, 3.0)] },
+    ],
+  )
+
+  expect amounts(recipe_of(batch.plan()).portions) == [1000, 0]
 }
