@@ -1,4 +1,5 @@
 import blend { Batch, Level, Property, Range, Source }
+import random
 import ./mill { amounts, corn_and_soy, minute, missed, protein, recipe_of }
 
 fn batch_for(target: Range) -> Batch {
@@ -44,4 +45,34 @@ test "no lead is bought to keep clear of a limit of 0" {
   )
 
   expect amounts(recipe_of(batch.plan()).portions) == [1000, 0]
+}
+
+// The other limit is far enough away that its margin isn't cut to a share of the range.
+test "a limit that no possible mix can break changes no recipe" (seed: u32) {
+  var rng = random.new(seed)
+  sources = List.filled_by(rng.between(2, 4), i => Source {
+    name: "{i}",
+    cost: rng.float(),
+    stock: rng.between(50, 100),
+    makeup: [Level("sand", near_an_end(edit rng), 5.0 * rng.float())],
+  })
+
+  (limit, beyond) = (25.0 + 50.0 * rng.float(), each(0.0, 1.0))
+  (open, closed) = each(
+    (Range { high: limit }, Range { low: -beyond, high: limit }),
+    (Range { low: limit }, Range { low: limit, high: 100.0 + beyond }),
+  )
+
+  [plain, bounded] = [open, closed].map(target => {
+    sand = Property { name: "sand", target, possible: Range { low: 0.0, high: 100.0 } }
+    recipe_of(Batch(100, [sand], sources).plan())
+  }) else panic("there are two")
+
+  expect bounded.portions == plain.portions
+}
+
+// Returns a percentage that's near 0 or near 100.
+fn near_an_end(edit rng: random.Rng) -> F64 {
+  distance = 8.0 * rng.float()
+  if rng.chance(0.5) { distance } else { 100.0 - distance }
 }
