@@ -519,6 +519,7 @@ spec fn Batch.is_posed_by(self, task: Task, estimates: [Estimate]) -> Bool {
     and every i, target in task.targets {
       identical(target.levels, estimates[i].values)
         and identical(target.range, @setup.properties[i].target)
+        and identical(target.possible, @setup.properties[i].possible)
     }
 }
 
@@ -535,6 +536,7 @@ fn Batch.task(self, estimates: [Estimate]) -> Task {
     targets: List.filled_by(estimates.size, i => Target {
       levels: estimates[i].values,
       range: @setup.properties[i].target,
+      possible: @setup.properties[i].possible,
     }),
   }
 }

@@ -42,7 +42,7 @@ pub fn Relaxed.solve(edit self, bounds: [Bounds]) -> List<F64>? {
 // Has later solutions keep inside each target's aim by its cushion, as far as they can.
 pub fn Relaxed.set_cushions(edit self, task: Task, cushions: [F64]) {
   for i, target in task.targets {
-    aim = target.aim().narrowed(cushions[i])
+    aim = target.clear_of(target.aim(), cushions[i])
     @penalties[task.stock.size + 1 + i] = target_penalty(task, target, aim)
   }
 }

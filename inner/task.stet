@@ -4,8 +4,8 @@ import ./problem { is_divisor }
 import ./setup { Range }
 
 // A property's estimated level in each source, and the range that the finished mix has to be in.
-// The mix should also be inside that range by the margin.
-pub data Target { levels: List<F64>, range: Range, margin: F64 = 0.0 }
+// The mix should also be inside that range by the margin. No real level is outside `possible`.
+pub data Target { levels: List<F64>, range: Range, possible: Range = Range {}, margin: F64 = 0.0 }
 
 // Each list but `targets` has an item for every source.
 pub data Task {
@@ -56,7 +56,17 @@ pub fn Score.beats(self, other: Score) -> Bool {
   @cost < other.cost - tie * @cost.abs()
 }
 
-pub fn Target.aim(self) -> Range { @range.narrowed(@margin) }
+pub fn Target.aim(self) -> Range { @clear_of(@range, @margin) }
+
+// Narrows a range, except at a limit that no possible mix could break. Keeping clear of a limit of
+// 0 for a contaminant would mean adding some.
+pub fn Target.clear_of(self, limits: Range, distance: F64) -> Range {
+  narrowed = limits.narrowed(distance)
+  Range {
+    low: if limits.low > @possible.low { narrowed.low } else { limits.low },
+    high: if limits.high < @possible.high { narrowed.high } else { limits.high },
+  }
+}
 
 // Returns the level in a mix. One that's outside the range only by rounding error is on its limit,
 // so that mixing two sources of 0.3 can't break a limit of 0.3.
