@@ -84,3 +84,9 @@ test "a source that's found to have none of something meets a limit of 0" {
   batch.assay(minute(2), [Level("urea", -0.5, 0.01)])
   expect missed(batch.plan()).is_empty()
 }
+
+test "a range from 0 to a huge number doesn't stand in the way of a cheaper source" {
+  properties = [Property { name: "protein", target: Range { low: 0.0, high: 1e15 } }]
+  sources = [feed("corn", 0.5, 5.4, 0.0), feed("bran", 0.2, 2.5, 0.0)]
+  expect amounts(recipe_of(Batch(1000, properties, sources).plan()).portions) == [0, 1000]
+}
