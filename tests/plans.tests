@@ -90,3 +90,28 @@ test "a range from 0 to a huge number doesn't stand in the way of a cheaper sour
   sources = [feed("corn", 0.5, 5.4, 0.0), feed("bran", 0.2, 2.5, 0.0)]
   expect amounts(recipe_of(Batch(1000, properties, sources).plan()).portions) == [0, 1000]
 }
+
+test "a huge limit is as good as none" (seed: u32) {
+  var rng = random.new(seed)
+  names = ["red", "green", "blue"]
+  sources = List.filled_by(rng.between(2, 4), i => Source {
+    name: "{i}",
+    cost: rng.float(),
+    stock: rng.between(6, 12),
+    makeup: names.map(name => Level(name, 3.0 * rng.normal(), 0.3 * rng.float())),
+  })
+
+  open = names.map(name => {
+    limit = if rng.chance(0.5) { 0.0 } else { rng.normal() }
+    targets = [Range { low: limit }, Range { high: limit }, Range {}]
+    Property { name, target: targets[rng.below(3)], possible: Range {} }
+  })
+
+  huge = each(1e9, 1e15, 1e30)
+  closed = open.map(property => Property {
+    ..property,
+    target: Range { low: max(property.target.low, -huge), high: min(property.target.high, huge) },
+  })
+
+  expect recipe_of(Batch(12, closed, sources).plan()) == recipe_of(Batch(12, open, sources).plan())
+}
