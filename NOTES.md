@@ -30,6 +30,6 @@
 - A level, limit, cost or uncertainty has to be within 1e30 of 0, so that the arithmetic can't overflow. A cost may be negative.
 - An expected level, as it was given, has to be in its property's `possible` range, even when that's changed between batches. A reading needn't be. Uncertainties take no account of that range.
 - A range includes its ends. A prediction that's outside one only by rounding error, which is 1 part in 10^14, is reported as on the limit.
-- A miss is measured as a share of the range's nonzero limit that's nearest to 0, or of the strongest source's level if there's no such limit.
+- A miss is measured as a share of the range's smaller limit, where a limit of 0 counts as the strongest source's level.
 - A margin never takes more than two fifths of a range from each end, and there's none at a limit that's at or beyond the end of `possible`. Falling short of a margin isn't a miss.
 - A batch has at least 1 unit. Once it's full, its plan is all zeros, with the predictions for the finished mix.

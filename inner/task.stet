@@ -108,11 +108,13 @@ spec fn sum_of_magnitudes(a: [F64], b: [F64], count: Int) -> F64 {
 }
 
 // Returns what a miss is measured against, so that the choice between misses doesn't depend on the
-// properties' units. That's the limit nearest to 0, or the strongest source if no limit will do.
+// properties' units. That's the smaller limit, where one of 0 counts as the strongest source. The
+// other limit can't stand in for it, since that may be so large that every level would seem to
+// be 0.
 pub fn Target.unit(self) -> F64 {
-  limits = [@range.low.abs(), @range.high.abs()].filter(is_divisor)
-  strengths = @levels.map(level => level.abs()).filter(is_divisor)
-  limits.min() else strengths.max() else 1.0
+  strongest = @levels.map(level => level.abs()).filter(is_divisor).max() else 1.0
+  limits = [@range.low.abs(), @range.high.abs()].filter(limit => limit.is_finite())
+  limits.map(limit => if is_divisor(limit) { limit } else { strongest }).min() else strongest
 }
 
 pub fn floats(amounts: [Int]) -> List<F64> { amounts.map(amount => F64(amount)) }

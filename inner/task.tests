@@ -13,6 +13,7 @@ test "a miss outweighs any cost" {
 
 expect Target { levels: [9.0], range: Range { low: 2.0, high: 4.0 } }.unit() == 2.0
 expect Target { levels: [9.0], range: Range { low: 0.0, high: 4.0 } }.unit() == 4.0
+expect Target { levels: [9.0], range: Range { low: 0.0, high: 1e15 } }.unit() == 9.0
 expect Target { levels: [9.0], range: Range { low: -2.0, high: 4.0 } }.unit() == 2.0
 expect Target { levels: [9.0], range: Range { low: -4.0, high: -2.0 } }.unit() == 2.0
 expect Target { levels: [3.0, -9.0], range: Range { high: 0.0 } }.unit() == 9.0
