@@ -1,4 +1,5 @@
 import blend { Batch, Level, Property, Range, Surprise }
+import random
 import ./mill { corn_and_soy, feed, learned, minute, protein }
 
 test "a late assay isn't blamed on what was added while it was at the lab" {
@@ -88,4 +89,19 @@ test "exact readings of one sample that disagree count as their mean" {
 
   expect learned(batch) == [8.45, 45.92, 15.47]
   expect batch.sources()[0].makeup[0].uncertainty.round_to(3) == 0.556
+}
+
+// This fails by running past a test's limit on steps.
+test "the estimates don't stall when a thousand sources have next to none of a property" {
+  var rng = random.new(1)
+  sources = List.filled_by(1000, i => feed("mineral {i}", 1.0, 0.0, 1.0))
+  var batch = Batch(100_000, [Property { name: "protein", target: Range {} }], sources)
+  for i, source in sources {
+    batch.add(source.name, 100, minute(i))
+    if i % 5 == 4 {
+      batch.assay(minute(i + 1), [Level("protein", 0.05 * rng.normal(), 0.05)])
+    }
+  }
+
+  expect learned(batch).count(level => level == 0.0) > 500
 }
