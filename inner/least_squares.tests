@@ -16,11 +16,9 @@ test "a precise sum says nothing about a difference" {
   expect fit.variance_of([1.0, -1.0]).is_near(2.0, 1e-9)
 }
 
-test "no unknown could move within its range and lower the error" (seed: u32) {
-  var rng = random.new(seed)
-  count = rng.between(1, 6)
+fn expect_the_least_error(edit rng: random.Rng, count: Size, equation_count: Size) {
   ranges = List.filled_by(count, _ => Range { low: -F64(rng.below(3)), high: F64(rng.below(3)) })
-  equations = List.filled_by(rng.below(6), _ => {
+  equations = List.filled_by(equation_count, _ => {
     (List.filled_by(count, _ => 5.0 * rng.normal()), 20.0 * rng.normal())
   })
 
@@ -41,6 +39,13 @@ test "no unknown could move within its range and lower the error" (seed: u32) {
     expect slopes[i] < 1e-6 or solution[i] == range.low
     expect slopes[i] > -1e-6 or solution[i] == range.high
   }
+}
+
+test "no unknown could move within its range and lower the error" (seed: u32) {
+  var rng = random.new(seed)
+  count = rng.between(1, 6)
+  equation_count = rng.below(6)
+  expect_the_least_error(edit rng, count, equation_count)
 }
 
 test "retiring unknowns changes no answer about the others" (seed: u32) {
@@ -71,4 +76,25 @@ test "retiring unknowns changes no answer about the others" (seed: u32) {
     for i in current { weights[i] = rng.normal() }
     expect fit.variance_of(current.map(i => weights[i])).is_near(whole.variance_of(weights), 1e-9)
   }
+}
+
+// Work that grows with the square of the unknowns runs past a test's limit on steps.
+test "thousands of unknowns are solved in good time, however many end on each limit" {
+  var rng = random.new(1)
+  range = each(Range { low: 0.0 }, Range { high: 0.1 }, Range { low: -0.5, high: 0.5 })
+
+  var fit = Fit(5)
+  for _ in 0..10_000 {
+    fit.add(List.filled_by(5, _ => 10.0 * rng.float()), 10.0 * rng.normal())
+    fit.retire(rng.below(5), range)
+    fit.grow_to(5)
+  }
+
+  expect fit.solve_within(List.filled(5, range)).all(value => range.has(value))
+}
+
+test "no unknown of a hundred could move within its range and lower the error" (seed: u32) {
+  var rng = random.new(seed)
+  equation_count = rng.below(150)
+  expect_the_least_error(edit rng, 100, equation_count)
 }
