@@ -11,6 +11,12 @@ pub type Fit { rows: List<List<F64>>, retired: List<Retired> = [] }
 // row are as they were at that time, and the unknowns that were left may have been added to since.
 data Retired { position: Size, row: List<F64>, range: Range }
 
+// How fast the error grows with one unknown, and the size of the terms that add up to that.
+data Slope { sum: F64 = 0.0, magnitude: F64 = 0.0 }
+
+// Which way an unknown is drawn, relative to its range. It's unsure if rounding could hide that.
+type Pull = inward | outward | unsure
+
 // Starts with the equation "x = 0" for each unknown, so that there's always one best solution.
 pub fn Fit.new(unknowns: Size) -> Fit {
   var fit = Fit { rows: [] }
@@ -110,8 +116,8 @@ pub fn Fit.solve(self) -> List<F64> {
 }
 
 // Returns the best solution that has each unknown within its range, by an active set method. Every
-// range has to include 0.
-pub fn Fit.solve_within(self, current: [Range]) -> List<F64> {
+// range has to include 0. Its first rounds may leap, which holds and lets go many unknowns at once.
+pub fn Fit.solve_within(self, current: [Range], most_leaps: Size = 30) -> List<F64> {
   require current.size == @rows.size
 
   // In `ranges`, `point` and `held`, the retired unknowns are numbered after the others.
@@ -119,9 +125,22 @@ pub fn Fit.solve_within(self, current: [Range]) -> List<F64> {
   var point = List.filled(ranges.size, 0.0), held = List<Int>()
 
   // Each release lowers the error, so only rounding could keep this going as far as the limit.
-  for _ in 0..10 * ranges.size {
+  for round in 0..most_leaps + 10 * ranges.size {
     goal = @solve_holding(held, point)
     outside = List.filled_by(goal.size, i => i).filter(i => not ranges[i].has(goal[i]))
+
+    // Leaps nearly always find what to hold in a few rounds. They can go in circles, though, so the
+    // single steps below have the last word.
+    if round < most_leaps {
+      pulls = @pulls(goal, ranges)
+      kept = held.filter(i => pulls[i] != :inward)
+      if not outside.is_empty() or kept.size < held.size {
+        point = List.filled_by(goal.size, i => ranges[i].nearest(goal[i]))
+        held = kept + outside
+        continue
+      }
+    }
+
     reaches = outside.map(i => (ranges[i].nearest(goal[i]) - point[i]) / (goal[i] - point[i]))
     if reaches.find_min_by(reach => reach) is some(first) {
       for i, edit value in point {
@@ -148,11 +167,12 @@ fn Fit.solve_holding(self, held: [Int], point: [F64]) -> List<F64> {
 
   // Each retired unknown is taken out again in turn, since one that's held constrains the rest.
   var left = Fit(0), solving_rows = List<List<F64>>()
+  held_set = Set.of(held)
   for i, Retired { position, row, .. } in @retired {
     left.widen_to(row.size - 1)
     left.add(row[..row.size - 1], row[row.size - 1])
     solving_rows.push(
-      if held.has(count + i) {
+      if held_set.has(count + i) {
         left.substitute(position, point[count + i])
       } else {
         left.eliminate(position)
@@ -165,14 +185,18 @@ fn Fit.solve_holding(self, held: [Int], point: [F64]) -> List<F64> {
   rest.widen_to(count)
   fixed = held.filter(i => i < count)
   for i in fixed { (rest.rows[i][i], rest.rows[i][count]) = (1.0, point[i]) }
-  for row in @rows + left.rows {
-    var coefficients = copy row[..count], value = row[count]
-    for i in fixed { value -= replace(edit coefficients[i], 0.0) * point[i] }
-    rest.add(coefficients, value)
-  }
+  for row in @rows { rest.add_holding(row, fixed, point) }
+  for row in left.rows { rest.add_holding(row, fixed, point) }
 
   solution = rest.solve()
   solution + @solve_retired(solving_rows, solution)
+}
+
+// Adds a row, with each held unknown replaced by its value in `point`.
+fn Fit.add_holding(edit self, row: [F64], held: [Int], point: [F64]) {
+  var coefficients = copy row[..@rows.size], value = row[@rows.size]
+  for i in held { value -= replace(edit coefficients[i], 0.0) * point[i] }
+  @add(coefficients, value)
 }
 
 // Returns the retired unknowns, given a row for each and the values of those that aren't retired.
@@ -194,12 +218,51 @@ fn Fit.solve_retired(self, rows: [List<F64>], solution: [F64]) -> List<F64> {
 
 // Returns a held unknown that would move back into its range if it were let go.
 fn Fit.find_releasable(self, held: [Int], point: [F64], ranges: [Range]) -> Int? {
-  held.first_where(i => {
+  pulls = @pulls(point, ranges)
+  held.filter(i => pulls[i] != :outward).first_where(i => {
     freed = @solve_holding(held.filter(other => other != i), point)[i]
 
     // The tolerance is relative, since a whole range may be a tiny part of a standard deviation.
     not ranges[i].nearest(freed).is_near(point[i], 1e-12 * point[i].abs())
   })
+}
+
+// Returns which way each unknown would have to move from this point to lower the error.
+fn Fit.pulls(self, point: [F64], ranges: [Range]) -> List<Pull> {
+  var slopes = List.filled(point.size, Slope {}), unknowns = List.filled_by(@rows.size, i => i)
+  for row in @rows { add_slopes(edit slopes, row, unknowns, point) }
+
+  // Going back in time, `unknowns` has those that the fit had then.
+  for i, Retired { position, row, .. } in reverse @retired {
+    unknowns.truncate(row.size - 2)
+    unknowns.insert(position, @rows.size + i)
+    add_slopes(edit slopes, row, unknowns, point)
+  }
+
+  List.filled_by(point.size, i => {
+    if slopes[i].sum.abs() <= 1e-11 * slopes[i].magnitude { return :unsure }
+    has_room = if slopes[i].sum > 0.0 {
+      point[i] > ranges[i].low
+    } else {
+      point[i] < ranges[i].high
+    }
+
+    if has_room { :inward } else { :outward }
+  })
+}
+
+// Adds one equation's part of each slope. `unknowns` says whose its coefficients are.
+fn add_slopes(edit slopes: [Slope], row: [F64], unknowns: [Int], point: [F64]) {
+  var error = -row[unknowns.size], magnitude = row[unknowns.size].abs()
+  for j, unknown in unknowns {
+    error += row[j] * point[unknown]
+    magnitude += (row[j] * point[unknown]).abs()
+  }
+
+  for j, unknown in unknowns {
+    slopes[unknown].sum += row[j] * error
+    slopes[unknown].magnitude += row[j].abs() * magnitude
+  }
 }
 
 // Returns the variance of a weighted sum of the unknowns.

@@ -24,7 +24,9 @@ fn expect_the_least_error(edit rng: random.Rng, count: Size, equation_count: Siz
 
   var fit = Fit(count)
   for (coefficients, value) in equations { fit.add(coefficients, value) }
-  solution = fit.solve_within(ranges)
+
+  // Leaps leave little for the single steps to do, unless they're cut short.
+  solution = fit.solve_within(ranges, most_leaps: each(0, 1, 2, 30))
 
   // The error is convex, so a point that's best in each direction is best of all.
   var slopes = copy solution
@@ -52,6 +54,8 @@ test "retiring unknowns changes no answer about the others" (seed: u32) {
   var rng = random.new(seed)
   ranges = List.filled_by(12, _ => Range { low: -F64(rng.below(3)), high: F64(rng.below(3)) })
 
+  most_leaps = each(0, 1, 2, 30)
+
   // `whole` has every unknown throughout, and `current` says which of them `fit` has.
   var whole = Fit(12), fit = Fit(0), current = List<Int>()
   for newest in 0..12 {
@@ -68,7 +72,7 @@ test "retiring unknowns changes no answer about the others" (seed: u32) {
     }
 
     expected = whole.solve_within(ranges)
-    solution = fit.solve_within(current.map(i => ranges[i]))
+    solution = fit.solve_within(current.map(i => ranges[i]), most_leaps)
     expect solution.size == current.size
     for position, i in current { expect solution[position].is_near(expected[i], 1e-7) }
 
@@ -97,4 +101,16 @@ test "no unknown of a hundred could move within its range and lower the error" (
   var rng = random.new(seed)
   equation_count = rng.below(150)
   expect_the_least_error(edit rng, 100, equation_count)
+}
+
+// Such a fit comes of vague expected levels. Its leaps would hide a fault in the single steps.
+test "single steps find what leaps do, in ranges that are far less than 1" (seed: u32) {
+  var rng = random.new(seed), fit = Fit(5)
+  for _ in 0..10 {
+    fit.add(List.filled_by(5, _ => 1e12 * rng.float()), rng.normal())
+  }
+
+  ranges = List.filled_by(5, _ => Range { low: -1e-12 * rng.float(), high: 1e-12 * rng.float() })
+  stepped = fit.solve_within(ranges, most_leaps: 0)
+  for i, value in fit.solve_within(ranges) { expect value.is_near(stepped[i], 1e-20) }
 }
