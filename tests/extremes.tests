@@ -20,12 +20,14 @@ fn odd_property(edit rng: random.Rng, name: Str) -> Property {
     Range { high: a },
     Range {},
   ]
-  possible = if rng.chance(0.5) { Range {} } else { Range { low: -1e30, high: 1e30 } }
+  possible = [Range {}, Range { low: -1e30, high: 1e30 }, Range { low: 0.0 }][rng.below(3)]
   Property { name, target: targets[rng.below(targets.size)], possible }
 }
 
 fn odd_makeup(edit rng: random.Rng, properties: [Property]) -> List<Level> {
-  properties.map(each => Level(each.name, number(edit rng), magnitude(edit rng)))
+  properties.map(each => {
+    Level(each.name, max(number(edit rng), each.possible.low), magnitude(edit rng))
+  })
 }
 
 fn check_odd_series(seed: Int) {
