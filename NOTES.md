@@ -1,6 +1,9 @@
 # Notes
 
 ## Open questions
+- **Should each recipe be judged by its own uncertainty?** Today a plan fixes one margin for each property, from a few trial recipes, and then searches. So it never picks a source for being better known, and it can pay for a margin that its recipe doesn't need. With a limit of at most 4, it takes a cheap 3 ± 1, which misses one time in six, over a dearer 3.5 ± 0.05. With a limit of at least 18, and sources of 19 ± 5, 20 ± 0.2 and 46 ± 1 at 0.20, 0.21 and 0.60, it pays 0.33 a unit for 28 ± 0.34, though the second alone would do. The alternative is a nonlinear search, which would be much slower and would change most recipes a little.
+- **Should a stock count be withdrawable?** One that's dated in the future by mistake can't be, so true counts are ignored as older and no addition comes out of it. A recipe can then ask for more than is in the bin. For now, count again at that same moment, or start the next batch. The alternative is to keep every count, and add a `withdraw_count`.
+- **Should a count's time be compared across batches?** Today it isn't, so each batch may have its own clock. But a count from before the last batch's additions replaces the stock if it's reported to the new one: 400 counted, then 300 used, is listed as 400. For now, report such a count to the earlier batch. The alternative is to require one clock for a series, and ignore or refuse a count that's too old.
 - **May a property be added or dropped between batches?** The ticket on carrying learning doesn't list that among the changes, so a series keeps its first batch's properties. Give one that doesn't matter yet a target of `Range {}`.
 
 ## Rules that must always hold

@@ -329,8 +329,9 @@ pub fn Batch.resize(edit self, size: Int) fails Problem {
 }
 
 // Returns a recipe for the rest of the batch: the cheapest that's predicted to meet every range, or
-// else the one that comes closest. Where it can, it keeps each level inside its range by about
-// `margin` times that level's uncertainty. `max_trials` limits how long the search goes on.
+// else the one that comes closest. Where it can, it keeps each level inside its range by `margin`
+// times the uncertainty that the level had in a few trial recipes, which may not be this one's.
+// `max_trials` limits how long the search goes on.
 pub fn Batch.plan(self, margin: Margin = 2.0, max_trials: Trials = 1000) -> Plan fails Problem {
   claim fails == (@ledger.stock.sum() < @ledger.remaining)
 
