@@ -1,0 +1,51 @@
+// Stock counts that were mistaken, or that came too late.
+import blend { Batch, Property, Range }
+import ./mill { amounts, feed, minute, missed, recipe_of }
+
+fn today(hour: Int) -> Moment { minute(60 * hour) }
+
+fn tomorrow(hour: Int) -> Moment { today(24 + hour) }
+
+fn new_batch() -> Batch {
+  Batch(
+    1000,
+    [Property { name: "protein", target: Range { low: 18.0, high: 20.0 } }],
+    [feed("corn", 0.20, 8.5, 0.8, 2000), feed("soy", 0.45, 46.0, 1.0, 400)],
+  )
+}
+
+fn soy_left(batch: Batch) -> Int { batch.stock()[1].amount }
+
+// The first count is dated tomorrow by mistake, so the true one is ignored.
+fn miscounted() -> Batch {
+  var batch = new_batch()
+  batch.count_stock("soy", 300, tomorrow(8))
+  batch.count_stock("soy", 50, today(8))
+  batch
+}
+
+test "when a count is withdrawn, one that was ignored holds, and then the opening stock" {
+  var batch = miscounted()
+  expect soy_left(batch) == 300
+
+  batch.withdraw_count("soy", 300, tomorrow(8))
+  plan = batch.plan()
+  expect soy_left(batch) == 50 and amounts(recipe_of(plan).portions) == [950, 50]
+  expect missed(plan) == ["protein"] and recipe_of(plan).predictions[0].value.is_near(10.375, 1e-9)
+
+  batch.withdraw_count("soy", 50, today(8))
+  expect soy_left(batch) == 400
+  expect batch.withdraw_count("soy", 300, tomorrow(8)) fails :not_reported
+  expect batch.withdraw_count("soy", 50, today(8)) fails :not_reported
+}
+
+test "a count can't be withdrawn if the one that would hold is less than what's been added since" {
+  var batch = miscounted()
+  batch.add("soy", 75, today(9))
+  expect batch.withdraw_count("soy", 300, tomorrow(8)) fails :short_of_stock(25)
+  expect soy_left(batch) == 300
+
+  batch.count_stock("soy", 10, today(10))
+  batch.withdraw_count("soy", 300, tomorrow(8))
+  expect soy_left(batch) == 10
+}
