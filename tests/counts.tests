@@ -1,5 +1,6 @@
 // Stock counts that were mistaken, or that came too late.
 import blend { Batch, Property, Range }
+import random
 import ./mill { amounts, feed, minute, missed, recipe_of }
 
 fn today(hour: Int) -> Moment { minute(60 * hour) }
@@ -48,4 +49,27 @@ test "a count can't be withdrawn if the one that would hold is less than what's 
   batch.count_stock("soy", 10, today(10))
   batch.withdraw_count("soy", 300, tomorrow(8))
   expect soy_left(batch) == 10
+}
+
+// With so few choices, counts are often at one moment, or identical.
+test "a batch is as if its withdrawn counts had never been reported" (seed: u32) {
+  var rng = random.new(seed), batch = new_batch(), standing = List<(Text, Int, Moment)>()
+  batch.add("soy", 30, today(1))
+  uncounted = copy batch
+  for _ in 0..40 {
+    count = (["corn", "soy"][rng.below(2)], 50 * rng.between(1, 2), today(rng.below(3)))
+    if rng.chance(0.5) {
+      batch.count_stock(count.0, count.1, count.2)
+      standing.push(count)
+    } else if standing.find_last_where(each => each == count) is some(last) {
+      batch.withdraw_count(count.0, count.1, count.2)
+      _ = standing.remove(last)
+    } else {
+      expect batch.withdraw_count(count.0, count.1, count.2) fails :not_reported
+    }
+
+    var plain = copy uncounted
+    for (source, amount, at) in standing { plain.count_stock(source, amount, at) }
+    expect batch.stock() == plain.stock()
+  }
 }

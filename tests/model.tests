@@ -16,6 +16,7 @@ type Step =
   | add(Entry)
   | withdraw(Which)
   | count(Entry)
+  | withdraw_count(Which)
   | assay(Reading)
   | withdraw_assay(Which)
   | resize(Amount)
@@ -79,6 +80,11 @@ fn report(edit batch: Batch, edit diary: Diary, step: Step) {
     :count(entry) => {
       diary.counts.push(entry)
       batch.count_stock(names[entry.source], entry.amount, minute(entry.time))
+    }
+    :withdraw_count(position) => if diary.counts.get(position) is some(entry) {
+      last = diary.counts.find_last_where(each => each == entry) else panic("it's there")
+      _ = diary.counts.remove(last)
+      batch.withdraw_count(names[entry.source], entry.amount, minute(entry.time))
     }
     :assay(reading) => {
       diary.readings.push(reading)
