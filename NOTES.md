@@ -2,9 +2,7 @@
 
 ## Open questions
 - **Should each recipe be judged by its own uncertainty?** Today a plan fixes one margin for each property, from a few trial recipes, and then searches. So it never picks a source for being better known, and it can pay for a margin that its recipe doesn't need. With a limit of at most 4, it takes a cheap 3 ± 1, which misses one time in six, over a dearer 3.5 ± 0.05. With a limit of at least 18, and sources of 19 ± 5, 20 ± 0.2 and 46 ± 1 at 0.20, 0.21 and 0.60, it pays 0.33 a unit for 28 ± 0.34, though the second alone would do. The alternative is a nonlinear search, which would be much slower and would change most recipes a little.
-- **Should a stock count be withdrawable?** One that's dated in the future by mistake can't be, so true counts are ignored as older and no addition comes out of it. A recipe can then ask for more than is in the bin. For now, count again at that same moment, or start the next batch. The alternative is to keep every count, and add a `withdraw_count`.
 - **Should a count's time be compared across batches?** Today it isn't, so each batch may have its own clock. But a count from before the last batch's additions replaces the stock if it's reported to the new one: 400 counted, then 300 used, is listed as 400. For now, report such a count to the earlier batch. The alternative is to require one clock for a series, and ignore or refuse a count that's too old.
-- **May a property be added or dropped between batches?** The ticket on carrying learning doesn't list that among the changes, so a series keeps its first batch's properties. Give one that doesn't matter yet a target of `Range {}`.
 
 ## Rules that must always hold
 1. A recipe's amounts are whole units that add up to exactly what the batch still lacks.
@@ -15,15 +13,18 @@
 6. A report that's refused changes nothing.
 7. Splitting the same assays over several batches never changes what's known of a source.
 8. Starting the next batch leaves the earlier one as it was, and what's reported to either afterward doesn't reach the other.
+9. A withdrawn count leaves no trace.
 
 ## Other rules
 - Material that's added at the very moment of a sample isn't in that sample. With a coarse clock, give the sample the later time.
 - When the stock can't fill the batch, no recipe is given, and the failure says how many units are lacking.
 - When no recipe meets every range, the best is the one with the least total miss. That may miss two ranges slightly in place of one badly.
 - An addition is refused if it would overfill the batch or use more than the stock. If it really happened, resize the batch or count the stock, and report it again.
-- An addition comes out of a stock count that's at the same moment or earlier. A count that's older than the source's latest is ignored, and one at the same moment replaces it.
+- An addition comes out of a stock count that's at the same moment or earlier. The source's latest count holds, and of those at one moment the last reported. The others are kept, in case it's withdrawn.
+- Of identical counts, the last reported is the one withdrawn. A withdrawal is refused if this batch has no such count, or if the count or opening stock that would then hold is less than what's been added since.
 - An addition can't be withdrawn if that would leave an assay with nothing in its sample. Withdraw the assay first.
 - Dropping a source, or giving it a fresh makeup, changes nothing that's known of the others. The old material still explains its share of the earlier assays, within the `possible` range that it last had.
+- A series keeps its first batch's properties. Give one that doesn't matter yet a target of `Range {}`.
 - A fresh makeup lists every property, and is fresh even if its numbers are the same as before. A source that's dropped and then added again is a new one.
 - A report that's made twice counts twice, and a withdrawal takes back one of them. An addition of 0 is accepted.
 - A surprising reading is one that's over four standard deviations from what was known when its batch began. It still counts until it's withdrawn. Only its own batch lists it, or can withdraw it.

@@ -44,8 +44,8 @@ demo/main.stet is a longer example, with two properties and a bin that runs shor
 | `next(size, changes = [])` | Starts the next batch, with all that's been learned and the stock that's left. |
 | `sources()` | Returns the sources with their revised makeup and remaining stock. |
 | `surprises()` | Returns the readings that are too far from what was known when the batch began to be chance. Look at these before you trust a plan. |
-| `withdraw_addition(…)`, `withdraw_assay(…)` | Takes back a mistaken report, given the same arguments. |
-| `count_stock(source, amount, at)` | Reports a source's stock, as after a delivery. |
+| `withdraw_addition(…)`, `withdraw_assay(…)`, `withdraw_count(…)` | Takes back a mistaken report, given the same arguments. |
+| `count_stock(source, amount, at)` | Reports a source's stock, as after a delivery. The latest count holds. |
 | `resize(size)` | Changes the batch's size, which can make room for a correction. |
 | `remaining()`, `stock()`, `contents_at(moment)` | Say what's still to add, what's left to add it from, and what the mixer held. |
 
@@ -97,8 +97,9 @@ These hold for every call that returns.
 - The search for a recipe is given the batch's own amounts, stock, costs and ranges, and those same levels. That it then finds the best recipe is only tested.
 
 **Reports**
-- An addition, an assay, a stock count or a new size is recorded as it was given, and changes no other report. The exception is a count that's older than its source's latest, which changes nothing.
-- A withdrawal takes back one report that has its arguments, and leaves the others in their order.
+- An addition, an assay, a stock count or a new size is recorded as it was given, and changes no other report.
+- A withdrawal takes back one report that has its arguments, and leaves the others in their order. Of identical counts, it's the last reported.
+- A withdrawn count leaves no trace. The stock depends only on the opening stock and the reports that stand, and of counts at one moment the last reported holds.
 - Each of those calls is refused only for a reason that's stated in its claims, such as an unknown name, an overfull batch or a sample of an empty mixer, and then it changes nothing. Which `Problem` it gives is only tested.
 
 **Learning**

@@ -7,6 +7,7 @@ import ./inner/change { Draft, is_renewed, property_after, source_after, source_
 import ./inner/learning { Estimate, Evidence, Sample, estimate_all, is_measured }
 import ./inner/ledger {
   Addition, Count, Ledger, added_before, added_since, is_since, is_withdrawn, mixed_before, units,
+  without_last,
 }
 import ./inner/margins { set_margins }
 import ./inner/plan { is_frank, judge, recipe_in }
@@ -56,7 +57,9 @@ pub type Batch {
   }
   claim every method except [add, withdraw_addition] { @ledger.additions == old @ledger.additions }
   claim every method except [assay, withdraw_assay] { identical(@assays, old @assays) }
-  claim every method except [count_stock] { @ledger.counts == old @ledger.counts }
+  claim every method except [count_stock, withdraw_count] {
+    @ledger.counts == old @ledger.counts and @ledger.all_counts == old @ledger.all_counts
+  }
   claim every method except [resize] { @ledger.size == old @ledger.size }
 
 // Starts an empty batch that's to hold `size` units. Use any unit, but the same one throughout.
@@ -70,6 +73,7 @@ pub fn Batch.new(size: Int, properties: [Property], sources: [Source]) -> Batch 
         is_as_given(result.setup.sources[i], source)
           and result.ledger.stock[i] == source.stock
           and result.ledger.counts[i].at is none
+          and result.ledger.all_counts[i].size == 1
       }
   }
 
@@ -92,7 +96,8 @@ pub fn Batch.next(self, size: Int, changes: [Change] = []) -> Batch fails Proble
     result.ledger.size == size
       and result.ledger.additions.is_empty()
       and result.assays.is_empty()
-      and every count in result.ledger.counts { count.at is none }
+      and (every count in result.ledger.counts { count.at is none })
+      and every counts in result.ledger.all_counts { counts.size == 1 }
   }
 
   claim if succeeds and changes.is_empty() { result.ledger.stock == @ledger.stock }
@@ -295,7 +300,7 @@ pub fn Batch.withdraw_assay(edit self, sampled_at: Moment, readings: [Level]) fa
 
 // Reports how much of a source there was at some moment, as after a delivery or when a bin runs
 // out. Additions from that moment on come out of this count. One that's older than the latest is
-// ignored.
+// ignored, unless the later ones are withdrawn.
 pub fn Batch.count_stock(edit self, source: Str, amount: Int, at: Moment) fails Problem {
   claim if fails { identical(self, old self) }
   claim if amount < 0 or not @setup.has_source(source) { fails }
@@ -317,7 +322,37 @@ pub fn Batch.count_stock(edit self, source: Str, amount: Int, at: Moment) fails 
     }
   }
 
+  // It's kept on record, whether or not it's the latest.
+  claim if succeeds {
+    every i, each in @setup.sources {
+      before = old @ledger.all_counts[i]
+      @ledger.all_counts[i]
+        == if each.name == source { before + [Count { amount, at }] } else { before }
+    }
+  }
+
   @ledger.count_stock(@setup.find_source(source), units(amount), at)
+}
+
+// Takes back a count that was reported by mistake. Pass what was passed to `count_stock`. The
+// latest of the source's other counts then holds, or else its opening stock.
+pub fn Batch.withdraw_count(edit self, source: Str, amount: Int, at: Moment) fails Problem {
+  claim succeeds
+    == (amount >= 0 and any i, each in @setup.sources {
+      each.name == source and (old @ledger).can_withdraw_count(i, Count { amount, at })
+    })
+
+  claim if fails {
+    identical(self, old self)
+  } else {
+    every i, each in @setup.sources {
+      before = old @ledger.all_counts[i]
+      @ledger.all_counts[i]
+        == if each.name == source { without_last(Count { amount, at }, before) } else { before }
+    }
+  }
+
+  @ledger.withdraw_count(@setup.find_source(source), units(amount), at)
 }
 
 // Changes the size of the finished batch. A larger one has more room to correct an error.

@@ -16,6 +16,8 @@ pub type Ledger {
   pub readonly stock: List<Units>,
   // Each source's latest count.
   pub readonly counts: List<Count>,
+  // Each source's opening stock, and then all its counts in the order that they were reported.
+  pub readonly all_counts: List<List<Count>>,
   // These are in the order that they were reported, which may not be the order that they happened.
   pub readonly additions: List<Addition>,
 }
@@ -25,6 +27,23 @@ pub type Ledger {
   claim @counts.size == @stock.size and every source, count in @counts {
     @stock[source] == count.amount - added_since(@additions, source, count.at)
   }
+  claim @all_counts.size == @counts.size and every source, counts in @all_counts {
+    counts.size > 0 and counts[0].at is none and is_latest(@counts[source], counts)
+  }
+
+// Whether none of these counts is later than this one, or at its moment and reported after it.
+pub spec fn is_latest(count: Count, counts: [Count]) -> Bool {
+  any i, each in counts {
+    each == count and every j, other in counts {
+      if j <= i { not is_older(count, other) } else { is_older(other, count) }
+    }
+  }
+}
+
+fn is_older(count: Count, other: Count) -> Bool {
+  moment = other.at else return false
+  if count.at is some(own) { own < moment } else { true }
+}
 
 // Checks an amount that came from a caller.
 pub fn units(amount: Int) -> Units {
@@ -36,7 +55,8 @@ pub fn units(amount: Int) -> Units {
 pub fn Ledger.new(size: Int, take stock: List<Units>) -> Ledger {
   if size < 1 { fail Problem.bad_size(size) }
   counts = stock.map(amount => Count { amount, at: none })
-  Ledger { size, remaining: size, stock, counts, additions: [] }
+  all_counts: List<List<Count>> = counts.map(count => [count])
+  Ledger { size, remaining: size, stock, counts, all_counts, additions: [] }
 }
 
 pub fn Ledger.add(edit self, addition: Addition) {
@@ -46,10 +66,13 @@ pub fn Ledger.add(edit self, addition: Addition) {
   claim if fails {
     identical(self, old self)
   } else {
-    @additions == old @additions + [addition] and @size == old @size and @counts == old @counts
+    @additions == old @additions + [addition]
+      and @size == old @size
+      and @counts == old @counts
+      and @all_counts == old @all_counts
   }
 
-  drawn = @drawn_by(addition)
+  drawn = addition.drawn_from(@counts[addition.source])
   if addition.amount > @remaining { fail Problem.overfull(addition.amount - @remaining) }
   if drawn > @stock[addition.source] {
     fail Problem.short_of_stock(drawn - @stock[addition.source])
@@ -67,14 +90,14 @@ pub spec fn Ledger.has_room_for(self, source: Size, amount: Int, at: Moment) -> 
 
 pub fn Ledger.withdraw(edit self, addition: Addition) {
   claim fails == not (old @additions).has(addition)
-  claim @size == old @size and @counts == old @counts
+  claim @size == old @size and @counts == old @counts and @all_counts == old @all_counts
   claim if succeeds {
     is_withdrawn(addition, old @additions, @additions)
       and @remaining == old @remaining + addition.amount
   }
 
   position = @additions.find(addition) else fail Problem.not_reported
-  drawn = @drawn_by(addition)
+  drawn = addition.drawn_from(@counts[addition.source])
   _ = @additions.remove(position)
   @remaining += addition.amount
   @stock[addition.source] += drawn
@@ -85,42 +108,109 @@ pub spec fn is_withdrawn<T: Exact + Equal>(report: T, before: [T], after: [T]) -
   any i, each in before { each == report and identical(after, before.without(i)) }
 }
 
-// Returns how much an addition takes out of stock. A later count has already allowed for it.
-fn Ledger.drawn_by(self, addition: Addition) -> Units {
-  if @counts[addition.source].at is some(moment) and addition.at < moment {
-    0
-  } else {
-    addition.amount
-  }
+// Returns how much an addition takes out of a count. A later count has already allowed for it.
+fn Addition.drawn_from(self, count: Count) -> Units {
+  if count.at is some(moment) and @at < moment { 0 } else { @amount }
 }
 
 pub fn Ledger.count_stock(edit self, source: Size, amount: Units, at: Moment) {
   require source < @stock.size
 
-  spec is_latest = is_since(at, old @counts[source].at)
+  spec count = Count { amount, at }
+  spec is_newest = is_since(at, old @counts[source].at)
 
-  claim fails == (is_latest and amount < added_since(old @additions, source, at))
-  claim if succeeds and is_latest {
-    @counts == (old @counts).with_item_at(source, Count { amount, at })
-  } else {
+  claim fails == (is_newest and amount < added_since(old @additions, source, at))
+  claim if fails {
     identical(self, old self)
+  } else {
+    @all_counts == (old @all_counts).with_item_at(source, old @all_counts[source] + [count])
+      and @counts == if is_newest { (old @counts).with_item_at(source, count) } else { old @counts }
   }
 
   claim @additions == old @additions and @size == old @size
 
-  if @counts[source].at is some(latest) and at < latest { return }
+  reported = Count { amount, at }
+  if not is_older(reported, @counts[source]) {
+    @stock[source] = left_of(reported, source, @additions)
+    @counts[source] = reported
+  }
 
-  used =
-    @additions.sum(each => if each.source == source and each.at >= at { each.amount } else { 0 })
-  if used > amount { fail Problem.short_of_stock(used - amount) }
-  @counts[source] = Count { amount, at }
-  @stock[source] = amount - used
+  @all_counts[source].push(reported)
+}
+
+pub fn Ledger.withdraw_count(edit self, source: Size, amount: Units, at: Moment) {
+  require source < @stock.size
+
+  spec others = without_last(Count { amount, at }, old @all_counts[source])
+
+  claim succeeds == (old self).can_withdraw_count(source, Count { amount, at })
+  claim if fails {
+    identical(self, old self)
+  } else {
+    @all_counts == (old @all_counts).with_item_at(source, others)
+  }
+
+  claim @additions == old @additions and @size == old @size
+
+  var standing = copy @all_counts[source]
+  position =
+    standing.find_last_where(each => each == Count { amount, at }) else fail Problem.not_reported
+
+  _ = standing.remove(position)
+  latest = latest_of(standing)
+  @stock[source] = left_of(latest, source, @additions)
+  @counts[source] = latest
+  @all_counts[source] = standing
+}
+
+// Whether a count was reported, and the one that would hold without it covers what's been added.
+pub spec fn Ledger.can_withdraw_count(self, source: Size, count: Count) -> Bool {
+  others = without_last(count, @all_counts[source])
+  @all_counts[source].has(count) and any latest in others {
+    is_latest(latest, others) and latest.amount >= added_since(@additions, source, latest.at)
+  }
+}
+
+// Leaves out the last of the counts that equal this one.
+pub spec fn without_last(count: Count, counts: [Count]) -> [Count] {
+  last = counts.find_last_where(each => each == count) else return counts
+  counts.without(last)
+}
+
+// A withdrawn count leaves no trace, since all else follows from the reports that stand.
+pub proof fn only_standing_reports_matter(a: Ledger, b: Ledger) {
+  require a.size == b.size and a.additions == b.additions and a.all_counts == b.all_counts
+  claim identical(a, b)
+}
+
+fn latest_of(counts: [Count]) -> Count {
+  proved require counts.size > 0
+  claim is_latest(result, counts)
+
+  var latest = counts[0]
+  for count in counts {
+    if not is_older(count, latest) { latest = count }
+  }
+
+  latest
+}
+
+// Returns what's left of a count after the additions since. Fails if it's too small for them.
+fn left_of(count: Count, source: Size, additions: [Addition]) -> Units {
+  spec left = count.amount - added_since(additions, source, count.at)
+
+  claim if left < 0 { fails } else { succeeds and result == left }
+
+  used = additions.sum(each => if each.source == source { each.drawn_from(count) } else { 0 })
+  if used > count.amount { fail Problem.short_of_stock(used - count.amount) }
+  count.amount - used
 }
 
 pub fn Ledger.resize(edit self, size: Int) {
   claim succeeds == (size >= 1 and size >= @additions.sum(addition => addition.amount))
   claim if fails { identical(self, old self) } else { @size == size }
   claim @additions == old @additions and @counts == old @counts and @stock == old @stock
+  claim @all_counts == old @all_counts
 
   added = @size - @remaining
   if size < 1 { fail Problem.bad_size(size) }
