@@ -1,5 +1,5 @@
 // Stock counts that were mistaken, or that came too late.
-import blend { Batch, Property, Range }
+import blend { Batch, Change, Level, Property, Range }
 import random
 import ./mill { amounts, feed, minute, missed, recipe_of }
 
@@ -72,4 +72,29 @@ test "a batch is as if its withdrawn counts had never been reported" (seed: u32)
     for (source, amount, at) in standing { plain.count_stock(source, amount, at) }
     expect batch.stock() == plain.stock()
   }
+}
+
+// The first batch leaves 100 of soy.
+fn after_using_soy() -> Batch {
+  var batch = new_batch()
+  batch.add("soy", 300, today(9))
+  batch
+}
+
+test "a count from before an earlier batch's addition is refused, in every later batch" {
+  second = after_using_soy().next(1000)
+  fresh = Change.makeup("soy", [Level("protein", 45.0, 1.0)])
+  var batch = each(second, second.next(1000), second.next(1000, [fresh]))
+  expect batch.count_stock("soy", 400, today(each(8, 9))) fails _
+  expect soy_left(batch) == 100
+
+  batch.count_stock("corn", 1500, today(8))
+  batch.count_stock("soy", 90, today(9) + 1m)
+  expect amounts(batch.stock()) == [1500, 90]
+}
+
+test "an old count is accepted once the stock has been replaced" {
+  var batch = after_using_soy().next(1000, [:stock("soy", 100)])
+  batch.count_stock("soy", 400, today(8))
+  expect soy_left(batch) == 400
 }
