@@ -98,3 +98,67 @@ test "an old count is accepted once the stock has been replaced" {
   batch.count_stock("soy", 400, today(8))
   expect soy_left(batch) == 400
 }
+
+// The bin is never refilled, and each count is true when it's taken.
+test "the stock is what's really in the bin, however late its counts come" (seed: u32) {
+  var rng = random.new(seed), batch = new_batch(), bin = 400, in_the_post = List<(Int, Moment)>()
+  for hour in 0..30 {
+    if rng.chance(0.5) { in_the_post.push((bin, today(hour))) }
+    used = rng.below(10)
+    batch.add("soy", used, today(hour))
+    bin -= used
+    if rng.chance(0.3) { batch = batch.next(1000) }
+    if not in_the_post.is_empty() and rng.chance(0.4) {
+      (amount, at) = in_the_post.remove(rng.below(in_the_post.size))
+      batch.count_stock("soy", amount, at) catch _ {}
+    }
+
+    expect soy_left(batch) == bin
+  }
+}
+
+data Report { source: Text, hour: Int, is_count: Bool }
+
+// Each addition is of 0 or 1 and each count of 100, so only its time can get a count refused.
+test "a count is refused just when an earlier batch has a report that rules it out" (seed: u32) {
+  var rng = random.new(seed), batch = new_batch(), earlier = List<Report>()
+  for round in 0..6 {
+    var standing = List<Report>()
+    for _ in 0..rng.below(6) {
+      (source, hour) = (["corn", "soy"][rng.below(2)], round + rng.below(4))
+      (is_count, is_withdrawn, amount) = (rng.chance(0.6), rng.chance(0.3), rng.below(2))
+      is_too_old = earlier.any(each => {
+        each.source == source and (hour < each.hour or (hour == each.hour and not each.is_count))
+      })
+
+      if not is_count {
+        batch.add(source, amount, today(hour))
+        if is_withdrawn { batch.withdraw_addition(source, amount, today(hour)) }
+      } else if is_too_old {
+        expect batch.count_stock(source, 100, today(hour)) fails _
+        continue
+      } else {
+        batch.count_stock(source, 100, today(hour))
+        if is_withdrawn { batch.withdraw_count(source, 100, today(hour)) }
+      }
+
+      if not is_withdrawn { standing.push(Report { source, hour, is_count }) }
+    }
+
+    earlier.append(standing)
+    changed = batch.sources()[rng.below(2)]
+    choices: List<(List<Change>, Bool)> = [
+      ([], false),
+      ([:cost(changed.name, 0.3), :makeup(changed.name, changed.makeup)], false),
+      ([:stock(changed.name, changed.stock)], true),
+      ([:drop(changed.name), :add(changed)], true),
+    ]
+
+    (changes, is_wiped) = choices[rng.below(choices.size)]
+    if is_wiped { earlier.retain(each => each.source != changed.name) }
+    var last = copy batch
+    batch = last.next(1000, changes)
+    last.add(changed.name, 1, tomorrow(0))
+    last.count_stock(changed.name, 100, tomorrow(0))
+  }
+}
