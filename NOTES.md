@@ -2,7 +2,6 @@
 
 ## Open questions
 - **Should each recipe be judged by its own uncertainty?** Today a plan fixes one margin for each property, from a few trial recipes, and then searches. So it never picks a source for being better known, and it can pay for a margin that its recipe doesn't need. With a limit of at most 4, it takes a cheap 3 ± 1, which misses one time in six, over a dearer 3.5 ± 0.05. With a limit of at least 18, and sources of 19 ± 5, 20 ± 0.2 and 46 ± 1 at 0.20, 0.21 and 0.60, it pays 0.33 a unit for 28 ± 0.34, though the second alone would do. The alternative is a nonlinear search, which would be much slower and would change most recipes a little.
-- **Should a count's time be compared across batches?** Today it isn't, so each batch may have its own clock. But a count from before the last batch's additions replaces the stock if it's reported to the new one: 400 counted, then 300 used, is listed as 400. For now, report such a count to the earlier batch. The alternative is to require one clock for a series, and ignore or refuse a count that's too old.
 
 ## Rules that must always hold
 1. A recipe's amounts are whole units that add up to exactly what the batch still lacks.
@@ -14,6 +13,7 @@
 7. Splitting the same assays over several batches never changes what's known of a source.
 8. Starting the next batch leaves the earlier one as it was, and what's reported to either afterward doesn't reach the other.
 9. A withdrawn count leaves no trace.
+10. A count never brings back stock that an earlier batch used after it, unless I've since replaced that stock myself.
 
 ## Other rules
 - Material that's added at the very moment of a sample isn't in that sample. With a coarse clock, give the sample the later time.
@@ -28,7 +28,8 @@
 - A fresh makeup lists every property, and is fresh even if its numbers are the same as before. A source that's dropped and then added again is a new one.
 - A report that's made twice counts twice, and a withdrawal takes back one of them. An addition of 0 is accepted.
 - A surprising reading is one that's over four standard deviations from what was known when its batch began. It still counts until it's withdrawn. Only its own batch lists it, or can withdraw it.
-- The stock that a batch leaves is the next one's opening stock, which every addition comes out of and any count replaces.
+- The stock that a batch leaves is the next one's opening stock, which every addition comes out of and any accepted count replaces.
+- A count is refused if it's at or before an addition of its source in any earlier batch, even an addition of 0, or before a count of it there. Withdrawn reports don't matter, nor do those made to a batch after the next was started from it. A `:stock` change wipes that history, an added source has none, and a fresh makeup keeps it.
 - An expected level may have an uncertainty of 0, and then it's never revised. A reading's has to be at least 1e-30.
 - A reading is never taken to be surer than a millionth of its sample's uncertainty before any assay, or of its level if that's less. Rounding error would otherwise count as evidence.
 - A level, limit, cost or uncertainty has to be within 1e30 of 0, so that the arithmetic can't overflow. A cost may be negative.

@@ -66,10 +66,12 @@ Changes are made in order, and hold for later batches too.
 | Change | What it does |
 |-|-|
 | `:target(property, range)`, `:possible(property, range)` | Replaces one of a property's ranges. |
-| `:cost(source, cost)`, `:stock(source, amount)` | Replaces a source's cost or its stock. |
+| `:cost(source, cost)`, `:stock(source, amount)` | Replaces a source's cost or its stock. A replaced stock may be counted at any moment. |
 | `:makeup(source, levels)` | Gives a source a fresh expected makeup, as for a new delivery. That forgets what was learned of it, and of no other source. |
 | `:add(source)` | Adds a `Source`, which goes last. |
 | `:drop(source)` | Removes a source, and forgets what was learned of it alone. To do without one for a while, set its stock to 0. |
+
+A series has one clock for its counts. A count is refused if an earlier batch added that source at or after its moment, or counted it later, since it could bring back stock that's been used. Report it to the earlier batch, or count again.
 
 The earlier batch is unchanged, and what's reported to it afterward doesn't reach the new one. So look at its `surprises()` first. To bring in a late assay or a withdrawal, report it to the earlier batch, call `next` again, and repeat the new batch's reports.
 
@@ -110,6 +112,7 @@ These hold for every call that returns.
 **The next batch**
 - It has the size that was asked for, and no additions or assays.
 - After any changes, it has just the sources that they leave. Each has the stock, cost and expected makeup that they last gave it, or else the stock that was left and its old cost and makeup. The same goes for each property's ranges.
+- It refuses a count that's at or before an addition of that source in any earlier batch, or before a count of it there, unless the source has since been added or had its stock replaced. So a count never brings back stock that an earlier batch used after it.
 - The record of which levels have been measured follows each source by its name, and a source that's added or given a fresh makeup is off it. That the numbers which were learned follow it too is only tested.
 
 ## What's only tested

@@ -3,7 +3,10 @@
 
 pub module
 
-import ./inner/change { Draft, is_renewed, property_after, source_after, source_named }
+import ./inner/change {
+  Draft, is_renewed, is_restocked, property_after, source_after, source_named,
+}
+import ./inner/history { History, comes_after, extended }
 import ./inner/learning { Estimate, Evidence, Sample, estimate_all, is_measured }
 import ./inner/ledger {
   Addition, Count, Ledger, added_before, added_since, is_since, is_withdrawn, mixed_before, units,
@@ -45,15 +48,20 @@ pub type Batch {
   setup: Setup,
   // What the assays of earlier batches showed of each property.
   earlier: List<Evidence>,
+  // When earlier batches last added and counted each source.
+  histories: List<History>,
   ledger: Ledger,
   assays: List<Assay>,
 }
   claim @ledger.stock.size == @setup.sources.size and @earlier.size == @setup.properties.size
+  claim @histories.size == @setup.sources.size
   // There's always some material to explain an assay.
   claim every assay in @assays { mixed_before(@ledger.additions, assay.sampled_at) > 0 }
   // Each kind of report changes only its own part of the record.
   claim every method {
-    identical(@setup, old @setup) and identical(@earlier, old @earlier)
+    identical(@setup, old @setup)
+      and identical(@earlier, old @earlier)
+      and @histories == old @histories
   }
   claim every method except [add, withdraw_addition] { @ledger.additions == old @ledger.additions }
   claim every method except [assay, withdraw_assay] { identical(@assays, old @assays) }
@@ -74,6 +82,7 @@ pub fn Batch.new(size: Int, properties: [Property], sources: [Source]) -> Batch 
           and result.ledger.stock[i] == source.stock
           and result.ledger.counts[i].at is none
           and result.ledger.all_counts[i].size == 1
+          and result.histories[i] == History {}
       }
   }
 
@@ -84,7 +93,8 @@ pub fn Batch.new(size: Int, properties: [Property], sources: [Source]) -> Batch 
   checked = Setup(properties, sources)
   stock = sources.map(source => units(source.stock))
   earlier = properties.map(_ => Evidence())
-  Batch { setup: checked, earlier, ledger: Ledger(size, stock), assays: [] }
+  histories = sources.map(_ => History {})
+  Batch { setup: checked, earlier, histories, ledger: Ledger(size, stock), assays: [] }
 }
 
 // Starts an empty batch that's to hold `size` units, with all that's been learned so far and the
@@ -144,6 +154,19 @@ pub fn Batch.next(self, size: Int, changes: [Change] = []) -> Batch fails Proble
     }
   }
 
+  // A count has to be new enough for this batch and all before it, unless the stock is replaced.
+  claim if succeeds {
+    every position, source in result.setup.sources {
+      every moment: Moment {
+        result.histories[position].allows(moment)
+          == (is_restocked(changes, source.name) or every i, each in @setup.sources {
+            each.name != source.name
+              or (@histories[i].allows(moment) and comes_after(moment, @ledger, i))
+          })
+      }
+    }
+  }
+
   var draft = Draft(@setup, @ledger.stock)
   prove every name: Text {
     identical(source_named(draft.sources, name), @source_left(name))
@@ -175,7 +198,18 @@ pub fn Batch.next(self, size: Int, changes: [Change] = []) -> Batch fails Proble
   samples = @samples()
   positions = @setup.sources.map(source => draft.position_of(source.name))
   batch.earlier = List.filled_by(@earlier.size, i => @carried(i, samples, positions))
+  batch.histories = @histories_for(draft.sources, changes)
   batch
+}
+
+// Returns the history of each of the next batch's sources.
+fn Batch.histories_for(self, sources: [Source], changes: [Change]) -> List<History> {
+  histories = extended(@histories, @ledger)
+  sources.map(source => {
+    if is_restocked(changes, source.name) { return History {} }
+    i = @setup.sources.find_where(each => each.name == source.name) else return History {}
+    histories[i]
+  })
 }
 
 // Returns all the evidence on one property, for a batch that has its sources at these positions.
@@ -300,7 +334,8 @@ pub fn Batch.withdraw_assay(edit self, sampled_at: Moment, readings: [Level]) fa
 
 // Reports how much of a source there was at some moment, as after a delivery or when a bin runs
 // out. Additions from that moment on come out of this count. One that's older than the latest is
-// ignored, unless the later ones are withdrawn.
+// ignored, unless the later ones are withdrawn. One is refused if an earlier batch added the source
+// at or after its moment, or counted it later.
 pub fn Batch.count_stock(edit self, source: Str, amount: Int, at: Moment) fails Problem {
   claim if fails { identical(self, old self) }
   claim if amount < 0 or not @setup.has_source(source) { fails }
@@ -312,6 +347,8 @@ pub fn Batch.count_stock(edit self, source: Str, amount: Int, at: Moment) fails 
       left = amount - added_since(@ledger.additions, i, at)
       if each.name != source {
         @ledger.counts[i] == before
+      } else if not @histories[i].allows(at) {
+        fails
       } else if not is_since(at, before.at) {
         succeeds and @ledger.counts[i] == before
       } else if left < 0 {
@@ -331,7 +368,9 @@ pub fn Batch.count_stock(edit self, source: Str, amount: Int, at: Moment) fails 
     }
   }
 
-  @ledger.count_stock(@setup.find_source(source), units(amount), at)
+  (position, counted) = (@setup.find_source(source), units(amount))
+  if not @histories[position].allows(at) { fail Problem.old_count(source) }
+  @ledger.count_stock(position, counted, at)
 }
 
 // Takes back a count that was reported by mistake. Pass what was passed to `count_stock`. The

@@ -7,6 +7,7 @@ pub type Change =
   | target(property: Text, range: Range)
   | possible(property: Text, range: Range)
   | cost(source: Text, cost: F64)
+  // This also lets the source be counted at any moment, whatever earlier batches did with it.
   | stock(source: Text, amount: Int)
   // These two forget what was learned of that source, and of no other.
   | makeup(source: Text, levels: List<Level>)
@@ -85,6 +86,15 @@ spec fn renews(change: Change, name: Str) -> Bool {
     :add(source) => source.name == name
     else => false
   }
+}
+
+// Whether some changes add a source of this name, or replace its stock.
+pub fn is_restocked(changes: [Change], name: Str) -> Bool {
+  changes.any(change => match change {
+    :stock(named, _) => named == name
+    :add(source) => source.name == name
+    else => false
+  })
 }
 
 pub spec fn source_named(sources: [Source], name: Str) -> Source? {

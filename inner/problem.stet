@@ -13,6 +13,7 @@ pub type Problem =
   | short_of_stock(lacking: Int)
   | empty_sample(sampled_at: Moment)
   | not_reported
+  | old_count(source: Text)
 
 pub Problem is Shown {
   fn text(self) -> Text {
@@ -31,6 +32,8 @@ pub Problem is Shown {
       :short_of_stock(lacking) => "the stock is {lacking.with_noun("unit", "units")} short"
       :empty_sample(moment) => "the sample taken at {moment} would be of an empty mixer"
       :not_reported => "there's no such report to withdraw"
+      :old_count(source) =>
+        "this count of {source} is too old, so report it to the earlier batch, or count again"
     }
   }
 }

@@ -16,6 +16,10 @@ test "each problem says what's wrong" {
       "the sample taken at 1970-01-01T00:00:00.000Z would be of an empty mixer",
     ),
     (:not_reported, "there's no such report to withdraw"),
+    (
+      :old_count("soy"),
+      "this count of soy is too old, so report it to the earlier batch, or count again",
+    ),
   ]
 
   for (problem, text) in cases { expect "{problem}" == text }

@@ -85,7 +85,7 @@ test "a count from before an earlier batch's addition is refused, in every later
   second = after_using_soy().next(1000)
   fresh = Change.makeup("soy", [Level("protein", 45.0, 1.0)])
   var batch = each(second, second.next(1000), second.next(1000, [fresh]))
-  expect batch.count_stock("soy", 400, today(each(8, 9))) fails _
+  expect batch.count_stock("soy", 400, today(each(8, 9))) fails :old_count("soy")
   expect soy_left(batch) == 100
 
   batch.count_stock("corn", 1500, today(8))
@@ -110,7 +110,7 @@ test "the stock is what's really in the bin, however late its counts come" (seed
     if rng.chance(0.3) { batch = batch.next(1000) }
     if not in_the_post.is_empty() and rng.chance(0.4) {
       (amount, at) = in_the_post.remove(rng.below(in_the_post.size))
-      batch.count_stock("soy", amount, at) catch _ {}
+      batch.count_stock("soy", amount, at) catch :old_count(_) {}
     }
 
     expect soy_left(batch) == bin
@@ -135,7 +135,7 @@ test "a count is refused just when an earlier batch has a report that rules it o
         batch.add(source, amount, today(hour))
         if is_withdrawn { batch.withdraw_addition(source, amount, today(hour)) }
       } else if is_too_old {
-        expect batch.count_stock(source, 100, today(hour)) fails _
+        expect batch.count_stock(source, 100, today(hour)) fails :old_count(source)
         continue
       } else {
         batch.count_stock(source, 100, today(hour))
