@@ -1,0 +1,136 @@
+// Compares a plan with every recipe of a small batch, each judged by its own predictions. Their
+// uncertainties come from a Kalman filter.
+import blend { Batch, Level, Property, Range, Source }
+import random
+import ./kalman { Kalman, fractions }
+import ./mill { amounts, minute, recipe_of }
+
+// There's a filter for each property.
+data Trial { batch: Batch, properties: List<Property>, filters: List<Kalman>, mixer: List<Int> }
+
+data Verdict { miss: F64 = 0.0, shortfall: F64 = 0.0, cost: F64 = 0.0 }
+
+// Its range may be open at either end, narrow enough to cut its margin, or end where `possible`
+// does.
+fn any_property(edit rng: random.Rng, name: Str) -> Property {
+  (low, width) = (2.0 + 4.0 * rng.float(), 5.0 * rng.float())
+  targets = [
+    Range { low },
+    Range { high: low + 2.0 },
+    Range { low, high: low + width },
+    Range { low, high: low + width },
+    Range { low: 0.0, high: low + 2.0 },
+    Range { low, high: 10.0 },
+  ]
+
+  possible = if rng.chance(0.5) { Range { low: 0.0, high: 10.0 } } else { Range {} }
+  Property { name, target: targets[rng.below(targets.size)], possible }
+}
+
+// Some levels are exact, and the others are known to between 0.03 and 3.
+fn any_level(edit rng: random.Rng, property: Str) -> Level {
+  uncertainty = if rng.chance(0.1) { 0.0 } else { 0.03 * F64.pow(100.0, rng.float()) }
+  Level(property, 10.0 * rng.float(), uncertainty)
+}
+
+// It may be partly mixed and assayed, and may follow a batch that was.
+fn any_trial(edit rng: random.Rng, source_count: Size, size: Int) -> Trial {
+  properties = List.filled_by(rng.between(1, 3), i => any_property(edit rng, "{i}"))
+  sources = List.filled_by(source_count, i => Source {
+    name: "{i}",
+    cost: rng.float(),
+    stock: if i == 0 { 2 * size } else { rng.between(size / 2, 2 * size) },
+    makeup: properties.map(each => any_level(edit rng, each.name)),
+  })
+
+  var batch = Batch(size, properties, sources), mixer = List.filled(source_count, 0)
+  var filters = List.filled_by(properties.size, i => Kalman(sources.map(each => each.makeup[i])))
+  for step in 0..rng.below(5) {
+    (source, amount) = (rng.below(source_count), rng.between(1, size / 8))
+    batch.add(sources[source].name, amount, minute(step))
+    mixer[source] += amount
+    for i, edit filter in filters {
+      if rng.chance(0.4) { continue }
+
+      value = filter.mean_of(fractions(mixer)) + rng.normal()
+      reading = Level(properties[i].name, value, 0.02 + 0.5 * rng.float())
+      batch.assay(minute(step + 1), [reading])
+      filter.measure(mixer, reading)
+    }
+
+    if rng.chance(0.2) {
+      (batch, mixer) = (batch.next(size), List.filled(source_count, 0))
+    }
+  }
+
+  Trial { batch, properties, filters, mixer }
+}
+
+// Every way to split a total among the stocks.
+fn all_recipes(stock: [Int], total: Int) -> List<List<Int>> {
+  if stock.size == 1 {
+    return if total <= stock[0] { [[total]] } else { [] }
+  }
+
+  var recipes = List<List<Int>>()
+  for first in 0..=min(stock[0], total) {
+    for rest in all_recipes(stock[1..], total - first) { recipes.push([first] + rest) }
+  }
+
+  recipes
+}
+
+fn Trial.judge(self, sources: [Source], recipe: [Int], deviations: F64) -> Verdict {
+  shares = fractions(List.filled_by(recipe.size, i => @mixer[i] + recipe[i]))
+  var verdict = Verdict {}
+  for i, source in sources { verdict.cost += source.cost * F64(recipe[i]) }
+  for p, Property { target, possible, .. } in @properties {
+    var level = 0.0, strongest = 0.0
+    for i, source in sources {
+      level += shares[i] * source.makeup[p].value
+      strongest = max(strongest, source.makeup[p].value.abs())
+    }
+
+    Range { low, high } = target
+    unit = min(if low == 0.0 { max(strongest, 1e-30) } else { low.abs() }, high)
+    held = level.clamp(low, high)
+    verdict.miss += (level - held).abs() / unit
+
+    uncertainty = max(@filters[p].variance_of(shares), 0.0).sqrt()
+    margin = min(deviations * uncertainty, 0.4 * (high - low))
+    if low > possible.low { verdict.shortfall += max(margin - (held - low), 0.0) / unit }
+    if high < possible.high { verdict.shortfall += max(margin - (high - held), 0.0) / unit }
+  }
+
+  verdict
+}
+
+// It has to gain more than a tie in one total, and lose no more than rounding error in those
+// before.
+fn Verdict.is_better_than(self, other: Verdict) -> Bool {
+  gains = [other.miss - @miss, other.shortfall - @shortfall, other.cost - @cost]
+  (gains.first_where(gain => gain > 1e-7 or gain < -1e-12) else 0.0) > 0.0
+}
+
+fn Trial.can_beat(self, recipe: [Int], deviations: F64) -> Bool {
+  sources = @batch.sources()
+  verdict = @judge(sources, recipe, deviations)
+  all_recipes(amounts(@batch.stock()), @batch.remaining())
+    .any(other => @judge(sources, other, deviations).is_better_than(verdict))
+}
+
+test "the best recipe of a few sources is found, and marked as the best" (seed: u32) {
+  var rng = random.new(seed)
+  (source_count, size) = each((2, 500), (3, 50), (4, 16), (5, 9))
+  (trial, margin) = (any_trial(edit rng, source_count, size), [0.5, 2.0, 2.0, 4.0][rng.below(4)])
+  recipe = recipe_of(trial.batch.plan(margin))
+  expect not trial.can_beat(amounts(recipe.portions), margin)
+  expect recipe.is_best
+}
+
+test "a search that's cut short marks no recipe as the best that can be beaten" (seed: u32) {
+  var rng = random.new(seed)
+  trial = any_trial(edit rng, 4, 16)
+  recipe = recipe_of(trial.batch.plan(max_trials: each(1, 2, 5)))
+  expect not (recipe.is_best and trial.can_beat(amounts(recipe.portions), 2.0))
+}
