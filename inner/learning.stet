@@ -177,6 +177,19 @@ pub fn Estimate.uncertainty_of(self, shares: [F64]) -> F64 {
   (learned + weighted_sum(spreads, spreads)).sqrt()
 }
 
+// Returns how fast a mix's uncertainty grows with each source's share. Weighted by any shares,
+// these add up to no more than that mix's uncertainty, and for these shares they add up to exactly
+// it.
+pub fn Estimate.uncertainty_slopes(self, shares: [F64]) -> List<F64> {
+  var covariances = List.filled_by(shares.size, i => shares[i] * @expected[i].uncertainty)
+  learned = @evidence.fit.covariances_with(@evidence.sampled.map(source => covariances[source]))
+  for i, source in @evidence.sampled { covariances[source] = learned[i] }
+
+  uncertainty = @uncertainty_of(shares)
+  if uncertainty == 0.0 { return List.filled(shares.size, 0.0) }
+  List.filled_by(shares.size, i => covariances[i] / uncertainty * @expected[i].uncertainty)
+}
+
 // Returns the property's level in one source.
 pub fn Estimate.level_in(self, source: Size) -> Level {
   claim identical(result.value, @values[source]) and result.property == @expected[source].property

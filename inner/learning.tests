@@ -135,6 +135,16 @@ test "estimates and their uncertainties agree with a Kalman filter" (seed: u32) 
 
   shares = List.filled_by(count, _ => rng.float())
   expect estimate.uncertainty_of(shares).is_near(model.variance_of(shares).sqrt(), 1e-7)
+  for i, slope in estimate.uncertainty_slopes(shares) {
+    covariance = weighted_sum(model.covariance[i], shares)
+    expect (slope * estimate.uncertainty_of(shares)).is_near(covariance, 1e-7)
+  }
+}
+
+test "a mix that's known exactly has no slope" {
+  estimate = Estimate(any_fat, [fat(10.0, 0.0), fat(20.0, 2.0)], [])
+  expect estimate.uncertainty_slopes([1.0, 0.0]) == [0.0, 0.0]
+  expect estimate.uncertainty_slopes([0.5, 0.5]) == [0.0, 2.0]
 }
 
 // The filter's own arithmetic needs some doubt in a reading, but far less than the tolerance.

@@ -267,16 +267,36 @@ fn add_slopes(edit slopes: [Slope], row: [F64], unknowns: [Int], point: [F64]) {
 
 // Returns the variance of a weighted sum of the unknowns.
 pub fn Fit.variance_of(self, weights: [F64]) -> F64 {
-  require weights.size == @rows.size
+  var variance = 0.0
+  for part in @error_parts(weights) { variance += part * part }
+  variance
+}
 
-  var rest = copy weights, variance = 0.0
-  for i, row in @rows {
-    if rest[i] == 0.0 { continue }
-
-    part = rest[i] / row[i]
-    variance += part * part
-    for j in i + 1..rest.size { rest[j] -= row[j] * part }
+// Returns the covariance of each unknown with a weighted sum of them.
+pub fn Fit.covariances_with(self, weights: [F64]) -> List<F64> {
+  var covariances = @error_parts(weights)
+  for i, row in reverse @rows {
+    var rest = covariances[i]
+    for j in i + 1..covariances.size { rest -= row[j] * covariances[j] }
+    covariances[i] = rest / row[i]
   }
 
-  variance
+  covariances
+}
+
+// Returns how much of each row's error is in a weighted sum of the unknowns. Those errors are
+// independent, and each has a variance of 1.
+fn Fit.error_parts(self, weights: [F64]) -> List<F64> {
+  require weights.size == @rows.size
+
+  var parts = copy weights
+  for i, row in @rows {
+    if parts[i] == 0.0 { continue }
+
+    part = parts[i] / row[i]
+    parts[i] = part
+    for j in i + 1..parts.size { parts[j] -= row[j] * part }
+  }
+
+  parts
 }
