@@ -3,12 +3,13 @@
 // The variables are some inputs, followed by some weighted sums of them. There are no hard
 // constraints. Each variable has a convex, piecewise linear penalty, and each piece of that counts
 // toward one goal. So the method can start from any point, and a problem whose penalties have been
-// changed a little is solved again in a few steps.
+// changed a little, or that has a few more sums, is solved again in a few steps.
 
 // No gain in a later goal makes up for any loss in an earlier one.
 pub type Goal = rules | ranges | aims | cost
 
-pub data Slope { goal: Goal, rate: F64 }
+// `next_rate` counts toward the goal after this one.
+pub data Slope { goal: Goal, rate: F64, next_rate: F64 = 0.0 }
 
 // slopes[i] applies between breaks[i - 1] and breaks[i]. The breaks are in order, and may be
 // infinite.
@@ -16,14 +17,15 @@ pub data Penalty { breaks: List<F64>, slopes: List<Slope> } where slopes.size ==
 
 pub type Simplex {
   input_count: Size,
-  sums: List<List<F64>>,
+  scale: F64,
+  sums: List<List<F64>> = [],
   values: List<F64>,
   // How near a variable has to be to a break to count as on it.
   pub readonly slack: List<F64>,
   // tableau[row][column] is how much basic[row] changes for each unit of free[column].
   tableau: List<List<F64>> = [],
   basic: List<Int> = [],
-  free: List<Int> = [],
+  free: List<Int>,
   // The piece of its penalty that each row's variable is in. On a break, it may be either one.
   pieces: List<Int> = [],
   pivot_count: Int = 0,
@@ -40,14 +42,56 @@ const least_gain = 1e-9
 
 // `sums` has the weights of each sum, and `scale` is about how large the variables get.
 pub fn Simplex.new(input_count: Size, take sums: List<List<F64>>, scale: F64) -> Simplex {
-  var slack = List.filled(input_count + sums.size, noise * scale)
-  for weights in sums {
-    for i, weight in weights { slack[i] = min(slack[i], noise * scale / weight.abs()) }
+  var simplex = Simplex {
+    input_count,
+    scale,
+    values: List.filled(input_count, 0.0),
+    slack: List.filled(input_count, noise * scale),
+    free: List.filled_by(input_count, i => i),
   }
 
-  var simplex = Simplex { input_count, values: List.filled(slack.size, 0.0), slack, sums }
-  simplex.reset_tableau()
+  for weights in take sums { simplex.add_sum(weights) }
   simplex
+}
+
+// Adds a variable at the end, without moving from the current point.
+pub fn Simplex.add_sum(edit self, take weights: List<F64>) {
+  require weights.size == @input_count
+
+  var rates = @free.map(variable => if variable < @input_count { weights[variable] } else { 0.0 })
+  for row, variable in @basic {
+    if variable < @input_count { add_multiple(edit rates, weights[variable], @tableau[row]) }
+  }
+
+  for i, weight in weights { @slack[i] = min(@slack[i], noise * @scale / weight.abs()) }
+
+  @tableau.push(rates)
+  @basic.push(@values.size)
+  @pieces.push(0)
+  @values.push(0.0)
+  @slack.push(noise * @scale)
+  @sums.push(weights)
+}
+
+// Whether a variable is one of those that fix the current point.
+pub fn Simplex.is_free(self, variable: Int) -> Bool { @free.has(variable) }
+
+// Removes a sum that isn't free, and moves the later variables down by one.
+pub fn Simplex.remove_sum(edit self, variable: Int) {
+  row = @basic.find(variable) else panic("a free variable can't be removed")
+  _ = @tableau.remove(row)
+  _ = @basic.remove(row)
+  _ = @pieces.remove(row)
+  _ = @values.remove(variable)
+  _ = @slack.remove(variable)
+  _ = @sums.remove(variable - @input_count)
+  for edit other in @basic {
+    if other > variable { other -= 1 }
+  }
+
+  for edit other in @free {
+    if other > variable { other -= 1 }
+  }
 }
 
 // Returns the inputs that do best under these penalties, one for each variable. Returns none if
@@ -130,11 +174,13 @@ fn Simplex.choose_move(self, penalties: [Penalty], is_stuck: Bool) -> Move? {
   var pulls = List.filled(Goal.all.size, List.filled(@free.size, 0.0)), sizes = copy pulls
   for row, variable in @basic {
     slope = penalties[variable].slopes[@pieces[row]]
-    if slope.rate == 0.0 { continue }
+    for (goal, price) in [(Int(slope.goal), slope.rate), (Int(slope.goal) + 1, slope.next_rate)] {
+      if price == 0.0 { continue }
 
-    for column, rate in @tableau[row] {
-      pulls[Int(slope.goal)][column] += slope.rate * rate
-      sizes[Int(slope.goal)][column] += (slope.rate * rate).abs()
+      for column, rate in @tableau[row] {
+        pulls[goal][column] += price * rate
+        sizes[goal][column] += (price * rate).abs()
+      }
     }
   }
 
@@ -143,7 +189,7 @@ fn Simplex.choose_move(self, penalties: [Penalty], is_stuck: Bool) -> Move? {
     for direction in [1.0, -1.0] {
       own = penalties[variable].slopes[@piece_ahead(variable, direction, penalties)]
       for goal in Goal.all {
-        own_rate = if own.goal == goal { own.rate } else { 0.0 }
+        own_rate = own.rate_for(goal)
         gain = -direction * (pulls[Int(goal)][column] + own_rate)
         if gain.abs() <= least_gain * (sizes[Int(goal)][column] + own_rate.abs()) { continue }
 
@@ -155,6 +201,10 @@ fn Simplex.choose_move(self, penalties: [Penalty], is_stuck: Bool) -> Move? {
   }
 
   best
+}
+
+fn Slope.rate_for(self, goal: Goal) -> F64 {
+  if goal == @goal { @rate } else if Int(goal) == Int(@goal) + 1 { @next_rate } else { 0.0 }
 }
 
 fn Simplex.is_preferred(self, move: Move, rival: Move?, is_stuck: Bool) -> Bool {
@@ -228,15 +278,22 @@ fn Simplex.pivot(edit self, row: Int, column: Int) {
 
   for edit rates in @tableau {
     factor = replace(edit rates[column], 0.0)
-    if factor == 0.0 { continue }
-
-    for i, rate in solved {
-      sum = rates[i] + factor * rate
-      rates[i] = if sum.abs() <= noise * rates[i].abs() { 0.0 } else { sum }
-    }
+    add_multiple(edit rates, factor, solved)
   }
 
   @tableau[row] = solved
   swap(edit @basic[row], edit @free[column])
   @pivot_count += 1
+}
+
+// A rate that cancels to within rounding error becomes 0.
+fn add_multiple(edit rates: [F64], factor: F64, others: [F64]) {
+  require rates.size == others.size
+
+  if factor == 0.0 { return }
+
+  for i, other in others {
+    sum = rates[i] + factor * other
+    rates[i] = if sum.abs() <= noise * rates[i].abs() { 0.0 } else { sum }
+  }
 }

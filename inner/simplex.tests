@@ -30,6 +30,38 @@ test "a textbook problem is solved, and solved again when a limit changes" {
   expect is_near(simplex.solve(penalties), [3.0, 4.5])
 }
 
+test "a problem is solved again when a sum is added, and when one is removed" {
+  var simplex = Simplex(2, [[3.0, 2.0]], 10.0)
+  var penalties: List<Penalty> = [
+    within(:rules, 0.0, 4.0, -3.0),
+    within(:rules, 0.0, 6.0, -5.0),
+    within(:rules, -endless, 18.0),
+  ]
+
+  expect is_near(simplex.solve(penalties), [2.0, 6.0])
+  simplex.add_sum([1.0, 1.0])
+  penalties.push(within(:rules, -endless, 7.0))
+  expect is_near(simplex.solve(penalties), [1.0, 6.0])
+  expect not simplex.is_free(2) and simplex.is_free(3)
+
+  simplex.remove_sum(2)
+  _ = penalties.remove(2)
+  penalties[2] = within(:rules, -endless, 9.0)
+  expect is_near(simplex.solve(penalties), [3.0, 6.0])
+}
+
+test "a slope's next rate settles a tie in its own goal, whatever that costs" {
+  rate = each(-1.0, 1.0)
+  var simplex = Simplex(1, [[1.0], [1.0]], 10.0)
+  penalties = [
+    within(:rules, 0.0, 5.0, -rate),
+    within(:ranges, 9.0, endless),
+    Penalty { breaks: [], slopes: [Slope { goal: :ranges, rate: 1.0, next_rate: rate }] },
+  ]
+
+  expect is_near(simplex.solve(penalties), [if rate > 0.0 { 0.0 } else { 5.0 }])
+}
+
 test "no price outweighs a range, and no range outweighs a rule" {
   var simplex = Simplex(1, [[1e-6]], 10.0)
   penalties = [within(:rules, 0.0, 7.0, 1e20), within(:ranges, 1.0, endless)]
