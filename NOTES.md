@@ -1,7 +1,7 @@
 # Notes
 
 ## Open questions
-- **Should each recipe be judged by its own uncertainty?** Today a plan fixes one margin for each property, from a few trial recipes, and then searches. So it never picks a source for being better known, and it can pay for a margin that its recipe doesn't need. With a limit of at most 4, it takes a cheap 3 ± 1, which misses one time in six, over a dearer 3.5 ± 0.05. With a limit of at least 18, and sources of 19 ± 5, 20 ± 0.2 and 46 ± 1 at 0.20, 0.21 and 0.60, it pays 0.33 a unit for 28 ± 0.34, though the second alone would do. The alternative is a nonlinear search, which would be much slower and would change most recipes a little.
+None.
 
 ## Rules that must always hold
 1. A recipe's amounts are whole units that add up to exactly what the batch still lacks.
@@ -14,6 +14,7 @@
 8. Starting the next batch leaves the earlier one as it was, and what's reported to either afterward doesn't reach the other.
 9. A withdrawn count leaves no trace.
 10. A count never brings back stock that an earlier batch used after it, unless I've since replaced that stock myself.
+11. A recipe that's marked best can't be beaten when each recipe is judged by its own predictions and their uncertainties.
 
 ## Other rules
 - Material that's added at the very moment of a sample isn't in that sample. With a coarse clock, give the sample the later time.
@@ -36,5 +37,7 @@
 - An expected level, as it was given, has to be in its property's `possible` range, even when that's changed between batches. A reading needn't be. Uncertainties take no account of that range.
 - A range includes its ends. A prediction that's outside one only by rounding error, which is 1 part in 10^14, is reported as on the limit.
 - A miss is measured as a share of the range's smaller limit, where a limit of 0 counts as the strongest source's level.
+- A property's margin is `margin` times the uncertainty that's predicted for it with that very recipe. The shortfall from it is measured as a miss is, and a level that's out of range counts as on its limit.
+- Two totals of misses, of shortfalls or of cost are tied if they're within about a billionth, or a billionth of their size. So in a huge batch a recipe may fall that far short of a margin.
 - A margin never takes more than two fifths of a range from each end, and there's none at a limit that's at or beyond the end of `possible`. Falling short of a margin isn't a miss.
 - A batch has at least 1 unit. Once it's full, its plan is all zeros, with the predictions for the finished mix.

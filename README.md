@@ -80,11 +80,11 @@ The earlier batch is unchanged, and what's reported to it afterward doesn't reac
 ## How it decides
 **Learning.** A property is taken to mix in proportion to the amounts, a source to be the same in every batch until it's given a fresh makeup, and a sample to be well mixed and too small to matter. Include any doubt about those in a reading's uncertainty. The estimates are the most likely levels, given the expected ones and all the assays. They stay in the property's `possible` range, which is 0 and up unless you give another. If a source is all but unknown, give it an uncertainty about as large as its level could be. With a far larger one, rounding error can move the levels that the assays haven't settled.
 
-**Planning.** A recipe is chosen to meet every range, or else to miss by as little as it can. Next it keeps about `margin` standard deviations inside each limit, since a mix that's planned right on a limit misses half the time. Last, it's as cheap as it can be. Assays shrink the uncertainty, and so the cost of that margin.
+**Planning.** A recipe is chosen to meet every range, or else to miss by as little as it can. Next it keeps `margin` standard deviations inside each limit, or else falls short of that by as little as it can, since a mix that's planned right on a limit misses half the time. Last, it's as cheap as it can be. Assays shrink the uncertainty, and so the cost of that margin.
 
-The margins are fixed before the search, from the uncertainty of a few trial recipes. If some sources are much less certain than others, the recipe's own uncertainty can be far from that, and a safer or a cheaper recipe may exist. So compare each prediction's uncertainty with its distance from the limits, and to try a plan without a doubtful source, count its stock as 0 in a copy of the batch.
+Each recipe is judged by its own uncertainty, which counts what's in the mixer and the links that assays leave between sources. So a plan may pay for a source that's better known, or spread its amounts over several. A margin takes at most two fifths of a range from each end.
 
-The search for whole amounts stops after `max_trials`, and `is_best` says whether it had ruled out every other recipe by then, for those margins. With a dozen sources or more it often hasn't, and a slightly cheaper recipe may exist. If one unit moves a level by much of its range, it can also overlook a recipe that's in range. The miss is still named, and a smaller unit or more trials will help. A limit that isn't 0 but is under about 1e-11 of a source's level is too fine for the search, and then `is_best` can be wrong.
+The search for whole amounts stops after `max_trials`, and `is_best` says whether it had ruled out every other recipe by then. With a few sources it nearly always has. With a dozen or more it often hasn't, and a slightly safer or cheaper recipe may exist. If one unit moves a level by much of its range, it can also overlook a recipe that's in range. The miss is still named, and a smaller unit or more trials will help. A limit that isn't 0 but is under about 1e-11 of a source's level is too fine for the search, and then `is_best` can be wrong. An uncertainty of over a million times a limit can keep the search from finishing.
 
 In bench/main.stet, a plan takes about 1 ms for 15 sources, 5 properties and 10 assays, 0.2 s for 100, 30 and 100, and 3 s for 500, 50 and 1,000. Earlier batches don't slow it, but each assayed source that's been dropped or given a fresh makeup does. For 15 sources and 5 properties, a plan takes about 7 ms after 1,000 of those and 20 ms after 3,000. If many estimates are held at a limit of `possible`, as when most levels are near 0, it's 25 ms and 80 ms.
 
@@ -96,7 +96,7 @@ These hold for every call that returns.
 - No amount is more than its source's stock, which is its latest count, or else its opening stock, less what's been added since.
 - A predicted level is that of what's in the mixer together with the recipe's own amounts, at the levels that `sources()` lists. It's added up in floats, and may be moved onto a limit that's within rounding error. The recipe's cost is that of its own amounts.
 - A plan is off target exactly when one of its predictions is outside its range. Then it names those properties and no others, each with its own prediction and range.
-- The search for a recipe is given the batch's own amounts, stock, costs and ranges, and those same levels. That it then finds the best recipe is only tested.
+- The search for a recipe is given the batch's own amounts, stock, costs and ranges, those same levels, the `margin` that was asked for, and the estimates that the predictions' uncertainties come from. That it then finds the best recipe, and that `is_best` is right, is only tested.
 
 **Reports**
 - An addition, an assay, a stock count or a new size is recorded as it was given, and changes no other report.
@@ -119,6 +119,6 @@ These hold for every call that returns.
 - The estimates and their uncertainties, against a Kalman filter, with reports made in any order and withdrawn, and with readings that are all but exact. Where a level is held at a limit of `possible`, the estimates are checked to be the likeliest that are within it.
 - That learning is carried whole. Random series of batches are compared with one batch that has the same assays, and with one Kalman filter for their estimates, predictions and surprises. A series whose sources are dropped or given fresh makeups is compared with one that just stops using them.
 - Which setups and changes are accepted, the order of the next batch's sources, and that a batch and the next one don't affect each other.
-- That the recipe is the best one, and so makes up for what's in the mixer, against every possible recipe for small batches. That takes the margins as given, and their size is tested by examples.
+- That the recipe is the best one, and so makes up for what's in the mixer, against every possible recipe for small batches. Each is judged by its own uncertainty, from a Kalman filter. `is_best` is also checked with a search that's cut short, and with sources that are all but unknown.
 - That it all works together. Of 100 simulated batches with tight ranges and mislabeled sources, 10 really end in range without assays, and 99 with late ones.
 - That no accepted input causes a panic or a NaN. Indexes and integer arithmetic are checked at run time, and so are the ranges of `margin` (0 or more) and `max_trials` (1 or more).

@@ -12,13 +12,12 @@ import ./inner/ledger {
   Addition, Count, Ledger, added_before, added_since, is_since, is_withdrawn, mixed_before, units,
   without_last,
 }
-import ./inner/margins { set_margins }
 import ./inner/plan { is_frank, judge, recipe_in }
 import ./inner/problem
 import ./inner/rounding { stock_lacking }
 import ./inner/search { best_recipe }
 import ./inner/setup { Setup, is_as_given, is_in_order }
-import ./inner/task { Target, Task, floats, is_level_of_mix, sum_of_products }
+import ./inner/task { OwnMargin, Target, Task, floats, is_level_of_mix, sum_of_products }
 
 pub type Change = change.Change
 pub type Level = setup.Level
@@ -404,8 +403,8 @@ pub fn Batch.resize(edit self, size: Int) fails Problem {
 
 // Returns a recipe for the rest of the batch: the cheapest that's predicted to meet every range, or
 // else the one that comes closest. Where it can, it keeps each level inside its range by `margin`
-// times the uncertainty that the level had in a few trial recipes, which may not be this one's.
-// `max_trials` limits how long the search goes on.
+// times the uncertainty that's predicted for it with this very recipe. `max_trials` limits how long
+// the search goes on.
 pub fn Batch.plan(self, margin: Margin = 2.0, max_trials: Trials = 1000) -> Plan fails Problem {
   claim fails == (@ledger.stock.sum() < @ledger.remaining)
 
@@ -430,6 +429,10 @@ pub fn Batch.plan(self, margin: Margin = 2.0, max_trials: Trials = 1000) -> Plan
   // The search is told what's in the mixer, and the levels that the assays show.
   claim before best_recipe(given, _) { @is_posed_by(given, @estimates()) }
 
+  // It takes each recipe's margins from the estimates that the predictions' uncertainties come
+  // from.
+  claim before best_recipe(given, _) { has_margins_of(given, @estimates(), margin) }
+
   // The predictions are for what's in the mixer together with this very recipe, at those levels.
   claim if succeeds {
     recipe = recipe_in(result)
@@ -449,12 +452,11 @@ pub fn Batch.plan(self, margin: Margin = 2.0, max_trials: Trials = 1000) -> Plan
   if lacking > 0 { fail Problem.short_of_stock(lacking) }
 
   estimates = @estimates()
-  var choice = @task(estimates)
-  set_margins(edit choice, estimates, margin)
+  choice = @task(estimates, margin)
   found = best_recipe(choice, max_trials)
   recipe = Recipe {
     portions: portions(@setup.sources, found.amounts),
-    cost: choice.score(floats(found.amounts)).cost,
+    cost: choice.cost_of(floats(found.amounts)),
     predictions: @predictions(choice, estimates, floats(found.amounts)),
     is_best: found.is_best,
   }
@@ -598,9 +600,20 @@ spec fn Batch.is_posed_by(self, task: Task, estimates: [Estimate]) -> Bool {
     }
 }
 
-fn Batch.task(self, estimates: [Estimate]) -> Task {
+// Whether each of a task's margins is this many standard deviations of its own property's estimate.
+spec fn has_margins_of(task: Task, estimates: [Estimate], deviations: F64) -> Bool {
+  task.targets.size == estimates.size and every i, target in task.targets {
+    if target.margin is some(margin) {
+      identical(margin.deviations, deviations) and identical(margin.estimate, estimates[i])
+    } else {
+      not (deviations > 0.0)
+    }
+  }
+}
+
+fn Batch.task(self, estimates: [Estimate], deviations: F64) -> Task {
   proved require estimates.size == @setup.properties.size
-  claim @is_posed_by(result, estimates)
+  claim @is_posed_by(result, estimates) and has_margins_of(result, estimates, deviations)
 
   Task {
     size: @ledger.size,
@@ -612,6 +625,11 @@ fn Batch.task(self, estimates: [Estimate]) -> Task {
       levels: estimates[i].values,
       range: @setup.properties[i].target,
       possible: @setup.properties[i].possible,
+      margin: if deviations > 0.0 {
+        OwnMargin { deviations, estimate: estimates[i] }
+      } else {
+        none
+      },
     }),
   }
 }

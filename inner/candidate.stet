@@ -5,12 +5,29 @@ import ./task { Score, Target, Task, floats, tie }
 
 pub data Candidate { amounts: List<Int>, score: Score }
 
-pub fn rounded(task: Task, wanted: [F64]) -> Candidate {
+// Returns a recipe that takes no account of the targets.
+pub fn fallback(task: Task) -> Candidate {
   proved require task.stock.sum() >= task.remaining
   claim is_recipe(result.amounts, task.stock, task.remaining)
 
+  nothing = List.filled(task.stock.size, 0.0)
+  var candidate = Candidate {
+    amounts: round_to_recipe(nothing, task.stock, task.remaining),
+    score: Score { miss: F64.infinity(), cost: 0.0 },
+  }
+
+  candidate.improve(task, nothing)
+  candidate
+}
+
+// Rounds these amounts, and becomes that recipe if it's better.
+pub fn Candidate.improve(edit self, task: Task, wanted: [F64]) {
+  proved require task.stock.sum() >= task.remaining
+  claim @amounts == old @amounts or is_recipe(@amounts, task.stock, task.remaining)
+
   amounts = round_to_recipe(wanted, task.stock, task.remaining)
-  Candidate { score: task.score(floats(amounts)), amounts }
+  @score = task.score_against(floats(amounts), @score) else return
+  @amounts = amounts
 }
 
 // Returns about how far rounding these amounts would move a property's level. It's never 0, since

@@ -1,25 +1,60 @@
-// Keeps a recipe clear of its limits. The cheapest recipe sits right on some of them, and since its
-// sources are only roughly known, the real mix would fall outside each of those half the time.
-import ./learning { Estimate }
-import ./relaxed { Relaxed, widest_bounds }
+// Puts margins in terms that a linear program can work with.
+//
+// A margin is the smaller of two: the recipe's own, which is some standard deviations, and the
+// widest that its range allows. So the best recipe is the better of the best under each, and the
+// search tries both. An own margin is curved, but it's convex, so a plane that touches it is
+// nowhere above it. Enough of those, called cuts, come as near to it as is needed.
 import ./task { Target, Task }
 
-// A margin changes the recipe, which changes its uncertainty, so it's worked out a few times over.
-const rounds = 4
+// Which margin a target is given. An unsettled one has none, which is a bound on both the others.
+pub type Sizing = unsettled | own | widest
 
-// Aims inside each range by this many standard deviations of the finished mix.
-pub fn set_margins(edit task: Task, estimates: [Estimate], deviations: F64) {
-  claim identical(task, Task { ..old task, targets: task.targets })
-  claim task.targets.size == old task.targets.size and every i, target in task.targets {
-    identical(target, Target { ..old task.targets[i], margin: target.margin })
+// With any amounts, a target falls short of its own margin by at least `floor` less their weighted
+// sum. That's in its unit, and times the batch's size.
+pub data Cut { weights: List<F64>, floor: F64 }
+
+// A steeper cut would hide the rest of a task in its rounding error.
+const steepest = 1e7
+
+// A target starts with its own margin if no recipe's could be too wide.
+pub fn first_sizings(task: Task) -> List<Sizing> {
+  task.targets.map(target => {
+    if 0.0 < target.most_own_margin() <= target.range.widest_margin() { :own } else { :unsettled }
+  })
+}
+
+// Returns the sizings that are right for a recipe that has these own margins.
+pub fn sizings_for(task: Task, margins: [F64]) -> List<Sizing> {
+  List.filled_by(margins.size, i => {
+    if task.targets[i].most_own_margin() == 0.0 { return :unsettled }
+    if margins[i] < task.targets[i].range.widest_margin() { :own } else { :widest }
+  })
+}
+
+// Returns the unsettled target that these amounts crowd most, given their own margins, if any.
+pub fn worst_unsettled(task: Task, wanted: [F64], margins: [F64], sizings: [Sizing]) -> Int? {
+  shares = task.shares(wanted)
+  var worst: Int? = none, most = 0.0
+  for i, target in task.targets {
+    if sizings[i] != :unsettled or margins[i] == 0.0 { continue }
+
+    crowding = target.crowding(target.level_in(shares), margins[i]) / target.unit()
+    if crowding > most { (worst, most) = (i, crowding) }
   }
 
-  for _ in 0..rounds {
-    var relaxed = Relaxed(task)
-    shares = task.shares(relaxed.solve(widest_bounds(task)) else return)
-    for i, edit target in task.targets {
-      // A margin only grows, so that it can't swing between two recipes.
-      target.margin = max(target.margin, deviations * estimates[i].uncertainty_of(shares))
-    }
-  }
+  worst
+}
+
+// Returns the cut that's exact for a mix with these shares, or a weaker one if that's too steep.
+pub fn cut_at(task: Task, target: Target, shares: [F64]) -> Cut {
+  (limit, inward) = target.nearer_limit(target.level_in(shares))
+  (slopes, unit) = (target.own_margin_slopes(shares), target.unit())
+  easing = max(1.0, (slopes.map(slope => slope.abs()).max() else 0.0) / (steepest * unit))
+  weights = List.filled_by(shares.size, i => {
+    (inward * (target.levels[i] - limit) - slopes[i] / easing) / unit
+  })
+
+  var floor = 0.0
+  for i, amount in task.added { floor -= F64(amount) * weights[i] }
+  Cut { weights, floor }
 }

@@ -11,8 +11,8 @@ pub data Recipe {
   cost: F64,
   // Every property's level in the finished batch.
   predictions: List<Level>,
-  // Whether the search ruled out every other recipe, for the margins that it was given. If it
-  // didn't, a better one may exist.
+  // Whether the search ruled out every other recipe, judging each by its own predictions and their
+  // uncertainties. If it didn't, a better one may exist.
   is_best: Bool,
 }
 

@@ -1,37 +1,82 @@
-// A task without the rule that amounts are whole, which makes it a linear program.
+// A task without the rule that amounts are whole. With cuts in place of its own margins, that's a
+// linear program, and no recipe scores better than its answer seems to.
+import ./candidate { rounding_error }
+import ./margins { Sizing, cut_at, first_sizings }
 import ./setup { Range }
 import ./simplex { Penalty, Simplex, Slope }
-import ./task { Target, Task }
+import ./task { Score, Target, Task, tie }
 
 // The least and the most of a source that may be used.
 pub data Bounds { low: Int, high: Int }
 
-// The variables are each source's amount, then the amounts' total, and then how much of each
-// property they bring, in its target's unit.
-pub type Relaxed { simplex: Simplex, penalties: List<Penalty> }
+// The variables are, in order:
+// - each source's amount
+// - each target's shortfall from its own margin, as far as its cuts show, if the task has margins
+// - the amounts' total
+// - how much of each property they bring
+// - each cut's sum, plus its target's shortfall.
+// Those of a target are in its unit, and times the batch's size.
+pub type Relaxed {
+  simplex: Simplex,
+  penalties: List<Penalty>,
+  pub readonly sizings: List<Sizing>,
+  cushions: List<F64>,
+  // In the last solution, as a share of each target's unit.
+  shortfalls: List<F64>,
+  cuts: List<KeptCut> = [],
+  most_work: F64,
+}
 
-pub fn Relaxed.new(task: Task) -> Relaxed {
-  var sums: List<List<F64>> = [List.filled(task.stock.size, 1.0)]
+// `idle` is how many rounds of cuts there have been since this one last held a solution back.
+data KeptCut { target: Int, floor: F64, idle: Int = 0 }
+
+// Each cut slows every step of the simplex method, so few are made at once, and few idle ones kept.
+const most_new_cuts = 8
+const most_idle_cuts = 40
+
+// How many times as much the cushion at a limit counts as a margin does. A margin that's out of
+// reach could otherwise push another property onto its limit, where rounding would make it miss.
+const cushion_weight = 1024.0
+
+// It makes no more cuts once the simplex method has done `most_work`. With hundreds of sources and
+// a margin that's out of reach, they could go on for many minutes.
+pub fn Relaxed.new(task: Task, most_work: F64) -> Relaxed {
+  shortfalls = List.filled(if task.has_margins() { task.targets.size } else { 0 }, 0.0)
+  var sums: List<List<F64>> = [List.filled(task.stock.size, 1.0) + shortfalls]
   var penalties = List.filled_by(task.stock.size, i => rule(0, task.stock[i], task.costs[i]))
+  penalties.grow_by(shortfalls.size, at_least(0.0, Slope { goal: :aims, rate: 1.0 }))
   penalties.push(rule(task.remaining, task.remaining, 0.0))
-  for target in task.targets {
+  sizings = first_sizings(task)
+  for i, target in task.targets {
     unit = target.unit()
-    sums.push(target.levels.map(level => level / unit))
-    penalties.push(target_penalty(task, target, target.aim()))
+    sums.push(target.levels.map(level => level / unit) + shortfalls)
+    penalties.push(target_penalty(task, target, sizings[i], 0.0))
   }
 
-  Relaxed { simplex: Simplex(task.stock.size, sums, F64(task.size)), penalties }
+  simplex = Simplex(task.stock.size + shortfalls.size, sums, F64(task.size))
+  cushions = List.filled(sizings.size, 0.0)
+  Relaxed { simplex, penalties, sizings, cushions, shortfalls, most_work }
 }
 
 // Returns the best amounts within these bounds, or none if rounding error hides them.
-pub fn Relaxed.solve(edit self, bounds: [Bounds]) -> List<F64>? {
+pub fn Relaxed.solve(edit self, task: Task, bounds: [Bounds]) -> List<F64>? {
   for i, bound in bounds {
     @penalties[i].breaks[0] = F64(bound.low)
     @penalties[i].breaks[1] = F64(bound.high)
   }
 
+  var found = @simplex.solve(@penalties, is_wary: not @cuts.is_empty())
+
+  // Cuts that are all but parallel can be too much for the arithmetic. New ones can be made.
+  if found is none and not @cuts.is_empty() {
+    for position in reverse 0..@cuts.size { @drop_cut(position) }
+    found = @simplex.solve(@penalties)
+  }
+
+  var amounts = try found
+  @shortfalls = amounts.split_off(bounds.size).map(total => total / F64(task.size))
+
   // An amount that's whole but for rounding error could seem to beat the very recipe that it is.
-  var amounts = try @simplex.solve(@penalties)
   for i, edit amount in amounts {
     if amount.is_near(amount.round(), @simplex.slack[i]) { amount = amount.round() }
   }
@@ -39,12 +84,111 @@ pub fn Relaxed.solve(edit self, bounds: [Bounds]) -> List<F64>? {
   amounts
 }
 
-// Has later solutions keep inside each target's aim by its cushion, as far as they can.
-pub fn Relaxed.set_cushions(edit self, task: Task, cushions: [F64]) {
+// Returns the score that the last solution seems to have, with the benefit of any rounding error.
+pub fn Relaxed.hope(self, task: Task, wanted: [F64]) -> Score {
+  shares = task.shares(wanted)
+  var hope = Score { miss: 0.0, cost: task.cost_of(wanted) }
   for i, target in task.targets {
-    aim = target.clear_of(target.aim(), cushions[i])
-    @penalties[task.stock.size + 1 + i] = target_penalty(task, target, aim)
+    (level, unit) = (target.level_in(shares), target.unit())
+    hope.miss += target.miss(level) / unit
+    hope.crowding += match @sizings[i] {
+      :unsettled => 0.0
+      :own => @shortfalls[i] - target.miss(level) / unit
+      :widest => target.crowding(level, target.range.widest_margin()) / unit
+    }
   }
+
+  if hope.miss < tie { hope.miss = 0.0 }
+  hope
+}
+
+// Adds cuts at the last solution, which has these own margins. Returns false if it added none.
+pub fn Relaxed.add_cuts(edit self, task: Task, wanted: [F64], margins: [F64]) -> Bool {
+  if @simplex.work > @most_work { return false }
+
+  targets = @underrated_targets(task, wanted, margins)
+  if targets.is_empty() { return false }
+
+  @drop_idle_cuts()
+  for target in targets.first_items(most_new_cuts) {
+    cut = cut_at(task, task.targets[target], task.shares(wanted))
+    var weights = cut.weights + List.filled(@shortfalls.size, 0.0)
+    weights[wanted.size + target] = 1.0
+    @simplex.add_sum(weights)
+    kept = KeptCut { target, floor: cut.floor }
+    @penalties.push(@cut_penalty(task, kept))
+    @cuts.push(kept)
+  }
+
+  true
+}
+
+// Returns the targets whose shortfalls are larger than their cuts show, with the worst first.
+fn Relaxed.underrated_targets(self, task: Task, wanted: [F64], margins: [F64]) -> List<Int> {
+  shares = task.shares(wanted)
+  var errors = List<(Int, F64)>()
+  for i, target in task.targets {
+    if @sizings[i] != :own { continue }
+
+    (level, unit) = (target.level_in(shares), target.unit())
+    (limit, inward) = target.nearer_limit(level)
+    error = (margins[i] + @cushions[i] - inward * (level - limit)) / unit - @shortfalls[i]
+
+    // An error that's far less than rounding will bring isn't worth a cut yet.
+    if error > 0.02 * rounding_error(task, target, wanted) / unit { errors.push((i, error)) }
+  }
+
+  errors.sorted_by(((_, error)) => -error).map(((i, _)) => i)
+}
+
+fn Relaxed.drop_idle_cuts(edit self) {
+  first = @penalties.size - @cuts.size
+  for i, edit cut in @cuts {
+    cut.idle = if @simplex.is_free(first + i) { 0 } else { cut.idle + 1 }
+  }
+
+  while @cuts.count(cut => cut.idle > 0) > most_idle_cuts {
+    @drop_cut(@cuts.find_max_by(cut => cut.idle) else panic("some are idle"))
+  }
+}
+
+fn Relaxed.drop_cut(edit self, position: Int) {
+  variable = @penalties.size - @cuts.size + position
+  @simplex.remove_sum(variable)
+  _ = @penalties.remove(variable)
+  _ = @cuts.remove(position)
+}
+
+// Has later solutions give each target this margin.
+pub fn Relaxed.set_sizings(edit self, task: Task, sizings: [Sizing]) {
+  if sizings == @sizings { return }
+  @sizings = copy sizings
+  @set_penalties(task)
+}
+
+// Has later solutions keep inside each target's limits and margin by its cushion, as far as they
+// can.
+pub fn Relaxed.set_cushions(edit self, task: Task, take cushions: List<F64>) {
+  @cushions = cushions
+  @set_penalties(task)
+}
+
+fn Relaxed.set_penalties(edit self, task: Task) {
+  first = task.stock.size + @shortfalls.size + 1
+  for i, target in task.targets {
+    @penalties[first + i] = target_penalty(task, target, @sizings[i], @cushions[i])
+  }
+
+  for i, cut in @cuts {
+    @penalties[first + task.targets.size + i] = @cut_penalty(task, cut)
+  }
+}
+
+// A cut only applies while its target has its own margin.
+fn Relaxed.cut_penalty(self, task: Task, cut: KeptCut) -> Penalty {
+  cushion = @cushions[cut.target] * F64(task.size) / task.targets[cut.target].unit()
+  floor = if @sizings[cut.target] == :own { cut.floor + cushion } else { -F64.infinity() }
+  at_least(floor, Slope { goal: :cost, rate: 0.0 })
 }
 
 pub fn widest_bounds(task: Task) -> List<Bounds> {
@@ -62,20 +206,41 @@ fn rule(low: Int, high: Int, cost: F64) -> Penalty {
   }
 }
 
-fn target_penalty(task: Task, target: Target, aim: Range) -> Penalty {
+fn at_least(floor: F64, above: Slope) -> Penalty {
+  Penalty { breaks: [floor], slopes: [Slope { goal: :rules, rate: -1.0 }, above] }
+}
+
+fn target_penalty(task: Task, target: Target, sizing: Sizing, cushion: F64) -> Penalty {
+  // A shortfall goes on growing outside the range, where crowding doesn't, so a miss gives it back.
+  missing = Slope { goal: :ranges, rate: 1.0, next_rate: if sizing == :own { -1.0 } else { 0.0 } }
+
+  // Each of these ranges is inside the last, and comes with the slope just above it.
+  var zones: List<(Range, Slope)> = [
+    (target.range, missing),
+    (
+      target.clear_of(target.range, cushion),
+      Slope { goal: :aims, rate: if cushion > 0.0 { cushion_weight } else { 1.0 } },
+    ),
+  ]
+
+  if sizing == :widest {
+    aim = target.clear_of(target.range, target.range.widest_margin())
+    zones.push((target.clear_of(aim, cushion), Slope { goal: :aims, rate: 1.0 }))
+  }
+
   var present = 0.0
   for i, amount in task.added { present += F64(amount) * target.levels[i] }
 
   unit = target.unit()
-  levels = [target.range.low, aim.low, aim.high, target.range.high]
+  levels = zones.map(zone => zone.0.low) + zones.reversed().map(zone => zone.0.high)
   Penalty {
     breaks: levels.map(level => (level * F64(task.size) - present) / unit),
-    slopes: [
-      Slope { goal: :ranges, rate: -1.0 },
-      Slope { goal: :aims, rate: -1.0 },
-      Slope { goal: :cost, rate: 0.0 },
-      Slope { goal: :aims, rate: 1.0 },
-      Slope { goal: :ranges, rate: 1.0 },
-    ],
+    slopes: zones.map(zone => mirrored(zone.1))
+      + [Slope { goal: :cost, rate: 0.0 }]
+      + zones.reversed().map(zone => zone.1),
   }
+}
+
+fn mirrored(slope: Slope) -> Slope {
+  Slope { ..slope, rate: -slope.rate, next_rate: -slope.next_rate }
 }

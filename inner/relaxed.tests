@@ -11,10 +11,12 @@ const half_done = Task {
 }
 
 test "the rest of the batch makes up for what's in it, as far as the bounds allow" {
-  var relaxed = Relaxed(half_done)
+  var relaxed = Relaxed(half_done, 1e6)
   for (most, expected) in [(100, 100.0 / 3.0), (25, 25.0)] {
-    amounts = relaxed.solve([Bounds { low: 0, high: 100 }, Bounds { low: 0, high: most }])
-      else panic("it didn't settle")
+    amounts = relaxed.solve(half_done, [
+      Bounds { low: 0, high: 100 },
+      Bounds { low: 0, high: most },
+    ]) else panic("it didn't settle")
     expect amounts[1].is_near(expected, 1e-9) and amounts[0].is_near(60.0 - expected, 1e-9)
   }
 }

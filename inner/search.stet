@@ -3,8 +3,10 @@
 // The best fractional recipe sits on the edge of its ranges, so rounding it often takes it outside.
 // The search splits the recipes in two at a fractional amount, and looks in the most promising part
 // first. It drops a part when even its best fractional recipe is no better than one that it has.
-import ./candidate { rounded, worst_to_round }
+// It also splits a part by which of its two margins a target has, as ./margins explains.
+import ./candidate { worst_to_round }
 import ./first_guess { first_guess }
+import ./margins { Sizing, first_sizings, worst_unsettled }
 import ./relaxed { Bounds, Relaxed, widest_bounds }
 import ./rounding { is_recipe }
 import ./task { Score, Task, tie }
@@ -12,31 +14,52 @@ import ./task { Score, Task, tie }
 // `is_best` says that every other recipe was ruled out.
 pub data Found { amounts: List<Int>, is_best: Bool }
 
-// The recipes within some bounds. None of them scores better than `hope`.
-data Part { bounds: List<Bounds>, hope: Score, depth: Int }
+// The recipes within some bounds. With these sizings, none of them scores better than `hope`.
+data Part { bounds: List<Bounds>, sizings: List<Sizing> = [], hope: Score, depth: Int }
+
+// This is about 5 ms' worth, and only a task with over a hundred sources comes near it.
+const work_per_trial = 1e7
 
 // Looks in at most `max_trials` parts.
 pub fn best_recipe(task: Task, max_trials: Int) -> Found {
   proved require task.stock.sum() >= task.remaining
   claim is_recipe(result.amounts, task.stock, task.remaining)
 
-  var relaxed = Relaxed(task), parts = Heap<Part>(), best = first_guess(task), is_sure = true
+  var relaxed = Relaxed(task, work_per_trial * F64(max_trials))
+  var parts = Heap<Part>()
+  var best = first_guess(task)
+  var is_sure = true
   hope = Score { miss: 0.0, cost: -F64.max_value() }
-  parts.push(Part { bounds: widest_bounds(task), hope, depth: 0 }, is_more_promising)
+  parts.push(
+    Part { bounds: widest_bounds(task), sizings: first_sizings(task), hope, depth: 0 },
+    is_more_promising,
+  )
 
   for _ in 0..max_trials {
     part = next_part(edit parts, best.score) else break
-    wanted = relaxed.solve(part.bounds) else {
+    relaxed.set_sizings(task, part.sizings)
+    wanted = relaxed.solve(task, part.bounds) else {
       is_sure = false
       continue
     }
 
-    candidate = rounded(task, wanted)
-    if candidate.score.beats(best.score) { best = candidate }
+    best.improve(task, wanted)
 
-    part_hope = hope_of(task, wanted)
-    if part_hope.beats(best.score) and not split(task, part, wanted, part_hope, edit parts) {
+    tried = Part { ..part, hope: relaxed.hope(task, wanted), depth: part.depth + 1 }
+    if not could_beat(tried.hope, best.score) { continue }
+
+    margins = task.own_margins(wanted)
+    _ = relaxed.add_cuts(task, wanted, margins)
+    if worst_unsettled(task, wanted, margins, part.sizings) is some(target) {
+      split_sizing(tried, target, edit parts)
+    } else if worst_to_round(task, part.bounds, wanted) is some(source) {
+      split_amount(task, tried, source, wanted[source], edit parts)
+    } else if not task.has_margins() {
+      // These amounts are whole, so only rounding error makes them seem better than they are.
       is_sure = false
+    } else if part.bounds.find_where(bound => bound.low < bound.high) is some(source) {
+      // This recipe has been judged, but its hope doesn't rule out those beside it.
+      split_amount(task, tried, source, wanted[source], edit parts)
     }
   }
 
@@ -44,10 +67,11 @@ pub fn best_recipe(task: Task, max_trials: Int) -> Found {
   Found { amounts: best.amounts, is_best }
 }
 
-// Scores fractional amounts, giving them the benefit of any rounding error.
-fn hope_of(task: Task, wanted: [F64]) -> Score {
-  score = task.score(wanted)
-  Score { ..score, miss: if score.miss < tie { 0.0 } else { score.miss } }
+// Whether a part could hold a better score. If its hope is less crowded by so little that it ties,
+// its cost doesn't settle the matter, since a recipe between the two may be far cheaper.
+fn could_beat(hope: Score, score: Score) -> Bool {
+  is_roomier = hope.crowding < score.crowding - 0.01 * tie * (1.0 + score.crowding)
+  hope.beats(score) or (is_roomier and not score.beats(Score { ..hope, cost: score.cost }))
 }
 
 // Among equals the deepest comes first, since it's nearest to a whole recipe.
@@ -58,26 +82,30 @@ fn is_more_promising(a: Part, b: Part) -> Bool {
 // Returns the most promising part that could hold a better score than this.
 fn next_part(edit parts: Heap<Part>, score: Score) -> Part? {
   while parts.pop(is_more_promising) is some(part) {
-    if part.hope.beats(score) { return part }
+    if could_beat(part.hope, score) { return part }
   }
 
   none
 }
 
-// Queues the recipes on each side of a fractional amount. Returns false if there isn't one.
-fn split(task: Task, part: Part, wanted: [F64], hope: Score, edit parts: Heap<Part>) -> Bool {
-  source = worst_to_round(task, part.bounds, wanted) else return false
+// Queues a part with each of a target's two margins.
+fn split_sizing(part: Part, target: Int, edit parts: Heap<Part>) {
+  for sizing in [Sizing.own, Sizing.widest] {
+    var sizings = copy part.sizings
+    sizings[target] = sizing
+    parts.push(Part { ..part, sizings }, is_more_promising)
+  }
+}
+
+// Queues the recipes on each side of a source's amount.
+fn split_amount(task: Task, part: Part, source: Int, amount: F64, edit parts: Heap<Part>) {
   Bounds { low, high } = part.bounds[source]
-  below = wanted[source].floor().to_int_clamped(low, high - 1)
+  below = amount.floor().to_int_clamped(low, high - 1)
   for side in [Bounds { low, high: below }, Bounds { low: below + 1, high }] {
     var bounds = copy part.bounds
     bounds[source] = side
-    if can_total(bounds, task.remaining) {
-      parts.push(Part { bounds, hope, depth: part.depth + 1 }, is_more_promising)
-    }
+    if can_total(bounds, task.remaining) { parts.push(Part { ..part, bounds }, is_more_promising) }
   }
-
-  true
 }
 
 fn can_total(bounds: [Bounds], total: Int) -> Bool {

@@ -1,6 +1,13 @@
 import random
-import ./setup { Range }
-import ./task { Target }
+import ./learning { Estimate }
+import ./setup { Level, Property, Range }
+import ./task { OwnMargin, Target }
+
+// Four sources that are so vague that any mix of them has the widest margin that its range allows.
+const vague =
+  Estimate(Property { name: "fat", target: Range {} }, List.filled(4, Level("fat", 0.0, 100.0)), [])
+
+fn widest() -> OwnMargin { OwnMargin { deviations: 1.0, estimate: vague } }
 
 // Every way to split a total among the stocks.
 fn all_recipes(stock: [Int], total: Int) -> List<List<Int>> {
@@ -31,7 +38,7 @@ fn exact_score(task: Task, amounts: [Int]) -> (Int, Int, Int) {
     miss += max(max(low * task.size - content, content - high * task.size), 0) * (60 / low)
 
     // These are in fifths, since a margin is cut to two fifths of its range.
-    margin = min(5 * whole(target.margin), 2 * (high - low)) * task.size
+    margin = if target.margin is none { 0 } else { 2 * (high - low) * task.size }
     (floor, ceiling) = (5 * low * task.size, 5 * high * task.size)
     held = (5 * content).clamp(floor, ceiling)
     crowding += max(max(floor + margin - held, held - ceiling + margin), 0) * (60 / low)
@@ -53,7 +60,7 @@ fn small_task(edit rng: random.Rng) -> Task {
     Target {
       levels: List.filled_by(count, _ => F64(rng.between(-1, 8))),
       range: Range { low: F64(low), high: F64(low + rng.below(4)) },
-      margin: F64(rng.below(2)),
+      margin: if rng.below(2) == 1 { widest() } else { none },
     }
   })
 
@@ -87,9 +94,17 @@ test "rounding error in a recipe that costs nothing doesn't leave it in doubt" {
     stock: [1, 5, 2, 2],
     costs: [2.0, 2.0, -1.0, -1.0],
     targets: [
-      Target { levels: [3.0, 1.0, 1.0, 8.0], range: Range { low: 3.0, high: 4.0 }, margin: 1.0 },
+      Target {
+        levels: [3.0, 1.0, 1.0, 8.0],
+        range: Range { low: 3.0, high: 4.0 },
+        margin: widest(),
+      },
       Target { levels: [6.0, 4.0, 2.0, 5.0], range: Range { low: 2.0, high: 4.0 } },
-      Target { levels: [4.0, 1.0, -1.0, 2.0], range: Range { low: 1.0, high: 2.0 }, margin: 1.0 },
+      Target {
+        levels: [4.0, 1.0, -1.0, 2.0],
+        range: Range { low: 1.0, high: 2.0 },
+        margin: widest(),
+      },
     ],
   })
 }

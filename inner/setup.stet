@@ -50,12 +50,14 @@ pub fn Range.has(self, value: F64) -> Bool {
 
 internal fn Range.nearest(self, value: F64) -> F64 { min(max(value, @low), @high) }
 
-// Moves both ends inward, but leaves at least the middle fifth, since whole units can't hit a
-// point.
+// Moves both ends inward, by no more than the widest margin.
 internal fn Range.narrowed(self, distance: F64) -> Range {
-  step = min(distance, 0.4 * (@high - @low))
+  step = min(distance, @widest_margin())
   Range { low: @low + step, high: @high - step }
 }
+
+// Margins leave at least the middle fifth of a range, since whole units can't hit a point.
+internal fn Range.widest_margin(self) -> F64 { 0.4 * (@high - @low) }
 
 pub fn Level.new(property: Str, value: F64, uncertainty: F64) -> Level {
   Level { property, value, uncertainty }

@@ -29,6 +29,8 @@ pub type Simplex {
   // The piece of its penalty that each row's variable is in. On a break, it may be either one.
   pieces: List<Int> = [],
   pivot_count: Int = 0,
+  // How many entries of the tableau all the pivots so far have gone over.
+  pub readonly work: F64 = 0.0,
 }
 
 // A change to one free variable that improves a goal, and harms no earlier one.
@@ -95,15 +97,19 @@ pub fn Simplex.remove_sum(edit self, variable: Int) {
 }
 
 // Returns the inputs that do best under these penalties, one for each variable. Returns none if
-// rounding error keeps the method from settling.
-pub fn Simplex.solve(edit self, penalties: [Penalty]) -> List<F64>? {
+// rounding error keeps the method from settling, and then no sum is free. Be wary if some sums may
+// be all but the same, since a pivot on their difference can wreck the tableau.
+pub fn Simplex.solve(edit self, penalties: [Penalty], is_wary: Bool = false) -> List<F64>? {
   require penalties.size == @values.size
 
   // Each pivot adds a little error to the tableau, and one on lopsided weights can add a lot. Going
   // on from the same point with a fresh tableau removes it.
   if @pivot_count > 20 * @basic.size { @reset_tableau() }
   for _ in 0..3 {
-    if @descend(penalties) and @is_accurate() { return copy @values[..@input_count] }
+    if @descend(penalties) and @is_accurate() and (not is_wary or @are_pulls_accurate(penalties)) {
+      return copy @values[..@input_count]
+    }
+
     @reset_tableau()
   }
 
@@ -141,6 +147,40 @@ fn Simplex.is_accurate(self) -> Bool {
   true
 }
 
+// Whether the pulls, which showed that no move helps, are what the sums' own weights make them.
+fn Simplex.are_pulls_accurate(self, penalties: [Penalty]) -> Bool {
+  (pulls, sizes) = @pulls(penalties)
+  for goal in Goal.all {
+    // The basic variables' slopes and the free ones' pulls have to cancel, whichever input moves.
+    var prices = List.filled(@values.size, 0.0), allowed = copy prices
+    for row, variable in @basic {
+      prices[variable] = penalties[variable].slopes[@pieces[row]].rate_for(goal)
+      allowed[variable] = least_gain * prices[variable].abs()
+    }
+
+    for column, variable in @free {
+      prices[variable] = -pulls[Int(goal)][column]
+      allowed[variable] = least_gain * sizes[Int(goal)][column]
+    }
+
+    for row, weights in @sums {
+      (price, doubt) = (prices[@input_count + row], allowed[@input_count + row])
+      if doubt == 0.0 { continue }
+
+      for i, weight in weights {
+        prices[i] += price * weight
+        allowed[i] += doubt * weight.abs()
+      }
+    }
+
+    for i in 0..@input_count {
+      if not (prices[i].abs() <= allowed[i]) { return false }
+    }
+  }
+
+  true
+}
+
 // Makes the inputs free and the sums basic again, without moving from the current point.
 fn Simplex.reset_tableau(edit self) {
   @tableau = @sums
@@ -169,8 +209,8 @@ fn Simplex.piece_ahead(self, variable: Int, direction: F64, penalties: [Penalty]
   )
 }
 
-fn Simplex.choose_move(self, penalties: [Penalty], is_stuck: Bool) -> Move? {
-  // For each goal and column, what the basic variables add to the slope, and the size of the terms.
+// Returns what the basic variables add to each goal's slope in each column, and the terms' size.
+fn Simplex.pulls(self, penalties: [Penalty]) -> (List<List<F64>>, List<List<F64>>) {
   var pulls = List.filled(Goal.all.size, List.filled(@free.size, 0.0)), sizes = copy pulls
   for row, variable in @basic {
     slope = penalties[variable].slopes[@pieces[row]]
@@ -184,6 +224,11 @@ fn Simplex.choose_move(self, penalties: [Penalty], is_stuck: Bool) -> Move? {
     }
   }
 
+  (pulls, sizes)
+}
+
+fn Simplex.choose_move(self, penalties: [Penalty], is_stuck: Bool) -> Move? {
+  (pulls, sizes) = @pulls(penalties)
   var best: Move? = none
   for column, variable in @free {
     for direction in [1.0, -1.0] {
@@ -284,6 +329,7 @@ fn Simplex.pivot(edit self, row: Int, column: Int) {
   @tableau[row] = solved
   swap(edit @basic[row], edit @free[column])
   @pivot_count += 1
+  @work += F64(@basic.size) * F64(@free.size)
 }
 
 // A rate that cancels to within rounding error becomes 0.

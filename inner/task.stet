@@ -1,11 +1,21 @@
 // The choice of a recipe as plain numbers, and how one choice is judged against another.
+import ./learning { Estimate }
 import ./ledger { Units }
 import ./problem { is_divisor }
 import ./setup { Range }
 
 // A property's estimated level in each source, and the range that the finished mix has to be in.
-// The mix should also be inside that range by the margin. No real level is outside `possible`.
-pub data Target { levels: List<F64>, range: Range, possible: Range = Range {}, margin: F64 = 0.0 }
+// No real level is outside `possible`.
+pub data Target {
+  levels: List<F64>,
+  range: Range,
+  possible: Range = Range {},
+  margin: OwnMargin? = none,
+}
+
+// A mix should be inside its range by this many of its own standard deviations. The cheapest recipe
+// sits right on some limits, and the real mix would fall outside each of those half the time.
+pub data OwnMargin { deviations: F64, estimate: read Estimate }
 
 // Each list but `targets` has an item for every source.
 pub data Task {
@@ -30,20 +40,36 @@ pub fn Task.shares(self, amounts: [F64]) -> List<F64> {
   List.filled_by(amounts.size, i => (F64(@added[i]) + amounts[i]) / F64(@size))
 }
 
-pub fn Task.score(self, amounts: [F64]) -> Score {
-  claim identical(result.cost, sum_of_products(@costs, amounts, amounts.size))
+pub fn Task.has_margins(self) -> Bool { @targets.any(target => target.margin is not none) }
 
+pub fn Task.cost_of(self, amounts: [F64]) -> F64 {
+  claim identical(result, sum_of_products(@costs, amounts, amounts.size))
+
+  var cost = 0.0
+  for i, amount in amounts { cost += @costs[i] * amount }
+  cost
+}
+
+// Returns the score of these amounts, if it beats a rival's.
+pub fn Task.score_against(self, amounts: [F64], rival: Score) -> Score? {
   shares = @shares(amounts)
-  var score = Score { miss: 0.0, cost: 0.0 }
-  for i, amount in amounts { score.cost += @costs[i] * amount }
-  for target in @targets {
-    (level, unit) = (target.level_in(shares), target.unit())
-    in_range = target.range.nearest(level)
-    score.miss += (level - in_range).abs() / unit
-    score.crowding += (in_range - target.aim().nearest(in_range)).abs() / unit
+  levels = @targets.map(target => target.level_in(shares))
+  var score = Score { miss: 0.0, cost: @cost_of(amounts) }
+  for i, target in @targets { score.miss += target.miss(levels[i]) / target.unit() }
+
+  // Margins are slow to work out, and can only make it worse.
+  for i, target in @targets {
+    if not score.beats(rival) { return none }
+    score.crowding += target.crowding(levels[i], target.own_margin(shares)) / target.unit()
   }
 
-  score
+  if score.beats(rival) { score } else { none }
+}
+
+// Returns the margin that each target's uncertainty calls for with these amounts.
+pub fn Task.own_margins(self, amounts: [F64]) -> List<F64> {
+  shares = @shares(amounts)
+  @targets.map(target => target.own_margin(shares))
 }
 
 pub fn Score.beats(self, other: Score) -> Bool {
@@ -56,7 +82,42 @@ pub fn Score.beats(self, other: Score) -> Bool {
   @cost < other.cost - tie * @cost.abs()
 }
 
-pub fn Target.aim(self) -> Range { @clear_of(@range, @margin) }
+// Returns how far a level is outside the range.
+pub fn Target.miss(self, level: F64) -> F64 { (level - @range.nearest(level)).abs() }
+
+// Returns how far a level is into a margin. One that's outside the range counts as on its limit.
+pub fn Target.crowding(self, level: F64, margin: F64) -> F64 {
+  in_range = @range.nearest(level)
+  (in_range - @clear_of(@range, margin).nearest(in_range)).abs()
+}
+
+// Returns the margin that a mix's uncertainty calls for, before it's cut to fit the range.
+pub fn Target.own_margin(self, shares: [F64]) -> F64 {
+  margin = @margin else return 0.0
+  margin.deviations * margin.estimate.uncertainty_of(shares)
+}
+
+// Returns how fast that grows with each source's share.
+pub fn Target.own_margin_slopes(self, shares: [F64]) -> List<F64> {
+  margin = @margin else return List.filled(shares.size, 0.0)
+  margin.estimate.uncertainty_slopes(shares).map(slope => margin.deviations * slope)
+}
+
+// Returns a bound on any mix's own margin, which is 0 if neither limit has one. No mix is less
+// certain than its least certain source was before any assay.
+pub fn Target.most_own_margin(self) -> F64 {
+  margin = @margin else return 0.0
+  if @range.low <= @possible.low and @range.high >= @possible.high { return 0.0 }
+  margin.deviations * (margin.estimate.expected.map(level => level.uncertainty).max() else 0.0)
+}
+
+// Of the limits that have a margin, returns the one that's nearer, and which way is inward from it.
+pub fn Target.nearer_limit(self, level: F64) -> (F64, F64) {
+  is_low = @range.low > @possible.low
+    and (@range.high >= @possible.high or level - @range.low < @range.high - level)
+
+  if is_low { (@range.low, 1.0) } else { (@range.high, -1.0) }
+}
 
 // Narrows a range, except at a limit that no possible mix could break. Keeping clear of a limit of
 // 0 for a contaminant would mean adding some.

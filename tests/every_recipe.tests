@@ -108,8 +108,14 @@ fn Trial.judge(self, sources: [Source], recipe: [Int], deviations: F64) -> Verdi
 // It has to gain more than a tie in one total, and lose no more than rounding error in those
 // before.
 fn Verdict.is_better_than(self, other: Verdict) -> Bool {
-  gains = [other.miss - @miss, other.shortfall - @shortfall, other.cost - @cost]
-  (gains.first_where(gain => gain > 1e-7 or gain < -1e-12) else 0.0) > 0.0
+  totals = [(@miss, other.miss), (@shortfall, other.shortfall), (@cost, other.cost)]
+  for (own, others) in totals {
+    // A shortfall can be so huge that its rounding error is more than 1.
+    gain = (others - own) / max(1.0, 0.1 * others)
+    if gain > 1e-7 or gain < -1e-12 { return gain > 0.0 }
+  }
+
+  false
 }
 
 fn Trial.can_beat(self, recipe: [Int], deviations: F64) -> Bool {
@@ -133,4 +139,43 @@ test "a search that's cut short marks no recipe as the best that can be beaten" 
   trial = any_trial(edit rng, 4, 16)
   recipe = recipe_of(trial.batch.plan(max_trials: each(1, 2, 5)))
   expect not (recipe.is_best and trial.can_beat(amounts(recipe.portions), 2.0))
+}
+
+// The filter's own arithmetic couldn't bear an assay of these, so there's none.
+fn vague_trial(seed: Int) -> Trial {
+  var rng = random.new(seed)
+  properties = List.filled_by(rng.between(1, 3), i => any_property(edit rng, "{i}"))
+  sources = List.filled_by(4, i => Source {
+    name: "{i}",
+    cost: rng.float(),
+    stock: rng.between(5, 10),
+    makeup: properties.map(each => {
+      level = any_level(edit rng, each.name)
+      if rng.chance(0.4) {
+        Level { ..level, uncertainty: F64.pow(1e30, rng.float()) }
+      } else {
+        level
+      }
+    }),
+  })
+
+  filters = List.filled_by(properties.size, i => Kalman(sources.map(each => each.makeup[i])))
+  Trial { batch: Batch(10, properties, sources), properties, filters, mixer: [0, 0, 0, 0] }
+}
+
+fn expect_no_false_best(trial: Trial) {
+  recipe = recipe_of(trial.batch.plan())
+  expect not (recipe.is_best and trial.can_beat(amounts(recipe.portions), 2.0))
+}
+
+test "no recipe is wrongly marked as the best, however vague its sources are" (seed: u32) {
+  expect_no_false_best(vague_trial(seed))
+}
+
+test "a pivot between two cuts that are all but the same doesn't hide a better recipe" {
+  expect_no_false_best(vague_trial(90))
+}
+
+test "a cut that's too steep for the arithmetic doesn't hide a better recipe" {
+  expect_no_false_best(vague_trial(100))
 }
