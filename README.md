@@ -120,5 +120,6 @@ These hold for every call that returns.
 - That learning is carried whole. Random series of batches are compared with one batch that has the same assays, and with one Kalman filter for their estimates, predictions and surprises. A series whose sources are dropped or given fresh makeups is compared with one that just stops using them.
 - Which setups and changes are accepted, the order of the next batch's sources, and that a batch and the next one don't affect each other.
 - That the recipe is the best one, and so makes up for what's in the mixer, against every possible recipe for small batches. Each is judged by its own uncertainty, from a Kalman filter. `is_best` is also checked with a search that's cut short, and with sources that are all but unknown.
+- That a plan for a dozen sources comes close. For 20 drawn feeds it keeps its margins, and costs within 0.1% of what a search that's run to the end finds.
 - That it all works together. Of 100 simulated batches with tight ranges and mislabeled sources, 10 really end in range without assays, and 99 with late ones.
 - That no accepted input causes a panic or a NaN. Indexes and integer arithmetic are checked at run time, and so are the ranges of `margin` (0 or more) and `max_trials` (1 or more).
