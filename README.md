@@ -86,7 +86,9 @@ Each recipe is judged by its own uncertainty, which counts what's in the mixer a
 
 The search for whole amounts stops after `max_trials`, and `is_best` says whether it had ruled out every other recipe by then. With a few sources it nearly always has. With a dozen or more it often hasn't, and a slightly safer or cheaper recipe may exist. If one unit moves a level by much of its range, it can also overlook a recipe that's in range. The miss is still named, and a smaller unit or more trials will help. A limit that isn't 0 but is under about 1e-11 of a source's level is too fine for the search, and then `is_best` can be wrong. An uncertainty of over a million times a limit can keep the search from finishing.
 
-In bench/main.stet, a plan takes about 1 ms for 15 sources, 5 properties and 10 assays, 0.2 s for 100, 30 and 100, and 3 s for 500, 50 and 1,000. Earlier batches don't slow it, but each assayed source that's been dropped or given a fresh makeup does. For 15 sources and 5 properties, a plan takes about 7 ms after 1,000 of those and 20 ms after 3,000. If many estimates are held at a limit of `possible`, as when most levels are near 0, it's 25 ms and 80 ms.
+In bench/main.stet, a plan takes about 3 ms for 15 sources, 5 properties and 10 assays, 1.4 s for 100, 30 and 100, and 25 s for 500, 50 and 1,000. With a margin of 0 it's 1 ms, 0.3 s and 4 s. Margins that are far out of reach are the slowest, at 0.2 s, 15 s and 40 s, and with a hundred sources or more the plan may then stop well short of the safest recipe. slow/times.sh runs the benchmark and checks its times.
+
+Earlier batches don't slow a plan, but each assayed source that's been dropped or given a fresh makeup does. For 15 sources and 5 properties, a plan takes about 10 ms after 1,000 of those and 20 ms after 3,000. If many estimates are held at a limit of `possible`, as when most levels are near 0, it's 25 ms and 80 ms.
 
 ## What's proved
 These hold for every call that returns.
@@ -121,5 +123,5 @@ These hold for every call that returns.
 - Which setups and changes are accepted, the order of the next batch's sources, and that a batch and the next one don't affect each other.
 - That the recipe is the best one, and so makes up for what's in the mixer, against every possible recipe for small batches. Each is judged by its own uncertainty, from a Kalman filter. `is_best` is also checked with a search that's cut short, and with sources that are all but unknown.
 - That a plan for a dozen sources comes close. For 20 drawn feeds it keeps its margins, and costs within 0.1% of what a search that's run to the end finds.
-- That it all works together. Of 100 simulated batches with tight ranges and mislabeled sources, 10 really end in range without assays, and 99 with late ones.
+- That it all works together. Of 100 simulated batches with tight ranges and mislabeled sources, 10 really end in range without assays, and 97 with late ones.
 - That no accepted input causes a panic or a NaN. Indexes and integer arithmetic are checked at run time, and so are the ranges of `margin` (0 or more) and `max_trials` (1 or more).

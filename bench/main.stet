@@ -1,5 +1,6 @@
 // Times a plan for batches of several sizes, each half mixed and with many assays of every
-// property. Then does the same at the end of long series of batches.
+// property, and for each size the slowest kind of batch too. Then does the same at the end of
+// long series of batches.
 import blend { Batch, Level, Property, Range, Source }
 import random
 
@@ -77,13 +78,32 @@ fn after_series(count: Int, has_deliveries: Bool, strongest: F64) -> Batch {
   batch
 }
 
+// Returns an empty batch whose sources are so uncertain that no recipe can keep its margins. That's
+// the slowest kind to plan, since the best recipe has a little of most sources.
+fn out_of_reach(source_count: Size, property_count: Size) -> Batch {
+  var rng = random.new(1)
+  properties = List.filled_by(property_count, i => Property {
+    name: "property {i}",
+    target: if i % 2 == 0 { Range { low: 24.0 } } else { Range { high: 26.0 } },
+  })
+
+  sources = List.filled_by(source_count, i => Source {
+    name: "source {i}",
+    cost: 0.1 + rng.float(),
+    stock: size,
+    makeup: properties.map(each => Level(each.name, 50.0 * rng.float(), 100.0 * rng.float())),
+  })
+
+  Batch(size, properties, sources)
+}
+
 fn real_levels(edit rng: random.Rng, source: Source) -> List<F64> {
   source.makeup.map(level => max(level.value + rng.normal(), 0.0))
 }
 
-fn time_plan(title: Str, batch: Batch) {
+fn time_plan(title: Str, batch: Batch, margin: F64 = 2.0) {
   start = Clock.monotonic()
-  verdict = if batch.plan() is :on_target(_) { "on target" } else { "off target" }
+  verdict = if batch.plan(margin) is :on_target(_) { "on target" } else { "off target" }
   Console.print("{title}: {verdict} in {(Clock.monotonic() - start).ms()} ms")
 }
 
@@ -91,6 +111,8 @@ fn main() {
   for (sources, properties, assays) in [(15, 5, 10), (100, 30, 100), (500, 50, 1000)] {
     batch = half_mixed(sources, properties, assays)
     time_plan("{sources} sources, {properties} properties, {assays} assays", batch)
+    time_plan("  with a margin of 0", batch, margin: 0.0)
+    time_plan("  with margins out of reach", out_of_reach(sources, properties))
   }
 
   time_plan("after 10000 batches", after_series(10_000, has_deliveries: false, strongest: 50.0))
