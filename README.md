@@ -71,7 +71,7 @@ Changes are made in order, and hold for later batches too.
 | `:add(source)` | Adds a `Source`, which goes last. |
 | `:drop(source)` | Removes a source, and forgets what was learned of it alone. To do without one for a while, set its stock to 0. |
 
-A series has one clock for its counts. A count is refused if an earlier batch added that source at or after its moment, or counted it later, since it could bring back stock that's been used. Report it to the earlier batch, or count again.
+A series has one clock for its counts. A count is refused if an earlier batch added that source at or after its moment, or counted it later, since it could bring back stock that's been used. Report it to the earlier batch, or count again. If an earlier batch has a report that's dated in the future by mistake, withdraw it there and call `next` again, or replace the stock with `:stock`.
 
 The earlier batch is unchanged, and what's reported to it afterward doesn't reach the new one. So look at its `surprises()` first. To bring in a late assay or a withdrawal, report it to the earlier batch, call `next` again, and repeat the new batch's reports.
 
