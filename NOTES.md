@@ -10,11 +10,13 @@ None.
 4. If a recipe is predicted to miss a range, I'm told which property, and I'm never told of a miss that isn't predicted.
 5. The recipe makes up for what's already in the mixer, as the assays show it to be.
 6. A report that's refused changes nothing.
-7. Splitting the same assays over several batches never changes what's known of a source.
+7. Where nothing drifts, splitting the same assays over several batches never changes what's known of a source.
 8. Starting the next batch leaves the earlier one as it was, and what's reported to either afterward doesn't reach the other.
-9. A withdrawn count leaves no trace.
+9. A withdrawn count or lot leaves no trace.
 10. A count never brings back stock that an earlier batch used after it, unless I've since replaced that stock myself.
 11. A recipe that's marked best can't be beaten when each recipe is judged by its own predictions and their uncertainties.
+12. An assay is explained only by the lots that were in its sample, however late I report either. A lot that no sample held stays just as I gave it.
+13. Drift alone never makes a source more certain, nor less certain than its expected makeup, and changes nothing that's known of another source.
 
 ## Other rules
 - Material that's added at the very moment of a sample isn't in that sample. With a coarse clock, give the sample the later time.
@@ -25,6 +27,10 @@ None.
 - Of identical counts, the last reported is the one withdrawn. A withdrawal is refused if this batch has no such count, or if the count or opening stock that would then hold is less than what's been added since.
 - An addition can't be withdrawn if that would leave an assay with nothing in its sample. Withdraw the assay first.
 - Dropping a source, or giving it a fresh makeup, changes nothing that's known of the others. The old material still explains its share of the earlier assays, within the `possible` range that it last had.
+- A drifting source has a level of its own in each batch, from the first that assays it. Each stays within the `possible` range that its batch had, whether or not that batch was assayed. A level that several batches share, with no drift between them, has the range of the last.
+- A drift that's outside 0 to 1 is refused, even if a later change in the same list replaces it.
+- A lot may be dated at any moment, and only divides its own batch's additions. The one with the latest moment is the source's latest, even if that's in the future.
+- Lots are identical if they have the same source, moment and levels, in any order. A lot is a new one even if its numbers are the same as the last one's. Only its own batch can withdraw it.
 - A series keeps its first batch's properties. Give one that doesn't matter yet a target of `Range {}`.
 - A fresh makeup lists every property, and is fresh even if its numbers are the same as before. A source that's dropped and then added again is a new one.
 - A report that's made twice counts twice, and a withdrawal takes back one of them. An addition of 0 is accepted.
@@ -36,7 +42,7 @@ None.
 - A level, limit, cost or uncertainty has to be within 1e30 of 0, so that the arithmetic can't overflow. A cost may be negative.
 - An expected level, as it was given, has to be in its property's `possible` range, even when that's changed between batches. A reading needn't be. Uncertainties take no account of that range.
 - A range includes its ends. A prediction that's outside one only by rounding error, which is 1 part in 10^14, is reported as on the limit.
-- A miss is measured as a share of the range's smaller limit, where a limit of 0 counts as the strongest source's level.
+- A miss is measured as a share of the range's smaller limit, where a limit of 0 counts as the strongest level that `sources()` lists.
 - A property's margin is `margin` times the uncertainty that's predicted for it with that very recipe. The shortfall from it is measured as a miss is, and a level that's out of range counts as on its limit.
 - Two totals of misses, of shortfalls or of cost are tied if they're within about a billionth, or a billionth of their size. So in a huge batch a recipe may fall that far short of a margin.
 - A margin never takes more than two fifths of a range from each end, and there's none at a limit that's at or beyond the end of `possible`. Falling short of a margin isn't a miss.
