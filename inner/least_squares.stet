@@ -73,6 +73,26 @@ pub fn Fit.retire(edit self, position: Size, range: Range) {
   @retired.push(Retired { position, row, range })
 }
 
+// Retires an unknown, and adds one at the end that's a random step from it. The step has a standard
+// deviation of `drift`, and starts near enough to 0 that a variance of 1 would stay 1.
+pub fn Fit.step(edit self, position: Size, drift: F64, range: Range) {
+  count = @rows.size
+  var coefficients = List.filled(count + 1, 0.0)
+  coefficients[position] = -((1.0 - drift) * (1.0 + drift)).sqrt() / drift
+  coefficients[count] = 1.0 / drift
+  @widen_to(count + 1)
+  @add(coefficients, 0.0)
+  @retire(position, range)
+}
+
+// Whether a step would add more than rounding error to any variance. A smaller one mustn't be
+// taken, since its equation would swamp the others, or overflow.
+pub fn Fit.would_notice(self, position: Size, drift: F64) -> Bool {
+  var growth = 0.0
+  for row in @rows { growth += (drift * row[position]).powi(2) }
+  growth > F64.epsilon()
+}
+
 // Gathers an unknown into one row, and removes both. Returns that row.
 fn Fit.eliminate(edit self, unknown: Size) -> List<F64> {
   var gathered = @rows.remove(unknown)

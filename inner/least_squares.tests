@@ -114,3 +114,31 @@ test "single steps find what leaps do, in ranges that are far less than 1" (seed
   stepped = fit.solve_within(ranges, most_leaps: 0)
   for i, value in fit.solve_within(ranges) { expect value.is_near(stepped[i], 1e-20) }
 }
+
+test "a step fades what's known of its own unknown, and of no other" {
+  var fit = Fit(2)
+  fit.add([1.0, 1.0], 6.0)
+  fit.step(0, 0.6, Range {})
+
+  // Both were 2, with a variance of 2/3 and a covariance of -1/3. The first is now last.
+  solution = fit.solve()
+  expect solution[0].is_near(2.0, 1e-12) and solution[1].is_near(0.8 * 2.0, 1e-12)
+  covariances = fit.covariances_with([0.0, 1.0])
+  expect covariances[0].is_near(0.8 * -1.0 / 3.0, 1e-12)
+  expect covariances[1].is_near(0.64 * 2.0 / 3.0 + 0.36, 1e-12)
+  expect fit.variance_of([1.0, 0.0]).is_near(2.0 / 3.0, 1e-12)
+}
+
+test "a step starts from within the range that its unknown had" {
+  var fit = Fit(1)
+  fit.add([1.0], 6.0)
+  fit.step(0, 0.6, Range { high: 1.0 })
+  expect fit.solve_within([Range {}])[0].is_near(0.8, 1e-12)
+}
+
+test "the better an unknown is known, the smaller a step it notices" {
+  var fit = Fit(2)
+  fit.add([1e9, 0.0], 0.0)
+  expect fit.would_notice(0, 1e-12) and not fit.would_notice(1, 1e-12)
+  expect fit.would_notice(1, 1e-7) and not fit.would_notice(0, each(0.0, 5e-324))
+}
