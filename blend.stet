@@ -97,8 +97,8 @@ pub fn Batch.new(size: Int, properties: [Property], sources: [Source]) -> Batch 
 }
 
 // Starts an empty batch that's to hold `size` units, with all that's been learned so far and the
-// stock that's left. Any changes are made to it in order. What's reported to this batch afterward
-// doesn't reach the new one.
+// stock that's left. Any changes are made to it in order, and then each source drifts. What's
+// reported to this batch afterward doesn't reach the new one.
 pub fn Batch.next(self, size: Int, changes: [Change] = []) -> Batch fails Problem {
   // Nothing in this batch's mixer can explain an assay of the new one.
   claim if succeeds {
@@ -111,8 +111,8 @@ pub fn Batch.next(self, size: Int, changes: [Change] = []) -> Batch fails Proble
 
   claim if succeeds and changes.is_empty() { result.ledger.stock == @ledger.stock }
 
-  // It has just the sources that the changes leave. Each has the cost, stock and makeup that they
-  // last gave it, or else its own in this batch.
+  // It has just the sources that the changes leave. Each has the cost, stock, makeup and drift that
+  // they last gave it, or else its own in this batch.
   claim if succeeds {
     every name: Text {
       if source_after(changes, name, @source_left(name)) is some(wanted) {
@@ -196,7 +196,7 @@ pub fn Batch.next(self, size: Int, changes: [Change] = []) -> Batch fails Proble
 
   samples = @samples()
   positions = @setup.sources.map(source => draft.position_of(source.name))
-  batch.earlier = List.filled_by(@earlier.size, i => @carried(i, samples, positions))
+  batch.earlier = List.filled_by(@earlier.size, i => @carried(i, samples, positions, batch.setup))
   batch.histories = @histories_for(draft.sources, changes)
   batch
 }
@@ -212,7 +212,13 @@ fn Batch.histories_for(self, sources: [Source], changes: [Change]) -> List<Histo
 }
 
 // Returns all the evidence on one property, for a batch that has its sources at these positions.
-fn Batch.carried(self, property: Size, samples: [Sample], positions: [Int?]) -> Evidence {
+fn Batch.carried(
+  self,
+  property: Size,
+  samples: [Sample],
+  positions: [Int?],
+  next: Setup,
+) -> Evidence {
   proved require property < @earlier.size and positions.size == @setup.sources.size
   proved require @are_matched(samples)
   claim every position: Int {
@@ -224,6 +230,7 @@ fn Batch.carried(self, property: Size, samples: [Sample], positions: [Int?]) -> 
   expected = @setup.expected_levels(property)
   evidence.add(@setup.properties[property], expected, samples)
   evidence.renumber(@setup.properties[property], expected, positions)
+  evidence.drift(@setup.properties[property].possible, next.expected_levels(property), next.sources)
   evidence
 }
 
@@ -472,6 +479,7 @@ pub fn Batch.sources(self) -> List<Source> {
     given = @setup.sources[i]
     source.name == given.name
       and identical(source.cost, given.cost)
+      and identical(source.drift, given.drift)
       and source.stock == @ledger.stock[i]
       and source.makeup.size == given.makeup.size
   }

@@ -1,7 +1,7 @@
 // What may differ between one batch and the next.
 import ./ledger { Units }
 import ./problem { Problem }
-import ./setup { Level, Property, Range, Setup, Source }
+import ./setup { Level, Property, Range, Setup, Source, check_drift }
 
 pub type Change =
   | target(property: Text, range: Range)
@@ -14,6 +14,8 @@ pub type Change =
   | drop(source: Text)
   // The new source goes last.
   | add(Source)
+  // This applies to the step into the batch that it starts, and to later ones.
+  | drift(source: Text, drift: F64)
 
 // The next batch's properties and sources. Their numbers are checked when it's started.
 pub type Draft {
@@ -54,6 +56,7 @@ spec fn changed_source(change: Change, name: Str, before: Source?) -> Source? {
     :cost(named, cost) if named == name => Source { ..source, cost }
     :stock(named, stock) if named == name => Source { ..source, stock }
     :makeup(named, makeup) if named == name => Source { ..source, makeup }
+    :drift(named, drift) if named == name => Source { ..source, drift }
     :drop(named) if named == name => none
     else => source
   }
@@ -185,6 +188,11 @@ fn Draft.apply(edit self, change: Change) {
     :add(source) => {
       if @sources.any(each => each.name == source.name) { fail Problem.repeated_name(source.name) }
       @sources.push(source)
+    }
+    :drift(name, drift) => {
+      source = @find_source(name)
+      check_drift(name, drift)
+      @sources[source].drift = drift
     }
   }
 }

@@ -4,7 +4,7 @@
 // and the estimate is the most likely set of possible levels. So a surprise is shared among the
 // sources in the sample, with more going to those that were plentiful in it and less well known.
 import ./least_squares { Fit }
-import ./setup { Level, Property, Range, Setup }
+import ./setup { Level, Property, Range, Setup, Source }
 
 // An assay, with how much of each source the mixer held when its sample was taken.
 pub data Sample { contents: List<Int>, readings: List<Level> }
@@ -92,6 +92,27 @@ pub fn Evidence.renumber(edit self, property: Property, expected: [Level], posit
   }
 
   @sampled = @sampled.filter_map(source => positions[source])
+}
+
+// Moves each source's level on to the next batch, which has these sources. The level that it leaves
+// still explains the samples that it was in, within the range that was `possible` then. A source
+// that isn't on record needs no step, since drift keeps its expected level and uncertainty.
+pub fn Evidence.drift(edit self, possible: Range, expected: [Level], sources: [Source]) {
+  claim every source: Int { @sampled.has(source) == (old @sampled).has(source) }
+
+  var still = List<Int>(), moved = List<Int>()
+  for source in @sampled {
+    // Each step takes its unknown to the end, so only those that stayed still are before this one.
+    drift = sources[source].drift
+    if drift > 0.0 and @fit.would_notice(still.size, drift) {
+      @fit.step(still.size, drift, in_deviations(possible, expected[source]))
+      moved.push(source)
+    } else {
+      still.push(source)
+    }
+  }
+
+  @sampled = still + moved
 }
 
 // Returns an estimate for each property, from its evidence in earlier batches and these samples.

@@ -19,13 +19,22 @@ pub data Level { property: Text, value: F64, uncertainty: F64 }
 
 // An ingredient. Its cost is for one unit, and may be negative if you're paid to take it. Its
 // makeup has the expected level of every property, in any order.
-pub data Source { name: Text, cost: F64, stock: Int, makeup: List<Level> }
+pub data Source {
+  name: Text,
+  cost: F64,
+  stock: Int,
+  makeup: List<Level>,
+  // How far its true levels wander from one batch to the next, as a share of their expected
+  // uncertainty. With 0 they never change, and with 1 they're fresh in every batch.
+  drift: F64 = 0.0,
+}
 
 // Properties and sources that have been checked. Each makeup is in the order of the properties.
 pub type Setup { pub readonly properties: List<Property>, pub readonly sources: List<Source> }
   claim @properties.all_distinct(property => property.name)
   claim @sources.all_distinct(source => source.name)
   claim every source in @sources { is_in_order(source.makeup, @properties) }
+  claim every source in @sources { 0.0 <= source.drift <= 1.0 }
 
 pub spec fn is_in_order(makeup: [Level], properties: [Property]) -> Bool {
   makeup.size == properties.size
@@ -37,6 +46,7 @@ pub spec fn is_as_given(kept: Source, given: Source) -> Bool {
   kept.name == given.name
     and identical(kept.cost, given.cost)
     and kept.stock == given.stock
+    and identical(kept.drift, given.drift)
     and every level in kept.makeup {
       any each in given.makeup { identical(level, each) }
     }
@@ -151,7 +161,9 @@ fn is_sound(range: Range) -> Bool {
 // Returns the source with its makeup in the order of the properties.
 fn checked_source(source: Source, properties: [Property]) -> Source {
   claim if succeeds {
-    is_as_given(result, source) and is_in_order(result.makeup, properties)
+    is_as_given(result, source)
+      and is_in_order(result.makeup, properties)
+      and 0.0 <= result.drift <= 1.0
   }
 
   if source.stock < 0 { fail Problem.negative_amount(source.stock) }
@@ -159,6 +171,7 @@ fn checked_source(source: Source, properties: [Property]) -> Source {
     fail Problem.bad_number("the cost of {source.name}", source.cost)
   }
 
+  check_drift(source.name, source.drift)
   check_levels(source.makeup, properties, source.name)
   makeup = properties.map(property => {
     level = source.makeup.first_where(each => each.property == property.name)
@@ -172,6 +185,12 @@ fn checked_source(source: Source, properties: [Property]) -> Source {
   })
 
   Source { ..source, makeup }
+}
+
+pub fn check_drift(source: Str, drift: F64) {
+  claim succeeds == (0.0 <= drift <= 1.0)
+
+  if not (0.0 <= drift <= 1.0) { fail Problem.bad_number("the drift of {source}", drift) }
 }
 
 // `owner` says whose levels they are, for a failure's message.

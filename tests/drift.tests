@@ -1,0 +1,101 @@
+// Sources whose levels wander from one batch to the next.
+import blend { Batch, Level, Property, Range, Source }
+import ./feed_mill { cost, first_batch, known, planned, predicted, sample }
+import ./mill { feed, minute }
+
+fn weak_corn(drift: F64) -> Batch {
+  var batch = first_batch(drift)
+  batch.add("corn", 400, minute(0))
+  sample(edit batch, 5, 7.0)
+  batch
+}
+
+fn drifts(batch: Batch) -> List<F64> { batch.sources().map(source => source.drift) }
+
+test "what's learned fades back toward the expected makeup, even in a batch that's not used" {
+  first = weak_corn(0.6)
+  expect known(first) == ["7.0099 ± 0.0995", "46 ± 2"] and drifts(first) == [0.6, 0.0]
+
+  second = first.next(1000)
+  expect known(second) == ["7.2079 ± 0.6053", "46 ± 2"]
+  expect planned(second) == [701, 299] and cost(second) == 274.75
+  expect predicted(second) == "18.8068 ± 0.7332"
+  expect known(second.next(1000)) == ["7.3663 ± 0.771", "46 ± 2"]
+}
+
+test "a new drift applies to the step into its batch, and to later ones" {
+  fresh = weak_corn(0.6).next(1000, [:drift("corn", 1.0)])
+  expect fresh.sources()[0].makeup == [Level("protein", 8.0, 1.0)] and drifts(fresh) == [1.0, 0.0]
+
+  still = weak_corn(0.6).next(1000, [:drift("corn", 0.0)])
+  expect known(still)[0] == "7.0099 ± 0.0995" and known(still.next(1000)) == known(still)
+}
+
+test "a drift has to be from 0 to 1, and for a known source" {
+  bad = each(-0.1, 1.1, F64.nan(), F64.infinity())
+  batch = weak_corn(0.6)
+  oats = Source { ..feed("oats", 0.3, 11.0, 1.0), drift: bad }
+  expect first_batch(bad) fails :bad_number("the drift of corn", _)
+  expect batch.next(1000, [:drift("corn", bad)]) fails :bad_number("the drift of corn", _)
+  expect batch.next(1000, [:drift("corn", bad), :drift("corn", 0.5)]) fails :bad_number(_, _)
+  expect batch.next(1000, [:add(oats)]) fails :bad_number("the drift of oats", _)
+  expect batch.next(1000, [:drift("oats", 0.5)]) fails :unknown_source("oats")
+}
+
+test "a reading that drift explains is no surprise" {
+  (drift, corn, surprises) = each((0.6, "8.4657 ± 0.0987", 0), (0.0, "7.7512 ± 0.0705", 1))
+  var batch = weak_corn(drift).next(1000)
+  batch.add("corn", 400, minute(60))
+  sample(edit batch, 65, 8.5)
+  expect known(batch)[0] == corn and batch.surprises().size == surprises
+}
+
+test "the link between two sources outlasts a drift" {
+  var first = first_batch(0.6)
+  first.add("corn", 700, minute(0))
+  first.add("soy", 300, minute(0))
+  sample(edit first, 5, 18.5)
+
+  var batch = first.next(1000)
+  expect known(batch) == ["7.414 ± 0.7971", "44.7442 ± 1.525"]
+  expect planned(batch) == [694, 306] and predicted(batch) == "18.837 ± 0.438"
+
+  batch.add("soy", 100, minute(60))
+  sample(edit batch, 65, 47.0)
+  expect known(batch) == ["6.6592 ± 0.6115", "46.9903 ± 0.0998"]
+}
+
+test "a level that was held at a limit drifts from there, and the others stay as they were" {
+  var first = Batch(
+    100,
+    [Property { name: "toxin", target: Range {} }],
+    [
+      Source { name: "A", cost: 1.0, stock: 500, makeup: [Level("toxin", 1.0, 2.0)], drift: 0.6 },
+      Source { name: "B", cost: 1.0, stock: 500, makeup: [Level("toxin", 6.0, 2.0)] },
+    ],
+  )
+
+  for source in ["A", "B"] { first.add(source, 50, minute(0)) }
+  first.assay(minute(5), [Level("toxin", 2.0, 0.1)])
+  expect known(first) == ["0 ± 1.4177", "4.0198 ± 1.4177"]
+  expect known(first.next(100)) == ["0.2 ± 1.6512", "4.0198 ± 1.4177"]
+  expect known(first.next(100).next(100)) == ["0.36 ± 1.7846", "4.0198 ± 1.4177"]
+
+  // The first batch's level still can't have been below 0.
+  expect known(first.next(100, [:possible("toxin", Range {})])) == known(first.next(100))
+}
+
+test "a source that's added or given a fresh makeup starts as given, and then drifts" {
+  oats = Source { ..feed("oats", 0.3, 11.0, 1.0), drift: 0.3 }
+  var batch = weak_corn(0.6).next(1000, [:makeup("corn", [Level("protein", 9.0, 0.5)]), :add(oats)])
+  expect known(batch) == ["9 ± 0.5", "46 ± 2", "11 ± 1"] and drifts(batch) == [0.6, 0.0, 0.3]
+
+  batch.add("corn", 400, minute(60))
+  batch.assay(minute(65), [Level("protein", 10.0, 1e-9)])
+  expect known(batch.next(1000)) == ["9.8 ± 0.3", "46 ± 2", "11 ± 1"]
+}
+
+test "a drift that's all but 0 is all but none" {
+  expect known(weak_corn(each(5e-324, 1e-200, 1e-12, 1e-8, 1e-6)).next(1000).next(1000))
+    == known(weak_corn(0.0))
+}
