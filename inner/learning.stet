@@ -220,7 +220,14 @@ pub fn Estimate.level_in(self, source: Size) -> Level {
 
   var shares = List.filled(@values.size, 0.0)
   shares[source] = 1.0
-  Level(@expected[source].property, @values[source], @uncertainty_of(shares))
+  var uncertainty = @uncertainty_of(shares)
+
+  // Drift takes it back toward the expected uncertainty, and rounding error could take it past.
+  if @evidence.fit.has_steps {
+    uncertainty = min(uncertainty, @expected[source].uncertainty)
+  }
+
+  Level(@expected[source].property, @values[source], uncertainty)
 }
 
 // Returns the level that this estimate gives a sample, if a reading is too far from that to be

@@ -5,7 +5,11 @@
 import ./setup { Range }
 
 // Each row has a coefficient for every unknown that isn't retired, and then its right-hand side.
-pub type Fit { rows: List<List<F64>>, retired: List<Retired> = [] }
+pub type Fit {
+  rows: List<List<F64>>,
+  retired: List<Retired> = [],
+  pub readonly has_steps: Bool = false,
+}
 
 // An unknown that was taken out of a fit, with the one row that still had it. Its position and its
 // row are as they were at that time, and the unknowns that were left may have been added to since.
@@ -83,6 +87,7 @@ pub fn Fit.step(edit self, position: Size, drift: F64, range: Range) {
   @widen_to(count + 1)
   @add(coefficients, 0.0)
   @retire(position, range)
+  @has_steps = true
 }
 
 // Whether a step would add more than rounding error to any variance. A smaller one mustn't be

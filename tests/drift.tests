@@ -99,3 +99,11 @@ test "a drift that's all but 0 is all but none" {
   expect known(weak_corn(each(5e-324, 1e-200, 1e-12, 1e-8, 1e-6)).next(1000).next(1000))
     == known(weak_corn(0.0))
 }
+
+test "rounding error never leaves a source less certain than its expected makeup" {
+  var batch = weak_corn(each(0.3, 0.5, 0.6, 0.7, 0.9, 0.999))
+  for _ in 0..60 {
+    batch = batch.next(1000)
+    expect batch.sources()[0].makeup[0].uncertainty <= 1.0
+  }
+}
