@@ -2,12 +2,15 @@
 //
 // The equations are folded into an upper triangular system by Givens rotations. That never squares
 // a coefficient, so it stays accurate when some equations are far more precise than others.
+import ./chain { Chain, Link }
+import ./interior { guess_within }
 import ./setup { Range }
 
 // Each row has a coefficient for every unknown that isn't retired, and then its right-hand side.
+// The retired ones are shared, since every batch of a series has a copy of the fit.
 pub type Fit {
   rows: List<List<F64>>,
-  retired: List<Retired> = [],
+  retired: List<Frozen<Retired>> = [],
   pub readonly has_steps: Bool = false,
 }
 
@@ -74,7 +77,7 @@ fn rotate(edit row: [F64], edit equation: [F64], unknown: Size) {
 // others. It still has to be within this range, since what it can't explain falls to them.
 pub fn Fit.retire(edit self, position: Size, range: Range) {
   row = @eliminate(position)
-  @retired.push(Retired { position, row, range })
+  @retired.push(Frozen.of(Retired { position, row, range }))
 }
 
 // Retires an unknown, and adds one at the end that's a random step from it. The step has a standard
@@ -142,11 +145,14 @@ pub fn Fit.solve(self) -> List<F64> {
 
 // Returns the best solution that has each unknown within its range, by an active set method. Every
 // range has to include 0. Its first rounds may leap, which holds and lets go many unknowns at once.
+// That's only the fallback for a fit that has taken steps, as ./interior explains.
 pub fn Fit.solve_within(self, current: [Range], most_leaps: Size = 30) -> List<F64> {
   require current.size == @rows.size
 
   // In `ranges`, `point` and `held`, the retired unknowns are numbered after the others.
   ranges = current + @retired.map(each => each.range)
+  if @has_steps and @solve_from_inside(ranges) is some(found) { return copy found[..current.size] }
+
   var point = List.filled(ranges.size, 0.0), held = List<Int>()
 
   // Each release lowers the error, so only rounding could keep this going as far as the limit.
@@ -184,6 +190,43 @@ pub fn Fit.solve_within(self, current: [Range], most_leaps: Size = 30) -> List<F
 
   point.truncate(current.size)
   point
+}
+
+// Returns the best solution within these ranges, unless rounding error misleads the search for it.
+fn Fit.solve_from_inside(self, ranges: [Range]) -> List<F64>? {
+  solution = @solve()
+  best = solution + @solve_retired(@retired.map(each => each.row), solution)
+  unknowns = List.filled_by(best.size, i => i)
+  if unknowns.all(i => ranges[i].has(best[i])) { return best }
+
+  // Only the choice of what to hold is kept. The rotations then check the guess, and sharpen it.
+  guess = try guess_within(@chain(), best, ranges)
+  exact = @solve_holding(guess.held, guess.point)
+  if not unknowns.all(i => exact[i].is_near(guess.point[i], 1e-3 * guess.spreads[i])) {
+    return none
+  }
+
+  unknowns.map(i => ranges[i].nearest(exact[i]))
+}
+
+// Returns the fit as a chain, in which the retired unknowns are numbered after the others.
+fn Fit.chain(self) -> Chain {
+  var links = List<Link>(), unknowns = List<Size>()
+  count = @rows.size
+  for i, row in reverse @rows {
+    links.push(Link(i, 0, row[i..], unknowns))
+    unknowns.insert(0, i)
+  }
+
+  // Going back in time, `unknowns` has those that the fit had then.
+  for i, Retired { position, row, .. } in reverse @retired {
+    unknowns.truncate(row.size - 2)
+    links.push(Link(count + i, position, row, unknowns))
+    unknowns.insert(position, count + i)
+  }
+
+  links.reverse()
+  Chain { links }
 }
 
 // Returns the best solution that leaves the held unknowns where they are in `point`.

@@ -142,3 +142,53 @@ test "the better an unknown is known, the smaller a step it notices" {
   expect fit.would_notice(0, 1e-12) and not fit.would_notice(1, 1e-12)
   expect fit.would_notice(1, 1e-7) and not fit.would_notice(0, each(0.0, 5e-324))
 }
+
+// Returns a fit whose unknowns have stepped or been replaced in each round, with equations that
+// take many of them out of this range.
+fn stepped_fit(edit rng: random.Rng, rounds: Int, drifts: [F64], range: Range) -> Fit {
+  var fit = Fit(4)
+  for _ in 0..rounds {
+    fit.add(List.filled_by(4, _ => F64(rng.below(3)) * rng.float()), 5.0 * rng.normal())
+    for _ in 0..3 {
+      fit.step(rng.below(4), drifts[rng.below(drifts.size)], range)
+    }
+
+    if rng.chance(0.1) {
+      fit.retire(rng.below(4), range)
+      fit.grow_to(4)
+    }
+  }
+
+  fit
+}
+
+fn expect_the_same_from_inside(seed: Int, width: F64 = 1.0) {
+  var rng = random.new(seed)
+  range = Range { low: -F64(rng.below(3)), high: [0.0, width, F64.infinity()][rng.below(3)] }
+  rounds = rng.between(1, 12)
+  fit = stepped_fit(edit rng, rounds, [0.01, 0.3, 0.9, 1.0], range)
+  inside = fit.solve_from_inside(List.filled(4 + fit.retired.size, range)) else panic("it gave up")
+  for i, value in (Fit { ..fit, has_steps: false }).solve_within(List.filled(4, range)) {
+    expect inside[i].is_near(value, 1e-8)
+  }
+}
+
+test "the search from inside finds what the active set method does" (seed: u32) {
+  expect_the_same_from_inside(seed, width: each(0.01, 1.0))
+}
+
+test "the search from inside copes with a range that has no inside" {
+  expect_the_same_from_inside(655_371)
+}
+
+test "the search from inside doesn't go round in circles" {
+  expect_the_same_from_inside(each(118, 21_694))
+}
+
+// The active set method runs past a test's limit on steps.
+test "thousands of small steps are solved in good time, however many end on each limit" {
+  var rng = random.new(1)
+  range = each(Range { low: 0.0 }, Range { low: -0.05, high: 0.05 })
+  fit = stepped_fit(edit rng, 2000, [1e-7, 1e-5, 1e-3], range)
+  expect fit.solve_within(List.filled(4, range)).all(value => range.has(value))
+}

@@ -107,3 +107,18 @@ test "rounding error never leaves a source less certain than its expected makeup
     expect batch.sources()[0].makeup[0].uncertainty <= 1.0
   }
 }
+
+test "a level that drifts from a limit toward that same limit stays exactly on it" {
+  var batch = Batch(
+    100,
+    [Property { name: "toxin", target: Range { high: 0.0 } }],
+    [Source { name: "A", cost: 1.0, stock: 500, makeup: [Level("toxin", 0.0, 2.0)], drift: 0.3 }],
+  )
+
+  batch.add("A", 50, minute(0))
+  batch.assay(minute(5), [Level("toxin", -0.3, 0.1)])
+  for _ in 0..20 {
+    batch = batch.next(100)
+    expect batch.sources()[0].makeup[0].value == 0.0 and batch.plan() is :on_target(_)
+  }
+}

@@ -4,6 +4,7 @@ import random
 import ./mill { amounts, minute, missed, recipe_of }
 
 const magnitudes = [0.0, 5e-324, 1e-200, 1e-30, 1e-9, 0.1, 1.0, 3.0, 1e9, 1e30]
+const drifts = [0.0, 5e-324, 1e-200, 1e-30, 1e-8, 0.01, 0.6, 1.0 - 1e-16, 1.0]
 const counts = [1, 2, 7, 1000, 1 << 53, Int.max_value()]
 
 fn magnitude(edit rng: random.Rng) -> F64 { magnitudes[rng.below(magnitudes.size)] }
@@ -30,7 +31,7 @@ fn odd_makeup(edit rng: random.Rng, properties: [Property]) -> List<Level> {
   })
 }
 
-fn check_odd_series(seed: Int) {
+fn check_odd_series(seed: Int, has_changing_sources: Bool) {
   var rng = random.new(seed)
   size = counts[rng.below(counts.size)]
   properties = List.filled_by(rng.below(4), i => odd_property(edit rng, "{i}"))
@@ -48,6 +49,10 @@ fn check_odd_series(seed: Int) {
     for source in sources {
       if rng.chance(0.3) {
         changes.push(:makeup(source.name, odd_makeup(edit rng, properties)))
+      }
+
+      if has_changing_sources {
+        changes.push(:drift(source.name, drifts[rng.below(drifts.size)]))
       }
     }
 
@@ -81,5 +86,13 @@ fn check_odd_batch(edit rng: random.Rng, edit batch: Batch, properties: [Propert
 }
 
 test "no accepted number causes a panic or a NaN" (seed: u32) {
-  for i in 0..10 { check_odd_series(10 * Int(seed) + i) }
+  for i in 0..10 {
+    check_odd_series(10 * Int(seed) + i, has_changing_sources: false)
+  }
+}
+
+test "no accepted number causes a panic or a NaN when sources change" (seed: u32) {
+  for i in 0..10 {
+    check_odd_series(10 * Int(seed) + i, has_changing_sources: true)
+  }
 }

@@ -170,7 +170,7 @@ test "estimates, predictions and surprises agree with a filter of every level" (
   }
 }
 
-test "drift alone only fades what's known, and only of its own source" (seed: u32) {
+fn expect_only_fading(seed: Int) {
   var rng = random.new(seed)
   var (batch, model) = any_start(edit rng)
   for _ in 0..3 {
@@ -197,3 +197,9 @@ test "drift alone only fades what's known, and only of its own source" (seed: u3
     }
   }
 }
+
+test "drift alone only fades what's known, and only of its own source" (seed: u32) {
+  expect_only_fading(seed)
+}
+
+test "a tiny drift doesn't leave a level stuck on a limit" { expect_only_fading(2_388_260_862) }
