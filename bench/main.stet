@@ -42,12 +42,13 @@ fn half_mixed(source_count: Size, property_count: Size, assay_count: Int) -> Bat
 
 // Returns the batch that follows a series of assayed ones. Its sources are said to have levels of
 // up to `strongest`, give or take 1, so where that's small many estimates are held at 0.
-fn after_series(count: Int, has_deliveries: Bool, strongest: F64) -> Batch {
+fn after_series(count: Int, has_deliveries: Bool, strongest: F64, drift: F64 = 0.0) -> Batch {
   var rng = random.new(1)
   sources = half_mixed(15, 5, 0).sources().map(source => Source {
     ..source,
     stock: size * count,
     makeup: source.makeup.map(level => Level { ..level, value: level.value * strongest / 50.0 }),
+    drift,
   })
 
   target = Range { low: 0.48 * strongest, high: 0.52 * strongest }
@@ -65,6 +66,10 @@ fn after_series(count: Int, has_deliveries: Bool, strongest: F64) -> Batch {
 
       Level(properties[property].name, level, 0.05)
     }))
+
+    if drift > 0.0 {
+      truth = List.filled_by(sources.size, i => drifted_levels(edit rng, sources[i], truth[i]))
+    }
 
     if has_deliveries {
       fresh = rng.below(sources.size)
@@ -101,6 +106,14 @@ fn real_levels(edit rng: random.Rng, source: Source) -> List<F64> {
   source.makeup.map(level => max(level.value + rng.normal(), 0.0))
 }
 
+fn drifted_levels(edit rng: random.Rng, source: Source, levels: [F64]) -> List<F64> {
+  kept = (1.0 - source.drift * source.drift).sqrt()
+  List.filled_by(levels.size, i => {
+    expected = source.makeup[i].value
+    max(expected + kept * (levels[i] - expected) + source.drift * rng.normal(), 0.0)
+  })
+}
+
 fn time_plan(title: Str, batch: Batch, margin: F64 = 2.0) {
   start = Clock.monotonic()
   verdict = if batch.plan(margin) is :on_target(_) { "on target" } else { "off target" }
@@ -120,6 +133,13 @@ fn main() {
     for count in [1000, 3000] {
       batch = after_series(count, has_deliveries: true, strongest: strongest)
       time_plan("after {count} fresh makeups, with levels up to {strongest}", batch)
+    }
+  }
+
+  for strongest in [50.0, 2.0, 0.2] {
+    for drift in [0.6, 0.05, 0.001] {
+      batch = after_series(1000, has_deliveries: false, strongest: strongest, drift: drift)
+      time_plan("drifting by {drift} for 1000 batches, with levels up to {strongest}", batch)
     }
   }
 }
