@@ -50,11 +50,12 @@ pub fn cut_at(task: Task, target: Target, shares: [F64]) -> Cut {
   (limit, inward) = target.nearer_limit(target.level_in(shares))
   (slopes, unit) = (target.own_margin_slopes(shares), target.unit())
   easing = max(1.0, (slopes.map(slope => slope.abs()).max() else 0.0) / (steepest * unit))
-  weights = List.filled_by(shares.size, i => {
+  var weights = List.filled_by(shares.size, i => {
     (inward * (target.levels[i] - limit) - slopes[i] / easing) / unit
   })
 
   var floor = 0.0
   for i, amount in task.added { floor -= F64(amount) * weights[i] }
+  weights.truncate(task.stock.size)
   Cut { weights, floor }
 }

@@ -49,7 +49,7 @@ pub fn Relaxed.new(task: Task, most_work: F64) -> Relaxed {
   sizings = first_sizings(task)
   for i, target in task.targets {
     unit = target.unit()
-    sums.push(target.levels.map(level => level / unit) + shortfalls)
+    sums.push(target.source_levels().map(level => level / unit) + shortfalls)
     penalties.push(target_penalty(task, target, sizings[i], 0.0))
   }
 

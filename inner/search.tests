@@ -3,9 +3,9 @@ import ./learning { Estimate }
 import ./setup { Level, Property, Range }
 import ./task { OwnMargin, Target }
 
-// Four sources that are so vague that any mix of them has the widest margin that its range allows.
+// Six lots that are so vague that any mix of them has the widest margin that its range allows.
 const vague =
-  Estimate(Property { name: "fat", target: Range {} }, List.filled(4, Level("fat", 0.0, 100.0)), [])
+  Estimate(Property { name: "fat", target: Range {} }, List.filled(6, Level("fat", 0.0, 100.0)), [])
 
 fn widest() -> OwnMargin { OwnMargin { deviations: 1.0, estimate: vague } }
 
@@ -30,9 +30,8 @@ fn exact_score(task: Task, amounts: [Int]) -> (Int, Int, Int) {
   for i, amount in amounts { cost += amount * whole(task.costs[i]) }
   for target in task.targets {
     var content = 0
-    for i, amount in amounts {
-      content += (task.added[i] + amount) * whole(target.levels[i])
-    }
+    for i, amount in task.added { content += amount * whole(target.levels[i]) }
+    for i, amount in amounts { content += amount * whole(target.levels[i]) }
 
     (low, high) = (whole(target.range.low), whole(target.range.high))
     miss += max(max(low * task.size - content, content - high * task.size), 0) * (60 / low)
@@ -84,6 +83,21 @@ fn expect_the_best(task: Task) {
 test "no recipe is better than the one that's found" (seed: u32) {
   var rng = random.new(seed)
   for _ in 0..10 { expect_the_best(small_task(edit rng)) }
+}
+
+test "the best recipe makes up for lots that are in the mixer and can't be drawn on" (seed: u32) {
+  var rng = random.new(seed), task = small_task(edit rng)
+  for _ in 0..2 {
+    amount = rng.below(5)
+    task.added.push(amount)
+    task.size += amount
+    for edit target in task.targets {
+      target.levels.push(F64(rng.between(-1, 8)))
+      target.replaced += 1
+    }
+
+    expect_the_best(task)
+  }
 }
 
 test "rounding error in a recipe that costs nothing doesn't leave it in doubt" {

@@ -4,10 +4,12 @@ import ./ledger { Units }
 import ./problem { is_divisor }
 import ./setup { Range }
 
-// A property's estimated level in each source, and the range that the finished mix has to be in.
-// No real level is outside `possible`.
+// A property's estimated level in each lot, and the range that the finished mix has to be in. No
+// real level is outside `possible`.
 pub data Target {
+  // Each source's latest lot comes first. The last `replaced` are lots that can't be drawn on.
   levels: List<F64>,
+  replaced: Size = 0,
   range: Range,
   possible: Range = Range {},
   margin: OwnMargin? = none,
@@ -17,7 +19,7 @@ pub data Target {
 // sits right on some limits, and the real mix would fall outside each of those half the time.
 pub data OwnMargin { deviations: F64, estimate: read Estimate }
 
-// Each list but `targets` has an item for every source.
+// `stock` and `costs` have an item for every source, and `added` has one for every lot.
 pub data Task {
   size: Units,
   remaining: Units,
@@ -35,9 +37,11 @@ pub data Score { miss: F64, crowding: F64 = 0.0, cost: F64 }
 // Scores that differ by less than this, relative to their size, are tied.
 pub const tie = 1e-9
 
-// Returns each source's share of the finished batch, if these amounts are added to it.
+// Returns each lot's share of the finished batch, if these amounts of the sources are added to it.
 pub fn Task.shares(self, amounts: [F64]) -> List<F64> {
-  List.filled_by(amounts.size, i => (F64(@added[i]) + amounts[i]) / F64(@size))
+  List.filled_by(@added.size, i => {
+    (F64(@added[i]) + if i < amounts.size { amounts[i] } else { 0.0 }) / F64(@size)
+  })
 }
 
 pub fn Task.has_margins(self) -> Bool { @targets.any(target => target.margin is not none) }
@@ -82,6 +86,9 @@ pub fn Score.beats(self, other: Score) -> Bool {
   @cost < other.cost - tie * @cost.abs()
 }
 
+// Returns the level in each source's latest lot.
+pub fn Target.source_levels(self) -> [F64] { @levels[..@levels.size - @replaced] }
+
 // Returns how far a level is outside the range.
 pub fn Target.miss(self, level: F64) -> F64 { (level - @range.nearest(level)).abs() }
 
@@ -97,14 +104,14 @@ pub fn Target.own_margin(self, shares: [F64]) -> F64 {
   margin.deviations * margin.estimate.uncertainty_of(shares)
 }
 
-// Returns how fast that grows with each source's share.
+// Returns how fast that grows with each lot's share.
 pub fn Target.own_margin_slopes(self, shares: [F64]) -> List<F64> {
   margin = @margin else return List.filled(shares.size, 0.0)
   margin.estimate.uncertainty_slopes(shares).map(slope => margin.deviations * slope)
 }
 
 // Returns a bound on any mix's own margin, which is 0 if neither limit has one. No mix is less
-// certain than its least certain source was before any assay.
+// certain than its least certain lot was before any assay.
 pub fn Target.most_own_margin(self) -> F64 {
   margin = @margin else return 0.0
   if @range.low <= @possible.low and @range.high >= @possible.high { return 0.0 }
@@ -173,7 +180,7 @@ spec fn sum_of_magnitudes(a: [F64], b: [F64], count: Int) -> F64 {
 // other limit can't stand in for it, since that may be so large that every level would seem to
 // be 0.
 pub fn Target.unit(self) -> F64 {
-  strongest = @levels.map(level => level.abs()).filter(is_divisor).max() else 1.0
+  strongest = @source_levels().map(level => level.abs()).filter(is_divisor).max() else 1.0
   limits = [@range.low.abs(), @range.high.abs()].filter(limit => limit.is_finite())
   limits.map(limit => if is_divisor(limit) { limit } else { strongest }).min() else strongest
 }

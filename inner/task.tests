@@ -19,3 +19,4 @@ expect Target { levels: [9.0], range: Range { low: -4.0, high: -2.0 } }.unit() =
 expect Target { levels: [3.0, -9.0], range: Range { high: 0.0 } }.unit() == 9.0
 expect Target { levels: [0.0], range: Range {} }.unit() == 1.0
 expect Target { levels: [9.0], range: Range { high: 5e-324 } }.unit() == 9.0
+expect Target { levels: [3.0, 9.0], replaced: 1, range: Range { high: 0.0 } }.unit() == 3.0
