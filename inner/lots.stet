@@ -1,0 +1,106 @@
+// The lots that a batch's sources have had, and which of them each addition was of.
+//
+// A lot is known by a number. Each source's latest lot has the source's own, so a recipe's amounts
+// need no translating. After those comes one for each refill, which is the lot that it replaced.
+import ./ledger { Addition }
+import ./setup { Level, Setup }
+
+// A source's additions are of a lot with this makeup from this moment on, until its next refill.
+pub data Refill { source: Size, makeup: List<Level>, at: Moment }
+
+pub type Lots {
+  pub readonly source_count: Size,
+  // These are in the order that they happened, and those at one moment as they were reported.
+  pub readonly refills: List<Refill> = [],
+}
+  claim every refill in @refills { refill.source < @source_count }
+  claim every j, later in @refills {
+    every earlier in @refills[..j] { earlier.at <= later.at }
+  }
+
+// Starts with just the lot that each source opens with.
+pub fn Lots.new(source_count: Size) -> Lots { Lots { source_count } }
+
+pub fn Lots.count(self) -> Int { @source_count + @refills.size }
+
+pub fn Lots.add(edit self, take refill: Refill) {
+  proved require refill.source < @source_count
+  claim @source_count == old @source_count and is_inserted(old refill, old @refills, @refills)
+
+  position = @refills.find_where(each => each.at > refill.at) else @refills.size
+  @refills.insert(position, refill)
+}
+
+// Whether a refill has gone in after all that were no later, and the others are as they were.
+pub spec fn is_inserted(refill: Refill, before: [Refill], after: [Refill]) -> Bool {
+  any i, each in after {
+    identical(each, refill)
+      and identical(before, after.without(i))
+      and every later in after[i + 1..] { later.at > refill.at }
+  }
+}
+
+// Returns the lot that a source had at a moment. With none, it's the lot that it opened with.
+pub fn Lots.lot_at(self, source: Size, moment: Moment?) -> Size {
+  next = @refills.find_where(refill => refill.source == source and refill.is_after(moment))
+    else return source
+
+  @source_count + next
+}
+
+fn Refill.is_after(self, moment: Moment?) -> Bool {
+  if moment is some(time) { @at > time } else { true }
+}
+
+// Returns the additions, each with its lot in place of its source.
+pub fn Lots.by_lot(self, additions: [Addition]) -> List<Addition> {
+  additions.map(each => Addition { ..each, source: @lot_at(each.source, each.at) })
+}
+
+// Returns the makeup that a lot was given.
+pub fn Lots.makeup_of(self, setup: Setup, lot: Size) -> [Level] {
+  (source, end) = if lot < @source_count {
+    (lot, @refills.size)
+  } else {
+    (@refills[lot - @source_count].source, lot - @source_count)
+  }
+
+  last = @refills[..end].find_last_where(refill => refill.source == source)
+    else return setup.sources[source].makeup
+
+  @refills[last].makeup
+}
+
+// Returns one property's expected level in each lot.
+pub fn Lots.expected_levels(self, setup: Setup, property: Int) -> List<Level> {
+  List.filled_by(@count(), lot => @makeup_of(setup, lot)[property])
+}
+
+// Two additions are of the same lot just when they're of one source, with no refill between them.
+pub proof fn only_a_refill_starts_a_lot(lots: Lots, setup: Setup, a: Addition, b: Addition) {
+  require lots.source_count == setup.sources.size
+  require a.source < lots.source_count and b.source < lots.source_count and a.at <= b.at
+  claim (lots.lot_at(a.source, a.at) == lots.lot_at(b.source, b.at))
+    == (a.source == b.source and every refill in lots.refills {
+      refill.source != a.source or not (a.at < refill.at <= b.at)
+    })
+}
+
+// An addition's lot has the makeup of the source's last refill that's no later, or else the one
+// that it opened with.
+pub proof fn an_addition_has_the_last_makeup_before_it(
+  lots: Lots,
+  setup: Setup,
+  addition: Addition,
+) {
+  require addition.source < lots.source_count and lots.source_count == setup.sources.size
+  claim identical(
+    lots.makeup_of(setup, lots.lot_at(addition.source, addition.at)),
+    if lots.refills.last_where(each => each.source == addition.source and each.at <= addition.at)
+        is some(last) {
+      last.makeup
+    } else {
+      setup.sources[addition.source].makeup
+    },
+  )
+}
