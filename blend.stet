@@ -7,16 +7,17 @@ import ./inner/change {
   Draft, is_renewed, is_restocked, property_after, source_after, source_named,
 }
 import ./inner/history { History, comes_after, extended }
-import ./inner/learning { Estimate, Evidence, Sample, estimate_all, is_measured }
+import ./inner/learning { Estimate, Evidence, Sample, is_measured }
 import ./inner/ledger {
-  Addition, Count, Ledger, added_before, added_since, is_since, is_withdrawn, mixed_before, units,
-  without_last,
+  Addition, Count, Ledger, added_before, added_since, is_since, is_withdrawn, mixed_before, totals,
+  totals_before, units, without_last,
 }
+import ./inner/lots { Lots, Refill, is_inserted }
 import ./inner/plan { is_frank, judge, recipe_in }
 import ./inner/problem
 import ./inner/rounding { stock_lacking }
 import ./inner/search { best_recipe }
-import ./inner/setup { Setup, is_as_given, is_in_order }
+import ./inner/setup { Setup, checked_makeup, is_as_given, is_from, is_in_order, is_makeup }
 import ./inner/task { OwnMargin, Target, Task, floats, is_level_of_mix, sum_of_products }
 
 pub type Change = change.Change
@@ -43,17 +44,20 @@ data Assay { sampled_at: Moment, readings: List<Level> }
 // One batch, from empty to full. Every list that it returns follows the order of its sources or its
 // properties.
 pub type Batch {
-  // Its makeups stay as the caller gave them. Revised ones would count `earlier` twice.
+  // Its makeups are the opening lots', as the caller gave them. Revised ones would count `earlier`
+  // twice.
   setup: Setup,
   // What the assays of earlier batches showed of each property.
   earlier: List<Evidence>,
   // When earlier batches last added and counted each source.
   histories: List<History>,
   ledger: Ledger,
+  lots: Lots,
   assays: List<Assay>,
 }
   claim @ledger.stock.size == @setup.sources.size and @earlier.size == @setup.properties.size
-  claim @histories.size == @setup.sources.size
+  claim @histories.size == @setup.sources.size and @lots.source_count == @setup.sources.size
+  claim every refill in @lots.refills { is_in_order(refill.makeup, @setup.properties) }
   // There's always some material to explain an assay.
   claim every assay in @assays { mixed_before(@ledger.additions, assay.sampled_at) > 0 }
   // Each kind of report changes only its own part of the record.
@@ -67,6 +71,7 @@ pub type Batch {
   claim every method except [count_stock, withdraw_count] {
     @ledger.counts == old @ledger.counts and @ledger.all_counts == old @ledger.all_counts
   }
+  claim every method except [new_lot] { identical(@lots, old @lots) }
   claim every method except [resize] { @ledger.size == old @ledger.size }
 
 // Starts an empty batch that's to hold `size` units. Use any unit, but the same one throughout.
@@ -74,6 +79,7 @@ pub fn Batch.new(size: Int, properties: [Property], sources: [Source]) -> Batch 
   claim if succeeds {
     result.ledger.size == size
       and result.ledger.additions.is_empty()
+      and result.lots.refills.is_empty()
       and identical(result.setup.properties, properties)
       and result.setup.sources.size == sources.size
       and every i, source in sources {
@@ -93,7 +99,14 @@ pub fn Batch.new(size: Int, properties: [Property], sources: [Source]) -> Batch 
   stock = sources.map(source => units(source.stock))
   earlier = properties.map(_ => Evidence())
   histories = sources.map(_ => History {})
-  Batch { setup: checked, earlier, histories, ledger: Ledger(size, stock), assays: [] }
+  Batch {
+    setup: checked,
+    earlier,
+    histories,
+    ledger: Ledger(size, stock),
+    lots: Lots(sources.size),
+    assays: [],
+  }
 }
 
 // Starts an empty batch that's to hold `size` units, with all that's been learned so far and the
@@ -105,6 +118,7 @@ pub fn Batch.next(self, size: Int, changes: [Change] = []) -> Batch fails Proble
     result.ledger.size == size
       and result.ledger.additions.is_empty()
       and result.assays.is_empty()
+      and result.lots.refills.is_empty()
       and (every count in result.ledger.counts { count.at is none })
       and every counts in result.ledger.all_counts { counts.size == 1 }
   }
@@ -112,7 +126,7 @@ pub fn Batch.next(self, size: Int, changes: [Change] = []) -> Batch fails Proble
   claim if succeeds and changes.is_empty() { result.ledger.stock == @ledger.stock }
 
   // It has just the sources that the changes leave. Each has the cost, stock, makeup and drift that
-  // they last gave it, or else its own in this batch.
+  // they last gave it, or else its own in this batch, with its latest lot's makeup.
   claim if succeeds {
     every name: Text {
       if source_after(changes, name, @source_left(name)) is some(wanted) {
@@ -132,7 +146,8 @@ pub fn Batch.next(self, size: Int, changes: [Change] = []) -> Batch fails Proble
       }
   }
 
-  // What's known of a source follows its name, unless it's added or given a fresh makeup.
+  // What's known of a source's latest lot follows its name, unless it's added or given a fresh
+  // makeup.
   claim if succeeds {
     every property, evidence in result.earlier {
       every position, source in result.setup.sources {
@@ -147,8 +162,8 @@ pub fn Batch.next(self, size: Int, changes: [Change] = []) -> Batch fails Proble
   // What's known is measured from a source's expected levels, so those have to stay as they were.
   claim if succeeds {
     every source in result.setup.sources {
-      is_renewed(changes, source.name) or any each in @setup.sources {
-        each.name == source.name and identical(each.makeup, source.makeup)
+      is_renewed(changes, source.name) or any i, each in @setup.sources {
+        each.name == source.name and identical(@makeup_of(i), source.makeup)
       }
     }
   }
@@ -166,7 +181,8 @@ pub fn Batch.next(self, size: Int, changes: [Change] = []) -> Batch fails Proble
     }
   }
 
-  var draft = Draft(@setup, @ledger.stock)
+  latest = List.filled_by(@setup.sources.size, i => copy @makeup_of(i))
+  var draft = Draft(@setup, @ledger.stock, latest)
   prove every name: Text {
     identical(source_named(draft.sources, name), @source_left(name))
   }
@@ -181,8 +197,8 @@ pub fn Batch.next(self, size: Int, changes: [Change] = []) -> Batch fails Proble
   }
 
   prove every source in draft.sources {
-    is_renewed(changes, source.name) or any each in @setup.sources {
-      each.name == source.name and identical(each.makeup, source.makeup)
+    is_renewed(changes, source.name) or any i, each in @setup.sources {
+      each.name == source.name and identical(@makeup_of(i), source.makeup)
     }
   }
 
@@ -195,7 +211,9 @@ pub fn Batch.next(self, size: Int, changes: [Change] = []) -> Batch fails Proble
   }
 
   samples = @samples()
-  positions = @setup.sources.map(source => draft.position_of(source.name))
+  positions =
+    List.filled_by(@lots.count(), lot => { draft.position_of((try @setup.sources.get(lot)).name) })
+
   batch.earlier = List.filled_by(@earlier.size, i => @carried(i, samples, positions, batch.setup))
   batch.histories = @histories_for(draft.sources, changes)
   batch
@@ -211,7 +229,7 @@ fn Batch.histories_for(self, sources: [Source], changes: [Change]) -> List<Histo
   })
 }
 
-// Returns all the evidence on one property, for a batch that has its sources at these positions.
+// Returns all the evidence on one property, for a batch that has its lots at these positions.
 fn Batch.carried(
   self,
   property: Size,
@@ -219,36 +237,60 @@ fn Batch.carried(
   positions: [Int?],
   next: Setup,
 ) -> Evidence {
-  proved require property < @earlier.size and positions.size == @setup.sources.size
+  proved require property < @earlier.size and positions.size == @lots.count()
   proved require @are_matched(samples)
   claim every position: Int {
     result.sampled.has(position)
       == any i, each in positions { each == position and @was_measured(i, property) }
   }
 
-  var evidence = copy @earlier[property]
-  expected = @setup.expected_levels(property)
+  var evidence = @earlier_by_lot(property)
+  expected = @lots.expected_levels(@setup, property)
   evidence.add(@setup.properties[property], expected, samples)
   evidence.renumber(@setup.properties[property], expected, positions)
   evidence.drift(@setup.properties[property].possible, next.expected_levels(property), next.sources)
   evidence
 }
 
-// Whether a source's level is uncertain, and an assay of this batch or an earlier one has read it
-// in a sample that was taken after some of the source went in.
-spec fn Batch.was_measured(self, source: Int, property: Int) -> Bool {
-  level = @setup.sources[source].makeup[property]
-  @earlier[property].sampled.has(source)
+// Returns what earlier batches showed of one property, which is of the lots that this one opened
+// with.
+fn Batch.earlier_by_lot(self, property: Size) -> Evidence {
+  proved require property < @earlier.size
+  claim every lot: Int {
+    result.sampled.has(lot) == @was_measured_earlier(lot, property)
+  }
+
+  var evidence = copy @earlier[property]
+  opening: List<Int?> = List.filled_by(@setup.sources.size, source => @lots.lot_at(source, none))
+  evidence.renumber(@setup.properties[property], @setup.expected_levels(property), opening)
+  evidence
+}
+
+spec fn Batch.was_measured_earlier(self, lot: Int, property: Int) -> Bool {
+  any source in @earlier[property].sampled {
+    0 <= source < @setup.sources.size and @lots.lot_at(source, none) == lot
+  }
+}
+
+// Whether a lot's level is uncertain, and an assay of this batch or an earlier one has read it in a
+// sample that was taken after some of the lot went in.
+spec fn Batch.was_measured(self, lot: Int, property: Int) -> Bool {
+  level = @makeup_of(lot)[property]
+  @was_measured_earlier(lot, property)
     or (level.uncertainty > 0.0 and any assay in @assays {
-      added_before(@ledger.additions, source, assay.sampled_at) > 0
+      added_before(@additions_by_lot(), lot, assay.sampled_at) > 0
         and any reading in assay.readings { reading.property == level.property }
     })
 }
 
-// The source that has this name, as it was given but with the stock that's left.
+fn Batch.makeup_of(self, lot: Size) -> [Level] { @lots.makeup_of(@setup, lot) }
+
+fn Batch.additions_by_lot(self) -> List<Addition> { @lots.by_lot(@ledger.additions) }
+
+// The source that has this name, as it was given but with its latest lot and the stock that's left.
 spec fn Batch.source_left(self, name: Str) -> Source? {
   i = try @setup.sources.find_where(source => source.name == name)
-  Source { ..@setup.sources[i], stock: @ledger.stock[i] }
+  Source { ..@setup.sources[i], stock: @ledger.stock[i], makeup: @makeup_of(i) }
 }
 
 // Reports an amount that went into the mixer. Additions may be reported in any order.
@@ -292,6 +334,28 @@ pub fn Batch.assay(edit self, sampled_at: Moment, readings: [Level]) fails Probl
   @setup.check_readings(readings)
   check_not_empty(@ledger, sampled_at)
   @assays.push(Assay { sampled_at, readings })
+}
+
+// Reports that a source was refilled with a lot that's expected to have these levels. Its additions
+// from that moment on are of the new lot, until its next. Lots may be reported in any order, and of
+// those at one moment the last reported holds. The stock is unchanged, so count that too.
+pub fn Batch.new_lot(edit self, source: Str, levels: [Level], at: Moment) fails Problem {
+  claim succeeds == (@setup.has_source(source) and is_makeup(levels, @setup.properties))
+  claim identical(@ledger, old @ledger)
+  claim if fails {
+    identical(self, old self)
+  } else {
+    any refill in @lots.refills {
+      is_inserted(refill, old @lots.refills, @lots.refills)
+        and @setup.sources[refill.source].name == source
+        and is_from(refill.makeup, levels)
+        and refill.at == at
+    }
+  }
+
+  position = @setup.find_source(source)
+  makeup = checked_makeup(source, levels, @setup.properties)
+  @lots.add(Refill { source: position, makeup, at })
 }
 
 // Takes back an addition that was reported by mistake. Pass what was passed to `add`.
@@ -472,8 +536,9 @@ pub fn Batch.plan(self, margin: Margin = 2.0, max_trials: Trials = 1000) -> Plan
   judge(recipe, @setup.properties)
 }
 
-// Returns the sources as they're now known, with their revised makeup and the stock that's left.
-// These levels leave out how the sources' errors are linked, so start the next batch with `next`.
+// Returns the sources as they're now known, with their latest lot's revised makeup and the stock
+// that's left. These levels leave out how the sources' errors are linked, so start the next batch
+// with `next`.
 pub fn Batch.sources(self) -> List<Source> {
   claim result.size == @setup.sources.size and every i, source in result {
     given = @setup.sources[i]
@@ -489,7 +554,7 @@ pub fn Batch.sources(self) -> List<Source> {
     every property, level in source.makeup {
       level.property == @setup.properties[property].name
         and identical(level.value, @estimates()[property].values[i])
-        and (@was_measured(i, property) or identical(level, @setup.sources[i].makeup[property]))
+        and (@was_measured(i, property) or identical(level, @makeup_of(i)[property]))
     }
   }
 
@@ -505,7 +570,7 @@ pub fn Batch.sources(self) -> List<Source> {
 // began, in the order that they were reported. One may be a typing slip, a mislabeled sample or the
 // wrong ingredient in a bin. They count like any other reading until they're withdrawn.
 pub fn Batch.surprises(self) -> List<Surprise> {
-  at_start = estimate_all(@setup, @earlier, [])
+  at_start = List.filled_by(@earlier.size, property => @estimate(property, []))
   var found = List<Surprise>()
   for i, sample in @samples() {
     for reading in sample.readings {
@@ -549,23 +614,24 @@ pub fn Batch.contents_at(self, moment: Moment) -> List<Portion> {
 }
 
 // Matches each assay to the material that it was drawn from. It's worked out afresh each time, so
-// an addition that's reported after the assay still counts if it happened before the sample.
+// an addition or a lot that's reported after the assay still counts if it came before the sample.
 fn Batch.samples(self) -> List<Sample> {
   claim @are_matched(result)
 
+  additions = @additions_by_lot()
   @assays.map(assay => Sample {
-    contents: @ledger.contents_before(assay.sampled_at),
+    contents: totals_before(additions, @lots.count(), assay.sampled_at),
     readings: assay.readings,
   })
 }
 
-// Whether there's a sample for each assay, which holds just what was added before it was taken.
+// Whether there's a sample for each assay, with just what was added of each lot before it.
 spec fn Batch.are_matched(self, samples: [Sample]) -> Bool {
   samples.size == @assays.size and every i, sample in samples {
     identical(sample.readings, @assays[i].readings)
-      and sample.contents.size == @setup.sources.size
-      and every source, amount in sample.contents {
-        amount == added_before(@ledger.additions, source, @assays[i].sampled_at)
+      and sample.contents.size == @lots.count()
+      and every lot, amount in sample.contents {
+        amount == added_before(@additions_by_lot(), lot, @assays[i].sampled_at)
       }
   }
 }
@@ -576,19 +642,33 @@ fn Batch.estimates(self) -> List<Estimate> {
   claim result.size == @setup.properties.size and every i, estimate in result {
     identical(
       estimate,
-      Estimate(@setup.properties[i], @setup.expected_levels(i), @samples(), @earlier[i]),
+      Estimate(
+        @setup.properties[i],
+        @lots.expected_levels(@setup, i),
+        @samples(),
+        @earlier_by_lot(i),
+      ),
     )
   }
 
-  // No assay is ever blamed on a source that it didn't measure.
+  // No assay is ever blamed on a lot that it didn't measure.
   claim every property, estimate in result {
-    estimate.values.size == @setup.sources.size and every i, source in @setup.sources {
-      identical(estimate.expected[i], source.makeup[property])
-        and estimate.evidence.sampled.has(i) == @was_measured(i, property)
+    estimate.values.size == @lots.count() and every lot in 0..@lots.count() {
+      identical(estimate.expected[lot], @makeup_of(lot)[property])
+        and estimate.evidence.sampled.has(lot) == @was_measured(lot, property)
     }
   }
 
-  estimate_all(@setup, @earlier, @samples())
+  samples = @samples()
+  List.filled_by(@earlier.size, property => @estimate(property, samples))
+}
+
+// Returns one property's estimate, from its evidence in earlier batches and these samples.
+fn Batch.estimate(self, property: Size, samples: [Sample]) -> Estimate {
+  proved require property < @earlier.size
+
+  expected = @lots.expected_levels(@setup, property)
+  Estimate(@setup.properties[property], expected, samples, @earlier_by_lot(property))
 }
 
 // Whether a task has this batch's amounts, costs and ranges, and these estimates' levels.
@@ -597,12 +677,13 @@ spec fn Batch.is_posed_by(self, task: Task, estimates: [Estimate]) -> Bool {
     and task.remaining == @ledger.remaining
     and task.stock == @ledger.stock
     and identical(task.costs, @setup.sources.map(source => source.cost))
-    and task.added.size == @setup.sources.size
-    and (every i, amount in task.added { amount == added_since(@ledger.additions, i, none) })
+    and task.added.size == @lots.count()
+    and (every lot, amount in task.added { amount == added_since(@additions_by_lot(), lot, none) })
     and task.targets.size == @setup.properties.size
     and estimates.size == @setup.properties.size
     and every i, target in task.targets {
       identical(target.levels, estimates[i].values)
+        and target.replaced == @lots.refills.size
         and identical(target.range, @setup.properties[i].target)
         and identical(target.possible, @setup.properties[i].possible)
     }
@@ -626,11 +707,12 @@ fn Batch.task(self, estimates: [Estimate], deviations: F64) -> Task {
   Task {
     size: @ledger.size,
     remaining: @ledger.remaining,
-    added: @ledger.contents(),
+    added: totals(@additions_by_lot(), @lots.count()),
     stock: @ledger.stock,
     costs: @setup.sources.map(source => source.cost),
     targets: List.filled_by(estimates.size, i => Target {
       levels: estimates[i].values,
+      replaced: @lots.refills.size,
       range: @setup.properties[i].target,
       possible: @setup.properties[i].possible,
       margin: if deviations > 0.0 {
@@ -653,9 +735,11 @@ spec fn Batch.are_predicted(self, levels: [Level], estimates: [Estimate], amount
     }
 }
 
+// Each lot's share of the finished batch. The further amounts are of the sources' latest lots.
 spec fn Batch.finished_shares(self, amounts: [F64]) -> [F64] {
-  range_list(0, amounts.size).map(i => {
-    (F64(added_since(@ledger.additions, i, none)) + amounts[i]) / F64(@ledger.size)
+  range_list(0, @lots.count()).map(lot => {
+    further = if lot < amounts.size { amounts[lot] } else { 0.0 }
+    (F64(added_since(@additions_by_lot(), lot, none)) + further) / F64(@ledger.size)
   })
 }
 

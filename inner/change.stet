@@ -27,15 +27,20 @@ pub type Draft {
   claim @properties.all_distinct(property => property.name)
   claim @sources.all_distinct(source => source.name)
 
-// Starts from a batch's setup, with the stock that it has left.
-pub fn Draft.new(setup: Setup, stock: [Units]) -> Draft {
-  require stock.size == setup.sources.size
+// Starts from a batch's setup, with the stock that it has left and each source's latest makeup.
+pub fn Draft.new(setup: Setup, stock: [Units], makeups: [List<Level>]) -> Draft {
+  require stock.size == setup.sources.size and makeups.size == stock.size
   claim identical(result.properties, setup.properties) and result.forgotten.is_empty()
   claim result.sources.size == stock.size and every i, source in setup.sources {
-    identical(result.sources[i], Source { ..source, stock: stock[i] })
+    identical(result.sources[i], Source { ..source, stock: stock[i], makeup: makeups[i] })
   }
 
-  sources = List.filled_by(stock.size, i => Source { ..setup.sources[i], stock: stock[i] })
+  sources = List.filled_by(stock.size, i => Source {
+    ..setup.sources[i],
+    stock: stock[i],
+    makeup: makeups[i],
+  })
+
   Draft { properties: copy setup.properties, sources }
 }
 

@@ -3,8 +3,10 @@
 // The expected levels and the lab's errors are taken to be independent and normally distributed,
 // and the estimate is the most likely set of possible levels. So a surprise is shared among the
 // sources in the sample, with more going to those that were plentiful in it and less well known.
+//
+// Each lot of a refilled source is a source of its own here, numbered as in ./lots.
 import ./least_squares { Fit }
-import ./setup { Level, Property, Range, Setup, Source }
+import ./setup { Level, Property, Range, Source }
 
 // An assay, with how much of each source the mixer held when its sample was taken.
 pub data Sample { contents: List<Int>, readings: List<Level> }
@@ -115,36 +117,22 @@ pub fn Evidence.drift(edit self, possible: Range, expected: [Level], sources: [S
   @sampled = still + moved
 }
 
-// Returns an estimate for each property, from its evidence in earlier batches and these samples.
-pub fn estimate_all(setup: Setup, earlier: [Evidence], samples: [Sample]) -> List<Estimate> {
-  claim result.size == setup.properties.size and every i, estimate in result {
-    identical(
-      estimate,
-      Estimate(setup.properties[i], setup.expected_levels(i), samples, earlier[i]),
-    )
-  }
-
-  List.filled_by(setup.properties.size, i => {
-    Estimate(setup.properties[i], setup.expected_levels(i), samples, earlier[i])
-  })
-}
-
 pub fn Estimate.new(
   property: Property,
   expected: [Level],
   samples: [Sample],
-  earlier: Evidence = Evidence(),
+  take earlier: Evidence = Evidence(),
 ) -> Estimate {
   // A source that was in no sample is never blamed for one.
   claim result.values.size == expected.size and every source, level in expected {
     identical(result.values[source], level.value)
-      or earlier.sampled.has(source)
+      or (old earlier).sampled.has(source)
       or is_measured(source, property, expected, samples)
   }
 
   claim identical(result.expected, expected) and every source: Int {
     result.evidence.sampled.has(source)
-      == (earlier.sampled.has(source) or is_measured(source, property, expected, samples))
+      == ((old earlier).sampled.has(source) or is_measured(source, property, expected, samples))
   }
 
   var evidence = earlier, values = expected.map(level => level.value)

@@ -47,9 +47,14 @@ pub spec fn is_as_given(kept: Source, given: Source) -> Bool {
     and identical(kept.cost, given.cost)
     and kept.stock == given.stock
     and identical(kept.drift, given.drift)
-    and every level in kept.makeup {
-      any each in given.makeup { identical(level, each) }
-    }
+    and is_from(kept.makeup, given.makeup)
+}
+
+// Whether each level that's kept is one that was given.
+pub spec fn is_from(kept: [Level], given: [Level]) -> Bool {
+  every level in kept {
+    any each in given { identical(level, each) }
+  }
 }
 
 pub fn Range.has(self, value: F64) -> Bool {
@@ -172,19 +177,41 @@ fn checked_source(source: Source, properties: [Property]) -> Source {
   }
 
   check_drift(source.name, source.drift)
-  check_levels(source.makeup, properties, source.name)
-  makeup = properties.map(property => {
-    level = source.makeup.first_where(each => each.property == property.name)
-      else fail Problem.missing_level(source.name, property.name)
+  Source { ..source, makeup: checked_makeup(source.name, source.makeup, properties) }
+}
+
+// Returns a source's expected levels in the order of the properties.
+pub fn checked_makeup(source: Str, levels: [Level], properties: [Property]) -> List<Level> {
+  claim succeeds == is_makeup(levels, properties)
+  claim if succeeds { is_in_order(result, properties) and is_from(result, levels) }
+
+  check_levels(levels, properties, source)
+  properties.map(property => {
+    level = levels.first_where(each => each.property == property.name)
+      else fail Problem.missing_level(source, property.name)
 
     if not property.possible.has(level.value) {
-      fail Problem.impossible_level(source.name, property.name)
+      fail Problem.impossible_level(source, property.name)
     }
 
     level
   })
+}
 
-  Source { ..source, makeup }
+// Whether there's just one level of each property, which is possible and can be used.
+pub spec fn is_makeup(levels: [Level], properties: [Property]) -> Bool {
+  levels.all_distinct(level => level.property)
+    and (every level in levels {
+      (any property in properties { property.name == level.property })
+        and level.value.abs() <= 1e30
+        and 0.0 <= level.uncertainty <= 1e30
+    })
+    and every property in properties {
+      any level in levels {
+        level.property == property.name
+          and property.possible.low <= level.value <= property.possible.high
+      }
+    }
 }
 
 pub fn check_drift(source: Str, drift: F64) {
