@@ -12,7 +12,7 @@ import ./inner/ledger {
   Addition, Count, Ledger, added_before, added_since, is_since, is_withdrawn, mixed_before, totals,
   totals_before, units, without_last,
 }
-import ./inner/lots { Lots, Refill, is_inserted }
+import ./inner/lots { Lots, Refill, is_inserted, is_last_withdrawn }
 import ./inner/plan { is_frank, judge, recipe_in }
 import ./inner/problem
 import ./inner/rounding { stock_lacking }
@@ -71,7 +71,7 @@ pub type Batch {
   claim every method except [count_stock, withdraw_count] {
     @ledger.counts == old @ledger.counts and @ledger.all_counts == old @ledger.all_counts
   }
-  claim every method except [new_lot] { identical(@lots, old @lots) }
+  claim every method except [new_lot, withdraw_lot] { identical(@lots, old @lots) }
   claim every method except [resize] { @ledger.size == old @ledger.size }
 
 // Starts an empty batch that's to hold `size` units. Use any unit, but the same one throughout.
@@ -400,6 +400,25 @@ pub fn Batch.withdraw_assay(edit self, sampled_at: Moment, readings: [Level]) fa
 
   position = @assays.find(Assay { sampled_at, readings }) else fail Problem.not_reported
   _ = @assays.remove(position)
+}
+
+// Takes back a lot that was reported by mistake. Pass what was passed to `new_lot`. Its additions
+// are then of the lot before it.
+pub fn Batch.withdraw_lot(edit self, source: Str, levels: [Level], at: Moment) fails Problem {
+  claim succeeds == any i, each in @setup.sources {
+    each.name == source and any refill in old @lots.refills { refill.is_report_of(i, levels, at) }
+  }
+
+  claim identical(@ledger, old @ledger)
+  claim if fails {
+    identical(self, old self)
+  } else {
+    any i, each in @setup.sources {
+      each.name == source and is_last_withdrawn(i, levels, at, old @lots.refills, @lots.refills)
+    }
+  }
+
+  @lots.withdraw(@setup.find_source(source), levels, at)
 }
 
 // Reports how much of a source there was at some moment, as after a delivery or when a bin runs

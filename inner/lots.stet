@@ -3,6 +3,7 @@
 // A lot is known by a number. Each source's latest lot has the source's own, so a recipe's amounts
 // need no translating. After those comes one for each refill, which is the lot that it replaced.
 import ./ledger { Addition }
+import ./problem { Problem }
 import ./setup { Level, Setup }
 
 // A source's additions are of a lot with this makeup from this moment on, until its next refill.
@@ -38,6 +39,44 @@ pub spec fn is_inserted(refill: Refill, before: [Refill], after: [Refill]) -> Bo
       and identical(before, after.without(i))
       and every later in after[i + 1..] { later.at > refill.at }
   }
+}
+
+pub fn Lots.withdraw(edit self, source: Size, levels: [Level], at: Moment) {
+  claim @source_count == old @source_count
+  claim succeeds == any refill in old @refills { refill.is_report_of(source, levels, at) }
+  claim if fails {
+    identical(self, old self)
+  } else {
+    is_last_withdrawn(source, levels, at, old @refills, @refills)
+  }
+
+  position = @refills.find_last_where(refill => refill.is_report_of(source, levels, at))
+    else fail Problem.not_reported
+
+  _ = @refills.remove(position)
+}
+
+// Whether the last refill that was reported like this is gone, and the others are as they were.
+pub spec fn is_last_withdrawn(
+  source: Size,
+  levels: [Level],
+  at: Moment,
+  before: [Refill],
+  after: [Refill],
+) -> Bool {
+  any i, each in before {
+    each.is_report_of(source, levels, at)
+      and identical(after, before.without(i))
+      and every later in before[i + 1..] { not later.is_report_of(source, levels, at) }
+  }
+}
+
+// The levels may be in any order, as a makeup's may.
+pub fn Refill.is_report_of(self, source: Size, levels: [Level], at: Moment) -> Bool {
+  @source == source
+    and @at == at
+    and @makeup.size == levels.size
+    and @makeup.all(level => levels.has(level))
 }
 
 // Returns the lot that a source had at a moment. With none, it's the lot that it opened with.

@@ -109,3 +109,43 @@ test "a limit of 0 isn't measured against a lot that's been replaced" {
   batch.new_lot("A", [Level("fat", 10.0, 0.0), Level("toxin", 1.0, 0.0)], minute(0))
   expect planned(batch) == [0, 10]
 }
+
+test "a withdrawn lot leaves no trace" {
+  var batch = refilled()
+  batch.new_lot("corn", protein(10.0), minute(10))
+  batch.withdraw_lot("corn", protein(10.0), minute(10))
+  expect (batch.sources(), batch.plan()) == (refilled().sources(), refilled().plan())
+
+  batch.withdraw_lot("corn", protein(9.0), minute(10))
+  expect known(batch)[0] == "7.3035 ± 0.0705" and planned(batch) == [202, 298]
+  expect batch.withdraw_lot("corn", protein(each(9.0, 10.0)), minute(10)) fails :not_reported
+}
+
+test "of identical lots, the last reported is withdrawn" {
+  var batch = refilled()
+  for value in [10.0, 9.0] { batch.new_lot("corn", protein(value), minute(10)) }
+  expect known(batch)[0] == "9.3647 ± 0.3938"
+  batch.withdraw_lot("corn", protein(9.0), minute(10))
+  expect known(batch)[0] == "9.985 ± 0.3938"
+}
+
+test "only a lot that this batch has can be withdrawn" {
+  var batch = refilled(), later = batch.next(1000)
+  at = minute(10)
+  expect batch.withdraw_lot("oats", protein(9.0), at) fails :unknown_source("oats")
+  expect batch.withdraw_lot("soy", protein(9.0), at) fails :not_reported
+  expect batch.withdraw_lot("corn", protein(9.0), minute(11)) fails :not_reported
+  expect batch.withdraw_lot("corn", [Level("protein", 9.0, 0.6)], at) fails :not_reported
+  expect batch.withdraw_lot("corn", protein(9.0) + protein(9.0), at) fails :not_reported
+  expect batch.withdraw_lot("corn", [], at) fails :not_reported
+  expect later.withdraw_lot("corn", protein(9.0), at) fails :not_reported
+}
+
+test "a lot's levels may be in any order, when it's reported and when it's withdrawn" {
+  levels: List<Level> = [Level("fat", 3.0, 0.1), Level("ash", 1.0, 0.2)]
+  properties = levels.map(level => Property { name: level.property, target: Range {} })
+  var batch = Batch(10, properties, [Source { name: "corn", cost: 1.0, stock: 10, makeup: levels }])
+  batch.new_lot("corn", levels.reversed(), minute(0))
+  expect batch.sources()[0].makeup == levels
+  expect batch.withdraw_lot("corn", each(levels, levels.reversed()), minute(0)) succeeds
+}
