@@ -185,7 +185,7 @@ test "the search from inside doesn't go round in circles" {
   expect_the_same_from_inside(each(118, 21_694))
 }
 
-// The active set method runs past a test's limit on steps.
+// The active set method runs past a test's time limit.
 test "thousands of small steps are solved in good time, however many end on each limit" {
   var rng = random.new(1)
   range = each(Range { low: 0.0 }, Range { low: -0.05, high: 0.05 })

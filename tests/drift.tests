@@ -122,3 +122,23 @@ test "a level that drifts from a limit toward that same limit stays exactly on i
     expect batch.sources()[0].makeup[0].value == 0.0 and batch.plan() is :on_target(_)
   }
 }
+
+// Were every level possible, A would be below 0. It only comes back once B is held at 10.
+test "a tiny drift doesn't leave a level stuck on a limit" {
+  toxin = Property { name: "toxin", target: Range {}, possible: Range { low: 0.0, high: 10.0 } }
+  var batch = Batch(100, [toxin], ["A", "B"].map(name => {
+    Source { name, cost: 1.0, stock: 500, makeup: [Level("toxin", 5.0, 2.0)] }
+  }))
+
+  for time, (source, value) in [("B", 14.0), ("A", 6.5)] {
+    batch.add(source, 50, minute(time))
+    batch.assay(minute(time + 1), [Level("toxin", value, 0.1)])
+  }
+
+  (before, drift) = (known(batch), each(1e-9, 1e-8, 1e-7))
+  expect before == ["3.0198 ± 0.2222", "10 ± 0.0998"]
+  for _ in 0..5 {
+    batch = batch.next(100, [:drift("A", drift)])
+    expect known(batch) == before
+  }
+}

@@ -5,8 +5,14 @@ import random
 import ./kalman { Kalman, fractions }
 import ./mill { amounts, minute, recipe_of }
 
-// There's a filter for each property.
-data Trial { batch: Batch, properties: List<Property>, filters: List<Kalman>, mixer: List<Int> }
+// There's a filter for each property. A `replaced` source stands for a lot that's no longer listed.
+data Trial {
+  batch: Batch,
+  properties: List<Property>,
+  filters: List<Kalman>,
+  mixer: List<Int>,
+  replaced: Int? = none,
+}
 
 data Verdict { miss: F64 = 0.0, shortfall: F64 = 0.0, cost: F64 = 0.0 }
 
@@ -88,7 +94,7 @@ fn Trial.judge(self, sources: [Source], recipe: [Int], deviations: F64) -> Verdi
     var level = 0.0, strongest = 0.0
     for i, source in sources {
       level += shares[i] * source.makeup[p].value
-      strongest = max(strongest, source.makeup[p].value.abs())
+      if @replaced != i { strongest = max(strongest, source.makeup[p].value.abs()) }
     }
 
     Range { low, high } = target
@@ -139,6 +145,42 @@ test "a search that's cut short marks no recipe as the best that can be beaten" 
   trial = any_trial(edit rng, 4, 16)
   recipe = recipe_of(trial.batch.plan(max_trials: each(1, 2, 5)))
   expect not (recipe.is_best and trial.can_beat(amounts(recipe.portions), 2.0))
+}
+
+// The trial's batch has the old lot as a fourth source, which runs out.
+test "the best recipe is found when the mixer holds a lot that's been replaced" (seed: u32) {
+  var rng = random.new(seed)
+  properties = List.filled_by(rng.between(1, 3), i => any_property(edit rng, "{i}"))
+  var sources = List.filled_by(4, i => Source {
+    name: "{i}",
+    cost: rng.float(),
+    stock: if i == 3 { rng.between(1, 20) } else { 100 },
+    makeup: properties.map(each => any_level(edit rng, each.name)),
+  })
+
+  var plain = Batch(50, properties, sources), mixer = [0, 0, 0, 0]
+  var filters = List.filled_by(properties.size, i => Kalman(sources.map(each => each.makeup[i])))
+  new_lot = replace(edit sources[0].makeup, sources[3].makeup)
+  var refilled = Batch(50, properties, sources[..3])
+  refilled.new_lot("0", new_lot, minute(1))
+  for step in 0..rng.between(1, 4) {
+    (source, amount) = if step == 0 { (3, sources[3].stock) } else { (rng.below(3), 5) }
+    plain.add("{source}", amount, minute(step))
+    refilled.add("{source % 3}", amount, minute(step))
+    mixer[source] += amount
+    for i, edit filter in filters {
+      if rng.chance(0.6) { continue }
+
+      reading = Level(properties[i].name, filter.mean_of(fractions(mixer)) + rng.normal(), 0.2)
+      plain.assay(minute(step + 1), [reading])
+      refilled.assay(minute(step + 1), [reading])
+      filter.measure(mixer, reading)
+    }
+  }
+
+  trial = Trial { batch: plain, properties, filters, mixer, replaced: 3 }
+  recipe = recipe_of(refilled.plan())
+  expect recipe.is_best and not trial.can_beat(amounts(recipe.portions) + [0], 2.0)
 }
 
 // The filter's own arithmetic couldn't bear an assay of these, so there's none.

@@ -44,7 +44,7 @@ fn check_odd_series(seed: Int, has_changing_sources: Bool) {
 
   var batch = Batch(size, properties, sources)
   for _ in 0..4 {
-    check_odd_batch(edit rng, edit batch, properties)
+    check_odd_batch(edit rng, edit batch, properties, has_changing_sources)
     var changes = sources.map(source => Change.stock(source.name, source.stock))
     for source in sources {
       if rng.chance(0.3) {
@@ -60,10 +60,19 @@ fn check_odd_series(seed: Int, has_changing_sources: Bool) {
   }
 }
 
-fn check_odd_batch(edit rng: random.Rng, edit batch: Batch, properties: [Property]) {
+fn check_odd_batch(
+  edit rng: random.Rng,
+  edit batch: Batch,
+  properties: [Property],
+  has_lots: Bool,
+) {
   sources = batch.stock().map(portion => portion.source)
   for time in 0..rng.below(5) {
     source = rng.below(sources.size)
+    if has_lots and rng.chance(0.3) {
+      batch.new_lot(sources[source], odd_makeup(edit rng, properties), minute(time))
+    }
+
     most = min(batch.remaining(), batch.stock()[source].amount)
     if most == 0 { continue }
 

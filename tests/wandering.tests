@@ -1,5 +1,5 @@
-// Random series of batches whose sources change, against a filter that keeps every level that any
-// source has had.
+// Random series of batches whose sources drift and are refilled, against a filter that keeps every
+// level that any source has had.
 import blend { Batch, Change, Level, Property, Range, Source }
 import random
 import ./kalman { Kalman, fractions }
@@ -27,6 +27,14 @@ data Model {
   bins: List<Bin> = [],
   possible: Range,
 }
+
+data Lot { name: Text, given: Level, time: Int }
+
+type Report =
+  | add(name: Text, amount: Int, time: Int)
+  | assay(reading: Level, time: Int)
+  | lot(Lot)
+  | withdraw(Lot)
 
 // Some are known exactly, and some are on a limit.
 fn any_level(edit rng: random.Rng) -> Level {
@@ -129,30 +137,96 @@ fn Model.check(self, batch: Batch, mixer: [Int]) {
   expect_near(recipe.predictions[0], @known_of(likeliest, finished))
 }
 
-// Partly fills a batch, with assays on the way, and checks all that it says.
+// Puts a report somewhere among the others, no earlier than `first`. Returns where.
+fn insert_anywhere(
+  edit rng: random.Rng,
+  edit reports: List<Report>,
+  take report: Report,
+  first: Int,
+) -> Int {
+  position = rng.between(first, reports.size)
+  reports.insert(position, report)
+  position
+}
+
+// Makes the reports in any order that keeps the assays in theirs, and has no sample seem empty.
+fn report_jumbled(
+  edit rng: random.Rng,
+  edit batch: Batch,
+  additions: [Report],
+  assays: [Report],
+  lots: [Lot],
+) {
+  var reports = additions.first_items(1) + assays
+  for addition in additions[min(1, additions.size)..] {
+    _ = insert_anywhere(edit rng, edit reports, addition, 1)
+  }
+
+  for lot in lots {
+    // One at the same moment that's reported first counts for nothing, like one that's withdrawn.
+    var first = 0
+    if rng.chance(0.3) {
+      first = 1 + insert_anywhere(
+        edit rng,
+        edit reports,
+        :lot(Lot { ..lot, given: any_level(edit rng) }),
+        0,
+      )
+    }
+
+    _ = insert_anywhere(edit rng, edit reports, :lot(lot), first)
+    if rng.chance(0.3) {
+      mistake = Lot { ..lot, given: Level("fat", 2.0 + rng.float(), 1.0), time: rng.between(-1, 6) }
+      made = insert_anywhere(edit rng, edit reports, :lot(mistake), 0)
+      _ = insert_anywhere(edit rng, edit reports, :withdraw(mistake), made + 1)
+    }
+  }
+
+  for report in reports {
+    match report {
+      :add(name, amount, time) => batch.add(name, amount, minute(time))
+      :assay(reading, time) => batch.assay(minute(time), [reading])
+      :lot(lot) => batch.new_lot(lot.name, [lot.given], minute(lot.time))
+      :withdraw(lot) => batch.withdraw_lot(lot.name, [lot.given], minute(lot.time))
+    }
+  }
+}
+
+// Partly fills a batch, with refills and assays on the way, and checks all that it says. The model
+// follows them as they happen.
 fn Model.mix_and_check(edit self, edit rng: random.Rng, edit batch: Batch) {
-  (at_start, likeliest) = (copy self, @filter.likeliest_within(@ranges))
-  var mixer = List.filled(@ranges.size, 0), surprises = List<(Level, F64)>()
+  var at_start = copy self, mixer = List.filled(@ranges.size, 0), surprises = List<(Level, F64)>()
+  var additions = List<Report>(), assays = List<Report>(), lots = List<Lot>()
   for time in 0..rng.below(5) {
+    if rng.chance(0.3) {
+      (i, given) = (rng.below(@bins.size), any_level(edit rng))
+      level = @add_level(given)
+      @bins[i] = Bin { ..@bins[i], given, level }
+      _ = at_start.add_level(given)
+      mixer.push(0)
+      lots.push(Lot { name: @bins[i].name, given, time })
+    }
+
     (bin, amount) = (@bins[rng.below(@bins.size)], rng.between(1, 100))
-    batch.add(bin.name, amount, minute(time))
+    additions.push(:add(bin.name, amount, time))
     mixer[bin.level] += amount
     if rng.chance(0.3) { continue }
 
     reading = any_reading(edit rng)
-    batch.assay(minute(time + 1), [reading])
+    assays.push(:assay(reading, time + 1))
     @filter.measure(mixer, reading)
     for level, held in mixer {
       if held > 0 { @assayed.add(level) }
     }
 
-    expected = at_start.known_of(likeliest, mixer)
+    expected = at_start.known_of(at_start.filter.likeliest_within(at_start.ranges), mixer)
     spread = expected.uncertainty.hypot(reading.uncertainty)
     if (reading.value - expected.value).abs() > 4.0 * spread {
       surprises.push((reading, expected.value))
     }
   }
 
+  report_jumbled(edit rng, edit batch, additions, assays, lots)
   @check(batch, mixer)
   found = batch.surprises()
   expect found.size == surprises.size
@@ -170,7 +244,7 @@ test "estimates, predictions and surprises agree with a filter of every level" (
   }
 }
 
-fn expect_only_fading(seed: Int) {
+test "drift alone only fades what's known, and only of its own source" (seed: u32) {
   var rng = random.new(seed)
   var (batch, model) = any_start(edit rng)
   for _ in 0..3 {
@@ -197,9 +271,3 @@ fn expect_only_fading(seed: Int) {
     }
   }
 }
-
-test "drift alone only fades what's known, and only of its own source" (seed: u32) {
-  expect_only_fading(seed)
-}
-
-test "a tiny drift doesn't leave a level stuck on a limit" { expect_only_fading(2_388_260_862) }
