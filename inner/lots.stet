@@ -93,6 +93,11 @@ fn Refill.is_after(self, moment: Moment?) -> Bool {
 
 // Returns the additions, each with its lot in place of its source.
 pub fn Lots.by_lot(self, additions: [Addition]) -> List<Addition> {
+  claim result.size == additions.size and every i, each in additions {
+    result[i]
+      == Addition { source: @lot_at(each.source, each.at), amount: each.amount, at: each.at }
+  }
+
   additions.map(each => Addition { ..each, source: @lot_at(each.source, each.at) })
 }
 
@@ -142,4 +147,17 @@ pub proof fn an_addition_has_the_last_makeup_before_it(
       setup.sources[addition.source].makeup
     },
   )
+}
+
+// A source's own number is its lot from its last refill on, and it has its opening lot until its
+// first.
+pub proof fn the_first_and_last_lots(lots: Lots, setup: Setup, source: Size, moment: Moment) {
+  require source < lots.source_count and lots.source_count == setup.sources.size
+  claim (lots.lot_at(source, moment) == source)
+    == every refill in lots.refills { refill.source != source or refill.at <= moment }
+
+  claim (lots.lot_at(source, moment) == lots.lot_at(source, none))
+    == every refill in lots.refills { refill.source != source or refill.at > moment }
+
+  claim identical(lots.makeup_of(setup, lots.lot_at(source, none)), setup.sources[source].makeup)
 }
