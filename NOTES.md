@@ -28,6 +28,7 @@ None.
 - An addition can't be withdrawn if that would leave an assay with nothing in its sample. Withdraw the assay first.
 - Dropping a source, or giving it a fresh makeup, changes nothing that's known of the others. The old material still explains its share of the earlier assays, within the `possible` range that it last had.
 - A drifting source has a level of its own in each batch, from the first that assays it. Each stays within the `possible` range that its batch had, whether or not that batch was assayed. A level that several batches share, with no drift between them, has the range of the last.
+- A step that's under about a hundred-millionth of a level's uncertainty is lost in rounding, so a drift that small counts as none.
 - A drift that's outside 0 to 1 is refused, even if a later change in the same list replaces it.
 - A lot may be dated at any moment, and only divides its own batch's additions. The one with the latest moment is the source's latest, even if that's in the future.
 - Lots are identical if they have the same source, moment and levels, in any order. A lot is a new one even if its numbers are the same as the last one's. Only its own batch can withdraw it.

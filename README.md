@@ -42,9 +42,10 @@ demo/main.stet is a longer example, with two properties and a bin that runs shor
 | `assay(sampled_at, readings)` | Reports the lab's readings of any of the properties. Report the additions first, since a sample of an empty mixer is refused. |
 | `plan(margin = 2.0, max_trials = 1000)` | Returns a recipe for the rest of the batch, with its cost, each property's predicted level and any ranges that it misses. It fails if the stock can't fill the batch. |
 | `next(size, changes = [])` | Starts the next batch, with all that's been learned and the stock that's left. |
-| `sources()` | Returns the sources with their revised makeup and remaining stock. |
+| `new_lot(source, levels, at)` | Reports a refill, with the levels that the new lot is expected to have. |
+| `sources()` | Returns the sources with their latest lot's revised makeup, their remaining stock and their drift. |
 | `surprises()` | Returns the readings that are too far from what was known when the batch began to be chance. Look at these before you trust a plan. |
-| `withdraw_addition(…)`, `withdraw_assay(…)`, `withdraw_count(…)` | Takes back a mistaken report, given the same arguments. |
+| `withdraw_addition(…)`, `withdraw_assay(…)`, `withdraw_count(…)`, `withdraw_lot(…)` | Takes back a mistaken report, given the same arguments. |
 | `count_stock(source, amount, at)` | Reports a source's stock, as after a delivery. The latest count holds. |
 | `resize(size)` | Changes the batch's size, which can make room for a correction. |
 | `remaining()`, `stock()`, `contents_at(moment)` | Say what's still to add, what's left to add it from, and what the mixer held. |
@@ -67,7 +68,8 @@ Changes are made in order, and hold for later batches too.
 |-|-|
 | `:target(property, range)`, `:possible(property, range)` | Replaces one of a property's ranges. |
 | `:cost(source, cost)`, `:stock(source, amount)` | Replaces a source's cost or its stock. A replaced stock may be counted at any moment. |
-| `:makeup(source, levels)` | Gives a source a fresh expected makeup, as for a new delivery. That forgets what was learned of it, and of no other source. |
+| `:makeup(source, levels)` | Gives a source a fresh expected makeup, as for a new delivery. That forgets what was learned of it, and of no other source. It keeps its drift. |
+| `:drift(source, drift)` | Replaces a source's drift, for the step into this batch and later ones. |
 | `:add(source)` | Adds a `Source`, which goes last. |
 | `:drop(source)` | Removes a source, and forgets what was learned of it alone. To do without one for a while, set its stock to 0. |
 
@@ -77,8 +79,40 @@ The earlier batch is unchanged, and what's reported to it afterward doesn't reac
 
 **Don't carry learning by `Batch(size, properties, batch.sources())`.** An assay of a mix shows that if one source in it is weak then another is strong, and the listed levels lose that link. A formula that was assayed then seems less certain than it is, and a sample of one source no longer corrects the others. Worse, each batch of the same formula seems to tell its sources apart. After twenty, corn that's really known to ± 0.556 is given as ± 0.059, so margins are too small and sound readings are discounted.
 
+## Sources that change
+### Drift
+If a source's true levels wander from batch to batch, give it a `drift` from 0 to 1. It's 0 if you leave it out, and then each assay makes the plans surer, even once the source has moved on.
+
+```stet
+Source { name: "corn", cost: 0.20, stock: 5000, makeup: [Level("protein", 8.0, 1.0)], drift: 0.3 }
+```
+
+At each `next`, a true level's distance from its expected level is multiplied by √(1 − drift²). It then takes a random step, whose standard deviation is `drift` times the expected level's uncertainty. So what's learned fades back toward the expected makeup, whether or not the source is used. Nothing drifts within a batch, and each assay is explained by the levels that its own batch had.
+
+**To choose a drift:**
+1. Make each expected level the source's long-run average, and its uncertainty the standard deviation of its level over many batches. Drift never makes a source less certain than that, so a level with an uncertainty of 0 doesn't drift.
+2. Divide the standard deviation of the change from one batch to the next by that uncertainty. Corn of 8 ± 1 that moves by about 0.3 has a drift of 0.3. That's close for drifts up to about 0.6. If you're working from lab results, take twice the lab's variance off the change's variance first. One drift serves all of a source's properties, so go by the one that matters most.
+3. Or go by how long an assay stays useful. Drift is for each `next`, however much time has passed.
+
+| Drift | 0.05 | 0.1 | 0.2 | 0.3 | 0.5 | 0.7 | 0.9 | 1 |
+|-|-|-|-|-|-|-|-|-|
+| Batches until a learned difference has halved | 550 | 140 | 34 | 15 | 5 | 2 | 1 | It's gone at once |
+
+If in doubt, guess high. That pays for wider margins, where a low guess misses. In a simulated mill whose real drift was 0.3, 45% of batches ended in range when they were given a drift of 0, 81% with 0.1, 98% with 0.3, over 99% with 0.6, and 91% with 1, which learns nothing from earlier batches. If sound readings keep turning up in `surprises()`, raise it.
+
+### A new lot
+When a bin is refilled in mid-batch, report the new lot. Between batches, `:makeup` does the same job.
+
+```stet
+batch.new_lot("corn", [Level("protein", 9.0, 0.5)], at: start + 10m)
+```
+
+The source's additions from that moment on are of the new lot, until its next. Earlier ones stay what they were, in the mixer and in every sample. Lots may be reported in any order, before or after the additions and assays, and of those at one moment the last reported holds.
+
+A lot starts at the levels given, with no link to the one before, and an assay of a sample that holds both revises both. Recipes draw on the latest lot, and predictions and margins count each lot in the mixer at its own level and uncertainty. The next batch starts with the latest lot, which drifts back toward the levels that it was given. A lot changes no stock, so report a delivery with `count_stock` too.
+
 ## How it decides
-**Learning.** A property is taken to mix in proportion to the amounts, a source to be the same in every batch until it's given a fresh makeup, and a sample to be well mixed and too small to matter. Include any doubt about those in a reading's uncertainty. The estimates are the most likely levels, given the expected ones and all the assays. They stay in the property's `possible` range, which is 0 and up unless you give another. If a source is all but unknown, give it an uncertainty about as large as its level could be. With a far larger one, rounding error can move the levels that the assays haven't settled.
+**Learning.** A property is taken to mix in proportion to the amounts, a source to change only by its drift, a new lot or a fresh makeup, and a sample to be well mixed and too small to matter. Include any doubt about those in a reading's uncertainty. The estimates are the most likely levels, given the expected ones and all the assays. They stay in the property's `possible` range, which is 0 and up unless you give another. If a source is all but unknown, give it an uncertainty about as large as its level could be. With a far larger one, rounding error can move the levels that the assays haven't settled.
 
 **Planning.** A recipe is chosen to meet every range, or else to miss by as little as it can. Next it keeps `margin` standard deviations inside each limit, or else falls short of that by as little as it can, since a mix that's planned right on a limit misses half the time. Last, it's as cheap as it can be. Assays shrink the uncertainty, and so the cost of that margin.
 
@@ -88,7 +122,11 @@ The search for whole amounts stops after `max_trials`, and `is_best` says whethe
 
 In bench/main.stet, a plan takes about 3 ms for 15 sources, 5 properties and 10 assays, 1.4 s for 100, 30 and 100, and 25 s for 500, 50 and 1,000. With a margin of 0 it's 1 ms, 0.3 s and 4 s. Margins that are far out of reach are the slowest, at 0.2 s, 15 s and 40 s, and with a hundred sources or more the plan may then stop well short of the safest recipe. slow/times.sh runs the benchmark and checks its times.
 
-Earlier batches don't slow a plan, but each assayed source that's been dropped or given a fresh makeup does. For 15 sources and 5 properties, a plan takes about 10 ms after 1,000 of those and 20 ms after 3,000. If many estimates are held at a limit of `possible`, as when most levels are near 0, it's 25 ms and 80 ms.
+Where nothing drifts, earlier batches don't slow a plan, but each assayed source that's been dropped or given a fresh makeup does. For 15 sources and 5 properties, a plan takes about 10 ms after 1,000 of those and 20 ms after 3,000. If many estimates are held at a limit of `possible`, as when most levels are near 0, it's 25 ms and 80 ms.
+
+With drift, every earlier batch's levels are kept. After 1,000 assayed batches of 15 drifting sources and 5 properties, a plan takes about 15 ms if none of those levels is held at a limit, 0.1 s if a few are, and 0.3 to 0.5 s if many are. `sources()` and `surprises()` take about as long, and `next` takes 1 ms. With many held, drifts that differ a millionfold take it to about 1 s, and if the readings are also all but exact and far outside `possible`, to 4 s. The times grow in step with the series, to about 7 s for a plan with many held after 10,000 batches.
+
+Each lot costs about as much as another source. A plan for 15 sources with 100 new lots takes 7 ms, and one for 500 sources, 50 properties and 1,000 assays takes 100 s if every source has a new lot.
 
 ## What's proved
 These hold for every call that returns.
@@ -96,32 +134,36 @@ These hold for every call that returns.
 **Recipes**
 - A recipe's amounts are whole, none is negative, and with what's been added they make exactly the batch's size. A plan is refused just when the stock can't fill the batch.
 - No amount is more than its source's stock, which is its latest count, or else its opening stock, less what's been added since.
-- A predicted level is that of what's in the mixer together with the recipe's own amounts, at the levels that `sources()` lists. It's added up in floats, and may be moved onto a limit that's within rounding error. The recipe's cost is that of its own amounts.
+- A predicted level is that of what's in the mixer together with the recipe's own amounts, with each lot at its own estimated level. The recipe's are of the latest lots, at the levels that `sources()` lists. It's added up in floats, and may be moved onto a limit that's within rounding error. The recipe's cost is that of its own amounts.
 - A plan is off target exactly when one of its predictions is outside its range. Then it names those properties and no others, each with its own prediction and range.
 - The search for a recipe is given the batch's own amounts, stock, costs and ranges, those same levels, the `margin` that was asked for, and the estimates that the predictions' uncertainties come from. That it then finds the best recipe, and that `is_best` is right, is only tested.
 
 **Reports**
-- An addition, an assay, a stock count or a new size is recorded as it was given, and changes no other report.
-- A withdrawal takes back one report that has its arguments, and leaves the others in their order. Of identical counts, it's the last reported.
+- An addition, an assay, a stock count, a lot or a new size is recorded as it was given, and changes no other report. A lot changes no stock, cost or drift.
+- A withdrawal takes back one report that has its arguments, and leaves the others in their order. Of identical counts or lots, it's the last reported.
 - A withdrawn count leaves no trace. The stock depends only on the opening stock and the reports that stand, and of counts at one moment the last reported holds.
+- A withdrawn lot leaves no trace. It's taken off the list of lots, which is all that reporting it changed.
 - Each of those calls is refused only for a reason that's stated in its claims, such as an unknown name, an overfull batch or a sample of an empty mixer, and then it changes nothing. Which `Problem` it gives is only tested.
 
 **Learning**
-- Each assay is matched to exactly the amounts that were added to its own batch before it was sampled. The levels in `sources()` and in a plan are the estimator's answer for those samples and for what earlier batches passed on. That its answer is the likeliest one is only tested, and so are the uncertainties.
+- Two additions are of the same lot just when they're of one source, with no new lot after the first and by the second. An addition's lot has the levels of the latest one at or before it, and of those at one moment the last reported, or else the source's opening makeup.
+- Each assay is matched to exactly the amounts of each lot that were added to its own batch before it was sampled. The levels in `sources()` and in a plan are the estimator's answer for those samples and for what earlier batches passed on. That its answer is the likeliest one is only tested, and so are the uncertainties.
 - An addition that comes after every sample changes no estimate.
-- A source's level stays just as it was given unless an assay, in this batch or an earlier one, read that property in a sample that held the source.
+- A lot's level stays just as it was given unless an assay, in this batch or an earlier one, read that property in a sample that held the lot. `sources()` lists each source's latest lot.
 
 **The next batch**
-- It has the size that was asked for, and no additions or assays.
-- After any changes, it has just the sources that they leave. Each has the stock, cost and expected makeup that they last gave it, or else the stock that was left and its old cost and makeup. The same goes for each property's ranges.
+- It has the size that was asked for, and no additions, assays or new lots.
+- After any changes, it has just the sources that they leave. Each has the stock, cost, drift and expected makeup that they last gave it, or else the stock that was left, its old cost and drift, and the makeup that its latest lot was given. Every drift is from 0 to 1. The same goes for each property's ranges.
 - It refuses a count that's at or before an addition of that source in any earlier batch, or before a count of it there, unless the source has since been added or had its stock replaced. So a count never brings back stock that an earlier batch used after it.
-- The record of which levels have been measured follows each source by its name, and a source that's added or given a fresh makeup is off it. That the numbers which were learned follow it too is only tested.
+- The record of which levels have been measured follows each source's latest lot by its name, and a source that's added or given a fresh makeup is off it. That the numbers which were learned follow it too, and how they drift, are only tested.
 
 ## What's only tested
 - The estimates and their uncertainties, against a Kalman filter, with reports made in any order and withdrawn, and with readings that are all but exact. Where a level is held at a limit of `possible`, the estimates are checked to be the likeliest that are within it.
 - That learning is carried whole. Random series of batches are compared with one batch that has the same assays, and with one Kalman filter for their estimates, predictions and surprises. A series whose sources are dropped or given fresh makeups is compared with one that just stops using them.
+- Drift and lots, against a filter that keeps every level that any source has had, each within its own `possible` range. The random series change their drifts and ranges, and report lots in any order, with some overruled or withdrawn. They compare estimates, predictions and surprises.
+- That drift alone never makes a source more certain, nor less certain than its expected makeup, and changes nothing that's known of another, apart from rounding error.
 - Which setups and changes are accepted, the order of the next batch's sources, and that a batch and the next one don't affect each other.
-- That the recipe is the best one, and so makes up for what's in the mixer, against every possible recipe for small batches. Each is judged by its own uncertainty, from a Kalman filter. `is_best` is also checked with a search that's cut short, and with sources that are all but unknown.
+- That the recipe is the best one, and so makes up for what's in the mixer, against every possible recipe for small batches, some with a replaced lot in the mixer. Each is judged by its own uncertainty, from a Kalman filter. `is_best` is also checked with a search that's cut short, and with sources that are all but unknown.
 - That a plan for a dozen sources comes close. For 20 drawn feeds it keeps its margins, and costs within 0.1% of what a search that's run to the end finds.
-- That it all works together. Of 100 simulated batches with tight ranges and mislabeled sources, 10 really end in range without assays, and 97 with late ones.
+- That it all works together. Of 100 simulated batches with tight ranges and mislabeled sources, 10 really end in range without assays, and 97 with late ones. In a mill whose sources wander, the predictions' uncertainties are about the size of their real errors.
 - That no accepted input causes a panic or a NaN. Indexes and integer arithmetic are checked at run time, and so are the ranges of `margin` (0 or more) and `max_trials` (1 or more).
