@@ -124,7 +124,7 @@ In bench/main.stet, a plan takes about 3 ms for 15 sources, 5 properties and 10 
 
 Where nothing drifts, earlier batches don't slow a plan, but each assayed source that's been dropped or given a fresh makeup does. For 15 sources and 5 properties, a plan takes about 10 ms after 1,000 of those and 20 ms after 3,000. If many estimates are held at a limit of `possible`, as when most levels are near 0, it's 25 ms and 80 ms.
 
-With drift, every earlier batch's levels are kept. After 1,000 assayed batches of 15 drifting sources and 5 properties, a plan takes about 15 ms if none of those levels is held at a limit, 0.1 s if a few are, and 0.3 to 0.5 s if many are. `sources()` and `surprises()` take about as long, and `next` takes 1 ms. With many held, drifts that differ a millionfold take it to about 1 s, and if the readings are also all but exact and far outside `possible`, to 4 s. The times grow in step with the series, to about 7 s for a plan with many held after 10,000 batches.
+With drift, every earlier batch's levels are kept. After 1,000 assayed batches of 15 drifting sources and 5 properties, a plan takes about 15 ms if none of those levels is held at a limit, 0.1 s if a few are, and 0.3 to 0.5 s if many are. `sources()` and `surprises()` take about as long, and `next` takes 1 ms. Some odd cases are slower when many are held: about 1 s if the sources' drifts differ a millionfold, 2 s if the readings are a million times surer than the expected levels, and 4 s with both. The times grow in step with the series, to about 7 s for a plan with many held after 10,000 batches.
 
 Each lot costs about as much as another source. A plan for 15 sources with 100 new lots takes 7 ms, and one for 500 sources, 50 properties and 1,000 assays takes 100 s if every source has a new lot.
 

@@ -211,9 +211,10 @@ pub fn Batch.next(self, size: Int, changes: [Change] = []) -> Batch fails Proble
   }
 
   samples = @samples()
-  positions =
-    List.filled_by(@lots.count(), lot => { draft.position_of((try @setup.sources.get(lot)).name) })
 
+  // Only each source's latest lot goes on.
+  var positions = @setup.sources.map(source => draft.position_of(source.name))
+  positions.grow_to(@lots.count(), none)
   batch.earlier = List.filled_by(@earlier.size, i => @carried(i, samples, positions, batch.setup))
   batch.histories = @histories_for(draft.sources, changes)
   batch
