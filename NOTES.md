@@ -1,7 +1,8 @@
 # Notes
 
 ## Open questions
-None.
+1. What should a plan do when the stock could fill the batch, but only by taking a source past its most share? Any recipe would break rule 1 or rule 15, so for now there's none, and the failure says how many units have no room.
+2. Which least shares come first when the rest of the batch is too small for them all? For now it's those that lack the fewest units, since that keeps as many shares as can be kept.
 
 ## Rules that must always hold
 1. A recipe's amounts are whole units that add up to exactly what the batch still lacks.
@@ -14,14 +15,21 @@ None.
 8. Starting the next batch leaves the earlier one as it was, and what's reported to either afterward doesn't reach the other.
 9. A withdrawn count or lot leaves no trace.
 10. A count never brings back stock that an earlier batch used after it, unless I've since replaced that stock myself.
-11. A recipe that's marked best can't be beaten when each recipe is judged by its own predictions and their uncertainties.
+11. A recipe that's marked best can't be beaten by one that keeps the shares as well, when each recipe is judged by its own predictions and their uncertainties.
 12. An assay is explained only by the lots that were in its sample, however late I report either. A lot that no sample held stays just as I gave it.
 13. Drift alone never makes a source more certain, nor less certain than its expected makeup, and changes nothing that's known of another source.
+14. A recipe names just the sources that it would leave outside their shares.
+15. A recipe never adds to a source so as to take it past its most share.
 
 ## Other rules
 - Material that's added at the very moment of a sample isn't in that sample. With a coarse clock, give the sample the later time.
-- When the stock can't fill the batch, no recipe is given, and the failure says how many units are lacking.
-- When no recipe meets every range, the best is the one with the least total miss. That may miss two ranges slightly in place of one badly.
+- When the stock can't fill the batch, no recipe is given, and the failure says how many units are lacking. That comes before any failure over shares, and takes no account of them.
+- Shares come before ranges, margins and cost. They never cause a report to be refused, and change nothing that's learned.
+- A source's fraction is all that's been added of it, with the recipe's amount, divided by the batch's present size. That's one division of floats, with no tolerance, so only in a batch of over 10^15 units can rounding be worth a whole unit.
+- A source whose stock can't bring it up to its least share gets all of that stock. If no whole amount is within its share, it gets as much as its most allows. Either way it's named in `off_share`.
+- When the rest of the batch is too small for every least share, all of it goes to sources that are under theirs, and none gets more than it lacks. Those that can be brought all the way up come first, starting with the one that lacks least, and in the sources' order if they tie. Ranges, margins and cost decide who gets what's left. If a source is passed over that could have been brought up in place of others, the recipe isn't marked best.
+- Shares are checked one at a time, so leasts that add up to over 1, or mosts to under 1, are accepted. A low of minus infinity or a high of infinity is an end that's left out.
+- When no recipe that keeps the shares meets every range, the best is the one with the least total miss. That may miss two ranges slightly in place of one badly.
 - An addition is refused if it would overfill the batch or use more than the stock. If it really happened, resize the batch or count the stock, and report it again.
 - An addition comes out of a stock count that's at the same moment or earlier. The source's latest count holds, and of those at one moment the last reported. The others are kept, in case it's withdrawn.
 - Of identical counts, the last reported is the one withdrawn. A withdrawal is refused if this batch has no such count, or if the count or opening stock that would then hold is less than what's been added since.
@@ -29,7 +37,7 @@ None.
 - Dropping a source, or giving it a fresh makeup, changes nothing that's known of the others. The old material still explains its share of the earlier assays, within the `possible` range that it last had.
 - A drifting source has a level of its own in each batch, from the first that assays it. Each stays within the `possible` range that its batch had, whether or not that batch was assayed. A level that several batches share, with no drift between them, has the range of the last.
 - A step that's under about a hundred-millionth of a level's uncertainty is lost in rounding, so a drift that small counts as none.
-- A drift that's outside 0 to 1 is refused, even if a later change in the same list replaces it.
+- A bad drift or share is refused, even if a later change in the same list replaces it.
 - A lot may be dated at any moment, and only divides its own batch's additions. The one with the latest moment is the source's latest, even if that's in the future.
 - Lots are identical if they have the same source, moment and levels, in any order. A lot is a new one even if its numbers are the same as the last one's. Only its own batch can withdraw it.
 - A series keeps its first batch's properties. Give one that doesn't matter yet a target of `Range {}`.
@@ -47,4 +55,4 @@ None.
 - A property's margin is `margin` times the uncertainty that's predicted for it with that very recipe. The shortfall from it is measured as a miss is, and a level that's out of range counts as on its limit.
 - Two totals of misses, of shortfalls or of cost are tied if they're within about a billionth, or a billionth of their size. So in a huge batch a recipe may fall that far short of a margin.
 - A margin never takes more than two fifths of a range from each end, and there's none at a limit that's at or beyond the end of `possible`. Falling short of a margin isn't a miss.
-- A batch has at least 1 unit. Once it's full, its plan is all zeros, with the predictions for the finished mix.
+- A batch has at least 1 unit. Once it's full, its plan is all zeros, with the predictions and the `off_share` of the finished mix.
