@@ -125,8 +125,8 @@ pub fn Batch.next(self, size: Int, changes: [Change] = []) -> Batch fails Proble
 
   claim if succeeds and changes.is_empty() { result.ledger.stock == @ledger.stock }
 
-  // It has just the sources that the changes leave. Each has the cost, stock, makeup and drift that
-  // they last gave it, or else its own in this batch, with its latest lot's makeup.
+  // It has just the sources that the changes leave. Each has the cost, stock, makeup, drift and
+  // share that they last gave it, or else its own in this batch, with its latest lot's makeup.
   claim if succeeds {
     every name: Text {
       if source_after(changes, name, @source_left(name)) is some(wanted) {
@@ -565,6 +565,7 @@ pub fn Batch.sources(self) -> List<Source> {
     source.name == given.name
       and identical(source.cost, given.cost)
       and identical(source.drift, given.drift)
+      and identical(source.share, given.share)
       and source.stock == @ledger.stock[i]
       and source.makeup.size == given.makeup.size
   }

@@ -1,7 +1,7 @@
 // What may differ between one batch and the next.
 import ./ledger { Units }
 import ./problem { Problem }
-import ./setup { Level, Property, Range, Setup, Source, check_drift }
+import ./setup { Level, Property, Range, Setup, Source, check_drift, check_share }
 
 pub type Change =
   | target(property: Text, range: Range)
@@ -16,6 +16,8 @@ pub type Change =
   | add(Source)
   // This applies to the step into the batch that it starts, and to later ones.
   | drift(source: Text, drift: F64)
+  // This replaces both ends, so one that's left out is no longer a limit.
+  | share(source: Text, range: Range)
 
 // The next batch's properties and sources. Their numbers are checked when it's started.
 pub type Draft {
@@ -62,6 +64,7 @@ spec fn changed_source(change: Change, name: Str, before: Source?) -> Source? {
     :stock(named, stock) if named == name => Source { ..source, stock }
     :makeup(named, makeup) if named == name => Source { ..source, makeup }
     :drift(named, drift) if named == name => Source { ..source, drift }
+    :share(named, share) if named == name => Source { ..source, share }
     :drop(named) if named == name => none
     else => source
   }
@@ -198,6 +201,11 @@ fn Draft.apply(edit self, change: Change) {
       source = @find_source(name)
       check_drift(name, drift)
       @sources[source].drift = drift
+    }
+    :share(name, share) => {
+      source = @find_source(name)
+      check_share(name, share)
+      @sources[source].share = share
     }
   }
 }

@@ -14,6 +14,7 @@ pub type Problem =
   | empty_sample(sampled_at: Moment)
   | not_reported
   | old_count(source: Text)
+  | bad_share(source: Text)
 
 pub Problem is Shown {
   fn text(self) -> Text {
@@ -34,6 +35,8 @@ pub Problem is Shown {
       :not_reported => "there's no such report to withdraw"
       :old_count(source) =>
         "this count of {source} is too old, so report it to the earlier batch, or count again"
+      :bad_share(source) =>
+        "the share of {source} is backward, or has an end that isn't from 0 to 1"
     }
   }
 }

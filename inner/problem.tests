@@ -20,6 +20,7 @@ test "each problem says what's wrong" {
       :old_count("soy"),
       "this count of soy is too old, so report it to the earlier batch, or count again",
     ),
+    (:bad_share("soy"), "the share of soy is backward, or has an end that isn't from 0 to 1"),
   ]
 
   for (problem, text) in cases { expect "{problem}" == text }

@@ -27,6 +27,8 @@ pub data Source {
   // How far its true levels wander from one batch to the next, as a share of their expected
   // uncertainty. With 0 they never change, and with 1 they're fresh in every batch.
   drift: F64 = 0.0,
+  // The least and the most of the finished batch that it may be, as fractions from 0 to 1.
+  share: Range = Range {},
 }
 
 // Properties and sources that have been checked. Each makeup is in the order of the properties.
@@ -34,7 +36,7 @@ pub type Setup { pub readonly properties: List<Property>, pub readonly sources: 
   claim @properties.all_distinct(property => property.name)
   claim @sources.all_distinct(source => source.name)
   claim every source in @sources { is_in_order(source.makeup, @properties) }
-  claim every source in @sources { 0.0 <= source.drift <= 1.0 }
+  claim every source in @sources { 0.0 <= source.drift <= 1.0 and is_share(source.share) }
 
 pub spec fn is_in_order(makeup: [Level], properties: [Property]) -> Bool {
   makeup.size == properties.size
@@ -47,6 +49,7 @@ pub spec fn is_as_given(kept: Source, given: Source) -> Bool {
     and identical(kept.cost, given.cost)
     and kept.stock == given.stock
     and identical(kept.drift, given.drift)
+    and identical(kept.share, given.share)
     and is_from(kept.makeup, given.makeup)
 }
 
@@ -169,6 +172,7 @@ fn checked_source(source: Source, properties: [Property]) -> Source {
     is_as_given(result, source)
       and is_in_order(result.makeup, properties)
       and 0.0 <= result.drift <= 1.0
+      and is_share(result.share)
   }
 
   if source.stock < 0 { fail Problem.negative_amount(source.stock) }
@@ -177,6 +181,7 @@ fn checked_source(source: Source, properties: [Property]) -> Source {
   }
 
   check_drift(source.name, source.drift)
+  check_share(source.name, source.share)
   Source { ..source, makeup: checked_makeup(source.name, source.makeup, properties) }
 }
 
@@ -218,6 +223,22 @@ pub fn check_drift(source: Str, drift: F64) {
   claim succeeds == (0.0 <= drift <= 1.0)
 
   if not (0.0 <= drift <= 1.0) { fail Problem.bad_number("the drift of {source}", drift) }
+}
+
+pub fn check_share(source: Str, share: Range) {
+  claim succeeds == is_share(share)
+
+  if not is_sound(share)
+      or [share.low, share.high].any(end => end.is_finite() and not (0.0 <= end <= 1.0)) {
+    fail Problem.bad_share(source)
+  }
+}
+
+// Whether each end is left out or is from 0 to 1, and they're in order.
+pub spec fn is_share(share: Range) -> Bool {
+  (share.low == -F64.infinity() or 0.0 <= share.low <= 1.0)
+    and (share.high == F64.infinity() or 0.0 <= share.high <= 1.0)
+    and share.low <= share.high
 }
 
 // `owner` says whose levels they are, for a failure's message.
