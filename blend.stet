@@ -18,6 +18,7 @@ import ./inner/problem
 import ./inner/rounding { stock_lacking }
 import ./inner/search { best_recipe }
 import ./inner/setup { Setup, checked_makeup, is_as_given, is_from, is_in_order, is_makeup }
+import ./inner/shares { off_share }
 import ./inner/task { OwnMargin, Target, Task, floats, is_level_of_mix, sum_of_products }
 
 pub type Change = change.Change
@@ -542,6 +543,7 @@ pub fn Batch.plan(self, margin: Margin = 2.0, max_trials: Trials = 1000) -> Plan
   lacking = stock_lacking(@ledger.stock, @ledger.remaining)
   if lacking > 0 { fail Problem.short_of_stock(lacking) }
 
+  held = totals(@ledger.additions, @setup.sources.size)
   estimates = @estimates()
   choice = @task(estimates, margin)
   found = best_recipe(choice, max_trials)
@@ -550,6 +552,7 @@ pub fn Batch.plan(self, margin: Margin = 2.0, max_trials: Trials = 1000) -> Plan
     cost: choice.cost_of(floats(found.amounts)),
     predictions: @predictions(choice, estimates, floats(found.amounts)),
     is_best: found.is_best,
+    off_share: off_share(@setup.sources, held, found.amounts, @ledger.size),
   }
 
   prove identical(recipe.portions.map(each => F64(each.amount)), floats(found.amounts))

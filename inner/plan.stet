@@ -14,6 +14,8 @@ pub data Recipe {
   // Whether the search ruled out every other recipe, judging each by its own predictions and their
   // uncertainties. If it didn't, a better one may exist.
   is_best: Bool,
+  // The sources that it would leave outside their shares. The plan may still be on target.
+  off_share: List<Text>,
 }
 
 pub data Miss { property: Text, predicted: F64, target: Range }

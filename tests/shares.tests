@@ -1,6 +1,6 @@
 // Sources that are kept to their shares of the batch.
 import blend { Batch, Level, Property, Range, Source }
-import ./mill { feed, minute }
+import ./mill { feed, minute, missed, recipe_of }
 
 const at_most = Range { high: 0.145 }
 const at_least = Range { low: 0.035 }
@@ -74,4 +74,30 @@ test "a share may end at 0 or 1, and only a known source can be given one" {
   share = each(Range { high: 0.0 }, Range { low: 1.0 }, Range { low: 0.0, high: 1.0 })
   expect shares(formula().next(200, [:share("soy", share)]))[1] == share
   expect formula().next(200, [:share("oats", share)]) fails :unknown_source("oats")
+}
+
+fn off_share(batch: Batch) -> List<Text> { recipe_of(batch.plan()).off_share }
+
+// Its protein is in range. Grains are of two lots, and their stock was counted between them.
+fn finished(grains: Int, premix: Int) -> Batch {
+  var batch = formula()
+  batch.add("grains", 20, minute(0))
+  batch.new_lot("grains", grains_makeup, minute(10))
+  batch.count_stock("grains", 100, minute(10))
+  for (source, amount) in [("premix", premix), ("grains", grains - 20), ("soy", 44)] {
+    batch.add(source, amount, minute(10))
+  }
+
+  batch.add("corn", batch.remaining(), minute(20))
+  batch
+}
+
+test "a share includes its ends, and counts every lot" {
+  expect off_share(finished(29, 7)).is_empty()
+  expect off_share(finished(30, 7)) == ["grains"] and off_share(finished(29, 6)) == ["premix"]
+}
+
+test "sources that are off their shares are named in order, and the plan is still on target" {
+  batch = finished(30, 6)
+  expect off_share(batch) == ["grains", "premix"] and missed(batch.plan()).is_empty()
 }
