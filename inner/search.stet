@@ -20,6 +20,25 @@ data Part { bounds: List<Bounds>, sizings: List<Sizing> = [], hope: Score, depth
 // This is about 5 ms' worth, and only a task with over a hundred sources comes near it.
 const work_per_trial = 1e7
 
+// Returns the best recipe whose amounts are within these bounds, which take the stock's place.
+pub fn best_within(task: Task, bounds: [Bounds], max_trials: Int) -> Found {
+  extra = best_recipe(left_to_choose(task, bounds), max_trials)
+  Found { ..extra, amounts: List.filled_by(bounds.size, i => bounds[i].low + extra.amounts[i]) }
+}
+
+// Returns the task as it would be if the least of each source were in the mixer already. Then no
+// rounding can take a recipe out of its bounds.
+fn left_to_choose(task: Task, bounds: [Bounds]) -> Task {
+  Task {
+    ..task,
+    remaining: task.remaining - bounds.sum(bound => bound.low),
+    added: List.filled_by(task.added.size, lot => {
+      task.added[lot] + if lot < bounds.size { bounds[lot].low } else { 0 }
+    }),
+    stock: bounds.map(bound => bound.high - bound.low),
+  }
+}
+
 // Looks in at most `max_trials` parts.
 pub fn best_recipe(task: Task, max_trials: Int) -> Found {
   proved require task.stock.sum() >= task.remaining

@@ -100,6 +100,24 @@ test "the best recipe makes up for lots that are in the mixer and can't be drawn
   }
 }
 
+test "no recipe within some bounds is better than the one that's found" (seed: u32) {
+  var rng = random.new(seed)
+  task = small_task(edit rng)
+  recipes = all_recipes(task.stock.map(units => Int(units)), task.remaining)
+  bounds = recipes[rng.below(recipes.size)].map(amount => Bounds {
+    low: rng.between(0, amount),
+    high: amount + rng.below(4),
+  })
+
+  within = all_recipes(bounds.map(bound => bound.high), task.remaining).filter(amounts => {
+    List.filled_by(bounds.size, i => i).all(i => amounts[i] >= bounds[i].low)
+  })
+
+  found = best_within(task, bounds, 1000)
+  expect found.is_best and within.has(found.amounts)
+  expect exact_score(task, found.amounts) == within.map(each => exact_score(task, each)).min()
+}
+
 test "rounding error in a recipe that costs nothing doesn't leave it in doubt" {
   expect_the_best(Task {
     size: 11,
