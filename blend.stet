@@ -16,9 +16,9 @@ import ./inner/lots { Lots, Refill, is_inserted, is_last_withdrawn }
 import ./inner/plan { is_frank, judge, recipe_in }
 import ./inner/problem
 import ./inner/rounding { stock_lacking }
-import ./inner/search { best_recipe }
+import ./inner/search { best_within }
 import ./inner/setup { Setup, checked_makeup, is_as_given, is_from, is_in_order, is_makeup }
-import ./inner/shares { off_share }
+import ./inner/shares { off_share, share_bounds }
 import ./inner/task { OwnMargin, Target, Task, floats, is_level_of_mix, sum_of_products }
 
 pub type Change = change.Change
@@ -496,9 +496,10 @@ pub fn Batch.resize(edit self, size: Int) fails Problem {
 // Returns a recipe for the rest of the batch: the cheapest that's predicted to meet every range, or
 // else the one that comes closest. Where it can, it keeps each level inside its range by `margin`
 // times the uncertainty that's predicted for it with this very recipe. `max_trials` limits how long
-// the search goes on.
+// the search goes on. The sources' shares come before all that, and it fails if the batch can't be
+// filled without taking one past its most.
 pub fn Batch.plan(self, margin: Margin = 2.0, max_trials: Trials = 1000) -> Plan fails Problem {
-  claim fails == (@ledger.stock.sum() < @ledger.remaining)
+  claim if @ledger.stock.sum() < @ledger.remaining { fails }
 
   // The amounts finish the batch exactly, and each is within its source's stock.
   claim if succeeds {
@@ -519,11 +520,11 @@ pub fn Batch.plan(self, margin: Margin = 2.0, max_trials: Trials = 1000) -> Plan
   }
 
   // The search is told what's in the mixer, and the levels that the assays show.
-  claim before best_recipe(given, _) { @is_posed_by(given, @estimates()) }
+  claim before best_within(given, _, _) { @is_posed_by(given, @estimates()) }
 
   // It takes each recipe's margins from the estimates that the predictions' uncertainties come
   // from.
-  claim before best_recipe(given, _) { has_margins_of(given, @estimates(), margin) }
+  claim before best_within(given, _, _) { has_margins_of(given, @estimates(), margin) }
 
   // The predictions are for what's in the mixer together with this very recipe, at those levels.
   claim if succeeds {
@@ -544,9 +545,10 @@ pub fn Batch.plan(self, margin: Margin = 2.0, max_trials: Trials = 1000) -> Plan
   if lacking > 0 { fail Problem.short_of_stock(lacking) }
 
   held = totals(@ledger.additions, @setup.sources.size)
+  bounds = share_bounds(@setup.sources, held, @ledger)
   estimates = @estimates()
   choice = @task(estimates, margin)
-  found = best_recipe(choice, max_trials)
+  found = best_within(choice, bounds, max_trials)
   recipe = Recipe {
     portions: portions(@setup.sources, found.amounts),
     cost: choice.cost_of(floats(found.amounts)),

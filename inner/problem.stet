@@ -15,6 +15,7 @@ pub type Problem =
   | not_reported
   | old_count(source: Text)
   | bad_share(source: Text)
+  | short_of_shares(lacking: Int)
 
 pub Problem is Shown {
   fn text(self) -> Text {
@@ -37,6 +38,8 @@ pub Problem is Shown {
         "this count of {source} is too old, so report it to the earlier batch, or count again"
       :bad_share(source) =>
         "the share of {source} is backward, or has an end that isn't from 0 to 1"
+      :short_of_shares(lacking) =>
+        "the stock is {lacking.with_noun("unit", "units")} short within the sources' shares"
     }
   }
 }

@@ -21,6 +21,7 @@ test "each problem says what's wrong" {
       "this count of soy is too old, so report it to the earlier batch, or count again",
     ),
     (:bad_share("soy"), "the share of soy is backward, or has an end that isn't from 0 to 1"),
+    (:short_of_shares(3), "the stock is 3 units short within the sources' shares"),
   ]
 
   for (problem, text) in cases { expect "{problem}" == text }

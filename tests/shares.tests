@@ -1,5 +1,6 @@
 // Sources that are kept to their shares of the batch.
 import blend { Batch, Level, Property, Range, Source }
+import ./feed_mill { cost, planned, predicted }
 import ./mill { feed, minute, missed, recipe_of }
 
 const at_most = Range { high: 0.145 }
@@ -100,4 +101,95 @@ test "a share includes its ends, and counts every lot" {
 test "sources that are off their shares are named in order, and the plan is still on target" {
   batch = finished(30, 6)
   expect off_share(batch) == ["grains", "premix"] and missed(batch.plan()).is_empty()
+}
+
+fn expect_clean_plan(batch: Batch, amounts: [Int], price: F64) {
+  expect planned(batch) == amounts and cost(batch) == price
+  expect batch.plan() is :on_target(recipe) and recipe.off_share.is_empty() and recipe.is_best
+}
+
+test "a plan takes no source past its most" {
+  expect_clean_plan(formula(grains: Range {}, premix: Range {}), [86, 0, 114, 0], 41.14)
+  expect_clean_plan(formula(premix: Range {}), [129, 43, 28, 0], 51.03)
+}
+
+test "a plan brings a dear source up to its least, in whole units" {
+  expect_clean_plan(formula(), [120, 44, 29, 7], 63.89)
+  expect predicted(formula()) == "18.835 ± 0.7986"
+
+  batch = formula(grains: Range { high: 0.149 }, premix: Range { low: 0.012 })
+  expect_clean_plan(batch, [125, 43, 29, 3], 56.44)
+}
+
+test "a plan counts what's in the mixer, of every lot" {
+  expect_clean_plan(part_mixed(), [70, 44, 4, 5], 44.64)
+  expect predicted(part_mixed()) == "18.835 ± 0.7757"
+}
+
+test "a source that's past its most gets no more, until the batch is made larger" {
+  var batch = formula()
+  batch.add("grains", 40, minute(0))
+  expect planned(batch) == [114, 39, 0, 7] and predicted(batch) == "18.93 ± 0.7981"
+  expect missed(batch.plan()).is_empty() and off_share(batch) == ["grains"]
+
+  batch.resize(300)
+  expect_clean_plan(batch, [180, 67, 2, 11], 88.57)
+}
+
+test "shares come before the target ranges" {
+  batch = formula(soy: Range { high: 0.1 })
+  expect planned(batch) == [144, 20, 29, 7] and off_share(batch).is_empty()
+  expect batch.plan() is :off_target(_, [miss])
+    and (miss.property, miss.predicted.round_to(4)) == ("protein", 14.275)
+}
+
+test "the next batch is planned with the shares that it has" {
+  fresh = part_mixed().next(200, [:makeup("grains", grains_makeup)])
+  expect_clean_plan(fresh, [120, 44, 29, 7], 63.89)
+
+  without_grains = part_mixed().next(200, [:share("grains", Range { high: 0.0 })])
+  expect_clean_plan(without_grains, [134, 59, 0, 7], 67.35)
+}
+
+test "a source that's short of stock for its least gets all that there is, and is named" {
+  var batch = formula()
+  batch.count_stock("premix", 4, minute(0))
+  expect planned(batch)[3] == 4 and off_share(batch) == ["premix"]
+}
+
+test "a share that falls between two whole amounts gets the smaller, and is named" {
+  batch = formula(premix: Range { low: 0.012, high: 0.013 })
+  expect planned(batch)[3] == 2 and off_share(batch) == ["premix"]
+}
+
+test "when a least no longer fits, all the rest of the batch goes toward it" {
+  var batch = formula()
+  batch.add("corn", 195, minute(0))
+  expect planned(batch) == [0, 0, 0, 5] and off_share(batch) == ["premix"]
+}
+
+test "there's no recipe if the batch can't be filled without taking a source past its most" {
+  var batch = formula(corn: Range { high: 0.5 }, soy: Range { high: 0.25 })
+  batch.count_stock("premix", 21, minute(0))
+  expect planned(batch) == [100, 50, 29, 21]
+
+  batch.count_stock("premix", 18, minute(1))
+  expect batch.plan() fails :short_of_shares(3)
+
+  // Stock that's short whatever the shares is reported as that.
+  for source in ["corn", "soy", "grains"] { batch.count_stock(source, 60, minute(2)) }
+  expect batch.plan() fails :short_of_stock(2)
+}
+
+test "shares change nothing that's learned" {
+  var batches = [formula(), formula(grains: Range {}, premix: Range {})]
+  for edit batch in batches {
+    batch.add("grains", 90, minute(0))
+    batch.add("corn", 50, minute(0))
+    batch.assay(minute(1), [Level("protein", 12.0, 0.1)])
+  }
+
+  expect batches[0].surprises() == batches[1].surprises()
+  makeups = batches.map(batch => batch.next(200).sources().map(source => source.makeup))
+  expect makeups[0] == makeups[1]
 }
