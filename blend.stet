@@ -18,7 +18,7 @@ import ./inner/problem
 import ./inner/rounding { stock_lacking }
 import ./inner/search { best_within }
 import ./inner/setup { Setup, checked_makeup, is_as_given, is_from, is_in_order, is_makeup }
-import ./inner/shares { off_share, share_bounds }
+import ./inner/shares { off_share, share_limits }
 import ./inner/task { OwnMargin, Target, Task, floats, is_level_of_mix, sum_of_products }
 
 pub type Change = change.Change
@@ -545,15 +545,15 @@ pub fn Batch.plan(self, margin: Margin = 2.0, max_trials: Trials = 1000) -> Plan
   if lacking > 0 { fail Problem.short_of_stock(lacking) }
 
   held = totals(@ledger.additions, @setup.sources.size)
-  bounds = share_bounds(@setup.sources, held, @ledger)
+  limits = share_limits(@setup.sources, held, @ledger)
   estimates = @estimates()
   choice = @task(estimates, margin)
-  found = best_within(choice, bounds, max_trials)
+  found = best_within(choice, limits.bounds, max_trials)
   recipe = Recipe {
     portions: portions(@setup.sources, found.amounts),
     cost: choice.cost_of(floats(found.amounts)),
     predictions: @predictions(choice, estimates, floats(found.amounts)),
-    is_best: found.is_best,
+    is_best: found.is_best and not limits.has_passed_over,
     off_share: off_share(@setup.sources, held, found.amounts, @ledger.size),
   }
 

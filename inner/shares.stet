@@ -6,6 +6,10 @@ import ./relaxed { Bounds }
 import ./rounding { stock_lacking }
 import ./setup { Range, Source }
 
+// `has_passed_over` says that some source could have been brought up to its least in place of
+// others, so a recipe that's outside the bounds may be better.
+pub data Limits { bounds: List<Bounds>, has_passed_over: Bool = false }
+
 // How many units a source lacks of its least share, and how many its most share and stock allow.
 data Allowance { lack: Units, room: Units }
 
@@ -24,7 +28,7 @@ fn Allowance.new(share: Range, held: Int, stock: Units, size: Units) -> Allowanc
 
 // Returns the bounds on a recipe that keeps the shares as well as it can. Fails if every recipe
 // would take some source past its most.
-pub fn share_bounds(sources: [Source], held: [Int], ledger: Ledger) -> List<Bounds> {
+pub fn share_limits(sources: [Source], held: [Int], ledger: Ledger) -> Limits {
   allowances = List.filled_by(sources.size, i => {
     Allowance(sources[i].share, held[i], ledger.stock[i], ledger.size)
   })
@@ -32,11 +36,29 @@ pub fn share_bounds(sources: [Source], held: [Int], ledger: Ledger) -> List<Boun
   lacking = stock_lacking(allowances.map(each => each.room), ledger.remaining)
   if lacking > 0 { fail Problem.short_of_shares(lacking) }
 
-  if allowances.sum(each => i128(each.due())) <= ledger.remaining {
-    allowances.map(each => Bounds { low: each.due(), high: each.room })
-  } else {
-    allowances.map(each => Bounds { low: 0, high: each.due() })
+  if allowances.sum(each => i128(each.due())) > ledger.remaining {
+    return rationed(allowances, ledger.remaining)
   }
+
+  Limits { bounds: allowances.map(each => Bounds { low: each.due(), high: each.room }) }
+}
+
+// Gives all of a remainder that's too small for them to the sources that are under their leasts.
+// Starting with those that lack least keeps as many shares as can be kept.
+fn rationed(allowances: [Allowance], remaining: Units) -> Limits {
+  var bounds = allowances.map(each => Bounds { low: 0, high: each.due() })
+  var left: Int = remaining, has_passed_over = false
+  for i in List.filled_by(allowances.size, each => each).sorted_by(each => allowances[each].lack) {
+    Allowance { lack, room } = allowances[i]
+    if lack <= min(room, left) {
+      bounds[i].low = lack
+      left -= lack
+    } else if lack <= min(room, remaining) {
+      has_passed_over = true
+    }
+  }
+
+  Limits { bounds, has_passed_over }
 }
 
 // Returns the names of the sources that these amounts would leave outside their shares.

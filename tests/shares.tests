@@ -168,6 +168,25 @@ test "when a least no longer fits, all the rest of the batch goes toward it" {
   expect planned(batch) == [0, 0, 0, 5] and off_share(batch) == ["premix"]
 }
 
+test "when the leasts don't all fit, one that does isn't given up for cost or protein" {
+  var batch = formula(soy: Range { low: 0.25 })
+  batch.add("corn", 180, minute(0))
+  expect planned(batch) == [0, 13, 0, 7] and off_share(batch) == ["soy"]
+  expect recipe_of(batch.plan()).is_best
+}
+
+test "a recipe that chooses between leasts that would each fit isn't marked best" {
+  var batch = formula(soy: Range { low: 0.04 })
+  batch.add("corn", 190, minute(0))
+  expect planned(batch) == [0, 3, 0, 7] and off_share(batch) == ["soy"]
+  expect not recipe_of(batch.plan()).is_best
+}
+
+test "leasts that add up to more than the batch are accepted, and of equals the first is kept" {
+  batch = formula(corn: Range { low: 0.6 }, soy: Range { low: 0.6 })
+  expect planned(batch) == [120, 73, 0, 7] and off_share(batch) == ["soy"]
+}
+
 test "there's no recipe if the batch can't be filled without taking a source past its most" {
   var batch = formula(corn: Range { high: 0.5 }, soy: Range { high: 0.25 })
   batch.count_stock("premix", 21, minute(0))
