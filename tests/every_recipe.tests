@@ -40,13 +40,14 @@ fn any_level(edit rng: random.Rng, property: Str) -> Level {
 }
 
 // It may be partly mixed and assayed, and may follow a batch that was.
-fn any_trial(edit rng: random.Rng, source_count: Size, size: Int) -> Trial {
+fn any_trial(edit rng: random.Rng, source_count: Size, size: Int, shares: [Range] = []) -> Trial {
   properties = List.filled_by(rng.between(1, 3), i => any_property(edit rng, "{i}"))
   sources = List.filled_by(source_count, i => Source {
     name: "{i}",
     cost: rng.float(),
     stock: if i == 0 { 2 * size } else { rng.between(size / 2, 2 * size) },
     makeup: properties.map(each => any_level(edit rng, each.name)),
+    share: shares.get(i) else Range {},
   })
 
   var batch = Batch(size, properties, sources), mixer = List.filled(source_count, 0)
@@ -145,6 +146,73 @@ test "a search that's cut short marks no recipe as the best that can be beaten" 
   trial = any_trial(edit rng, 4, 16)
   recipe = recipe_of(trial.batch.plan(max_trials: each(1, 2, 5)))
   expect not (recipe.is_best and trial.can_beat(amounts(recipe.portions), 2.0))
+}
+
+// A share in whole percents, so that it can be judged without floats.
+data Percents { low: Int, high: Int }
+
+fn any_percents(edit rng: random.Rng) -> Percents {
+  low = if rng.chance(0.3) { 0 } else { rng.below(60) }
+  Percents { low, high: if rng.chance(0.3) { 100 } else { low + rng.below(30) } }
+}
+
+fn Percents.range(self) -> Range {
+  Range {
+    low: if @low == 0 { -F64.infinity() } else { F64(@low) / 100.0 },
+    high: if @high == 100 { F64.infinity() } else { F64(@high) / 100.0 },
+  }
+}
+
+// `lack` is how many units the sources would be under their leasts, in all.
+data Keeping { lack: Int = 0, off_share: List<Text> = [] }
+
+fn Keeping.rank(self) -> (Int, Int) { (@lack, @off_share.size) }
+
+// Returns how well a recipe keeps the shares, or none if it takes a source past its most.
+fn Trial.keeping(self, shares: [Percents], recipe: [Int]) -> Keeping? {
+  size = @mixer.sum() + recipe.sum()
+  var keeping = Keeping {}
+  for i, Percents { low, high } in shares {
+    total = @mixer[i] + recipe[i]
+    if recipe[i] > 0 and 100 * total > high * size { return none }
+    if not (low * size <= 100 * total <= high * size) { keeping.off_share.push("{i}") }
+    keeping.lack += max((low * size).ceil_div(100) - total, 0)
+  }
+
+  keeping
+}
+
+test "no recipe keeps the shares better, and none that keeps them as well is better" (seed: u32) {
+  var rng = random.new(seed)
+  (source_count, size) = each((2, 200), (3, 50), (4, 20), (5, 9))
+  shares = List.filled_by(source_count, _ => any_percents(edit rng))
+  var trial = any_trial(edit rng, source_count, size, shares.map(share => share.range()))
+  if rng.chance(0.3) {
+    trial.batch.count_stock("1", rng.below(size / 2), minute(10))
+  }
+
+  allowed = all_recipes(amounts(trial.batch.stock()), trial.batch.remaining())
+    .filter_map(other => trial.keeping(shares, other).map(keeping => (other, keeping)))
+
+  best_rank = allowed.map(((_, keeping)) => keeping.rank()).min() else {
+    expect trial.batch.plan() fails :short_of_shares(_)
+    return
+  }
+
+  (sources, margin) = (trial.batch.sources(), [0.0, 2.0][rng.below(2)])
+  recipe = recipe_of(trial.batch.plan(margin))
+  own = trial.keeping(shares, amounts(recipe.portions)) else panic("it goes past a most")
+  expect recipe.off_share == own.off_share and own.rank() == best_rank
+
+  verdict = trial.judge(sources, amounts(recipe.portions), margin)
+  for (other, keeping) in allowed {
+    is_rival = keeping.rank() == best_rank and (recipe.is_best or keeping == own)
+    expect not (is_rival and trial.judge(sources, other, margin).is_better_than(verdict))
+  }
+
+  // It's marked best unless it passes over a share that another recipe keeps.
+  expect recipe.is_best
+    == allowed.all(((_, keeping)) => { own.off_share.all(name => keeping.off_share.has(name)) })
 }
 
 // The trial's batch has the old lot as a fourth source, which runs out.

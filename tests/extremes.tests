@@ -1,5 +1,5 @@
 // Batches made of the oddest numbers that are accepted.
-import blend { Batch, Change, Level, Property, Range, Source }
+import blend { Batch, Change, Level, Portion, Property, Range, Source }
 import random
 import ./mill { amounts, minute, missed, recipe_of }
 
@@ -97,6 +97,39 @@ fn check_odd_batch(
 test "no accepted number causes a panic or a NaN" (seed: u32) {
   for i in 0..10 {
     check_odd_series(10 * Int(seed) + i, has_changing_sources: false)
+  }
+}
+
+const fractions = [0.0, 5e-324, 1e-19, 0.035, 0.145, 1.0 / 3.0, 0.5, 1.0 - 1e-16, 1.0]
+
+fn odd_share(edit rng: random.Rng) -> Range {
+  (a, b) = (fractions[rng.below(fractions.size)], fractions[rng.below(fractions.size)])
+  [Range { low: min(a, b), high: max(a, b) }, Range { low: a }, Range { high: a }][rng.below(3)]
+}
+
+// The first source has no share, and could fill the batch.
+test "no accepted share causes a panic, or is broken unnamed, in a batch of any size" (seed: u32) {
+  var rng = random.new(seed)
+  size = counts[each(0..counts.size)]
+  properties = List.filled_by(rng.below(3), i => odd_property(edit rng, "{i}"))
+  sources = List.filled_by(rng.between(2, 5), i => Source {
+    name: "{i}",
+    cost: number(edit rng),
+    stock: if i == 0 { size } else { counts[rng.below(counts.size)] },
+    makeup: odd_makeup(edit rng, properties),
+    share: if i == 0 { Range {} } else { odd_share(edit rng) },
+  })
+
+  var batch = Batch(size, properties, sources)
+  batch.add("1", rng.below(min(size, sources[1].stock)), minute(0))
+  recipe = recipe_of(batch.plan(magnitude(edit rng), max_trials: 20))
+  expect amounts(recipe.portions).sum() == batch.remaining()
+
+  for Portion { source, amount } in recipe.portions { batch.add(source, amount, minute(1)) }
+  for i, total in amounts(batch.contents_at(minute(2))) {
+    (share, fraction) = (sources[i].share, F64(total) / F64(size))
+    expect recipe.off_share.has("{i}") != share.has(fraction)
+    expect recipe.portions[i].amount == 0 or fraction <= share.high
   }
 }
 
