@@ -15,10 +15,11 @@ import ./inner/ledger {
 import ./inner/lots { Lots, Refill, is_inserted, is_last_withdrawn }
 import ./inner/plan { is_frank, judge, recipe_in }
 import ./inner/problem
+import ./inner/relaxed { is_within }
 import ./inner/rounding { stock_lacking }
 import ./inner/search { best_within }
 import ./inner/setup { Setup, checked_makeup, is_as_given, is_from, is_in_order, is_makeup }
-import ./inner/shares { off_share, share_limits }
+import ./inner/shares { keeps_mosts, keeps_shares, names_off_share, off_share, share_limits }
 import ./inner/task { OwnMargin, Target, Task, floats, is_level_of_mix, sum_of_products }
 
 pub type Change = change.Change
@@ -216,6 +217,15 @@ pub fn Batch.next(self, size: Int, changes: [Change] = []) -> Batch fails Proble
   // Only each source's latest lot goes on.
   var positions = @setup.sources.map(source => draft.position_of(source.name))
   positions.grow_to(@lots.count(), none)
+  prove every position, source in batch.setup.sources {
+    every i, each in positions {
+      (each == position)
+        == (i < @setup.sources.size
+          and @setup.sources[i].name == source.name
+          and not is_renewed(changes, source.name))
+    }
+  }
+
   batch.earlier = List.filled_by(@earlier.size, i => @carried(i, samples, positions, batch.setup))
   batch.histories = @histories_for(draft.sources, changes)
   batch
@@ -499,7 +509,32 @@ pub fn Batch.resize(edit self, size: Int) fails Problem {
 // the search goes on. The sources' shares come before all that, and it fails if the batch can't be
 // filled without taking one past its most.
 pub fn Batch.plan(self, margin: Margin = 2.0, max_trials: Trials = 1000) -> Plan fails Problem {
+  spec advised = recipe_in(result).portions.map(portion => portion.amount)
+
+  // It's refused just when there's no recipe within the stock that keeps to the most shares.
   claim if @ledger.stock.sum() < @ledger.remaining { fails }
+  claim if succeeds { keeps_mosts(advised, @setup.sources, @ledger) }
+  claim every other: List<Int> {
+    if keeps_mosts(other, @setup.sources, @ledger) { succeeds }
+  }
+
+  // If any recipe keeps the least shares too, this one does, and the search is over all that do.
+  claim every other: List<Int> {
+    if keeps_shares(other, @setup.sources, @ledger) {
+      succeeds and keeps_shares(advised, @setup.sources, @ledger)
+    }
+  }
+
+  claim before best_within(_, given, _) {
+    every other: List<Int> {
+      if keeps_shares(other, @setup.sources, @ledger) { is_within(other, given, @ledger.remaining) }
+    }
+  }
+
+  // It names just the sources that this very recipe leaves outside their shares, in their order.
+  claim if succeeds {
+    recipe_in(result).off_share == names_off_share(@setup.sources, @ledger, advised)
+  }
 
   // The amounts finish the batch exactly, and each is within its source's stock.
   claim if succeeds {
@@ -544,19 +579,21 @@ pub fn Batch.plan(self, margin: Margin = 2.0, max_trials: Trials = 1000) -> Plan
   lacking = stock_lacking(@ledger.stock, @ledger.remaining)
   if lacking > 0 { fail Problem.short_of_stock(lacking) }
 
-  held = totals(@ledger.additions, @setup.sources.size)
-  limits = share_limits(@setup.sources, held, @ledger)
+  limits = share_limits(@setup.sources, @ledger)
   estimates = @estimates()
   choice = @task(estimates, margin)
   found = best_within(choice, limits.bounds, max_trials)
+  prove keeps_mosts(found.amounts, @setup.sources, @ledger)
+
   recipe = Recipe {
     portions: portions(@setup.sources, found.amounts),
     cost: choice.cost_of(floats(found.amounts)),
     predictions: @predictions(choice, estimates, floats(found.amounts)),
     is_best: found.is_best and not limits.has_passed_over,
-    off_share: off_share(@setup.sources, held, found.amounts, @ledger.size),
+    off_share: off_share(@setup.sources, @ledger, found.amounts),
   }
 
+  prove identical(recipe.portions.map(each => each.amount), found.amounts)
   prove identical(recipe.portions.map(each => F64(each.amount)), floats(found.amounts))
   judge(recipe, @setup.properties)
 }

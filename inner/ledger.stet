@@ -21,7 +21,7 @@ pub type Ledger {
   // These are in the order that they were reported, which may not be the order that they happened.
   pub readonly additions: List<Addition>,
 }
-  claim @remaining == @size - @additions.sum(addition => addition.amount)
+  claim @size >= 1 and @remaining == @size - @additions.sum(addition => addition.amount)
   claim every addition in @additions { addition.source < @stock.size }
   // A source's stock is its latest count, less all that's been added since.
   claim @counts.size == @stock.size and every source, count in @counts {

@@ -7,7 +7,7 @@
 import ./candidate { worst_to_round }
 import ./first_guess { first_guess }
 import ./margins { Sizing, first_sizings, worst_unsettled }
-import ./relaxed { Bounds, Relaxed, widest_bounds }
+import ./relaxed { Bounds, Relaxed, has_recipe, is_within, widest_bounds }
 import ./rounding { is_recipe }
 import ./task { Score, Task, tie }
 
@@ -22,6 +22,10 @@ const work_per_trial = 1e7
 
 // Returns the best recipe whose amounts are within these bounds, which take the stock's place.
 pub fn best_within(task: Task, bounds: [Bounds], max_trials: Int) -> Found {
+  proved require has_recipe(bounds, task.remaining)
+  claim is_within(result.amounts, bounds, task.remaining)
+  claim before best_recipe(given, _) { is_left_to_choose(given, task, bounds) }
+
   extra = best_recipe(left_to_choose(task, bounds), max_trials)
   Found { ..extra, amounts: List.filled_by(bounds.size, i => bounds[i].low + extra.amounts[i]) }
 }
@@ -37,6 +41,20 @@ fn left_to_choose(task: Task, bounds: [Bounds]) -> Task {
     }),
     stock: bounds.map(bound => bound.high - bound.low),
   }
+}
+
+// Whether choosing a recipe for `rest` is choosing what to add to the bounds' leasts in `task`.
+spec fn is_left_to_choose(rest: Task, task: Task, bounds: [Bounds]) -> Bool {
+  rest.size == task.size
+    and identical(rest.costs, task.costs)
+    and identical(rest.targets, task.targets)
+    and rest.remaining + bounds.sum(bound => bound.low) == task.remaining
+    and rest.stock.size == bounds.size
+    and (every i, bound in bounds { bound.low + rest.stock[i] == bound.high })
+    and rest.added.size == task.added.size
+    and every lot, amount in task.added {
+      rest.added[lot] == if lot < bounds.size { amount + bounds[lot].low } else { amount }
+    }
 }
 
 // Looks in at most `max_trials` parts.
