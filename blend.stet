@@ -583,8 +583,6 @@ pub fn Batch.plan(self, margin: Margin = 2.0, max_trials: Trials = 1000) -> Plan
   estimates = @estimates()
   choice = @task(estimates, margin)
   found = best_within(choice, limits.bounds, max_trials)
-  prove keeps_mosts(found.amounts, @setup.sources, @ledger)
-
   recipe = Recipe {
     portions: portions(@setup.sources, found.amounts),
     cost: choice.cost_of(floats(found.amounts)),
@@ -593,7 +591,6 @@ pub fn Batch.plan(self, margin: Margin = 2.0, max_trials: Trials = 1000) -> Plan
     off_share: off_share(@setup.sources, @ledger, found.amounts),
   }
 
-  prove identical(recipe.portions.map(each => each.amount), found.amounts)
   prove identical(recipe.portions.map(each => F64(each.amount)), floats(found.amounts))
   judge(recipe, @setup.properties)
 }

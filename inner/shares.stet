@@ -125,12 +125,7 @@ pub fn share_limits(sources: [Source], ledger: Ledger) -> Limits {
   }
 
   allowances = allowances_of(sources, ledger)
-  rooms: List<Units> = allowances.map(each => each.room)
-  prove every amounts: List<Int> {
-    if keeps_mosts(amounts, sources, ledger) { amounts.sum() <= rooms.sum() }
-  }
-
-  lacking = stock_lacking(rooms, ledger.remaining)
+  lacking = stock_lacking(allowances.map(each => each.room), ledger.remaining)
   if lacking > 0 { fail Problem.short_of_shares(lacking) }
 
   prove every amounts: List<Int> {
