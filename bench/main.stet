@@ -6,7 +6,12 @@ import random
 
 const size = 1_000_000
 
-fn half_mixed(source_count: Size, property_count: Size, assay_count: Int) -> Batch {
+fn half_mixed(
+  source_count: Size,
+  property_count: Size,
+  assay_count: Int,
+  share: Range = Range {},
+) -> Batch {
   var rng = random.new(1)
   properties = List.filled_by(property_count, i => {
     Property { name: "property {i}", target: Range { low: 24.0, high: 26.0 } }
@@ -17,6 +22,7 @@ fn half_mixed(source_count: Size, property_count: Size, assay_count: Int) -> Bat
     cost: 0.1 + rng.float(),
     stock: size,
     makeup: properties.map(each => Level(each.name, 50.0 * rng.float(), 1.0)),
+    share,
   })
 
   truth = sources.map(source => real_levels(edit rng, source))
@@ -126,6 +132,9 @@ fn main() {
     time_plan("{sources} sources, {properties} properties, {assays} assays", batch)
     time_plan("  with a margin of 0", batch, margin: 0.0)
     time_plan("  with margins out of reach", out_of_reach(sources, properties))
+
+    share = Range { low: 0.5 / F64(sources), high: 2.0 / F64(sources) }
+    time_plan("  with a share for every source", half_mixed(sources, properties, assays, share))
   }
 
   time_plan("after 10000 batches", after_series(10_000, has_deliveries: false, strongest: 50.0))

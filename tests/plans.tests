@@ -71,6 +71,19 @@ test "tight ranges on many properties are met in whole units, with next to no se
     .is_empty()
 }
 
+// The ranges are drawn around equal amounts, so these shares leave them within reach.
+test "tight ranges on many properties are met within every source's share" {
+  var rng = random.new(each(0..20))
+  size = each(6000, 1_000_000, 100_000_000_000_000)
+  var made = plant(edit rng, size, 24, 10, 0.005)
+  for edit source in made.sources {
+    source.share = Range { low: 0.04 * rng.float(), high: 0.043 + 0.04 * rng.float() }
+  }
+
+  plan = Batch(size, made.properties, made.sources).plan(max_trials: 1)
+  expect plan is :on_target(recipe) and recipe.off_share.is_empty()
+}
+
 test "a source that's found to have none of something meets a limit of 0" {
   makeup = [Level("urea", 0.1, 2.9)]
   var batch = Batch(
