@@ -40,10 +40,10 @@ demo/main.stet is a longer example, with two properties and a bin that runs shor
 | `Batch(size, properties, sources)` | Starts an empty batch. Amounts are whole numbers, in any one unit. |
 | `add(source, amount, at)` | Reports an addition. Additions may be reported in any order. |
 | `assay(sampled_at, readings)` | Reports the lab's readings of any of the properties. Report the additions first, since a sample of an empty mixer is refused. |
-| `plan(margin = 2.0, max_trials = 1000)` | Returns a recipe for the rest of the batch, with its cost, each property's predicted level and any ranges that it misses. It fails if the stock can't fill the batch. |
+| `plan(margin = 2.0, max_trials = 1000)` | Returns a recipe for the rest of the batch, with its cost, each property's predicted level, any ranges that it misses and any sources that it leaves outside their shares. It fails if the stock can't fill the batch, or can't without taking a source past its most share. |
 | `next(size, changes = [])` | Starts the next batch, with all that's been learned and the stock that's left. |
 | `new_lot(source, levels, at)` | Reports a refill, with the levels that the new lot is expected to have. |
-| `sources()` | Returns the sources with their latest lot's revised makeup, their remaining stock and their drift. |
+| `sources()` | Returns the sources with their latest lot's revised makeup, their remaining stock, their drift and their share. |
 | `surprises()` | Returns the readings that are too far from what was known when the batch began to be chance. Look at these before you trust a plan. |
 | `withdraw_addition(…)`, `withdraw_assay(…)`, `withdraw_count(…)`, `withdraw_lot(…)` | Takes back a mistaken report, given the same arguments. |
 | `count_stock(source, amount, at)` | Reports a source's stock, as after a delivery. The latest count holds. |
@@ -51,6 +51,27 @@ demo/main.stet is a longer example, with two properties and a bin that runs shor
 | `remaining()`, `stock()`, `contents_at(moment)` | Say what's still to add, what's left to add it from, and what the mixer held. |
 
 A call that's refused fails with a `Problem`, whose text says why.
+
+## Shares
+To limit an ingredient, give it a `share`, which is a range for its fraction of the finished batch. Either end may be left out, and one that's given has to be from 0 to 1.
+
+```stet
+Source { name: "grains", cost: 0.21, stock: 5000, makeup: [Level("protein", 27.0, 2.0)], share: Range { high: 0.15 } }
+Source { name: "premix", cost: 2.00, stock: 5000, makeup: [Level("protein", 0.0, 0.0)], share: Range { low: 0.035 } }
+```
+
+A recipe brings each source up to its least and takes none past its most, counting what's in the mixer of every lot. A share is of the batch's present size and includes its ends, so 7 units of 200 meet a least of 0.035. Shares come before the target ranges, margins and cost. They never cause a report to be refused, and change nothing that's learned.
+
+**Look at a recipe's `off_share`, even when the plan is on target,** since that depends only on the properties. It names the sources that the recipe would leave outside their shares, which happens in these ways.
+
+| When | The recipe asks for |
+|-|-|
+| The mixer already holds more than a source's most | None of it. A larger batch can bring it back within its share. |
+| The stock is too small for a source's least | All of that stock. |
+| No whole amount is within a source's share | As much as its most allows. |
+| The rest of the batch is too small for all the leasts | Only sources that are under theirs. It brings up as many as it can, starting with those that lack the fewest units. If that passes over one that could have been brought up instead, `is_best` is false. |
+
+If the stock could fill the batch only by taking a source past its most, `plan` fails with `:short_of_shares`, which says how many units are lacking.
 
 ## From one batch to the next
 Start each batch after the first with `next`.
@@ -68,8 +89,9 @@ Changes are made in order, and hold for later batches too.
 |-|-|
 | `:target(property, range)`, `:possible(property, range)` | Replaces one of a property's ranges. |
 | `:cost(source, cost)`, `:stock(source, amount)` | Replaces a source's cost or its stock. A replaced stock may be counted at any moment. |
-| `:makeup(source, levels)` | Gives a source a fresh expected makeup, as for a new delivery. That forgets what was learned of it, and of no other source. It keeps its drift. |
+| `:makeup(source, levels)` | Gives a source a fresh expected makeup, as for a new delivery. That forgets what was learned of it, and of no other source. It keeps its drift and its share. |
 | `:drift(source, drift)` | Replaces a source's drift, for the step into this batch and later ones. |
+| `:share(source, range)` | Replaces a source's share. `Range {}` removes it. |
 | `:add(source)` | Adds a `Source`, which goes last. |
 | `:drop(source)` | Removes a source, and forgets what was learned of it alone. To do without one for a while, set its stock to 0. |
 
@@ -114,13 +136,13 @@ A lot starts at the levels given, with no link to the one before, and an assay o
 ## How it decides
 **Learning.** A property is taken to mix in proportion to the amounts, a source to change only by its drift, a new lot or a fresh makeup, and a sample to be well mixed and too small to matter. Include any doubt about those in a reading's uncertainty. The estimates are the most likely levels, given the expected ones and all the assays. They stay in the property's `possible` range, which is 0 and up unless you give another. If a source is all but unknown, give it an uncertainty about as large as its level could be. With a far larger one, rounding error can move the levels that the assays haven't settled.
 
-**Planning.** A recipe is chosen to meet every range, or else to miss by as little as it can. Next it keeps `margin` standard deviations inside each limit, or else falls short of that by as little as it can, since a mix that's planned right on a limit misses half the time. Last, it's as cheap as it can be. Assays shrink the uncertainty, and so the cost of that margin.
+**Planning.** A recipe keeps the sources' shares first. Within those it's chosen to meet every range, or else to miss by as little as it can. Next it keeps `margin` standard deviations inside each limit, or else falls short of that by as little as it can, since a mix that's planned right on a limit misses half the time. Last, it's as cheap as it can be. Assays shrink the uncertainty, and so the cost of that margin.
 
 Each recipe is judged by its own uncertainty, which counts what's in the mixer and the links that assays leave between sources. So a plan may pay for a source that's better known, or spread its amounts over several. A margin takes at most two fifths of a range from each end.
 
 The search for whole amounts stops after `max_trials`, and `is_best` says whether it had ruled out every other recipe by then. With a few sources it nearly always has. With a dozen or more it often hasn't, and a slightly safer or cheaper recipe may exist. If one unit moves a level by much of its range, it can also overlook a recipe that's in range. The miss is still named, and a smaller unit or more trials will help. A limit that isn't 0 but is under about 1e-11 of a source's level is too fine for the search, and then `is_best` can be wrong. An uncertainty of over a million times a limit can keep the search from finishing.
 
-In bench/main.stet, a plan takes about 3 ms for 15 sources, 5 properties and 10 assays, 1.4 s for 100, 30 and 100, and 25 s for 500, 50 and 1,000. With a margin of 0 it's 1 ms, 0.3 s and 4 s. Margins that are far out of reach are the slowest, at 0.2 s, 15 s and 40 s, and with a hundred sources or more the plan may then stop well short of the safest recipe. slow/times.sh runs the benchmark and checks its times.
+In bench/main.stet, a plan takes about 3 ms for 15 sources, 5 properties and 10 assays, 1.4 s for 100, 30 and 100, and 25 s for 500, 50 and 1,000. With a margin of 0 it's 1 ms, 0.3 s and 4 s. A share for every source makes little difference. Margins that are far out of reach are the slowest, at 0.2 s, 15 s and 40 s, and with a hundred sources or more the plan may then stop well short of the safest recipe. slow/times.sh runs the benchmark and checks its times.
 
 Where nothing drifts, earlier batches don't slow a plan, but each assayed source that's been dropped or given a fresh makeup does. For 15 sources and 5 properties, a plan takes about 10 ms after 1,000 of those and 20 ms after 3,000. If many estimates are held at a limit of `possible`, as when most levels are near 0, it's 25 ms and 80 ms.
 
@@ -132,14 +154,16 @@ Each lot costs about as much as another source. A plan for 15 sources with 100 n
 These hold for every call that returns.
 
 **Recipes**
-- A recipe's amounts are whole, none is negative, and with what's been added they make exactly the batch's size. A plan is refused just when the stock can't fill the batch.
+- A recipe's amounts are whole, none is negative, and with what's been added they make exactly the batch's size. A plan is refused just when no such recipe is within the stock and takes no source past its most share.
 - No amount is more than its source's stock, which is its latest count, or else its opening stock, less what's been added since.
+- A recipe never adds to a source so as to take it past its most share, and `off_share` names just the sources that it would leave outside their shares, in their order. A source's fraction is all that's been added of it, with the recipe's amount, divided in floats by the batch's present size.
+- If any recipe keeps every share, the plan's does. How near it comes to the leasts when none does is only tested.
 - A predicted level is that of what's in the mixer together with the recipe's own amounts, with each lot at its own estimated level. The recipe's are of the latest lots, at the levels that `sources()` lists. It's added up in floats, and may be moved onto a limit that's within rounding error. The recipe's cost is that of its own amounts.
 - A plan is off target exactly when one of its predictions is outside its range. Then it names those properties and no others, each with its own prediction and range.
-- The search for a recipe is given the batch's own amounts, stock, costs and ranges, those same levels, the `margin` that was asked for, and the estimates that the predictions' uncertainties come from. That it then finds the best recipe, and that `is_best` is right, is only tested.
+- The search for a recipe is given the batch's own amounts, costs and ranges, those same levels, the `margin` that was asked for, and the estimates that the predictions' uncertainties come from. Its bounds leave out no recipe that's within the stock and keeps every share. That it then finds the best recipe, and that `is_best` is right, is only tested.
 
 **Reports**
-- An addition, an assay, a stock count, a lot or a new size is recorded as it was given, and changes no other report. A lot changes no stock, cost or drift.
+- An addition, an assay, a stock count, a lot or a new size is recorded as it was given, and changes no other report. A lot changes no stock, cost, drift or share.
 - A withdrawal takes back one report that has its arguments, and leaves the others in their order. Of identical counts or lots, it's the last reported.
 - A withdrawn count leaves no trace. The stock depends only on the opening stock and the reports that stand, and of counts at one moment the last reported holds.
 - A withdrawn lot leaves no trace. It's taken off the list of lots, which is all that reporting it changed.
@@ -153,7 +177,7 @@ These hold for every call that returns.
 
 **The next batch**
 - It has the size that was asked for, and no additions, assays or new lots.
-- After any changes, it has just the sources that they leave. Each has the stock, cost, drift and expected makeup that they last gave it, or else the stock that was left, its old cost and drift, and the makeup that its latest lot was given. Every drift is from 0 to 1. The same goes for each property's ranges.
+- After any changes, it has just the sources that they leave. Each has the stock, cost, drift, share and expected makeup that they last gave it, or else the stock that was left, its old cost, drift and share, and the makeup that its latest lot was given. The same goes for each property's ranges. Every drift is from 0 to 1, and so is each end of a share that isn't left out.
 - It refuses a count that's at or before an addition of that source in any earlier batch, or before a count of it there, unless the source has since been added or had its stock replaced. So a count never brings back stock that an earlier batch used after it.
 - The record of which levels have been measured follows each source's latest lot by its name, and a source that's added or given a fresh makeup is off it. That the numbers which were learned follow it too, and how they drift, are only tested.
 
@@ -164,6 +188,7 @@ These hold for every call that returns.
 - That drift alone never makes a source more certain, nor less certain than its expected makeup, and changes nothing that's known of another, apart from rounding error.
 - Which setups and changes are accepted, the order of the next batch's sources, and that a batch and the next one don't affect each other.
 - That the recipe is the best one, and so makes up for what's in the mixer, against every possible recipe for small batches, some with a replaced lot in the mixer. Each is judged by its own uncertainty, from a Kalman filter. `is_best` is also checked with a search that's cut short, and with sources that are all but unknown.
+- That no recipe keeps the shares better than the plan's, and none that keeps them as well beats one that's marked best, against every possible recipe for small batches. Their shares are judged in whole numbers, and often can't all be kept.
 - That a plan for a dozen sources comes close. For 20 drawn feeds it keeps its margins, and costs within 0.1% of what a search that's run to the end finds.
 - That it all works together. Of 100 simulated batches with tight ranges and mislabeled sources, 10 really end in range without assays, and 97 with late ones. In a mill whose sources wander, the predictions' uncertainties are about the size of their real errors.
 - That no accepted input causes a panic or a NaN. Indexes and integer arithmetic are checked at run time, and so are the ranges of `margin` (0 or more) and `max_trials` (1 or more).
