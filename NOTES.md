@@ -24,10 +24,8 @@
 ## Other rules
 - Material that's added at the very moment of a sample isn't in that sample. With a coarse clock, give the sample the later time.
 - When the stock can't fill the batch, no recipe is given, and the failure says how many units are lacking. That comes before any failure over shares, and takes no account of them.
-- Shares come before ranges, margins and cost. They never cause a report to be refused, and change nothing that's learned.
 - A source's fraction is all that's been added of it, with the recipe's amount, divided by the batch's present size. That's one division of floats, with no tolerance, so only in a batch of over 10^15 units can rounding be worth a whole unit.
-- A source whose stock can't bring it up to its least share gets all of that stock. If no whole amount is within its share, it gets as much as its most allows. Either way it's named in `off_share`.
-- When the rest of the batch is too small for every least share, all of it goes to sources that are under theirs, and none gets more than it lacks. Those that can be brought all the way up come first, starting with the one that lacks least, and in the sources' order if they tie. Ranges, margins and cost decide who gets what's left. If a source is passed over that could have been brought up in place of others, the recipe isn't marked best.
+- When the rest of the batch is too small for every least share, no source gets more than it lacks, and of those that lack the same the first in the sources' order is brought up first. Ranges, margins and cost decide which of the others get what's left.
 - Shares are checked one at a time, so leasts that add up to over 1, or mosts to under 1, are accepted. A low of minus infinity or a high of infinity is an end that's left out.
 - When no recipe that keeps the shares meets every range, the best is the one with the least total miss. That may miss two ranges slightly in place of one badly.
 - An addition is refused if it would overfill the batch or use more than the stock. If it really happened, resize the batch or count the stock, and report it again.

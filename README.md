@@ -189,6 +189,7 @@ These hold for every call that returns.
 - Which setups and changes are accepted, the order of the next batch's sources, and that a batch and the next one don't affect each other.
 - That the recipe is the best one, and so makes up for what's in the mixer, against every possible recipe for small batches, some with a replaced lot in the mixer. Each is judged by its own uncertainty, from a Kalman filter. `is_best` is also checked with a search that's cut short, and with sources that are all but unknown.
 - That no recipe keeps the shares better than the plan's, and none that keeps them as well beats one that's marked best, against every possible recipe for small batches. Their shares are judged in whole numbers, and often can't all be kept.
+- That shares change nothing that's learned.
 - That a plan for a dozen sources comes close. For 20 drawn feeds it keeps its margins, and costs within 0.1% of what a search that's run to the end finds.
 - That it all works together. Of 100 simulated batches with tight ranges and mislabeled sources, 10 really end in range without assays, and 97 with late ones. In a mill whose sources wander, the predictions' uncertainties are about the size of their real errors.
 - That no accepted input causes a panic or a NaN. Indexes and integer arithmetic are checked at run time, and so are the ranges of `margin` (0 or more) and `max_trials` (1 or more).
