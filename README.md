@@ -154,32 +154,32 @@ Each lot costs about as much as another source. A plan for 15 sources with 100 n
 These hold for every call that returns.
 
 **Recipes**
-- A recipe's amounts are whole, none is negative, and with what's been added they make exactly the batch's size. A plan is refused just when no such recipe is within the stock and takes no source past its most share.
+- A recipe's amounts are whole, none is negative, and with what's been added they make exactly the batch's size. A plan is refused just when the stock can't fill the batch, or can't without taking a source past its most share.
 - No amount is more than its source's stock, which is its latest count, or else its opening stock, less what's been added since.
 - A recipe never adds to a source so as to take it past its most share, and `off_share` names just the sources that it would leave outside their shares, in their order. A source's fraction is all that's been added of it, with the recipe's amount, divided in floats by the batch's present size.
-- If any recipe keeps every share, the plan's does. How near it comes to the leasts when none does is only tested.
+- If any recipe keeps every share, the plan's does. If even one share can't be kept, it's only tested that the other sources are still brought up to their leasts.
 - A predicted level is that of what's in the mixer together with the recipe's own amounts, with each lot at its own estimated level. The recipe's are of the latest lots, at the levels that `sources()` lists. It's added up in floats, and may be moved onto a limit that's within rounding error. The recipe's cost is that of its own amounts.
 - A plan is off target exactly when one of its predictions is outside its range. Then it names those properties and no others, each with its own prediction and range.
-- The search for a recipe is given the batch's own amounts, costs and ranges, those same levels, the `margin` that was asked for, and the estimates that the predictions' uncertainties come from. Its bounds leave out no recipe that's within the stock and keeps every share. That it then finds the best recipe, and that `is_best` is right, is only tested.
+- The search for a recipe works from the batch's own amounts, costs and ranges, the `margin` that was asked for, and the same estimates as the predictions. It may choose any recipe that's within the stock and keeps every share. That it finds the best one, and that `is_best` is right, is only tested. So a plan that's off target doesn't prove that no recipe is in range.
 
 **Reports**
 - An addition, an assay, a stock count, a lot or a new size is recorded as it was given, and changes no other report. A lot changes no stock, cost, drift or share.
-- A withdrawal takes back one report that has its arguments, and leaves the others in their order. Of identical counts or lots, it's the last reported.
+- A withdrawal takes back one report that matches its arguments, and leaves the others in their order. Of identical counts or lots, it's the last reported. Which lots count as a match is only tested.
 - A withdrawn count leaves no trace. The stock depends only on the opening stock and the reports that stand, and of counts at one moment the last reported holds.
 - A withdrawn lot leaves no trace. It's taken off the list of lots, which is all that reporting it changed.
 - Each of those calls is refused only for a reason that's stated in its claims, such as an unknown name, an overfull batch or a sample of an empty mixer, and then it changes nothing. Which `Problem` it gives is only tested.
 
 **Learning**
-- Two additions are of the same lot just when they're of one source, with no new lot after the first and by the second. An addition's lot has the levels of the latest one at or before it, and of those at one moment the last reported, or else the source's opening makeup.
+- An addition is of the lot that its source had at that moment. That's the latest new lot at or before it, or else the lot that the batch opened with. Of lots at one moment, the last reported holds.
 - Each assay is matched to exactly the amounts of each lot that were added to its own batch before it was sampled. The levels in `sources()` and in a plan are the estimator's answer for those samples and for what earlier batches passed on. That its answer is the likeliest one is only tested, and so are the uncertainties.
 - An addition that comes after every sample changes no estimate.
 - A lot's level stays just as it was given unless an assay, in this batch or an earlier one, read that property in a sample that held the lot. `sources()` lists each source's latest lot.
 
 **The next batch**
 - It has the size that was asked for, and no additions, assays or new lots.
-- After any changes, it has just the sources that they leave. Each has the stock, cost, drift, share and expected makeup that they last gave it, or else the stock that was left, its old cost, drift and share, and the makeup that its latest lot was given. The same goes for each property's ranges. Every drift is from 0 to 1, and so is each end of a share that isn't left out.
-- It refuses a count that's at or before an addition of that source in any earlier batch, or before a count of it there, unless the source has since been added or had its stock replaced. So a count never brings back stock that an earlier batch used after it.
-- The record of which levels have been measured follows each source's latest lot by its name, and a source that's added or given a fresh makeup is off it. That the numbers which were learned follow it too, and how they drift, are only tested.
+- Changes are made in order, and all else carries over: the sources, the stock that was left, their costs, drifts and shares, the makeup that each one's latest lot was given, and each property's ranges. Every drift is from 0 to 1, and so is each end of a share that isn't left out.
+- A count never brings back stock that an earlier batch used after it. It's refused if it's at or before an addition of that source in any earlier batch, or before a count of it there. A `:stock` or an `:add` of the source wipes that history. That no other change does is only tested.
+- A source that's added or given a fresh makeup starts with nothing learned. Every other source keeps the record of which of its latest lot's levels were measured. That the learned numbers carry over too, and how they drift, are only tested.
 
 ## What's only tested
 - The estimates and their uncertainties, against a Kalman filter, with reports made in any order and withdrawn, and with readings that are all but exact. Where a level is held at a limit of `possible`, the estimates are checked to be the likeliest that are within it.
