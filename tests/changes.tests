@@ -103,3 +103,23 @@ test "any list of changes leaves each bin with its own numbers, in order" (steps
     }
   }
 }
+
+fn only_corn() -> Batch {
+  Batch(200, [Property { name: "protein", target: Range {} }], [feed("corn", 0.20, 8.0, 1.0)])
+}
+
+fn add_soy(most: F64 = 1.0, drift: F64 = 0.0) -> Change {
+  :add(Source { ..feed("soy", 0.45, 46.0, 2.0), drift, share: Range { high: most } })
+}
+
+test "an added source's bad share is refused, whatever follows in the list" {
+  later = each(Change.share("soy", Range { high: 0.5 }), Change.drop("soy"))
+  expect only_corn().next(200, [add_soy(most: 15.0), later]) fails :bad_share("soy")
+  expect only_corn().next(200, [add_soy(most: 0.15), later]) succeeds
+}
+
+test "an added source's bad drift is refused, whatever follows in the list" {
+  (batch, later) = (only_corn(), each(Change.drift("soy", 0.5), Change.drop("soy")))
+  expect batch.next(200, [add_soy(drift: 7.0), later]) fails :bad_number("the drift of soy", _)
+  expect batch.next(200, [add_soy(drift: 0.7), later]) succeeds
+}
