@@ -4,7 +4,7 @@
 pub module
 
 import ./inner/change {
-  Draft, is_renewed, is_restocked, property_after, source_after, source_named,
+  Draft, is_acceptable, is_renewed, is_restocked, property_after, source_after, source_named,
 }
 import ./inner/history { History, comes_after, extended }
 import ./inner/learning { Estimate, Evidence, Sample, is_measured }
@@ -123,6 +123,11 @@ pub fn Batch.next(self, size: Int, changes: [Change] = []) -> Batch fails Proble
       and result.lots.refills.is_empty()
       and (every count in result.ledger.counts { count.at is none })
       and every counts in result.ledger.all_counts { counts.size == 1 }
+  }
+
+  // No change hides a mistake in an earlier one.
+  claim if succeeds {
+    every change in changes { is_acceptable(change) }
   }
 
   claim if succeeds and changes.is_empty() { result.ledger.stock == @ledger.stock }

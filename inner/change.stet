@@ -1,7 +1,7 @@
 // What may differ between one batch and the next.
 import ./ledger { Units }
 import ./problem { Problem }
-import ./setup { Level, Property, Range, Setup, Source, check_drift, check_share }
+import ./setup { Level, Property, Range, Setup, Source, check_drift, check_share, is_share }
 
 pub type Change =
   | target(property: Text, range: Range)
@@ -112,8 +112,22 @@ pub spec fn source_named(sources: [Source], name: Str) -> Source? {
   sources.first_where(source => source.name == name)
 }
 
+// Whether a change has none of the mistakes that are refused even if a later one replaces them.
+pub spec fn is_acceptable(change: Change) -> Bool {
+  match change {
+    :add(source) => 0.0 <= source.drift <= 1.0 and is_share(source.share)
+    :drift(_, drift) => 0.0 <= drift <= 1.0
+    :share(_, share) => is_share(share)
+    else => true
+  }
+}
+
 // Makes the changes in order.
 pub fn Draft.apply_all(edit self, changes: [Change]) {
+  claim if succeeds {
+    every change in changes { is_acceptable(change) }
+  }
+
   claim if changes.is_empty() { identical(self, old self) }
   claim if succeeds {
     every name: Text {
@@ -152,6 +166,7 @@ pub fn Draft.apply_all(edit self, changes: [Change]) {
 }
 
 fn Draft.apply(edit self, change: Change) {
+  claim if succeeds { is_acceptable(change) }
   claim if succeeds {
     every name: Text {
       identical(
