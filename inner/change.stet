@@ -19,7 +19,7 @@ pub type Change =
   // This replaces both ends, so one that's left out is no longer a limit.
   | share(source: Text, range: Range)
 
-// The next batch's properties and sources. Their numbers are checked when it's started.
+// The next batch's properties and sources. Most of their numbers are checked when it's started.
 pub type Draft {
   pub readonly properties: List<Property>,
   pub readonly sources: List<Source>,
@@ -210,6 +210,8 @@ fn Draft.apply(edit self, change: Change) {
     }
     :add(source) => {
       if @sources.any(each => each.name == source.name) { fail Problem.repeated_name(source.name) }
+      check_drift(source.name, source.drift)
+      check_share(source.name, source.share)
       @sources.push(source)
     }
     :drift(name, drift) => {
