@@ -142,3 +142,32 @@ test "a tiny drift doesn't leave a level stuck on a limit" {
     expect known(batch) == before
   }
 }
+
+// The assays settle corn, but not how the rest is split between soy and grains.
+fn with_unknown_sources(uncertainty: F64) -> Batch {
+  var batch = Batch(
+    200,
+    [Property { name: "protein", target: Range { low: 18.0, high: 20.0 } }],
+    [
+      feed("corn", 0.20, 8.0, uncertainty),
+      Source { ..feed("soy", 0.45, 46.0, uncertainty), drift: 0.3 },
+      feed("grains", 0.21, 27.0, uncertainty),
+    ],
+  )
+
+  batch.add("soy", 60, minute(0))
+  batch.add("grains", 50, minute(10))
+  sample(edit batch, 15, 35.0)
+  batch.add("corn", 40, minute(20))
+  sample(edit batch, 25, 28.0)
+  batch
+}
+
+test "one unknown source's drift leaves another as the assays settled it" {
+  batch = with_unknown_sources(1e12)
+  expect known(each(batch, batch.next(200)))[0] == "8.75 ± 0.465"
+}
+
+test "an uncertainty that's too large for the assays to settle is refused" {
+  expect with_unknown_sources(each(1e20, 1e30)) fails :bad_number(_, _)
+}
