@@ -1,5 +1,6 @@
 // Sources whose levels wander from one batch to the next.
 import blend { Batch, Level, Property, Range, Source }
+import random
 import ./feed_mill { cost, first_batch, known, planned, predicted, sample }
 import ./mill { feed, minute }
 
@@ -170,4 +171,43 @@ test "one unknown source's drift leaves another as the assays settled it" {
 
 test "an uncertainty that's too large for the assays to settle is refused" {
   expect with_unknown_sources(each(1e20, 1e30)) fails :bad_number(_, _)
+}
+
+// There are too few assays to settle every source, which is when rounding error tells most.
+fn expect_others_unmoved(edit rng: random.Rng, vague: F64) {
+  levels = List.filled_by(rng.between(2, 6), _ => 5.0 + 40.0 * rng.float())
+  sources = List.filled_by(levels.size, i => Source {
+    ..feed("{i}", 1.0, levels[i] + rng.float(), if rng.chance(0.8) { vague } else { 1.0 }),
+    drift: if rng.chance(0.4) { 0.3 } else { 0.0 },
+  })
+
+  var batch = Batch(1000, [Property { name: "protein", target: Range {} }], sources) catch _ {
+    expect vague > 1e12
+    return
+  }
+
+  var content = 0.0
+  for time in 0..rng.between(1, 5) {
+    (source, amount) = (rng.below(levels.size), rng.between(20, 100))
+    batch.add("{source}", amount, minute(time))
+    content += F64(amount) * levels[source]
+    if rng.chance(0.6) {
+      sample(edit batch, time + 1, content / F64(1000 - batch.remaining()))
+    }
+  }
+
+  later = batch.next(1000).sources()
+  for i, source in batch.sources() {
+    if source.drift > 0.0 { continue }
+
+    (before, after) = (source.makeup[0], later[i].makeup[0])
+    expect after.value.is_near(before.value, 1e-4 * before.uncertainty)
+    expect after.uncertainty.is_near(before.uncertainty, 1e-4 * before.uncertainty)
+  }
+}
+
+test "drift changes nothing of another source, for any uncertainty that's accepted" (seed: u32) {
+  var rng = random.new(seed)
+  vague = each(1e3, 1e9, 1e12, 1e15, 1e20, 1e30)
+  for _ in 0..20 { expect_others_unmoved(edit rng, vague) }
 }
