@@ -35,7 +35,7 @@
 - Dropping a source, or giving it a fresh makeup, changes nothing that's known of the others. The old material still explains its share of the earlier assays, within the `possible` range that it last had.
 - A drifting source has a level of its own in each batch, from the first that assays it. Each stays within the `possible` range that its batch had, whether or not that batch was assayed. A level that several batches share, with no drift between them, has the range of the last.
 - A step that's under about a hundred-millionth of a level's uncertainty is lost in rounding, so a drift that small counts as none.
-- A bad drift or share is refused, even if a later change in the same list replaces it.
+- A bad drift or share, or an expected uncertainty that's over the limit, is refused even if a later change in the same list replaces it or drops its source.
 - A lot may be dated at any moment, and only divides its own batch's additions. The one with the latest moment is the source's latest, even if that's in the future.
 - Lots are identical if they have the same source, moment and levels, in any order. A lot is a new one even if its numbers are the same as the last one's. Only its own batch can withdraw it.
 - A series keeps its first batch's properties. Give one that doesn't matter yet a target of `Range {}`.
@@ -46,7 +46,7 @@
 - A count is refused if it's at or before an addition of its source in any earlier batch, even an addition of 0, or before a count of it there. Withdrawn reports don't matter, nor do those made to a batch after the next was started from it. A `:stock` change wipes that history, an added source has none, and a fresh makeup keeps it.
 - An expected level may have an uncertainty of 0, and then it's never revised. A reading's has to be at least 1e-30.
 - A reading is never taken to be surer than a millionth of its sample's uncertainty before any assay, or of its level if that's less. Rounding error would otherwise count as evidence.
-- A level, limit, cost or uncertainty has to be within 1e30 of 0, so that the arithmetic can't overflow. A cost may be negative.
+- A level, limit, cost or reading's uncertainty has to be within 1e30 of 0, so that the arithmetic can't overflow. A cost may be negative.
 - An expected level, as it was given, has to be in its property's `possible` range, even when that's changed between batches. A reading needn't be. Uncertainties take no account of that range.
 - A range includes its ends. A prediction that's outside one only by rounding error, which is 1 part in 10^14, is reported as on the limit.
 - A miss is measured as a share of the range's smaller limit, where a limit of 0 counts as the strongest level that `sources()` lists.

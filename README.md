@@ -134,7 +134,7 @@ The source's additions from that moment on are of the new lot, until its next. E
 A lot starts at the levels given, with no link to the one before, and an assay of a sample that holds both revises both. Recipes draw on the latest lot, and predictions and margins count each lot in the mixer at its own level and uncertainty. The next batch starts with the latest lot, which drifts back toward the levels that it was given. A lot changes no stock, so report a delivery with `count_stock` too.
 
 ## How it decides
-**Learning.** A property is taken to mix in proportion to the amounts, a source to change only by its drift, a new lot or a fresh makeup, and a sample to be well mixed and too small to matter. Include any doubt about those in a reading's uncertainty. The estimates are the most likely levels, given the expected ones and all the assays. They stay in the property's `possible` range, which is 0 and up unless you give another. If a source is all but unknown, give it an uncertainty about as large as its level could be. With a far larger one, rounding error can move the levels that the assays haven't settled.
+**Learning.** A property is taken to mix in proportion to the amounts, a source to change only by its drift, a new lot or a fresh makeup, and a sample to be well mixed and too small to matter. Include any doubt about those in a reading's uncertainty. The estimates are the most likely levels, given the expected ones and all the assays. They stay in the property's `possible` range, which is 0 and up unless you give another. If a source is all but unknown, give it an uncertainty about as large as its level could be. With a far larger one, rounding error can move the levels that the assays haven't settled, and add about 1e-16 of it to the uncertainties of those that they have. So **an expected uncertainty can be at most 1e12**, in a source, a new lot or a fresh makeup, and a larger one is refused.
 
 **Planning.** A recipe keeps the sources' shares first. Within those it's chosen to meet every range, or else to miss by as little as it can. Next it keeps `margin` standard deviations inside each limit, or else falls short of that by as little as it can, since a mix that's planned right on a limit misses half the time. Last, it's as cheap as it can be. Assays shrink the uncertainty, and so the cost of that margin.
 

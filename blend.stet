@@ -18,7 +18,9 @@ import ./inner/problem
 import ./inner/relaxed { is_within }
 import ./inner/rounding { stock_lacking }
 import ./inner/search { best_within }
-import ./inner/setup { Setup, checked_makeup, is_as_given, is_from, is_in_order, is_makeup }
+import ./inner/setup {
+  Setup, checked_makeup, is_as_given, is_from, is_in_order, is_makeup, is_too_vague,
+}
 import ./inner/shares { keeps_mosts, keeps_shares, names_off_share, off_share, share_limits }
 import ./inner/task { OwnMargin, Target, Task, floats, is_level_of_mix, sum_of_products }
 
@@ -95,6 +97,10 @@ pub fn Batch.new(size: Int, properties: [Property], sources: [Source]) -> Batch 
 
   claim if succeeds {
     result.assays.is_empty() and every evidence in result.earlier { evidence.sampled.is_empty() }
+  }
+
+  claim if succeeds {
+    every source in sources { not is_too_vague(source.makeup) }
   }
 
   checked = Setup(properties, sources)

@@ -1,7 +1,10 @@
 // What may differ between one batch and the next.
 import ./ledger { Units }
 import ./problem { Problem }
-import ./setup { Level, Property, Range, Setup, Source, check_drift, check_share, is_share }
+import ./setup {
+  Level, Property, Range, Setup, Source, check_drift, check_share, check_uncertainties, is_share,
+  is_too_vague,
+}
 
 pub type Change =
   | target(property: Text, range: Range)
@@ -115,7 +118,9 @@ pub spec fn source_named(sources: [Source], name: Str) -> Source? {
 // Whether a change has none of the mistakes that are refused even if a later one replaces them.
 pub spec fn is_acceptable(change: Change) -> Bool {
   match change {
-    :add(source) => 0.0 <= source.drift <= 1.0 and is_share(source.share)
+    :add(source) =>
+      0.0 <= source.drift <= 1.0 and is_share(source.share) and not is_too_vague(source.makeup)
+    :makeup(_, levels) => not is_too_vague(levels)
     :drift(_, drift) => 0.0 <= drift <= 1.0
     :share(_, share) => is_share(share)
     else => true
@@ -201,7 +206,9 @@ fn Draft.apply(edit self, change: Change) {
     :cost(name, cost) => @sources[@find_source(name)].cost = cost
     :stock(name, amount) => @sources[@find_source(name)].stock = amount
     :makeup(name, levels) => {
-      @sources[@find_source(name)].makeup = levels
+      source = @find_source(name)
+      check_uncertainties(name, levels)
+      @sources[source].makeup = levels
       @forgotten.add(name)
     }
     :drop(name) => {
@@ -212,6 +219,7 @@ fn Draft.apply(edit self, change: Change) {
       if @sources.any(each => each.name == source.name) { fail Problem.repeated_name(source.name) }
       check_drift(source.name, source.drift)
       check_share(source.name, source.share)
+      check_uncertainties(source.name, source.makeup)
       @sources.push(source)
     }
     :drift(name, drift) => {

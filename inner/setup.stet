@@ -1,6 +1,10 @@
 // What's known before a batch starts: the properties that matter, and the sources to draw on.
 import ./problem { Problem, is_divisor, is_usable }
 
+// Rounding error adds about 1e-16 of one source's expected uncertainty to the others in a sample.
+// With more than this, it could swamp what the assays have settled.
+const largest_uncertainty = 1e12
+
 // Both ends are included, and either may be left out.
 pub data Range { low: F64 = -F64.infinity(), high: F64 = F64.infinity() }
 
@@ -89,6 +93,10 @@ pub fn Setup.new(properties: [Property], sources: [Source]) -> Setup {
   }
 
   claim if succeeds {
+    every source in sources { not is_too_vague(source.makeup) }
+  }
+
+  claim if succeeds {
     every i, source in sources {
       if is_in_order(source.makeup, properties) {
         identical(result.sources[i].makeup, source.makeup)
@@ -173,6 +181,7 @@ fn checked_source(source: Source, properties: [Property]) -> Source {
       and is_in_order(result.makeup, properties)
       and 0.0 <= result.drift <= 1.0
       and is_share(result.share)
+      and not is_too_vague(source.makeup)
   }
 
   if source.stock < 0 { fail Problem.negative_amount(source.stock) }
@@ -191,6 +200,7 @@ pub fn checked_makeup(source: Str, levels: [Level], properties: [Property]) -> L
   claim if succeeds { is_in_order(result, properties) and is_from(result, levels) }
 
   check_levels(levels, properties, source)
+  check_uncertainties(source, levels)
   properties.map(property => {
     level = levels.first_where(each => each.property == property.name)
       else fail Problem.missing_level(source, property.name)
@@ -209,7 +219,7 @@ pub spec fn is_makeup(levels: [Level], properties: [Property]) -> Bool {
     and (every level in levels {
       (any property in properties { property.name == level.property })
         and level.value.abs() <= 1e30
-        and 0.0 <= level.uncertainty <= 1e30
+        and 0.0 <= level.uncertainty <= 1e12
     })
     and every property in properties {
       any level in levels {
@@ -217,6 +227,21 @@ pub spec fn is_makeup(levels: [Level], properties: [Property]) -> Bool {
           and property.possible.low <= level.value <= property.possible.high
       }
     }
+}
+
+pub fn check_uncertainties(source: Str, makeup: [Level]) {
+  claim fails == is_too_vague(makeup)
+
+  if makeup.first_where(level => level.uncertainty > largest_uncertainty) is some(vague) {
+    fail Problem.bad_number(
+      "the uncertainty in the {vague.property} of {source}",
+      vague.uncertainty,
+    )
+  }
+}
+
+pub spec fn is_too_vague(makeup: [Level]) -> Bool {
+  any level in makeup { level.uncertainty > 1e12 }
 }
 
 pub fn check_drift(source: Str, drift: F64) {

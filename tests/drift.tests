@@ -1,5 +1,5 @@
 // Sources whose levels wander from one batch to the next.
-import blend { Batch, Level, Property, Range, Source }
+import blend { Batch, Change, Level, Property, Range, Source }
 import random
 import ./feed_mill { cost, first_batch, known, planned, predicted, sample }
 import ./mill { feed, minute }
@@ -210,4 +210,31 @@ test "drift changes nothing of another source, for any uncertainty that's accept
   var rng = random.new(seed)
   vague = each(1e3, 1e9, 1e12, 1e15, 1e20, 1e30)
   for _ in 0..20 { expect_others_unmoved(edit rng, vague) }
+}
+
+test "an expected uncertainty of over 1e12 is refused, wherever it's given" {
+  (uncertainty, is_refused) = each((1e12, false), (1.000001e12, true))
+  (vague, plain) = ([Level("protein", 8.0, uncertainty)], [Level("protein", 8.0, 1.0)])
+  oats = feed("oats", 0.3, 8.0, uncertainty)
+  changes: List<Change> = each(
+    [:makeup("corn", vague)],
+    [:makeup("corn", vague), :makeup("corn", plain)],
+    [:add(oats)],
+    [:add(oats), :drop("oats")],
+  )
+
+  var batch = first_batch()
+  if is_refused {
+    expect batch.next(1000, changes) fails :bad_number(_, _)
+    expect batch.new_lot("corn", vague, minute(0)) fails :bad_number(_, _)
+  } else {
+    expect batch.next(1000, changes) succeeds
+    expect batch.new_lot("corn", vague, minute(0)) succeeds
+  }
+}
+
+test "a reading's uncertainty may be larger" {
+  var batch = weak_corn(0.0)
+  batch.assay(minute(6), [Level("protein", 20.0, 1e30)])
+  expect known(batch) == known(weak_corn(0.0))
 }

@@ -251,6 +251,9 @@ test "the best recipe is found when the mixer holds a lot that's been replaced" 
   expect recipe.is_best and not trial.can_beat(amounts(recipe.portions) + [0], 2.0)
 }
 
+// No uncertainty can be over 1e12, so these trials shrink theirs by this much and grow the margin.
+const shrinking = F64.pow(2.0, 60.0)
+
 // The filter's own arithmetic couldn't bear an assay of these, so there's none.
 fn vague_trial(seed: Int) -> Trial {
   var rng = random.new(seed)
@@ -261,11 +264,8 @@ fn vague_trial(seed: Int) -> Trial {
     stock: rng.between(5, 10),
     makeup: properties.map(each => {
       level = any_level(edit rng, each.name)
-      if rng.chance(0.4) {
-        Level { ..level, uncertainty: F64.pow(1e30, rng.float()) }
-      } else {
-        level
-      }
+      uncertainty = if rng.chance(0.4) { F64.pow(1e30, rng.float()) } else { level.uncertainty }
+      Level { ..level, uncertainty: uncertainty / shrinking }
     }),
   })
 
@@ -274,8 +274,9 @@ fn vague_trial(seed: Int) -> Trial {
 }
 
 fn expect_no_false_best(trial: Trial) {
-  recipe = recipe_of(trial.batch.plan())
-  expect not (recipe.is_best and trial.can_beat(amounts(recipe.portions), 2.0))
+  margin = 2.0 * shrinking
+  recipe = recipe_of(trial.batch.plan(margin))
+  expect not (recipe.is_best and trial.can_beat(amounts(recipe.portions), margin))
 }
 
 test "no recipe is wrongly marked as the best, however vague its sources are" (seed: u32) {

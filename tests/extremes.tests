@@ -27,7 +27,7 @@ fn odd_property(edit rng: random.Rng, name: Str) -> Property {
 
 fn odd_makeup(edit rng: random.Rng, properties: [Property]) -> List<Level> {
   properties.map(each => {
-    Level(each.name, max(number(edit rng), each.possible.low), magnitude(edit rng))
+    Level(each.name, max(number(edit rng), each.possible.low), min(magnitude(edit rng), 1e12))
   })
 }
 
