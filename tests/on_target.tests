@@ -1,5 +1,6 @@
 // A batch that's easily kept in range is planned on target.
 import blend { Range }
+import random
 import ./mill { missed }
 import ./pantry { Bin, Feed, between, nil }
 
@@ -58,4 +59,58 @@ test "many fractional recipes of the same cost don't put a plan off target" {
       Bin { ..Bin(0.7, [(1.0, 0.0), (8.0, 0.0)]), share: Range { high: 0.22 } },
     ],
   })
+}
+
+// Some bins are alike or cost the same, and one may be thousands of times as strong as the rest.
+fn any_bins(edit rng: random.Rng, property_count: Size) -> List<Bin> {
+  (strongest, doubt) = ([10.0, 100.0, 1e5][rng.below(3)], [0.0, 0.05, 0.2][rng.below(3)])
+  var bins = List<Bin>()
+  for i in 0..rng.between(2, 14) {
+    levels = List.filled_by(property_count, _ => {
+      value = if rng.chance(0.4) { 0.0 } else { strongest.pow(rng.float()).round() }
+      (value, doubt * value)
+    })
+
+    bin = Bin(0.1 * F64(rng.between(1, 5)), levels)
+    bins.push(if i > 1 and rng.chance(0.4) { copy bins[rng.below(i)] } else { bin })
+  }
+
+  bins
+}
+
+// Its shares and ranges are drawn around a recipe, and the ranges leave it just a unit to spare.
+fn with_a_unit_to_spare(edit rng: random.Rng, size: Int) -> Feed {
+  property_count = rng.between(1, 6)
+  var bins = any_bins(edit rng, property_count), amounts = List.filled(bins.size, 0)
+  for edit amount in amounts {
+    if rng.chance(0.6) { amount = rng.below(size / bins.size) }
+  }
+
+  amounts[0] += size - amounts.sum()
+  for i, edit bin in bins {
+    fraction = F64(amounts[i]) / F64(size)
+    if rng.chance(0.1) { bin.share.low = fraction }
+    if rng.chance(0.1) { bin.share.high = fraction }
+  }
+
+  targets = List.filled_by(property_count, property => {
+    var level = 0.0, room = 0.0
+    for i, bin in bins {
+      level += bin.levels[property].0 * F64(amounts[i]) / F64(size)
+      room += bin.levels[property].0 / F64(size)
+    }
+
+    (low, high) = (level - room, level + room)
+    [Range { low, high }, Range { low, high }, Range { low }, Range { high }][rng.below(4)]
+  })
+
+  Feed { size, targets, bins }
+}
+
+test "a batch that's in range with a unit to spare in every amount is on target" (seed: u32) {
+  var rng = random.new(seed)
+  for size in [50, 1000, 20_000, 1_000_000, 1_000_000_000] {
+    feed = with_a_unit_to_spare(edit rng, size)
+    expect missed(feed.plan(margin: 0.0)).is_empty() and missed(feed.plan()).is_empty()
+  }
 }
