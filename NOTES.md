@@ -20,6 +20,7 @@
 13. Drift alone never makes a source more certain, nor less certain than its expected makeup, and changes nothing that's known of another source.
 14. A recipe names just the sources that it would leave outside their shares.
 15. A recipe never adds to a source so as to take it past its most share.
+16. A batch that can be kept in range with a unit to spare in every amount is planned on target.
 
 ## Other rules
 - Material that's added at the very moment of a sample isn't in that sample. With a coarse clock, give the sample the later time.

@@ -43,6 +43,14 @@ pub fn rounding_error(task: Task, target: Target, wanted: [F64]) -> F64 {
   variance.sqrt() / F64(task.size) + 0.1 * tie * target.unit()
 }
 
+// Returns a bound on how far rounding any amounts could move a property's level. Rounding keeps
+// their total, so each level may be measured from any base, and the median gives the least bound.
+pub fn most_rounding_error(task: Task, target: Target) -> F64 {
+  usable = List.filled_by(task.stock.size, i => i).filter(i => task.stock[i] > 0)
+  levels = usable.map(i => target.levels[i]).sorted_by(level => level)
+  levels.sum(level => (level - levels[levels.size / 2]).abs()) / F64(task.size)
+}
+
 // Returns the source whose rounding would disturb the mix most, if any has a fractional amount.
 // It's best settled first, while the others can still make up for it. It's often a strong additive.
 pub fn worst_to_round(task: Task, bounds: [Bounds], wanted: [F64]) -> Int? {

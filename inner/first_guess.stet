@@ -3,7 +3,7 @@
 // With many properties on their limits at once, almost every rounding breaks one of them, and the
 // search could run out of trials before it met a recipe that's in range. So this aims inside each
 // range by about as much as rounding will move the mix.
-import ./candidate { Candidate, fallback, rounding_error, worst_to_round }
+import ./candidate { Candidate, fallback, most_rounding_error, rounding_error, worst_to_round }
 import ./margins { sizings_for }
 import ./relaxed { Relaxed, widest_bounds }
 import ./rounding { is_recipe }
@@ -50,7 +50,19 @@ pub fn first_guess(task: Task) -> Candidate {
     }
   }
 
+  if best.score.miss > 0.0 and clear_of_rounding(task) is some(wanted) {
+    best.improve(task, wanted)
+  }
+
   best
+}
+
+// Returns amounts that are in range however they're rounded, if there are any. A recipe that has a
+// unit to spare in every amount shows that there are. This takes no account of margins.
+fn clear_of_rounding(task: Task) -> List<F64>? {
+  var relaxed = Relaxed(task, most_work)
+  relaxed.set_cushions(task, task.targets.map(target => most_rounding_error(task, target)))
+  relaxed.solve(task, widest_bounds(task))
 }
 
 // Brings the margins nearer to those of the last solution. Returns false if they're near enough.

@@ -72,9 +72,9 @@ pub fn Range.has(self, value: F64) -> Bool {
 
 internal fn Range.nearest(self, value: F64) -> F64 { min(max(value, @low), @high) }
 
-// Moves both ends inward, by no more than the widest margin.
+// Moves both ends inward, but not past each other.
 internal fn Range.narrowed(self, distance: F64) -> Range {
-  step = min(distance, @widest_margin())
+  step = min(distance, 0.5 * (@high - @low))
   Range { low: @low + step, high: @high - step }
 }
 

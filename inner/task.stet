@@ -95,7 +95,8 @@ pub fn Target.miss(self, level: F64) -> F64 { (level - @range.nearest(level)).ab
 // Returns how far a level is into a margin. One that's outside the range counts as on its limit.
 pub fn Target.crowding(self, level: F64, margin: F64) -> F64 {
   in_range = @range.nearest(level)
-  (in_range - @clear_of(@range, margin).nearest(in_range)).abs()
+  aim = @clear_of(@range, min(margin, @range.widest_margin()))
+  (in_range - aim.nearest(in_range)).abs()
 }
 
 // Returns the margin that a mix's uncertainty calls for, before it's cut to fit the range.
