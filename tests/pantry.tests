@@ -1,4 +1,4 @@
-// Plain feeds, whose levels are of protein, calcium and fiber.
+// Plain feeds, in a form that's quick to write down.
 import blend { Batch, Level, Plan, Property, Range, Source }
 
 // Each level is a value and its uncertainty. Those that are left off the end are 0 ± 0.
