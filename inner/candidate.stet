@@ -3,6 +3,7 @@ import ./relaxed { Bounds }
 import ./rounding { is_recipe, round_to_recipe }
 import ./task { Score, Target, Task, floats, tie }
 
+// `score` is the one to beat, which is tied with the amounts' own.
 pub data Candidate { amounts: List<Int>, score: Score }
 
 // Returns a recipe that takes no account of the targets.
@@ -26,7 +27,8 @@ pub fn Candidate.improve(edit self, task: Task, wanted: [F64]) {
   claim @amounts == old @amounts or is_recipe(@amounts, task.stock, task.remaining)
 
   amounts = round_to_recipe(wanted, task.stock, task.remaining)
-  @score = task.score_against(floats(amounts), @score) else return
+  score = task.score_against(floats(amounts), @score) else return
+  @score = score.in_place_of(@score)
   @amounts = amounts
 }
 

@@ -77,14 +77,26 @@ pub fn Task.own_margins(self, amounts: [F64]) -> List<F64> {
 }
 
 pub fn Score.beats(self, other: Score) -> Bool {
-  // The slightest miss is still a miss.
-  if (@miss == 0.0) != (other.miss == 0.0) { return @miss == 0.0 }
-  for (own, others) in [(@miss, other.miss), (@crowding, other.crowding)] {
-    if not own.is_near(others, tie * (1.0 + own)) { return own < others }
-  }
-
+  if not is_tied_miss(@miss, other.miss) { return @miss < other.miss }
+  if not is_tied(@crowding, other.crowding) { return @crowding < other.crowding }
   @cost < other.cost - tie * @cost.abs()
 }
+
+// Returns the score to beat, once this one has beaten another. It keeps the totals that were tied,
+// or a run of ties could lead to a recipe that's plainly less safe than the first.
+pub fn Score.in_place_of(self, beaten: Score) -> Score {
+  if not is_tied_miss(@miss, beaten.miss) { return self }
+  crowding = if is_tied(@crowding, beaten.crowding) { beaten.crowding } else { @crowding }
+  Score { miss: beaten.miss, crowding, cost: @cost }
+}
+
+// The slightest miss is still a miss.
+fn is_tied_miss(a: F64, b: F64) -> Bool { (a == 0.0) == (b == 0.0) and is_tied(a, b) }
+
+fn is_tied(a: F64, b: F64) -> Bool { max(a, b) <= highest_tie(min(a, b)) }
+
+// This is half a tie above a total, so that any two totals that are tied with it are within a tie.
+pub fn highest_tie(total: F64) -> F64 { total + 0.5 * tie * (1.0 + total) }
 
 // Returns the level in each source's latest lot.
 pub fn Target.source_levels(self) -> [F64] { @levels[..@levels.size - @replaced] }
