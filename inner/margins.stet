@@ -3,13 +3,14 @@
 // A margin is the smaller of two: the recipe's own, which is some standard deviations, and the
 // widest that its range allows. So the best recipe is the better of the best under each, and the
 // search tries both. An own margin is curved, but it's convex, so a plane that touches it is
-// nowhere above it. Enough of those, called cuts, come as near to it as is needed.
+// nowhere above it. Enough of those, called cuts, come as near to it as is needed. The widest
+// margin is flat, so it takes just one cut at each limit.
 import ./task { Target, Task }
 
 // Which margin a target is given. An unsettled one has none, which is a bound on both the others.
 pub type Sizing = unsettled | own | widest
 
-// With any amounts, a target falls short of its own margin by at least `floor` less their weighted
+// With any amounts, a target falls short of its margin by at least `floor` less their weighted
 // sum. That's in its unit, and times the batch's size.
 pub data Cut { weights: List<F64>, floor: F64 }
 
@@ -46,9 +47,15 @@ pub fn worst_unsettled(task: Task, wanted: [F64], margins: [F64], sizings: [Sizi
 }
 
 // Returns the cut that's exact for a mix with these shares, or a weaker one if that's too steep.
-pub fn cut_at(task: Task, target: Target, shares: [F64]) -> Cut {
+pub fn cut_at(task: Task, target: Target, sizing: Sizing, shares: [F64]) -> Cut {
   (limit, inward) = target.nearer_limit(target.level_in(shares))
-  (slopes, unit) = (target.own_margin_slopes(shares), target.unit())
+  slopes = if sizing == :own {
+    target.own_margin_slopes(shares)
+  } else {
+    List.filled(shares.size, target.range.widest_margin())
+  }
+
+  unit = target.unit()
   easing = max(1.0, (slopes.map(slope => slope.abs()).max() else 0.0) / (steepest * unit))
   var weights = List.filled_by(shares.size, i => {
     (inward * (target.levels[i] - limit) - slopes[i] / easing) / unit

@@ -1,8 +1,7 @@
-// A task without the rule that amounts are whole. With cuts in place of its own margins, that's a
+// A task without the rule that amounts are whole. With cuts in place of its margins, that's a
 // linear program, and no recipe scores better than its answer seems to.
 import ./candidate { rounding_error }
 import ./margins { Sizing, cut_at, first_sizings }
-import ./setup { Range }
 import ./simplex { Penalty, Simplex, Slope }
 import ./task { Score, Target, Task, tie }
 
@@ -24,7 +23,7 @@ pub spec fn has_recipe(bounds: [Bounds], total: Int) -> Bool {
 
 // The variables are, in order:
 // - each source's amount
-// - each target's shortfall from its own margin, as far as its cuts show, if the task has margins
+// - each target's shortfall from its margin, as far as its cuts show, if the task has margins
 // - the amounts' total
 // - how much of each property they bring
 // - each cut's sum, plus its target's shortfall.
@@ -41,7 +40,7 @@ pub type Relaxed {
 }
 
 // `idle` is how many rounds of cuts there have been since this one last held a solution back.
-data KeptCut { target: Int, floor: F64, idle: Int = 0 }
+data KeptCut { target: Int, sizing: Sizing, floor: F64, idle: Int = 0 }
 
 // Each cut slows every step of the simplex method, so few are made at once, and few idle ones kept.
 const most_new_cuts = 8
@@ -102,13 +101,9 @@ pub fn Relaxed.hope(self, task: Task, wanted: [F64]) -> Score {
   shares = task.shares(wanted)
   var hope = Score { miss: 0.0, cost: task.cost_of(wanted) }
   for i, target in task.targets {
-    (level, unit) = (target.level_in(shares), target.unit())
-    hope.miss += target.miss(level) / unit
-    hope.crowding += match @sizings[i] {
-      :unsettled => 0.0
-      :own => @shortfalls[i] - target.miss(level) / unit
-      :widest => target.crowding(level, target.range.widest_margin()) / unit
-    }
+    miss = target.miss(target.level_in(shares)) / target.unit()
+    hope.miss += miss
+    if @sizings[i] != :unsettled { hope.crowding += @shortfalls[i] - miss }
   }
 
   if hope.miss < tie { hope.miss = 0.0 }
@@ -124,11 +119,11 @@ pub fn Relaxed.add_cuts(edit self, task: Task, wanted: [F64], margins: [F64]) ->
 
   @drop_idle_cuts()
   for target in targets.first_items(most_new_cuts) {
-    cut = cut_at(task, task.targets[target], task.shares(wanted))
+    cut = cut_at(task, task.targets[target], @sizings[target], task.shares(wanted))
     var weights = cut.weights + List.filled(@shortfalls.size, 0.0)
     weights[wanted.size + target] = 1.0
     @simplex.add_sum(weights)
-    kept = KeptCut { target, floor: cut.floor }
+    kept = KeptCut { target, sizing: @sizings[target], floor: cut.floor }
     @penalties.push(@cut_penalty(task, kept))
     @cuts.push(kept)
   }
@@ -141,11 +136,12 @@ fn Relaxed.underrated_targets(self, task: Task, wanted: [F64], margins: [F64]) -
   shares = task.shares(wanted)
   var errors = List<(Int, F64)>()
   for i, target in task.targets {
-    if @sizings[i] != :own { continue }
+    if @sizings[i] == :unsettled { continue }
 
     (level, unit) = (target.level_in(shares), target.unit())
     (limit, inward) = target.nearer_limit(level)
-    error = (margins[i] + @cushions[i] - inward * (level - limit)) / unit - @shortfalls[i]
+    margin = if @sizings[i] == :own { margins[i] } else { target.range.widest_margin() }
+    error = (margin + @cushions[i] - inward * (level - limit)) / unit - @shortfalls[i]
 
     // An error that's far less than rounding will bring isn't worth a cut yet.
     if error > 0.02 * rounding_error(task, target, wanted) / unit { errors.push((i, error)) }
@@ -197,10 +193,10 @@ fn Relaxed.set_penalties(edit self, task: Task) {
   }
 }
 
-// A cut only applies while its target has its own margin.
+// A cut only applies while its target has the margin that it was made for.
 fn Relaxed.cut_penalty(self, task: Task, cut: KeptCut) -> Penalty {
   cushion = @cushions[cut.target] * F64(task.size) / task.targets[cut.target].unit()
-  floor = if @sizings[cut.target] == :own { cut.floor + cushion } else { -F64.infinity() }
+  floor = if @sizings[cut.target] == cut.sizing { cut.floor + cushion } else { -F64.infinity() }
   at_least(floor, Slope { goal: :cost, rate: 0.0 })
 }
 
@@ -225,35 +221,21 @@ fn at_least(floor: F64, above: Slope) -> Penalty {
 
 fn target_penalty(task: Task, target: Target, sizing: Sizing, cushion: F64) -> Penalty {
   // A shortfall goes on growing outside the range, where crowding doesn't, so a miss gives it back.
-  missing = Slope { goal: :ranges, rate: 1.0, next_rate: if sizing == :own { -1.0 } else { 0.0 } }
-
-  // Each of these ranges is inside the last, and comes with the slope just above it.
-  var zones: List<(Range, Slope)> = [
-    (target.range, missing),
-    (
-      target.clear_of(target.range, cushion),
-      Slope { goal: :aims, rate: if cushion > 0.0 { cushion_weight } else { 1.0 } },
-    ),
-  ]
-
-  if sizing == :widest {
-    aim = target.clear_of(target.range, target.range.widest_margin())
-    zones.push((target.clear_of(aim, cushion), Slope { goal: :aims, rate: 1.0 }))
-  }
+  given_back = if sizing == :unsettled { 0.0 } else { 1.0 }
 
   var present = 0.0
   for i, amount in task.added { present += F64(amount) * target.levels[i] }
 
-  unit = target.unit()
-  levels = zones.map(zone => zone.0.low) + zones.reversed().map(zone => zone.0.high)
+  (clear, unit) = (target.clear_by(cushion), target.unit())
+  levels = [target.range.low, clear.low, clear.high, target.range.high]
   Penalty {
     breaks: levels.map(level => (level * F64(task.size) - present) / unit),
-    slopes: zones.map(zone => mirrored(zone.1))
-      + [Slope { goal: :cost, rate: 0.0 }]
-      + zones.reversed().map(zone => zone.1),
+    slopes: [
+      Slope { goal: :ranges, rate: -1.0, next_rate: given_back },
+      Slope { goal: :aims, rate: -cushion_weight },
+      Slope { goal: :cost, rate: 0.0 },
+      Slope { goal: :aims, rate: cushion_weight },
+      Slope { goal: :ranges, rate: 1.0, next_rate: -given_back },
+    ],
   }
-}
-
-fn mirrored(slope: Slope) -> Slope {
-  Slope { ..slope, rate: -slope.rate, next_rate: -slope.next_rate }
 }

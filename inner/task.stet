@@ -107,7 +107,7 @@ pub fn Target.miss(self, level: F64) -> F64 { (level - @range.nearest(level)).ab
 // Returns how far a level is into a margin. One that's outside the range counts as on its limit.
 pub fn Target.crowding(self, level: F64, margin: F64) -> F64 {
   in_range = @range.nearest(level)
-  aim = @clear_of(@range, min(margin, @range.widest_margin()))
+  aim = @clear_by(min(margin, @range.widest_margin()))
   (in_range - aim.nearest(in_range)).abs()
 }
 
@@ -139,13 +139,13 @@ pub fn Target.nearer_limit(self, level: F64) -> (F64, F64) {
   if is_low { (@range.low, 1.0) } else { (@range.high, -1.0) }
 }
 
-// Narrows a range, except at a limit that no possible mix could break. Keeping clear of a limit of
-// 0 for a contaminant would mean adding some.
-pub fn Target.clear_of(self, limits: Range, distance: F64) -> Range {
-  narrowed = limits.narrowed(distance)
+// Narrows the range, except at a limit that no possible mix could break. Keeping clear of a limit
+// of 0 for a contaminant would mean adding some.
+pub fn Target.clear_by(self, distance: F64) -> Range {
+  narrowed = @range.narrowed(distance)
   Range {
-    low: if limits.low > @possible.low { narrowed.low } else { limits.low },
-    high: if limits.high < @possible.high { narrowed.high } else { limits.high },
+    low: if @range.low > @possible.low { narrowed.low } else { @range.low },
+    high: if @range.high < @possible.high { narrowed.high } else { @range.high },
   }
 }
 
