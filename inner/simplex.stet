@@ -118,11 +118,13 @@ pub fn Simplex.solve(edit self, penalties: [Penalty], is_wary: Bool = false) -> 
 
 // Makes moves until none helps. Returns false if that doesn't end.
 fn Simplex.descend(edit self, penalties: [Penalty]) -> Bool {
+  @snap_free_variables(penalties)
   @place_basic_variables(penalties)
 
   // A run of steps that go nowhere could be a cycle, which Bland's rule gets out of.
   var stalls = 0
   for _ in 0..100 * @values.size {
+    @settle_met_goals(penalties)
     is_stuck = stalls > 2 * @basic.size
     move = @choose_move(penalties, is_stuck) else return true
     distance = @make_move(move, penalties, is_stuck) else break
@@ -190,6 +192,15 @@ fn Simplex.reset_tableau(edit self) {
   @pivot_count = 0
 }
 
+// One that's a little off its break could put a basic variable much further past its own.
+fn Simplex.snap_free_variables(edit self, penalties: [Penalty]) {
+  for variable in @free {
+    for point in penalties[variable].breaks {
+      if point.is_near(@values[variable], @slack[variable]) { @values[variable] = point }
+    }
+  }
+}
+
 fn Simplex.place_basic_variables(edit self, penalties: [Penalty]) {
   for row, variable in @basic {
     var value = 0.0
@@ -198,6 +209,25 @@ fn Simplex.place_basic_variables(edit self, penalties: [Penalty]) {
 
     lowest = @piece_ahead(variable, -1.0, penalties)
     @pieces[row] = @pieces[row].clamp(lowest, @piece_ahead(variable, 1.0, penalties))
+  }
+}
+
+// If a goal is met but for rounding error, moves its variables to the pieces where it's met. Or the
+// errors in their rows would seem to help that goal, and would outweigh all the later ones.
+fn Simplex.settle_met_goals(edit self, penalties: [Penalty]) {
+  for goal in [Goal.rules, Goal.ranges, Goal.aims] {
+    var settled = List<(Int, Int)>()
+    for row, variable in @basic {
+      slopes = penalties[variable].slopes
+      if slopes[@pieces[row]].goal != goal { continue }
+
+      downhill = if slopes[@pieces[row]].rate > 0.0 { -1 } else { 1 }
+      end = penalties[variable].end_of(@pieces[row], F64(downhill))
+      if not end.is_near(@values[variable], @slack[variable]) { return }
+      settled.push((row, @pieces[row] + downhill))
+    }
+
+    for (row, piece) in settled { @pieces[row] = piece }
   }
 }
 
