@@ -41,6 +41,10 @@ pub fn first_guess(task: Task) -> Candidate {
       is_changed = task.has_margins() and follow_margins(edit relaxed, task, wanted)
       errors = task.targets.map(target => rounding_error(task, target, wanted))
       relaxed.set_cushions(task, errors.map(error => caution * error))
+
+      // An amount that's settled before the cushions have moved it could keep them out of reach.
+      if step == 0 and caution > 0.0 { continue }
+
       if worst_to_round(task, bounds, wanted) is some(i) {
         nearest = wanted[i].round().to_int_clamped(bounds[i].low, bounds[i].high)
         if F64(nearest) < wanted[i] { bounds[i].high = nearest } else { bounds[i].low = nearest }
