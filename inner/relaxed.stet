@@ -2,7 +2,7 @@
 // linear program, and no recipe scores better than its answer seems to.
 import ./candidate { rounding_error }
 import ./margins { Sizing, cut_at, first_sizings }
-import ./simplex { Penalty, Simplex, Slope }
+import ./simplex { Goal, Penalty, Simplex, Slope }
 import ./task { Score, Target, Task, tie }
 
 // The least and the most of a source that may be used.
@@ -21,20 +21,27 @@ pub spec fn has_recipe(bounds: [Bounds], total: Int) -> Bool {
     and bounds.sum(bound => bound.low) <= total <= bounds.sum(bound => bound.high)
 }
 
+// Totals of misses and of crowding that count as none at all.
+pub data Leeway { miss: F64 = 0.0, crowding: F64 = 0.0 }
+
 // The variables are, in order:
 // - each source's amount
 // - each target's shortfall from its margin, as far as its cuts show, if the task has margins
-// - the amounts' total
-// - how much of each property they bring
-// - each cut's sum, plus its target's shortfall.
+// - each target's shifts, up and down, which bring it into its range, if there can be leeway for
+//   that
+// - the totals of the amounts, the shortfalls and the shifts
+// - how much of each property the amounts bring, once it's shifted
+// - each cut's sum, plus its target's shortfall and shifts.
 // Those of a target are in its unit, and times the batch's size.
 pub type Relaxed {
   simplex: Simplex,
   penalties: List<Penalty>,
   pub readonly sizings: List<Sizing>,
   cushions: List<F64>,
+  leeway: Leeway = Leeway {},
   // In the last solution, as a share of each target's unit.
   shortfalls: List<F64>,
+  shifts: List<F64>,
   cuts: List<KeptCut> = [],
   most_work: F64,
 }
@@ -46,28 +53,46 @@ data KeptCut { target: Int, sizing: Sizing, floor: F64, idle: Int = 0 }
 const most_new_cuts = 8
 const most_idle_cuts = 40
 
+const total_count = 3
+
 // How many times as much the cushion at a limit counts as a margin does. A margin that's out of
 // reach could otherwise push another property onto its limit, where rounding would make it miss.
 const cushion_weight = 1024.0
 
 // It makes no more cuts once the simplex method has done `most_work`. With hundreds of sources and
-// a margin that's out of reach, they could go on for many minutes.
-pub fn Relaxed.new(task: Task, most_work: F64) -> Relaxed {
+// a margin that's out of reach, they could go on for many minutes. There can be leeway for misses
+// only if it `may_miss`.
+pub fn Relaxed.new(task: Task, most_work: F64, may_miss: Bool = false) -> Relaxed {
   shortfalls = List.filled(if task.has_margins() { task.targets.size } else { 0 }, 0.0)
-  var sums: List<List<F64>> = [List.filled(task.stock.size, 1.0) + shortfalls]
+  shifts = List.filled(if may_miss { 2 * task.targets.size } else { 0 }, 0.0)
   var penalties = List.filled_by(task.stock.size, i => rule(0, task.stock[i], task.costs[i]))
-  penalties.grow_by(shortfalls.size, at_least(0.0, Slope { goal: :aims, rate: 1.0 }))
-  penalties.push(rule(task.remaining, task.remaining, 0.0))
-  sizings = first_sizings(task)
+  penalties.grow_by(shortfalls.size + shifts.size, at_least(0.0))
+
+  (first_shift, input_count) = (task.stock.size + shortfalls.size, penalties.size)
+  groups = [(0, task.stock.size), (task.stock.size, first_shift), (first_shift, input_count)]
+  var sums = groups.map(((first, end)) => {
+    List.filled_by(input_count, i => if first <= i < end { 1.0 } else { 0.0 })
+  })
+
+  penalties.append([
+    rule(task.remaining, task.remaining, 0.0),
+    at_most(0.0, :aims),
+    at_most(0.0, :rules),
+  ])
   for i, target in task.targets {
     unit = target.unit()
-    sums.push(target.source_levels().map(level => level / unit) + shortfalls)
-    penalties.push(target_penalty(task, target, sizings[i], 0.0))
+    var weights = target.source_levels().map(level => level / unit) + shortfalls + shifts
+    if may_miss {
+      (weights[first_shift + 2 * i], weights[first_shift + 2 * i + 1]) = (1.0, -1.0)
+    }
+
+    sums.push(weights)
+    penalties.push(target_penalty(task, target, 0.0))
   }
 
-  simplex = Simplex(task.stock.size + shortfalls.size, sums, F64(task.size))
-  cushions = List.filled(sizings.size, 0.0)
-  Relaxed { simplex, penalties, sizings, cushions, shortfalls, most_work }
+  simplex = Simplex(input_count, sums, F64(task.size))
+  (sizings, cushions) = (first_sizings(task), List.filled(task.targets.size, 0.0))
+  Relaxed { simplex, penalties, sizings, cushions, shortfalls, shifts, most_work }
 }
 
 // Returns the best amounts within these bounds, or none if rounding error hides them.
@@ -86,6 +111,7 @@ pub fn Relaxed.solve(edit self, task: Task, bounds: [Bounds]) -> List<F64>? {
   }
 
   var amounts = try found
+  @shifts = amounts.split_off(bounds.size + @shortfalls.size).map(total => total / F64(task.size))
   @shortfalls = amounts.split_off(bounds.size).map(total => total / F64(task.size))
 
   // An amount that's whole but for rounding error could seem to beat the very recipe that it is.
@@ -96,18 +122,20 @@ pub fn Relaxed.solve(edit self, task: Task, bounds: [Bounds]) -> List<F64>? {
   amounts
 }
 
-// Returns the score that the last solution seems to have, with the benefit of any rounding error.
-pub fn Relaxed.hope(self, task: Task, wanted: [F64]) -> Score {
+// Returns the score that the last solution seems to have, less the leeway. Returns none if there's
+// leeway for crowding, and it isn't enough.
+pub fn Relaxed.hope(self, task: Task, wanted: [F64]) -> Score? {
   shares = task.shares(wanted)
-  var hope = Score { miss: 0.0, cost: task.cost_of(wanted) }
-  for i, target in task.targets {
-    miss = target.miss(target.level_in(shares)) / target.unit()
-    hope.miss += miss
-    if @sizings[i] != :unsettled { hope.crowding += @shortfalls[i] - miss }
-  }
+  misses = task.targets.sum(target => target.miss(target.level_in(shares)) / target.unit())
+  crowding = excess(@shortfalls.sum(), @leeway.crowding)
+  if @leeway.crowding > 0.0 and crowding > 0.0 { return none }
 
-  if hope.miss < tie { hope.miss = 0.0 }
-  hope
+  Score { miss: excess(misses, @leeway.miss), crowding, cost: task.cost_of(wanted) }
+}
+
+// This gives a total the benefit of any rounding error.
+fn excess(total: F64, allowed: F64) -> F64 {
+  if total - allowed < 0.02 * tie { 0.0 } else { total - allowed }
 }
 
 // Adds cuts at the last solution, which has these own margins. Returns false if it added none.
@@ -120,9 +148,9 @@ pub fn Relaxed.add_cuts(edit self, task: Task, wanted: [F64], margins: [F64]) ->
   @drop_idle_cuts()
   for target in targets.first_items(most_new_cuts) {
     cut = cut_at(task, task.targets[target], @sizings[target], task.shares(wanted))
-    var weights = cut.weights + List.filled(@shortfalls.size, 0.0)
-    weights[wanted.size + target] = 1.0
-    @simplex.add_sum(weights)
+    shortfalls = List.filled_by(@shortfalls.size, i => if i == target { 1.0 } else { 0.0 })
+    shifts = List.filled_by(@shifts.size, i => if i / 2 == target { 1.0 } else { 0.0 })
+    @simplex.add_sum(cut.weights + shortfalls + shifts)
     kept = KeptCut { target, sizing: @sizings[target], floor: cut.floor }
     @penalties.push(@cut_penalty(task, kept))
     @cuts.push(kept)
@@ -141,7 +169,8 @@ fn Relaxed.underrated_targets(self, task: Task, wanted: [F64], margins: [F64]) -
     (level, unit) = (target.level_in(shares), target.unit())
     (limit, inward) = target.nearer_limit(level)
     margin = if @sizings[i] == :own { margins[i] } else { target.range.widest_margin() }
-    error = (margin + @cushions[i] - inward * (level - limit)) / unit - @shortfalls[i]
+    shown = @shortfalls[i] + if @shifts.is_empty() { 0.0 } else { @shifts[2 * i..][..2].sum() }
+    error = (margin + @cushions[i] - inward * (level - limit)) / unit - shown
 
     // An error that's far less than rounding will bring isn't worth a cut yet.
     if error > 0.02 * rounding_error(task, target, wanted) / unit { errors.push((i, error)) }
@@ -168,6 +197,13 @@ fn Relaxed.drop_cut(edit self, position: Int) {
   _ = @cuts.remove(position)
 }
 
+// Has later solutions be as cheap as they can within this leeway.
+pub fn Relaxed.set_leeway(edit self, task: Task, leeway: Leeway) {
+  @leeway = leeway
+  @penalties[@simplex.input_count + 1].breaks[0] = leeway.crowding * F64(task.size)
+  @penalties[@simplex.input_count + 2].breaks[0] = leeway.miss * F64(task.size)
+}
+
 // Has later solutions give each target this margin.
 pub fn Relaxed.set_sizings(edit self, task: Task, sizings: [Sizing]) {
   if sizings == @sizings { return }
@@ -183,9 +219,9 @@ pub fn Relaxed.set_cushions(edit self, task: Task, take cushions: List<F64>) {
 }
 
 fn Relaxed.set_penalties(edit self, task: Task) {
-  first = task.stock.size + @shortfalls.size + 1
+  first = @simplex.input_count + total_count
   for i, target in task.targets {
-    @penalties[first + i] = target_penalty(task, target, @sizings[i], @cushions[i])
+    @penalties[first + i] = target_penalty(task, target, @cushions[i])
   }
 
   for i, cut in @cuts {
@@ -197,7 +233,7 @@ fn Relaxed.set_penalties(edit self, task: Task) {
 fn Relaxed.cut_penalty(self, task: Task, cut: KeptCut) -> Penalty {
   cushion = @cushions[cut.target] * F64(task.size) / task.targets[cut.target].unit()
   floor = if @sizings[cut.target] == cut.sizing { cut.floor + cushion } else { -F64.infinity() }
-  at_least(floor, Slope { goal: :cost, rate: 0.0 })
+  at_least(floor)
 }
 
 pub fn widest_bounds(task: Task) -> List<Bounds> {
@@ -215,14 +251,17 @@ fn rule(low: Int, high: Int, cost: F64) -> Penalty {
   }
 }
 
-fn at_least(floor: F64, above: Slope) -> Penalty {
-  Penalty { breaks: [floor], slopes: [Slope { goal: :rules, rate: -1.0 }, above] }
+const flat = Slope { goal: :cost, rate: 0.0 }
+
+fn at_least(floor: F64) -> Penalty {
+  Penalty { breaks: [floor], slopes: [Slope { goal: :rules, rate: -1.0 }, flat] }
 }
 
-fn target_penalty(task: Task, target: Target, sizing: Sizing, cushion: F64) -> Penalty {
-  // A shortfall goes on growing outside the range, where crowding doesn't, so a miss gives it back.
-  given_back = if sizing == :unsettled { 0.0 } else { 1.0 }
+fn at_most(ceiling: F64, goal: Goal) -> Penalty {
+  Penalty { breaks: [ceiling], slopes: [flat, Slope { goal, rate: 1.0 }] }
+}
 
+fn target_penalty(task: Task, target: Target, cushion: F64) -> Penalty {
   var present = 0.0
   for i, amount in task.added { present += F64(amount) * target.levels[i] }
 
@@ -231,11 +270,11 @@ fn target_penalty(task: Task, target: Target, sizing: Sizing, cushion: F64) -> P
   Penalty {
     breaks: levels.map(level => (level * F64(task.size) - present) / unit),
     slopes: [
-      Slope { goal: :ranges, rate: -1.0, next_rate: given_back },
+      Slope { goal: :ranges, rate: -1.0 },
       Slope { goal: :aims, rate: -cushion_weight },
-      Slope { goal: :cost, rate: 0.0 },
+      flat,
       Slope { goal: :aims, rate: cushion_weight },
-      Slope { goal: :ranges, rate: 1.0, next_rate: -given_back },
+      Slope { goal: :ranges, rate: 1.0 },
     ],
   }
 }

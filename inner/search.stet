@@ -3,19 +3,22 @@
 // The best fractional recipe sits on the edge of its ranges, so rounding it often takes it outside.
 // The search splits the recipes in two at a fractional amount, and looks in the most promising part
 // first. It drops a part when even its best fractional recipe is no better than one that it has.
-// It also splits a part by which of its two margins a target has, as ./margins explains.
-import ./candidate { worst_to_round }
+// It also splits a part by which of its two margins a target has, as ./margins explains. It does
+// all that once for each of the stages in ./stage.
+import ./candidate { Candidate, worst_to_round }
 import ./first_guess { first_guess }
-import ./margins { Sizing, first_sizings, worst_unsettled }
-import ./relaxed { Bounds, Relaxed, has_recipe, is_within, widest_bounds }
+import ./margins { worst_unsettled }
+import ./part { Part, from_the_top, is_more_promising, next_part }
+import ./relaxed { Bounds, Relaxed, has_recipe, is_within }
 import ./rounding { is_recipe }
-import ./task { Score, Task, tie }
+import ./stage { Stage }
+import ./task { Task }
 
 // `is_best` says that every other recipe was ruled out.
 pub data Found { amounts: List<Int>, is_best: Bool }
 
-// The recipes within some bounds. With these sizings, none of them scores better than `hope`.
-data Part { bounds: List<Bounds>, sizings: List<Sizing> = [], hope: Score, depth: Int }
+// What one stage of the search hands on to the next.
+type Search { relaxed: Relaxed, trials_left: Int }
 
 // This is about 5 ms' worth, and only a task with over a hundred sources comes near it.
 const work_per_trial = 1e7
@@ -62,89 +65,74 @@ pub fn best_recipe(task: Task, max_trials: Int) -> Found {
   proved require task.stock.sum() >= task.remaining
   claim is_recipe(result.amounts, task.stock, task.remaining)
 
-  var relaxed = Relaxed(task, work_per_trial * F64(max_trials))
-  var parts = Heap<Part>()
-  var best = first_guess(task)
-  var is_sure = true
-  hope = Score { miss: 0.0, cost: -F64.max_value() }
-  parts.push(
-    Part { bounds: widest_bounds(task), sizings: first_sizings(task), hope, depth: 0 },
-    is_more_promising,
-  )
+  var best = first_guess(task), is_best = true
+  relaxed = Relaxed(task, work_per_trial * F64(max_trials), may_miss: best.score.miss > 0.0)
+  var search = Search { relaxed, trials_left: max_trials }
+  for stage in Stage.all {
+    invariant is_recipe(best.amounts, task.stock, task.remaining)
 
-  for _ in 0..max_trials {
-    part = next_part(edit parts, best.score) else break
-    relaxed.set_sizings(task, part.sizings)
-    wanted = relaxed.solve(task, part.bounds) else {
+    if not search.settle(task, stage, edit best) { is_best = false }
+  }
+
+  Found { amounts: best.amounts, is_best }
+}
+
+// Looks for a recipe that's better in this stage. Returns whether it ruled out any better still.
+fn Search.settle(edit self, task: Task, stage: Stage, edit best: Candidate) -> Bool {
+  proved require task.stock.sum() >= task.remaining
+  claim best.amounts == old best.amounts or is_recipe(best.amounts, task.stock, task.remaining)
+
+  // A stage that can't finish still leaves trials for the rest, or a plan could be needlessly dear.
+  reserve = if stage == :cost { 0 } else { @trials_left / 10 * 3 }
+  var parts = from_the_top(task), is_sure = true
+  while next_part(edit parts, stage.rival(best.score)) is some(part) {
+    invariant best.amounts == old best.amounts
+      or is_recipe(best.amounts, task.stock, task.remaining)
+
+    if @trials_left == reserve { return false }
+    @trials_left -= 1
+
+    @relaxed.set_leeway(task, stage.leeway(best.score))
+    @relaxed.set_sizings(task, part.sizings)
+    wanted = @relaxed.solve(task, part.bounds) else {
       is_sure = false
       continue
     }
 
+    rival = stage.rival(best.score)
     best.improve(task, wanted)
+    if rival.beats(stage.rival(best.score)) {
+      // It's better in an earlier stage but worse in this one, so dropped parts may be of use
+      // again.
+      parts = from_the_top(task)
+      continue
+    }
 
-    tried = Part { ..part, hope: relaxed.hope(task, wanted), depth: part.depth + 1 }
-    if not could_beat(tried.hope, best.score) { continue }
+    hope = @relaxed.hope(task, wanted) else continue
+    if not hope.beats(stage.rival(best.score)) { continue }
 
-    margins = task.own_margins(wanted)
-    _ = relaxed.add_cuts(task, wanted, margins)
-    if worst_unsettled(task, wanted, margins, part.sizings) is some(target) {
-      split_sizing(tried, target, edit parts)
-    } else if worst_to_round(task, part.bounds, wanted) is some(source) {
-      split_amount(task, tried, source, wanted[source], edit parts)
-    } else if not task.has_margins() {
-      // These amounts are whole, so only rounding error makes them seem better than they are.
-      is_sure = false
-    } else if part.bounds.find_where(bound => bound.low < bound.high) is some(source) {
-      // This recipe has been judged, but its hope doesn't rule out those beside it.
-      split_amount(task, tried, source, wanted[source], edit parts)
+    for side in @split(task, stage, Part { ..part, hope, depth: part.depth + 1 }, wanted) {
+      parts.push(side, is_more_promising)
     }
   }
 
-  is_best = is_sure and next_part(edit parts, best.score) is none
-  Found { amounts: best.amounts, is_best }
+  is_sure
 }
 
-// Whether a part could hold a better score. If its hope is less crowded by so little that it ties,
-// its cost doesn't settle the matter, since a recipe between the two may be far cheaper.
-fn could_beat(hope: Score, score: Score) -> Bool {
-  is_roomier = hope.crowding < score.crowding - 0.01 * tie * (1.0 + score.crowding)
-  hope.beats(score) or (is_roomier and not score.beats(Score { ..hope, cost: score.cost }))
-}
-
-// Among equals the deepest comes first, since it's nearest to a whole recipe.
-fn is_more_promising(a: Part, b: Part) -> Bool {
-  a.hope.beats(b.hope) or (not b.hope.beats(a.hope) and a.depth > b.depth)
-}
-
-// Returns the most promising part that could hold a better score than this.
-fn next_part(edit parts: Heap<Part>, score: Score) -> Part? {
-  while parts.pop(is_more_promising) is some(part) {
-    if could_beat(part.hope, score) { return part }
+// Returns the parts to look in next, in place of one that has these amounts as its solution.
+fn Search.split(edit self, task: Task, stage: Stage, part: Part, wanted: [F64]) -> List<Part> {
+  if stage != :miss {
+    margins = task.own_margins(wanted)
+    _ = @relaxed.add_cuts(task, wanted, margins)
+    if worst_unsettled(task, wanted, margins, part.sizings) is some(target) {
+      return part.split_sizing(target)
+    }
   }
 
-  none
-}
+  // Whole amounts have been judged, but their hope doesn't rule out the recipes beside them.
+  source = worst_to_round(task, part.bounds, wanted)
+    else part.bounds.find_where(bound => bound.low < bound.high)
+    else return []
 
-// Queues a part with each of a target's two margins.
-fn split_sizing(part: Part, target: Int, edit parts: Heap<Part>) {
-  for sizing in [Sizing.own, Sizing.widest] {
-    var sizings = copy part.sizings
-    sizings[target] = sizing
-    parts.push(Part { ..part, sizings }, is_more_promising)
-  }
-}
-
-// Queues the recipes on each side of a source's amount.
-fn split_amount(task: Task, part: Part, source: Int, amount: F64, edit parts: Heap<Part>) {
-  Bounds { low, high } = part.bounds[source]
-  below = amount.floor().to_int_clamped(low, high - 1)
-  for side in [Bounds { low, high: below }, Bounds { low: below + 1, high }] {
-    var bounds = copy part.bounds
-    bounds[source] = side
-    if can_total(bounds, task.remaining) { parts.push(Part { ..part, bounds }, is_more_promising) }
-  }
-}
-
-fn can_total(bounds: [Bounds], total: Int) -> Bool {
-  bounds.sum(bound => i128(bound.low)) <= total <= bounds.sum(bound => i128(bound.high))
+  part.split_amount(task, source, wanted[source])
 }

@@ -8,15 +8,14 @@
 // No gain in a later goal makes up for any loss in an earlier one.
 pub type Goal = rules | ranges | aims | cost
 
-// `next_rate` counts toward the goal after this one.
-pub data Slope { goal: Goal, rate: F64, next_rate: F64 = 0.0 }
+pub data Slope { goal: Goal, rate: F64 }
 
 // slopes[i] applies between breaks[i - 1] and breaks[i]. The breaks are in order, and may be
 // infinite.
 pub data Penalty { breaks: List<F64>, slopes: List<Slope> } where slopes.size == breaks.size + 1
 
 pub type Simplex {
-  input_count: Size,
+  pub readonly input_count: Size,
   scale: F64,
   sums: List<List<F64>> = [],
   values: List<F64>,
@@ -243,14 +242,12 @@ fn Simplex.piece_ahead(self, variable: Int, direction: F64, penalties: [Penalty]
 fn Simplex.pulls(self, penalties: [Penalty]) -> (List<List<F64>>, List<List<F64>>) {
   var pulls = List.filled(Goal.all.size, List.filled(@free.size, 0.0)), sizes = copy pulls
   for row, variable in @basic {
-    slope = penalties[variable].slopes[@pieces[row]]
-    for (goal, price) in [(Int(slope.goal), slope.rate), (Int(slope.goal) + 1, slope.next_rate)] {
-      if price == 0.0 { continue }
+    Slope { goal, rate: price } = penalties[variable].slopes[@pieces[row]]
+    if price == 0.0 { continue }
 
-      for column, rate in @tableau[row] {
-        pulls[goal][column] += price * rate
-        sizes[goal][column] += (price * rate).abs()
-      }
+    for column, rate in @tableau[row] {
+      pulls[Int(goal)][column] += price * rate
+      sizes[Int(goal)][column] += (price * rate).abs()
     }
   }
 
@@ -279,7 +276,7 @@ fn Simplex.choose_move(self, penalties: [Penalty], is_stuck: Bool) -> Move? {
 }
 
 fn Slope.rate_for(self, goal: Goal) -> F64 {
-  if goal == @goal { @rate } else if Int(goal) == Int(@goal) + 1 { @next_rate } else { 0.0 }
+  if goal == @goal { @rate } else { 0.0 }
 }
 
 fn Simplex.is_preferred(self, move: Move, rival: Move?, is_stuck: Bool) -> Bool {

@@ -50,18 +50,6 @@ test "a problem is solved again when a sum is added, and when one is removed" {
   expect is_near(simplex.solve(penalties), [3.0, 6.0])
 }
 
-test "a slope's next rate settles a tie in its own goal, whatever that costs" {
-  rate = each(-1.0, 1.0)
-  var simplex = Simplex(1, [[1.0], [1.0]], 10.0)
-  penalties = [
-    within(:rules, 0.0, 5.0, -rate),
-    within(:ranges, 9.0, endless),
-    Penalty { breaks: [], slopes: [Slope { goal: :ranges, rate: 1.0, next_rate: rate }] },
-  ]
-
-  expect is_near(simplex.solve(penalties), [if rate > 0.0 { 0.0 } else { 5.0 }])
-}
-
 test "no price outweighs a range, and no range outweighs a rule" {
   var simplex = Simplex(1, [[1e-6]], 10.0)
   penalties = [within(:rules, 0.0, 7.0, 1e20), within(:ranges, 1.0, endless)]

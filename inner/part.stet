@@ -1,0 +1,54 @@
+// The sets of recipes that the search looks in, and the ways to split one.
+import ./margins { Sizing, first_sizings }
+import ./relaxed { Bounds, widest_bounds }
+import ./task { Score, Task }
+
+// The recipes within some bounds. With these sizings, none of them scores better than `hope`.
+pub data Part { bounds: List<Bounds>, sizings: List<Sizing> = [], hope: Score, depth: Int }
+
+// Returns a queue whose one part holds every recipe.
+pub fn from_the_top(task: Task) -> Heap<Part> {
+  hope = Score { miss: 0.0, cost: -F64.max_value() }
+  whole = Part { bounds: widest_bounds(task), sizings: first_sizings(task), hope, depth: 0 }
+  var parts = Heap<Part>()
+  parts.push(whole, is_more_promising)
+  parts
+}
+
+// Among equals the deepest comes first, since it's nearest to a whole recipe.
+pub fn is_more_promising(a: Part, b: Part) -> Bool {
+  a.hope.beats(b.hope) or (not b.hope.beats(a.hope) and a.depth > b.depth)
+}
+
+// Returns the most promising part that could hold a better score than this.
+pub fn next_part(edit parts: Heap<Part>, score: Score) -> Part? {
+  while parts.pop(is_more_promising) is some(part) {
+    if part.hope.beats(score) { return part }
+  }
+
+  none
+}
+
+// Returns the part with each of a target's two margins.
+pub fn Part.split_sizing(self, target: Int) -> List<Part> {
+  [Sizing.own, Sizing.widest].map(sizing => {
+    var sizings = copy @sizings
+    sizings[target] = sizing
+    Part { ..self, sizings }
+  })
+}
+
+// Returns the recipes on each side of a source's amount.
+pub fn Part.split_amount(self, task: Task, source: Int, amount: F64) -> List<Part> {
+  Bounds { low, high } = @bounds[source]
+  below = amount.floor().to_int_clamped(low, high - 1)
+  [Bounds { low, high: below }, Bounds { low: below + 1, high }].filter_map(side => {
+    var bounds = copy @bounds
+    bounds[source] = side
+    if can_total(bounds, task.remaining) { Part { ..self, bounds } } else { none }
+  })
+}
+
+fn can_total(bounds: [Bounds], total: Int) -> Bool {
+  bounds.sum(bound => i128(bound.low)) <= total <= bounds.sum(bound => i128(bound.high))
+}

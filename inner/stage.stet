@@ -1,0 +1,33 @@
+// The search settles a recipe's miss, then its crowding, and then its cost.
+//
+// It can't do them all at once. The best fractional recipe in a part is usually a little safer than
+// any whole one, and what it costs says nothing of the recipes that are only as safe as the best so
+// far. So each stage gives the fractional recipes the leeway that the earlier stages' answers had.
+import ./relaxed { Leeway }
+import ./task { Score, highest_tie }
+
+pub type Stage = miss | crowding | cost
+
+// Returns the totals that a recipe may have and still be as safe as the best, in the earlier
+// stages.
+pub fn Stage.leeway(self, best: Score) -> Leeway {
+  miss = if best.miss == 0.0 { 0.0 } else { highest_tie(best.miss) }
+  match self {
+    :miss => Leeway {}
+    :crowding => Leeway { miss }
+    :cost => Leeway { miss, crowding: highest_tie(best.crowding) }
+  }
+}
+
+// Returns the score that a part's hope has to beat. Nothing that's left to a later stage can.
+pub fn Stage.rival(self, best: Score) -> Score {
+  match self {
+    :miss => Score { miss: best.miss, cost: -F64.infinity() }
+    :crowding => {
+      // Leeway that's to spare can stand in for as much of a shortfall.
+      spare = @leeway(best).miss - best.miss
+      Score { miss: 0.0, crowding: best.crowding - spare, cost: -F64.infinity() }
+    }
+    :cost => Score { miss: 0.0, cost: best.cost }
+  }
+}
