@@ -75,5 +75,5 @@ fn follow_margins(edit relaxed: Relaxed, task: Task, wanted: [F64]) -> Bool {
   sizings = sizings_for(task, margins)
   is_resized = sizings != relaxed.sizings
   relaxed.set_sizings(task, sizings)
-  relaxed.add_cuts(task, wanted, margins) or is_resized
+  relaxed.add_cuts(task, wanted, margins) > 0.0 or is_resized
 }

@@ -29,20 +29,22 @@ pub fn next_part(edit parts: Heap<Part>, score: Score) -> Part? {
   none
 }
 
-// Returns the part with each of a target's two margins.
-pub fn Part.split_sizing(self, target: Int) -> List<Part> {
-  [Sizing.own, Sizing.widest].map(sizing => {
+// Returns the part with each of a target's two margins, with the favorite last.
+pub fn Part.split_sizing(self, target: Int, favorite: Sizing) -> List<Part> {
+  [Sizing.own, Sizing.widest].sorted_by(sizing => sizing == favorite).map(sizing => {
     var sizings = copy @sizings
     sizings[target] = sizing
     Part { ..self, sizings }
   })
 }
 
-// Returns the recipes on each side of a source's amount.
-pub fn Part.split_amount(self, task: Task, source: Int, amount: F64) -> List<Part> {
+// Returns the recipes on each side of a source's amount, with the favorite amount's side last.
+pub fn Part.split_amount(self, task: Task, source: Int, amount: F64, favorite: Int) -> List<Part> {
   Bounds { low, high } = @bounds[source]
   below = amount.floor().to_int_clamped(low, high - 1)
-  [Bounds { low, high: below }, Bounds { low: below + 1, high }].filter_map(side => {
+  var sides = [Bounds { low, high: below }, Bounds { low: below + 1, high }]
+  if favorite <= below { sides.reverse() }
+  sides.filter_map(side => {
     var bounds = copy @bounds
     bounds[source] = side
     if can_total(bounds, task.remaining) { Part { ..self, bounds } } else { none }

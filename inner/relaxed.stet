@@ -49,6 +49,9 @@ pub type Relaxed {
 // `idle` is how many rounds of cuts there have been since this one last held a solution back.
 data KeptCut { target: Int, sizing: Sizing, floor: F64, idle: Int = 0 }
 
+// How much more a target falls short than its cuts show, and how far rounding would move it.
+data Underrated { target: Int, error: F64, rounding: F64 }
+
 // Each cut slows every step of the simplex method, so few are made at once, and few idle ones kept.
 const most_new_cuts = 8
 const most_idle_cuts = 40
@@ -138,15 +141,16 @@ fn excess(total: F64, allowed: F64) -> F64 {
   if total - allowed < 0.02 * tie { 0.0 } else { total - allowed }
 }
 
-// Adds cuts at the last solution, which has these own margins. Returns false if it added none.
-pub fn Relaxed.add_cuts(edit self, task: Task, wanted: [F64], margins: [F64]) -> Bool {
-  if @simplex.work > @most_work { return false }
+// Adds cuts at the last solution, which has these own margins. Returns the most that one of them
+// corrects, in rounding errors, which is 0 if it added none.
+pub fn Relaxed.add_cuts(edit self, task: Task, wanted: [F64], margins: [F64]) -> F64 {
+  if @simplex.work > @most_work { return 0.0 }
 
   targets = @underrated_targets(task, wanted, margins)
-  if targets.is_empty() { return false }
+  if targets.is_empty() { return 0.0 }
 
   @drop_idle_cuts()
-  for target in targets.first_items(most_new_cuts) {
+  for Underrated { target, .. } in targets.first_items(most_new_cuts) {
     cut = cut_at(task, task.targets[target], @sizings[target], task.shares(wanted))
     shortfalls = List.filled_by(@shortfalls.size, i => if i == target { 1.0 } else { 0.0 })
     shifts = List.filled_by(@shifts.size, i => if i / 2 == target { 1.0 } else { 0.0 })
@@ -156,13 +160,13 @@ pub fn Relaxed.add_cuts(edit self, task: Task, wanted: [F64], margins: [F64]) ->
     @cuts.push(kept)
   }
 
-  true
+  targets.map(each => each.error / each.rounding).max() else 0.0
 }
 
 // Returns the targets whose shortfalls are larger than their cuts show, with the worst first.
-fn Relaxed.underrated_targets(self, task: Task, wanted: [F64], margins: [F64]) -> List<Int> {
+fn Relaxed.underrated_targets(self, task: Task, wanted: [F64], margins: [F64]) -> List<Underrated> {
   shares = task.shares(wanted)
-  var errors = List<(Int, F64)>()
+  var found = List<Underrated>()
   for i, target in task.targets {
     if @sizings[i] == :unsettled { continue }
 
@@ -173,10 +177,13 @@ fn Relaxed.underrated_targets(self, task: Task, wanted: [F64], margins: [F64]) -
     error = (margin + @cushions[i] - inward * (level - limit)) / unit - shown
 
     // An error that's far less than rounding will bring isn't worth a cut yet.
-    if error > 0.02 * rounding_error(task, target, wanted) / unit { errors.push((i, error)) }
+    rounding = rounding_error(task, target, wanted) / unit
+    if error > max(0.001 * rounding, 0.002 * tie) {
+      found.push(Underrated { target: i, error, rounding })
+    }
   }
 
-  errors.sorted_by(((_, error)) => -error).map(((i, _)) => i)
+  found.sorted_by(each => -each.error)
 }
 
 fn Relaxed.drop_idle_cuts(edit self) {

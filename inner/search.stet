@@ -1,24 +1,29 @@
 // Finds the best recipe in whole units, by branch and bound.
 //
 // The best fractional recipe sits on the edge of its ranges, so rounding it often takes it outside.
-// The search splits the recipes in two at a fractional amount, and looks in the most promising part
-// first. It drops a part when even its best fractional recipe is no better than one that it has.
-// It also splits a part by which of its two margins a target has, as ./margins explains. It does
-// all that once for each of the stages in ./stage.
+// The search splits the recipes in two at a fractional amount, or by which of its two margins a
+// target has, as ./margins explains. It drops a part when even its best fractional recipe is no
+// better than one that it has. It does all that once for each of the stages in ./stage.
+//
+// It takes the most promising part, and dives from there toward the best recipe so far. That way
+// it keeps meeting whole recipes, even if it could never finish.
 import ./candidate { Candidate, worst_to_round }
 import ./first_guess { first_guess }
-import ./margins { worst_unsettled }
+import ./margins { sizings_for, worst_unsettled }
 import ./part { Part, from_the_top, is_more_promising, next_part }
 import ./relaxed { Bounds, Relaxed, has_recipe, is_within }
 import ./rounding { is_recipe }
 import ./stage { Stage }
-import ./task { Task }
+import ./task { Task, floats }
 
 // `is_best` says that every other recipe was ruled out.
 pub data Found { amounts: List<Int>, is_best: Bool }
 
 // What one stage of the search hands on to the next.
 type Search { relaxed: Relaxed, trials_left: Int }
+
+// A dive that goes on for longer is probably drifting along recipes that are all but the same.
+const longest_dive = 40
 
 // This is about 5 ms' worth, and only a task with over a hundred sources comes near it.
 const work_per_trial = 1e7
@@ -84,8 +89,8 @@ fn Search.settle(edit self, task: Task, stage: Stage, edit best: Candidate) -> B
 
   // A stage that can't finish still leaves trials for the rest, or a plan could be needlessly dear.
   reserve = if stage == :cost { 0 } else { @trials_left / 10 * 3 }
-  var parts = from_the_top(task), is_sure = true
-  while next_part(edit parts, stage.rival(best.score)) is some(part) {
+  var parts = from_the_top(task), diving: Part? = none, is_sure = true
+  while (diving.take() else next_part(edit parts, stage.rival(best.score))) is some(part) {
     invariant best.amounts == old best.amounts
       or is_recipe(best.amounts, task.stock, task.remaining)
 
@@ -111,22 +116,34 @@ fn Search.settle(edit self, task: Task, stage: Stage, edit best: Candidate) -> B
     hope = @relaxed.hope(task, wanted) else continue
     if not hope.beats(stage.rival(best.score)) { continue }
 
-    for side in @split(task, stage, Part { ..part, hope, depth: part.depth + 1 }, wanted) {
-      parts.push(side, is_more_promising)
-    }
+    var sides =
+      @split(task, stage, Part { ..part, hope, depth: part.depth + 1 }, wanted, best.amounts)
+    if (part.depth + 1) % longest_dive != 0 { diving = sides.pop() }
+    for side in sides { parts.push(side, is_more_promising) }
   }
 
   is_sure
 }
 
-// Returns the parts to look in next, in place of one that has these amounts as its solution.
-fn Search.split(edit self, task: Task, stage: Stage, part: Part, wanted: [F64]) -> List<Part> {
+// Returns the parts to look in next, in place of one that has these amounts as its solution. The
+// one that's nearest to the best recipe comes last.
+fn Search.split(
+  edit self,
+  task: Task,
+  stage: Stage,
+  part: Part,
+  wanted: [F64],
+  best: [Int],
+) -> List<Part> {
   if stage != :miss {
     margins = task.own_margins(wanted)
-    _ = @relaxed.add_cuts(task, wanted, margins)
+    error = @relaxed.add_cuts(task, wanted, margins)
     if worst_unsettled(task, wanted, margins, part.sizings) is some(target) {
-      return part.split_sizing(target)
+      return part.split_sizing(target, sizings_for(task, task.own_margins(floats(best)))[target])
     }
+
+    // There's no sense in splitting at amounts that the new cuts will move far.
+    if error > 1.0 { return [part] }
   }
 
   // Whole amounts have been judged, but their hope doesn't rule out the recipes beside them.
@@ -134,5 +151,5 @@ fn Search.split(edit self, task: Task, stage: Stage, part: Part, wanted: [F64]) 
     else part.bounds.find_where(bound => bound.low < bound.high)
     else return []
 
-  part.split_amount(task, source, wanted[source])
+  part.split_amount(task, source, wanted[source], best[source])
 }
