@@ -1,15 +1,25 @@
 // The sets of recipes that the search looks in, and the ways to split one.
+import ./learning { weighted_sum }
 import ./margins { Sizing, first_sizings }
 import ./relaxed { Bounds, widest_bounds }
+import ./setup { Range }
 import ./task { Score, Task }
 
-// The recipes within some bounds. With these sizings, none of them scores better than `hope`.
-pub data Part { bounds: List<Bounds>, sizings: List<Sizing> = [], hope: Score, depth: Int }
+// The recipes whose amounts are within some bounds, and whose tallies are within some spans. With
+// these sizings, none of them scores better than `hope`.
+pub data Part {
+  bounds: List<Bounds>,
+  spans: List<Range> = [],
+  sizings: List<Sizing> = [],
+  hope: Score,
+  depth: Int,
+}
 
 // Returns a queue whose one part holds every recipe.
-pub fn from_the_top(task: Task) -> Heap<Part> {
+pub fn from_the_top(task: Task, tally_count: Size) -> Heap<Part> {
   hope = Score { miss: 0.0, cost: -F64.max_value() }
-  whole = Part { bounds: widest_bounds(task), sizings: first_sizings(task), hope, depth: 0 }
+  spans = List.filled(tally_count, Range {})
+  whole = Part { bounds: widest_bounds(task), spans, sizings: first_sizings(task), hope, depth: 0 }
   var parts = Heap<Part>()
   parts.push(whole, is_more_promising)
   parts
@@ -48,6 +58,27 @@ pub fn Part.split_amount(self, task: Task, source: Int, amount: F64, favorite: I
     var bounds = copy @bounds
     bounds[source] = side
     if can_total(bounds, task.remaining) { Part { ..self, bounds } } else { none }
+  })
+}
+
+// Returns the first tally that these amounts leave plainly between two whole numbers in its span.
+pub fn Part.fractional_tally(self, task: Task, tallies: [List<F64>], wanted: [F64]) -> Int? {
+  List.filled_by(tallies.size, i => i).first_where(i => {
+    value = weighted_sum(tallies[i], wanted)
+    error = 1e-11 * F64(task.size) * tallies[i].sum(multiple => multiple.abs())
+    @spans[i].has(value) and not value.is_near(value.round(), error)
+  })
+}
+
+// Returns the recipes on each side of a tally's value, with the favorite value's side last.
+pub fn Part.split_tally(self, tally: Int, value: F64, favorite: F64) -> List<Part> {
+  Range { low, high } = @spans[tally]
+  var sides = [Range { low, high: value.floor() }, Range { low: value.ceil(), high }]
+  if favorite < value { sides.reverse() }
+  sides.map(side => {
+    var spans = copy @spans
+    spans[tally] = side
+    Part { ..self, spans }
   })
 }
 

@@ -2,6 +2,7 @@
 // linear program, and no recipe scores better than its answer seems to.
 import ./candidate { rounding_error }
 import ./margins { Sizing, cut_at, first_sizings }
+import ./setup { Range }
 import ./simplex { Goal, Penalty, Simplex, Slope }
 import ./task { Score, Target, Task, tie }
 
@@ -31,6 +32,7 @@ pub data Leeway { miss: F64 = 0.0, crowding: F64 = 0.0 }
 //   that
 // - the totals of the amounts, the shortfalls and the shifts
 // - how much of each property the amounts bring, once it's shifted
+// - each tally, as in ./tallies
 // - each cut's sum, plus its target's shortfall and shifts.
 // Those of a target are in its unit, and times the batch's size.
 pub type Relaxed {
@@ -42,6 +44,7 @@ pub type Relaxed {
   // In the last solution, as a share of each target's unit.
   shortfalls: List<F64>,
   shifts: List<F64>,
+  pub readonly tallies: List<List<F64>> = [],
   cuts: List<KeptCut> = [],
   most_work: F64,
 }
@@ -125,9 +128,11 @@ pub fn Relaxed.solve(edit self, task: Task, bounds: [Bounds]) -> List<F64>? {
   amounts
 }
 
-// Returns the score that the last solution seems to have, less the leeway. Returns none if there's
-// leeway for crowding, and it isn't enough.
+// Returns the score that the last solution seems to have, less the leeway. Returns none if no
+// amounts are within the spans, or if there's leeway for crowding and it isn't enough.
 pub fn Relaxed.hope(self, task: Task, wanted: [F64]) -> Score? {
+  if @simplex.breaks_rules(@penalties) { return none }
+
   shares = task.shares(wanted)
   misses = task.targets.sum(target => target.miss(target.level_in(shares)) / target.unit())
   crowding = excess(@shortfalls.sum(), @leeway.crowding)
@@ -186,8 +191,10 @@ fn Relaxed.underrated_targets(self, task: Task, wanted: [F64], margins: [F64]) -
   found.sorted_by(each => -each.error)
 }
 
+fn Relaxed.first_cut(self) -> Int { @penalties.size - @cuts.size }
+
 fn Relaxed.drop_idle_cuts(edit self) {
-  first = @penalties.size - @cuts.size
+  first = @first_cut()
   for i, edit cut in @cuts {
     cut.idle = if @simplex.is_free(first + i) { 0 } else { cut.idle + 1 }
   }
@@ -198,7 +205,7 @@ fn Relaxed.drop_idle_cuts(edit self) {
 }
 
 fn Relaxed.drop_cut(edit self, position: Int) {
-  variable = @penalties.size - @cuts.size + position
+  variable = @first_cut() + position
   @simplex.remove_sum(variable)
   _ = @penalties.remove(variable)
   _ = @cuts.remove(position)
@@ -209,6 +216,22 @@ pub fn Relaxed.set_leeway(edit self, task: Task, leeway: Leeway) {
   @leeway = leeway
   @penalties[@simplex.input_count + 1].breaks[0] = leeway.crowding * F64(task.size)
   @penalties[@simplex.input_count + 2].breaks[0] = leeway.miss * F64(task.size)
+}
+
+pub fn Relaxed.set_tallies(edit self, take tallies: List<List<F64>>) {
+  (first, end) = (@first_cut() - @tallies.size, @first_cut())
+  others = List.filled(@shortfalls.size + @shifts.size, 0.0)
+  @simplex.replace_sums(first, end, tallies.map(tally => tally + others))
+  @penalties = @penalties[..first] + List.filled(tallies.size, rule(0, 0, 0.0)) + @penalties[end..]
+  @tallies = tallies
+}
+
+// Has later solutions keep each tally within its span.
+pub fn Relaxed.set_spans(edit self, spans: [Range]) {
+  require spans.size == @tallies.size
+
+  first = @first_cut() - spans.size
+  for i, span in spans { @penalties[first + i].breaks = [span.low, span.high] }
 }
 
 // Has later solutions give each target this margin.
@@ -231,9 +254,7 @@ fn Relaxed.set_penalties(edit self, task: Task) {
     @penalties[first + i] = target_penalty(task, target, @cushions[i])
   }
 
-  for i, cut in @cuts {
-    @penalties[first + task.targets.size + i] = @cut_penalty(task, cut)
-  }
+  for i, cut in @cuts { @penalties[@first_cut() + i] = @cut_penalty(task, cut) }
 }
 
 // A cut only applies while its target has the margin that it was made for.

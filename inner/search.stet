@@ -6,21 +6,31 @@
 // better than one that it has. It does all that once for each of the stages in ./stage.
 //
 // It takes the most promising part, and dives from there toward the best recipe so far. That way
-// it keeps meeting whole recipes, even if it could never finish.
+// it keeps meeting whole recipes, even if it could never finish. If a stage drags on, it starts
+// again and splits at tallies, as ./tallies explains.
 import ./candidate { Candidate, worst_to_round }
 import ./first_guess { first_guess }
+import ./learning { weighted_sum }
 import ./margins { sizings_for, worst_unsettled }
 import ./part { Part, from_the_top, is_more_promising, next_part }
 import ./relaxed { Bounds, Relaxed, has_recipe, is_within }
 import ./rounding { is_recipe }
 import ./stage { Stage }
+import ./tallies { steady_tallies }
 import ./task { Task, floats }
 
 // `is_best` says that every other recipe was ruled out.
 pub data Found { amounts: List<Int>, is_best: Bool }
 
-// What one stage of the search hands on to the next.
-type Search { relaxed: Relaxed, trials_left: Int }
+type Search {
+  relaxed: Relaxed,
+  trials_left: Int,
+  // Those of this stage's parts that were worth splitting.
+  solutions: List<List<F64>> = [],
+}
+
+// How many trials a stage has before it first starts again. Each later round is twice as long.
+const first_round = 25
 
 // A dive that goes on for longer is probably drifting along recipes that are all but the same.
 const longest_dive = 40
@@ -89,16 +99,29 @@ fn Search.settle(edit self, task: Task, stage: Stage, edit best: Candidate) -> B
 
   // A stage that can't finish still leaves trials for the rest, or a plan could be needlessly dear.
   reserve = if stage == :cost { 0 } else { @trials_left / 10 * 3 }
-  var parts = from_the_top(task), diving: Part? = none, is_sure = true
+  var parts = from_the_top(task, @relaxed.tallies.size), diving: Part? = none, is_sure = true
+  var round = first_round, round_start = @trials_left
+  @solutions.clear()
   while (diving.take() else next_part(edit parts, stage.rival(best.score))) is some(part) {
     invariant best.amounts == old best.amounts
       or is_recipe(best.amounts, task.stock, task.remaining)
 
     if @trials_left == reserve { return false }
+    if round_start - @trials_left == round {
+      (round, round_start) = (2 * round, @trials_left)
+      tallies = steady_tallies(@solutions)
+      if not tallies.is_empty() and @trials_left - reserve >= round / 2 {
+        (parts, diving, is_sure) = (from_the_top(task, tallies.size), none, true)
+        @relaxed.set_tallies(tallies)
+        continue
+      }
+    }
+
     @trials_left -= 1
 
     @relaxed.set_leeway(task, stage.leeway(best.score))
     @relaxed.set_sizings(task, part.sizings)
+    @relaxed.set_spans(part.spans)
     wanted = @relaxed.solve(task, part.bounds) else {
       is_sure = false
       continue
@@ -109,7 +132,7 @@ fn Search.settle(edit self, task: Task, stage: Stage, edit best: Candidate) -> B
     if rival.beats(stage.rival(best.score)) {
       // It's better in an earlier stage but worse in this one, so dropped parts may be of use
       // again.
-      parts = from_the_top(task)
+      parts = from_the_top(task, @relaxed.tallies.size)
       continue
     }
 
@@ -144,6 +167,12 @@ fn Search.split(
 
     // There's no sense in splitting at amounts that the new cuts will move far.
     if error > 1.0 { return [part] }
+  }
+
+  @solutions.push(wanted)
+  if part.fractional_tally(task, @relaxed.tallies, wanted) is some(i) {
+    tally = @relaxed.tallies[i]
+    return part.split_tally(i, weighted_sum(tally, wanted), weighted_sum(tally, floats(best)))
   }
 
   // Whole amounts have been judged, but their hope doesn't rule out the recipes beside them.

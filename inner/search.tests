@@ -211,3 +211,19 @@ test "the cheapest recipe is found among numbers of very different sizes" (seed:
 test "error that one part leaves in the tableau doesn't hide a cheaper recipe in the next" {
   for i in 0..10 { expect_the_cheapest(18_815_757_930 + i) }
 }
+
+// Splitting at one bin's amount only moves the fraction to another.
+test "the search finishes however many bins of one source there are" {
+  bins = each(1..=11)
+  task = Task {
+    size: 100_000,
+    remaining: 100_000,
+    added: List.filled(bins + 1, 0),
+    stock: List.filled(bins + 1, 100_000),
+    costs: [1.0] + List.filled(bins, 2.0),
+    targets: [Target { levels: [0.0] + List.filled(bins, 38.0), range: Range { low: 4.0 } }],
+  }
+
+  found = best_recipe(task, 1000)
+  expect found.is_best and found.amounts[1..].sum() == 10_527
+}

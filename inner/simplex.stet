@@ -95,6 +95,25 @@ pub fn Simplex.remove_sum(edit self, variable: Int) {
   }
 }
 
+// Puts other sums in place of the variables from `first` up to `end`. Their weights mustn't be
+// lopsided, since the slack takes no account of them.
+pub fn Simplex.replace_sums(edit self, first: Int, end: Int, sums: [List<F64>]) {
+  @sums = @sums[..first - @input_count] + sums + @sums[end - @input_count..]
+  @values = @values[..first] + List.filled(sums.size, 0.0) + @values[end..]
+  @slack = @slack[..first] + List.filled(sums.size, noise * @scale) + @slack[end..]
+  @reset_tableau()
+}
+
+// Whether the last solution breaks a rule by far more than rounding error could.
+pub fn Simplex.breaks_rules(self, penalties: [Penalty]) -> Bool {
+  @basic.any(variable => {
+    (penalty, value) = (penalties[variable], @values[variable])
+    piece = penalty.breaks.count(point => point < value)
+    penalty.slopes[piece].goal == :rules
+      and not penalty.breaks.any(point => point.is_near(value, 1000.0 * noise * @scale))
+  })
+}
+
 // Returns the inputs that do best under these penalties, one for each variable. Returns none if
 // rounding error keeps the method from settling, and then no sum is free. Be wary if some sums may
 // be all but the same, since a pivot on their difference can wreck the tableau.
