@@ -59,6 +59,7 @@ data Underrated { target: Int, error: F64, rounding: F64 }
 const most_new_cuts = 8
 const most_idle_cuts = 40
 
+// The amounts, the shortfalls and the shifts each have a total.
 const total_count = 3
 
 // How many times as much the cushion at a limit counts as a margin does. A margin that's out of
@@ -85,6 +86,7 @@ pub fn Relaxed.new(task: Task, most_work: F64, may_miss: Bool = false) -> Relaxe
     at_most(0.0, :aims),
     at_most(0.0, :rules),
   ])
+
   for i, target in task.targets {
     unit = target.unit()
     var weights = target.source_levels().map(level => level / unit) + shortfalls + shifts

@@ -12,8 +12,8 @@ const most_tallies = 16
 // At most this many solutions are looked at, evenly spaced.
 const most_samples = 40
 
-// Every amount is taken to vary by at least this much, and no solution to be further than that from
-// the last. Both keep the multiples small, and so the rounding error.
+// Every amount is taken to vary by at least the first of these, and every solution to be within
+// the second of the last one. Both keep the multiples small, and so the rounding error.
 const least_spread = 0.03
 const most_spread = 100.0
 
