@@ -1,8 +1,7 @@
 # Notes
 
 ## Open questions
-1. What should a plan do when the stock could fill the batch, but only by taking a source past its most share? Any recipe would break rule 1 or rule 15, so for now there's none, and the failure says how many units have no room.
-2. Which least shares come first when the rest of the batch is too small for them all? For now it's those that lack the fewest units, since that keeps as many shares as can be kept.
+1. Is it acceptable that the 1% on cost is very nearly always met, and not always? No search can promise it within a fixed number of trials, and README.md says how often it was missed and where. For now such a plan is returned, with `is_best` false. The search could go on past `max_trials` until it had shown the 1%, but then a plan's time would have no limit.
 
 ## Rules that must always hold
 1. A recipe's amounts are whole units that add up to exactly what the batch still lacks.
@@ -15,7 +14,7 @@
 8. Starting the next batch leaves the earlier one as it was, and what's reported to either afterward doesn't reach the other.
 9. A withdrawn count or lot leaves no trace.
 10. A count never brings back stock that an earlier batch used after it, unless I've since replaced that stock myself.
-11. A recipe that's marked best can't be beaten by one that keeps the shares as well, when each recipe is judged by its own predictions and their uncertainties.
+11. A recipe that's marked best can't be beaten by one that keeps the shares as well, when each recipe is judged by its own predictions and their uncertainties. No such recipe is safer, and none that's no less safe is cheaper, by more than a tie.
 12. An assay is explained only by the lots that were in its sample, however late I report either. A lot that no sample held stays just as I gave it.
 13. Drift alone never makes a source more certain, nor less certain than its expected makeup, and changes nothing that's known of another source.
 14. A recipe names just the sources that it would leave outside their shares.
@@ -52,6 +51,6 @@
 - A range includes its ends. A prediction that's outside one only by rounding error, which is 1 part in 10^14, is reported as on the limit.
 - A miss is measured as a share of the range's smaller limit, where a limit of 0 counts as the strongest level that `sources()` lists.
 - A property's margin is `margin` times the uncertainty that's predicted for it with that very recipe. The shortfall from it is measured as a miss is, and a level that's out of range counts as on its limit.
-- Two totals of misses, of shortfalls or of cost are tied if they're within about a billionth, or a billionth of their size. So in a huge batch a recipe may fall that far short of a margin.
+- Two totals of misses, of shortfalls or of cost are tied if they're within about a billionth, or a billionth of their size. So in a huge batch a recipe may fall that far short of a margin. Ties don't add up, so a recipe that's marked best is tied with the safest, though a cheaper one may be tied with it and a little less safe.
 - A margin never takes more than two fifths of a range from each end, and there's none at a limit that's at or beyond the end of `possible`. Falling short of a margin isn't a miss.
 - A batch has at least 1 unit. Once it's full, its plan is all zeros, with the predictions and the `off_share` of the finished mix.

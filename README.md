@@ -67,11 +67,11 @@ A recipe brings each source up to its least and takes none past its most, counti
 | When | The recipe asks for |
 |-|-|
 | The mixer already holds more than a source's most | None of it. A larger batch can bring it back within its share. |
-| The stock is too small for a source's least | All of that stock. |
+| The stock is too small for a source's least | All of that stock, unless the last row applies too. |
 | No whole amount is within a source's share | As much as its most allows. |
-| The rest of the batch is too small for all the leasts | Only sources that are under theirs. It brings up as many as it can, starting with those that lack the fewest units. If that passes over one that could have been brought up instead, `is_best` is false. |
+| The rest of the batch is too small for all the leasts | Only sources that are under theirs. It brings up as many as it can, starting with those that lack the fewest units. A source that's short of stock can't be brought up, so it may then get none. If that passes over one that could have been brought up instead, `is_best` is false. |
 
-If the stock could fill the batch only by taking a source past its most, `plan` fails with `:short_of_shares`, which says how many units are lacking.
+If the stock could fill the batch only by taking a source past its most, `plan` fails with `:short_of_shares`, which says how many units are lacking. That's so even if only rounding is in the way, as when shares of exactly 0.675, 0.29 and 0.035 have to fill a batch of 500.
 
 ## From one batch to the next
 Start each batch after the first with `next`.
@@ -140,13 +140,23 @@ A lot starts at the levels given, with no link to the one before, and an assay o
 
 Each recipe is judged by its own uncertainty, which counts what's in the mixer and the links that assays leave between sources. So a plan may pay for a source that's better known, or spread its amounts over several. A margin takes at most two fifths of a range from each end.
 
-The search for whole amounts stops after `max_trials`, and `is_best` says whether it had ruled out every other recipe by then. With a few sources it nearly always has. With a dozen or more it often hasn't, and a slightly safer or cheaper recipe may exist. If one unit moves a level by much of its range, it can also overlook a recipe that's in range. The miss is still named, and a smaller unit or more trials will help. A limit that isn't 0 but is under about 1e-11 of a source's level is too fine for the search, and then `is_best` can be wrong. An uncertainty of over a million times a limit can keep the search from finishing.
+**How good a plan is.** The search for whole amounts stops after `max_trials`, and `is_best` says whether it had ruled out every other recipe by then. If it's true, no recipe is safer, and none that's as safe is cheaper, by more than a tie of about a billionth. With up to a dozen sources it nearly always is.
 
-In bench/main.stet, a plan takes about 3 ms for 15 sources, 5 properties and 10 assays, 1.4 s for 100, 30 and 100, and 25 s for 500, 50 and 1,000. With a margin of 0 it's 1 ms, 0.3 s and 4 s. A share for every source makes little difference. Margins that are far out of reach are the slowest, at 0.2 s, 15 s and 40 s, and with a hundred sources or more the plan may then stop well short of the safest recipe. slow/times.sh runs the benchmark and checks its times.
+A plan is on target whenever some recipe within the stock and shares would stay in every range even if any or all of its amounts were one unit out. With less room than that, the search can overlook a recipe that's in range. The miss is still named, and a smaller unit or more trials will help.
 
-Where nothing drifts, earlier batches don't slow a plan, but each assayed source that's been dropped or given a fresh makeup does. For 15 sources and 5 properties, a plan takes about 10 ms after 1,000 of those and 20 ms after 3,000. If many estimates are held at a limit of `possible`, as when most levels are near 0, it's 25 ms and 80 ms.
+With the default trials, a plan for up to a dozen sources and 1,000 units or more should cost no more than 1% above any recipe that's as safe, whatever the sources' order and however alike they are. **When `is_best` is false, a plan can still be far from the cheapest** in these cases, where more trials usually help.
+- There are more than a dozen sources, fewer than 1,000 units or fewer trials than the default.
+- Several ranges or margins are so tight that few whole recipes meet them, or they can't all be met and many of the sources are alike. About 1 in 40,000 drawn plans was over 1% too dear, by up to 11%. Where most of the sources were second bins it was a few in 10,000, and one cost 60% too much.
 
-With drift, every earlier batch's levels are kept. After 1,000 assayed batches of 15 drifting sources and 5 properties, a plan takes about 15 ms if none of those levels is held at a limit, 0.1 s if a few are, and 0.3 to 0.5 s if many are. `sources()` and `surprises()` take about as long, and `next` takes 1 ms. Some odd cases are slower when many are held: about 1 s if the sources' drifts differ a millionfold, 2 s if the readings are a million times surer than the expected levels, and 4 s with both. The times grow in step with the series, to about 7 s for a plan with many held after 10,000 batches.
+Safety comes before cost however little is gained, so even the best recipe can be dear. If a margin is out of reach, it may split an ingredient between a cheap bin and a dear one, since that makes the mix a little surer. A smaller `margin` or a most share will stop that.
+
+Extreme numbers have limits. A limit that isn't 0 but is under about 1e-11 of a source's level is too fine for the search, and so is a range that's narrower than that. Then a plan can miss needlessly, and `is_best` can be wrong. An uncertainty of over a million times a limit can keep the search from finishing.
+
+In bench/main.stet, a plan takes about 6 ms for 15 sources, 5 properties and 10 assays, 1 s for 100, 30 and 100, and 25 s for 500, 50 and 1,000. With a margin of 0 it's 3 ms, 0.3 s and 5 s. A share for every source makes little difference. Margins that are far out of reach are the slowest, at 0.3 s, 9 s and 35 s, and with a hundred sources or more the plan may then stop well short of the safest recipe. slow/times.sh runs the benchmark and checks its times.
+
+Where nothing drifts, earlier batches don't slow a plan, but each assayed source that's been dropped or given a fresh makeup does. For 15 sources and 5 properties, a plan takes about 15 ms after 1,000 of those and 20 ms after 3,000. If many estimates are held at a limit of `possible`, as when most levels are near 0, it's 25 ms and 70 ms.
+
+With drift, every earlier batch's levels are kept. After 1,000 assayed batches of 15 drifting sources and 5 properties, a plan takes about 20 ms if none of those levels is held at a limit, 0.1 s if a few are, and 0.3 to 0.5 s if many are. `sources()` and `surprises()` take about as long, and `next` takes 1 ms. Some odd cases are slower when many are held: about 1 s if the sources' drifts differ a millionfold, 2 s if the readings are a million times surer than the expected levels, and 4 s with both. The times grow in step with the series, to about 7 s for a plan with many held after 10,000 batches.
 
 Each lot costs about as much as another source. A plan for 15 sources with 100 new lots takes 7 ms, and one for 500 sources, 50 properties and 1,000 assays takes 100 s if every source has a new lot.
 
@@ -178,6 +188,7 @@ These hold for every call that returns.
 **The next batch**
 - It has the size that was asked for, and no additions, assays or new lots.
 - Changes are made in order, and all else carries over: the sources, the stock that was left, their costs, drifts and shares, the makeup that each one's latest lot was given, and each property's ranges. Every drift is from 0 to 1, and so is each end of a share that isn't left out.
+- A list of changes is refused if any of them has a bad drift or share, or an expected uncertainty of over 1e12, whatever follows it. A first batch or a new lot with such an uncertainty is refused too.
 - A count never brings back stock that an earlier batch used after it. It's refused if it's at or before an addition of that source in any earlier batch, or before a count of it there. A `:stock` or an `:add` of the source wipes that history. That no other change does is only tested.
 - A source that's added or given a fresh makeup starts with nothing learned. Every other source keeps the record of which of its latest lot's levels were measured. That the learned numbers carry over too, and how they drift, are only tested.
 
@@ -185,11 +196,13 @@ These hold for every call that returns.
 - The estimates and their uncertainties, against a Kalman filter, with reports made in any order and withdrawn, and with readings that are all but exact. Where a level is held at a limit of `possible`, the estimates are checked to be the likeliest that are within it.
 - That learning is carried whole. Random series of batches are compared with one batch that has the same assays, and with one Kalman filter for their estimates, predictions and surprises. A series whose sources are dropped or given fresh makeups is compared with one that just stops using them.
 - Drift and lots, against a filter that keeps every level that any source has had, each within its own `possible` range. The random series change their drifts and ranges, and report lots in any order, with some overruled or withdrawn. They compare estimates, predictions and surprises.
-- That drift alone never makes a source more certain, nor less certain than its expected makeup, and changes nothing that's known of another, apart from rounding error.
+- That drift alone never makes a source more certain, nor less certain than its expected makeup, and changes nothing that's known of another, apart from rounding error. That includes sources with the largest uncertainty that's accepted.
 - Which setups and changes are accepted, the order of the next batch's sources, and that a batch and the next one don't affect each other.
 - That the recipe is the best one, and so makes up for what's in the mixer, against every possible recipe for small batches, some with a replaced lot in the mixer. Each is judged by its own uncertainty, from a Kalman filter. `is_best` is also checked with a search that's cut short, and with sources that are all but unknown.
 - That no recipe keeps the shares better than the plan's, and none that keeps them as well beats one that's marked best, against every possible recipe for small batches. Their shares are judged in whole numbers, and often can't all be kept.
 - That shares change nothing that's learned.
 - That a plan for a dozen sources comes close. For 20 drawn feeds it keeps its margins, and costs within 0.1% of what a search that's run to the end finds.
+- That a plan is on target when there's a unit to spare, for batches of up to 14 sources and a billion units whose ranges and shares are drawn around a recipe.
+- That no recipe that's as safe is 1% cheaper than a plan, nor beats one that's marked best, for 300 drawn feeds with second bins. These are too large to try every recipe, so each plan is compared with that for its sources in reverse, and with the recipes that move units between two sources of either.
 - That it all works together. Of 100 simulated batches with tight ranges and mislabeled sources, 10 really end in range without assays, and 97 with late ones. In a mill whose sources wander, the predictions' uncertainties are about the size of their real errors.
 - That no accepted input causes a panic or a NaN. Indexes and integer arithmetic are checked at run time, and so are the ranges of `margin` (0 or more) and `max_trials` (1 or more).

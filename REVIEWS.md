@@ -102,3 +102,6 @@ These follow README.md and NOTES.md, but could hurt. The first two are batches o
 6. **A count that's misdated into the future freezes the stock.** Count 100 soy with a date decades ahead, add 40, and then count 5. All three are accepted, but the stock stays at 100, the plan asks for 17, and the next batch opens with 100.
 7. **Readings that contradict each other aren't pointed out.** After 100 corn, one sample is read as 8.0 ± 0.05 and as 11.5 ± 0.05. `surprises()` is empty, since each is within four standard deviations of the label, and corn becomes 9.75 ± 0.035. The plan is on target with 50 and 50, which ends at 17.5 if the first reading is the right one.
 8. **Drift is slow in a large mill, and README.md times it only for 15 sources.** With drifts of 0.2 and many levels near 0, a plan took 13 s for 40 sources and 15 properties after 1,000 batches, and 42 s for 100 and 30 after 200. `sources()` and `surprises()` each took as long again.
+
+## 2027-01-09, since those reviews
+Bugs 1 to 4 have been fixed, and their cases are in tests/on_target.tests, tests/changes.tests and tests/cheapest.tests. The owner has settled items 1 and 2 as they stand, and README.md gives both.
