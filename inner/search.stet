@@ -109,7 +109,7 @@ fn Search.settle(edit self, task: Task, stage: Stage, edit best: Candidate) -> B
     if @trials_left == reserve { return false }
     if round_start - @trials_left == round {
       (round, round_start) = (2 * round, @trials_left)
-      tallies = steady_tallies(@solutions)
+      tallies = steady_tallies(task, @solutions)
       if not tallies.is_empty() and @trials_left - reserve >= round / 2 {
         (parts, diving, is_sure) = (from_the_top(task, tallies.size), none, true)
         @relaxed.set_tallies(tallies)

@@ -5,9 +5,13 @@
 // tally is any sum of whole multiples of the amounts, so it's whole in every recipe. The best ones
 // to split at hardly vary among the promising solutions, and lattice reduction finds them.
 import ./learning { weighted_sum }
+import ./task { Task }
 
 // Each tally slows every step of the simplex method.
 const most_tallies = 16
+
+// Two sources are alike if no level differs by more than this share of its target's unit.
+const alike = 0.02
 
 // At most this many solutions are looked at, evenly spaced.
 const most_samples = 40
@@ -19,18 +23,19 @@ const most_spread = 100.0
 
 // Returns the multiples for each tally, starting with the one that varies least in these solutions.
 // There's a tally for each source that isn't settled, unless there are too many of those.
-pub fn steady_tallies(solutions: [List<F64>]) -> List<List<F64>> {
+pub fn steady_tallies(task: Task, solutions: [List<F64>]) -> List<List<F64>> {
   last = solutions.last() else return []
   samples = solutions.chunks(solutions.size.ceil_div(most_samples)).map(chunk => copy chunk[0])
-  unsettled = List
-    .filled_by(last.size, i => i)
-    .filter(i => { samples.any(sample => sample[i] != last[i].round()) })
+  sources = List.filled_by(last.size, i => i)
+  varied = sources.filter(i => samples.any(sample => sample[i] != last[i].round()))
+  if varied.size > most_tallies { return [] }
 
+  steps = samples.map(sample => step_between(last, sample)) + swaps(task, varied)
+  unsettled = sources.filter(i => varied.has(i) or steps.any(step => step[i] != 0.0))
   if unsettled.size > most_tallies { return [] }
 
-  // Each row is a tally's multiples, and then how it differs in each sample.
-  steps = samples.map(sample => step_between(last, sample))
-  scale = least_spread * F64(steps.size).sqrt()
+  // Each row is a tally's multiples, and then how it changes in each step.
+  scale = least_spread * F64(samples.size).sqrt()
   var rows = unsettled.map(source => {
     List.filled_by(last.size, i => if i == source { 1.0 } else { 0.0 })
       + steps.map(step => step[source] / scale)
@@ -38,6 +43,23 @@ pub fn steady_tallies(solutions: [List<F64>]) -> List<List<F64>> {
 
   shorten(edit rows)
   rows.sorted_by(row => weighted_sum(row, row)).map(row => copy row[..last.size])
+}
+
+// Returns a step to each source from one of these that it's like. The solutions may not have used
+// it yet, but it would take up any fraction that they were denied.
+fn swaps(task: Task, varied: [Int]) -> List<List<F64>> {
+  units = task.targets.map(target => target.unit())
+  List.filled_by(task.stock.size, i => i).filter(i => task.stock[i] > 0).filter_map(source => {
+    other = try varied.first_where(i => {
+      i != source and List.filled_by(units.size, t => t).all(t => {
+        task.targets[t].levels[i].is_near(task.targets[t].levels[source], alike * units[t])
+      })
+    })
+
+    var step = List.filled(task.stock.size, 0.0)
+    (step[source], step[other]) = (most_spread, -most_spread)
+    step
+  })
 }
 
 fn step_between(from: [F64], to: [F64]) -> List<F64> {
