@@ -4,9 +4,12 @@
 // any whole one, and what it costs says nothing of the recipes that are only as safe as the best so
 // far. So each stage gives the fractional recipes the leeway that the earlier stages' answers had.
 import ./relaxed { Leeway }
-import ./task { Score, highest_tie }
+import ./task { Score, highest_tie, tie }
 
 pub type Stage = miss | crowding | cost
+
+// The cheapest recipe may be at the very edge of a tie, where rounding error could hide its rivals.
+const overlap = 0.01 * tie
 
 // Returns the totals that a recipe may have and still be as safe as the best, in the earlier
 // stages.
@@ -15,7 +18,10 @@ pub fn Stage.leeway(self, best: Score) -> Leeway {
   match self {
     :miss => Leeway {}
     :crowding => Leeway { miss }
-    :cost => Leeway { miss, crowding: highest_tie(best.crowding) }
+    :cost => Leeway {
+      miss: if miss > 0.0 { miss + overlap } else { 0.0 },
+      crowding: highest_tie(best.crowding) + overlap,
+    }
   }
 }
 
