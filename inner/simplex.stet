@@ -284,6 +284,10 @@ fn Simplex.choose_move(self, penalties: [Penalty], is_stuck: Bool) -> Move? {
         gain = -direction * (pulls[Int(goal)][column] + own_rate)
         if gain.abs() <= least_gain * (sizes[Int(goal)][column] + own_rate.abs()) { continue }
 
+        // A rule can be broken by a little more than its slack, and a gain this small won't mend
+        // it.
+        if goal == :rules and gain.abs() <= noise and not @is_lopsided() { continue }
+
         move = Move { column, direction, goal, gain }
         if gain > 0.0 and @is_preferred(move, best, is_stuck) { best = move }
         break
@@ -293,6 +297,9 @@ fn Simplex.choose_move(self, penalties: [Penalty], is_stuck: Bool) -> Move? {
 
   best
 }
+
+// Whether some weight is so large that a tiny rate may be real.
+fn Simplex.is_lopsided(self) -> Bool { @slack.any(slack => slack < 1e-6 * noise * @scale) }
 
 fn Slope.rate_for(self, goal: Goal) -> F64 {
   if goal == @goal { @rate } else { 0.0 }

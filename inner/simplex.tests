@@ -83,11 +83,13 @@ test "an input with a huge weight knows when it's on its limit" {
 }
 
 test "a rule that's kept but for rounding error doesn't outweigh the cost" {
+  // One of these is within the slack, and the other isn't.
+  error = each(1e-13, 1e-10)
   var simplex = Simplex(2, [[1.0, 1e-15]], 10.0)
   penalties = [
     within(:rules, 1.0, 1.0),
     within(:rules, 0.0, 5.0, 1.0),
-    within(:rules, 1.0 + 1e-13, endless),
+    within(:rules, 1.0 + error, endless),
   ]
 
   expect is_near(simplex.solve(penalties), [1.0, 0.0])
