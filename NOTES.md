@@ -51,6 +51,6 @@
 - A range includes its ends. A prediction that's outside one only by rounding error, which is 1 part in 10^14, is reported as on the limit.
 - A miss is measured as a share of the range's smaller limit, where a limit of 0 counts as the strongest level that `sources()` lists.
 - A property's margin is `margin` times the uncertainty that's predicted for it with that very recipe. The shortfall from it is measured as a miss is, and a level that's out of range counts as on its limit.
-- Two totals of misses, of shortfalls or of cost are tied if they're within about a billionth, or a billionth of their size. So in a huge batch a recipe may fall that far short of a margin. Ties don't add up, so a recipe that's marked best is tied with the safest, though a cheaper one may be tied with it and a little less safe.
+- Two totals of misses, of shortfalls or of cost are tied if they're within about a billionth, or a billionth of their size. In a plan that's off target, shortfalls may also be tied within a billionth of its total miss. So in a huge batch a recipe may fall that far short of a margin. Ties don't add up, so a recipe that's marked best is tied with the safest, though a cheaper one may be tied with it and a little less safe.
 - A margin never takes more than two fifths of a range from each end, and there's none at a limit that's at or beyond the end of `possible`. Falling short of a margin isn't a miss.
 - A batch has at least 1 unit. Once it's full, its plan is all zeros, with the predictions and the `off_share` of the finished mix.

@@ -146,7 +146,7 @@ A plan is on target whenever some recipe within the stock and shares would stay 
 
 With the default trials, a plan for up to a dozen sources and 1,000 units or more should cost no more than 1% above any recipe that's as safe, whatever the sources' order and however alike they are. **When `is_best` is false, a plan can still be far from the cheapest** in these cases, where more trials usually help.
 - There are more than a dozen sources, fewer than 1,000 units or fewer trials than the default.
-- Several ranges or margins are so tight that few whole recipes meet them, or they can't all be met and many of the sources are alike. About 1 in 40,000 drawn plans was over 1% too dear, by up to 11%. Where most of the sources were second bins it was a few in 10,000, and one cost 60% too much.
+- Several ranges or margins are so tight that few whole recipes meet them, or they can't all be met and many of the sources are alike. In a few hundred thousand drawn feeds, under 1 plan in 20,000 was found to be over 1% too dear. Most of those were within 10%, and the worst cost a third too much.
 
 Safety comes before cost however little is gained, so even the best recipe can be dear. If a margin is out of reach, it may split an ingredient between a cheap bin and a dear one, since that makes the mix a little surer. A smaller `margin` or a most share will stop that.
 
