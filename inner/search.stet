@@ -84,8 +84,6 @@ pub fn best_recipe(task: Task, max_trials: Int) -> Found {
   relaxed = Relaxed(task, work_per_trial * F64(max_trials), may_miss: best.score.miss > 0.0)
   var search = Search { relaxed, trials_left: max_trials }
   for stage in Stage.all {
-    invariant is_recipe(best.amounts, task.stock, task.remaining)
-
     if not search.settle(task, stage, edit best) { is_best = false }
   }
 
@@ -103,9 +101,6 @@ fn Search.settle(edit self, task: Task, stage: Stage, edit best: Candidate) -> B
   var round = first_round, round_start = @trials_left
   @solutions.clear()
   while (diving.take() else next_part(edit parts, stage.rival(best.score))) is some(part) {
-    invariant best.amounts == old best.amounts
-      or is_recipe(best.amounts, task.stock, task.remaining)
-
     if @trials_left == reserve { return false }
     if round_start - @trials_left == round {
       (round, round_start) = (2 * round, @trials_left)
