@@ -140,7 +140,7 @@ A lot starts at the levels given, with no link to the one before, and an assay o
 
 Each recipe is judged by its own uncertainty, which counts what's in the mixer and the links that assays leave between sources. So a plan may pay for a source that's better known, or spread its amounts over several. A margin takes at most two fifths of a range from each end.
 
-**How good a plan is.** The search for whole amounts stops after `max_trials`, and `is_best` says whether it had ruled out every other recipe by then. If it's true, no recipe is safer, and none that's as safe is cheaper, by more than a tie of about a billionth. With up to a dozen sources it nearly always is.
+**How good a plan is.** The search for whole amounts stops after `max_trials`, and `is_best` says whether it had ruled out every other recipe by then. If it's true, no recipe that keeps the shares as well is safer, and none that's as safe is cheaper, by more than a tie of about a billionth. With up to a dozen sources it nearly always is.
 
 A plan is on target whenever some recipe within the stock and shares would stay in every range even if any or all of its amounts were one unit out. With less room than that, the search can overlook a recipe that's in range. The miss is still named, and a smaller unit or more trials will help.
 
@@ -148,7 +148,7 @@ With the default trials, a plan for up to a dozen sources and 1,000 units or mor
 - There are more than a dozen sources, fewer than 1,000 units or fewer trials than the default.
 - Several ranges or margins are so tight that few whole recipes meet them, or they can't all be met and many of the sources are alike. In a few hundred thousand drawn feeds, under 1 plan in 20,000 was found to be over 1% too dear. Most of those were within 10%, and the worst cost a third too much.
 
-Safety comes before cost however little is gained, so even the best recipe can be dear. If a margin is out of reach, it may split an ingredient between a cheap bin and a dear one, since that makes the mix a little surer. A smaller `margin` or a most share will stop that.
+Safety comes before cost however little is gained, so even the best recipe can be dear. If a margin is out of reach, it may split an ingredient between a cheap bin and a dear one, since that makes the mix a little surer. A most share on the dear one will limit that.
 
 Extreme numbers have limits. A limit that isn't 0 but is under about 1e-11 of a source's level is too fine for the search, and so is a range that's narrower than that. Then a plan can miss needlessly, and `is_best` can be wrong. An uncertainty of over a million times a limit can keep the search from finishing.
 
