@@ -1,6 +1,6 @@
-import blend { Batch, Level, Property, Range, Surprise }
+import blend { Level, Range, Surprise }
 import random
-import ./mill { corn_and_soy, feed, learned, minute, protein }
+import ./mill { corn_and_soy, ingredient, learned, minute, new_batch, protein }
 
 test "a late assay isn't blamed on what was added while it was at the lab" {
   var batch = corn_and_soy()
@@ -32,7 +32,7 @@ test "the listed sources have the levels that were learned and the stock that wa
   var batch = corn_and_soy()
   batch.add("corn", 300, minute(1))
   batch.assay(minute(2), protein(7.0))
-  next = Batch(500, [Property { name: "protein", target: Range {} }], batch.sources())
+  next = new_batch(500, batch.sources(), [Range {}])
   expect learned(next) == [7.0, 48.0] and next.sources()[0].makeup[0].uncertainty < 0.001
   expect next.stock() == batch.stock()
 }
@@ -63,11 +63,11 @@ test "a reading that chance can't explain is pointed out, and its neighbors aren
 
 test "sources that were all but unknown get the levels that fit their assays best" {
   sources = [
-    feed("corn", 1.0, 1.0, 1e12),
-    feed("soy", 1.0, 3.0, 1e12),
-    feed("bran", 1.0, 0.0, 1e12),
+    ingredient("corn", 1.0, [(1.0, 1e12)]),
+    ingredient("soy", 1.0, [(3.0, 1e12)]),
+    ingredient("bran", 1.0, [(0.0, 1e12)]),
   ]
-  var batch = Batch(1000, [Property { name: "protein", target: Range {} }], sources)
+  var batch = new_batch(1000, sources, [Range {}])
   for (mix, value) in [([300, 300, 200], 0.0), ([300, 300, 100], 3.0), ([300, 100, 200], 9.0)] {
     batch = batch.next(1000)
     for i, source in sources { batch.add(source.name, mix[i], minute(1)) }
@@ -78,8 +78,12 @@ test "sources that were all but unknown get the levels that fit their assays bes
 }
 
 test "exact readings of one sample that disagree count as their mean" {
-  sources = [feed("corn", 1.0, 8.5, 0.8), feed("soy", 1.0, 46.0, 1.5), feed("bran", 1.0, 15.5, 1.0)]
-  var batch = Batch(1000, [Property { name: "protein", target: Range {} }], sources)
+  sources = [
+    ingredient("corn", 1.0, [(8.5, 0.8)]),
+    ingredient("soy", 1.0, [(46.0, 1.5)]),
+    ingredient("bran", 1.0, [(15.5, 1.0)]),
+  ]
+  var batch = new_batch(1000, sources, [Range {}])
   for i, amount in [290, 130, 110] { batch.add(sources[i].name, amount, minute(1)) }
 
   uncertainty = each(1e-4, 1e-9, 1e-12, 1e-30)
@@ -94,8 +98,8 @@ test "exact readings of one sample that disagree count as their mean" {
 // This fails by running past a test's limit on steps.
 test "the estimates don't stall when a thousand sources have next to none of a property" {
   var rng = random.new(1)
-  sources = List.filled_by(1000, i => feed("mineral {i}", 1.0, 0.0, 1.0))
-  var batch = Batch(100_000, [Property { name: "protein", target: Range {} }], sources)
+  sources = List.filled_by(1000, i => ingredient("mineral {i}", 1.0, [(0.0, 1.0)]))
+  var batch = new_batch(100_000, sources, [Range {}])
   for i, source in sources {
     batch.add(source.name, 100, minute(i))
     if i % 5 == 4 {

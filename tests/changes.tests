@@ -1,8 +1,8 @@
 // Makes any list of changes in one call of `next`, and compares that with a plain list of bins. The
 // claims say what a next batch holds, but not when it's accepted or how its sources are ordered.
-import blend { Batch, Change, Level, Property, Range, Source }
+import blend { Batch, Change, Level, Range, Source }
 import ./kalman { Kalman }
-import ./mill { feed, minute }
+import ./mill { corn, cost, ingredient, minute, new_batch, soy }
 
 // With so few names, a list often changes the same source several times. The last isn't in use yet.
 type Name = corn | soy | bran | peas
@@ -16,8 +16,12 @@ const fresh_makeup: List<Level> = [Level("protein", 30.0, 3.0)]
 
 // Returns a batch whose assays link all its sources, with its bins and a filter of those assays.
 fn assayed_batch() -> (Batch, List<Bin>, Kalman) {
-  sources = [feed("corn", 1.0, 8.0, 1.0), feed("soy", 3.0, 48.0, 2.0), feed("bran", 2.0, 15.0, 1.5)]
-  var batch = Batch(1000, [Property { name: "protein", target: Range {} }], sources)
+  sources = [
+    ingredient("corn", 1.0, [(8.0, 1.0)]),
+    ingredient("soy", 3.0, [(48.0, 2.0)]),
+    ingredient("bran", 2.0, [(15.0, 1.5)]),
+  ]
+  var batch = new_batch(1000, sources, [Range {}])
   var filter = Kalman(sources.map(source => source.makeup[0])), mixer = [0, 0, 0]
   for time, (source, amount, value) in [(2, 100, 16.0), (0, 300, 9.0), (1, 200, 23.0)] {
     batch.add(sources[source].name, amount, minute(time))
@@ -104,12 +108,10 @@ test "any list of changes leaves each bin with its own numbers, in order" (steps
   }
 }
 
-fn only_corn() -> Batch {
-  Batch(200, [Property { name: "protein", target: Range {} }], [feed("corn", 0.20, 8.0, 1.0)])
-}
+fn only_corn() -> Batch { new_batch(200, [corn()], [Range {}]) }
 
 fn add_soy(most: F64 = 1.0, drift: F64 = 0.0) -> Change {
-  :add(Source { ..feed("soy", 0.45, 46.0, 2.0), drift, share: Range { high: most } })
+  :add(Source { ..soy(), drift, share: Range { high: most } })
 }
 
 test "an added source's bad share is refused, whatever follows in the list" {

@@ -1,25 +1,24 @@
 // Stock counts that were mistaken, or that came too late.
-import blend { Batch, Change, Level, Property, Range }
+import blend { Batch, Change, Level }
 import random
-import ./mill { amounts, feed, minute, missed, recipe_of }
+import ./mill { amounts, ingredient, minute, missed, new_batch, recipe_of }
 
 fn today(hour: Int) -> Moment { minute(60 * hour) }
 
 fn tomorrow(hour: Int) -> Moment { today(24 + hour) }
 
-fn new_batch() -> Batch {
-  Batch(
-    1000,
-    [Property { name: "protein", target: Range { low: 18.0, high: 20.0 } }],
-    [feed("corn", 0.20, 8.5, 0.8, 2000), feed("soy", 0.45, 46.0, 1.0, 400)],
-  )
+fn stocked_batch() -> Batch {
+  new_batch(1000, [
+    ingredient("corn", 0.20, [(8.5, 0.8)], 2000),
+    ingredient("soy", 0.45, [(46.0, 1.0)], 400),
+  ])
 }
 
 fn soy_left(batch: Batch) -> Int { batch.stock()[1].amount }
 
 // The first count is dated tomorrow by mistake, so the true one is ignored.
 fn miscounted() -> Batch {
-  var batch = new_batch()
+  var batch = stocked_batch()
   batch.count_stock("soy", 300, tomorrow(8))
   batch.count_stock("soy", 50, today(8))
   batch
@@ -53,7 +52,7 @@ test "a count can't be withdrawn if the one that would hold is less than what's 
 
 // With so few choices, counts are often at one moment, or identical.
 test "a batch is as if its withdrawn counts had never been reported" (seed: u32) {
-  var rng = random.new(seed), batch = new_batch(), standing = List<(Text, Int, Moment)>()
+  var rng = random.new(seed), batch = stocked_batch(), standing = List<(Text, Int, Moment)>()
   batch.add("soy", 30, today(1))
   uncounted = copy batch
   for _ in 0..40 {
@@ -76,7 +75,7 @@ test "a batch is as if its withdrawn counts had never been reported" (seed: u32)
 
 // The first batch leaves 100 of soy.
 fn after_using_soy() -> Batch {
-  var batch = new_batch()
+  var batch = stocked_batch()
   batch.add("soy", 300, today(9))
   batch
 }
@@ -101,7 +100,10 @@ test "an old count is accepted once the stock has been replaced" {
 
 // The bin is never refilled, and each count is true when it's taken.
 test "the stock is what's really in the bin, however late its counts come" (seed: u32) {
-  var rng = random.new(seed), batch = new_batch(), bin = 400, in_the_post = List<(Int, Moment)>()
+  var rng = random.new(seed)
+  var batch = stocked_batch()
+  var bin = 400
+  var in_the_post = List<(Int, Moment)>()
   for hour in 0..30 {
     if rng.chance(0.5) { in_the_post.push((bin, today(hour))) }
     used = rng.below(10)
@@ -121,7 +123,7 @@ data Report { source: Text, hour: Int, is_count: Bool }
 
 // Each addition is of 0 or 1 and each count of 100, so only its time can get a count refused.
 test "a count is refused just when an earlier batch has a report that rules it out" (seed: u32) {
-  var rng = random.new(seed), batch = new_batch(), earlier = List<Report>()
+  var rng = random.new(seed), batch = stocked_batch(), earlier = List<Report>()
   for round in 0..6 {
     var standing = List<Report>()
     for _ in 0..rng.below(6) {

@@ -1,8 +1,9 @@
 // Sources whose levels wander from one batch to the next.
 import blend { Batch, Change, Level, Property, Range, Source }
 import random
-import ./feed_mill { cost, first_batch, known, planned, predicted, sample }
-import ./mill { feed, minute }
+import ./mill { corn, cost, ingredient, known, minute, new_batch, planned, predicted, sample, soy }
+
+fn first_batch(corn_drift: F64 = 0.0) -> Batch { new_batch(1000, [corn(corn_drift), soy()]) }
 
 fn weak_corn(drift: F64) -> Batch {
   var batch = first_batch(drift)
@@ -15,13 +16,13 @@ fn drifts(batch: Batch) -> List<F64> { batch.sources().map(source => source.drif
 
 test "what's learned fades back toward the expected makeup, even in a batch that's not used" {
   first = weak_corn(0.6)
-  expect known(first) == ["7.0099 ± 0.0995", "46 ± 2"] and drifts(first) == [0.6, 0.0]
+  expect known(first) == ["corn 7.0099 ± 0.0995", "soy 46 ± 2"] and drifts(first) == [0.6, 0.0]
 
   second = first.next(1000)
-  expect known(second) == ["7.2079 ± 0.6053", "46 ± 2"]
+  expect known(second) == ["corn 7.2079 ± 0.6053", "soy 46 ± 2"]
   expect planned(second) == [701, 299] and cost(second) == 274.75
   expect predicted(second) == "18.8068 ± 0.7332"
-  expect known(second.next(1000)) == ["7.3663 ± 0.771", "46 ± 2"]
+  expect known(second.next(1000)) == ["corn 7.3663 ± 0.771", "soy 46 ± 2"]
 }
 
 test "a new drift applies to the step into its batch, and to later ones" {
@@ -29,13 +30,13 @@ test "a new drift applies to the step into its batch, and to later ones" {
   expect fresh.sources()[0].makeup == [Level("protein", 8.0, 1.0)] and drifts(fresh) == [1.0, 0.0]
 
   still = weak_corn(0.6).next(1000, [:drift("corn", 0.0)])
-  expect known(still)[0] == "7.0099 ± 0.0995" and known(still.next(1000)) == known(still)
+  expect known(still)[0] == "corn 7.0099 ± 0.0995" and known(still.next(1000)) == known(still)
 }
 
 test "a drift has to be from 0 to 1, and for a known source" {
   bad = each(-0.1, 1.1, F64.nan(), F64.infinity())
   batch = weak_corn(0.6)
-  oats = Source { ..feed("oats", 0.3, 11.0, 1.0), drift: bad }
+  oats = Source { ..ingredient("oats", 0.3, [(11.0, 1.0)]), drift: bad }
   expect first_batch(bad) fails :bad_number("the drift of corn", _)
   expect batch.next(1000, [:drift("corn", bad)]) fails :bad_number("the drift of corn", _)
   expect batch.next(1000, [:drift("corn", bad), :drift("corn", 0.5)]) fails :bad_number(_, _)
@@ -44,11 +45,11 @@ test "a drift has to be from 0 to 1, and for a known source" {
 }
 
 test "a reading that drift explains is no surprise" {
-  (drift, corn, surprises) = each((0.6, "8.4657 ± 0.0987", 0), (0.0, "7.7512 ± 0.0705", 1))
+  (drift, level, surprises) = each((0.6, "8.4657 ± 0.0987", 0), (0.0, "7.7512 ± 0.0705", 1))
   var batch = weak_corn(drift).next(1000)
   batch.add("corn", 400, minute(60))
   sample(edit batch, 65, 8.5)
-  expect known(batch)[0] == corn and batch.surprises().size == surprises
+  expect known(batch)[0] == "corn {level}" and batch.surprises().size == surprises
 }
 
 test "the link between two sources outlasts a drift" {
@@ -58,12 +59,12 @@ test "the link between two sources outlasts a drift" {
   sample(edit first, 5, 18.5)
 
   var batch = first.next(1000)
-  expect known(batch) == ["7.414 ± 0.7971", "44.7442 ± 1.525"]
+  expect known(batch) == ["corn 7.414 ± 0.7971", "soy 44.7442 ± 1.525"]
   expect planned(batch) == [694, 306] and predicted(batch) == "18.837 ± 0.438"
 
   batch.add("soy", 100, minute(60))
   sample(edit batch, 65, 47.0)
-  expect known(batch) == ["6.6592 ± 0.6115", "46.9903 ± 0.0998"]
+  expect known(batch) == ["corn 6.6592 ± 0.6115", "soy 46.9903 ± 0.0998"]
 }
 
 test "a level that was held at a limit drifts from there, and the others stay as they were" {
@@ -78,22 +79,23 @@ test "a level that was held at a limit drifts from there, and the others stay as
 
   for source in ["A", "B"] { first.add(source, 50, minute(0)) }
   first.assay(minute(5), [Level("toxin", 2.0, 0.1)])
-  expect known(first) == ["0 ± 1.4177", "4.0198 ± 1.4177"]
-  expect known(first.next(100)) == ["0.2 ± 1.6512", "4.0198 ± 1.4177"]
-  expect known(first.next(100).next(100)) == ["0.36 ± 1.7846", "4.0198 ± 1.4177"]
+  expect known(first) == ["A 0 ± 1.4177", "B 4.0198 ± 1.4177"]
+  expect known(first.next(100)) == ["A 0.2 ± 1.6512", "B 4.0198 ± 1.4177"]
+  expect known(first.next(100).next(100)) == ["A 0.36 ± 1.7846", "B 4.0198 ± 1.4177"]
 
   // The first batch's level still can't have been below 0.
   expect known(first.next(100, [:possible("toxin", Range {})])) == known(first.next(100))
 }
 
 test "a source that's added or given a fresh makeup starts as given, and then drifts" {
-  oats = Source { ..feed("oats", 0.3, 11.0, 1.0), drift: 0.3 }
+  oats = Source { ..ingredient("oats", 0.3, [(11.0, 1.0)]), drift: 0.3 }
   var batch = weak_corn(0.6).next(1000, [:makeup("corn", [Level("protein", 9.0, 0.5)]), :add(oats)])
-  expect known(batch) == ["9 ± 0.5", "46 ± 2", "11 ± 1"] and drifts(batch) == [0.6, 0.0, 0.3]
+  expect known(batch) == ["corn 9 ± 0.5", "soy 46 ± 2", "oats 11 ± 1"]
+    and drifts(batch) == [0.6, 0.0, 0.3]
 
   batch.add("corn", 400, minute(60))
   batch.assay(minute(65), [Level("protein", 10.0, 1e-9)])
-  expect known(batch.next(1000)) == ["9.8 ± 0.3", "46 ± 2", "11 ± 1"]
+  expect known(batch.next(1000)) == ["corn 9.8 ± 0.3", "soy 46 ± 2", "oats 11 ± 1"]
 }
 
 test "a drift that's all but 0 is all but none" {
@@ -137,7 +139,7 @@ test "a tiny drift doesn't leave a level stuck on a limit" {
   }
 
   (before, drift) = (known(batch), each(1e-9, 1e-8, 1e-7))
-  expect before == ["3.0198 ± 0.2222", "10 ± 0.0998"]
+  expect before == ["A 3.0198 ± 0.2222", "B 10 ± 0.0998"]
   for _ in 0..5 {
     batch = batch.next(100, [:drift("A", drift)])
     expect known(batch) == before
@@ -146,15 +148,11 @@ test "a tiny drift doesn't leave a level stuck on a limit" {
 
 // The assays settle corn, but not how the rest is split between soy and grains.
 fn with_unknown_sources(uncertainty: F64) -> Batch {
-  var batch = Batch(
-    200,
-    [Property { name: "protein", target: Range { low: 18.0, high: 20.0 } }],
-    [
-      feed("corn", 0.20, 8.0, uncertainty),
-      Source { ..feed("soy", 0.45, 46.0, uncertainty), drift: 0.3 },
-      feed("grains", 0.21, 27.0, uncertainty),
-    ],
-  )
+  var batch = new_batch(200, [
+    ingredient("corn", 0.20, [(8.0, uncertainty)]),
+    Source { ..ingredient("soy", 0.45, [(46.0, uncertainty)]), drift: 0.3 },
+    ingredient("grains", 0.21, [(27.0, uncertainty)]),
+  ])
 
   batch.add("soy", 60, minute(0))
   batch.add("grains", 50, minute(10))
@@ -166,7 +164,7 @@ fn with_unknown_sources(uncertainty: F64) -> Batch {
 
 test "one unknown source's drift leaves another as the assays settled it" {
   batch = with_unknown_sources(1e12)
-  expect known(each(batch, batch.next(200)))[0] == "8.75 ± 0.465"
+  expect known(each(batch, batch.next(200)))[0] == "corn 8.75 ± 0.465"
 }
 
 test "an uncertainty that's too large for the assays to settle is refused" {
@@ -177,11 +175,13 @@ test "an uncertainty that's too large for the assays to settle is refused" {
 fn expect_others_unmoved(edit rng: random.Rng, vague: F64) {
   levels = List.filled_by(rng.between(2, 6), _ => 5.0 + 40.0 * rng.float())
   sources = List.filled_by(levels.size, i => Source {
-    ..feed("{i}", 1.0, levels[i] + rng.float(), if rng.chance(0.8) { vague } else { 1.0 }),
+    ..ingredient("{i}", 1.0, [
+      (levels[i] + rng.float(), if rng.chance(0.8) { vague } else { 1.0 }),
+    ]),
     drift: if rng.chance(0.4) { 0.3 } else { 0.0 },
   })
 
-  var batch = Batch(1000, [Property { name: "protein", target: Range {} }], sources) catch _ {
+  var batch = new_batch(1000, sources, [Range {}]) catch _ {
     expect vague > 1e12
     return
   }
@@ -215,7 +215,7 @@ test "drift changes nothing of another source, for any uncertainty that's accept
 test "an expected uncertainty of over 1e12 is refused, wherever it's given" {
   (uncertainty, is_refused) = each((1e12, false), (1.000001e12, true))
   (vague, plain) = ([Level("protein", 8.0, uncertainty)], [Level("protein", 8.0, 1.0)])
-  oats = feed("oats", 0.3, 8.0, uncertainty)
+  oats = ingredient("oats", 0.3, [(8.0, uncertainty)])
   changes: List<Change> = each(
     [:makeup("corn", vague)],
     [:makeup("corn", vague), :makeup("corn", plain)],

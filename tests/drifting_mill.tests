@@ -2,7 +2,7 @@
 // by its first plan and assayed when it's full, so it depends on what the earlier ones passed on.
 import blend { Batch, Level, Property, Range, Source }
 import random
-import ./mill { amounts, feed, minute, recipe_of }
+import ./mill { amounts, ingredient, minute, recipe_of }
 
 const real_drift = 0.3
 
@@ -13,11 +13,9 @@ data Outcome { in_range: Int = 0, squares: F64 = 0.0 }
 fn run_mills(drift: F64) -> Outcome {
   var rng = random.new(1), outcome = Outcome {}
   protein = Property { name: "protein", target: Range { low: 18.0, high: 21.0 } }
-  sources = [feed("corn", 0.2, 8.0, 1.0), feed("soy", 0.45, 46.0, 2.0)].map(source => Source {
-    ..source,
-    stock: 1_000_000,
-    drift,
-  })
+  sources = [ingredient("corn", 0.2, [(8.0, 1.0)]), ingredient("soy", 0.45, [(46.0, 2.0)])].map(
+    source => Source { ..source, stock: 1_000_000, drift }
+  )
 
   expected = sources.map(source => source.makeup[0])
   for _ in 0..10 {

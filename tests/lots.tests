@@ -1,9 +1,10 @@
 // Bins that are refilled in the middle of a batch.
 import blend { Batch, Level, Property, Range, Source }
-import ./feed_mill { cost, first_batch, known, planned, predicted, sample }
-import ./mill { amounts, minute }
+import ./mill {
+  amounts, corn, cost, known, minute, new_batch, planned, predicted, protein, sample, soy,
+}
 
-fn protein(value: F64) -> List<Level> { [Level("protein", value, 0.5)] }
+fn makeup_with(value: F64) -> List<Level> { protein(value, 0.5) }
 
 fn add_weak_corn(edit batch: Batch) {
   batch.add("corn", 400, minute(0))
@@ -13,24 +14,24 @@ fn add_weak_corn(edit batch: Batch) {
 
 // Its last sample held 400 of the old corn and 100 of the new.
 fn refilled() -> Batch {
-  var batch = first_batch()
+  var batch = new_batch(1000, [corn(), soy()])
   add_weak_corn(edit batch)
-  batch.new_lot("corn", protein(9.0), minute(10))
+  batch.new_lot("corn", makeup_with(9.0), minute(10))
   sample(edit batch, 15, 7.6)
   batch
 }
 
 test "a new lot starts as it was given, whenever it's reported" {
-  var late = first_batch(), early = first_batch()
+  var late = new_batch(1000, [corn(), soy()]), early = new_batch(1000, [corn(), soy()])
   add_weak_corn(edit late)
   expect planned(late) == [197, 303]
 
-  late.new_lot("corn", protein(9.0), minute(10))
-  early.new_lot("corn", protein(9.0), minute(10))
+  late.new_lot("corn", makeup_with(9.0), minute(10))
+  early.new_lot("corn", makeup_with(9.0), minute(10))
   add_weak_corn(edit early)
   for batch in [late, early] {
     expect batch.sources()[0]
-      == Source { name: "corn", cost: 0.2, stock: 4500, makeup: protein(9.0) }
+      == Source { name: "corn", cost: 0.2, stock: 4500, makeup: makeup_with(9.0) }
     expect planned(batch) == [213, 287] and cost(batch) == 171.75
     expect predicted(batch) == "18.823 ± 0.5963"
     expect amounts(batch.contents_at(minute(11))) == [500, 0]
@@ -39,14 +40,14 @@ test "a new lot starts as it was given, whenever it's reported" {
 
 test "a sample that holds two lots revises both" {
   batch = refilled()
-  expect known(batch) == ["9.3647 ± 0.3938", "46 ± 2"] and batch.surprises().is_empty()
+  expect known(batch) == ["corn 9.3647 ± 0.3938", "soy 46 ± 2"] and batch.surprises().is_empty()
   expect planned(batch) == [217, 283] and predicted(batch) == "18.8137 ± 0.5773"
 }
 
 test "the next batch starts with the latest lot, and drifts back toward what that was given" {
-  expect known(refilled().next(1000))[0] == "9.3647 ± 0.3938"
-  expect known(refilled().next(1000, [:drift("corn", 0.6)]))[0] == "9.2917 ± 0.435"
-  expect refilled().next(1000, [:drift("corn", 1.0)]).sources()[0].makeup == protein(9.0)
+  expect known(refilled().next(1000))[0] == "corn 9.3647 ± 0.3938"
+  expect known(refilled().next(1000, [:drift("corn", 0.6)]))[0] == "corn 9.2917 ± 0.435"
+  expect refilled().next(1000, [:drift("corn", 1.0)]).sources()[0].makeup == makeup_with(9.0)
 
   // It's the latest lot that has to be possible.
   expect refilled().next(1000, [:possible("protein", Range { low: 8.5 })]) succeeds
@@ -54,32 +55,35 @@ test "the next batch starts with the latest lot, and drifts back toward what tha
 
 test "of lots at one moment, the last reported holds" {
   var batch = refilled()
-  batch.new_lot("corn", protein(10.0), minute(10))
-  expect known(batch)[0] == "9.985 ± 0.3938"
+  batch.new_lot("corn", makeup_with(10.0), minute(10))
+  expect known(batch)[0] == "corn 9.985 ± 0.3938"
 }
 
 test "a lot is refused for what a fresh makeup would be, and then changes nothing" {
   var batch = refilled()
   at = minute(10)
-  expect batch.new_lot("oats", protein(9.0), at) fails :unknown_source("oats")
-  expect batch.new_lot("corn", protein(-1.0), at) fails :impossible_level("corn", "protein")
+  expect batch.new_lot("oats", makeup_with(9.0), at) fails :unknown_source("oats")
+  expect batch.new_lot("corn", makeup_with(-1.0), at) fails :impossible_level("corn", "protein")
   expect batch.new_lot("corn", [], at) fails :missing_level("corn", "protein")
-  expect batch.new_lot("corn", protein(F64.nan()), at) fails :bad_number(_, _)
+  expect batch.new_lot("corn", makeup_with(F64.nan()), at) fails :bad_number(_, _)
   expect batch.new_lot("corn", [Level("protein", 9.0, -0.5)], at) fails :bad_number(_, _)
-  expect batch.new_lot("corn", protein(9.0) + protein(9.0), at) fails :repeated_name("protein")
+  expect batch.new_lot("corn", makeup_with(9.0) + makeup_with(9.0), at) fails :repeated_name(
+    "protein"
+  )
   expect batch.new_lot("corn", [Level("fat", 3.0, 0.5)], at) fails :unknown_property("fat")
   expect (batch.sources(), batch.plan()) == (refilled().sources(), refilled().plan())
 }
 
 test "a lot never reaches into an earlier batch" {
-  var first = first_batch()
+  var first = new_batch(1000, [corn(), soy()])
   first.add("corn", 700, minute(10))
   first.add("soy", 300, minute(10))
   sample(edit first, 15, 18.5)
 
   var batch = first.next(1000)
-  batch.new_lot("corn", protein(9.0), minute(0))
-  expect known(batch) == ["9 ± 0.5", known(first)[1]] and known(batch.next(1000)) == known(batch)
+  batch.new_lot("corn", makeup_with(9.0), minute(0))
+  expect known(batch) == ["corn 9 ± 0.5", known(first)[1]]
+    and known(batch.next(1000)) == known(batch)
 }
 
 test "a limit of 0 isn't measured against a lot that's been replaced" {
@@ -112,33 +116,33 @@ test "a limit of 0 isn't measured against a lot that's been replaced" {
 
 test "a withdrawn lot leaves no trace" {
   var batch = refilled()
-  batch.new_lot("corn", protein(10.0), minute(10))
-  batch.withdraw_lot("corn", protein(10.0), minute(10))
+  batch.new_lot("corn", makeup_with(10.0), minute(10))
+  batch.withdraw_lot("corn", makeup_with(10.0), minute(10))
   expect (batch.sources(), batch.plan()) == (refilled().sources(), refilled().plan())
 
-  batch.withdraw_lot("corn", protein(9.0), minute(10))
-  expect known(batch)[0] == "7.3035 ± 0.0705" and planned(batch) == [202, 298]
-  expect batch.withdraw_lot("corn", protein(each(9.0, 10.0)), minute(10)) fails :not_reported
+  batch.withdraw_lot("corn", makeup_with(9.0), minute(10))
+  expect known(batch)[0] == "corn 7.3035 ± 0.0705" and planned(batch) == [202, 298]
+  expect batch.withdraw_lot("corn", makeup_with(each(9.0, 10.0)), minute(10)) fails :not_reported
 }
 
 test "of identical lots, the last reported is withdrawn" {
   var batch = refilled()
-  for value in [10.0, 9.0] { batch.new_lot("corn", protein(value), minute(10)) }
-  expect known(batch)[0] == "9.3647 ± 0.3938"
-  batch.withdraw_lot("corn", protein(9.0), minute(10))
-  expect known(batch)[0] == "9.985 ± 0.3938"
+  for value in [10.0, 9.0] { batch.new_lot("corn", makeup_with(value), minute(10)) }
+  expect known(batch)[0] == "corn 9.3647 ± 0.3938"
+  batch.withdraw_lot("corn", makeup_with(9.0), minute(10))
+  expect known(batch)[0] == "corn 9.985 ± 0.3938"
 }
 
 test "only a lot that this batch has can be withdrawn" {
   var batch = refilled(), later = batch.next(1000)
   at = minute(10)
-  expect batch.withdraw_lot("oats", protein(9.0), at) fails :unknown_source("oats")
-  expect batch.withdraw_lot("soy", protein(9.0), at) fails :not_reported
-  expect batch.withdraw_lot("corn", protein(9.0), minute(11)) fails :not_reported
+  expect batch.withdraw_lot("oats", makeup_with(9.0), at) fails :unknown_source("oats")
+  expect batch.withdraw_lot("soy", makeup_with(9.0), at) fails :not_reported
+  expect batch.withdraw_lot("corn", makeup_with(9.0), minute(11)) fails :not_reported
   expect batch.withdraw_lot("corn", [Level("protein", 9.0, 0.6)], at) fails :not_reported
-  expect batch.withdraw_lot("corn", protein(9.0) + protein(9.0), at) fails :not_reported
+  expect batch.withdraw_lot("corn", makeup_with(9.0) + makeup_with(9.0), at) fails :not_reported
   expect batch.withdraw_lot("corn", [], at) fails :not_reported
-  expect later.withdraw_lot("corn", protein(9.0), at) fails :not_reported
+  expect later.withdraw_lot("corn", makeup_with(9.0), at) fails :not_reported
 }
 
 test "a lot's levels may be in any order, when it's reported and when it's withdrawn" {

@@ -1,10 +1,8 @@
 import blend { Batch, Level, Property, Range, Source }
 import random
-import ./mill { amounts, corn_and_soy, minute, missed, protein, recipe_of }
+import ./mill { amounts, corn_and_soy, minute, missed, new_batch, protein, recipe_of }
 
-fn batch_for(target: Range) -> Batch {
-  Batch(1000, [Property { name: "protein", target }], corn_and_soy().sources())
-}
+fn batch_for(target: Range) -> Batch { new_batch(1000, corn_and_soy().sources(), [target]) }
 
 test "a recipe keeps clear of a limit by the margin, and pays for no more" {
   margin = each(0.5, 1.0, 2.0, 3.0)

@@ -1,32 +1,31 @@
 // Each recipe is judged by the uncertainty that's predicted with that very recipe.
 import blend { Batch, Level, Property, Range, Source }
-import ./mill { amounts, feed, minute, recipe_of }
+import ./mill { amounts, ingredient, minute, new_batch, rounded }
 
 fn described(batch: Batch, margin: F64 = 2.0) -> Text {
   :on_target(recipe) = batch.plan(margin) else return "off target"
   expect recipe.is_best
-  levels =
-    recipe.predictions.map(each => "{each.value.round_to(3)} ± {each.uncertainty.round_to(3)}")
+  levels = recipe.predictions.map(level => rounded(level, places: 3))
   "{amounts(recipe.portions)} at {recipe.cost.round_to(2)}: {levels.join(", ")}"
 }
 
 fn at_least_18() -> Batch {
-  Batch(
+  new_batch(
     100,
-    [Property { name: "protein", target: Range { low: 18.0 } }],
     [
-      feed("A", 0.20, 19.0, 5.0, 100),
-      feed("B", 0.21, 20.0, 0.2, 100),
-      feed("C", 0.60, 46.0, 1.0, 100),
+      ingredient("A", 0.20, [(19.0, 5.0)], 100),
+      ingredient("B", 0.21, [(20.0, 0.2)], 100),
+      ingredient("C", 0.60, [(46.0, 1.0)], 100),
     ],
+    [Range { low: 18.0 }],
   )
 }
 
 fn at_most_4(safe_stock: Int) -> Batch {
-  Batch(
+  new_batch(
     100,
-    [Property { name: "protein", target: Range { high: 4.0 } }],
-    [feed("A", 0.20, 3.0, 1.0, 100), feed("B", 0.30, 3.5, 0.05, safe_stock)],
+    [ingredient("A", 0.20, [(3.0, 1.0)], 100), ingredient("B", 0.30, [(3.5, 0.05)], safe_stock)],
+    [Range { high: 4.0 }],
   )
 }
 

@@ -1,7 +1,10 @@
 import blend { Batch, Level, Miss, Property, Range, Source }
 import random
 import ./made_up { plant }
-import ./mill { amounts, corn_and_soy, feed, minute, missed, protein, recipe_of }
+import ./mill {
+  amounts, between, corn_and_soy, ingredient, minute, missed, new_batch, planned, protein,
+  recipe_of,
+}
 
 test "a new batch gets the cheapest recipe that's in range" {
   :on_target(recipe) = corn_and_soy().plan(margin: 0.0) else panic("it should be on target")
@@ -35,8 +38,8 @@ test "only the properties that miss are named" {
 
 test "a range that falls between two whole recipes is missed" {
   target = Range { low: 20.0, high: 24.0 }
-  sources = [feed("corn", 1.0, 8.0, 0.0), feed("soy", 3.0, 48.0, 0.0)]
-  plan = Batch(4, [Property { name: "protein", target }], sources).plan()
+  sources = [ingredient("corn", 1.0, [(8.0, 0.0)]), ingredient("soy", 3.0, [(48.0, 0.0)])]
+  plan = new_batch(4, sources, [target]).plan()
   expect missed(plan) == ["protein"] and amounts(recipe_of(plan).portions) == [3, 1]
 }
 
@@ -50,15 +53,18 @@ test "a full batch needs nothing, and a late assay can still show that it missed
 }
 
 test "there's no recipe if the stock can't fill the batch" {
-  properties = [Property { name: "protein", target: Range {} }]
-  expect Batch(1200, properties, [feed("corn", 1.0, 8.0, 1.0)]).plan() fails :short_of_stock(200)
-  expect Batch(5, properties, []).plan() fails :short_of_stock(5)
+  only_corn = new_batch(1200, [ingredient("corn", 1.0, [(8.0, 1.0)])], [Range {}])
+  expect only_corn.plan() fails :short_of_stock(200)
+  expect new_batch(5, [], [Range {}]).plan() fails :short_of_stock(5)
 }
 
 test "the largest batch and endless stock still add up exactly" {
   most = Int.max_value()
-  sources = [feed("corn", 1.0, 8.0, 0.0, most), feed("soy", 3.0, 48.0, 0.0, most)]
-  plan = Batch(most, [Property { name: "protein", target: Range { low: 18.1 } }], sources).plan()
+  sources = [
+    ingredient("corn", 1.0, [(8.0, 0.0)], most),
+    ingredient("soy", 3.0, [(48.0, 0.0)], most),
+  ]
+  plan = new_batch(most, sources, [Range { low: 18.1 }]).plan()
   expect amounts(recipe_of(plan).portions).sum() == most and missed(plan).is_empty()
   expect recipe_of(plan).predictions[0].value.is_near(18.1, 1e-6)
 }
@@ -99,9 +105,8 @@ test "a source that's found to have none of something meets a limit of 0" {
 }
 
 test "a range from 0 to a huge number doesn't stand in the way of a cheaper source" {
-  properties = [Property { name: "protein", target: Range { low: 0.0, high: 1e15 } }]
-  sources = [feed("corn", 0.5, 5.4, 0.0), feed("bran", 0.2, 2.5, 0.0)]
-  expect amounts(recipe_of(Batch(1000, properties, sources).plan()).portions) == [0, 1000]
+  sources = [ingredient("corn", 0.5, [(5.4, 0.0)]), ingredient("bran", 0.2, [(2.5, 0.0)])]
+  expect planned(new_batch(1000, sources, [between(0.0, 1e15)])) == [0, 1000]
 }
 
 test "a huge limit is as good as none" (seed: u32) {

@@ -1,16 +1,12 @@
 // A mill that makes batch after batch, and carries what it learns from each to the next.
-import blend { Batch, Level, Property, Range }
-import ./mill { amounts, feed, minute, recipe_of }
+import blend { Batch, Level, Range }
+import ./mill { amounts, ingredient, known, minute, new_batch, predicted, recipe_of }
 
-const properties: List<Property> = [
-  Property { name: "protein", target: Range { low: 18.0, high: 20.0 } },
-]
-
-fn first_batch() -> Batch {
-  Batch(1000, properties, [
-    feed("corn", 0.20, 8.5, 0.8, 20_000),
-    feed("soy", 0.45, 46.0, 1.5, 20_000),
-    feed("bran", 0.15, 15.5, 1.0, 20_000),
+fn three_sources() -> Batch {
+  new_batch(1000, [
+    ingredient("corn", 0.20, [(8.5, 0.8)], 20_000),
+    ingredient("soy", 0.45, [(46.0, 1.5)], 20_000),
+    ingredient("bran", 0.15, [(15.5, 1.0)], 20_000),
   ])
 }
 
@@ -22,7 +18,7 @@ fn fill_as_usual(edit batch: Batch) {
 
 // Returns the last of some batches of the usual amounts, which were each assayed when full.
 fn usual_batches(count: Int, reading: F64 = 19.275) -> Batch {
-  var batch = first_batch()
+  var batch = three_sources()
   for i in 0..count {
     if i > 0 { batch = batch.next(1000) }
     fill_as_usual(edit batch)
@@ -37,19 +33,9 @@ fn sample_corn(edit batch: Batch, reading: F64, uncertainty: F64) {
   batch.assay(minute(2), [Level("protein", reading, uncertainty)])
 }
 
-fn rounded(level: Level) -> Text {
-  "{level.value.round_to(3)} ± {level.uncertainty.round_to(3)}"
-}
-
-fn known(batch: Batch) -> List<Text> {
-  batch.sources().map(source => "{source.name} {rounded(source.makeup[0])}")
-}
-
-fn predicted(batch: Batch) -> Text { rounded(recipe_of(batch.plan()).predictions[0]) }
-
 test "twenty batches of one formula don't tell its sources apart" {
   var batch = usual_batches(20).next(1000)
-  expect known(batch) == ["corn 8.5 ± 0.556", "soy 46 ± 1.186", "bran 15.5 ± 0.945"]
+  expect known(batch, places: 3) == ["corn 8.5 ± 0.556", "soy 46 ± 1.186", "bran 15.5 ± 0.945"]
   expect batch.remaining() == 1000 and amounts(batch.stock()) == [9000, 15_000, 16_000]
   expect batch.assay(minute(2), [Level("protein", 19.275, 0.1)]) fails :empty_sample(_)
 }
@@ -57,70 +43,73 @@ test "twenty batches of one formula don't tell its sources apart" {
 test "a sample of one source is believed, and shows what the others in the formula must be" {
   var batch = usual_batches(20).next(1000)
   sample_corn(edit batch, 7.7, 0.1)
-  expect known(batch) == ["corn 7.725 ± 0.098", "soy 47.324 ± 0.729", "bran 15.971 ± 0.885"]
+  expect known(batch, places: 3)
+    == ["corn 7.725 ± 0.098", "soy 47.324 ± 0.729", "bran 15.971 ± 0.885"]
   expect batch.surprises().is_empty()
 }
 
 test "a formula that was assayed is known as well in the next batch" {
   var batch = usual_batches(1).next(1000)
   fill_as_usual(edit batch)
-  expect predicted(batch) == "19.275 ± 0.099"
+  expect predicted(batch, places: 3) == "19.275 ± 0.099"
 }
 
 test "a new formula is as uncertain as the assays left it" {
   var batch = usual_batches(20).next(1000, [:target("protein", Range { low: 12.0, high: 13.0 })])
   batch.add("corn", 900, minute(1))
   batch.add("soy", 100, minute(1))
-  expect predicted(batch) == "12.25 ± 0.412" and batch.plan() is :on_target(_)
+  expect predicted(batch, places: 3) == "12.25 ± 0.412" and batch.plan() is :on_target(_)
 }
 
 test "dropping one source and adding another keeps what was learned of the rest" {
-  var batch = usual_batches(1).next(1000, [:drop("bran"), :add(feed("peas", 0.3, 22.0, 2.0))])
+  var batch =
+    usual_batches(1).next(1000, [:drop("bran"), :add(ingredient("peas", 0.3, [(22.0, 2.0)]))])
   sample_corn(edit batch, 7.7, 0.1)
-  expect known(batch) == ["corn 7.724 ± 0.098", "soy 47.259 ± 0.785", "peas 22 ± 2"]
+  expect known(batch, places: 3) == ["corn 7.724 ± 0.098", "soy 47.259 ± 0.785", "peas 22 ± 2"]
   expect amounts(batch.stock()) == [19_050, 19_750, 1000]
   expect batch.add("bran", 1, minute(3)) fails :unknown_source("bran")
 }
 
 test "a fresh makeup forgets what was learned of that source alone" {
   var batch = usual_batches(1).next(1000, [:makeup("corn", [Level("protein", 9.0, 0.5)])])
-  expect known(batch) == ["corn 9 ± 0.5", "soy 46 ± 1.194", "bran 15.5 ± 0.947"]
+  expect known(batch, places: 3) == ["corn 9 ± 0.5", "soy 46 ± 1.194", "bran 15.5 ± 0.947"]
   sample_corn(edit batch, 8.0, 0.5)
-  expect known(batch) == ["corn 8.5 ± 0.354", "soy 46 ± 1.194", "bran 15.5 ± 0.947"]
+  expect known(batch, places: 3) == ["corn 8.5 ± 0.354", "soy 46 ± 1.194", "bran 15.5 ± 0.947"]
 }
 
 test "a makeup is fresh even if it's the same as the first, or as the one that's listed" {
   earlier = usual_batches(1)
-  makeup = each(first_batch(), earlier).sources()[0].makeup
+  makeup = each(three_sources(), earlier).sources()[0].makeup
   var batch = earlier.next(1000, [:makeup("corn", makeup)])
   expect batch.sources()[0].makeup == makeup
   sample_corn(edit batch, 7.7, 0.1)
-  expect known(batch)[1..] == ["soy 46 ± 1.194", "bran 15.5 ± 0.947"]
+  expect known(batch, places: 3)[1..] == ["soy 46 ± 1.194", "bran 15.5 ± 0.947"]
 }
 
 test "a source that's dropped and added again is a new one" {
-  batch = usual_batches(1).next(1000, [:drop("corn"), :add(first_batch().sources()[0])])
-  expect known(batch) == ["soy 46 ± 1.194", "bran 15.5 ± 0.947", "corn 8.5 ± 0.8"]
+  batch = usual_batches(1).next(1000, [:drop("corn"), :add(three_sources().sources()[0])])
+  expect known(batch, places: 3) == ["soy 46 ± 1.194", "bran 15.5 ± 0.947", "corn 8.5 ± 0.8"]
 }
 
 test "a dropped source still can't have had an impossible level" {
-  var batch = Batch(2, properties, [feed("chalk", 0.1, 1.0, 2.0), feed("peas", 0.3, 20.0, 1.0)])
+  var batch =
+    new_batch(2, [ingredient("chalk", 0.1, [(1.0, 2.0)]), ingredient("peas", 0.3, [(20.0, 1.0)])])
   batch.add("chalk", 1, minute(1))
   batch.add("peas", 1, minute(1))
   batch.assay(minute(2), [Level("protein", 8.0, 1e-6)])
-  expect known(batch) == ["chalk 0 ± 0.894", "peas 16 ± 0.894"]
-  expect known(batch.next(2, [:drop("chalk")])) == ["peas 16 ± 0.894"]
-  expect known(batch.next(2, [:drop("chalk"), :possible("protein", Range { low: 5.0 })]))
+  expect known(batch, places: 3) == ["chalk 0 ± 0.894", "peas 16 ± 0.894"]
+  expect known(batch.next(2, [:drop("chalk")]), places: 3) == ["peas 16 ± 0.894"]
+  expect known(batch.next(2, [:drop("chalk"), :possible("protein", Range { low: 5.0 })]), places: 3)
     == ["peas 16 ± 0.894"]
 }
 
 test "two batches that read low share the blame as two assays of one batch would" {
-  expect known(usual_batches(2, reading: 18.9))
+  expect known(usual_batches(2, reading: 18.9), places: 3)
     == ["corn 8.152 ± 0.56", "soy 45.444 ± 1.19", "bran 15.302 ± 0.946"]
 }
 
 test "a surprise is judged against what was known when its batch began" {
-  var first = first_batch(), later = usual_batches(1).next(1000)
+  var first = three_sources(), later = usual_batches(1).next(1000)
   fill_as_usual(edit first)
   fill_as_usual(edit later)
   for _ in 0..3 {
@@ -164,10 +153,11 @@ test "a new size, cost and stock change the recipe, and not what's known" {
 }
 
 test "an estimate that was held at a limit is let go when more levels become possible" {
-  var earlier = first_batch()
+  var earlier = three_sources()
   sample_corn(edit earlier, -0.5, 0.01)
-  expect known(earlier.next(1000))[0] == "corn 0 ± 0.01"
-  expect known(earlier.next(1000, [:possible("protein", Range {})]))[0] == "corn -0.499 ± 0.01"
+  expect known(earlier.next(1000), places: 3)[0] == "corn 0 ± 0.01"
+  expect known(earlier.next(1000, [:possible("protein", Range {})]), places: 3)[0]
+    == "corn -0.499 ± 0.01"
 }
 
 test "a change is refused for what would be refused in a first batch" {
@@ -181,5 +171,8 @@ test "a change is refused for what would be refused in a first batch" {
   expect batch.next(1000, [:stock("soy", -1)]) fails :negative_amount(-1)
   expect batch.next(1000, [:makeup("soy", [])]) fails :missing_level("soy", "protein")
   expect batch.next(1000, [:drop("soy"), :drop("soy")]) fails :unknown_source("soy")
-  expect batch.next(1000, [:add(feed("soy", 0.4, 44.0, 1.0)), :drop("soy")]) fails :repeated_name(_)
+  expect batch.next(1000, [
+    :add(ingredient("soy", 0.4, [(44.0, 1.0)])),
+    :drop("soy"),
+  ]) fails :repeated_name(_)
 }

@@ -1,27 +1,24 @@
 // Sources that are kept to their shares of the batch.
-import blend { Batch, Level, Property, Range, Source }
-import ./feed_mill { cost, planned, predicted }
-import ./mill { feed, minute, missed, recipe_of }
+import blend { Batch, Level, Range, Source }
+import ./mill {
+  corn, cost, ingredient, minute, missed, new_batch, planned, predicted, premix, recipe_of, soy,
+}
 
 const at_most = Range { high: 0.145 }
 const at_least = Range { low: 0.035 }
 
 fn formula(
-  corn: Range = Range {},
-  soy: Range = Range {},
-  grains: Range = at_most,
-  premix: Range = at_least,
+  corn_share: Range = Range {},
+  soy_share: Range = Range {},
+  grains_share: Range = at_most,
+  premix_share: Range = at_least,
 ) -> Batch {
-  Batch(
-    200,
-    [Property { name: "protein", target: Range { low: 18.0, high: 20.0 } }],
-    [
-      Source { ..feed("corn", 0.20, 8.0, 1.0, 5000), share: corn },
-      Source { ..feed("soy", 0.45, 46.0, 2.0, 5000), share: soy },
-      Source { ..feed("grains", 0.21, 27.0, 2.0, 5000), share: grains },
-      Source { ..feed("premix", 2.00, 0.0, 0.0, 5000), share: premix },
-    ],
-  )
+  new_batch(200, [
+    Source { ..corn(), share: corn_share },
+    Source { ..soy(), share: soy_share },
+    Source { ..ingredient("grains", 0.21, [(27.0, 2.0)], 5000), share: grains_share },
+    Source { ..premix(), share: premix_share },
+  ])
 }
 
 const grains_makeup: List<Level> = [Level("protein", 27.0, 2.0)]
@@ -64,8 +61,8 @@ test "a share that's backward, or has an end that isn't from 0 to 1, is refused"
     Range { high: -F64.infinity() },
   )
 
-  peas = Source { ..feed("peas", 0.3, 22.0, 1.0), share }
-  expect formula(soy: share) fails :bad_share("soy")
+  peas = Source { ..ingredient("peas", 0.3, [(22.0, 1.0)]), share }
+  expect formula(soy_share: share) fails :bad_share("soy")
   expect formula().next(200, [:add(peas)]) fails :bad_share("peas")
   expect formula().next(200, [:share("soy", share)]) fails :bad_share("soy")
   expect formula().next(200, [:share("soy", share), :share("soy", at_most)]) fails :bad_share("soy")
@@ -109,15 +106,15 @@ fn expect_clean_plan(batch: Batch, amounts: [Int], price: F64) {
 }
 
 test "a plan takes no source past its most" {
-  expect_clean_plan(formula(grains: Range {}, premix: Range {}), [86, 0, 114, 0], 41.14)
-  expect_clean_plan(formula(premix: Range {}), [129, 43, 28, 0], 51.03)
+  expect_clean_plan(formula(grains_share: Range {}, premix_share: Range {}), [86, 0, 114, 0], 41.14)
+  expect_clean_plan(formula(premix_share: Range {}), [129, 43, 28, 0], 51.03)
 }
 
 test "a plan brings a dear source up to its least, in whole units" {
   expect_clean_plan(formula(), [120, 44, 29, 7], 63.89)
   expect predicted(formula()) == "18.835 ± 0.7986"
 
-  batch = formula(grains: Range { high: 0.149 }, premix: Range { low: 0.012 })
+  batch = formula(grains_share: Range { high: 0.149 }, premix_share: Range { low: 0.012 })
   expect_clean_plan(batch, [125, 43, 29, 3], 56.44)
 }
 
@@ -137,7 +134,7 @@ test "a source that's past its most gets no more, until the batch is made larger
 }
 
 test "shares come before the target ranges" {
-  batch = formula(soy: Range { high: 0.1 })
+  batch = formula(soy_share: Range { high: 0.1 })
   expect planned(batch) == [144, 20, 29, 7] and off_share(batch).is_empty()
   expect batch.plan() is :off_target(_, [miss])
     and (miss.property, miss.predicted.round_to(4)) == ("protein", 14.275)
@@ -158,7 +155,7 @@ test "a source that's short of stock for its least gets all that there is, and i
 }
 
 test "a share that falls between two whole amounts gets the smaller, and is named" {
-  batch = formula(premix: Range { low: 0.012, high: 0.013 })
+  batch = formula(premix_share: Range { low: 0.012, high: 0.013 })
   expect planned(batch)[3] == 2 and off_share(batch) == ["premix"]
 }
 
@@ -169,26 +166,26 @@ test "when a least no longer fits, all the rest of the batch goes toward it" {
 }
 
 test "when the leasts don't all fit, one that does isn't given up for cost or protein" {
-  var batch = formula(soy: Range { low: 0.25 })
+  var batch = formula(soy_share: Range { low: 0.25 })
   batch.add("corn", 180, minute(0))
   expect planned(batch) == [0, 13, 0, 7] and off_share(batch) == ["soy"]
   expect recipe_of(batch.plan()).is_best
 }
 
 test "a recipe that chooses between leasts that would each fit isn't marked best" {
-  var batch = formula(soy: Range { low: 0.04 })
+  var batch = formula(soy_share: Range { low: 0.04 })
   batch.add("corn", 190, minute(0))
   expect planned(batch) == [0, 3, 0, 7] and off_share(batch) == ["soy"]
   expect not recipe_of(batch.plan()).is_best
 }
 
 test "leasts that add up to more than the batch are accepted, and of equals the first is kept" {
-  batch = formula(corn: Range { low: 0.6 }, soy: Range { low: 0.6 })
+  batch = formula(corn_share: Range { low: 0.6 }, soy_share: Range { low: 0.6 })
   expect planned(batch) == [120, 73, 0, 7] and off_share(batch) == ["soy"]
 }
 
 test "there's no recipe if the batch can't be filled without taking a source past its most" {
-  var batch = formula(corn: Range { high: 0.5 }, soy: Range { high: 0.25 })
+  var batch = formula(corn_share: Range { high: 0.5 }, soy_share: Range { high: 0.25 })
   batch.count_stock("premix", 21, minute(0))
   expect planned(batch) == [100, 50, 29, 21]
 
@@ -201,7 +198,7 @@ test "there's no recipe if the batch can't be filled without taking a source pas
 }
 
 test "shares change nothing that's learned" {
-  var batches = [formula(), formula(grains: Range {}, premix: Range {})]
+  var batches = [formula(), formula(grains_share: Range {}, premix_share: Range {})]
   for edit batch in batches {
     batch.add("grains", 90, minute(0))
     batch.add("corn", 50, minute(0))
