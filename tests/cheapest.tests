@@ -1,8 +1,7 @@
 // A plan costs no more than it needs to.
-import blend { Range }
+import blend { Level, Range, Source }
 import random
-import ./mill { amounts, recipe_of }
-import ./pantry { Bin, Feed, between, nil }
+import ./mill { Feed, amounts, between, ingredient, nil, premix, recipe_of, second_bin }
 
 fn expect_cost(feed: Feed, cost: F64) {
   :on_target(recipe) = each(feed, feed.reversed()).plan() else panic("it's off target")
@@ -10,84 +9,92 @@ fn expect_cost(feed: Feed, cost: F64) {
 }
 
 test "a second bin of lime doesn't make a plan pay for fish meal" {
-  lime = Bin(0.10, [nil, (38.0, 4.0)])
-  bins: List<Bin> = [
-    Bin(0.20, [(8.0, 0.8)]),
-    Bin(0.45, [(46.0, 5.0)]),
-    Bin(0.21, [(27.0, 3.0)]),
+  lime = ingredient("lime", 0.10, [nil, (38.0, 4.0)])
+  sources: List<Source> = [
+    ingredient("corn", 0.20, [(8.0, 0.8)]),
+    ingredient("soy", 0.45, [(46.0, 5.0)]),
+    ingredient("grains", 0.21, [(27.0, 3.0)]),
     lime,
-    Bin(1.40, [(62.0, 6.0), (5.0, 0.5)]),
-    lime,
+    ingredient("fish", 1.40, [(62.0, 6.0), (5.0, 0.5)]),
+    second_bin(lime),
   ]
 
   targets: List<Range> = [between(21.0, 23.0), between(3.0, 3.5)]
-  expect_cost(Feed { size: 20_000, targets, bins }, 3978.98)
+  expect_cost(Feed { size: 20_000, sources, targets }, 3978.98)
 }
 
 test "a second bin of lime doesn't make a plan pay for premix" {
-  lime = Bin(0.10, [nil, (38.0, 2.0)])
-  bins: List<Bin> = [
-    Bin(0.20, [(8.0, 0.4), nil, (2.0, 0.1)]),
-    Bin(0.45, [(46.0, 2.0), nil, (6.0, 0.3)]),
+  lime = ingredient("lime", 0.10, [nil, (38.0, 2.0)])
+  sources: List<Source> = [
+    ingredient("corn", 0.20, [(8.0, 0.4), nil, (2.0, 0.1)]),
+    ingredient("soy", 0.45, [(46.0, 2.0), nil, (6.0, 0.3)]),
     lime,
-    Bin(0.15, [(15.0, 0.8), nil, (10.0, 0.5)]),
-    Bin(1.40, [(62.0, 3.0), (5.0, 0.2)]),
-    Bin(2.00),
-    lime,
+    ingredient("bran", 0.15, [(15.0, 0.8), nil, (10.0, 0.5)]),
+    ingredient("fish", 1.40, [(62.0, 3.0), (5.0, 0.2)]),
+    premix(),
+    second_bin(lime),
   ]
 
   targets: List<Range> = [between(21.0, 23.0), between(4.0, 4.5), Range { high: 5.0 }]
-  expect_cost(Feed { size: 100_000, targets, bins }, 26_710.65)
+  expect_cost(Feed { size: 100_000, sources, targets }, 26_710.65)
 }
 
 // No feed of these can keep its margins in full.
-fn vague_corn_and_soy() -> List<Bin> {
-  [Bin(0.20, [(8.0, 2.0), nil, (2.0, 0.4)]), Bin(0.45, [(46.0, 9.0), nil, (6.0, 1.0)])]
+fn vague_corn_and_soy() -> List<Source> {
+  [
+    ingredient("corn", 0.20, [(8.0, 2.0), nil, (2.0, 0.4)]),
+    ingredient("soy", 0.45, [(46.0, 9.0), nil, (6.0, 1.0)]),
+  ]
 }
 
 test "a plan doesn't pay for premix where sand would do" {
-  bins = vague_corn_and_soy() + [Bin(0.05), Bin(2.00)]
+  sources = vague_corn_and_soy() + [ingredient("sand", 0.05, [nil]), premix()]
   targets: List<Range> = [Range { low: 18.0 }, Range {}, Range { high: 4.0 }]
-  expect_cost(Feed { size: 1000, targets, bins }, 259.80)
+  expect_cost(Feed { size: 1000, sources, targets }, 259.80)
 }
 
 test "a plan doesn't pay for premix where lime would do" {
-  bins = vague_corn_and_soy() + [
-    Bin(0.10, [nil, (38.0, 8.0)]),
-    Bin(0.15, [(15.0, 3.0), nil, (10.0, 2.0)]),
-    Bin(2.00),
-    Bin(3.00),
+  sources = vague_corn_and_soy() + [
+    ingredient("lime", 0.10, [nil, (38.0, 8.0)]),
+    ingredient("bran", 0.15, [(15.0, 3.0), nil, (10.0, 2.0)]),
+    premix(),
+    ingredient("dear premix", 3.00, [nil]),
   ]
 
   targets: List<Range> = [Range { low: 17.0 }, Range { low: 1.0 }, Range { high: 3.5 }]
-  expect_cost(Feed { size: 2000, targets, bins }, 509.60)
+  expect_cost(Feed { size: 2000, sources, targets }, 509.60)
 }
 
 test "a recipe that favors the dearer of two bins of corn isn't marked best" {
-  corn = Bin(0.20, [(8.0, 0.4), nil, (2.0, 0.1)])
-  bins: List<Bin> = [
+  corn = ingredient("corn", 0.20, [(8.0, 0.4), nil, (2.0, 0.1)])
+  sources: List<Source> = [
     corn,
-    Bin(0.45, [(46.0, 2.0), nil, (6.0, 0.3)]),
-    Bin(0.15, [(15.0, 0.8), nil, (10.0, 0.5)]),
-    Bin { ..corn, cost: 0.40 },
+    ingredient("soy", 0.45, [(46.0, 2.0), nil, (6.0, 0.3)]),
+    ingredient("bran", 0.15, [(15.0, 0.8), nil, (10.0, 0.5)]),
+    Source { ..second_bin(corn), cost: 0.40 },
   ]
 
-  feed = Feed { size: 20_000, targets: [between(22.0, 24.0), Range {}, Range { high: 3.5 }], bins }
+  feed = Feed {
+    size: 20_000,
+    targets: [between(22.0, 24.0), Range {}, Range { high: 3.5 }],
+    sources,
+  }
+
   :on_target(recipe) = each(feed, feed.reversed()).plan() else panic("it's off target")
   expect not recipe.is_best or recipe.cost.round_to(6) <= 7125.0
 }
 
-// Each one's cost, and its protein, calcium, fiber and fat.
+// Each one's name and cost, and its protein, calcium, fiber and fat.
 const ingredients = [
-  (0.20, [8.0, 0.0, 2.0, 4.0]),
-  (0.45, [46.0, 0.0, 6.0, 1.5]),
-  (0.10, [0.0, 38.0, 0.0, 0.0]),
-  (0.21, [27.0, 0.0, 8.0, 9.0]),
-  (0.15, [15.0, 0.0, 10.0, 4.0]),
-  (1.40, [62.0, 5.0, 0.0, 9.0]),
-  (0.90, [0.0, 0.0, 0.0, 99.0]),
-  (2.00, [0.0, 0.0, 0.0, 0.0]),
-  (0.05, [0.0, 0.0, 0.0, 0.0]),
+  ("corn", 0.20, [8.0, 0.0, 2.0, 4.0]),
+  ("soy", 0.45, [46.0, 0.0, 6.0, 1.5]),
+  ("lime", 0.10, [0.0, 38.0, 0.0, 0.0]),
+  ("grains", 0.21, [27.0, 0.0, 8.0, 9.0]),
+  ("bran", 0.15, [15.0, 0.0, 10.0, 4.0]),
+  ("fish", 1.40, [62.0, 5.0, 0.0, 9.0]),
+  ("oil", 0.90, [0.0, 0.0, 0.0, 99.0]),
+  ("premix", 2.00, [0.0, 0.0, 0.0, 0.0]),
+  ("sand", 0.05, [0.0, 0.0, 0.0, 0.0]),
 ]
 
 fn pick(edit rng: random.Rng, choices: [F64]) -> F64 { choices[rng.below(choices.size)] }
@@ -96,18 +103,20 @@ fn pick(edit rng: random.Rng, choices: [F64]) -> F64 { choices[rng.below(choices
 // which may be dearer or a little different.
 fn any_feed(edit rng: random.Rng) -> Feed {
   doubt = pick(edit rng, [0.05, 0.1, 0.2])
-  var bins = List<Bin>()
-  for i, (cost, levels) in ingredients {
+  var sources = List<Source>()
+  for i, (name, cost, levels) in ingredients {
     if i < 3 or rng.chance(0.5) {
-      bins.push(Bin(cost, levels.map(level => (level, doubt * level))))
+      sources.push(ingredient(name, cost, levels.map(level => (level, doubt * level))))
     }
   }
 
-  for _ in 0..rng.between(1, 3) {
-    Bin { cost, levels, .. } = bins[rng.below(3)]
+  for i in 0..rng.between(1, 3) {
+    Source { cost, makeup, .. } = sources[rng.below(3)]
     strength = pick(edit rng, [1.0, 1.0, 1.0, 1.0001, 1.01])
-    seconds = levels.map(((value, uncertainty)) => (strength * value, uncertainty))
-    bins.push(Bin(cost * pick(edit rng, [1.0, 1.0, 2.0, 10.0]), seconds))
+    seconds = makeup.map(level => (strength * level.value, level.uncertainty))
+    sources.push(
+      ingredient("second bin {i}", cost * pick(edit rng, [1.0, 1.0, 2.0, 10.0]), seconds)
+    )
   }
 
   (protein, calcium, fat) =
@@ -119,19 +128,19 @@ fn any_feed(edit rng: random.Rng) -> Feed {
     between(fat, fat + pick(edit rng, [0.5, 1.0, 2.0])),
   ]
 
-  Feed { size: [1000, 2000, 20_000, 100_000][rng.below(4)], targets, bins }
+  Feed { size: [1000, 2000, 20_000, 100_000][rng.below(4)], sources, targets }
 }
 
 // Its ranges leave next to no room, so its safety turns on how it splits one ingredient between two
 // bins. In a large batch, splits that are many units apart are tied.
 fn tight_feed(edit rng: random.Rng) -> Feed {
   doubt = pick(edit rng, [0.01, 0.02, 0.05])
-  var bins = ingredients[..2].map(((cost, levels)) => {
-    Bin(cost, levels.map(level => (level, doubt * level)))
+  var sources = ingredients[..2].map(((name, cost, levels)) => {
+    ingredient(name, cost, levels.map(level => (level, doubt * level)))
   })
 
   second = rng.below(2)
-  bins.insert(rng.below(3), Bin { ..bins[second], cost: 0.6 })
+  sources.insert(rng.below(3), Source { ..second_bin(sources[second]), cost: 0.6 })
   protein = F64(rng.between(17, 26))
   fiber = (2.0 + (protein - 8.0) / 9.5 + 0.05).round_to(1)
   targets: List<Range> = [
@@ -139,18 +148,18 @@ fn tight_feed(edit rng: random.Rng) -> Feed {
     Range { high: 9.0 },
     Range { high: fiber },
   ]
-  Feed { size: 10_000 * rng.between(1, 20), targets, bins }
+  Feed { size: 10_000 * rng.between(1, 20), sources, targets }
 }
 
 data Verdict { miss: F64 = 0.0, shortfall: F64 = 0.0, cost: F64 = 0.0 }
 
 fn judge(feed: Feed, recipe: [Int]) -> Verdict {
   var verdict = Verdict {}
-  for i, amount in recipe { verdict.cost += feed.bins[i].cost * F64(amount) }
+  for i, amount in recipe { verdict.cost += feed.sources[i].cost * F64(amount) }
   for property, Range { low, high } in feed.targets {
     var content = 0.0, variance = 0.0
     for i, amount in recipe {
-      (value, uncertainty) = feed.bins[i].levels[property]
+      Level { value, uncertainty, .. } = feed.sources[i].makeup[property]
       content += value * F64(amount)
       variance += (uncertainty * F64(amount)).powi(2)
     }

@@ -20,6 +20,8 @@ pub fn soy() -> Source { ingredient("soy", 0.45, [(46.0, 2.0)], 5000) }
 
 pub fn premix() -> Source { ingredient("premix", 2.00, [nil], 5000) }
 
+pub fn second_bin(source: Source) -> Source { Source { ..source, name: "more {source.name}" } }
+
 pub fn between(low: F64, high: F64) -> Range { Range { low, high } }
 
 const usual_targets: List<Range> = [between(18.0, 20.0)]
@@ -34,6 +36,16 @@ pub fn new_batch(size: Int, sources: [Source], targets: [Range] = usual_targets)
       source.makeup.get(i) else Level(nutrients[i], 0.0, 0.0)
     }),
   }))
+}
+
+// What a batch is started with, for a test that plans it in both orders or judges its recipes.
+pub data Feed { size: Int, sources: List<Source>, targets: List<Range> }
+
+pub fn Feed.reversed(self) -> Feed { Feed { ..self, sources: @sources.reversed() } }
+
+// Plans an empty batch, with just enough stock for any one source to fill it.
+pub fn Feed.plan(self, margin: F64 = 2.0) -> Plan {
+  new_batch(@size, @sources.map(source => Source { ..source, stock: @size }), @targets).plan(margin)
 }
 
 // A batch whose numbers make for round answers.

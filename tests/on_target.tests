@@ -1,34 +1,38 @@
 // A batch that's easily kept in range is planned on target.
-import blend { Range }
+import blend { Range, Source }
 import random
-import ./mill { missed }
-import ./pantry { Bin, Feed, between, nil }
+import ./mill { Feed, between, ingredient, missed, nil, premix, second_bin }
 
 fn expect_on_target(feed: Feed, margin: F64 = 2.0) {
   expect missed(each(feed, feed.reversed()).plan(margin)).is_empty()
 }
 
 test "a second bin of lime doesn't put a plan off target" {
-  lime = Bin(0.10, [nil, (38.0, 0.0)])
+  lime = ingredient("lime", 0.10, [nil, (38.0, 0.0)])
   expect_on_target(Feed {
     size: 5000,
     targets: [between(19.0, 21.0), between(4.0, 5.0), Range { high: 5.0 }],
-    bins: [
-      Bin(0.20, [(8.0, 0.4), nil, (2.0, 0.0)]),
-      Bin(0.45, [(46.0, 2.3), nil, (6.0, 0.0)]),
+    sources: [
+      ingredient("corn", 0.20, [(8.0, 0.4), nil, (2.0, 0.0)]),
+      ingredient("soy", 0.45, [(46.0, 2.3), nil, (6.0, 0.0)]),
       lime,
-      Bin(0.21, [(27.0, 1.35), nil, (8.0, 0.0)]),
-      lime,
+      ingredient("grains", 0.21, [(27.0, 1.35), nil, (8.0, 0.0)]),
+      second_bin(lime),
     ],
   })
 }
 
 test "a second bin of soy doesn't put a plan with no margin off target" {
-  soy = Bin(0.45, [(46.0, 2.3)])
+  soy = ingredient("soy", 0.45, [(46.0, 2.3)])
   feed = Feed {
     size: 2000,
     targets: [between(17.0, 19.0), between(2.0, 2.5)],
-    bins: [Bin(0.20, [(8.0, 0.4)]), soy, Bin(0.10, [nil, (38.0, 1.9)]), soy],
+    sources: [
+      ingredient("corn", 0.20, [(8.0, 0.4)]),
+      soy,
+      ingredient("lime", 0.10, [nil, (38.0, 1.9)]),
+      second_bin(soy),
+    ],
   }
 
   expect_on_target(feed, margin: 0.0)
@@ -38,11 +42,11 @@ test "margins that are out of reach don't put a plan off target" {
   expect_on_target(Feed {
     size: 10_000,
     targets: [between(24.0, 25.0), Range { low: 4.0 }, Range { high: 3.5 }],
-    bins: [
-      Bin(0.20, [(8.0, 2.0), nil, (2.0, 0.4)]),
-      Bin(0.45, [(46.0, 9.0), nil, (6.0, 1.0)]),
-      Bin(0.10, [nil, (38.0, 8.0)]),
-      Bin(2.00),
+    sources: [
+      ingredient("corn", 0.20, [(8.0, 2.0), nil, (2.0, 0.4)]),
+      ingredient("soy", 0.45, [(46.0, 9.0), nil, (6.0, 1.0)]),
+      ingredient("lime", 0.10, [nil, (38.0, 8.0)]),
+      premix(),
     ],
   })
 }
@@ -51,60 +55,63 @@ test "many fractional recipes of the same cost don't put a plan off target" {
   expect_on_target(Feed {
     size: 100_000,
     targets: [Range { low: 0.8 }, between(15.3, 16.0)],
-    bins: [
-      Bin(1.2, [nil, (26.0, 0.0)]),
-      Bin(1.0, [nil, (18.0, 0.0)]),
-      Bin(0.2, [(4.0, 0.0), (3.0, 0.0)]),
-      Bin(0.2, [nil, (3.0, 0.0)]),
-      Bin { ..Bin(0.7, [(1.0, 0.0), (8.0, 0.0)]), share: Range { high: 0.22 } },
+    sources: [
+      ingredient("A", 1.2, [nil, (26.0, 0.0)]),
+      ingredient("B", 1.0, [nil, (18.0, 0.0)]),
+      ingredient("C", 0.2, [(4.0, 0.0), (3.0, 0.0)]),
+      ingredient("D", 0.2, [nil, (3.0, 0.0)]),
+      Source { ..ingredient("E", 0.7, [(1.0, 0.0), (8.0, 0.0)]), share: Range { high: 0.22 } },
     ],
   })
 }
 
-// Some bins are alike or cost the same, and one may be thousands of times as strong as the rest.
-fn any_bins(edit rng: random.Rng, property_count: Size) -> List<Bin> {
+// Some sources are alike or cost the same, and one may be thousands of times as strong as the rest.
+fn any_sources(edit rng: random.Rng, property_count: Size) -> List<Source> {
   (strongest, doubt) = ([10.0, 100.0, 1e5][rng.below(3)], [0.0, 0.05, 0.2][rng.below(3)])
-  var bins = List<Bin>()
+  var sources = List<Source>()
   for i in 0..rng.between(2, 14) {
     levels = List.filled_by(property_count, _ => {
       value = if rng.chance(0.4) { 0.0 } else { strongest.pow(rng.float()).round() }
       (value, doubt * value)
     })
 
-    bin = Bin(0.1 * F64(rng.between(1, 5)), levels)
-    bins.push(if i > 1 and rng.chance(0.4) { copy bins[rng.below(i)] } else { bin })
+    source = ingredient("{i}", 0.1 * F64(rng.between(1, 5)), levels)
+    is_second_bin = i > 1 and rng.chance(0.4)
+    sources.push(
+      if is_second_bin { Source { ..sources[rng.below(i)], name: "{i}" } } else { source }
+    )
   }
 
-  bins
+  sources
 }
 
 // Its shares and ranges are drawn around a recipe, and the ranges leave it just a unit to spare.
 fn with_a_unit_to_spare(edit rng: random.Rng, size: Int) -> Feed {
   property_count = rng.between(1, 6)
-  var bins = any_bins(edit rng, property_count), amounts = List.filled(bins.size, 0)
+  var sources = any_sources(edit rng, property_count), amounts = List.filled(sources.size, 0)
   for edit amount in amounts {
-    if rng.chance(0.6) { amount = rng.below(size / bins.size) }
+    if rng.chance(0.6) { amount = rng.below(size / sources.size) }
   }
 
   amounts[0] += size - amounts.sum()
-  for i, edit bin in bins {
+  for i, edit source in sources {
     fraction = F64(amounts[i]) / F64(size)
-    if rng.chance(0.1) { bin.share.low = fraction }
-    if rng.chance(0.1) { bin.share.high = fraction }
+    if rng.chance(0.1) { source.share.low = fraction }
+    if rng.chance(0.1) { source.share.high = fraction }
   }
 
   targets = List.filled_by(property_count, property => {
     var level = 0.0, room = 0.0
-    for i, bin in bins {
-      level += bin.levels[property].0 * F64(amounts[i]) / F64(size)
-      room += bin.levels[property].0 / F64(size)
+    for i, source in sources {
+      level += source.makeup[property].value * F64(amounts[i]) / F64(size)
+      room += source.makeup[property].value / F64(size)
     }
 
     (low, high) = (level - room, level + room)
     [Range { low, high }, Range { low, high }, Range { low }, Range { high }][rng.below(4)]
   })
 
-  Feed { size, targets, bins }
+  Feed { size, sources, targets }
 }
 
 test "a batch that's in range with a unit to spare in every amount is on target" (seed: u32) {
