@@ -1,4 +1,5 @@
 import random
+import ../tests/judging { all_recipes }
 import ./learning { Estimate }
 import ./setup { Level, Property, Range }
 import ./task { OwnMargin, Target }
@@ -8,20 +9,6 @@ const vague =
   Estimate(Property { name: "fat", target: Range {} }, List.filled(6, Level("fat", 0.0, 100.0)), [])
 
 fn widest() -> OwnMargin { OwnMargin { deviations: 1.0, estimate: vague } }
-
-// Every way to split a total among the stocks.
-fn all_recipes(stock: [Int], total: Int) -> List<List<Int>> {
-  if stock.is_empty() {
-    return if total == 0 { [[]] } else { [] }
-  }
-
-  var recipes = List<List<Int>>()
-  for first in 0..=min(stock[0], total) {
-    for rest in all_recipes(stock[1..], total - first) { recipes.push([first] + rest) }
-  }
-
-  recipes
-}
 
 // Judges a recipe in exact integers, for a task whose numbers
 // are whole. Each miss is a share of its lower limit, which divides 60.

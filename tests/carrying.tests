@@ -1,7 +1,7 @@
 // Random series of batches, which have to know just what all their assays show together.
 import blend { Batch, Change, Level, Property, Range, Source }
 import random
-import ./kalman { Kalman, fractions }
+import ./kalman { Kalman, expect_near, fractions }
 import ./mill { amounts, minute, recipe_of }
 
 const size = 1000
@@ -25,15 +25,6 @@ fn any_readings(edit rng: random.Rng) -> List<Level> {
   ["fat", "ash"]
     .filter(_ => rng.chance(0.7))
     .map(property => { Level(property, 10.0 * rng.float(), 0.05 + rng.float()) })
-}
-
-fn expect_near(actual: [Level], expected: [Level]) {
-  expect actual.size == expected.size
-  for i, level in actual {
-    expect level.property == expected[i].property
-    expect level.value.is_near(expected[i].value, 1e-6)
-    expect level.uncertainty.is_near(expected[i].uncertainty, 1e-6)
-  }
 }
 
 fn levels(batch: Batch) -> List<Level> { batch.sources().flat_map(source => source.makeup) }

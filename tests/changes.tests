@@ -1,21 +1,23 @@
-// Makes any list of changes in one call of `next`, and compares that with a plain list of bins. The
-// claims say what a next batch holds, but not when it's accepted or how its sources are ordered.
+// Makes any list of changes in one call of `next`, and compares that with a plain list. The claims
+// say what a next batch holds, but not when it's accepted or how its sources are ordered.
 import blend { Batch, Change, Level, Range, Source }
 import ./kalman { Kalman }
-import ./mill { corn, cost, ingredient, minute, new_batch, soy }
+import ./mill { corn, ingredient, minute, new_batch, soy }
 
 // With so few names, a list often changes the same source several times. The last isn't in use yet.
 type Name = corn | soy | bran | peas
 type Step = cost(Name, u8) | stock(Name, u8) | makeup(Name) | drop(Name) | add(Name)
 type Steps = List<Step> where it.size <= 8
 
-// `lot` is the bin's position in the first batch, until its material is replaced.
-data Bin { source: Source, lot: Int? }
+// A source that the next batch should have. `lot` is its position in the first batch, until its
+// material is replaced.
+data Entry { source: Source, lot: Int? }
 
 const fresh_makeup: List<Level> = [Level("protein", 30.0, 3.0)]
 
-// Returns a batch whose assays link all its sources, with its bins and a filter of those assays.
-fn assayed_batch() -> (Batch, List<Bin>, Kalman) {
+// Returns a batch whose assays link all its sources, with their entries and a filter of those
+// assays.
+fn assayed_batch() -> (Batch, List<Entry>, Kalman) {
   sources = [
     ingredient("corn", 1.0, [(8.0, 1.0)]),
     ingredient("soy", 3.0, [(48.0, 2.0)]),
@@ -30,10 +32,12 @@ fn assayed_batch() -> (Batch, List<Bin>, Kalman) {
     filter.measure(mixer, Level("protein", value, 0.5))
   }
 
-  bins =
-    List.filled_by(3, i => Bin { source: Source { ..sources[i], stock: 1000 - mixer[i] }, lot: i })
+  entries = List.filled_by(3, i => Entry {
+    source: Source { ..sources[i], stock: 1000 - mixer[i] },
+    lot: i,
+  })
 
-  (batch, bins, filter)
+  (batch, entries, filter)
 }
 
 fn new_source(name: Name) -> Source {
@@ -51,24 +55,24 @@ fn change_for(step: Step) -> Change {
 }
 
 // Returns false, and changes nothing, if the step should be refused.
-fn take_step(edit bins: List<Bin>, step: Step) -> Bool {
+fn take_step(edit entries: List<Entry>, step: Step) -> Bool {
   name = match step {
     :cost(named, _) | :stock(named, _) | :makeup(named) | :drop(named) | :add(named) => named
   }
 
-  i = bins.find_where(bin => bin.source.name == name.name) else {
-    if step is :add(_) { bins.push(Bin { source: new_source(name), lot: none }) }
+  i = entries.find_where(entry => entry.source.name == name.name) else {
+    if step is :add(_) { entries.push(Entry { source: new_source(name), lot: none }) }
     return step is :add(_)
   }
 
   match step {
-    :cost(_, cost) => bins[i].source.cost = F64(cost)
-    :stock(_, amount) => bins[i].source.stock = amount
-    :makeup(_) => bins[i] = Bin {
-      source: Source { ..bins[i].source, makeup: fresh_makeup },
+    :cost(_, cost) => entries[i].source.cost = F64(cost)
+    :stock(_, amount) => entries[i].source.stock = amount
+    :makeup(_) => entries[i] = Entry {
+      source: Source { ..entries[i].source, makeup: fresh_makeup },
       lot: none,
     }
-    :drop(_) => _ = bins.remove(i)
+    :drop(_) => _ = entries.remove(i)
     :add(_) => return false
   }
 
@@ -76,10 +80,10 @@ fn take_step(edit bins: List<Bin>, step: Step) -> Bool {
 }
 
 test "any list of changes leaves each bin with its own numbers, in order" (steps: Steps) {
-  (earlier, first_bins, filter) = assayed_batch()
-  var bins = copy first_bins, changes = List<Change>()
+  (earlier, first_entries, filter) = assayed_batch()
+  var entries = copy first_entries, changes = List<Change>()
   for step in steps {
-    if not take_step(edit bins, step) {
+    if not take_step(edit entries, step) {
       refused = changes + [change_for(step)]
       if step is :add(name) {
         expect earlier.next(500, refused) fails :repeated_name(name.name)
@@ -92,8 +96,8 @@ test "any list of changes leaves each bin with its own numbers, in order" (steps
 
     changes.push(change_for(step))
     sources = earlier.next(500, changes).sources()
-    expect sources.size == bins.size
-    for i, Bin { source, lot } in bins {
+    expect sources.size == entries.size
+    for i, Entry { source, lot } in entries {
       expect Source { ..sources[i], makeup: source.makeup } == source
       if lot is some(first) {
         expect sources[i].makeup[0].value.is_near(filter.means[first], 1e-9)

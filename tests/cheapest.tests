@@ -1,6 +1,7 @@
 // A plan costs no more than it needs to.
 import blend { Level, Range, Source }
 import random
+import ./judging { Verdict }
 import ./mill { Feed, amounts, between, ingredient, nil, premix, recipe_of, second_bin }
 
 fn expect_cost(feed: Feed, cost: F64) {
@@ -151,12 +152,9 @@ fn tight_feed(edit rng: random.Rng) -> Feed {
   Feed { size: 10_000 * rng.between(1, 20), sources, targets }
 }
 
-data Verdict { miss: F64 = 0.0, shortfall: F64 = 0.0, cost: F64 = 0.0 }
-
 fn judge(feed: Feed, recipe: [Int]) -> Verdict {
-  var verdict = Verdict {}
-  for i, amount in recipe { verdict.cost += feed.sources[i].cost * F64(amount) }
-  for property, Range { low, high } in feed.targets {
+  var verdict = Verdict(feed.sources, recipe)
+  for property, target in feed.targets {
     var content = 0.0, variance = 0.0
     for i, amount in recipe {
       Level { value, uncertainty, .. } = feed.sources[i].makeup[property]
@@ -164,19 +162,11 @@ fn judge(feed: Feed, recipe: [Int]) -> Verdict {
       variance += (uncertainty * F64(amount)).powi(2)
     }
 
-    (level, unit) = (content / F64(feed.size), min(low.abs(), high))
-    held = level.clamp(low, high)
-    margin = min(2.0 * variance.sqrt() / F64(feed.size), 0.4 * (high - low))
-    verdict.miss += (level - held).abs() / unit
-    verdict.shortfall += max(margin - min(held - low, high - held), 0.0) / unit
+    (level, margin) = (content / F64(feed.size), 2.0 * variance.sqrt() / F64(feed.size))
+    verdict.add(target, Range { low: 0.0 }, level, margin, min(target.low.abs(), target.high))
   }
 
   verdict
-}
-
-fn Verdict.is_as_safe_as(self, other: Verdict) -> Bool {
-  @miss < other.miss - 1e-8
-    or (@miss <= other.miss + 1e-14 and @shortfall <= other.shortfall + 1e-14)
 }
 
 // Returns what comes of moving some or all of one source's amount to another, or swapping the two.

@@ -2,6 +2,7 @@
 // uncertainties come from a Kalman filter.
 import blend { Batch, Level, Property, Range, Source }
 import random
+import ./judging { Verdict, all_recipes }
 import ./kalman { Kalman, fractions }
 import ./mill { amounts, minute, recipe_of }
 
@@ -13,8 +14,6 @@ data Trial {
   mixer: List<Int>,
   replaced: Int? = none,
 }
-
-data Verdict { miss: F64 = 0.0, shortfall: F64 = 0.0, cost: F64 = 0.0 }
 
 // Its range may be open at either end, narrow enough to cut its margin, or end where `possible`
 // does.
@@ -73,24 +72,9 @@ fn any_trial(edit rng: random.Rng, source_count: Size, size: Int, shares: [Range
   Trial { batch, properties, filters, mixer }
 }
 
-// Every way to split a total among the stocks.
-fn all_recipes(stock: [Int], total: Int) -> List<List<Int>> {
-  if stock.size == 1 {
-    return if total <= stock[0] { [[total]] } else { [] }
-  }
-
-  var recipes = List<List<Int>>()
-  for first in 0..=min(stock[0], total) {
-    for rest in all_recipes(stock[1..], total - first) { recipes.push([first] + rest) }
-  }
-
-  recipes
-}
-
 fn Trial.judge(self, sources: [Source], recipe: [Int], deviations: F64) -> Verdict {
   shares = fractions(List.filled_by(recipe.size, i => @mixer[i] + recipe[i]))
-  var verdict = Verdict {}
-  for i, source in sources { verdict.cost += source.cost * F64(recipe[i]) }
+  var verdict = Verdict(sources, recipe)
   for p, Property { target, possible, .. } in @properties {
     var level = 0.0, strongest = 0.0
     for i, source in sources {
@@ -100,29 +84,11 @@ fn Trial.judge(self, sources: [Source], recipe: [Int], deviations: F64) -> Verdi
 
     Range { low, high } = target
     unit = min(if low == 0.0 { max(strongest, 1e-30) } else { low.abs() }, high)
-    held = level.clamp(low, high)
-    verdict.miss += (level - held).abs() / unit
-
     uncertainty = max(@filters[p].variance_of(shares), 0.0).sqrt()
-    margin = min(deviations * uncertainty, 0.4 * (high - low))
-    if low > possible.low { verdict.shortfall += max(margin - (held - low), 0.0) / unit }
-    if high < possible.high { verdict.shortfall += max(margin - (high - held), 0.0) / unit }
+    verdict.add(target, possible, level, deviations * uncertainty, unit)
   }
 
   verdict
-}
-
-// It has to gain more than a tie in one total, and lose no more than rounding error in those
-// before.
-fn Verdict.is_better_than(self, other: Verdict) -> Bool {
-  totals = [(@miss, other.miss), (@shortfall, other.shortfall), (@cost, other.cost)]
-  for (own, others) in totals {
-    // A shortfall can be so huge that its rounding error is more than 1.
-    gain = (others - own) / max(1.0, 0.1 * others)
-    if gain > 1e-7 or gain < -1e-12 { return gain > 0.0 }
-  }
-
-  false
 }
 
 fn Trial.can_beat(self, recipe: [Int], deviations: F64) -> Bool {

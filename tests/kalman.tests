@@ -75,6 +75,16 @@ pub fn fractions(contents: [Int]) -> List<F64> {
   contents.map(amount => F64(amount) / F64(contents.sum()))
 }
 
+// Expects the package's levels to be a model's, apart from rounding error.
+pub fn expect_near(actual: [Level], expected: [Level]) {
+  expect actual.size == expected.size
+  for i, level in actual {
+    expect level.property == expected[i].property
+    expect level.value.is_near(expected[i].value, 1e-6)
+    expect level.uncertainty.is_near(expected[i].uncertainty, 1e-6)
+  }
+}
+
 fn dot(a: [F64], b: [F64]) -> F64 {
   var sum = 0.0
   for i in 0..a.size { sum += a[i] * b[i] }

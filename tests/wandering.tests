@@ -2,7 +2,7 @@
 // level that any source has had.
 import blend { Batch, Change, Level, Property, Range, Source }
 import random
-import ./kalman { Kalman, fractions }
+import ./kalman { Kalman, expect_near, fractions }
 import ./mill { amounts, minute, recipe_of }
 
 const size = 1000
@@ -116,11 +116,6 @@ fn Model.known_of(self, likeliest: [F64], contents: [Int]) -> Level {
   Level("fat", value, max(@filter.variance_of(shares), 0.0).sqrt())
 }
 
-fn expect_near(actual: Level, expected: Level) {
-  expect actual.value.is_near(expected.value, 1e-6)
-  expect actual.uncertainty.is_near(expected.uncertainty, 1e-6)
-}
-
 // Checks the sources and the plan of a batch whose mixer has these amounts of the filter's levels.
 fn Model.check(self, batch: Batch, mixer: [Int]) {
   likeliest = @filter.likeliest_within(@ranges)
@@ -128,13 +123,13 @@ fn Model.check(self, batch: Batch, mixer: [Int]) {
   var finished = copy mixer
   for i, bin in @bins {
     alone = List.filled_by(mixer.size, level => if level == bin.level { 1 } else { 0 })
-    expect_near(sources[i].makeup[0], @known_of(likeliest, alone))
+    expect_near(sources[i].makeup, [@known_of(likeliest, alone)])
     expect sources[i].drift == bin.drift
     expect @assayed.has(bin.level) or sources[i].makeup == [bin.given]
     finished[bin.level] += amounts(recipe.portions)[i]
   }
 
-  expect_near(recipe.predictions[0], @known_of(likeliest, finished))
+  expect_near(recipe.predictions, [@known_of(likeliest, finished)])
 }
 
 // Puts a report somewhere among the others, no earlier than `first`. Returns where.
