@@ -1,5 +1,5 @@
 import random
-import ../tests/kalman { Kalman, fractions }
+import ../tests/kit/kalman { Kalman, fractions }
 
 const any_fat = Property { name: "fat", target: Range {}, possible: Range {} }
 

@@ -1,5 +1,5 @@
 import random
-import ../tests/judging { all_recipes }
+import ../tests/kit/judging { all_recipes }
 import ./learning { Estimate }
 import ./setup { Level, Property, Range }
 import ./task { OwnMargin, Target }

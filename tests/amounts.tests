@@ -1,5 +1,5 @@
 import blend { Batch, Portion }
-import ./mill { amounts, corn_and_soy, minute }
+import ./kit/mill { amounts, corn_and_soy, minute }
 
 test "an addition comes out of the stock and the remainder" {
   var batch = corn_and_soy(soy_stock: 300)

@@ -1,6 +1,6 @@
 import blend { Level, Range, Surprise }
 import random
-import ./mill { corn_and_soy, ingredient, learned, minute, new_batch, protein }
+import ./kit/mill { corn_and_soy, ingredient, learned, minute, new_batch, protein }
 
 test "a late assay isn't blamed on what was added while it was at the lab" {
   var batch = corn_and_soy()

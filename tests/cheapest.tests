@@ -1,8 +1,8 @@
 // A plan costs no more than it needs to.
 import blend { Level, Range, Source }
 import random
-import ./judging { Verdict }
-import ./mill { Feed, amounts, between, ingredient, nil, premix, recipe_of, second_bin }
+import ./kit/judging { Verdict }
+import ./kit/mill { Feed, amounts, between, ingredient, nil, premix, recipe_of, second_bin }
 
 fn expect_cost(feed: Feed, cost: F64) {
   :on_target(recipe) = each(feed, feed.reversed()).plan() else panic("it's off target")

@@ -1,4 +1,4 @@
-import ./mill { amounts, corn_and_soy, learned, minute, missed, protein, recipe_of }
+import ./kit/mill { amounts, corn_and_soy, learned, minute, missed, protein, recipe_of }
 
 test "a recipe follows the stock when a bin runs out, and when it's filled again" {
   var batch = corn_and_soy()

@@ -1,7 +1,7 @@
 // Stock counts that were mistaken, or that came too late.
 import blend { Batch, Change, Level }
 import random
-import ./mill { amounts, ingredient, minute, missed, new_batch, recipe_of }
+import ./kit/mill { amounts, ingredient, minute, missed, new_batch, recipe_of }
 
 fn today(hour: Int) -> Moment { minute(60 * hour) }
 

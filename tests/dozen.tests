@@ -1,8 +1,8 @@
 // Feeds that are too large for every recipe to be tried.
 import blend { Batch, Property, Range, Recipe }
 import random
-import ./made_up { Plant, plant }
-import ./mill { missed, recipe_of }
+import ./kit/made_up { Plant, plant }
+import ./kit/mill { missed, recipe_of }
 
 // It has 12 sources and 7 properties, of which some have one limit and the others two. Its
 // levels are known to between 1% and 10%.

@@ -1,7 +1,9 @@
 // Sources whose levels wander from one batch to the next.
 import blend { Batch, Change, Level, Property, Range, Source }
 import random
-import ./mill { corn, cost, ingredient, known, minute, new_batch, planned, predicted, sample, soy }
+import ./kit/mill {
+  corn, cost, ingredient, known, minute, new_batch, planned, predicted, sample, soy,
+}
 
 fn first_batch(corn_drift: F64 = 0.0) -> Batch { new_batch(1000, [corn(corn_drift), soy()]) }
 

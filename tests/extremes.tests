@@ -1,7 +1,7 @@
 // Batches made of the oddest numbers that are accepted.
 import blend { Batch, Change, Level, Portion, Property, Range, Source }
 import random
-import ./mill { amounts, minute, missed, recipe_of }
+import ./kit/mill { amounts, minute, missed, recipe_of }
 
 const magnitudes = [0.0, 5e-324, 1e-200, 1e-30, 1e-9, 0.1, 1.0, 3.0, 1e9, 1e30]
 const drifts = [0.0, 5e-324, 1e-200, 1e-30, 1e-8, 0.01, 0.6, 1.0 - 1e-16, 1.0]

@@ -1,6 +1,6 @@
 // Bins that are refilled in the middle of a batch.
 import blend { Batch, Level, Property, Range, Source }
-import ./mill {
+import ./kit/mill {
   amounts, corn, cost, known, minute, new_batch, planned, predicted, protein, sample, soy,
 }
 

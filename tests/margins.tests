@@ -1,6 +1,6 @@
 import blend { Batch, Level, Property, Range, Source }
 import random
-import ./mill { amounts, corn_and_soy, minute, missed, new_batch, protein, recipe_of }
+import ./kit/mill { amounts, corn_and_soy, minute, missed, new_batch, protein, recipe_of }
 
 fn batch_for(target: Range) -> Batch { new_batch(1000, corn_and_soy().sources(), [target]) }
 

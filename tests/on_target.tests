@@ -1,7 +1,7 @@
 // A batch that's easily kept in range is planned on target.
 import blend { Range, Source }
 import random
-import ./mill { Feed, between, ingredient, missed, nil, premix, second_bin }
+import ./kit/mill { Feed, between, ingredient, missed, nil, premix, second_bin }
 
 fn expect_on_target(feed: Feed, margin: F64 = 2.0) {
   expect missed(each(feed, feed.reversed()).plan(margin)).is_empty()

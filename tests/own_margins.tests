@@ -1,6 +1,6 @@
 // Each recipe is judged by the uncertainty that's predicted with that very recipe.
 import blend { Batch, Level, Property, Range, Source }
-import ./mill { amounts, ingredient, minute, new_batch, rounded }
+import ./kit/mill { amounts, ingredient, minute, new_batch, rounded }
 
 fn described(batch: Batch, margin: F64 = 2.0) -> Text {
   :on_target(recipe) = batch.plan(margin) else return "off target"

@@ -1,7 +1,7 @@
 import blend { Batch, Level, Miss, Property, Range, Source }
 import random
-import ./made_up { plant }
-import ./mill {
+import ./kit/made_up { plant }
+import ./kit/mill {
   amounts, between, corn_and_soy, ingredient, minute, missed, new_batch, planned, protein,
   recipe_of,
 }

@@ -1,6 +1,6 @@
 // A mill that makes batch after batch, and carries what it learns from each to the next.
 import blend { Batch, Level, Range }
-import ./mill { amounts, ingredient, known, minute, new_batch, predicted, recipe_of }
+import ./kit/mill { amounts, ingredient, known, minute, new_batch, predicted, recipe_of }
 
 fn three_sources() -> Batch {
   new_batch(1000, [

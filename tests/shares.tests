@@ -1,6 +1,6 @@
 // Sources that are kept to their shares of the batch.
 import blend { Batch, Level, Range, Source }
-import ./mill {
+import ./kit/mill {
   corn, cost, ingredient, minute, missed, new_batch, planned, predicted, premix, recipe_of, soy,
 }
 

@@ -1,8 +1,8 @@
 // Runs whole batches whose sources aren't what they're said to be, and looks at the real result.
 import blend { Batch, Level }
 import random
-import ./made_up { Plant, plant }
-import ./mill { amounts, minute, recipe_of }
+import ./kit/made_up { Plant, plant }
+import ./kit/mill { amounts, minute, recipe_of }
 
 const size = 10_000
 const stages = 5

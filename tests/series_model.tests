@@ -1,8 +1,8 @@
 // Random series of batches, which have to know just what all their assays show together.
 import blend { Batch, Change, Level, Property, Range, Source }
 import random
-import ./kalman { Kalman, expect_near, fractions }
-import ./mill { amounts, minute, recipe_of }
+import ./kit/kalman { Kalman, expect_near, fractions }
+import ./kit/mill { amounts, minute, recipe_of }
 
 const size = 1000
 

@@ -2,7 +2,7 @@
 // by its first plan and assayed when it's full, so it depends on what the earlier ones passed on.
 import blend { Batch, Level, Property, Range, Source }
 import random
-import ./mill { amounts, ingredient, minute, recipe_of }
+import ./kit/mill { amounts, ingredient, minute, recipe_of }
 
 const real_drift = 0.3
 

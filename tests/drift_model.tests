@@ -2,8 +2,8 @@
 // level that any source has had.
 import blend { Batch, Change, Level, Property, Range, Source }
 import random
-import ./kalman { Kalman, expect_near, fractions }
-import ./mill { amounts, minute, recipe_of }
+import ./kit/kalman { Kalman, expect_near, fractions }
+import ./kit/mill { amounts, minute, recipe_of }
 
 const size = 1000
 const drifts = [0.0, 0.0, 0.2, 0.6, 0.95, 1.0]

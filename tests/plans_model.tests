@@ -2,9 +2,9 @@
 // uncertainties come from a Kalman filter.
 import blend { Batch, Level, Property, Range, Source }
 import random
-import ./judging { Verdict, all_recipes }
-import ./kalman { Kalman, fractions }
-import ./mill { amounts, minute, recipe_of }
+import ./kit/judging { Verdict, all_recipes }
+import ./kit/kalman { Kalman, fractions }
+import ./kit/mill { amounts, minute, recipe_of }
 
 // There's a filter for each property. A `replaced` source stands for a lot that's no longer listed.
 data Trial {

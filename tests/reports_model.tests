@@ -1,8 +1,8 @@
 // Runs any series of reports through a batch and through a plain diary, and checks the rules after
 // each.
 import blend { Batch, Level, Property, Range, Source }
-import ./kalman { Kalman }
-import ./mill { amounts, minute, missed, recipe_of }
+import ./kit/kalman { Kalman }
+import ./kit/mill { amounts, minute, missed, recipe_of }
 
 // With so few choices, reports often share a source or a moment.
 type Which = Int where 0 <= it <= 2

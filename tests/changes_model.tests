@@ -1,8 +1,8 @@
 // Makes any list of changes in one call of `next`, and compares that with a plain list. The claims
 // say what a next batch holds, but not when it's accepted or how its sources are ordered.
 import blend { Batch, Change, Level, Range, Source }
-import ./kalman { Kalman }
-import ./mill { corn, ingredient, minute, new_batch, soy }
+import ./kit/kalman { Kalman }
+import ./kit/mill { corn, ingredient, minute, new_batch, soy }
 
 // With so few names, a list often changes the same source several times. The last isn't in use yet.
 type Name = corn | soy | bran | peas
