@@ -1,3 +1,4 @@
+// What one batch's assays teach, and which of their readings are surprises.
 import blend { Level, Range, Surprise }
 import random
 import ./kit/mill { corn_and_soy, ingredient, learned, minute, new_batch, protein }
@@ -108,4 +109,15 @@ test "the estimates don't stall when a thousand sources have next to none of a p
   }
 
   expect learned(batch).count(level => level == 0.0) > 500
+}
+
+test "a mistyped assay leaves no trace once it's withdrawn" {
+  var batch = corn_and_soy()
+  batch.add("corn", 300, minute(1))
+  batch.assay(minute(2), protein(7.0))
+  before = batch.plan()
+  batch.assay(minute(2), protein(70.0))
+  batch.withdraw_assay(minute(2), protein(70.0))
+  expect batch.plan() == before
+  expect batch.withdraw_assay(minute(2), protein(70.0)) fails :not_reported
 }

@@ -2,7 +2,7 @@
 // say what a next batch holds, but not when it's accepted or how its sources are ordered.
 import blend { Batch, Change, Level, Range, Source }
 import ./kit/kalman { Kalman }
-import ./kit/mill { corn, ingredient, minute, new_batch, soy }
+import ./kit/mill { ingredient, minute, new_batch }
 
 // With so few names, a list often changes the same source several times. The last isn't in use yet.
 type Name = corn | soy | bran | peas
@@ -110,22 +110,4 @@ test "any list of changes leaves each bin with its own numbers, in order" (steps
       }
     }
   }
-}
-
-fn only_corn() -> Batch { new_batch(200, [corn()], [Range {}]) }
-
-fn add_soy(most: F64 = 1.0, drift: F64 = 0.0) -> Change {
-  :add(Source { ..soy(), drift, share: Range { high: most } })
-}
-
-test "an added source's bad share is refused, whatever follows in the list" {
-  later = each(Change.share("soy", Range { high: 0.5 }), Change.drop("soy"))
-  expect only_corn().next(200, [add_soy(most: 15.0), later]) fails :bad_share("soy")
-  expect only_corn().next(200, [add_soy(most: 0.15), later]) succeeds
-}
-
-test "an added source's bad drift is refused, whatever follows in the list" {
-  (batch, later) = (only_corn(), each(Change.drift("soy", 0.5), Change.drop("soy")))
-  expect batch.next(200, [add_soy(drift: 7.0), later]) fails :bad_number("the drift of soy", _)
-  expect batch.next(200, [add_soy(drift: 0.7), later]) succeeds
 }

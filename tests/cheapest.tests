@@ -1,8 +1,9 @@
 // A plan costs no more than it needs to.
-import blend { Level, Range, Source }
+import blend { Batch, Level, Property, Range, Recipe, Source }
 import random
 import ./kit/judging { Verdict }
-import ./kit/mill { Feed, amounts, between, ingredient, nil, premix, recipe_of, second_bin }
+import ./kit/made_up { dozen_sources }
+import ./kit/mill { Feed, amounts, between, ingredient, missed, nil, premix, recipe_of, second_bin }
 
 fn expect_cost(feed: Feed, cost: F64) {
   :on_target(recipe) = each(feed, feed.reversed()).plan() else panic("it's off target")
@@ -223,4 +224,21 @@ test "no recipe that's as safe is 1% cheaper than a plan, nor beats one that's m
 test "ties don't lead to a recipe that's marked best and can be beaten" {
   var rng = random.new(each(0..100))
   expect_no_better(tight_feed(edit rng))
+}
+
+fn keeps_its_margins(recipe: Recipe, properties: [Property]) -> Bool {
+  List.filled_by(properties.size, i => i).all(i => {
+    (Range { low, high }, level) = (properties[i].target, recipe.predictions[i])
+    margin = min(2.0 * level.uncertainty, 0.4 * (high - low)) - 1e-7
+    low + margin <= level.value <= high - margin
+  })
+}
+
+test "a plan for a dozen sources keeps its margins, and costs next to no more than the best" {
+  made = dozen_sources(each(0..20), 0.08)
+  batch = Batch(1000, made.properties, made.sources)
+  (plan, best) = (batch.plan(), recipe_of(batch.plan(max_trials: 100_000)))
+  expect best.is_best and missed(plan).is_empty()
+  expect keeps_its_margins(recipe_of(plan), made.properties)
+  expect recipe_of(plan).cost <= 1.001 * best.cost
 }

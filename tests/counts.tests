@@ -1,7 +1,7 @@
-// Stock counts that were mistaken, or that came too late.
+// Stock counts, including those that were mistaken or came too late.
 import blend { Batch, Change, Level }
 import random
-import ./kit/mill { amounts, ingredient, minute, missed, new_batch, recipe_of }
+import ./kit/mill { amounts, corn_and_soy, ingredient, minute, missed, new_batch, recipe_of }
 
 fn today(hour: Int) -> Moment { minute(60 * hour) }
 
@@ -163,4 +163,33 @@ test "a count is refused just when an earlier batch has a report that rules it o
     last.add(changed.name, 1, tomorrow(0))
     last.count_stock(changed.name, 100, tomorrow(0))
   }
+}
+
+test "a recipe follows the stock when a bin runs out, and when it's filled again" {
+  var batch = corn_and_soy()
+  batch.add("soy", 100, minute(1))
+  batch.count_stock("soy", 0, minute(2))
+  expect amounts(recipe_of(batch.plan()).portions) == [900, 0]
+    and missed(batch.plan()) == ["protein"]
+  batch.count_stock("soy", 500, minute(3))
+  expect missed(batch.plan()).is_empty()
+}
+
+test "only what's added from a count on comes out of it, whenever that's reported" {
+  var batch = corn_and_soy()
+  batch.add("soy", 10, minute(5))
+  batch.count_stock("soy", 50, minute(5))
+  batch.add("soy", 200, minute(4))
+  batch.count_stock("soy", 900, minute(2))
+  expect amounts(batch.stock()) == [1000, 40]
+  expect batch.count_stock("soy", 7, minute(5)) fails :short_of_stock(3)
+  expect batch.count_stock("soy", -1, minute(6)) fails :negative_amount(-1)
+}
+
+test "a withdrawal doesn't refill a bin that has since been found empty" {
+  var batch = corn_and_soy()
+  batch.add("soy", 100, minute(1))
+  batch.count_stock("soy", 0, minute(2))
+  batch.withdraw_addition("soy", 100, minute(1))
+  expect amounts(batch.stock()) == [1000, 0] and batch.remaining() == 1000
 }

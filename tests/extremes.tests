@@ -1,7 +1,7 @@
 // Batches made of the oddest numbers that are accepted.
 import blend { Batch, Change, Level, Portion, Property, Range, Source }
 import random
-import ./kit/mill { amounts, minute, missed, recipe_of }
+import ./kit/mill { amounts, between, ingredient, minute, missed, new_batch, planned, recipe_of }
 
 const magnitudes = [0.0, 5e-324, 1e-200, 1e-30, 1e-9, 0.1, 1.0, 3.0, 1e9, 1e30]
 const drifts = [0.0, 5e-324, 1e-200, 1e-30, 1e-8, 0.01, 0.6, 1.0 - 1e-16, 1.0]
@@ -137,4 +137,45 @@ test "no accepted number causes a panic or a NaN when sources change" (seed: u32
   for i in 0..10 {
     check_odd_series(10 * Int(seed) + i, has_changing_sources: true)
   }
+}
+
+test "the largest batch and endless stock still add up exactly" {
+  most = Int.max_value()
+  sources = [
+    ingredient("corn", 1.0, [(8.0, 0.0)], most),
+    ingredient("soy", 3.0, [(48.0, 0.0)], most),
+  ]
+  plan = new_batch(most, sources, [Range { low: 18.1 }]).plan()
+  expect amounts(recipe_of(plan).portions).sum() == most and missed(plan).is_empty()
+  expect recipe_of(plan).predictions[0].value.is_near(18.1, 1e-6)
+}
+
+test "a range from 0 to a huge number doesn't stand in the way of a cheaper source" {
+  sources = [ingredient("corn", 0.5, [(5.4, 0.0)]), ingredient("bran", 0.2, [(2.5, 0.0)])]
+  expect planned(new_batch(1000, sources, [between(0.0, 1e15)])) == [0, 1000]
+}
+
+test "a huge limit is as good as none" (seed: u32) {
+  var rng = random.new(seed)
+  names = ["red", "green", "blue"]
+  sources = List.filled_by(rng.between(2, 4), i => Source {
+    name: "{i}",
+    cost: rng.float(),
+    stock: rng.between(6, 12),
+    makeup: names.map(name => Level(name, 3.0 * rng.normal(), 0.3 * rng.float())),
+  })
+
+  open = names.map(name => {
+    limit = if rng.chance(0.5) { 0.0 } else { rng.normal() }
+    targets = [Range { low: limit }, Range { high: limit }, Range {}]
+    Property { name, target: targets[rng.below(3)], possible: Range {} }
+  })
+
+  huge = each(1e9, 1e15, 1e30)
+  closed = open.map(property => Property {
+    ..property,
+    target: Range { low: max(property.target.low, -huge), high: min(property.target.high, huge) },
+  })
+
+  expect recipe_of(Batch(12, closed, sources).plan()) == recipe_of(Batch(12, open, sources).plan())
 }

@@ -1,6 +1,7 @@
-// A batch that's easily kept in range is planned on target.
-import blend { Range, Source }
+// A batch that can be kept in range is planned on target.
+import blend { Batch, Range, Source }
 import random
+import ./kit/made_up { dozen_sources, plant }
 import ./kit/mill { Feed, between, ingredient, missed, nil, premix, second_bin }
 
 fn expect_on_target(feed: Feed, margin: F64 = 2.0) {
@@ -120,4 +121,31 @@ test "a batch that's in range with a unit to spare in every amount is on target"
     feed = with_a_unit_to_spare(edit rng, size)
     expect missed(feed.plan(margin: 0.0)).is_empty() and missed(feed.plan()).is_empty()
   }
+}
+
+// With nothing to keep them from it, the margins would push some properties right onto a limit.
+test "margins that are far out of reach don't make a plan miss a range" {
+  made = dozen_sources(each(0..50), 0.02)
+  expect missed(Batch(1000, made.properties, made.sources).plan(100.0, max_trials: 1)).is_empty()
+}
+
+test "tight ranges on many properties are met in whole units, with next to no search" (seed: u32) {
+  var rng = random.new(seed)
+  size = each(5000, 1_000_000, 100_000_000_000_000)
+  made = plant(edit rng, size, 24, 10, 0.005)
+  expect missed(Batch(size, made.properties, made.sources).plan(each(0.0, 2.0), max_trials: 1))
+    .is_empty()
+}
+
+// The ranges are drawn around equal amounts, so these shares leave them within reach.
+test "tight ranges on many properties are met within every source's share" {
+  var rng = random.new(each(0..20))
+  size = each(6000, 1_000_000, 100_000_000_000_000)
+  var made = plant(edit rng, size, 24, 10, 0.005)
+  for edit source in made.sources {
+    source.share = Range { low: 0.04 * rng.float(), high: 0.043 + 0.04 * rng.float() }
+  }
+
+  plan = Batch(size, made.properties, made.sources).plan(max_trials: 1)
+  expect plan is :on_target(recipe) and recipe.off_share.is_empty()
 }

@@ -1,9 +1,7 @@
+// What a plan says: its recipe, its predictions and its misses.
 import blend { Batch, Level, Miss, Property, Range, Source }
-import random
-import ./kit/made_up { plant }
 import ./kit/mill {
-  amounts, between, corn_and_soy, ingredient, minute, missed, new_batch, planned, protein,
-  recipe_of,
+  amounts, corn_and_soy, ingredient, minute, missed, new_batch, protein, recipe_of,
 }
 
 test "a new batch gets the cheapest recipe that's in range" {
@@ -58,38 +56,6 @@ test "there's no recipe if the stock can't fill the batch" {
   expect new_batch(5, [], [Range {}]).plan() fails :short_of_stock(5)
 }
 
-test "the largest batch and endless stock still add up exactly" {
-  most = Int.max_value()
-  sources = [
-    ingredient("corn", 1.0, [(8.0, 0.0)], most),
-    ingredient("soy", 3.0, [(48.0, 0.0)], most),
-  ]
-  plan = new_batch(most, sources, [Range { low: 18.1 }]).plan()
-  expect amounts(recipe_of(plan).portions).sum() == most and missed(plan).is_empty()
-  expect recipe_of(plan).predictions[0].value.is_near(18.1, 1e-6)
-}
-
-test "tight ranges on many properties are met in whole units, with next to no search" (seed: u32) {
-  var rng = random.new(seed)
-  size = each(5000, 1_000_000, 100_000_000_000_000)
-  made = plant(edit rng, size, 24, 10, 0.005)
-  expect missed(Batch(size, made.properties, made.sources).plan(each(0.0, 2.0), max_trials: 1))
-    .is_empty()
-}
-
-// The ranges are drawn around equal amounts, so these shares leave them within reach.
-test "tight ranges on many properties are met within every source's share" {
-  var rng = random.new(each(0..20))
-  size = each(6000, 1_000_000, 100_000_000_000_000)
-  var made = plant(edit rng, size, 24, 10, 0.005)
-  for edit source in made.sources {
-    source.share = Range { low: 0.04 * rng.float(), high: 0.043 + 0.04 * rng.float() }
-  }
-
-  plan = Batch(size, made.properties, made.sources).plan(max_trials: 1)
-  expect plan is :on_target(recipe) and recipe.off_share.is_empty()
-}
-
 test "a source that's found to have none of something meets a limit of 0" {
   makeup = [Level("urea", 0.1, 2.9)]
   var batch = Batch(
@@ -102,34 +68,4 @@ test "a source that's found to have none of something meets a limit of 0" {
   batch.add("meal", 10, minute(1))
   batch.assay(minute(2), [Level("urea", -0.5, 0.01)])
   expect missed(batch.plan()).is_empty()
-}
-
-test "a range from 0 to a huge number doesn't stand in the way of a cheaper source" {
-  sources = [ingredient("corn", 0.5, [(5.4, 0.0)]), ingredient("bran", 0.2, [(2.5, 0.0)])]
-  expect planned(new_batch(1000, sources, [between(0.0, 1e15)])) == [0, 1000]
-}
-
-test "a huge limit is as good as none" (seed: u32) {
-  var rng = random.new(seed)
-  names = ["red", "green", "blue"]
-  sources = List.filled_by(rng.between(2, 4), i => Source {
-    name: "{i}",
-    cost: rng.float(),
-    stock: rng.between(6, 12),
-    makeup: names.map(name => Level(name, 3.0 * rng.normal(), 0.3 * rng.float())),
-  })
-
-  open = names.map(name => {
-    limit = if rng.chance(0.5) { 0.0 } else { rng.normal() }
-    targets = [Range { low: limit }, Range { high: limit }, Range {}]
-    Property { name, target: targets[rng.below(3)], possible: Range {} }
-  })
-
-  huge = each(1e9, 1e15, 1e30)
-  closed = open.map(property => Property {
-    ..property,
-    target: Range { low: max(property.target.low, -huge), high: min(property.target.high, huge) },
-  })
-
-  expect recipe_of(Batch(12, closed, sources).plan()) == recipe_of(Batch(12, open, sources).plan())
 }

@@ -1,6 +1,6 @@
-// A mill that makes batch after batch, and carries what it learns from each to the next.
-import blend { Batch, Level, Range }
-import ./kit/mill { amounts, ingredient, known, minute, new_batch, predicted, recipe_of }
+// Starting the next batch: what carries over, and the changes that can be made on the way.
+import blend { Batch, Change, Level, Range, Source }
+import ./kit/mill { amounts, corn, ingredient, known, minute, new_batch, predicted, recipe_of, soy }
 
 fn three_sources() -> Batch {
   new_batch(1000, [
@@ -175,4 +175,22 @@ test "a change is refused for what would be refused in a first batch" {
     :add(ingredient("soy", 0.4, [(44.0, 1.0)])),
     :drop("soy"),
   ]) fails :repeated_name(_)
+}
+
+fn only_corn() -> Batch { new_batch(200, [corn()], [Range {}]) }
+
+fn add_soy(most: F64 = 1.0, drift: F64 = 0.0) -> Change {
+  :add(Source { ..soy(), drift, share: Range { high: most } })
+}
+
+test "an added source's bad share is refused, whatever follows in the list" {
+  later = each(Change.share("soy", Range { high: 0.5 }), Change.drop("soy"))
+  expect only_corn().next(200, [add_soy(most: 15.0), later]) fails :bad_share("soy")
+  expect only_corn().next(200, [add_soy(most: 0.15), later]) succeeds
+}
+
+test "an added source's bad drift is refused, whatever follows in the list" {
+  (batch, later) = (only_corn(), each(Change.drift("soy", 0.5), Change.drop("soy")))
+  expect batch.next(200, [add_soy(drift: 7.0), later]) fails :bad_number("the drift of soy", _)
+  expect batch.next(200, [add_soy(drift: 0.7), later]) succeeds
 }

@@ -37,3 +37,19 @@ pub fn plant(
 
   Plant { properties, sources }
 }
+
+// It has 12 sources and 7 properties, of which some have one limit and the others two. Its
+// levels are known to between 1% and 10%.
+pub fn dozen_sources(seed: Int, room: F64) -> Plant {
+  var rng = random.new(seed), made = plant(edit rng, 1000, 12, 7, room)
+  for edit property in made.properties {
+    target = property.target
+    property.target = [target, Range { low: target.low }, Range { high: target.high }][rng.below(3)]
+  }
+
+  for edit source in made.sources {
+    for edit level in source.makeup { level.uncertainty *= F64.pow(10.0, rng.float() - 0.7) }
+  }
+
+  made
+}
