@@ -1,7 +1,10 @@
 // What one batch's assays teach, and which of their readings are surprises.
 import blend { Level, Range, Surprise }
 import random
-import ./kit/mill { corn_and_soy, ingredient, learned, minute, new_batch, protein }
+import ./kit/mill {
+  corn, corn_and_soy, ingredient, learned, minute, missed, new_batch, planned, predicted, premix,
+  protein, sample, soy,
+}
 
 test "a late assay isn't blamed on what was added while it was at the lab" {
   var batch = corn_and_soy()
@@ -120,4 +123,25 @@ test "a mistyped assay leaves no trace once it's withdrawn" {
   batch.withdraw_assay(minute(2), protein(70.0))
   expect batch.plan() == before
   expect batch.withdraw_assay(minute(2), protein(70.0)) fails :not_reported
+}
+
+test "readings of one sample that contradict each other needn't be surprises" {
+  var batch = new_batch(200, [corn(), soy()])
+  batch.add("corn", 100, minute(0))
+  for value in [8.0, 11.5] { batch.assay(minute(5), protein(value, 0.05)) }
+  expect batch.surprises().is_empty() and batch.sources()[0].makeup[0].value.round_to(4) == 9.7478
+  expect planned(batch) == [50, 50]
+  expect missed(batch.plan()).is_empty() and predicted(batch) == "18.8109 ± 0.5007"
+}
+
+test "a surprising reading still counts" {
+  var batch = new_batch(200, [corn(), soy(), premix()])
+  batch.add("corn", 100, minute(0))
+  sample(edit batch, 5, 80.0)
+  expect batch.surprises()
+    == [Surprise { sampled_at: minute(5), reading: Level("protein", 80.0, 0.1), expected: 8.0 }]
+
+  expect planned(batch) == [0, 0, 100]
+  expect batch.plan() is :off_target(_, [miss])
+    and (miss.property, miss.predicted.round_to(4)) == ("protein", 39.6436)
 }

@@ -1,7 +1,7 @@
 // Bins that are refilled in the middle of a batch.
 import blend { Batch, Level, Property, Range, Source }
 import ./kit/mill {
-  amounts, corn, cost, known, minute, new_batch, planned, predicted, protein, sample, soy,
+  amounts, corn, cost, known, minute, missed, new_batch, planned, predicted, protein, sample, soy,
 }
 
 fn makeup_with(value: F64) -> List<Level> { protein(value, 0.5) }
@@ -152,4 +152,12 @@ test "a lot's levels may be in any order, when it's reported and when it's withd
   batch.new_lot("corn", levels.reversed(), minute(0))
   expect batch.sources()[0].makeup == levels
   expect batch.withdraw_lot("corn", each(levels, levels.reversed()), minute(0)) succeeds
+}
+
+test "a lot that's dated far ahead is planned with, though what's added today is of the old one" {
+  var batch = new_batch(200, [corn(), soy()])
+  batch.new_lot("soy", protein(30.0, 2.0), minute(0) + 24h * 365 * 30)
+  batch.add("soy", 20, minute(0))
+  expect known(batch)[1] == "soy 30 ± 2" and planned(batch) == [116, 64]
+  expect missed(batch.plan()).is_empty() and predicted(batch) == "18.84 ± 0.8866"
 }

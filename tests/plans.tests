@@ -1,7 +1,8 @@
 // What a plan says: its recipe, its predictions and its misses.
 import blend { Batch, Level, Miss, Property, Range, Source }
 import ./kit/mill {
-  amounts, corn_and_soy, ingredient, minute, missed, new_batch, protein, recipe_of,
+  amounts, between, corn_and_soy, cost, ingredient, known, minute, missed, new_batch, planned,
+  predicted, protein, recipe_of,
 }
 
 test "a new batch gets the cheapest recipe that's in range" {
@@ -68,4 +69,33 @@ test "a source that's found to have none of something meets a limit of 0" {
   batch.add("meal", 10, minute(1))
   batch.assay(minute(2), [Level("urea", -0.5, 0.01)])
   expect missed(batch.plan()).is_empty()
+}
+
+fn paint(name: Str, price: F64, tint: F64, uncertainty: F64, stock: Int) -> Source {
+  Source { name, cost: price, stock, makeup: [Level("tint", tint, uncertainty)] }
+}
+
+test "levels, ranges and costs may all be negative" {
+  tint = Property { name: "tint", target: between(-12.0, -10.0), possible: Range {} }
+  var batch = Batch(
+    100,
+    [tint],
+    [
+      paint("white", 3.00, -1.0, 0.5, stock: 500),
+      paint("blue", 8.00, -40.0, 2.0, stock: 500),
+      paint("returns", -0.50, 6.0, 3.0, stock: 30),
+    ],
+  )
+
+  expect planned(batch) == [39, 31, 30] and cost(batch) == 350.0
+
+  batch.add("white", 30, minute(0))
+  batch.add("blue", 10, minute(10))
+  batch.add("returns", 10, minute(30))
+  batch.assay(minute(20), [Level("tint", -9.6, 0.1)])
+  expect batch.sources().map(source => source.makeup[0].value.round_to(4))
+    == [-0.4618, -37.1295, 6.0]
+  expect known(batch)[2] == "returns 6 ± 3"
+  expect planned(batch) == [6, 24, 20] and cost(batch) == 200.0
+  expect missed(batch.plan()).is_empty() and predicted(batch) == "-10.9903 ± 0.9436"
 }

@@ -1,6 +1,8 @@
 // Starting the next batch: what carries over, and the changes that can be made on the way.
 import blend { Batch, Change, Level, Range, Source }
-import ./kit/mill { amounts, corn, ingredient, known, minute, new_batch, predicted, recipe_of, soy }
+import ./kit/mill {
+  amounts, between, corn, ingredient, known, minute, new_batch, predicted, recipe_of, soy,
+}
 
 fn three_sources() -> Batch {
   new_batch(1000, [
@@ -193,4 +195,27 @@ test "an added source's bad drift is refused, whatever follows in the list" {
   (batch, later) = (only_corn(), each(Change.drift("soy", 0.5), Change.drop("soy")))
   expect batch.next(200, [add_soy(drift: 7.0), later]) fails :bad_number("the drift of soy", _)
   expect batch.next(200, [add_soy(drift: 0.7), later]) succeeds
+}
+
+test "a bad cost, stock or range is refused, unless a later change replaces it" {
+  batch = new_batch(200, [corn(), soy()])
+  bad_cost = Change.cost("soy", F64.nan())
+  expect batch.next(200, [bad_cost]) fails :bad_number("the cost of soy", _)
+  expect batch.next(200, [bad_cost, :cost("soy", 0.50)]) succeeds
+
+  bad_stock = Change.stock("soy", -1)
+  expect batch.next(200, [bad_stock]) fails :negative_amount(-1)
+  expect batch.next(200, [bad_stock, :stock("soy", 50)]) succeeds
+
+  bad_target = Change.target("protein", between(20.0, 18.0))
+  expect batch.next(200, [bad_target]) fails :bad_range("protein")
+  expect batch.next(200, [bad_target, :target("protein", between(17.0, 19.0))]) succeeds
+}
+
+test "a first batch refuses a bad stock before a bad drift, and a change refuses the drift first" {
+  oats = Source { ..ingredient("oats", 0.30, [(11.0, 1.0)], stock: -1), drift: 7.0 }
+  expect new_batch(200, [corn(), soy(), oats]) fails :negative_amount(-1)
+
+  batch = new_batch(200, [corn(), soy()])
+  expect batch.next(200, [:add(oats)]) fails :bad_number("the drift of oats", _)
 }

@@ -1,7 +1,8 @@
 // Sources that are kept to their shares of the batch.
 import blend { Batch, Level, Range, Source }
 import ./kit/mill {
-  corn, cost, ingredient, minute, missed, new_batch, planned, predicted, premix, recipe_of, soy,
+  between, corn, cost, ingredient, minute, missed, new_batch, planned, predicted, premix, recipe_of,
+  soy,
 }
 
 const at_most = Range { high: 0.145 }
@@ -208,4 +209,33 @@ test "shares change nothing that's learned" {
   expect batches[0].surprises() == batches[1].surprises()
   makeups = batches.map(batch => batch.next(200).sources().map(source => source.makeup))
   expect makeups[0] == makeups[1]
+}
+
+test "a fixed formula has no plan at a size that doesn't make its amounts whole" {
+  sources = [(corn(), 0.675), (soy(), 0.29), (premix(), 0.035)].map(((source, exact)) => {
+    Source { ..source, share: between(exact, exact) }
+  })
+
+  batch = new_batch(200, sources)
+  expect planned(batch) == [135, 58, 7] and cost(batch) == 67.10 and off_share(batch).is_empty()
+  expect new_batch(500, sources).plan() fails :short_of_shares(1)
+}
+
+test "when the leasts don't all fit, a source that's short of stock for its own may get none" {
+  var batch = new_batch(200, [
+    corn(),
+    Source { ..soy(), share: Range { low: 0.25 } },
+    Source { ..premix(), stock: 6, share: at_least },
+  ])
+
+  batch.add("corn", 150, minute(0))
+  expect planned(batch) == [0, 50, 0] and off_share(batch) == ["premix"]
+  expect batch.plan() is :off_target(_, [miss])
+    and (miss.property, miss.predicted.round_to(4)) == ("protein", 17.5)
+}
+
+test "a most share of under one unit gives none of that source" {
+  batch = new_batch(200, [corn(), soy(), Source { ..premix(), share: between(0.002, 0.004) }])
+  expect planned(batch) == [143, 57, 0] and cost(batch) == 54.25
+  expect missed(batch.plan()).is_empty() and off_share(batch) == ["premix"]
 }
