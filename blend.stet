@@ -3,6 +3,7 @@
 
 pub module
 
+import ./inner/bounds { is_within }
 import ./inner/change {
   Draft, is_acceptable, is_renewed, is_restocked, property_after, source_after, source_named,
 }
@@ -15,7 +16,6 @@ import ./inner/ledger {
 import ./inner/lots { Lots, Refill, is_inserted, is_last_withdrawn }
 import ./inner/plan { is_frank, judge, recipe_in }
 import ./inner/problem
-import ./inner/relaxed { is_within }
 import ./inner/rounding { stock_lacking }
 import ./inner/search { best_within }
 import ./inner/setup {

@@ -1,5 +1,5 @@
 // Whole recipes made from fractional ones, and what that rounding does to the mix.
-import ./relaxed { Bounds }
+import ./bounds { Bounds }
 import ./rounding { is_recipe, round_to_recipe }
 import ./task { Score, Target, Task, floats, tie }
 

@@ -5,7 +5,7 @@
 // range by about as much as rounding will move the mix.
 import ./candidate { Candidate, fallback, most_rounding_error, rounding_error, worst_to_round }
 import ./margins { sizings_for }
-import ./relaxed { Relaxed, widest_bounds }
+import ./relaxed { Relaxed }
 import ./rounding { is_recipe }
 import ./task { Task }
 
@@ -25,13 +25,13 @@ pub fn first_guess(task: Task) -> Candidate {
   var relaxed = Relaxed(task, most_work), best = fallback(task)
   if task.has_margins() {
     for _ in 0..settling_rounds {
-      wanted = relaxed.solve(task, widest_bounds(task)) else break
+      wanted = relaxed.solve(task, task.widest_bounds()) else break
       if not follow_margins(edit relaxed, task, wanted) { break }
     }
   }
 
   for caution in cautions {
-    var bounds = widest_bounds(task)
+    var bounds = task.widest_bounds()
 
     // About one amount for each target is fractional, and settling one often unsettles another.
     for step in 0..4 * (task.targets.size + 1) {
@@ -66,7 +66,7 @@ pub fn first_guess(task: Task) -> Candidate {
 fn clear_of_rounding(task: Task) -> List<F64>? {
   var relaxed = Relaxed(task, most_work)
   relaxed.set_cushions(task, task.targets.map(target => most_rounding_error(task, target)))
-  relaxed.solve(task, widest_bounds(task))
+  relaxed.solve(task, task.widest_bounds())
 }
 
 // Brings the margins nearer to those of the last solution. Returns false if they're near enough.

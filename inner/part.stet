@@ -1,7 +1,7 @@
 // The sets of recipes that the search looks in, and the ways to split one.
+import ./bounds { Bounds }
 import ./learning { weighted_sum }
 import ./margins { Sizing, first_sizings }
-import ./relaxed { Bounds, widest_bounds }
 import ./setup { Range }
 import ./task { Score, Task }
 
@@ -19,7 +19,7 @@ pub data Part {
 pub fn from_the_top(task: Task, tally_count: Size) -> Heap<Part> {
   hope = Score { miss: 0.0, cost: -F64.max_value() }
   spans = List.filled(tally_count, Range {})
-  whole = Part { bounds: widest_bounds(task), spans, sizings: first_sizings(task), hope, depth: 0 }
+  whole = Part { bounds: task.widest_bounds(), spans, sizings: first_sizings(task), hope, depth: 0 }
   var parts = Heap<Part>()
   parts.push(whole, is_more_promising)
   parts

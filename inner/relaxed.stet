@@ -1,26 +1,11 @@
 // A task without the rule that amounts are whole. With cuts in place of its margins, that's a
 // linear program, and no recipe scores better than its answer seems to.
+import ./bounds { Bounds }
 import ./candidate { rounding_error }
 import ./margins { Sizing, cut_at, first_sizings }
 import ./setup { Range }
 import ./simplex { Goal, Penalty, Simplex, Slope }
 import ./task { Score, Target, Task, tie }
-
-// The least and the most of a source that may be used.
-pub data Bounds { low: Int, high: Int }
-
-// Whether these amounts add up to the total, and each is within its bounds.
-pub spec fn is_within(amounts: [Int], bounds: [Bounds], total: Int) -> Bool {
-  amounts.size == bounds.size
-    and amounts.sum() == total
-    and every i, amount in amounts { bounds[i].low <= amount <= bounds[i].high }
-}
-
-// Whether some amounts could be, with none of them negative.
-pub spec fn has_recipe(bounds: [Bounds], total: Int) -> Bool {
-  (every bound in bounds { 0 <= bound.low <= bound.high })
-    and bounds.sum(bound => bound.low) <= total <= bounds.sum(bound => bound.high)
-}
 
 // Totals of misses and of crowding that count as none at all.
 pub data Leeway { miss: F64 = 0.0, crowding: F64 = 0.0 }
@@ -264,10 +249,6 @@ fn Relaxed.cut_penalty(self, task: Task, cut: KeptCut) -> Penalty {
   cushion = @cushions[cut.target] * F64(task.size) / task.targets[cut.target].unit()
   floor = if @sizings[cut.target] == cut.sizing { cut.floor + cushion } else { -F64.infinity() }
   at_least(floor)
-}
-
-pub fn widest_bounds(task: Task) -> List<Bounds> {
-  task.stock.map(stock => Bounds { low: 0, high: min(stock, task.remaining) })
 }
 
 fn rule(low: Int, high: Int, cost: F64) -> Penalty {

@@ -24,7 +24,7 @@ test "the rest of the batch makes up for what's in it, as far as the bounds allo
 test "leeway for a miss is spent on a cheaper recipe" {
   var relaxed = Relaxed(half_done, 1e6, may_miss: true)
   relaxed.set_leeway(half_done, Leeway { miss: 0.2 })
-  amounts = relaxed.solve(half_done, widest_bounds(half_done)) else panic("it didn't settle")
+  amounts = relaxed.solve(half_done, half_done.widest_bounds()) else panic("it didn't settle")
 
   // That's 16% protein, which is a fifth under the limit.
   expect amounts[1].is_near(20.0, 1e-9) and relaxed.hope(half_done, amounts)?.miss == 0.0

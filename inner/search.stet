@@ -8,12 +8,13 @@
 // It takes the most promising part, and dives from there toward the best recipe so far. That way
 // it keeps meeting whole recipes, even if it could never finish. If a stage drags on, it starts
 // again and splits at tallies, as ./tallies explains.
+import ./bounds { Bounds, has_recipe, is_within }
 import ./candidate { Candidate, worst_to_round }
 import ./first_guess { first_guess }
 import ./learning { weighted_sum }
 import ./margins { sizings_for, worst_unsettled }
 import ./part { Part, from_the_top, is_more_promising, next_part }
-import ./relaxed { Bounds, Relaxed, has_recipe, is_within }
+import ./relaxed { Relaxed }
 import ./rounding { is_recipe }
 import ./stage { Stage }
 import ./tallies { steady_tallies }

@@ -1,7 +1,7 @@
 // Keeps each source to its share of the finished batch. What's in the mixer counts, of every lot.
+import ./bounds { Bounds, has_recipe, is_within }
 import ./ledger { Ledger, Units, added_since, totals }
 import ./problem { Problem }
-import ./relaxed { Bounds, has_recipe, is_within }
 import ./rounding { is_recipe, stock_lacking }
 import ./setup { Range, Source, is_share }
 

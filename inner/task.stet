@@ -1,4 +1,5 @@
 // The choice of a recipe as plain numbers, and how one choice is judged against another.
+import ./bounds { Bounds }
 import ./learning { Estimate }
 import ./ledger { Units }
 import ./problem { is_divisor }
@@ -45,6 +46,11 @@ pub fn Task.shares(self, amounts: [F64]) -> List<F64> {
 }
 
 pub fn Task.has_margins(self) -> Bool { @targets.any(target => target.margin is not none) }
+
+// Returns bounds that every recipe is within.
+pub fn Task.widest_bounds(self) -> List<Bounds> {
+  @stock.map(stock => Bounds { low: 0, high: min(stock, @remaining) })
+}
 
 pub fn Task.cost_of(self, amounts: [F64]) -> F64 {
   claim identical(result, sum_of_products(@costs, amounts, amounts.size))
