@@ -5,7 +5,7 @@
 // range by about as much as rounding will move the mix.
 import ./candidate { Candidate, fallback, most_rounding_error, rounding_error, worst_to_round }
 import ./margins { sizings_for }
-import ./relaxed { Relaxed }
+import ./relaxed { Relaxed, Solution }
 import ./rounding { is_recipe }
 import ./task { Task }
 
@@ -25,8 +25,8 @@ pub fn first_guess(task: Task) -> Candidate {
   var relaxed = Relaxed(task, most_work), best = fallback(task)
   if task.has_margins() {
     for _ in 0..settling_rounds {
-      wanted = relaxed.solve(task, task.widest_bounds()) else break
-      if not follow_margins(edit relaxed, task, wanted) { break }
+      solution = relaxed.solve(task, task.widest_bounds()) else break
+      if not follow_margins(edit relaxed, task, solution) { break }
     }
   }
 
@@ -35,10 +35,11 @@ pub fn first_guess(task: Task) -> Candidate {
 
     // About one amount for each target is fractional, and settling one often unsettles another.
     for step in 0..4 * (task.targets.size + 1) {
-      wanted = relaxed.solve(task, bounds) else break
+      solution = relaxed.solve(task, bounds) else break
+      wanted = solution.amounts
       best.improve(task, wanted)
 
-      is_changed = task.has_margins() and follow_margins(edit relaxed, task, wanted)
+      is_changed = task.has_margins() and follow_margins(edit relaxed, task, solution)
       errors = task.targets.map(target => rounding_error(task, target, wanted))
       relaxed.set_cushions(task, errors.map(error => caution * error))
 
@@ -66,14 +67,14 @@ pub fn first_guess(task: Task) -> Candidate {
 fn clear_of_rounding(task: Task) -> List<F64>? {
   var relaxed = Relaxed(task, most_work)
   relaxed.set_cushions(task, task.targets.map(target => most_rounding_error(task, target)))
-  relaxed.solve(task, task.widest_bounds())
+  relaxed.solve(task, task.widest_bounds())?.amounts
 }
 
 // Brings the margins nearer to those of the last solution. Returns false if they're near enough.
-fn follow_margins(edit relaxed: Relaxed, task: Task, wanted: [F64]) -> Bool {
-  margins = task.own_margins(wanted)
+fn follow_margins(edit relaxed: Relaxed, task: Task, last: Solution) -> Bool {
+  margins = task.own_margins(last.amounts)
   sizings = sizings_for(task, margins)
   is_resized = sizings != relaxed.sizings
   relaxed.set_sizings(task, sizings)
-  relaxed.add_cuts(task, wanted, margins) > 0.0 or is_resized
+  relaxed.add_cuts(task, last, margins) > 0.0 or is_resized
 }

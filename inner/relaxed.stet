@@ -2,6 +2,7 @@
 // linear program, and no recipe scores better than its answer seems to.
 import ./bounds { Bounds }
 import ./candidate { rounding_error }
+import ./layout { Layout }
 import ./margins { Sizing, cut_at, first_sizings }
 import ./setup { Range }
 import ./simplex { Goal, Penalty, Simplex, Slope }
@@ -10,25 +11,18 @@ import ./task { Score, Target, Task, tie }
 // Totals of misses and of crowding that count as none at all.
 pub data Leeway { miss: F64 = 0.0, crowding: F64 = 0.0 }
 
-// The variables are, in order:
-// - each source's amount
-// - each target's shortfall from its margin, as far as its cuts show, if the task has margins
-// - each target's shifts, up and down, which bring it into its range, if there can be leeway for
-//   that
-// - the totals of the amounts, the shortfalls and the shifts
-// - how much of each property the amounts bring, once it's shifted
-// - each tally, as in ./tallies
-// - each cut's sum, plus its target's shortfall and shifts.
-// Those of a target are in its unit, and times the batch's size.
+// `amounts` has an item for each source. The others have one for each target, as a fraction of its
+// unit, and that's 0 if the program has no such variable.
+pub data Solution { amounts: List<F64>, shortfalls: List<F64>, shifts: List<F64> }
+
 pub type Relaxed {
+  layout: Layout,
   simplex: Simplex,
+  // There's one for each variable.
   penalties: List<Penalty>,
   pub readonly sizings: List<Sizing>,
   cushions: List<F64>,
   leeway: Leeway = Leeway {},
-  // In the last solution, as a share of each target's unit.
-  shortfalls: List<F64>,
-  shifts: List<F64>,
   pub readonly tallies: List<List<F64>> = [],
   cuts: List<KeptCut> = [],
   most_work: F64,
@@ -44,9 +38,6 @@ data Underrated { target: Int, error: F64, rounding: F64 }
 const most_new_cuts = 8
 const most_idle_cuts = 40
 
-// The amounts, the shortfalls and the shifts each have a total.
-const total_count = 3
-
 // How many times as much the cushion at a limit counts as a margin does. A margin that's out of
 // reach could otherwise push another property onto its limit, where rounding would make it miss.
 const cushion_weight = 1024.0
@@ -55,77 +46,81 @@ const cushion_weight = 1024.0
 // a margin that's out of reach, they could go on for many minutes. There can be leeway for misses
 // only if it `may_miss`.
 pub fn Relaxed.new(task: Task, most_work: F64, may_miss: Bool = false) -> Relaxed {
-  shortfalls = List.filled(if task.has_margins() { task.targets.size } else { 0 }, 0.0)
-  shifts = List.filled(if may_miss { 2 * task.targets.size } else { 0 }, 0.0)
-  var penalties = List.filled_by(task.stock.size, i => rule(0, task.stock[i], task.costs[i]))
-  penalties.grow_by(shortfalls.size + shifts.size, at_least(0.0))
-
-  (first_shift, input_count) = (task.stock.size + shortfalls.size, penalties.size)
-  groups = [(0, task.stock.size), (task.stock.size, first_shift), (first_shift, input_count)]
-  var sums = groups.map(((first, end)) => {
-    List.filled_by(input_count, i => if first <= i < end { 1.0 } else { 0.0 })
+  layout = Layout(task, may_miss)
+  var penalties = layout.inputs.map(input => match input {
+    :amount(source) => rule(0, task.stock[source], task.costs[source])
+    :shortfall(_) | :shift(_, _) => at_least(0.0)
   })
 
-  penalties.append([
-    rule(task.remaining, task.remaining, 0.0),
-    at_most(0.0, :aims),
-    at_most(0.0, :rules),
-  ])
-
-  for i, target in task.targets {
-    unit = target.unit()
-    var weights = target.source_levels().map(level => level / unit) + shortfalls + shifts
-    if may_miss {
-      (weights[first_shift + 2 * i], weights[first_shift + 2 * i + 1]) = (1.0, -1.0)
-    }
-
-    sums.push(weights)
-    penalties.push(target_penalty(task, target, 0.0))
+  for sum in layout.sums {
+    penalties.push(match sum {
+      :total_amount => rule(task.remaining, task.remaining, 0.0)
+      :total_shortfall => at_most(0.0, :aims)
+      :total_shift => at_most(0.0, :rules)
+      :content(target) => target_penalty(task, task.targets[target], 0.0)
+    })
   }
 
-  simplex = Simplex(input_count, sums, F64(task.size))
+  weights = layout.sums.map(sum => layout.weights_of(task, sum))
+  simplex = Simplex(layout.inputs.size, weights, F64(task.size))
   (sizings, cushions) = (first_sizings(task), List.filled(task.targets.size, 0.0))
-  Relaxed { simplex, penalties, sizings, cushions, shortfalls, shifts, most_work }
+  Relaxed { layout, simplex, penalties, sizings, cushions, most_work }
 }
 
-// Returns the best amounts within these bounds, or none if rounding error hides them.
-pub fn Relaxed.solve(edit self, task: Task, bounds: [Bounds]) -> List<F64>? {
-  for i, bound in bounds {
-    @penalties[i].breaks[0] = F64(bound.low)
-    @penalties[i].breaks[1] = F64(bound.high)
+// Returns the best solution within these bounds, or none if rounding error hides it.
+pub fn Relaxed.solve(edit self, task: Task, bounds: [Bounds]) -> Solution? {
+  for position, input in @layout.inputs {
+    :amount(source) = input else continue
+    @penalties[position].breaks[0] = F64(bounds[source].low)
+    @penalties[position].breaks[1] = F64(bounds[source].high)
   }
 
   var found = @simplex.solve(@penalties, is_wary: not @cuts.is_empty())
 
   // Cuts that are all but parallel can be too much for the arithmetic. New ones can be made.
   if found is none and not @cuts.is_empty() {
-    for position in reverse 0..@cuts.size { @drop_cut(position) }
+    for cut in reverse 0..@cuts.size { @drop_cut(cut) }
     found = @simplex.solve(@penalties)
   }
 
-  var amounts = try found
-  @shifts = amounts.split_off(bounds.size + @shortfalls.size).map(total => total / F64(task.size))
-  @shortfalls = amounts.split_off(bounds.size).map(total => total / F64(task.size))
+  @solution_from(task, try found)
+}
 
-  // An amount that's whole but for rounding error could seem to beat the very recipe that it is.
-  for i, edit amount in amounts {
-    if amount.is_near(amount.round(), @simplex.slack[i]) { amount = amount.round() }
+// Sorts out the inputs' values.
+fn Relaxed.solution_from(self, task: Task, values: [F64]) -> Solution {
+  var solution = Solution {
+    amounts: List.filled(task.stock.size, 0.0),
+    shortfalls: List.filled(task.targets.size, 0.0),
+    shifts: List.filled(task.targets.size, 0.0),
   }
 
-  amounts
+  for position, value in values {
+    match @layout.inputs[position] {
+      :amount(source) => solution.amounts[source] = snapped(value, @simplex.slack[position])
+      :shortfall(target) => solution.shortfalls[target] = value / F64(task.size)
+      :shift(target, _) => solution.shifts[target] += value / F64(task.size)
+    }
+  }
+
+  solution
+}
+
+// An amount that's whole but for rounding error could seem to beat the very recipe that it is.
+fn snapped(amount: F64, slack: F64) -> F64 {
+  if amount.is_near(amount.round(), slack) { amount.round() } else { amount }
 }
 
 // Returns the score that the last solution seems to have, less the leeway. Returns none if no
 // amounts are within the spans, or if there's leeway for crowding and it isn't enough.
-pub fn Relaxed.hope(self, task: Task, wanted: [F64]) -> Score? {
+pub fn Relaxed.hope(self, task: Task, last: Solution) -> Score? {
   if @simplex.breaks_rules(@penalties) { return none }
 
-  shares = task.shares(wanted)
+  shares = task.shares(last.amounts)
   misses = task.targets.sum(target => target.miss(target.level_in(shares)) / target.unit())
-  crowding = excess(@shortfalls.sum(), @leeway.crowding)
+  crowding = excess(last.shortfalls.sum(), @leeway.crowding)
   if @leeway.crowding > 0.0 and crowding > 0.0 { return none }
 
-  Score { miss: excess(misses, @leeway.miss), crowding, cost: task.cost_of(wanted) }
+  Score { miss: excess(misses, @leeway.miss), crowding, cost: task.cost_of(last.amounts) }
 }
 
 // This gives a total the benefit of any rounding error.
@@ -135,18 +130,16 @@ fn excess(total: F64, allowed: F64) -> F64 {
 
 // Adds cuts at the last solution, which has these own margins. Returns the most that one of them
 // corrects, in rounding errors, which is 0 if it added none.
-pub fn Relaxed.add_cuts(edit self, task: Task, wanted: [F64], margins: [F64]) -> F64 {
+pub fn Relaxed.add_cuts(edit self, task: Task, last: Solution, margins: [F64]) -> F64 {
   if @simplex.work > @most_work { return 0.0 }
 
-  targets = @underrated_targets(task, wanted, margins)
+  targets = @underrated_targets(task, last, margins)
   if targets.is_empty() { return 0.0 }
 
   @drop_idle_cuts()
   for Underrated { target, .. } in targets.first_items(most_new_cuts) {
-    cut = cut_at(task, task.targets[target], @sizings[target], task.shares(wanted))
-    shortfalls = List.filled_by(@shortfalls.size, i => if i == target { 1.0 } else { 0.0 })
-    shifts = List.filled_by(@shifts.size, i => if i / 2 == target { 1.0 } else { 0.0 })
-    @simplex.add_sum(cut.weights + shortfalls + shifts)
+    cut = cut_at(task, task.targets[target], @sizings[target], task.shares(last.amounts))
+    @simplex.add_sum(@layout.weights_of_cut(target, cut.weights))
     kept = KeptCut { target, sizing: @sizings[target], floor: cut.floor }
     @penalties.push(@cut_penalty(task, kept))
     @cuts.push(kept)
@@ -156,8 +149,13 @@ pub fn Relaxed.add_cuts(edit self, task: Task, wanted: [F64], margins: [F64]) ->
 }
 
 // Returns the targets whose shortfalls are larger than their cuts show, with the worst first.
-fn Relaxed.underrated_targets(self, task: Task, wanted: [F64], margins: [F64]) -> List<Underrated> {
-  shares = task.shares(wanted)
+fn Relaxed.underrated_targets(
+  self,
+  task: Task,
+  last: Solution,
+  margins: [F64],
+) -> List<Underrated> {
+  shares = task.shares(last.amounts)
   var found = List<Underrated>()
   for i, target in task.targets {
     if @sizings[i] == :unsettled { continue }
@@ -165,11 +163,11 @@ fn Relaxed.underrated_targets(self, task: Task, wanted: [F64], margins: [F64]) -
     (level, unit) = (target.level_in(shares), target.unit())
     (limit, inward) = target.nearer_limit(level)
     margin = if @sizings[i] == :own { margins[i] } else { target.range.widest_margin() }
-    shown = @shortfalls[i] + if @shifts.is_empty() { 0.0 } else { @shifts[2 * i..][..2].sum() }
+    shown = last.shortfalls[i] + last.shifts[i]
     error = (margin + @cushions[i] - inward * (level - limit)) / unit - shown
 
     // An error that's far less than rounding will bring isn't worth a cut yet.
-    rounding = rounding_error(task, target, wanted) / unit
+    rounding = rounding_error(task, target, last.amounts) / unit
     if error > max(0.001 * rounding, 0.002 * tie) {
       found.push(Underrated { target: i, error, rounding })
     }
@@ -178,12 +176,9 @@ fn Relaxed.underrated_targets(self, task: Task, wanted: [F64], margins: [F64]) -
   found.sorted_by(each => -each.error)
 }
 
-fn Relaxed.first_cut(self) -> Int { @penalties.size - @cuts.size }
-
 fn Relaxed.drop_idle_cuts(edit self) {
-  first = @first_cut()
   for i, edit cut in @cuts {
-    cut.idle = if @simplex.is_free(first + i) { 0 } else { cut.idle + 1 }
+    cut.idle = if @simplex.is_free(@layout.position_of_cut(i)) { 0 } else { cut.idle + 1 }
   }
 
   while @cuts.count(cut => cut.idle > 0) > most_idle_cuts {
@@ -191,25 +186,25 @@ fn Relaxed.drop_idle_cuts(edit self) {
   }
 }
 
-fn Relaxed.drop_cut(edit self, position: Int) {
-  variable = @first_cut() + position
-  @simplex.remove_sum(variable)
-  _ = @penalties.remove(variable)
-  _ = @cuts.remove(position)
+fn Relaxed.drop_cut(edit self, cut: Int) {
+  position = @layout.position_of_cut(cut)
+  @simplex.remove_sum(position)
+  _ = @penalties.remove(position)
+  _ = @cuts.remove(cut)
 }
 
 // Has later solutions be as cheap as they can within this leeway.
 pub fn Relaxed.set_leeway(edit self, task: Task, leeway: Leeway) {
   @leeway = leeway
-  @penalties[@simplex.input_count + 1].breaks[0] = leeway.crowding * F64(task.size)
-  @penalties[@simplex.input_count + 2].breaks[0] = leeway.miss * F64(task.size)
+  @penalties[@layout.position_of(:total_shortfall)].breaks[0] = leeway.crowding * F64(task.size)
+  @penalties[@layout.position_of(:total_shift)].breaks[0] = leeway.miss * F64(task.size)
 }
 
 pub fn Relaxed.set_tallies(edit self, take tallies: List<List<F64>>) {
-  (first, end) = (@first_cut() - @tallies.size, @first_cut())
-  others = List.filled(@shortfalls.size + @shifts.size, 0.0)
-  @simplex.replace_sums(first, end, tallies.map(tally => tally + others))
+  (first, end) = (@layout.position_of_tally(0), @layout.position_of_cut(0))
+  @simplex.replace_sums(first, end, tallies.map(tally => @layout.weights_of_tally(tally)))
   @penalties = @penalties[..first] + List.filled(tallies.size, rule(0, 0, 0.0)) + @penalties[end..]
+  @layout.tally_count = tallies.size
   @tallies = tallies
 }
 
@@ -217,8 +212,9 @@ pub fn Relaxed.set_tallies(edit self, take tallies: List<List<F64>>) {
 pub fn Relaxed.set_spans(edit self, spans: [Range]) {
   require spans.size == @tallies.size
 
-  first = @first_cut() - spans.size
-  for i, span in spans { @penalties[first + i].breaks = [span.low, span.high] }
+  for i, span in spans {
+    @penalties[@layout.position_of_tally(i)].breaks = [span.low, span.high]
+  }
 }
 
 // Has later solutions give each target this margin.
@@ -236,12 +232,13 @@ pub fn Relaxed.set_cushions(edit self, task: Task, take cushions: List<F64>) {
 }
 
 fn Relaxed.set_penalties(edit self, task: Task) {
-  first = @simplex.input_count + total_count
   for i, target in task.targets {
-    @penalties[first + i] = target_penalty(task, target, @cushions[i])
+    @penalties[@layout.position_of(:content(i))] = target_penalty(task, target, @cushions[i])
   }
 
-  for i, cut in @cuts { @penalties[@first_cut() + i] = @cut_penalty(task, cut) }
+  for i, cut in @cuts {
+    @penalties[@layout.position_of_cut(i)] = @cut_penalty(task, cut)
+  }
 }
 
 // A cut only applies while its target has the margin that it was made for.

@@ -16,7 +16,7 @@ test "the rest of the batch makes up for what's in it, as far as the bounds allo
     amounts = relaxed.solve(half_done, [
       Bounds { low: 0, high: 100 },
       Bounds { low: 0, high: most },
-    ]) else panic("it didn't settle")
+    ])?.amounts else panic("it didn't settle")
     expect amounts[1].is_near(expected, 1e-9) and amounts[0].is_near(60.0 - expected, 1e-9)
   }
 }
@@ -24,8 +24,9 @@ test "the rest of the batch makes up for what's in it, as far as the bounds allo
 test "leeway for a miss is spent on a cheaper recipe" {
   var relaxed = Relaxed(half_done, 1e6, may_miss: true)
   relaxed.set_leeway(half_done, Leeway { miss: 0.2 })
-  amounts = relaxed.solve(half_done, half_done.widest_bounds()) else panic("it didn't settle")
+  solution = relaxed.solve(half_done, half_done.widest_bounds()) else panic("it didn't settle")
 
   // That's 16% protein, which is a fifth under the limit.
-  expect amounts[1].is_near(20.0, 1e-9) and relaxed.hope(half_done, amounts)?.miss == 0.0
+  expect solution.amounts[1].is_near(20.0, 1e-9) and solution.shifts[0].is_near(0.2, 1e-9)
+  expect relaxed.hope(half_done, solution)?.miss == 0.0
 }

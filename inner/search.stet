@@ -14,7 +14,7 @@ import ./first_guess { first_guess }
 import ./learning { weighted_sum }
 import ./margins { sizings_for, worst_unsettled }
 import ./part { Part, from_the_top, is_more_promising, next_part }
-import ./relaxed { Relaxed }
+import ./relaxed { Relaxed, Solution }
 import ./rounding { is_recipe }
 import ./stage { Stage }
 import ./tallies { steady_tallies }
@@ -118,13 +118,13 @@ fn Search.settle(edit self, task: Task, stage: Stage, edit best: Candidate) -> B
     @relaxed.set_leeway(task, stage.leeway(best.score))
     @relaxed.set_sizings(task, part.sizings)
     @relaxed.set_spans(part.spans)
-    wanted = @relaxed.solve(task, part.bounds) else {
+    solution = @relaxed.solve(task, part.bounds) else {
       is_sure = false
       continue
     }
 
     rival = stage.rival(best.score)
-    best.improve(task, wanted)
+    best.improve(task, solution.amounts)
     if rival.beats(stage.rival(best.score)) {
       // It's better in an earlier stage but worse in this one, so dropped parts may be of use
       // again.
@@ -132,11 +132,11 @@ fn Search.settle(edit self, task: Task, stage: Stage, edit best: Candidate) -> B
       continue
     }
 
-    hope = @relaxed.hope(task, wanted) else continue
+    hope = @relaxed.hope(task, solution) else continue
     if not hope.beats(stage.rival(best.score)) { continue }
 
     var sides =
-      @split(task, stage, Part { ..part, hope, depth: part.depth + 1 }, wanted, best.amounts)
+      @split(task, stage, Part { ..part, hope, depth: part.depth + 1 }, solution, best.amounts)
     if (part.depth + 1) % longest_dive != 0 { diving = sides.pop() }
     for side in sides { parts.push(side, is_more_promising) }
   }
@@ -144,19 +144,20 @@ fn Search.settle(edit self, task: Task, stage: Stage, edit best: Candidate) -> B
   is_sure
 }
 
-// Returns the parts to look in next, in place of one that has these amounts as its solution. The
+// Returns the parts to look in next, in place of one that has this solution. The
 // one that's nearest to the best recipe comes last.
 fn Search.split(
   edit self,
   task: Task,
   stage: Stage,
   part: Part,
-  wanted: [F64],
+  solution: Solution,
   best: [Int],
 ) -> List<Part> {
+  wanted = solution.amounts
   if stage != :miss {
     margins = task.own_margins(wanted)
-    error = @relaxed.add_cuts(task, wanted, margins)
+    error = @relaxed.add_cuts(task, solution, margins)
     if worst_unsettled(task, wanted, margins, part.sizings) is some(target) {
       return part.split_sizing(target, sizings_for(task, task.own_margins(floats(best)))[target])
     }

@@ -15,7 +15,7 @@ pub data Slope { goal: Goal, rate: F64 }
 pub data Penalty { breaks: List<F64>, slopes: List<Slope> } where slopes.size == breaks.size + 1
 
 pub type Simplex {
-  pub readonly input_count: Size,
+  input_count: Size,
   scale: F64,
   sums: List<List<F64>> = [],
   values: List<F64>,
