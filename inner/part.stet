@@ -1,7 +1,7 @@
 // The sets of recipes that the search looks in, and the ways to split one.
 import ./bounds { Bounds }
 import ./learning { weighted_sum }
-import ./margins { Sizing, first_sizings }
+import ./margins { Sizing }
 import ./setup { Range }
 import ./task { Score, Task }
 
@@ -13,30 +13,6 @@ pub data Part {
   sizings: List<Sizing> = [],
   hope: Score,
   depth: Int,
-}
-
-// Returns a queue whose one part holds every recipe.
-pub fn from_the_top(task: Task, tally_count: Size) -> Heap<Part> {
-  hope = Score { miss: 0.0, cost: -F64.max_value() }
-  spans = List.filled(tally_count, Range {})
-  whole = Part { bounds: task.widest_bounds(), spans, sizings: first_sizings(task), hope, depth: 0 }
-  var parts = Heap<Part>()
-  parts.push(whole, is_more_promising)
-  parts
-}
-
-// Among equals the deepest comes first, since it's nearest to a whole recipe.
-pub fn is_more_promising(a: Part, b: Part) -> Bool {
-  a.hope.beats(b.hope) or (not b.hope.beats(a.hope) and a.depth > b.depth)
-}
-
-// Returns the most promising part that could hold a better score than this.
-pub fn next_part(edit parts: Heap<Part>, score: Score) -> Part? {
-  while parts.pop(is_more_promising) is some(part) {
-    if part.hope.beats(score) { return part }
-  }
-
-  none
 }
 
 // Returns the part with each of a target's two margins, with the favorite last.

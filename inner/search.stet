@@ -5,15 +5,16 @@
 // target has, as ./margins explains. It drops a part when even its best fractional recipe is no
 // better than one that it has. It does all that once for each of the stages in ./stage.
 //
-// It takes the most promising part, and dives from there toward the best recipe so far. That way
-// it keeps meeting whole recipes, even if it could never finish. If a stage drags on, it starts
-// again and splits at tallies, as ./tallies explains.
+// It looks in the parts in the order that ./frontier gives, for as many trials as ./budget allows.
+// If a stage drags on, it starts again and splits at tallies, as ./tallies explains.
 import ./bounds { Bounds, has_recipe, is_within }
+import ./budget { Budget }
 import ./candidate { Candidate, worst_to_round }
 import ./first_guess { first_guess }
+import ./frontier { Frontier }
 import ./learning { weighted_sum }
 import ./margins { sizings_for, worst_unsettled }
-import ./part { Part, from_the_top, is_more_promising, next_part }
+import ./part { Part }
 import ./relaxed { Relaxed, Solution }
 import ./rounding { is_recipe }
 import ./stage { Stage }
@@ -25,16 +26,21 @@ pub data Found { amounts: List<Int>, is_best: Bool }
 
 type Search {
   relaxed: Relaxed,
-  trials_left: Int,
+  budget: Budget,
   // Those of this stage's parts that were worth splitting.
   solutions: List<List<F64>> = [],
 }
 
-// How many trials a stage has before it first starts again. Each later round is twice as long.
-const first_round = 25
-
-// A dive that goes on for longer is probably drifting along recipes that are all but the same.
-const longest_dive = 40
+// What came of looking in a part.
+type Outcome =
+  // Any better recipe that it holds is in one of these parts.
+  | split(List<Part>)
+  | ruled_out
+  // Rounding error hid its solution, so it may hold a better recipe.
+  | unsolved
+  // It gave a recipe that's better in an earlier stage but worse in this one, so parts that were
+  // ruled out may be of use again.
+  | rival_eased
 
 // This is about 5 ms' worth, and only a task with over a hundred sources comes near it.
 const work_per_trial = 1e7
@@ -83,7 +89,7 @@ pub fn best_recipe(task: Task, max_trials: Int) -> Found {
 
   var best = first_guess(task), is_best = true
   relaxed = Relaxed(task, work_per_trial * F64(max_trials), may_miss: best.score.miss > 0.0)
-  var search = Search { relaxed, trials_left: max_trials }
+  var search = Search { relaxed, budget: Budget(max_trials) }
   for stage in Stage.all {
     if not search.settle(task, stage, edit best) { is_best = false }
   }
@@ -96,52 +102,63 @@ fn Search.settle(edit self, task: Task, stage: Stage, edit best: Candidate) -> B
   proved require task.stock.sum() >= task.remaining
   claim best.amounts == old best.amounts or is_recipe(best.amounts, task.stock, task.remaining)
 
-  // A stage that can't finish still leaves trials for the rest, or a plan could be needlessly dear.
-  reserve = if stage == :cost { 0 } else { @trials_left / 10 * 3 }
-  var parts = from_the_top(task, @relaxed.tallies.size), diving: Part? = none, is_sure = true
-  var round = first_round, round_start = @trials_left
+  @budget = @budget.for_stage(stage)
   @solutions.clear()
-  while (diving.take() else next_part(edit parts, stage.rival(best.score))) is some(part) {
-    if @trials_left == reserve { return false }
-    if round_start - @trials_left == round {
-      (round, round_start) = (2 * round, @trials_left)
-      tallies = steady_tallies(task, @solutions)
-      if not tallies.is_empty() and @trials_left - reserve >= round / 2 {
-        (parts, diving, is_sure) = (from_the_top(task, tallies.size), none, true)
-        @relaxed.set_tallies(tallies)
-        continue
-      }
-    }
-
-    @trials_left -= 1
-
-    @relaxed.set_leeway(task, stage.leeway(best.score))
-    @relaxed.set_sizings(task, part.sizings)
-    @relaxed.set_spans(part.spans)
-    solution = @relaxed.solve(task, part.bounds) else {
-      is_sure = false
+  var frontier = Frontier(task, @relaxed.tallies.size), is_sure = true
+  while frontier.next(stage.rival(best.score)) is some(part) {
+    if @budget.is_spent() { return false }
+    if @budget.start_round_if_due() and @renew_tallies(task) {
+      (frontier, is_sure) = (Frontier(task, @relaxed.tallies.size), true)
       continue
     }
 
-    rival = stage.rival(best.score)
-    best.improve(task, solution.amounts)
-    if rival.beats(stage.rival(best.score)) {
-      // It's better in an earlier stage but worse in this one, so dropped parts may be of use
-      // again.
-      parts = from_the_top(task, @relaxed.tallies.size)
-      continue
+    @budget.spend_trial()
+    match take @look_in(task, stage, part, edit best) {
+      :split(sides) => frontier.add(sides)
+      :ruled_out => {}
+      :unsolved => is_sure = false
+      :rival_eased => frontier = Frontier(task, @relaxed.tallies.size)
     }
-
-    hope = @relaxed.hope(task, solution) else continue
-    if not hope.beats(stage.rival(best.score)) { continue }
-
-    var sides =
-      @split(task, stage, Part { ..part, hope, depth: part.depth + 1 }, solution, best.amounts)
-    if (part.depth + 1) % longest_dive != 0 { diving = sides.pop() }
-    for side in sides { parts.push(side, is_more_promising) }
   }
 
   is_sure
+}
+
+// Changes to the tallies that have been steadiest in this stage. Returns false if there are none.
+// The parts so far have spans for the old ones, so the stage then has to start again.
+fn Search.renew_tallies(edit self, task: Task) -> Bool {
+  tallies = steady_tallies(task, @solutions)
+  if tallies.is_empty() { return false }
+
+  @relaxed.set_tallies(tallies)
+  true
+}
+
+// Finds a part's best fractional recipe, and tries rounding that.
+fn Search.look_in(
+  edit self,
+  task: Task,
+  stage: Stage,
+  part: Part,
+  edit best: Candidate,
+) -> Outcome {
+  proved require task.stock.sum() >= task.remaining
+  claim best.amounts == old best.amounts or is_recipe(best.amounts, task.stock, task.remaining)
+
+  @relaxed.set_leeway(task, stage.leeway(best.score))
+  @relaxed.set_sizings(task, part.sizings)
+  @relaxed.set_spans(part.spans)
+  solution = @relaxed.solve(task, part.bounds) else return :unsolved
+
+  old_rival = stage.rival(best.score)
+  best.improve(task, solution.amounts)
+  rival = stage.rival(best.score)
+  if old_rival.beats(rival) { return :rival_eased }
+
+  hope = @relaxed.hope(task, solution) else return :ruled_out
+  if not hope.beats(rival) { return :ruled_out }
+
+  :split(@split(task, stage, Part { ..part, hope, depth: part.depth + 1 }, solution, best.amounts))
 }
 
 // Returns the parts to look in next, in place of one that has this solution. The
