@@ -1,7 +1,8 @@
 // Whole recipes made from fractional ones, and what that rounding does to the mix.
 import ./bounds { Bounds }
 import ./rounding { is_recipe, round_to_recipe }
-import ./task { Score, Target, Task, floats, tie }
+import ./task { Score, Target, Task, floats }
+import ./tolerances { least_rounding, tie }
 
 // `score` is the one to beat, which is tied with the amounts' own.
 pub data Candidate { amounts: List<Int>, score: Score }
@@ -32,8 +33,7 @@ pub fn Candidate.improve(edit self, task: Task, wanted: [F64]) {
   @amounts = amounts
 }
 
-// Returns about how far rounding these amounts would move a property's level. It's never 0, since
-// the floats have errors of their own.
+// Returns about how far rounding these amounts would move a property's level. It's never 0.
 pub fn rounding_error(task: Task, target: Target, wanted: [F64]) -> F64 {
   level = target.level_in(task.shares(wanted))
   var variance = 0.0
@@ -42,7 +42,7 @@ pub fn rounding_error(task: Task, target: Target, wanted: [F64]) -> F64 {
     if amount != amount.round() { variance += (target.levels[i] - level).powi(2) / 12.0 }
   }
 
-  variance.sqrt() / F64(task.size) + 0.1 * tie * target.unit()
+  variance.sqrt() / F64(task.size) + least_rounding * target.unit()
 }
 
 // Returns a bound on how far rounding any amounts could move a property's level. Rounding keeps

@@ -6,7 +6,8 @@ import ./layout { Layout }
 import ./margins { Sizing, cut_at, first_sizings }
 import ./setup { Range }
 import ./simplex { Goal, Penalty, Simplex, Slope }
-import ./task { Score, Target, Task, tie }
+import ./task { Score, Target, Task }
+import ./tolerances { forgiven, least_cut }
 
 // Totals of misses and of crowding that count as none at all.
 pub data Leeway { miss: F64 = 0.0, crowding: F64 = 0.0 }
@@ -125,7 +126,7 @@ pub fn Relaxed.hope(self, task: Task, last: Solution) -> Score? {
 
 // This gives a total the benefit of any rounding error.
 fn excess(total: F64, allowed: F64) -> F64 {
-  if total - allowed < 0.02 * tie { 0.0 } else { total - allowed }
+  if total - allowed < forgiven { 0.0 } else { total - allowed }
 }
 
 // Adds cuts at the last solution, which has these own margins. Returns the most that one of them
@@ -168,7 +169,7 @@ fn Relaxed.underrated_targets(
 
     // An error that's far less than rounding will bring isn't worth a cut yet.
     rounding = rounding_error(task, target, last.amounts) / unit
-    if error > max(0.001 * rounding, 0.002 * tie) {
+    if error > max(0.001 * rounding, least_cut) {
       found.push(Underrated { target: i, error, rounding })
     }
   }

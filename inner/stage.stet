@@ -4,12 +4,10 @@
 // any whole one, and what it costs says nothing of the recipes that are only as safe as the best so
 // far. So each stage gives the fractional recipes the leeway that the earlier stages' answers had.
 import ./relaxed { Leeway }
-import ./task { Score, highest_tie, tie }
+import ./task { Score, highest_tie }
+import ./tolerances { overlap }
 
 pub type Stage = miss | crowding | cost
-
-// The cheapest recipe may be at the very edge of a tie, where rounding error could hide its rivals.
-const overlap = 0.01 * tie
 
 // Returns the totals that a recipe may have and still be as safe as the best, in the earlier
 // stages.

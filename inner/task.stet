@@ -4,6 +4,7 @@ import ./learning { Estimate }
 import ./ledger { Units }
 import ./problem { is_divisor }
 import ./setup { Range }
+import ./tolerances { half_tie, tie }
 
 // A property's estimated level in each lot, and the range that the finished mix has to be in. No
 // real level is outside `possible`.
@@ -34,9 +35,6 @@ pub data Task {
 // how far the levels are outside their ranges, and `crowding` is how far they are into their
 // margins.
 pub data Score { miss: F64, crowding: F64 = 0.0, cost: F64 }
-
-// Scores that differ by less than this, relative to their size, are tied.
-pub const tie = 1e-9
 
 // Returns each lot's share of the finished batch, if these amounts of the sources are added to it.
 pub fn Task.shares(self, amounts: [F64]) -> List<F64> {
@@ -101,8 +99,8 @@ fn is_tied_miss(a: F64, b: F64) -> Bool { (a == 0.0) == (b == 0.0) and is_tied(a
 
 fn is_tied(a: F64, b: F64) -> Bool { max(a, b) <= highest_tie(min(a, b)) }
 
-// This is half a tie above a total, so that any two totals that are tied with it are within a tie.
-pub fn highest_tie(total: F64) -> F64 { total + 0.5 * tie * (1.0 + total) }
+// Returns the highest total that's tied with this one.
+pub fn highest_tie(total: F64) -> F64 { total + half_tie * (1.0 + total) }
 
 // Returns the level in each source's latest lot.
 pub fn Target.source_levels(self) -> [F64] { @levels[..@levels.size - @replaced] }
