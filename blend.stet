@@ -797,17 +797,17 @@ fn Batch.task(self, estimates: [Estimate], deviations: F64) -> Task {
 
 // Whether these are the levels of a mix of all that's been added and these further amounts.
 spec fn Batch.are_predicted(self, levels: [Level], estimates: [Estimate], amounts: [F64]) -> Bool {
-  shares = @finished_shares(amounts)
+  fractions = @finished_fractions(amounts)
   levels.size == @setup.properties.size
     and estimates.size == levels.size
     and every i, level in levels {
-      is_level_of_mix(level.value, shares, estimates[i].values, @setup.properties[i].target)
-        and identical(level.uncertainty, estimates[i].uncertainty_of(shares))
+      is_level_of_mix(level.value, fractions, estimates[i].values, @setup.properties[i].target)
+        and identical(level.uncertainty, estimates[i].uncertainty_of(fractions))
     }
 }
 
-// Each lot's share of the finished batch. The further amounts are of the sources' latest lots.
-spec fn Batch.finished_shares(self, amounts: [F64]) -> [F64] {
+// Each lot's fraction of the finished batch. The further amounts are of the sources' latest lots.
+spec fn Batch.finished_fractions(self, amounts: [F64]) -> [F64] {
   range_list(0, @lots.count()).map(lot => {
     further = if lot < amounts.size { amounts[lot] } else { 0.0 }
     (F64(added_since(@additions_by_lot(), lot, none)) + further) / F64(@ledger.size)
@@ -819,11 +819,11 @@ fn Batch.predictions(self, choice: Task, estimates: [Estimate], amounts: [F64]) 
   proved require @is_posed_by(choice, estimates)
   claim @are_predicted(result, estimates, amounts)
 
-  shares = choice.shares(amounts)
+  fractions = choice.fractions(amounts)
   List.filled_by(@setup.properties.size, i => Level {
     property: @setup.properties[i].name,
-    value: choice.targets[i].level_in(shares),
-    uncertainty: estimates[i].uncertainty_of(shares),
+    value: choice.targets[i].level_in(fractions),
+    uncertainty: estimates[i].uncertainty_of(fractions),
   })
 }
 

@@ -35,7 +35,7 @@ pub fn Candidate.improve(edit self, task: Task, wanted: [F64]) {
 
 // Returns about how far rounding these amounts would move a property's level. It's never 0.
 pub fn rounding_error(task: Task, target: Target, wanted: [F64]) -> F64 {
-  level = target.level_in(task.shares(wanted))
+  level = target.level_in(task.fractions(wanted))
   var variance = 0.0
   for i, amount in wanted {
     // An error that's spread evenly over one unit has a variance of 1/12.
@@ -56,14 +56,14 @@ pub fn most_rounding_error(task: Task, target: Target) -> F64 {
 // Returns the source whose rounding would disturb the mix most, if any has a fractional amount.
 // It's best settled first, while the others can still make up for it. It's often a strong additive.
 pub fn worst_to_round(task: Task, bounds: [Bounds], wanted: [F64]) -> Int? {
-  shares = task.shares(wanted)
+  fractions = task.fractions(wanted)
   fractional = List.filled_by(wanted.size, i => i).filter(i => {
     wanted[i] != wanted[i].round() and F64(bounds[i].low) < wanted[i] < F64(bounds[i].high)
   })
 
   var harms = List.filled(wanted.size, 0.0)
   for target in task.targets {
-    (level, unit) = (target.level_in(shares), target.unit())
+    (level, unit) = (target.level_in(fractions), target.unit())
     room = (target.range.high - target.range.low).clamp(tie * unit, unit)
     for i in fractional {
       harms[i] += ((wanted[i] - wanted[i].round()) * (target.levels[i] - level)).abs() / room

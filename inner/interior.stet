@@ -98,7 +98,7 @@ fn starting_limits(best: [F64], ranges: [Range], spreads: [F64], worst: F64) -> 
 // the force ends at 0 too, and then holding the unknown puts it exactly on its limit.
 fn Limit.is_reached(self) -> Bool { @slack_change < -0.25 * @slack }
 
-// Takes this share of the next step.
+// Takes this fraction of the next step.
 fn Limit.advance(edit self, step: F64) {
   @slack += step * @slack_change
   @force += step * @force_change
@@ -126,7 +126,7 @@ fn aim(edit limits: [Limit], stiff: Chain, gap: F64) -> List<F64> {
   moves
 }
 
-// Returns the limits' mean gap, after this share of the next step.
+// Returns the limits' mean gap, after this fraction of the next step.
 fn mean_gap(limits: [Limit], step: F64) -> F64 {
   var sum = 0.0
   for each in limits {
@@ -136,7 +136,7 @@ fn mean_gap(limits: [Limit], step: F64) -> F64 {
   sum / F64(limits.size)
 }
 
-// Returns the share of the next step that would take some slack or force to 0.
+// Returns the fraction of the next step that would take some slack or force to 0.
 fn longest_step(limits: [Limit]) -> F64 {
   var fastest = 0.0
   for each in limits {

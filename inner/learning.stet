@@ -1,7 +1,7 @@
 // Learns one property's level in each source, from assays of mixes of them.
 //
 // The expected levels and the lab's errors are taken to be independent and normally distributed,
-// and the estimate is the most likely set of possible levels. So a surprise is shared among the
+// and the estimate is the most likely set of possible levels. So a surprise is divided among the
 // sources in the sample, with more going to those that were plentiful in it and less well known.
 //
 // Each lot of a refilled source is a source of its own here, numbered as in ./lots.
@@ -57,11 +57,11 @@ pub fn Evidence.add(edit self, property: Property, expected: [Level], samples: [
   values = expected.map(level => level.value)
   for sample in samples {
     reading = sample.readings.first_where(each => each.property == property.name) else continue
-    shares = shares_of(sample.contents)
-    surprise = reading.value - weighted_sum(shares, values)
-    uncertainty = max(reading.uncertainty, least_uncertainty(shares, expected, reading.value))
+    fractions = fractions_of(sample.contents)
+    surprise = reading.value - weighted_sum(fractions, values)
+    uncertainty = max(reading.uncertainty, least_uncertainty(fractions, expected, reading.value))
     @fit.add(
-      @sampled.map(source => shares[source] * expected[source].uncertainty / uncertainty),
+      @sampled.map(source => fractions[source] * expected[source].uncertainty / uncertainty),
       surprise / uncertainty,
     )
   }
@@ -69,11 +69,11 @@ pub fn Evidence.add(edit self, property: Property, expected: [Level], samples: [
 
 // Returns the least uncertainty that the fit can bear in a reading. Two readings of one mix cancel
 // only to within rounding error, and with any more weight what's left would tell its sources apart.
-fn least_uncertainty(shares: [F64], expected: [Level], reading: F64) -> F64 {
+fn least_uncertainty(fractions: [F64], expected: [Level], reading: F64) -> F64 {
   var variance = 0.0, magnitude = 0.0
   for source, level in expected {
-    variance += (shares[source] * level.uncertainty).powi(2)
-    magnitude += (shares[source] * level.value).abs()
+    variance += (fractions[source] * level.uncertainty).powi(2)
+    magnitude += (fractions[source] * level.value).abs()
   }
 
   // The level's own size caps it, so that vague expected levels don't blur an ordinary reading.
@@ -81,7 +81,7 @@ fn least_uncertainty(shares: [F64], expected: [Level], reading: F64) -> F64 {
 }
 
 // Moves each source to its position in the next batch. One that has none is forgotten, though it
-// still explains its share of the samples that it was in.
+// still explains its part of the samples that it was in.
 pub fn Evidence.renumber(edit self, property: Property, expected: [Level], positions: [Int?]) {
   claim every position: Int {
     @sampled.has(position) == any source in old @sampled { positions[source] == position }
@@ -177,26 +177,26 @@ fn from_deviations(deviations: F64, from: Level, possible: Range) -> F64 {
   possible.nearest(from.value + deviations * from.uncertainty)
 }
 
-// Returns the standard deviation of the property in a mix that has these shares of the sources. A
-// mix like one that was assayed is known better than its sources are, since their errors cancel.
-pub fn Estimate.uncertainty_of(self, shares: [F64]) -> F64 {
-  var spreads = List.filled_by(shares.size, i => shares[i] * @expected[i].uncertainty)
+// Returns the standard deviation of the property in a mix that has these fractions of the sources.
+// A mix like one that was assayed is known better than its sources are, since their errors cancel.
+pub fn Estimate.uncertainty_of(self, fractions: [F64]) -> F64 {
+  var spreads = List.filled_by(fractions.size, i => fractions[i] * @expected[i].uncertainty)
   learned = @evidence.fit.variance_of(@evidence.sampled.map(source => spreads[source]))
   for source in @evidence.sampled { spreads[source] = 0.0 }
   (learned + weighted_sum(spreads, spreads)).sqrt()
 }
 
-// Returns how fast a mix's uncertainty grows with each source's share. Weighted by any shares,
-// these add up to no more than that mix's uncertainty, and for these shares they add up to exactly
-// it.
-pub fn Estimate.uncertainty_slopes(self, shares: [F64]) -> List<F64> {
-  var covariances = List.filled_by(shares.size, i => shares[i] * @expected[i].uncertainty)
+// Returns how fast a mix's uncertainty grows with each source's fraction. Weighted by any
+// fractions, these add up to no more than that mix's uncertainty, and for these fractions they add
+// up to exactly it.
+pub fn Estimate.uncertainty_slopes(self, fractions: [F64]) -> List<F64> {
+  var covariances = List.filled_by(fractions.size, i => fractions[i] * @expected[i].uncertainty)
   learned = @evidence.fit.covariances_with(@evidence.sampled.map(source => covariances[source]))
   for i, source in @evidence.sampled { covariances[source] = learned[i] }
 
-  uncertainty = @uncertainty_of(shares)
-  if uncertainty == 0.0 { return List.filled(shares.size, 0.0) }
-  List.filled_by(shares.size, i => covariances[i] / uncertainty * @expected[i].uncertainty)
+  uncertainty = @uncertainty_of(fractions)
+  if uncertainty == 0.0 { return List.filled(fractions.size, 0.0) }
+  List.filled_by(fractions.size, i => covariances[i] / uncertainty * @expected[i].uncertainty)
 }
 
 // Returns the property's level in one source.
@@ -206,9 +206,9 @@ pub fn Estimate.level_in(self, source: Size) -> Level {
 
   if not @evidence.sampled.has(source) { return @expected[source] }
 
-  var shares = List.filled(@values.size, 0.0)
-  shares[source] = 1.0
-  var uncertainty = @uncertainty_of(shares)
+  var fractions = List.filled(@values.size, 0.0)
+  fractions[source] = 1.0
+  var uncertainty = @uncertainty_of(fractions)
 
   // Drift takes it back toward the expected uncertainty, and rounding error could take it past.
   if @evidence.fit.has_steps {
@@ -221,14 +221,14 @@ pub fn Estimate.level_in(self, source: Size) -> Level {
 // Returns the level that this estimate gives a sample, if a reading is too far from that to be
 // chance.
 pub fn Estimate.contradicted_level(self, contents: [Int], reading: Level) -> F64? {
-  shares = shares_of(contents)
-  expected = weighted_sum(shares, @values)
-  spread = @uncertainty_of(shares).hypot(reading.uncertainty)
+  fractions = fractions_of(contents)
+  expected = weighted_sum(fractions, @values)
+  spread = @uncertainty_of(fractions).hypot(reading.uncertainty)
   if expected.is_near(reading.value, chance_deviations * spread) { none } else { expected }
 }
 
 // Returns each amount as a fraction of their total.
-pub fn shares_of(amounts: [Int]) -> List<F64> {
+pub fn fractions_of(amounts: [Int]) -> List<F64> {
   total = amounts.sum()
   if total <= 0 { panic("an empty mix has no makeup") }
   amounts.map(amount => F64(amount) / F64(total))

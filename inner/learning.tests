@@ -133,11 +133,11 @@ test "estimates and their uncertainties agree with a Kalman filter" (seed: u32) 
     expect level.uncertainty.is_near(model.covariance[i][i].sqrt(), 1e-7)
   }
 
-  shares = List.filled_by(count, _ => rng.float())
-  expect estimate.uncertainty_of(shares).is_near(model.variance_of(shares).sqrt(), 1e-7)
-  for i, slope in estimate.uncertainty_slopes(shares) {
-    covariance = weighted_sum(model.covariance[i], shares)
-    expect (slope * estimate.uncertainty_of(shares)).is_near(covariance, 1e-7)
+  mix = List.filled_by(count, _ => rng.float())
+  expect estimate.uncertainty_of(mix).is_near(model.variance_of(mix).sqrt(), 1e-7)
+  for i, slope in estimate.uncertainty_slopes(mix) {
+    covariance = weighted_sum(model.covariance[i], mix)
+    expect (slope * estimate.uncertainty_of(mix)).is_near(covariance, 1e-7)
   }
 }
 

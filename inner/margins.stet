@@ -32,32 +32,32 @@ pub fn sizings_for(task: Task, margins: [F64]) -> List<Sizing> {
   })
 }
 
-// Returns the unsettled target that these amounts crowd most, given their own margins, if any.
+// Returns the unsettled target whose shortfall is worst with these amounts and own margins, if any.
 pub fn worst_unsettled(task: Task, wanted: [F64], margins: [F64], sizings: [Sizing]) -> Int? {
-  shares = task.shares(wanted)
+  fractions = task.fractions(wanted)
   var worst: Int? = none, most = 0.0
   for i, target in task.targets {
     if sizings[i] != :unsettled or margins[i] == 0.0 { continue }
 
-    crowding = target.crowding(target.level_in(shares), margins[i]) / target.unit()
-    if crowding > most { (worst, most) = (i, crowding) }
+    shortfall = target.shortfall(target.level_in(fractions), margins[i]) / target.unit()
+    if shortfall > most { (worst, most) = (i, shortfall) }
   }
 
   worst
 }
 
-// Returns the cut that's exact for a mix with these shares, or a weaker one if that's too steep.
-pub fn cut_at(task: Task, target: Target, sizing: Sizing, shares: [F64]) -> Cut {
-  (limit, inward) = target.nearer_limit(target.level_in(shares))
+// Returns the cut that's exact for a mix with these fractions, or a weaker one if that's too steep.
+pub fn cut_at(task: Task, target: Target, sizing: Sizing, fractions: [F64]) -> Cut {
+  (limit, inward) = target.nearer_limit(target.level_in(fractions))
   slopes = if sizing == :own {
-    target.own_margin_slopes(shares)
+    target.own_margin_slopes(fractions)
   } else {
-    List.filled(shares.size, target.range.widest_margin())
+    List.filled(fractions.size, target.range.widest_margin())
   }
 
   unit = target.unit()
   easing = max(1.0, (slopes.map(slope => slope.abs()).max() else 0.0) / (steepest * unit))
-  var weights = List.filled_by(shares.size, i => {
+  var weights = List.filled_by(fractions.size, i => {
     (inward * (target.levels[i] - limit) - slopes[i] / easing) / unit
   })
 

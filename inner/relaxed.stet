@@ -9,8 +9,8 @@ import ./simplex { Goal, Penalty, Simplex, Slope }
 import ./task { Score, Target, Task }
 import ./tolerances { forgiven, least_cut }
 
-// Totals of misses and of crowding that count as none at all.
-pub data Leeway { miss: F64 = 0.0, crowding: F64 = 0.0 }
+// Totals of misses and of shortfalls that count as none at all.
+pub data Leeway { miss: F64 = 0.0, shortfall: F64 = 0.0 }
 
 // `amounts` has an item for each source. The others have one for each target, as a fraction of its
 // unit, and that's 0 if the program has no such variable.
@@ -112,16 +112,16 @@ fn snapped(amount: F64, slack: F64) -> F64 {
 }
 
 // Returns the score that the last solution seems to have, less the leeway. Returns none if no
-// amounts are within the spans, or if there's leeway for crowding and it isn't enough.
+// amounts are within the spans, or if there's leeway for shortfalls and it isn't enough.
 pub fn Relaxed.hope(self, task: Task, last: Solution) -> Score? {
   if @simplex.breaks_rules(@penalties) { return none }
 
-  shares = task.shares(last.amounts)
-  misses = task.targets.sum(target => target.miss(target.level_in(shares)) / target.unit())
-  crowding = excess(last.shortfalls.sum(), @leeway.crowding)
-  if @leeway.crowding > 0.0 and crowding > 0.0 { return none }
+  fractions = task.fractions(last.amounts)
+  misses = task.targets.sum(target => target.miss(target.level_in(fractions)) / target.unit())
+  shortfall = excess(last.shortfalls.sum(), @leeway.shortfall)
+  if @leeway.shortfall > 0.0 and shortfall > 0.0 { return none }
 
-  Score { miss: excess(misses, @leeway.miss), crowding, cost: task.cost_of(last.amounts) }
+  Score { miss: excess(misses, @leeway.miss), shortfall, cost: task.cost_of(last.amounts) }
 }
 
 // This gives a total the benefit of any rounding error.
@@ -138,8 +138,9 @@ pub fn Relaxed.add_cuts(edit self, task: Task, last: Solution, margins: [F64]) -
   if targets.is_empty() { return 0.0 }
 
   @drop_idle_cuts()
+  fractions = task.fractions(last.amounts)
   for Underrated { target, .. } in targets.first_items(most_new_cuts) {
-    cut = cut_at(task, task.targets[target], @sizings[target], task.shares(last.amounts))
+    cut = cut_at(task, task.targets[target], @sizings[target], fractions)
     @simplex.add_sum(@layout.weights_of_cut(target, cut.weights))
     kept = KeptCut { target, sizing: @sizings[target], floor: cut.floor }
     @penalties.push(@cut_penalty(task, kept))
@@ -156,12 +157,12 @@ fn Relaxed.underrated_targets(
   last: Solution,
   margins: [F64],
 ) -> List<Underrated> {
-  shares = task.shares(last.amounts)
+  fractions = task.fractions(last.amounts)
   var found = List<Underrated>()
   for i, target in task.targets {
     if @sizings[i] == :unsettled { continue }
 
-    (level, unit) = (target.level_in(shares), target.unit())
+    (level, unit) = (target.level_in(fractions), target.unit())
     (limit, inward) = target.nearer_limit(level)
     margin = if @sizings[i] == :own { margins[i] } else { target.range.widest_margin() }
     shown = last.shortfalls[i] + last.shifts[i]
@@ -197,7 +198,7 @@ fn Relaxed.drop_cut(edit self, cut: Int) {
 // Has later solutions be as cheap as they can within this leeway.
 pub fn Relaxed.set_leeway(edit self, task: Task, leeway: Leeway) {
   @leeway = leeway
-  @penalties[@layout.position_of(:total_shortfall)].breaks[0] = leeway.crowding * F64(task.size)
+  @penalties[@layout.position_of(:total_shortfall)].breaks[0] = leeway.shortfall * F64(task.size)
   @penalties[@layout.position_of(:total_shift)].breaks[0] = leeway.miss * F64(task.size)
 }
 

@@ -11,9 +11,9 @@ const vague =
 fn widest() -> OwnMargin { OwnMargin { deviations: 1.0, estimate: vague } }
 
 // Judges a recipe in exact integers, for a task whose numbers
-// are whole. Each miss is a share of its lower limit, which divides 60.
+// are whole. Each miss is a fraction of its lower limit, which divides 60.
 fn exact_score(task: Task, amounts: [Int]) -> (Int, Int, Int) {
-  var miss = 0, crowding = 0, cost = 0
+  var miss = 0, shortfall = 0, cost = 0
   for i, amount in amounts { cost += amount * whole(task.costs[i]) }
   for target in task.targets {
     var content = 0
@@ -27,10 +27,10 @@ fn exact_score(task: Task, amounts: [Int]) -> (Int, Int, Int) {
     margin = if target.margin is none { 0 } else { 2 * (high - low) * task.size }
     (floor, ceiling) = (5 * low * task.size, 5 * high * task.size)
     held = (5 * content).clamp(floor, ceiling)
-    crowding += max(max(floor + margin - held, held - ceiling + margin), 0) * (60 / low)
+    shortfall += max(max(floor + margin - held, held - ceiling + margin), 0) * (60 / low)
   }
 
-  (miss, crowding, cost)
+  (miss, shortfall, cost)
 }
 
 fn whole(number: F64) -> Int { number.to_int() else panic("not a number") }

@@ -28,7 +28,7 @@ pub data Source {
   cost: F64,
   stock: Int,
   makeup: List<Level>,
-  // How far its true levels wander from one batch to the next, as a share of their expected
+  // How far its true levels wander from one batch to the next, as a fraction of their expected
   // uncertainty. With 0 they never change, and with 1 they're fresh in every batch.
   drift: F64 = 0.0,
   // The least and the most of the finished batch that it may be, as fractions from 0 to 1.

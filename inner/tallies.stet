@@ -10,7 +10,7 @@ import ./task { Task }
 // Each tally slows every step of the simplex method.
 const most_tallies = 16
 
-// Two sources are alike if no level differs by more than this share of its target's unit.
+// Two sources are alike if no level differs by more than this fraction of its target's unit.
 const alike = 0.02
 
 // At most this many solutions are looked at, evenly spaced.
@@ -79,11 +79,14 @@ fn shorten(edit rows: List<List<F64>>) {
     if next == rows.size { return }
 
     var row = copy rows[next]
-    for i, rest in reverse rests { subtract(edit row, share_along(rest, row).round(), rows[i]) }
+    for i, rest in reverse rests {
+      subtract(edit row, multiple_along(rest, row).round(), rows[i])
+    }
+
     rows[next] = row
 
     for rest in rests.first_items(max(next - 1, 0)) {
-      subtract(edit row, share_along(rest, row), rest)
+      subtract(edit row, multiple_along(rest, row), rest)
     }
 
     if rests.last() is some(before) {
@@ -93,7 +96,7 @@ fn shorten(edit rows: List<List<F64>>) {
         continue
       }
 
-      subtract(edit row, share_along(before, row), before)
+      subtract(edit row, multiple_along(before, row), before)
     }
 
     rests.push(row)
@@ -101,7 +104,7 @@ fn shorten(edit rows: List<List<F64>>) {
 }
 
 // Returns the multiple of one row that comes nearest to another.
-fn share_along(direction: [F64], row: [F64]) -> F64 {
+fn multiple_along(direction: [F64], row: [F64]) -> F64 {
   weighted_sum(direction, row) / weighted_sum(direction, direction)
 }
 

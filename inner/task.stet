@@ -31,13 +31,13 @@ pub data Task {
   targets: List<Target>,
 }
 
-// Lower is better, and each field matters only when those before it are tied. `miss` is
-// how far the levels are outside their ranges, and `crowding` is how far they are into their
-// margins.
-pub data Score { miss: F64, crowding: F64 = 0.0, cost: F64 }
+// Lower is better, and each field matters only when those before it are tied. `miss` is how far the
+// levels are outside their ranges, and `shortfall` is how far they fall short of their margins.
+pub data Score { miss: F64, shortfall: F64 = 0.0, cost: F64 }
 
-// Returns each lot's share of the finished batch, if these amounts of the sources are added to it.
-pub fn Task.shares(self, amounts: [F64]) -> List<F64> {
+// Returns each lot's fraction of the finished batch, if these amounts of the sources are added to
+// it.
+pub fn Task.fractions(self, amounts: [F64]) -> List<F64> {
   List.filled_by(@added.size, i => {
     (F64(@added[i]) + if i < amounts.size { amounts[i] } else { 0.0 }) / F64(@size)
   })
@@ -60,15 +60,15 @@ pub fn Task.cost_of(self, amounts: [F64]) -> F64 {
 
 // Returns the score of these amounts, if it beats a rival's.
 pub fn Task.score_against(self, amounts: [F64], rival: Score) -> Score? {
-  shares = @shares(amounts)
-  levels = @targets.map(target => target.level_in(shares))
+  fractions = @fractions(amounts)
+  levels = @targets.map(target => target.level_in(fractions))
   var score = Score { miss: 0.0, cost: @cost_of(amounts) }
   for i, target in @targets { score.miss += target.miss(levels[i]) / target.unit() }
 
   // Margins are slow to work out, and can only make it worse.
   for i, target in @targets {
     if not score.beats(rival) { return none }
-    score.crowding += target.crowding(levels[i], target.own_margin(shares)) / target.unit()
+    score.shortfall += target.shortfall(levels[i], target.own_margin(fractions)) / target.unit()
   }
 
   if score.beats(rival) { score } else { none }
@@ -76,13 +76,13 @@ pub fn Task.score_against(self, amounts: [F64], rival: Score) -> Score? {
 
 // Returns the margin that each target's uncertainty calls for with these amounts.
 pub fn Task.own_margins(self, amounts: [F64]) -> List<F64> {
-  shares = @shares(amounts)
-  @targets.map(target => target.own_margin(shares))
+  fractions = @fractions(amounts)
+  @targets.map(target => target.own_margin(fractions))
 }
 
 pub fn Score.beats(self, other: Score) -> Bool {
   if not is_tied_miss(@miss, other.miss) { return @miss < other.miss }
-  if not is_tied(@crowding, other.crowding) { return @crowding < other.crowding }
+  if not is_tied(@shortfall, other.shortfall) { return @shortfall < other.shortfall }
   @cost < other.cost - tie * @cost.abs()
 }
 
@@ -90,8 +90,8 @@ pub fn Score.beats(self, other: Score) -> Bool {
 // or a run of ties could lead to a recipe that's plainly less safe than the first.
 pub fn Score.in_place_of(self, beaten: Score) -> Score {
   if not is_tied_miss(@miss, beaten.miss) { return self }
-  crowding = if is_tied(@crowding, beaten.crowding) { beaten.crowding } else { @crowding }
-  Score { miss: beaten.miss, crowding, cost: @cost }
+  shortfall = if is_tied(@shortfall, beaten.shortfall) { beaten.shortfall } else { @shortfall }
+  Score { miss: beaten.miss, shortfall, cost: @cost }
 }
 
 // The slightest miss is still a miss.
@@ -108,23 +108,24 @@ pub fn Target.source_levels(self) -> [F64] { @levels[..@levels.size - @replaced]
 // Returns how far a level is outside the range.
 pub fn Target.miss(self, level: F64) -> F64 { (level - @range.nearest(level)).abs() }
 
-// Returns how far a level is into a margin. One that's outside the range counts as on its limit.
-pub fn Target.crowding(self, level: F64, margin: F64) -> F64 {
+// Returns how far a level falls short of a margin. One that's outside the range counts as on its
+// limit.
+pub fn Target.shortfall(self, level: F64, margin: F64) -> F64 {
   in_range = @range.nearest(level)
   aim = @clear_by(min(margin, @range.widest_margin()))
   (in_range - aim.nearest(in_range)).abs()
 }
 
 // Returns the margin that a mix's uncertainty calls for, before it's cut to fit the range.
-pub fn Target.own_margin(self, shares: [F64]) -> F64 {
+pub fn Target.own_margin(self, fractions: [F64]) -> F64 {
   margin = @margin else return 0.0
-  margin.deviations * margin.estimate.uncertainty_of(shares)
+  margin.deviations * margin.estimate.uncertainty_of(fractions)
 }
 
-// Returns how fast that grows with each lot's share.
-pub fn Target.own_margin_slopes(self, shares: [F64]) -> List<F64> {
-  margin = @margin else return List.filled(shares.size, 0.0)
-  margin.estimate.uncertainty_slopes(shares).map(slope => margin.deviations * slope)
+// Returns how fast that grows with each lot's fraction.
+pub fn Target.own_margin_slopes(self, fractions: [F64]) -> List<F64> {
+  margin = @margin else return List.filled(fractions.size, 0.0)
+  margin.estimate.uncertainty_slopes(fractions).map(slope => margin.deviations * slope)
 }
 
 // Returns a bound on any mix's own margin, which is 0 if neither limit has one. No mix is less
@@ -155,30 +156,31 @@ pub fn Target.clear_by(self, distance: F64) -> Range {
 
 // Returns the level in a mix. One that's outside the range only by rounding error is on its limit,
 // so that mixing two sources of 0.3 can't break a limit of 0.3.
-pub fn Target.level_in(self, shares: [F64]) -> F64 {
-  claim is_level_of_mix(result, shares, @levels, @range)
+pub fn Target.level_in(self, fractions: [F64]) -> F64 {
+  claim is_level_of_mix(result, fractions, @levels, @range)
 
   var level = 0.0, magnitude = 0.0
-  for i, share in shares {
-    invariant identical(level, sum_of_products(shares, @levels, i))
-    invariant identical(magnitude, sum_of_magnitudes(shares, @levels, i))
+  for i, fraction in fractions {
+    invariant identical(level, sum_of_products(fractions, @levels, i))
+    invariant identical(magnitude, sum_of_magnitudes(fractions, @levels, i))
 
-    level += share * @levels[i]
-    magnitude += (share * @levels[i]).abs()
+    level += fraction * @levels[i]
+    magnitude += (fraction * @levels[i]).abs()
   }
 
   nearest = @range.nearest(level)
   if level.is_near(nearest, 1e-14 * magnitude) { nearest } else { level }
 }
 
-// Whether a number is the sum of each source's share times its level, or else a limit that's within
+// Whether a number is the sum of each lot's fraction times its level, or else a limit that's within
 // rounding error of that sum.
-pub spec fn is_level_of_mix(number: F64, shares: [F64], levels: [F64], range: Range) -> Bool {
-  sum = sum_of_products(shares, levels, shares.size)
+pub spec fn is_level_of_mix(number: F64, fractions: [F64], levels: [F64], range: Range) -> Bool {
+  sum = sum_of_products(fractions, levels, fractions.size)
   is_on_limit = number == range.low or number == range.high
   identical(number, sum)
     or number == sum
-    or (is_on_limit and sum.is_near(number, 1e-14 * sum_of_magnitudes(shares, levels, shares.size)))
+    or (is_on_limit
+      and sum.is_near(number, 1e-14 * sum_of_magnitudes(fractions, levels, fractions.size)))
 }
 
 // These add up the first `count` products, in floats.

@@ -22,9 +22,9 @@ expect Target { levels: [9.0], range: Range { high: 5e-324 } }.unit() == 9.0
 expect Target { levels: [3.0, 9.0], replaced: 1, range: Range { high: 0.0 } }.unit() == 3.0
 
 test "a run of ties doesn't add up to a loss" {
-  var best = Score { miss: 0.0, crowding: 0.1, cost: 9.0 }
+  var best = Score { miss: 0.0, shortfall: 0.1, cost: 9.0 }
   for step in 1..=5 {
-    score = Score { miss: 0.0, crowding: 0.1 + 4e-10 * F64(step), cost: 9.0 - F64(step) }
+    score = Score { miss: 0.0, shortfall: 0.1 + 4e-10 * F64(step), cost: 9.0 - F64(step) }
     expect score.beats(best) == (step == 1)
     if score.beats(best) { best = score.in_place_of(best) }
   }

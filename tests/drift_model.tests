@@ -110,10 +110,10 @@ fn Model.move_on(edit self, edit rng: random.Rng) -> List<Change> {
 
 // Returns what's known of a mix that has these amounts of the filter's levels.
 fn Model.known_of(self, likeliest: [F64], contents: [Int]) -> Level {
-  shares = fractions(contents)
+  mix = fractions(contents)
   var value = 0.0
-  for i, share in shares { value += share * likeliest[i] }
-  Level("fat", value, max(@filter.variance_of(shares), 0.0).sqrt())
+  for i, fraction in mix { value += fraction * likeliest[i] }
+  Level("fat", value, max(@filter.variance_of(mix), 0.0).sqrt())
 }
 
 // Checks the sources and the plan of a batch whose mixer has these amounts of the filter's levels.

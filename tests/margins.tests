@@ -48,7 +48,7 @@ test "no lead is bought to keep clear of a limit of 0" {
   expect amounts(recipe_of(batch.plan()).portions) == [1000, 0]
 }
 
-// The other limit is far enough away that its margin isn't cut to a share of the range.
+// The other limit is far enough away that its margin isn't cut to a fraction of the range.
 test "a limit that no possible mix can break changes no recipe" (seed: u32) {
   var rng = random.new(seed)
   sources = List.filled_by(rng.between(2, 4), i => Source {

@@ -73,18 +73,18 @@ fn any_trial(edit rng: random.Rng, source_count: Size, size: Int, shares: [Range
 }
 
 fn Trial.judge(self, sources: [Source], recipe: [Int], deviations: F64) -> Verdict {
-  shares = fractions(List.filled_by(recipe.size, i => @mixer[i] + recipe[i]))
+  mix = fractions(List.filled_by(recipe.size, i => @mixer[i] + recipe[i]))
   var verdict = Verdict(sources, recipe)
   for p, Property { target, possible, .. } in @properties {
     var level = 0.0, strongest = 0.0
     for i, source in sources {
-      level += shares[i] * source.makeup[p].value
+      level += mix[i] * source.makeup[p].value
       if @replaced != i { strongest = max(strongest, source.makeup[p].value.abs()) }
     }
 
     Range { low, high } = target
     unit = min(if low == 0.0 { max(strongest, 1e-30) } else { low.abs() }, high)
-    uncertainty = max(@filters[p].variance_of(shares), 0.0).sqrt()
+    uncertainty = max(@filters[p].variance_of(mix), 0.0).sqrt()
     verdict.add(target, possible, level, deviations * uncertainty, unit)
   }
 

@@ -142,14 +142,14 @@ fn check_against_filter(batch: Batch, diary: Diary) {
 fn Diary.finish(self, sources: [Source], advice: [Int]) -> List<F64> {
   var levels = List.filled(3, 0.0)
   for i, source in sources {
-    share = F64(@added(i, 0, 9) + advice[i]) / F64(@size)
-    for p, edit level in levels { level += source.makeup[p].value * share }
+    fraction = F64(@added(i, 0, 9) + advice[i]) / F64(@size)
+    for p, edit level in levels { level += source.makeup[p].value * fraction }
   }
 
   levels
 }
 
-// Each miss counts as a share of its range's limit that's nearest to 0.
+// Each miss counts as a fraction of its range's limit that's nearest to 0.
 fn total_miss(levels: [F64]) -> F64 {
   max(max(4.0 - levels[0], levels[0] - 6.0), 0.0) / 4.0
     + max(5.0 - levels[1], 0.0) / 5.0

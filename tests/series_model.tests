@@ -53,9 +53,9 @@ test "splitting the same assays over several batches doesn't change what's known
 }
 
 // `filters` has one for each property.
-fn filtered(filters: [Kalman], shares: [F64]) -> List<Level> {
+fn filtered(filters: [Kalman], mix: [F64]) -> List<Level> {
   List.filled_by(2, i => {
-    Level(["fat", "ash"][i], filters[i].mean_of(shares), filters[i].variance_of(shares).sqrt())
+    Level(["fat", "ash"][i], filters[i].mean_of(mix), filters[i].variance_of(mix).sqrt())
   })
 }
 

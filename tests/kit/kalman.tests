@@ -65,10 +65,10 @@ pub fn Kalman.likeliest_within(self, ranges: [Range]) -> List<F64> {
   }
 }
 
-pub fn Kalman.mean_of(self, shares: [F64]) -> F64 { dot(shares, @means) }
+pub fn Kalman.mean_of(self, mix: [F64]) -> F64 { dot(mix, @means) }
 
-pub fn Kalman.variance_of(self, shares: [F64]) -> F64 {
-  dot(shares, @covariance.map(line => dot(line, shares)))
+pub fn Kalman.variance_of(self, mix: [F64]) -> F64 {
+  dot(mix, @covariance.map(line => dot(line, mix)))
 }
 
 pub fn fractions(contents: [Int]) -> List<F64> {

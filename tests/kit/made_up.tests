@@ -4,7 +4,7 @@ import random
 
 pub data Plant { properties: List<Property>, sources: List<Source> }
 
-// Each range reaches from `room` to twice that on each side of the recipe's level, as a share of
+// Each range reaches from `room` to twice that on each side of the recipe's level, as a fraction of
 // it. Levels vary a hundredfold between sources, and are known to 5%.
 pub fn plant(
   edit rng: random.Rng,
