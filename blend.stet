@@ -10,10 +10,13 @@ import ./inner/change {
 import ./inner/history { History, comes_after, extended }
 import ./inner/learning { Estimate, Evidence, Sample, is_measured }
 import ./inner/ledger {
-  Addition, Count, Ledger, added_before, added_since, is_since, is_withdrawn, mixed_before, totals,
-  totals_before, units, without_last,
+  Addition, Count, Ledger, added_before, added_since, is_since, is_withdrawn, mixed_before, units,
+  without_last,
 }
-import ./inner/lots { Lots, Refill, is_inserted, is_last_withdrawn }
+import ./inner/lots {
+  LotAddition, Lots, Refill, is_inserted, is_last_withdrawn, lot_added, lot_added_before,
+  lot_totals, lot_totals_before,
+}
 import ./inner/plan { is_frank, judge, recipe_in }
 import ./inner/problem
 import ./inner/rounding { stock_lacking }
@@ -271,7 +274,8 @@ fn Batch.carried(
   expected = @lots.expected_levels(@setup, property)
   evidence.add(@setup.properties[property], expected, samples)
   evidence.renumber(@setup.properties[property], expected, positions)
-  evidence.drift(@setup.properties[property].possible, next.expected_levels(property), next.sources)
+  drifts = next.sources.map(source => source.drift)
+  evidence.drift(@setup.properties[property].possible, next.expected_levels(property), drifts)
   evidence
 }
 
@@ -301,14 +305,14 @@ spec fn Batch.was_measured(self, lot: Int, property: Int) -> Bool {
   level = @makeup_of(lot)[property]
   @was_measured_earlier(lot, property)
     or (level.uncertainty > 0.0 and any assay in @assays {
-      added_before(@additions_by_lot(), lot, assay.sampled_at) > 0
+      lot_added_before(@additions_by_lot(), lot, assay.sampled_at) > 0
         and any reading in assay.readings { reading.property == level.property }
     })
 }
 
 fn Batch.makeup_of(self, lot: Size) -> [Level] { @lots.makeup_of(@setup, lot) }
 
-fn Batch.additions_by_lot(self) -> List<Addition> { @lots.by_lot(@ledger.additions) }
+fn Batch.additions_by_lot(self) -> List<LotAddition> { @lots.by_lot(@ledger.additions) }
 
 // The source that has this name, as it was given but with its latest lot and the stock that's left.
 spec fn Batch.source_left(self, name: Str) -> Source? {
@@ -691,7 +695,7 @@ fn Batch.samples(self) -> List<Sample> {
 
   additions = @additions_by_lot()
   @assays.map(assay => Sample {
-    contents: totals_before(additions, @lots.count(), assay.sampled_at),
+    contents: lot_totals_before(additions, @lots.count(), assay.sampled_at),
     readings: assay.readings,
   })
 }
@@ -702,7 +706,7 @@ spec fn Batch.are_matched(self, samples: [Sample]) -> Bool {
     identical(sample.readings, @assays[i].readings)
       and sample.contents.size == @lots.count()
       and every lot, amount in sample.contents {
-        amount == added_before(@additions_by_lot(), lot, @assays[i].sampled_at)
+        amount == lot_added_before(@additions_by_lot(), lot, @assays[i].sampled_at)
       }
   }
 }
@@ -749,7 +753,7 @@ spec fn Batch.is_posed_by(self, task: Task, estimates: [Estimate]) -> Bool {
     and task.stock == @ledger.stock
     and identical(task.costs, @setup.sources.map(source => source.cost))
     and task.added.size == @lots.count()
-    and (every lot, amount in task.added { amount == added_since(@additions_by_lot(), lot, none) })
+    and (every lot, amount in task.added { amount == lot_added(@additions_by_lot(), lot) })
     and task.targets.size == @setup.properties.size
     and estimates.size == @setup.properties.size
     and every i, target in task.targets {
@@ -778,7 +782,7 @@ fn Batch.task(self, estimates: [Estimate], deviations: F64) -> Task {
   Task {
     size: @ledger.size,
     remaining: @ledger.remaining,
-    added: totals(@additions_by_lot(), @lots.count()),
+    added: lot_totals(@additions_by_lot(), @lots.count()),
     stock: @ledger.stock,
     costs: @setup.sources.map(source => source.cost),
     targets: List.filled_by(estimates.size, i => Target {
@@ -810,7 +814,7 @@ spec fn Batch.are_predicted(self, levels: [Level], estimates: [Estimate], amount
 spec fn Batch.finished_fractions(self, amounts: [F64]) -> [F64] {
   range_list(0, @lots.count()).map(lot => {
     further = if lot < amounts.size { amounts[lot] } else { 0.0 }
-    (F64(added_since(@additions_by_lot(), lot, none)) + further) / F64(@ledger.size)
+    (F64(lot_added(@additions_by_lot(), lot)) + further) / F64(@ledger.size)
   })
 }
 

@@ -1,34 +1,34 @@
-// Learns one property's level in each source, from assays of mixes of them.
+// Learns one property's level in each lot, from assays of mixes of them.
 //
 // The expected levels and the lab's errors are taken to be independent and normally distributed,
 // and the estimate is the most likely set of possible levels. So a surprise is divided among the
-// sources in the sample, with more going to those that were plentiful in it and less well known.
+// lots in the sample, with more going to those that were plentiful in it and less well known.
 //
-// Each lot of a refilled source is a source of its own here, numbered as in ./lots.
+// A lot is known here by its number in ./lots.
 import ./least_squares { Fit }
-import ./setup { Level, Property, Range, Source }
+import ./setup { Level, Property, Range }
 
-// An assay, with how much of each source the mixer held when its sample was taken.
+// An assay, with how much of each lot the mixer held when its sample was taken.
 pub data Sample { contents: List<Int>, readings: List<Level> }
 
-// All that some assays show of one property. A level and an uncertainty for each source would say
-// less, since an assay of a mix also shows that if one source in it is weak then another is strong.
+// All that some assays show of one property. A level and an uncertainty for each lot would say
+// less, since an assay of a mix also shows that if one lot in it is weak then another is strong.
 pub type Evidence {
-  // The uncertain sources that some reading covers. The fit has an unknown for each, which is how
+  // The uncertain lots that some reading covers. The fit has an unknown for each, which is how
   // many standard deviations it lies from its expected level.
   pub readonly sampled: List<Int>,
   fit: Fit,
 }
 
 pub type Estimate {
-  // The property's level in each source.
+  // The property's level in each lot.
   pub readonly values: List<F64>,
   pub readonly expected: List<Level>,
   pub readonly evidence: Evidence,
 }
-  // A source that isn't on record as measured is at its expected level.
-  claim @values.size == @expected.size and every source, level in @expected {
-    @evidence.sampled.has(source) or identical(@values[source], level.value)
+  // A lot that isn't on record as measured is at its expected level.
+  claim @values.size == @expected.size and every lot, level in @expected {
+    @evidence.sampled.has(lot) or identical(@values[lot], level.value)
   }
 
 // A normal error is larger than this many standard deviations about once in 16,000 times.
@@ -37,18 +37,17 @@ const chance_deviations = 4.0
 // Starts with no assays.
 pub fn Evidence.new() -> Evidence { Evidence { sampled: [], fit: Fit(0) } }
 
-// `expected` has the property's expected level in each source, before any assay of any batch.
+// `expected` has the property's expected level in each lot, before any assay of any batch.
 pub fn Evidence.add(edit self, property: Property, expected: [Level], samples: [Sample]) {
-  // The sources on record keep their places, and are joined by just those that were measured.
+  // The lots on record keep their places, and are joined by just those that were measured.
   claim (old @sampled).is_prefix_of(@sampled)
-  claim every source: Int {
-    @sampled.has(source)
-      == ((old @sampled).has(source) or is_measured(source, property, expected, samples))
+  claim every lot: Int {
+    @sampled.has(lot) == ((old @sampled).has(lot) or is_measured(lot, property, expected, samples))
   }
 
-  first_sampled = List.filled_by(expected.size, source => source).filter(source => {
-    expected[source].uncertainty > 0.0 and not @sampled.has(source) and samples.any(sample => {
-      sample.contents[source] > 0 and sample.readings.any(each => each.property == property.name)
+  first_sampled = List.filled_by(expected.size, lot => lot).filter(lot => {
+    expected[lot].uncertainty > 0.0 and not @sampled.has(lot) and samples.any(sample => {
+      sample.contents[lot] > 0 and sample.readings.any(each => each.property == property.name)
     })
   })
 
@@ -61,56 +60,56 @@ pub fn Evidence.add(edit self, property: Property, expected: [Level], samples: [
     surprise = reading.value - weighted_sum(fractions, values)
     uncertainty = max(reading.uncertainty, least_uncertainty(fractions, expected, reading.value))
     @fit.add(
-      @sampled.map(source => fractions[source] * expected[source].uncertainty / uncertainty),
+      @sampled.map(lot => fractions[lot] * expected[lot].uncertainty / uncertainty),
       surprise / uncertainty,
     )
   }
 }
 
 // Returns the least uncertainty that the fit can bear in a reading. Two readings of one mix cancel
-// only to within rounding error, and with any more weight what's left would tell its sources apart.
+// only to within rounding error, and with any more weight what's left would tell its lots apart.
 fn least_uncertainty(fractions: [F64], expected: [Level], reading: F64) -> F64 {
   var variance = 0.0, magnitude = 0.0
-  for source, level in expected {
-    variance += (fractions[source] * level.uncertainty).powi(2)
-    magnitude += (fractions[source] * level.value).abs()
+  for lot, level in expected {
+    variance += (fractions[lot] * level.uncertainty).powi(2)
+    magnitude += (fractions[lot] * level.value).abs()
   }
 
   // The level's own size caps it, so that vague expected levels don't blur an ordinary reading.
   1e-6 * min(variance.sqrt(), max(magnitude, reading.abs()))
 }
 
-// Moves each source to its position in the next batch. One that has none is forgotten, though it
+// Gives each lot the number that it has from now on. One that has none is forgotten, though it
 // still explains its part of the samples that it was in.
-pub fn Evidence.renumber(edit self, property: Property, expected: [Level], positions: [Int?]) {
-  claim every position: Int {
-    @sampled.has(position) == any source in old @sampled { positions[source] == position }
+pub fn Evidence.renumber(edit self, property: Property, expected: [Level], numbers: [Int?]) {
+  claim every number: Int {
+    @sampled.has(number) == any lot in old @sampled { numbers[lot] == number }
   }
 
-  for i, source in reverse @sampled {
-    if positions[source] is none {
-      @fit.retire(i, in_deviations(property.possible, expected[source]))
+  for i, lot in reverse @sampled {
+    if numbers[lot] is none {
+      @fit.retire(i, in_deviations(property.possible, expected[lot]))
     }
   }
 
-  @sampled = @sampled.filter_map(source => positions[source])
+  @sampled = @sampled.filter_map(lot => numbers[lot])
 }
 
-// Moves each source's level on to the next batch, which has these sources. The level that it leaves
-// still explains the samples that it was in, within the range that was `possible` then. A source
-// that isn't on record needs no step, since drift keeps its expected level and uncertainty.
-pub fn Evidence.drift(edit self, possible: Range, expected: [Level], sources: [Source]) {
-  claim every source: Int { @sampled.has(source) == (old @sampled).has(source) }
+// Moves each lot's level on to the next batch, by its own drift. The level that it leaves still
+// explains the samples that it was in, within the range that was `possible` then. A lot that isn't
+// on record needs no step, since drift keeps its expected level and uncertainty.
+pub fn Evidence.drift(edit self, possible: Range, expected: [Level], drifts: [F64]) {
+  claim every lot: Int { @sampled.has(lot) == (old @sampled).has(lot) }
 
   var still = List<Int>(), moved = List<Int>()
-  for source in @sampled {
+  for lot in @sampled {
     // Each step takes its unknown to the end, so only those that stayed still are before this one.
-    drift = sources[source].drift
+    drift = drifts[lot]
     if drift > 0.0 and @fit.would_notice(still.size, drift) {
-      @fit.step(still.size, drift, in_deviations(possible, expected[source]))
-      moved.push(source)
+      @fit.step(still.size, drift, in_deviations(possible, expected[lot]))
+      moved.push(lot)
     } else {
-      still.push(source)
+      still.push(lot)
     }
   }
 
@@ -123,43 +122,43 @@ pub fn Estimate.new(
   samples: [Sample],
   take earlier: Evidence = Evidence(),
 ) -> Estimate {
-  // A source that was in no sample is never blamed for one.
-  claim result.values.size == expected.size and every source, level in expected {
-    identical(result.values[source], level.value)
-      or (old earlier).sampled.has(source)
-      or is_measured(source, property, expected, samples)
+  // A lot that was in no sample is never blamed for one.
+  claim result.values.size == expected.size and every lot, level in expected {
+    identical(result.values[lot], level.value)
+      or (old earlier).sampled.has(lot)
+      or is_measured(lot, property, expected, samples)
   }
 
-  claim identical(result.expected, expected) and every source: Int {
-    result.evidence.sampled.has(source)
-      == ((old earlier).sampled.has(source) or is_measured(source, property, expected, samples))
+  claim identical(result.expected, expected) and every lot: Int {
+    result.evidence.sampled.has(lot)
+      == ((old earlier).sampled.has(lot) or is_measured(lot, property, expected, samples))
   }
 
   var evidence = earlier, values = expected.map(level => level.value)
   evidence.add(property, expected, samples)
-  ranges = evidence.sampled.map(source => in_deviations(property.possible, expected[source]))
+  ranges = evidence.sampled.map(lot => in_deviations(property.possible, expected[lot]))
   deviations = evidence.fit.solve_within(ranges)
-  for i, source in evidence.sampled {
-    values[source] = from_deviations(deviations[i], expected[source], property.possible)
+  for i, lot in evidence.sampled {
+    values[lot] = from_deviations(deviations[i], expected[lot], property.possible)
   }
 
   Estimate { values, expected, evidence }
 }
 
-// Whether a source's level is uncertain, and was read in a sample that held some of it.
+// Whether a lot's level is uncertain, and was read in a sample that held some of it.
 pub spec fn is_measured(
-  source: Int,
+  lot: Int,
   property: Property,
   expected: [Level],
   samples: [Sample],
 ) -> Bool {
-  0 <= source < expected.size and expected[source].uncertainty > 0.0 and any sample in samples {
-    holds(sample, source) and any reading in sample.readings { reading.property == property.name }
+  0 <= lot < expected.size and expected[lot].uncertainty > 0.0 and any sample in samples {
+    holds(sample, lot) and any reading in sample.readings { reading.property == property.name }
   }
 }
 
-spec fn holds(sample: Sample, source: Int) -> Bool {
-  0 <= source < sample.contents.size and sample.contents[source] > 0
+spec fn holds(sample: Sample, lot: Int) -> Bool {
+  0 <= lot < sample.contents.size and sample.contents[lot] > 0
 }
 
 fn in_deviations(range: Range, from: Level) -> Range {
@@ -177,45 +176,43 @@ fn from_deviations(deviations: F64, from: Level, possible: Range) -> F64 {
   possible.nearest(from.value + deviations * from.uncertainty)
 }
 
-// Returns the standard deviation of the property in a mix that has these fractions of the sources.
-// A mix like one that was assayed is known better than its sources are, since their errors cancel.
+// Returns the standard deviation of the property in a mix that has these fractions of the lots. A
+// mix like one that was assayed is known better than its lots are, since their errors cancel.
 pub fn Estimate.uncertainty_of(self, fractions: [F64]) -> F64 {
   var spreads = List.filled_by(fractions.size, i => fractions[i] * @expected[i].uncertainty)
-  learned = @evidence.fit.variance_of(@evidence.sampled.map(source => spreads[source]))
-  for source in @evidence.sampled { spreads[source] = 0.0 }
+  learned = @evidence.fit.variance_of(@evidence.sampled.map(lot => spreads[lot]))
+  for lot in @evidence.sampled { spreads[lot] = 0.0 }
   (learned + weighted_sum(spreads, spreads)).sqrt()
 }
 
-// Returns how fast a mix's uncertainty grows with each source's fraction. Weighted by any
-// fractions, these add up to no more than that mix's uncertainty, and for these fractions they add
-// up to exactly it.
+// Returns how fast a mix's uncertainty grows with each lot's fraction. Weighted by any fractions,
+// these add up to no more than that mix's uncertainty, and for these fractions they add up to
+// exactly it.
 pub fn Estimate.uncertainty_slopes(self, fractions: [F64]) -> List<F64> {
   var covariances = List.filled_by(fractions.size, i => fractions[i] * @expected[i].uncertainty)
-  learned = @evidence.fit.covariances_with(@evidence.sampled.map(source => covariances[source]))
-  for i, source in @evidence.sampled { covariances[source] = learned[i] }
+  learned = @evidence.fit.covariances_with(@evidence.sampled.map(lot => covariances[lot]))
+  for i, lot in @evidence.sampled { covariances[lot] = learned[i] }
 
   uncertainty = @uncertainty_of(fractions)
   if uncertainty == 0.0 { return List.filled(fractions.size, 0.0) }
   List.filled_by(fractions.size, i => covariances[i] / uncertainty * @expected[i].uncertainty)
 }
 
-// Returns the property's level in one source.
-pub fn Estimate.level_in(self, source: Size) -> Level {
-  claim identical(result.value, @values[source]) and result.property == @expected[source].property
-  claim @evidence.sampled.has(source) or identical(result, @expected[source])
+// Returns the property's level in one lot.
+pub fn Estimate.level_in(self, lot: Size) -> Level {
+  claim identical(result.value, @values[lot]) and result.property == @expected[lot].property
+  claim @evidence.sampled.has(lot) or identical(result, @expected[lot])
 
-  if not @evidence.sampled.has(source) { return @expected[source] }
+  if not @evidence.sampled.has(lot) { return @expected[lot] }
 
   var fractions = List.filled(@values.size, 0.0)
-  fractions[source] = 1.0
+  fractions[lot] = 1.0
   var uncertainty = @uncertainty_of(fractions)
 
   // Drift takes it back toward the expected uncertainty, and rounding error could take it past.
-  if @evidence.fit.has_steps {
-    uncertainty = min(uncertainty, @expected[source].uncertainty)
-  }
+  if @evidence.fit.has_steps { uncertainty = min(uncertainty, @expected[lot].uncertainty) }
 
-  Level(@expected[source].property, @values[source], uncertainty)
+  Level(@expected[lot].property, @values[lot], uncertainty)
 }
 
 // Returns the level that this estimate gives a sample, if a reading is too far from that to be

@@ -224,29 +224,21 @@ pub fn Ledger.contents_before(self, moment: Moment) -> List<Int> {
   claim result.size == @stock.size and result.sum() == mixed_before(@additions, moment)
   claim every source, amount in result { amount == added_before(@additions, source, moment) }
 
-  totals_before(@additions, @stock.size, moment)
-}
-
-// Returns how much of each of this many sources, or lots, has been added.
-pub fn totals(additions: [Addition], count: Size) -> List<Int> {
-  claim result.size == count
-  claim every source, amount in result { amount == added_since(additions, source, none) }
-
-  var contents = List.filled(count, 0)
-  for addition in additions { contents[addition.source] += addition.amount }
-  contents
-}
-
-// Returns how much of each had been added before a moment.
-pub fn totals_before(additions: [Addition], count: Size, moment: Moment) -> List<Int> {
-  claim result.size == count and result.sum() == mixed_before(additions, moment)
-  claim every source, amount in result { amount == added_before(additions, source, moment) }
-
-  var contents = List.filled(count, 0)
-  for addition in additions {
+  var contents = List.filled(@stock.size, 0)
+  for addition in @additions {
     if addition.at < moment { contents[addition.source] += addition.amount }
   }
 
+  contents
+}
+
+// Returns how much of each source has been added.
+pub fn Ledger.contents(self) -> List<Int> {
+  claim result.size == @stock.size
+  claim every source, amount in result { amount == added_since(@additions, source, none) }
+
+  var contents = List.filled(@stock.size, 0)
+  for addition in @additions { contents[addition.source] += addition.amount }
   contents
 }
 

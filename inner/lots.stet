@@ -2,12 +2,15 @@
 //
 // A lot is known by a number. Each source's latest lot has the source's own, so a recipe's amounts
 // need no translating. After those comes one for each refill, which is the lot that it replaced.
-import ./ledger { Addition }
+import ./ledger { Addition, Units }
 import ./problem { Problem }
 import ./setup { Level, Setup }
 
 // A source's additions are of a lot with this makeup from this moment on, until its next refill.
 pub data Refill { source: Size, makeup: List<Level>, at: Moment }
+
+// An addition, with the lot that it was of in place of its source.
+pub data LotAddition { lot: Size, amount: Units, at: Moment }
 
 pub type Lots {
   pub readonly source_count: Size,
@@ -91,14 +94,50 @@ fn Refill.is_after(self, moment: Moment?) -> Bool {
   if moment is some(time) { @at > time } else { true }
 }
 
-// Returns the additions, each with its lot in place of its source.
-pub fn Lots.by_lot(self, additions: [Addition]) -> List<Addition> {
+// Finds the lot that each addition was of.
+pub fn Lots.by_lot(self, additions: [Addition]) -> List<LotAddition> {
   claim result.size == additions.size and every i, each in additions {
     result[i]
-      == Addition { source: @lot_at(each.source, each.at), amount: each.amount, at: each.at }
+      == LotAddition { lot: @lot_at(each.source, each.at), amount: each.amount, at: each.at }
   }
 
-  additions.map(each => Addition { ..each, source: @lot_at(each.source, each.at) })
+  additions.map(each => {
+    LotAddition { lot: @lot_at(each.source, each.at), amount: each.amount, at: each.at }
+  })
+}
+
+// Returns how much has been added of each of this many lots.
+pub fn lot_totals(additions: [LotAddition], count: Size) -> List<Int> {
+  claim result.size == count
+  claim every lot, amount in result { amount == lot_added(additions, lot) }
+
+  var contents = List.filled(count, 0)
+  for addition in additions { contents[addition.lot] += addition.amount }
+  contents
+}
+
+// Returns how much of each had been added before a moment.
+pub fn lot_totals_before(additions: [LotAddition], count: Size, moment: Moment) -> List<Int> {
+  claim result.size == count
+  claim result.sum() == additions.sum(each => if each.at < moment { each.amount } else { 0 })
+  claim every lot, amount in result { amount == lot_added_before(additions, lot, moment) }
+
+  var contents = List.filled(count, 0)
+  for addition in additions {
+    if addition.at < moment { contents[addition.lot] += addition.amount }
+  }
+
+  contents
+}
+
+pub spec fn lot_added(additions: [LotAddition], lot: Int) -> Int {
+  additions.sum(addition => if addition.lot == lot { addition.amount } else { 0 })
+}
+
+pub spec fn lot_added_before(additions: [LotAddition], lot: Int, moment: Moment) -> Int {
+  additions.sum(addition => {
+    if addition.lot == lot and addition.at < moment { addition.amount } else { 0 }
+  })
 }
 
 // Returns the makeup that a lot was given.

@@ -1,6 +1,6 @@
 // Keeps each source to its share of the finished batch. What's in the mixer counts, of every lot.
 import ./bounds { Bounds, has_recipe, is_within }
-import ./ledger { Ledger, Units, added_since, totals }
+import ./ledger { Ledger, Units, added_since }
 import ./problem { Problem }
 import ./rounding { is_recipe, stock_lacking }
 import ./setup { Range, Source, is_share }
@@ -85,7 +85,7 @@ fn allowances_of(sources: [Source], ledger: Ledger) -> List<Allowance> {
     }
   }
 
-  held = totals(ledger.additions, sources.size)
+  held = ledger.contents()
   prove every amount in held { 0 <= amount <= ledger.size - ledger.remaining }
   List.filled_by(sources.size, i => {
     Allowance(sources[i].share, held[i], ledger.stock[i], ledger.size)
@@ -170,10 +170,10 @@ fn rationed(allowances: [Allowance], remaining: Units) -> Limits {
 
 // Returns the names of the sources that these amounts would leave outside their shares.
 pub fn off_share(sources: [Source], ledger: Ledger, amounts: [Int]) -> List<Text> {
-  proved require amounts.size == sources.size
+  proved require amounts.size == sources.size and sources.size == ledger.stock.size
   claim result == names_off_share(sources, ledger, amounts)
 
-  held = totals(ledger.additions, sources.size)
+  held = ledger.contents()
   var names = List<Text>()
   for i, source in sources {
     invariant names
