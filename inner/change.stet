@@ -2,7 +2,7 @@
 import ./ledger { Units }
 import ./problem { Problem }
 import ./setup {
-  Level, Property, Range, Setup, Source, check_drift, check_share, check_uncertainties, is_share,
+  Level, Property, Range, Setup, Source, check_drift, check_not_too_vague, check_share, is_share,
   is_too_vague,
 }
 
@@ -167,11 +167,34 @@ pub fn Draft.apply_all(edit self, changes: [Change]) {
     }
 
     @apply(change)
+    check_at_once(change)
   }
 }
 
+// Refuses the mistakes that no later change may hide, which README.md gives as a bad drift, a bad
+// share and an expected uncertainty that's over the limit. Setup.new checks those and all the rest
+// in the finished draft, but it never sees a number that was replaced.
+//
+// The rest wait for that. A makeup has to, since a later change may widen `possible` to fit it. A
+// bad cost, stock or range is accepted if a later change replaces it, as NOTES.md says.
+fn check_at_once(change: Change) {
+  claim succeeds == is_acceptable(change)
+
+  match change {
+    :add(source) => {
+      check_drift(source.name, source.drift)
+      check_share(source.name, source.share)
+      check_not_too_vague(source.name, source.makeup)
+    }
+    :makeup(name, levels) => check_not_too_vague(name, levels)
+    :drift(name, drift) => check_drift(name, drift)
+    :share(name, share) => check_share(name, share)
+    :target(_, _) | :possible(_, _) | :cost(_, _) | :stock(_, _) | :drop(_) => {}
+  }
+}
+
+// Fails only if a name is unknown, or is added when it's in use.
 fn Draft.apply(edit self, change: Change) {
-  claim if succeeds { is_acceptable(change) }
   claim if succeeds {
     every name: Text {
       identical(
@@ -206,9 +229,7 @@ fn Draft.apply(edit self, change: Change) {
     :cost(name, cost) => @sources[@find_source(name)].cost = cost
     :stock(name, amount) => @sources[@find_source(name)].stock = amount
     :makeup(name, levels) => {
-      source = @find_source(name)
-      check_uncertainties(name, levels)
-      @sources[source].makeup = levels
+      @sources[@find_source(name)].makeup = levels
       @forgotten.add(name)
     }
     :drop(name) => {
@@ -217,21 +238,10 @@ fn Draft.apply(edit self, change: Change) {
     }
     :add(source) => {
       if @sources.any(each => each.name == source.name) { fail Problem.repeated_name(source.name) }
-      check_drift(source.name, source.drift)
-      check_share(source.name, source.share)
-      check_uncertainties(source.name, source.makeup)
       @sources.push(source)
     }
-    :drift(name, drift) => {
-      source = @find_source(name)
-      check_drift(name, drift)
-      @sources[source].drift = drift
-    }
-    :share(name, share) => {
-      source = @find_source(name)
-      check_share(name, share)
-      @sources[source].share = share
-    }
+    :drift(name, drift) => @sources[@find_source(name)].drift = drift
+    :share(name, share) => @sources[@find_source(name)].share = share
   }
 }
 

@@ -1,9 +1,12 @@
 // What's known before a batch starts: the properties that matter, and the sources to draw on.
-import ./problem { Problem, is_divisor, is_usable }
+import ./problem { Problem, is_usable, largest_number }
 
 // Rounding error adds about 1e-16 of one source's expected uncertainty to the others in a sample.
 // With more than this, it could swamp what the assays have settled.
-const largest_uncertainty = 1e12
+const expected_uncertainties = Range { high: 1e12 }
+
+// Two exact readings could contradict each other, and then nothing would explain them.
+const reading_uncertainties = Range { low: 1.0 / largest_number }
 
 // Both ends are included, and either may be left out.
 pub data Range { low: F64 = -F64.infinity(), high: F64 = F64.infinity() }
@@ -143,15 +146,7 @@ pub spec fn Setup.can_use(self, readings: [Level]) -> Bool {
 pub fn Setup.check_readings(self, readings: [Level]) {
   claim succeeds == @can_use(readings)
 
-  check_levels(readings, @properties, "the assay")
-
-  // Two exact readings could contradict each other, and then nothing would explain them.
-  if readings.first_where(reading => not is_divisor(reading.uncertainty)) is some(exact) {
-    fail Problem.bad_number(
-      "the uncertainty in the {exact.property} of the assay",
-      exact.uncertainty,
-    )
-  }
+  check_levels(readings, @properties, "the assay", reading_uncertainties)
 }
 
 fn check_distinct(names: [Text]) {
@@ -199,8 +194,7 @@ pub fn checked_makeup(source: Str, levels: [Level], properties: [Property]) -> L
   claim succeeds == is_makeup(levels, properties)
   claim if succeeds { is_in_order(result, properties) and is_from(result, levels) }
 
-  check_levels(levels, properties, source)
-  check_uncertainties(source, levels)
+  check_levels(levels, properties, source, expected_uncertainties)
   properties.map(property => {
     level = levels.first_where(each => each.property == property.name)
       else fail Problem.missing_level(source, property.name)
@@ -229,15 +223,10 @@ pub spec fn is_makeup(levels: [Level], properties: [Property]) -> Bool {
     }
 }
 
-pub fn check_uncertainties(source: Str, makeup: [Level]) {
+pub fn check_not_too_vague(source: Str, makeup: [Level]) {
   claim fails == is_too_vague(makeup)
 
-  if makeup.first_where(level => level.uncertainty > largest_uncertainty) is some(vague) {
-    fail Problem.bad_number(
-      "the uncertainty in the {vague.property} of {source}",
-      vague.uncertainty,
-    )
-  }
+  check_uncertainties(makeup, source, expected_uncertainties)
 }
 
 pub spec fn is_too_vague(makeup: [Level]) -> Bool {
@@ -267,7 +256,7 @@ pub spec fn is_share(share: Range) -> Bool {
 }
 
 // `owner` says whose levels they are, for a failure's message.
-fn check_levels(levels: [Level], properties: [Property], owner: Str) {
+fn check_levels(levels: [Level], properties: [Property], owner: Str, uncertainties: Range) {
   check_distinct(levels.map(level => level.property))
   for level in levels {
     if not properties.any(property => property.name == level.property) {
@@ -279,10 +268,22 @@ fn check_levels(levels: [Level], properties: [Property], owner: Str) {
     }
 
     if not is_usable(level.uncertainty) or level.uncertainty < 0.0 {
-      fail Problem.bad_number(
-        "the uncertainty in the {level.property} of {owner}",
-        level.uncertainty,
-      )
+      fail bad_uncertainty(level, owner)
     }
   }
+
+  check_uncertainties(levels, owner, uncertainties)
+}
+
+// This refuses only one that's past a limit, so it lets a NaN through.
+fn check_uncertainties(levels: [Level], owner: Str, limits: Range) {
+  for level in levels {
+    if level.uncertainty < limits.low or level.uncertainty > limits.high {
+      fail bad_uncertainty(level, owner)
+    }
+  }
+}
+
+fn bad_uncertainty(level: Level, owner: Str) -> Problem {
+  :bad_number("the uncertainty in the {level.property} of {owner}", level.uncertainty)
 }

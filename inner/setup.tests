@@ -49,3 +49,20 @@ test "a negative level is refused unless its property allows one" {
   expect Setup([protein], sources) fails :impossible_level("corn", "protein")
   expect Setup([Property { ..protein, possible: Range {} }], sources) succeeds
 }
+
+test "an uncertainty that's past its limit is named, unless a number can't be used at all" {
+  setup = Setup([protein, fat], [])
+  (vague, exact) = (Level("protein", 8.0, 1e13), Level("protein", 8.0, 0.0))
+  (sound, unsound) = (Level("fat", 3.5, 0.2), Level("fat", F64.nan(), 0.2))
+  expect Setup([protein, fat], [corn([vague, unsound])]) fails :bad_number("the fat of corn", _)
+  expect setup.check_readings([exact, unsound]) fails :bad_number("the fat of the assay", _)
+
+  expect Setup([protein, fat], [corn([vague, sound])]) fails :bad_number(
+    "the uncertainty in the protein of corn",
+    _,
+  )
+  expect setup.check_readings([exact, sound]) fails :bad_number(
+    "the uncertainty in the protein of the assay",
+    _,
+  )
+}
