@@ -1,7 +1,11 @@
 // Adjusts a batch's recipe as it's mixed, so that the finished mix meets its target ranges. It
 // learns each source's real makeup from assays of the mix, however late they arrive.
+//
+// This file has the public calls and their claims. Batch's private methods are in batch/.
 
 pub module
+
+part batch/carrying, batch/estimating, batch/planning
 
 import ./inner/bounds { is_within }
 import ./inner/change {
@@ -243,81 +247,6 @@ pub fn Batch.next(self, size: Int, changes: [Change] = []) -> Batch fails Proble
   batch.earlier = List.filled_by(@earlier.size, i => @carried(i, samples, positions, batch.setup))
   batch.histories = @histories_for(draft.sources, changes)
   batch
-}
-
-// Returns the history of each of the next batch's sources.
-fn Batch.histories_for(self, sources: [Source], changes: [Change]) -> List<History> {
-  histories = extended(@histories, @ledger)
-  sources.map(source => {
-    if is_restocked(changes, source.name) { return History {} }
-    i = @setup.sources.find_where(each => each.name == source.name) else return History {}
-    histories[i]
-  })
-}
-
-// Returns all the evidence on one property, for a batch that has its lots at these positions.
-fn Batch.carried(
-  self,
-  property: Size,
-  samples: [Sample],
-  positions: [Int?],
-  next: Setup,
-) -> Evidence {
-  proved require property < @earlier.size and positions.size == @lots.count()
-  proved require @are_matched(samples)
-  claim every position: Int {
-    result.sampled.has(position)
-      == any i, each in positions { each == position and @was_measured(i, property) }
-  }
-
-  var evidence = @earlier_by_lot(property)
-  expected = @lots.expected_levels(@setup, property)
-  evidence.add(@setup.properties[property], expected, samples)
-  evidence.renumber(@setup.properties[property], expected, positions)
-  drifts = next.sources.map(source => source.drift)
-  evidence.drift(@setup.properties[property].possible, next.expected_levels(property), drifts)
-  evidence
-}
-
-// Returns what earlier batches showed of one property, which is of the lots that this one opened
-// with.
-fn Batch.earlier_by_lot(self, property: Size) -> Evidence {
-  proved require property < @earlier.size
-  claim every lot: Int {
-    result.sampled.has(lot) == @was_measured_earlier(lot, property)
-  }
-
-  var evidence = copy @earlier[property]
-  opening: List<Int?> = List.filled_by(@setup.sources.size, source => @lots.lot_at(source, none))
-  evidence.renumber(@setup.properties[property], @setup.expected_levels(property), opening)
-  evidence
-}
-
-spec fn Batch.was_measured_earlier(self, lot: Int, property: Int) -> Bool {
-  any source in @earlier[property].sampled {
-    0 <= source < @setup.sources.size and @lots.lot_at(source, none) == lot
-  }
-}
-
-// Whether a lot's level is uncertain, and an assay of this batch or an earlier one has read it in a
-// sample that was taken after some of the lot went in.
-spec fn Batch.was_measured(self, lot: Int, property: Int) -> Bool {
-  level = @makeup_of(lot)[property]
-  @was_measured_earlier(lot, property)
-    or (level.uncertainty > 0.0 and any assay in @assays {
-      lot_added_before(@additions_by_lot(), lot, assay.sampled_at) > 0
-        and any reading in assay.readings { reading.property == level.property }
-    })
-}
-
-fn Batch.makeup_of(self, lot: Size) -> [Level] { @lots.makeup_of(@setup, lot) }
-
-fn Batch.additions_by_lot(self) -> List<LotAddition> { @lots.by_lot(@ledger.additions) }
-
-// The source that has this name, as it was given but with its latest lot and the stock that's left.
-spec fn Batch.source_left(self, name: Str) -> Source? {
-  i = try @setup.sources.find_where(source => source.name == name)
-  Source { ..@setup.sources[i], stock: @ledger.stock[i], makeup: @makeup_of(i) }
 }
 
 // Reports an amount that went into the mixer. Additions may be reported in any order.
@@ -686,149 +615,6 @@ pub fn Batch.contents_at(self, moment: Moment) -> List<Portion> {
   }
 
   portions(@setup.sources, @ledger.contents_before(moment))
-}
-
-// Matches each assay to the material that it was drawn from. It's worked out afresh each time, so
-// an addition or a lot that's reported after the assay still counts if it came before the sample.
-fn Batch.samples(self) -> List<Sample> {
-  claim @are_matched(result)
-
-  additions = @additions_by_lot()
-  @assays.map(assay => Sample {
-    contents: lot_totals_before(additions, @lots.count(), assay.sampled_at),
-    readings: assay.readings,
-  })
-}
-
-// Whether there's a sample for each assay, with just what was added of each lot before it.
-spec fn Batch.are_matched(self, samples: [Sample]) -> Bool {
-  samples.size == @assays.size and every i, sample in samples {
-    identical(sample.readings, @assays[i].readings)
-      and sample.contents.size == @lots.count()
-      and every lot, amount in sample.contents {
-        amount == lot_added_before(@additions_by_lot(), lot, @assays[i].sampled_at)
-      }
-  }
-}
-
-// Returns an estimate for each property.
-fn Batch.estimates(self) -> List<Estimate> {
-  // Each is made from the matched samples, and from what's known of its own property.
-  claim result.size == @setup.properties.size and every i, estimate in result {
-    identical(
-      estimate,
-      Estimate(
-        @setup.properties[i],
-        @lots.expected_levels(@setup, i),
-        @samples(),
-        @earlier_by_lot(i),
-      ),
-    )
-  }
-
-  // No assay is ever blamed on a lot that it didn't measure.
-  claim every property, estimate in result {
-    estimate.values.size == @lots.count() and every lot in 0..@lots.count() {
-      identical(estimate.expected[lot], @makeup_of(lot)[property])
-        and estimate.evidence.sampled.has(lot) == @was_measured(lot, property)
-    }
-  }
-
-  samples = @samples()
-  List.filled_by(@earlier.size, property => @estimate(property, samples))
-}
-
-// Returns one property's estimate, from its evidence in earlier batches and these samples.
-fn Batch.estimate(self, property: Size, samples: [Sample]) -> Estimate {
-  proved require property < @earlier.size
-
-  expected = @lots.expected_levels(@setup, property)
-  Estimate(@setup.properties[property], expected, samples, @earlier_by_lot(property))
-}
-
-// Whether a task has this batch's amounts, costs and ranges, and these estimates' levels.
-spec fn Batch.is_posed_by(self, task: Task, estimates: [Estimate]) -> Bool {
-  task.size == @ledger.size
-    and task.remaining == @ledger.remaining
-    and task.stock == @ledger.stock
-    and identical(task.costs, @setup.sources.map(source => source.cost))
-    and task.added.size == @lots.count()
-    and (every lot, amount in task.added { amount == lot_added(@additions_by_lot(), lot) })
-    and task.targets.size == @setup.properties.size
-    and estimates.size == @setup.properties.size
-    and every i, target in task.targets {
-      identical(target.levels, estimates[i].values)
-        and target.replaced == @lots.refills.size
-        and identical(target.range, @setup.properties[i].target)
-        and identical(target.possible, @setup.properties[i].possible)
-    }
-}
-
-// Whether each of a task's margins is this many standard deviations of its own property's estimate.
-spec fn has_margins_of(task: Task, estimates: [Estimate], deviations: F64) -> Bool {
-  task.targets.size == estimates.size and every i, target in task.targets {
-    if target.margin is some(margin) {
-      identical(margin.deviations, deviations) and identical(margin.estimate, estimates[i])
-    } else {
-      not (deviations > 0.0)
-    }
-  }
-}
-
-fn Batch.task(self, estimates: [Estimate], deviations: F64) -> Task {
-  proved require estimates.size == @setup.properties.size
-  claim @is_posed_by(result, estimates) and has_margins_of(result, estimates, deviations)
-
-  Task {
-    size: @ledger.size,
-    remaining: @ledger.remaining,
-    added: lot_totals(@additions_by_lot(), @lots.count()),
-    stock: @ledger.stock,
-    costs: @setup.sources.map(source => source.cost),
-    targets: List.filled_by(estimates.size, i => Target {
-      levels: estimates[i].values,
-      replaced: @lots.refills.size,
-      range: @setup.properties[i].target,
-      possible: @setup.properties[i].possible,
-      margin: if deviations > 0.0 {
-        OwnMargin { deviations, estimate: estimates[i] }
-      } else {
-        none
-      },
-    }),
-  }
-}
-
-// Whether these are the levels of a mix of all that's been added and these further amounts.
-spec fn Batch.are_predicted(self, levels: [Level], estimates: [Estimate], amounts: [F64]) -> Bool {
-  fractions = @finished_fractions(amounts)
-  levels.size == @setup.properties.size
-    and estimates.size == levels.size
-    and every i, level in levels {
-      is_level_of_mix(level.value, fractions, estimates[i].values, @setup.properties[i].target)
-        and identical(level.uncertainty, estimates[i].uncertainty_of(fractions))
-    }
-}
-
-// Each lot's fraction of the finished batch. The further amounts are of the sources' latest lots.
-spec fn Batch.finished_fractions(self, amounts: [F64]) -> [F64] {
-  range_list(0, @lots.count()).map(lot => {
-    further = if lot < amounts.size { amounts[lot] } else { 0.0 }
-    (F64(lot_added(@additions_by_lot(), lot)) + further) / F64(@ledger.size)
-  })
-}
-
-// Returns each property's level in the finished batch, if these amounts are added.
-fn Batch.predictions(self, choice: Task, estimates: [Estimate], amounts: [F64]) -> List<Level> {
-  proved require @is_posed_by(choice, estimates)
-  claim @are_predicted(result, estimates, amounts)
-
-  fractions = choice.fractions(amounts)
-  List.filled_by(@setup.properties.size, i => Level {
-    property: @setup.properties[i].name,
-    value: choice.targets[i].level_in(fractions),
-    uncertainty: estimates[i].uncertainty_of(fractions),
-  })
 }
 
 // Nothing could explain an assay of an empty mixer. Its time is wrong, or an addition is missing.
