@@ -201,50 +201,9 @@ pub fn Batch.next(self, size: Int, changes: [Change] = []) -> Batch fails Proble
     }
   }
 
-  latest = List.filled_by(@setup.sources.size, i => copy @makeup_of(i))
-  var draft = Draft(@setup, @ledger.stock, latest)
-  prove every name: Text {
-    identical(source_named(draft.sources, name), @source_left(name))
-  }
-
-  draft.apply_all(changes)
-
+  draft = @draft_after(changes)
   var batch = Batch(size, draft.properties, draft.sources)
-
-  // A makeup that wasn't renewed is already in order, so checking it again leaves it as it was.
-  prove every source in draft.sources {
-    identical(source_named(draft.sources, source.name), source)
-  }
-
-  prove every source in draft.sources {
-    is_renewed(changes, source.name) or any i, each in @setup.sources {
-      each.name == source.name and identical(@makeup_of(i), source.makeup)
-    }
-  }
-
-  prove every source in draft.sources {
-    is_renewed(changes, source.name) or is_in_order(source.makeup, draft.properties)
-  }
-
-  prove every i, source in draft.sources {
-    is_renewed(changes, source.name) or identical(batch.setup.sources[i].makeup, source.makeup)
-  }
-
-  samples = @samples()
-
-  // Only each source's latest lot goes on.
-  var positions = @setup.sources.map(source => draft.position_of(source.name))
-  positions.grow_to(@lots.count(), none)
-  prove every position, source in batch.setup.sources {
-    every i, each in positions {
-      (each == position)
-        == (i < @setup.sources.size
-          and @setup.sources[i].name == source.name
-          and not is_renewed(changes, source.name))
-    }
-  }
-
-  batch.earlier = List.filled_by(@earlier.size, i => @carried(i, samples, positions, batch.setup))
+  batch.earlier = @evidence_for(draft, batch.setup)
   batch.histories = @histories_for(draft.sources, changes)
   batch
 }
