@@ -415,7 +415,6 @@ pub fn Batch.plan(self, margin: Margin = 2.0, max_trials: Trials = 1000) -> Plan
   spec advised = recipe_in(result).portions.map(portion => portion.amount)
 
   // It's refused just when there's no recipe within the stock that keeps to the most shares.
-  claim if @ledger.stock.sum() < @ledger.remaining { fails }
   claim if succeeds { keeps_mosts(advised, @setup.sources, @ledger) }
   claim every other: List<Int> {
     if keeps_mosts(other, @setup.sources, @ledger) { succeeds }

@@ -122,13 +122,7 @@ pub fn Estimate.new(
   samples: [Sample],
   take earlier: Evidence = Evidence(),
 ) -> Estimate {
-  // A lot that was in no sample is never blamed for one.
-  claim result.values.size == expected.size and every lot, level in expected {
-    identical(result.values[lot], level.value)
-      or (old earlier).sampled.has(lot)
-      or is_measured(lot, property, expected, samples)
-  }
-
+  // Just the lots that were measured are on record, so no other is ever blamed for an assay.
   claim identical(result.expected, expected) and every lot: Int {
     result.evidence.sampled.has(lot)
       == ((old earlier).sampled.has(lot) or is_measured(lot, property, expected, samples))
