@@ -193,3 +193,11 @@ test "a withdrawal doesn't refill a bin that has since been found empty" {
   batch.withdraw_addition("soy", 100, minute(1))
   expect amounts(batch.stock()) == [1000, 0] and batch.remaining() == 1000
 }
+
+test "a count that's dated far ahead freezes the stock, into the next batch too" {
+  var batch = stocked_batch()
+  batch.count_stock("soy", 100, today(24 * 365 * 30))
+  batch.add("soy", 40, today(1))
+  batch.count_stock("soy", 5, today(2))
+  expect soy_left(batch) == 100 and soy_left(batch.next(1000)) == 100
+}

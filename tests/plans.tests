@@ -2,7 +2,7 @@
 import blend { Batch, Level, Miss, Property, Range, Source }
 import ./kit/mill {
   amounts, between, corn_and_soy, cost, ingredient, known, minute, missed, new_batch, planned,
-  predicted, protein, recipe_of,
+  predicted, protein, recipe_of, sample,
 }
 
 test "a new batch gets the cheapest recipe that's in range" {
@@ -98,4 +98,16 @@ test "levels, ranges and costs may all be negative" {
   expect known(batch)[2] == "returns 6 ± 3"
   expect planned(batch) == [6, 24, 20] and cost(batch) == 200.0
   expect missed(batch.plan()).is_empty() and predicted(batch) == "-10.9903 ± 0.9436"
+}
+
+test "the example in README.md gets the recipe that it shows" {
+  var batch = new_batch(1000, [
+    ingredient("corn", 0.20, [(8.5, 0.8)], stock: 900),
+    ingredient("soy", 0.45, [(46.0, 1.0)], stock: 400),
+  ])
+
+  batch.add("corn", 400, minute(0))
+  batch.add("soy", 100, minute(10))
+  sample(edit batch, 5, 7.2)
+  expect missed(batch.plan()).is_empty() and planned(batch) == [306, 194]
 }
